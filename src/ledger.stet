@@ -1,0 +1,158 @@
+// Divides a recovery among the client, the lawyer and the costs. The offer and every future go
+// through the one function `close`, so that no rule can favor either side of the comparison.
+must not panic
+
+import ./units { Amount, Rate, certain, share_of }
+
+// What the percentage fee is a percentage of.
+pub type FeeBase = before_costs | after_costs
+
+// Who is left with the costs that the recovery doesn't cover.
+pub type CostBearer = client | lawyer
+
+// What is the same whether the client settles or goes on.
+pub data Terms {
+  fee_base: FeeBase = :before_costs,
+  uncovered_costs: CostBearer = :client,
+  already_paid: Amount = 0,      // by the client
+  already_advanced: Amount = 0,  // by the lawyer, and not yet repaid
+}
+
+// The part of its value that money loses by arriving late, in millionths.
+pub const million = 1_000_000
+pub type Discount = Int where 0 <= it <= million
+
+// Where a case stands when it ends. Nothing that was spent before today is in here.
+pub data Outcome {
+  recovery: Amount = 0,
+  fee_rate: Rate = 0,
+  hourly_fees: Amount = 0,
+  costs: Amount = 0,
+  owed_to_other_side: Amount = 0,
+  discount: Discount = 0,
+}
+
+// The closing statement of one outcome, in cents.
+pub type Statement {
+  pub readonly recovery: Int,
+  pub readonly percentage_fee: Int,
+  pub readonly hourly_fees: Int,
+  pub readonly client_costs: Int,
+  pub readonly owed_to_other_side: Int,
+  pub readonly already_paid: Int,
+  pub readonly client_share: Int,  // This is negative for a loss.
+  pub readonly lawyer_costs: Int,
+  pub readonly cost_of_waiting: Int,
+  pub readonly keeps: Int,        // The client's share, in today's dollars.
+  pub readonly left_to_pay: Int,  // New money that the client has to find.
+}
+  claim @recovery
+    == @client_share
+      + @percentage_fee
+      + @hourly_fees
+      + @client_costs
+      + @owed_to_other_side
+      + @already_paid
+  claim @keeps == @client_share - @cost_of_waiting
+
+pub inline fn close(terms: Terms, outcome: Outcome) -> Statement {
+  // Nothing is lost or invented on the way to the statement.
+  claim result.recovery == outcome.recovery and result.hourly_fees == outcome.hourly_fees
+  claim result.owed_to_other_side == outcome.owed_to_other_side
+  claim result.already_paid == terms.already_paid
+  claim result.client_costs + result.lawyer_costs == terms.already_advanced + outcome.costs
+  claim result.client_costs >= 0 and result.lawyer_costs >= 0
+
+  // The fee is the agreed percentage, rounded down to a cent.
+  claim result.percentage_fee == agreed_fee_base(terms, outcome) * outcome.fee_rate / certain
+
+  // The lawyer is left with costs only if she agreed to that, and the recovery has run out.
+  claim if result.lawyer_costs > 0 {
+    terms.uncovered_costs == :lawyer
+      and result.percentage_fee + result.client_costs == outcome.recovery
+  }
+
+  // A client whose lawyer bears the costs never pays for them, or for the percentage, out of
+  // pocket.
+  claim if terms.uncovered_costs == :lawyer {
+    result.left_to_pay <= outcome.hourly_fees + outcome.owed_to_other_side
+  }
+
+  // Waiting never makes a loss look smaller, or a gain larger.
+  claim result.keeps <= result.client_share
+  claim result.left_to_pay == max(-(result.client_share + terms.already_paid), 0)
+
+  all_costs = terms.already_advanced + outcome.costs
+  fee_base = match terms.fee_base {
+    :before_costs => outcome.recovery
+    :after_costs => max(outcome.recovery - all_costs, 0)
+  }
+
+  percentage_fee = share_of(fee_base, outcome.fee_rate)
+  after_fee = outcome.recovery - percentage_fee
+
+  // Advanced costs that the client owes whatever happens are as good as spent.
+  (client_costs, owed_regardless) = match terms.uncovered_costs {
+    :client => (all_costs, terms.already_advanced)
+    :lawyer => (min(all_costs, after_fee), 0)
+  }
+
+  from_today = after_fee - client_costs - outcome.hourly_fees - outcome.owed_to_other_side
+  client_share = from_today - terms.already_paid
+
+  // Spent money is left out here, or a long wait would shrink it on one side of the comparison.
+  cost_of_waiting = max(from_today + owed_regardless, 0) * outcome.discount / million
+
+  Statement {
+    recovery: outcome.recovery,
+    percentage_fee,
+    hourly_fees: outcome.hourly_fees,
+    client_costs,
+    owed_to_other_side: outcome.owed_to_other_side,
+    already_paid: terms.already_paid,
+    client_share,
+    lawyer_costs: all_costs - client_costs,
+    cost_of_waiting,
+    keeps: client_share - cost_of_waiting,
+    left_to_pay: max(-from_today, 0),
+  }
+}
+
+spec fn agreed_fee_base(terms: Terms, outcome: Outcome) -> Int {
+  if terms.fee_base == :before_costs { return outcome.recovery }
+  max(outcome.recovery - outcome.costs - terms.already_advanced, 0)
+}
+
+// An offer is an outcome with no more costs and no wait.
+pub fn settle(terms: Terms, offer: Amount, fee_rate: Rate) -> Statement {
+  close(terms, Outcome { recovery: offer, fee_rate })
+}
+
+// What the client has paid comes off the offer and off any future in full, under any agreement.
+pub proof fn paid_money_counts_the_same_on_both_sides(
+  terms: Terms,
+  offer: Amount,
+  fee_rate: Rate,
+  future: Outcome,
+) {
+  claim settle(terms, offer, fee_rate).keeps
+    == settle(Terms { ..terms, already_paid: 0 }, offer, fee_rate).keeps - terms.already_paid
+  claim close(terms, future).keeps
+    == close(Terms { ..terms, already_paid: 0 }, future).keeps - terms.already_paid
+}
+
+// So does what the lawyer has advanced, unless the agreement ties it to the recovery.
+pub proof fn advanced_money_counts_the_same_on_both_sides(
+  terms: Terms,
+  offer: Amount,
+  fee_rate: Rate,
+  future: Outcome,
+) {
+  require terms.uncovered_costs == :client, terms.fee_base == :before_costs
+
+  claim settle(terms, offer, fee_rate).keeps
+    == settle(Terms { ..terms, already_advanced: 0 }, offer, fee_rate).keeps
+      - terms.already_advanced
+  claim close(terms, future).keeps
+    == close(Terms { ..terms, already_advanced: 0 }, future).keeps - terms.already_advanced
+}

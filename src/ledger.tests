@@ -1,0 +1,37 @@
+const third = certain / 3
+const win = Outcome { recovery: 90_000_00, fee_rate: third, costs: 9_000_00 }
+const loss = Outcome { fee_rate: third, costs: 9_000_00, owed_to_other_side: 2_000_00 }
+
+test "the fee comes off before or after the costs" {
+  before = close(Terms { already_advanced: 3_000_00 }, win)
+  expect (before.percentage_fee, before.client_share) == (30_000_00, 48_000_00)
+
+  after = close(Terms { already_advanced: 3_000_00, fee_base: :after_costs }, win)
+  expect (after.percentage_fee, after.client_share) == (26_000_00, 52_000_00)
+}
+
+test "a loss leaves the costs with whoever agreed to bear them" {
+  terms = Terms { already_paid: 500_00, already_advanced: 3_000_00 }
+  on_client = close(terms, loss)
+  expect (on_client.keeps, on_client.left_to_pay) == (-14_500_00, 14_000_00)
+
+  on_lawyer = close(Terms { ..terms, uncovered_costs: :lawyer }, loss)
+  expect (on_lawyer.keeps, on_lawyer.left_to_pay) == (-2_500_00, 2_000_00)
+  expect on_lawyer.lawyer_costs == 12_000_00
+}
+
+test "a small recovery repays what it can of the lawyer's costs" {
+  statement = close(Terms { uncovered_costs: :lawyer }, Outcome { ..win, recovery: 6_000_00 })
+  expect (statement.client_costs, statement.lawyer_costs) == (4_000_00, 5_000_00)
+  expect statement.keeps == 0
+}
+
+test "waiting shrinks a gain, but not a loss or what was spent" {
+  terms = Terms { already_paid: 1_000_00, already_advanced: 3_000_00 }
+  expect close(terms, Outcome { ..win, discount: million / 10 }).cost_of_waiting == 5_100_00
+  expect close(terms, Outcome { ..loss, discount: million / 10 }).cost_of_waiting == 0
+}
+
+test "an offer that doesn't cover the costs is a loss" {
+  expect settle(Terms { already_advanced: 3_000_00 }, 3_000_00, third).left_to_pay == 1_000_00
+}
