@@ -2,7 +2,7 @@
 // through the one function `close`, so that no rule can favor either side of the comparison.
 must not panic
 
-import ./units { Amount, Rate, certain, share_of }
+import ./units { Amount, Rate, certain, max_amount, share_of }
 
 // What the percentage fee is a percentage of.
 pub type FeeBase = before_costs | after_costs
@@ -126,6 +126,40 @@ spec fn agreed_fee_base(terms: Terms, outcome: Outcome) -> Int {
 // An offer is an outcome with no more costs and no wait.
 pub fn settle(terms: Terms, offer: Amount, fee_rate: Rate) -> Statement {
   close(terms, Outcome { recovery: offer, fee_rate })
+}
+
+// The least offer that leaves the client with `target`. It's none if no offer would, as when the
+// fee is 100%.
+pub fn break_even_offer(terms: Terms, fee_rate: Rate, target: Int) -> Amount? {
+  claim (result is none) == (settle(terms, max_amount, fee_rate).keeps < target)
+  claim if result is some(offer) {
+    settle(terms, offer, fee_rate).keeps >= target
+      and (offer == 0 or settle(terms, offer - 1, fee_rate).keeps < target)
+  }
+
+  if settle(terms, max_amount, fee_rate).keeps < target { return none }
+  var low: Amount = 0, high: Amount = max_amount
+  while low < high {
+    invariant low <= high and settle(terms, high, fee_rate).keeps >= target
+    invariant low == 0 or settle(terms, low - 1, fee_rate).keeps < target
+
+    middle = (low + high) / 2
+    if settle(terms, middle, fee_rate).keeps >= target { high = middle } else { low = middle + 1 }
+  }
+
+  high
+}
+
+// This is why no offer below the break-even one is enough, and every offer above it is.
+pub proof fn a_higher_offer_never_leaves_less(
+  terms: Terms,
+  fee_rate: Rate,
+  lower: Amount,
+  higher: Amount,
+) {
+  require lower <= higher
+
+  claim settle(terms, lower, fee_rate).keeps <= settle(terms, higher, fee_rate).keeps
 }
 
 // What the client has paid comes off the offer and off any future in full, under any agreement.

@@ -35,3 +35,11 @@ test "waiting shrinks a gain, but not a loss or what was spent" {
 test "an offer that doesn't cover the costs is a loss" {
   expect settle(Terms { already_advanced: 3_000_00 }, 3_000_00, third).left_to_pay == 1_000_00
 }
+
+test "the break-even offer allows for the fee and for what was spent" {
+  terms = Terms { already_paid: 1_000_00, already_advanced: 3_000_00 }
+  expect break_even_offer(terms, 40 * 300, 56_000_00) == 99_999_99  // The fee rounds down.
+  expect break_even_offer(terms, third, -4_000_00) == 0
+  expect break_even_offer(terms, third, -9_000_00) == 0
+  expect break_even_offer(terms, certain, 0) is none
+}
