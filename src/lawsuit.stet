@@ -1,0 +1,65 @@
+// A case as the lawyer describes it, and a future of it.
+import ./dice { Range }
+import ./ledger { Terms }
+import ./units { Amount, Rate }
+
+// A test of how a stage was answered. A stage that wasn't reached counts as a no.
+pub data Test { stage: Size, wants_yes: Bool }
+
+// A condition holds if all of its tests do.
+pub type Condition = List<Test>
+
+// The line of the case file that an estimate came from.
+pub data Source { line: Int = 0, text: Text = "" }
+
+pub data Odds { when: Condition = [], chance: Rate, source: Source = Source {} }
+
+// The running totals of a future.
+pub type Account = recovery | costs | hourly_fees | owed_to_other_side | delay
+
+pub type Action =
+  | add(Account, Range)
+  | keep(Rate)   // Cuts the recovery to this share of it.
+  | cap(Amount)  // Cuts the recovery to at most this.
+  | set_fee(Rate)
+
+pub data Step { when: Condition = [], action: Action, source: Source = Source {} }
+
+// A later stage, or one of the case's endings.
+pub type Destination = stage(Size) | ending(Size)
+
+pub data Exit { when: Condition = [], to: Destination }
+
+// A stage asks its question, takes each step that applies, and leaves by the first exit that
+// applies, or else goes on to the next stage. A linked issue is a stage that only has a question.
+pub data Stage {
+  name: Text = "",
+  odds: List<Odds> = [],  // The first that applies is used. With none, the answer is yes.
+  steps: List<Step> = [],
+  exits: List<Exit> = [],
+}
+
+pub data Case {
+  title: Text = "",
+  offer: Amount = 0,
+  fee_rate: Rate = 0,  // on the offer, and until a stage changes it
+  terms: Terms = Terms {},
+  affordable_loss: Amount? = none,
+  yearly_discount: Rate = 0,
+  discount_source: Source = Source {},
+  stages: List<Stage> = [],
+  endings: List<Text> = [""],
+}
+
+// The ending of a future that gets past the last stage.
+pub const last_ending = 0
+
+pub data Future {
+  recovery: Amount = 0,
+  costs: Amount = 0,
+  hourly_fees: Amount = 0,
+  owed_to_other_side: Amount = 0,
+  delay: Amount = 0,  // in tenths of a month
+  fee_rate: Rate = 0,
+  ending: Size = last_ending,
+}

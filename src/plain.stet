@@ -1,0 +1,107 @@
+// The plain version: follows one future at a time, in the obvious way. It says what's right, and
+// the lanes have to match it.
+import ./dice
+import ./lawsuit { Action, Condition, Destination, Future, Stage, last_ending }
+import ./units { Rate, share_of }
+
+// A future partway through the case.
+pub data Walk { future: Future, answers: List<Bool>, next: Destination }
+
+fn holds(condition: Condition, answers: [Bool]) -> Bool {
+  condition.all(test => (answers.get(test.stage) == true) == test.wants_yes)
+}
+
+fn act(edit future: Future, action: Action, rolled: u32) {
+  match action {
+    :add(account, range) => {
+      amount = range.pick(rolled)
+      match account {
+        :recovery => future.recovery += amount
+        :costs => future.costs += amount
+        :hourly_fees => future.hourly_fees += amount
+        :owed_to_other_side => future.owed_to_other_side += amount
+        :delay => future.delay += amount
+      }
+    }
+    :keep(share) => future.recovery = share_of(future.recovery, share)
+    :cap(limit) => future.recovery = min(future.recovery, limit)
+    :set_fee(rate) => future.fee_rate = rate
+  }
+}
+
+// Plays the stage at `index`, if that's where this future goes next.
+fn Walk.visit(edit self, stage: Stage, index: Size, seed: u32, luck: u32) {
+  claim if old @next != :stage(index) { @future == old @future and @next == old @next }
+
+  if @next != :stage(index) {
+    @answers.push(false)
+    return
+  }
+
+  answer = if stage.odds.first_where(odds => holds(odds.when, @answers)) is some(odds) {
+    dice.says_yes(dice.roll(dice.question_die(seed, index), luck), odds.chance)
+  } else {
+    true
+  }
+
+  @answers.push(answer)
+
+  for at, step in stage.steps {
+    if holds(step.when, @answers) {
+      act(edit @future, step.action, dice.roll(dice.step_die(seed, index, at), luck))
+    }
+  }
+
+  @next = stage.exits.first_where(exit => holds(exit.when, @answers))?.to else :stage(index + 1)
+}
+
+pub fn follow(stages: [Stage], fee_rate: Rate, seed: u32, number: u32) -> Future {
+  var walk = Walk { future: Future { fee_rate }, answers: [], next: :stage(0) }
+  for index, stage in stages { walk.visit(stage, index, seed, dice.luck(number)) }
+  if walk.next is :ending(ending) { walk.future.ending = ending }
+  walk.future
+}
+
+// A future that has taken an `end` within the first `count` stages incurs nothing from the rest.
+pub proof fn later_stages_change_nothing(
+  stages: [Stage],
+  count: Size,
+  fee_rate: Rate,
+  seed: u32,
+  number: u32,
+) {
+  require count <= stages.size
+
+  claim if follow(stages[..count], fee_rate, seed, number) returns early {
+    if follow(stages, fee_rate, seed, number) returns whole {
+      if early.ending != last_ending { whole == early }
+    }
+  }
+
+  // The two runs agree as far as the short one goes, and after that the long one stands still.
+  prove every i in 0..count + 1 {
+    if follow.given(stages[..count], fee_rate, seed, number).reaches(i)
+        and follow.given(stages, fee_rate, seed, number).reaches(i) {
+      follow.given(stages, fee_rate, seed, number).after(i).walk
+        == follow.given(stages[..count], fee_rate, seed, number).after(i).walk
+    }
+  }
+
+  prove every i in count..stages.size + 1 {
+    if follow.given(stages, fee_rate, seed, number).reaches(i)
+        and follow.given(stages, fee_rate, seed, number).after(count).walk.next is :ending(_) {
+      follow.given(stages, fee_rate, seed, number).after(i).walk.future
+          == follow.given(stages, fee_rate, seed, number).after(count).walk.future
+        and follow.given(stages, fee_rate, seed, number).after(i).walk.next
+          == follow.given(stages, fee_rate, seed, number).after(count).walk.next
+    }
+  }
+
+  // Only an exit can give a future its ending.
+  prove every i in 0..count + 1 {
+    if follow.given(stages[..count], fee_rate, seed, number).reaches(i) {
+      follow.given(stages[..count], fee_rate, seed, number).after(i).walk.future.ending
+        == last_ending
+    }
+  }
+}
