@@ -7,6 +7,11 @@ pub const max_amount = 3_000_000_000_000
 // Cents, or tenths of a month where it measures a delay.
 pub type Amount = Int where 0 <= it <= max_amount
 
+// An estimate may be tried at up to this many times what the lawyer wrote, so she can't write more
+// than $10 billion.
+pub const max_stretch = 3
+pub const max_written = max_amount / max_stretch
+
 // Rates count in three-hundredths of a percent, so that 33 1/3% and 12.25% are both exact.
 pub const one_percent = 300
 pub const certain = 100 * one_percent
