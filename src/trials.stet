@@ -1,0 +1,93 @@
+// Plays a case's futures, and closes the books on each.
+import parallel
+import ./lanes
+import ./lawsuit { Case, Future }
+import ./ledger { Discount, Outcome, Statement, million }
+import ./plain
+import ./units { certain }
+
+// It takes two futures to estimate the sampling error. The report holds 8 bytes for each.
+pub type FutureCount = Int where 2 <= it <= 100_000_000
+
+pub type Engine = lanes | plain
+
+pub data Sampling { futures: FutureCount, seed: u32 = 1, engine: Engine = :lanes }
+
+// A core takes this many futures at a time. Their cents add up within 64 bits.
+pub const batch_size = 8192
+
+// What waiting takes off a gain, for each delay that the case can have. It compounds yearly.
+fn discounts_by_delay(case: Case) -> List<Discount> {
+  longest = case.stages.sum(stage => stage.steps.sum(step => {
+    if step.action is :add(:delay, range) { range.high } else { 0 }
+  }))
+
+  growth = 1.0 + F64(case.yearly_discount) / F64(certain)
+  List.filled_by(longest + 1, tenths => {
+    lost = 1.0 - growth.pow(-F64(tenths) / 120.0)
+    (lost * F64(million)).round().to_int(0, million) else panic("a share is from 0 to 1")
+  })
+}
+
+pub type Trials { case: read Case, sampling: Sampling, discounts: List<Discount> }
+
+pub fn Trials.new(case: Case, sampling: Sampling) -> Trials {
+  Trials { case, sampling, discounts: discounts_by_delay(case) }
+}
+
+inline fn Trials.close(self, future: Future) -> Statement {
+  ledger.close(@case.terms, Outcome {
+    recovery: future.recovery,
+    fee_rate: future.fee_rate,
+    hourly_fees: future.hourly_fees,
+    costs: future.costs,
+    owed_to_other_side: future.owed_to_other_side,
+    discount: @discounts[future.delay],
+  })
+}
+
+// Passes `visit` the `count` futures that start at number `first`, in order.
+pub inline fn Trials.each<E>(self, first: Size, count: Size, visit: fn(Future, Statement) fails E) {
+  match @sampling.engine {
+    :lanes => lanes.follow_each(
+      @case.stages,
+      @case.fee_rate,
+      @sampling.seed,
+      first,
+      count,
+      future => { visit(future, @close(future)) },
+    )
+    :plain => for number in first..first + count {
+      future = plain.follow(@case.stages, @case.fee_rate, @sampling.seed, u32(number))
+      visit(future, @close(future))
+    }
+  }
+}
+
+// To the nearest whole number. Halves round up whatever their sign, so that taking a fixed amount
+// off every future takes exactly that off the average.
+pub fn average(total: i128, count: Int) -> Int {
+  require count > 0
+
+  Int((2 * total + count).floor_div(2 * i128(count)))
+}
+
+// What the client keeps by going on, on average.
+pub fn average_keeps(case: Case, sampling: Sampling) -> Int {
+  trials = Trials(case, sampling)
+  totals = parallel.filled_by(sampling.futures.ceil_div(batch_size), batch => {
+    first = batch * batch_size
+    var total = 0
+    trials.each(first, min(batch_size, sampling.futures - first), (_, statement) => {
+      total += statement.keeps
+    })
+
+    total
+  })
+
+  average(totals.sum(total => i128(total)), sampling.futures)
+}
+
+pub fn offer_statement(case: Case) -> Statement {
+  ledger.settle(case.terms, case.offer, case.fee_rate)
+}

@@ -1,0 +1,57 @@
+import ./casefile
+import ./generated { any_case }
+import ./ledger { Terms }
+
+test "a linked case comes out as its decision tree does by hand" {
+  case = casefile.read("""
+    offer $1
+    fee 25%
+    issue expert
+      chance 70%
+    stage motion
+      costs $1,000 to $3,000
+      if expert: chance 90%
+      otherwise: chance 40%
+      if no: end
+    stage trial
+      fee 40%
+      costs $10,000
+      if expert: chance 80%
+      otherwise: chance 25%
+      if yes: award $50,000 to $200,000, likely $80,000
+      if no: owe $5,000
+    """)
+
+  // The case reaches trial in .63 + .12 = .75 of futures, and wins in .504 + .03 = .534. So the
+  // client keeps .534 * .6 * $110,000 - $2,000 - .75 * $10,000 - .216 * $5,000 = $24,664. Had the
+  // two stages not been linked, it would be about $20,560. The standard error here is about $180.
+  expect (average_keeps(case, Sampling { futures: 40_000 }) - 24_664_00).abs() < 600_00
+}
+
+test "waiting compounds by the year" {
+  case = casefile.read("offer $1\nfee 0%\nwaiting costs 25% a year\nstage a\nmonths 24\naward $100")
+  expect average_keeps(case, Sampling { futures: 2 }) == 64_00
+}
+
+test "both engines give the same average" (size: u8, seed: u32) {
+  case = any_case(size)
+  expect average_keeps(case, Sampling { futures: 100, seed })
+    == average_keeps(case, Sampling { futures: 100, seed, engine: :plain })
+}
+
+test "money that the client has spent never moves the comparison" (size: u8, seed: u32) {
+  spent = any_case(size)
+  fresh = Case { ..spent, terms: Terms { ..spent.terms, already_paid: 0 } }
+  sampling = Sampling { futures: 70, seed }
+  expect average_keeps(spent, sampling) - offer_statement(spent).keeps
+    == average_keeps(fresh, sampling) - offer_statement(fresh).keeps
+}
+
+test "going on to win the offer at once, for nothing, is the same as taking it" (size: u8) {
+  case = any_case(size)
+  win = casefile.read("offer $1\nfee 0%\nstage a\naward $54,321.99")
+  same = Case { ..case, offer: 54_321_99, stages: win.stages }
+  expect average_keeps(same, Sampling { futures: 2 }) == offer_statement(same).keeps
+}
+
+expect [average(5, 2), average(-5, 2), average(-7, 3)] == [3, -2, -2]
