@@ -1,0 +1,70 @@
+import ./casefile
+import ./generated { any_case }
+
+const coin_toss = """
+  offer $1
+  fee 0%
+  already paid $7
+  can afford to lose $100
+  stage trial
+    chance 50%
+    months 3
+    if yes: award $1,100
+    costs $100
+    if no: end as Lost
+  """
+
+test "a coin toss has two outcomes" {
+  summary = Summary(casefile.read(coin_toss), Sampling { futures: 10_000 })
+  losses = summary.count_below(0)
+  expect 4800 < losses < 5200
+  expect summary.tally.endings == [
+    Ending {
+      futures: 10_000 - losses,
+      keeps: (10_000 - losses) * 993_00,
+      delay: (10_000 - losses) * 30,
+    },
+    Ending { futures: losses, keeps: losses * -107_00, delay: losses * 30 },
+  ]
+  expect [0, 45, 55, 100].map(percent => summary.percentile(percent))
+    == [-107_00, -107_00, 993_00, 993_00]
+
+  // The standard deviation is $550, and 1.96 * $550 / 100 is $10.78.
+  expect 10_77 <= summary.sampling_error() <= 10_79
+}
+
+test "a loss is unaffordable only above the limit, and spent money isn't part of it" {
+  at_limit = Summary(casefile.read(coin_toss), Sampling { futures: 100 }).tally
+  expect (at_limit.unaffordable, at_limit.most_to_pay) == (0, 100_00)
+  expect at_limit.paying == at_limit.endings[1].futures
+
+  dearer = casefile.read(coin_toss.replace("costs $100", "costs $100.01"))
+  expect Summary(dearer, Sampling { futures: 100 }).tally.unaffordable == at_limit.paying
+}
+
+test "batches add up to what one future at a time gives" {
+  case = casefile.read(coin_toss.replace("costs $100", "costs $50 to $150"))
+  sampling = Sampling { futures: batch_size + 65 }
+  var tally = Tally(case), keeps = List<Int>()
+  Trials(case, Sampling { ..sampling, engine: :plain })
+    .each(0, sampling.futures, (future, statement) => {
+      tally.add(case, future, statement)
+      keeps.push(statement.keeps)
+    })
+
+  summary = Summary(case, sampling)
+  expect summary.tally == tally
+  expect summary.keeps == keeps.sorted()
+  expect summary.average.keeps == trials.average_keeps(case, sampling)
+}
+
+test "the average statement ends at the average, and has spent money in full" (
+  size: u8,
+  seed: u32,
+) {
+  case = any_case(size)
+  summary = Summary(case, Sampling { futures: 77, seed })
+  expect summary.average.keeps == average(summary.keeps.sum(), 77)
+  expect summary.average.deductions[Int(Deduction.already_paid)] == case.terms.already_paid
+  expect summary.average.deductions.all(amount => amount >= 0)
+}
