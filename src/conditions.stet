@@ -33,6 +33,7 @@ fn Names.find_test(self, text: Str, here: Size) -> Test? {
 // since a name such as "pain and suffering" was split like a list of tests.
 fn Names.first_test(self, pieces: [Str], here: Size) -> (Test, Size) {
   require pieces.size > 0
+  claim if succeeds { 1 <= result.1 <= pieces.size }
 
   for count in reverse 1..pieces.size + 1 {
     if @find_test(pieces[..count].join(" and "), here) is some(test) { return (test, count) }

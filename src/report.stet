@@ -1,0 +1,130 @@
+// Words the results for a lawyer and her client to read together.
+import unicode { Align }
+import unicode/wrapping
+import ./figures { dollars, exact_dollars, frequency }
+import ./lawsuit { Case }
+import ./ledger
+import ./summary { Breakdown, Deduction, Summary, is_unaffordable }
+import ./trials { Sampling, average, offer_statement }
+
+const text_width = 78.0
+
+type Page { text: Text = "" }
+
+fn Page.heading(edit self, title: Str) {
+  if not @text.is_empty() { @text.add("\n") }
+  @text.add("{title}\n")
+}
+
+fn Page.say(edit self, paragraph: Str) {
+  for row in wrapping.at_spaces(paragraph, text_width, word => F64(word.char_count())) {
+    @text.add("  {row}\n")
+  }
+}
+
+fn Page.table(edit self, rows: [List<Text>], alignments: [Align]) {
+  for row in unicode.format_table(rows, alignments).lines() { @text.add("  {row}\n") }
+}
+
+// Rounds up, so that an offer of this many dollars is enough.
+fn offer_to_keep(case: Case, target: Int) -> Text {
+  offer = ledger.break_even_offer(case.terms, case.fee_rate, target) else return "none"
+  dollars(offer.round_up(100))
+}
+
+fn months(tenths: Int) -> Text { "{tenths / 10}.{tenths % 10}" }
+
+fn verdict(gap: Int, sampling_error: Int) -> Text {
+  if gap == 0 and sampling_error == 0 { return "The two come out even." }
+  size = if gap.abs() < 100 { exact_dollars(gap.abs()) } else { dollars(gap.abs()) }
+  if gap.abs() <= sampling_error {
+    return "On average the two are too close to call: they're {size} apart, which is within the "
+      + "sampling error."
+  }
+
+  "On average, {if gap > 0 { "going on" } else { "settling" }} comes out {size} ahead."
+}
+
+fn Page.comparison(edit self, case: Case, summary: Summary) {
+  (settled, going_on) = (offer_statement(case).keeps, summary.average.keeps)
+  futures = summary.keeps.size
+  delay = months(average(summary.tally.endings.sum(ending => ending.delay), futures))
+  rows: List<List<Text>> = [
+    ["The offer", dollars(case.offer)],
+    ["Settling leaves the client", dollars(settled), "now, for certain"],
+    ["Going on leaves the client", dollars(going_on), "on average, in {delay} months"],
+    ["The break-even offer", offer_to_keep(case, going_on)],
+  ]
+  less = frequency(summary.count_below(settled), futures)
+  more = frequency(futures - summary.count_below(settled + 1), futures)
+
+  @heading("Settle or keep going")
+  @table(rows, [:left, :right, :left])
+  @text.add("\n")
+  @say(verdict(going_on - settled, summary.sampling_error()))
+  @say("Going on leaves less than settling in {less} of futures, and more in {more}.")
+}
+
+fn Page.risk(edit self, case: Case, summary: Summary) {
+  (tally, futures) = (summary.tally, summary.keeps.size)
+  @heading("The risk of a loss")
+  if tally.paying == 0 {
+    @say("Going on left the client with no bill to pay in any future played.")
+  } else {
+    @say(
+      "Going on leaves the client with a bill to pay in {frequency(tally.paying, futures)} of futures."
+    )
+    if case.affordable_loss is some(limit) {
+      often = frequency(tally.unaffordable, futures)
+      @say("In {often} of futures, it's above the {dollars(limit)} that the client can afford.")
+    }
+
+    @say("The largest bill in any future played is {dollars(tally.most_to_pay)}.")
+  }
+
+  settled = offer_statement(case)
+  if settled.left_to_pay == 0 {
+    @say("Settling leaves no bill to pay.")
+  } else {
+    warning = if is_unaffordable(case, settled) { ", which the client can't afford" } else { "" }
+    @say("Settling leaves a bill of {dollars(settled.left_to_pay)}{warning}.")
+  }
+}
+
+fn Page.statements(edit self, case: Case, summary: Summary) {
+  (settled, going_on) = (Breakdown.of(offer_statement(case)), summary.average)
+  var rows: List<List<Text>> = [
+    ["", "Settling", "Going on (average)"],
+    ["Recovery", exact_dollars(settled.recovery), exact_dollars(going_on.recovery)],
+  ]
+  for at, deduction in Deduction.all {
+    (left, right) = (settled.deductions[at], going_on.deductions[at])
+    if left != 0 or right != 0 {
+      rows.push([deduction.title, exact_dollars(-left), exact_dollars(-right)])
+    }
+  }
+
+  rows.push(["The client keeps", exact_dollars(settled.keeps), exact_dollars(going_on.keeps)])
+  @heading("Where the money goes")
+  @table(rows, [:left, :right, :right])
+}
+
+fn Page.caveats(edit self, sampling: Sampling, summary: Summary) {
+  @heading("About these figures")
+  @say(
+    "They're only as good as the estimates. They come from {sampling.futures.with_commas()} "
+      + "futures (seed {sampling.seed}), so the average has a sampling error of "
+      + "{dollars(summary.sampling_error())} either way, with 95% confidence."
+  )
+}
+
+pub fn write(case: Case, sampling: Sampling) -> Text {
+  summary = Summary(case, sampling)
+  var page = Page {}
+  if not case.title.is_empty() { page.heading(case.title) }
+  page.comparison(case, summary)
+  page.risk(case, summary)
+  page.statements(case, summary)
+  page.caveats(sampling, summary)
+  page.text
+}

@@ -1,0 +1,28 @@
+import ./casefile
+
+// The report with each run of spaces and line breaks as one space.
+fn words_of(case_text: Str, futures: Int = 100) -> Text {
+  write(casefile.read(case_text), Sampling { futures }).words().list().join(" ")
+}
+
+test "a gap within the sampling error isn't called" {
+  expect words_of("offer $50\nfee 0%\nstage a\naward $0 to $100").contains("too close to call")
+  expect words_of("offer $50\nfee 0%\nstage a\naward $50").contains("The two come out even.")
+  expect words_of("offer $50\nfee 0%\nstage a\naward $40").contains("settling comes out $10 ahead")
+}
+
+test "the break-even offer rounds up, and may be nothing or out of reach" {
+  expect words_of("offer $5\nfee 0%\nstage a\naward $9.01").contains("break-even offer $10 ")
+  expect words_of("offer $5\nfee 0%\nstage a\ncosts $9").contains("break-even offer $0 ")
+  expect words_of("offer $5\nfee 100%\nstage a\nfee 0%\naward $9")
+    .contains("break-even offer none ")
+}
+
+test "a loss is reported on either side" {
+  words =
+    words_of("offer $5\nfee 0%\nalready advanced $25\ncan afford to lose $10\nstage a\nowe $9")
+  expect words.contains("a bill to pay in 100.0% of futures.")
+  expect words.contains("The largest bill in any future played is $34.")
+  expect words.contains("In 100.0% of futures, it's above the $10 that the client can afford.")
+  expect words.contains("Settling leaves a bill of $20, which the client can't afford.")
+}
