@@ -1,6 +1,7 @@
 // Words the results for a lawyer and her client to read together.
 import unicode { Align }
 import unicode/wrapping
+import ./chart
 import ./figures { dollars, exact_dollars, frequency }
 import ./lawsuit { Case }
 import ./ledger
@@ -91,6 +92,48 @@ fn Page.risk(edit self, case: Case, summary: Summary) {
   }
 }
 
+table Landmark  | percentile: Int | title: Str {
+  worst         | 0               | "Worst future played"
+  low           | 10              | "1 in 10 is at or below"
+  lower_quarter | 25              | "1 in 4 is at or below"
+  middle        | 50              | "The middle future"
+  upper_quarter | 75              | "1 in 4 is at or above"
+  high          | 90              | "1 in 10 is at or above"
+  best          | 100             | "Best future played"
+}
+
+fn Page.spread(edit self, case: Case, summary: Summary) {
+  var rows: List<List<Text>> = [["", "Client keeps", "An offer to match it"]]
+  for landmark in Landmark.all {
+    kept = summary.percentile(landmark.percentile)
+    rows.push([landmark.title, dollars(kept), offer_to_keep(case, kept)])
+  }
+
+  @heading("The spread of what the client keeps by going on")
+  @table(rows, [:left, :right, :right])
+  @text.add("\n")
+  @table(chart.rows(summary, offer_statement(case).keeps), [:right, :right, :left])
+}
+
+fn Page.endings(edit self, case: Case, summary: Summary) {
+  var rows: List<List<Text>> = [["", "Futures", "Average kept", "Months"]]
+
+  // Named endings come in the order of the case file, and then the one past its last stage.
+  for at in List.filled_by(case.endings.size, at => (at + 1) % case.endings.size) {
+    ending = summary.tally.endings[at]
+    if ending.futures == 0 { continue }
+    rows.push([
+      case.endings[at],
+      frequency(ending.futures, summary.keeps.size),
+      dollars(average(ending.keeps, ending.futures)),
+      months(average(ending.delay, ending.futures)),
+    ])
+  }
+
+  @heading("How the case ends")
+  @table(rows, [:left, :right, :right, :right])
+}
+
 fn Page.statements(edit self, case: Case, summary: Summary) {
   (settled, going_on) = (Breakdown.of(offer_statement(case)), summary.average)
   var rows: List<List<Text>> = [
@@ -124,6 +167,8 @@ pub fn write(case: Case, sampling: Sampling) -> Text {
   if not case.title.is_empty() { page.heading(case.title) }
   page.comparison(case, summary)
   page.risk(case, summary)
+  page.spread(case, summary)
+  page.endings(case, summary)
   page.statements(case, summary)
   page.caveats(sampling, summary)
   page.text

@@ -1,4 +1,5 @@
 import ./casefile
+import ./plain
 
 // The report with each run of spaces and line breaks as one space.
 fn words_of(case_text: Str, futures: Int = 100) -> Text {
@@ -25,4 +26,31 @@ test "a loss is reported on either side" {
   expect words.contains("The largest bill in any future played is $34.")
   expect words.contains("In 100.0% of futures, it's above the $10 that the client can afford.")
   expect words.contains("Settling leaves a bill of $20, which the client can't afford.")
+}
+
+test "the spread and the endings" {
+  text = """
+    offer $500
+    fee 50%
+    stage motion
+      chance 50%
+      months 2
+      if no: owe $10
+      if no: end as Lost
+    stage trial
+      chance 100%
+      months 3
+      award $2,000
+      if no: end as Never
+    """
+  stages = casefile.read(text).stages
+  lost = List
+    .filled_by(100, number => plain.follow(stages, 0, 1, u32(number)))
+    .count(future => future.recovery == 0)
+  words = words_of(text)
+  expect words.contains("Worst future played -$10 $0 1 in 10 is at or below -$10 $0")
+  expect words.contains("1 in 10 is at or above $1,000 $2,000 Best future played $1,000 $2,000")
+  expect words.contains(
+    "Months Lost {lost}.0% -$10 2.0 After trial {100 - lost}.0% $1,000 5.0 Where"
+  )
 }
