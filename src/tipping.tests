@@ -1,0 +1,70 @@
+import ./casefile
+import ./generated { any_case }
+import ./ledger
+
+fn lead_of(case: Case, sampling: Sampling) -> Int {
+  average_keeps(case, sampling) - offer_statement(case).keeps
+}
+
+fn tipping_points(text: Str, futures: Int = 2) -> List<Int?> {
+  (case, sampling) = (casefile.read(text), Sampling { futures })
+  lead = lead_of(case, sampling)
+  estimates(case).map(estimate => tipping_point(case, sampling, estimate, lead))
+}
+
+test "amounts and rates tip where arithmetic says, and a tie counts for settling" {
+  // Going on leaves $1,000 * 80% - $200 - $1 = $599.
+  stages = "fee 0%\nstage a\naward $1,000\nkeep 80%\ncosts $200\nowe $1\ncap $5,000\nfee 0%"
+  expect tipping_points("offer $499\n{stages}") == [87, 70, 150, none]
+  expect tipping_points("offer $699\n{stages}") == [113, 91, 49, none]
+}
+
+test "a chance tips where it makes the gamble worth the offer" {
+  [chance, _] = tipping_points(
+    "offer $305\nfee 0%\nstage a\nchance 60%\nif yes: award $1,000",
+    50_000,
+  ) else panic("there are two estimates")
+  expect chance == 30
+}
+
+test "a delay and the cost of waiting can tip it" {
+  // $121 is worth $100 after two years at 10%, or one at 21%.
+  expect tipping_points(
+    "offer $100.01\nfee 0%\nwaiting costs 10% a year\nstage a\nmonths 12\naward $121"
+  ) == [200, 90, 21]
+}
+
+test "a rate between whole percents can tip at the one next to it" {
+  expect tipping_points("offer $124\nfee 0%\nstage a\naward $1,000\nkeep 12.5%")[1] == 12
+  expect tipping_points("offer $126\nfee 0%\nstage a\naward $1,000\nkeep 12.5%")[1] == 13
+}
+
+test "a cap that bends the line doesn't hide the point" {
+  expect tipping_points("offer $99\nfee 0%\nstage a\naward $1,000\ncap $100") == [9]
+}
+
+test "the largest case can be stretched" {
+  most = "$10,000,000,000"
+  expect tipping_points("offer {most}\nfee 0%\nstage a\naward {most}\ncosts {most}") == [201, none]
+}
+
+test "an amount tips where a scan of every percent says" (size: u8, which: u8) {
+  (case, sampling) = (any_case(size % 3), Sampling { futures: 4 })
+  amounts = estimates(case).filter(estimate => estimate.scale == :amounts)
+  if amounts.is_empty() { return }
+  estimate = amounts[Int(which) % amounts.size]
+
+  // An offer that's close to even gives most estimates a point to find.
+  going_on = average_keeps(case, sampling)
+  close = Case {
+    ..case,
+    offer: Int(ledger.break_even_offer(case.terms, case.fee_rate, going_on) else 0) * 9 / 10,
+  }
+
+  lead = lead_of(close, sampling)
+  scanned = List
+    .filled_by(301, percent => percent)
+    .filter(percent => reverses(lead, lead_at(close, sampling, estimate.place, percent)))
+    .min_by(percent => (percent - 100).abs())
+  expect tipping_point(close, sampling, estimate, lead) == scanned
+}
