@@ -6,7 +6,9 @@ import ./figures { dollars, exact_dollars, frequency }
 import ./lawsuit { Case }
 import ./ledger
 import ./summary { Breakdown, Deduction, Summary, is_unaffordable }
+import ./tipping { Estimate, Scale, estimates, tipping_point }
 import ./trials { Sampling, average, offer_statement }
+import ./units { max_stretch }
 
 const text_width = 78.0
 
@@ -152,6 +154,64 @@ fn Page.statements(edit self, case: Case, summary: Summary) {
   @table(rows, [:left, :right, :right])
 }
 
+fn describe(estimate: Estimate) -> Text {
+  if estimate.stage_name.is_empty() { return estimate.source.text }
+  "{estimate.stage_name}: {estimate.source.text}"
+}
+
+fn describe_move(scale: Scale, percent: Int) -> Text {
+  is_lower = scale.distance(percent) < 0
+  match scale {
+    :rate(_) => "{if is_lower { "down" } else { "up" }} to {percent}%"
+    :amounts => "{(percent - 100).abs()}% {if is_lower { "lower" } else { "higher" }}"
+  }
+}
+
+fn Page.reversals(edit self, case: Case, sampling: Sampling, summary: Summary) {
+  lead = summary.average.keeps - offer_statement(case).keeps
+  var points = List<(Estimate, Int)>(), safe = List<List<Text>>()
+  for estimate in estimates(case).sorted_by(estimate => estimate.source.line) {
+    if tipping_point(case, sampling, estimate, lead) is some(percent) {
+      points.push((estimate, percent))
+    } else {
+      safe.push(["line {estimate.source.line}", describe(estimate)])
+    }
+  }
+
+  // Points of a rate and percents of an amount can't be compared, so rates come first.
+  points.sort_by(((estimate, percent)) => {
+    (estimate.scale == :amounts, estimate.scale.distance(percent).abs())
+  })
+
+  @heading("Which estimates could reverse the comparison")
+  if points.is_empty() {
+    @say("No estimate could by itself.")
+  } else {
+    other_side = if lead > 0 { "settling at least as good" } else { "going on better" }
+    @say(
+      "Any one of these changes would make {other_side} on average. Odds and rates come "
+        + "first and then amounts, each with the smallest change at the top."
+    )
+    @text.add("\n")
+    @table(
+      points.map(((estimate, percent)) => {
+        [describe_move(estimate.scale, percent), "line {estimate.source.line}", describe(estimate)]
+      }),
+      [:right, :left, :left],
+    )
+  }
+
+  if not safe.is_empty() {
+    @text.add("\n")
+    @say(
+      "These don't reverse it alone, with a rate anywhere from 0% to 100%, or an amount from "
+        + "nothing to {max_stretch} times as much:"
+    )
+    @text.add("\n")
+    @table(safe, [:left, :left])
+  }
+}
+
 fn Page.caveats(edit self, sampling: Sampling, summary: Summary) {
   @heading("About these figures")
   @say(
@@ -170,6 +230,7 @@ pub fn write(case: Case, sampling: Sampling) -> Text {
   page.spread(case, summary)
   page.endings(case, summary)
   page.statements(case, summary)
+  page.reversals(case, sampling, summary)
   page.caveats(sampling, summary)
   page.text
 }

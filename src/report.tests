@@ -54,3 +54,16 @@ test "the spread and the endings" {
     "Months Lost {lost}.0% -$10 2.0 After trial {100 - lost}.0% $1,000 5.0 Where"
   )
 }
+
+test "estimates are listed by how little they have to move" {
+  stages = "fee 0%\nstage a\ncosts $200\nowe $1\naward $1,000\nkeep 80%"
+  expect words_of("offer $499\n{stages}").contains(
+    "settling at least as good on average. Odds and rates come first and then amounts, each with "
+      + "the smallest change at the top. down to 70% line 7 a: keep 80% "
+      + "13% lower line 6 a: award $1,000 50% higher line 4 a: costs $200 These don't"
+  )
+  expect words_of("offer $699\n{stages}").contains("would make going on better")
+  expect words_of("offer $699\n{stages}").contains("up to 91% line 7")
+  expect words_of("offer $699\n{stages}").contains("as much: line 5 a: owe $1 About")
+  expect words_of("offer $9,000\n{stages}").contains("No estimate could by itself.")
+}
