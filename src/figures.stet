@@ -99,6 +99,8 @@ pub fn dollars(cents: Int) -> Text {
   "{if cents < 0 and rounded > 0 { "-" } else { "" }}${rounded.with_commas()}"
 }
 
+pub fn months(tenths: Int) -> Text { "{tenths / 10}.{tenths % 10}" }
+
 // Writes a count as a percentage. Something that can happen is never 0.0%, and something that can
 // fail to is never 100.0%.
 pub fn frequency(count: Int, out_of: Int) -> Text {

@@ -2,6 +2,7 @@
 import cli
 import io
 import system
+import ./audit
 import ./casefile
 import ./lawsuit { Case }
 import ./report
@@ -12,6 +13,7 @@ data Options {
   file: cli.FileOrDash,              // the case file, or - for standard input
   futures: FutureCount = 1_000_000,  // how many futures to play
   seed: u32 = 1,                     // another seed plays other futures
+  csv: Bool,                         // list each future's closing statement, in place of the report
   plain: Bool,                       // use the slow plain version, which gives the same results
 }
 
@@ -37,7 +39,9 @@ fn run(options: Options) {
     engine: if options.plain { :plain } else { :lanes },
   }
 
-  io.with_stdout(add => add(report.write(case, sampling))) catch e {
+  io.with_stdout(add => {
+    if options.csv { audit.write(case, sampling, add) } else { add(report.write(case, sampling)) }
+  }) catch e {
     fail Failure.write_failed("the output is incomplete: {e.text()}")
   }
 }

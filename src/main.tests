@@ -47,6 +47,16 @@ test "a case with no uncertainty is reported to the cent" with scenarios {
   })
 }
 
+test "--csv lists the offer's statement, and then each future's" with scenarios {
+  with_tool(() => {
+    expect run_command("sure -n 2 --csv").stdout.lines()[1..] == [
+      "offer,Settled,0.0,30000.00,10000.00,0.00,1000.00,0.00,500.00,18500.00,0.00,0.00,18500.00",
+      "1,After trial,12.0,50000.00,20000.00,0.00,6000.00,0.00,500.00,23500.00,0.00,0.00,23500.00",
+      "2,After trial,12.0,50000.00,20000.00,0.00,6000.00,0.00,500.00,23500.00,0.00,0.00,23500.00",
+    ]
+  })
+}
+
 test "the plain version prints the same report, and another seed doesn't" with scenarios {
   with_tool(() => {
     fast = run_command("- -n 100", input: example)

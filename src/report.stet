@@ -2,7 +2,7 @@
 import unicode { Align }
 import unicode/wrapping
 import ./chart
-import ./figures { dollars, exact_dollars, frequency }
+import ./figures { dollars, exact_dollars, frequency, months }
 import ./lawsuit { Case }
 import ./ledger
 import ./summary { Breakdown, Deduction, Summary, is_unaffordable }
@@ -34,8 +34,6 @@ fn offer_to_keep(case: Case, target: Int) -> Text {
   offer = ledger.break_even_offer(case.terms, case.fee_rate, target) else return "none"
   dollars(offer.round_up(100))
 }
-
-fn months(tenths: Int) -> Text { "{tenths / 10}.{tenths % 10}" }
 
 fn verdict(gap: Int, sampling_error: Int) -> Text {
   if gap == 0 and sampling_error == 0 { return "The two come out even." }

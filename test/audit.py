@@ -1,0 +1,32 @@
+#!/usr/bin/env python3
+"""Checks the built program's closing statements from outside, and its report against them."""
+import csv
+import os
+import pathlib
+import subprocess
+from decimal import Decimal
+
+FUTURES = 20_001
+PARTS = "client_share percentage_fee hourly_fees client_costs owed_to_other_side already_paid"
+
+
+def run(case, *options):
+    command = [os.environ["PROGRAM"], str(case), "-n", str(FUTURES), *options]
+    return subprocess.run(command, check=True, capture_output=True, text=True).stdout
+
+
+cases = sorted((pathlib.Path(__file__).parent.parent / "examples").glob("*.case"))
+assert cases
+for case in cases:
+    listing = run(case, "--csv")
+    assert listing == run(case, "--csv", "--plain"), case
+    offer, *futures = csv.DictReader(listing.splitlines())
+    assert len(futures) == FUTURES
+
+    for row in [offer, *futures]:
+        assert Decimal(row["recovery"]) == sum(Decimal(row[part]) for part in PARTS.split()), row
+        assert row["already_paid"] == offer["already_paid"], row
+
+    average = sum(Decimal(row["keeps"]) for row in futures) / FUTURES
+    [line] = [line for line in run(case).splitlines() if line.startswith("  The client keeps")]
+    assert line.split()[-2:] == [f"${Decimal(offer['keeps']):,}", f"${average:,.2f}"], line
