@@ -9,6 +9,7 @@ import ./lawsuit { Account, Condition, Future, Stage, Step, last_ending }
 import ./units { Rate, certain, share_of }
 
 const width = 64
+const group = 16  // the rolls in one 64-byte vector
 
 type Row = [Int; width]
 type Luck = [u32; width]
@@ -46,35 +47,65 @@ inline fn roll_yes(die: u32, luck: Luck, chance: Rate) -> u64 {
   masks.bitmask_x64(lane => dice.roll(die, luck[lane]) <= highest_yes)
 }
 
-// Adds a pick from `range` to `lanes`. The sums can't wrap, since a case file's amounts are limited
-// in total, and a Future checks their range as it's read out.
+// Adds `low` and a random part to `lanes`. `scale` makes that part from a roll's first fraction, or
+// from the larger and the smaller of its two. The sums can't wrap, since a case file's amounts are
+// limited in total.
+//
+// Each loop is over one vector of rolls. A single loop over all the lanes isn't vectorized.
+inline fn add_scaled(
+  edit row: Row,
+  lanes: u64,
+  low: Int,
+  die: u32,
+  luck: Luck,
+  scale: fn(u32, u32, u32) -> u64,
+) {
+  for start in 0..width by group {
+    var first = [u32(0); group], larger = [u32(0); group], smaller = [u32(0); group]
+    for k in 0..group {
+      rolled = dice.roll(die, luck[start + k])
+      first[k] = (rolled >> 15) | 1
+      second = ((rolled & 0xffff) << 1) | 1
+      (larger[k], smaller[k]) = (max(first[k], second), min(first[k], second))
+    }
+
+    var picks = [0; group]
+    for k in 0..group {
+      rounded = scale(first[k], larger[k], smaller[k]) +% (1 << (fraction_bits - 1))
+      picks[k] = low +% Int(rounded >> fraction_bits)
+    }
+
+    for k in 0..group {
+      row[start + k] = row[start + k] +% if has_lane(lanes, start + k) { picks[k] } else { 0 }
+    }
+  }
+}
+
+// Vectors multiply 32-bit numbers much faster than 64-bit ones, and those reach $42 million.
 inline fn add_picks(edit row: Row, lanes: u64, range: Range, die: u32, luck: Luck) {
-  if range.low == range.high {
-    for lane in 0..width {
-      row[lane] = row[lane] +% if has_lane(lanes, lane) { range.low } else { 0 }
-    }
-
-    return
+  (low, span) = (range.low, range.high - range.low)
+  if span == 0 {
+    return add_scaled(edit row, lanes, low, die, luck, (_, _, _) => 0)
   }
 
-  half = 1 << (fraction_bits - 1)
-  if range.likely is some(likely) {
-    (rise, fall) = (likely - range.low, range.high - likely)
-    for lane in 0..width {
-      rolled = dice.roll(die, luck[lane])
-      (first, second) = ((rolled >> 15) | 1, ((rolled & 0xffff) << 1) | 1)
-      scaled = rise *% Int(max(first, second)) +% fall *% Int(min(first, second))
-      pick = range.low +% ((scaled +% half) >> fraction_bits)
-      row[lane] = row[lane] +% if has_lane(lanes, lane) { pick } else { 0 }
+  some(likely) = range.likely else {
+    if u32.of(span) is some(narrow) {
+      return add_scaled(edit row, lanes, low, die, luck, (first, _, _) => u64(narrow) *% u64(first))
     }
-  } else {
-    span = range.high - range.low
-    for lane in 0..width {
-      scaled = span *% Int((dice.roll(die, luck[lane]) >> 15) | 1)
-      pick = range.low +% ((scaled +% half) >> fraction_bits)
-      row[lane] = row[lane] +% if has_lane(lanes, lane) { pick } else { 0 }
-    }
+
+    return add_scaled(edit row, lanes, low, die, luck, (first, _, _) => u64(span) *% u64(first))
   }
+
+  (rise, fall) = (u64(likely - low), u64(range.high - likely))
+  if (u32.of(rise), u32.of(fall)) is (some(narrow_rise), some(narrow_fall)) {
+    return add_scaled(edit row, lanes, low, die, luck, (_, larger, smaller) => {
+      u64(narrow_rise) *% u64(larger) +% u64(narrow_fall) *% u64(smaller)
+    })
+  }
+
+  add_scaled(edit row, lanes, low, die, luck, (_, larger, smaller) => {
+    rise *% u64(larger) +% fall *% u64(smaller)
+  })
 }
 
 inline fn set_lanes(edit row: [u32; width], lanes: u64, value: u32) {

@@ -26,6 +26,9 @@ test "they match for any number of futures, and at the largest amounts" {
       chance 50%
       award $0 to $10,000,000,000, likely $9,999,999,999
       costs $0 to $10,000,000,000
+      owe $0 to $42,949,672.95
+      owe $0 to $42,949,672.96
+      owe $0 to $85,899,345.90, likely $42,949,672.95
       if yes: keep 99.99%
     """)
   count = each(0, 1, 63, 64, 65, 129)

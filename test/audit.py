@@ -15,8 +15,13 @@ def run(case, *options):
     return subprocess.run(command, check=True, capture_output=True, text=True).stdout
 
 
-cases = sorted((pathlib.Path(__file__).parent.parent / "examples").glob("*.case"))
-assert cases
+def dollars(amount):
+    return f"{'-' if amount < 0 else ''}${abs(amount):,.2f}"
+
+
+project = pathlib.Path(__file__).parent.parent
+cases = [*project.glob("examples/*.case"), project / "test/extremes.case"]
+assert len(cases) > 1
 for case in cases:
     listing = run(case, "--csv")
     assert listing == run(case, "--csv", "--plain"), case
@@ -29,4 +34,4 @@ for case in cases:
 
     average = sum(Decimal(row["keeps"]) for row in futures) / FUTURES
     [line] = [line for line in run(case).splitlines() if line.startswith("  The client keeps")]
-    assert line.split()[-2:] == [f"${Decimal(offer['keeps']):,}", f"${average:,.2f}"], line
+    assert line.split()[-2:] == [dollars(Decimal(offer["keeps"])), dollars(average)], line
