@@ -7,14 +7,14 @@ const longest_bar = 30
 
 // The narrowest band of 1, 2 or 5 dollars times a power of ten that doesn't need too many.
 fn band_width(low: Int, high: Int) -> Int {
-  var power = 100
-  loop {
+  for exponent in 2..18 {
+    power = 10.pow(exponent)
     for width in [power, 2 * power, 5 * power] {
       if high.floor_div(width) - low.floor_div(width) < most_bands { return width }
     }
-
-    power *= 10
   }
+
+  panic("amounts are limited")
 }
 
 // The futures that keep at least `from` and less than `to`. The outer bands may be open.

@@ -125,6 +125,10 @@ spec fn agreed_fee_base(terms: Terms, outcome: Outcome) -> Int {
 
 // An offer is an outcome with no more costs and no wait.
 pub fn settle(terms: Terms, offer: Amount, fee_rate: Rate) -> Statement {
+  claim result.recovery == offer and result.already_paid == terms.already_paid
+  claim result.client_costs + result.lawyer_costs == terms.already_advanced
+  claim result.hourly_fees == 0 and result.owed_to_other_side == 0 and result.cost_of_waiting == 0
+
   close(terms, Outcome { recovery: offer, fee_rate })
 }
 

@@ -68,3 +68,26 @@ test "an amount tips where a scan of every percent says" (size: u8, which: u8) {
     .min_by(percent => (percent - 100).abs())
   expect tipping_point(close, sampling, estimate, lead) == scanned
 }
+
+const example: [u8] = embed "../examples/rivera.case"
+
+test "writing a reported rate into the case file reverses it, and one point less far doesn't" {
+  text = example.utf8() else panic("the example is text")
+  (case, sampling) = (casefile.read(text), Sampling { futures: 1000 })
+  lead = lead_of(case, sampling)
+  var checked = 0
+  for estimate in estimates(case) {
+    :rate(rate) = estimate.scale else continue
+    point = tipping_point(case, sampling, estimate, lead) else continue
+    for percent in [point, point - estimate.scale.distance(point).sign()] {
+      var rows = text.lines().map(row => Text(row))
+      rows[estimate.source.line - 1] = estimate.source.text.replace("{rate / 300}%", "{percent}%")
+      edited = lead_of(casefile.read(rows.join("\n")), sampling)
+      expect ((edited > 0) != (lead > 0)) == (percent == point)
+    }
+
+    checked += 1
+  }
+
+  expect checked >= 5
+}

@@ -1,0 +1,20 @@
+#!/bin/sh
+# Runs the most futures at the largest amount, where totals outgrow 64 bits, and a very long case.
+set -eu
+
+cat > most.case <<'END'
+offer $10,000,000,000
+fee 0%
+stage trial
+  award $10,000,000,000
+END
+"$PROGRAM" most.case -n 100000000 > report
+grep -q 'The client keeps  *\$10,000,000,000.00  *\$10,000,000,000.00' report
+grep -q '1% higher  line 4' report
+
+printf 'offer $1\nfee 0%%\n' > long.case
+for stage in $(seq 500); do
+  printf 'stage s%d\nchance 99.9%%\ncosts $1 to $9\nif yes: award $20\nif no: end\n' "$stage"
+done >> long.case
+"$PROGRAM" long.case -n 1000 > report
+grep -q 'After s500' report
