@@ -18,3 +18,23 @@
 5. The break-even offer is the least that leaves the client as much as going on does on average.
 6. The client is never charged more than the fee agreement allows.
 7. An estimate that's reported to reverse the comparison does reverse it.
+
+## Other rules
+- A tie on average counts for settling. A gap within the sampling error is "too close to call".
+- The break-even offer is shown rounded up to a dollar, and is taken today at the opening fee rate.
+- Waiting compounds yearly, and only shrinks what the client comes out ahead by. A loss counts in
+  full, and so does spent money.
+- A bill is what the client is short when the case ends. It leaves out what's already paid, and
+  doesn't say whether the client could carry the fees and costs until then.
+- A fee that's taken after costs deducts advanced and future costs, and not `already paid`. To have
+  it deduct costs that the client paid, enter them as advanced, though they then count toward a bill.
+- Hourly fees and what's owed to the other side always fall on the client.
+- Lines are drawn independently, unless they name the same issue or stage.
+- A stage that wasn't reached counts as a no, and one that was reached and has no chance as a yes.
+- Estimates are moved one at a time, by whole percents: a rate from 0% to 100%, and a whole range
+  from nothing to three times what was written. One that doesn't reverse the comparison at either
+  end is listed as not reversing it. The offer, fees, caps and spent money are facts and don't move.
+- A case is refused if it has a stage that nothing leads to, or a chance or an exit below one that
+  always applies.
+- Each kind of amount may total $10 billion over all of a case's lines, so that cents stay exact in
+  64 bits. Months may total 1,000 years.

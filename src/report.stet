@@ -72,9 +72,8 @@ fn Page.risk(edit self, case: Case, summary: Summary) {
   if tally.paying == 0 {
     @say("Going on left the client with no bill to pay in any future played.")
   } else {
-    @say(
-      "Going on leaves the client with a bill to pay in {frequency(tally.paying, futures)} of futures."
-    )
+    paying = frequency(tally.paying, futures)
+    @say("Going on leaves the client with a bill to pay in {paying} of futures.")
     if case.affordable_loss is some(limit) {
       often = frequency(tally.unaffordable, futures)
       @say("In {often} of futures, it's above the {dollars(limit)} that the client can afford.")
