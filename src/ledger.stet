@@ -144,6 +144,7 @@ pub fn break_even_offer(terms: Terms, fee_rate: Rate, target: Int) -> Amount? {
   if settle(terms, max_amount, fee_rate).keeps < target { return none }
   var low: Amount = 0, high: Amount = max_amount
   while low < high {
+    // `high` is always enough, and the offer just below `low` never is.
     invariant low <= high and settle(terms, high, fee_rate).keeps >= target
     invariant low == 0 or settle(terms, low - 1, fee_rate).keeps < target
 

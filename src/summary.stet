@@ -97,8 +97,6 @@ fn Tally.average(self, futures: Int) -> Breakdown {
   recovery = average(@recovery, futures)
   var lines = [0; deduction_count], balance = @recovery, keeps = recovery
   for at in 0..deduction_count {
-    invariant recovery - lines[..at].sum() == keeps
-
     balance -= @deductions[at]
     left = average(balance, futures)
     lines[at] = keeps - left

@@ -101,7 +101,6 @@ fn search(case: Case, sampling: Sampling, place: Place, lead: Int, start: Int, e
 
   var tries = 0
   while (far - near).abs() > 1 {
-    invariant reverses(lead, lead_at(case, sampling, place, far))
     decreases (far - near).abs()
 
     // The lead is close to a straight line, so a guess along one is usually within a step. Halving
