@@ -99,3 +99,106 @@ test "a damaged case is reported or refused, and never panics" (position: u16, n
   case = casefile.read(input.utf8_lossy()) catch _ { return }
   expect report.write(case, Sampling { futures: 2 }).contains("The break-even offer")
 }
+
+// The rows of --csv for the offer and for two futures.
+fn statements_of(case_text: Str) -> List<Text> {
+  ran = run_command("- -n 2 --csv", input: case_text)
+  expect (ran.exit_code, ran.stderr) == (0, "")
+  ran.stdout.lines()[1..].map(row => Text(row))
+}
+
+// For a case whose futures all come out the same.
+fn expect_statements(case_text: Str, offer: Str, future: Str) {
+  expect statements_of(case_text)
+    == ["offer,Settled,0.0,{offer}", "1,After trial,{future}", "2,After trial,{future}"]
+}
+
+test "an advance that's repaid either way doesn't reverse the advice" with scenarios {
+  case_text = """
+    offer $90,000
+    fee 33 1/3%
+    uncovered costs fall on the lawyer
+    already advanced $20,000
+    waiting costs 10% a year
+    stage trial
+    award $97,500
+    months 12
+    """
+  with_tool(() => {
+    printed = run_command("- -n 2", input: case_text).stdout
+    expect printed.contains("Going on leaves the client  $39,091")
+    expect printed.contains("settling comes out $909 ahead")
+    expect_statements(
+      case_text,
+      offer: "90000.00,30000.00,0.00,20000.00,0.00,0.00,40000.00,0.00,0.00,40000.00",
+      future: "12.0,97500.00,32500.00,0.00,20000.00,0.00,0.00,45000.00,0.00,5909.08,39090.92",
+    )
+  })
+}
+
+test "an advance that lowers the fee doesn't raise the cost of waiting" with scenarios {
+  with_tool(
+    () => expect_statements(
+      """
+        offer $100,000
+        fee 40%
+        fee is taken after costs
+        already advanced $20,000
+        waiting costs 25% a year
+        stage trial
+        award $125,000
+        months 12
+        """,
+      offer: "100000.00,32000.00,0.00,20000.00,0.00,0.00,48000.00,0.00,0.00,48000.00",
+      future: "12.0,125000.00,42000.00,0.00,20000.00,0.00,0.00,63000.00,0.00,15000.00,48000.00",
+    )
+  )
+}
+
+test "the cost of waiting allows for new costs, hours and what's owed" with scenarios {
+  with_tool(
+    () => expect_statements(
+      """
+        offer $100,000
+        fee 40%
+        fee is taken after costs
+        hourly rate $100
+        uncovered costs fall on the lawyer
+        already paid $1,000
+        already advanced $20,000
+        waiting costs 25% a year
+        stage trial
+        award $160,000
+        costs $10,000
+        hours 50
+        owe $2,000
+        months 12
+        """,
+      offer: "100000.00,32000.00,0.00,20000.00,0.00,1000.00,47000.00,0.00,0.00,47000.00",
+      future: "12.0,160000.00,52000.00,5000.00,30000.00,2000.00,1000.00,70000.00,0.00,16600.00,53400.00",
+    )
+  )
+}
+
+test "where the lawyer bears the costs, waiting takes at most what's left" with scenarios {
+  (award, future) = each(
+    ("$28,000", "12.0,28000.00,7000.00,0.00,20000.00,0.00,0.00,1000.00,0.00,1000.00,0.00"),
+    ("$16,000", "12.0,16000.00,4000.00,0.00,12000.00,0.00,0.00,0.00,8000.00,0.00,0.00"),
+  )
+  with_tool(
+    () => expect_statements(
+      """
+        offer $40,000
+        fee 25%
+        uncovered costs fall on the lawyer
+        already advanced $20,000
+        waiting costs 25% a year
+        stage trial
+        award {award}
+        months 12
+        """,
+      offer: "40000.00,10000.00,0.00,20000.00,0.00,0.00,10000.00,0.00,0.00,10000.00",
+      future,
+    )
+  )
+}
