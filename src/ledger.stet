@@ -195,3 +195,42 @@ pub proof fn advanced_money_counts_the_same_on_both_sides(
   claim close(terms, future).keeps
     == close(Terms { ..terms, already_advanced: 0 }, future).keeps - terms.already_advanced
 }
+
+// What the client gets of the recovery, before hourly fees and what's owed to the other side.
+spec fn left_of_recovery(statement: Statement) -> Int {
+  statement.recovery - statement.percentage_fee - statement.client_costs
+}
+
+// With nothing advanced, waiting takes its part of what the client gains from today on. An advance
+// doesn't change that, but if the lawyer bears the costs, it can't take more than the client gets.
+pub proof fn waiting_costs_what_it_would_with_nothing_advanced(terms: Terms, future: Outcome) {
+  spec actual = close(terms, future)
+  spec unadvanced = close(Terms { ..terms, already_advanced: 0 }, future)
+
+  claim unadvanced.cost_of_waiting
+    == max(unadvanced.client_share + terms.already_paid, 0) * future.discount / million
+  claim actual.cost_of_waiting == match terms.uncovered_costs {
+    :client => unadvanced.cost_of_waiting
+    :lawyer => min(unadvanced.cost_of_waiting, left_of_recovery(actual))
+  }
+}
+
+// Under any agreement, an advance that both sides repay in full can't move the comparison.
+pub proof fn a_repaid_advance_leaves_the_gap_alone(terms: Terms, offer: Amount, future: Outcome) {
+  spec unadvanced = Terms { ..terms, already_advanced: 0 }
+  spec settled = settle(terms, offer, future.fee_rate)
+  spec going_on = close(terms, future)
+  spec unadvanced_gap =
+    close(unadvanced, future).keeps - settle(unadvanced, offer, future.fee_rate).keeps
+
+  claim if left_of_recovery(settled) > 0 and left_of_recovery(going_on) > going_on.cost_of_waiting {
+    -1 <= going_on.keeps - settled.keeps - unadvanced_gap <= 1
+  }
+}
+
+// The cent is the rounding of the fee.
+pub proof fn a_higher_recovery_never_leaves_less(terms: Terms, future: Outcome, higher: Amount) {
+  require future.recovery <= higher
+
+  claim close(terms, future).keeps <= close(terms, Outcome { ..future, recovery: higher }).keeps + 1
+}

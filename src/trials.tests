@@ -47,6 +47,38 @@ test "money that the client has spent never moves the comparison" (size: u8, see
     == average_keeps(fresh, sampling) - offer_statement(fresh).keeps
 }
 
+test "an advance that's always repaid moves the comparison by two cents at most" (
+  size: u8,
+  seed: u32,
+) {
+  case = any_case(size)
+  advance = case.terms.already_advanced
+
+  // After the highest fee and the longest wait, the lowest award still covers any drawn advance.
+  win = casefile.read("""
+    offer $3,000,000,000
+    fee 0%
+    hourly rate $250
+    stage a
+      award $3,000,000,000 to $4,000,000,000
+      costs $0 to $50,000
+      hours 0 to 100
+      owe $0 to $9,000
+      months 0 to 24
+    """)
+  [spent, fresh] = [advance, 0].map(already_advanced => Case {
+    ..win,
+    fee_rate: case.fee_rate * 2 / 3,
+    yearly_discount: case.yearly_discount,
+    terms: Terms { ..case.terms, already_advanced },
+  }) else panic("there are two")
+
+  sampling = Sampling { futures: 70, seed }
+  spent_gap = average_keeps(spent, sampling) - offer_statement(spent).keeps
+  fresh_gap = average_keeps(fresh, sampling) - offer_statement(fresh).keeps
+  expect (spent_gap - fresh_gap).abs() <= 2
+}
+
 test "going on to win the offer at once, for nothing, is the same as taking it" (size: u8) {
   case = any_case(size)
   win = casefile.read("offer $1\nfee 0%\nstage a\naward $54,321.99")
