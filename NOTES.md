@@ -1,29 +1,31 @@
 # Notes
 
 ## Open questions about the spec
-- **Are costs that the lawyer advanced "money already spent"?** What the client has paid comes off
-  both sides in full. What the lawyer has advanced is a debt, and one rule, the fee agreement's,
-  settles it on both sides. So if the agreement forgives costs after a loss, or takes the fee after
-  costs, that debt can move the comparison, as it would in life. Otherwise it can't.
-- **What is "the comparison" for a client who can't afford a large loss?** The break-even offer and
-  the estimates that could reverse it use the average of what the client keeps. The chance of a loss
-  that the client can't afford stands beside that. The program doesn't weigh one against the other,
-  and recommends neither side.
+None.
 
 ## Rules that must always hold
 1. In every future, the client's share, the fees and the costs add up to the recovery, to the cent.
 2. A case that has ended incurs nothing from later stages.
-3. Money already spent is treated identically whether the client settles or keeps going.
+3. Money already spent is treated identically whether the client settles or keeps going. That
+   includes advanced costs. They may move the comparison only where the agreement makes the lawyer
+   bear a different part of them on the two sides, or through the limit on the cost of waiting.
 4. The SIMD lanes give exactly the plain version's results.
 5. The break-even offer is the least that leaves the client as much as going on does on average.
 6. The client is never charged more than the fee agreement allows.
 7. An estimate that's reported to reverse the comparison does reverse it.
+8. If the offer and every future leave the client something after the fee, the costs and the wait,
+   at the same fee rate, what's been advanced changes the gap by no more than two cents of rounding.
+9. A higher recovery never leaves the client with less, beyond a cent of rounding, all else equal.
 
 ## Other rules
+- The break-even offer and the reversals use the average of what the client keeps. The chance of an
+  unaffordable bill stands beside that, and the program recommends neither side.
 - A tie on average counts for settling. A gap within the sampling error is "too close to call".
 - The break-even offer is shown rounded up to a dollar, and is taken today at the opening fee rate.
-- Waiting compounds yearly, and only shrinks what the client comes out ahead by. A loss counts in
-  full, and so does spent money.
+- Waiting compounds yearly. It costs a part of what the client would come out ahead by had nothing
+  been paid or advanced, rounded down to a cent. A loss counts in full, and so does spent money.
+- Where uncovered costs fall on the lawyer, the cost of waiting is at most what's left of the
+  recovery after the percentage fee and the costs that the client repays.
 - A bill is what the client is short when the case ends. It leaves out what's already paid, and
   doesn't say whether the client could carry the fees and costs until then.
 - A fee that's taken after costs deducts advanced and future costs, and not `already paid`. To have

@@ -100,6 +100,12 @@ Proved, for every input:
   lawyer bears uncovered costs never pays costs or that fee out of pocket.
 - What the client has already paid lowers the offer's statement and any future's by just that
   amount. So do advanced costs, if the client owes them regardless and the fee is before costs.
+- Under every agreement, a statement's cost of waiting is what it would be with nothing advanced.
+  If the lawyer bears uncovered costs, it's at most what her percentage and the repaid costs leave.
+- If the offer and a future have the same fee rate, and each leaves the client something after the
+  fee, the costs and the wait, then advanced costs change the gap between them by a cent at most.
+  That the gap to the average moves by two cents at most is only tested.
+- A higher recovery never leaves the client with less, beyond a cent, all else being equal.
 - In the plain version, a future that has reached an `end` is unchanged by any later stages.
 - The break-even search finds the least offer that leaves the client with a given amount.
 - An amount that the plain version picks is inside its range.
@@ -109,8 +115,9 @@ Proved, for every input:
 Only tested:
 - The lanes match the plain version, future by future, on generated cases and in the built program.
   So it's only tested that a lane which has ended incurs nothing more.
-- Reading a case, the quality of the random numbers, the cost of waiting, the averages and spread,
-  and what's printed. One linked case is compared with its decision tree, worked by hand.
+- Reading a case, the quality of the random numbers, how a delay and a yearly rate become a
+  discount, the averages and spread, and what's printed. One linked case is compared with its
+  decision tree, worked by hand.
 
 That a future's totals stay in range is checked as the program runs.
 

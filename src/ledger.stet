@@ -91,17 +91,29 @@ pub inline fn close(terms: Terms, outcome: Outcome) -> Statement {
   percentage_fee = share_of(fee_base, outcome.fee_rate)
   after_fee = outcome.recovery - percentage_fee
 
-  // Advanced costs that the client owes whatever happens are as good as spent.
-  (client_costs, owed_regardless) = match terms.uncovered_costs {
-    :client => (all_costs, terms.already_advanced)
-    :lawyer => (min(all_costs, after_fee), 0)
+  // Waiting works on what the client would gain had nothing been paid or advanced, or a long wait
+  // would shrink spent money on one side of the comparison.
+  after_unadvanced_fee = match terms.fee_base {
+    :before_costs => after_fee
+    :after_costs =>
+      outcome.recovery - share_of(max(outcome.recovery - outcome.costs, 0), outcome.fee_rate)
   }
 
-  from_today = after_fee - client_costs - outcome.hourly_fees - outcome.owed_to_other_side
-  client_share = from_today - terms.already_paid
+  other_bills = outcome.hourly_fees + outcome.owed_to_other_side
+  gain = max(after_unadvanced_fee - outcome.costs - other_bills, 0)
+  lost_by_waiting = gain * outcome.discount / million
 
-  // Spent money is left out here, or a long wait would shrink it on one side of the comparison.
-  cost_of_waiting = max(from_today + owed_regardless, 0) * outcome.discount / million
+  // If the lawyer bears the costs, neither they nor the wait can take more than there is.
+  (client_costs, cost_of_waiting) = match terms.uncovered_costs {
+    :client => (all_costs, lost_by_waiting)
+    :lawyer => {
+      repaid = min(all_costs, after_fee)
+      (repaid, min(lost_by_waiting, after_fee - repaid))
+    }
+  }
+
+  from_today = after_fee - client_costs - other_bills
+  client_share = from_today - terms.already_paid
 
   Statement {
     recovery: outcome.recovery,
@@ -233,4 +245,18 @@ pub proof fn a_higher_recovery_never_leaves_less(terms: Terms, future: Outcome, 
   require future.recovery <= higher
 
   claim close(terms, future).keeps <= close(terms, Outcome { ..future, recovery: higher }).keeps + 1
+
+  // With nothing advanced, the wait takes no more than the client gains from the higher recovery.
+  spec better = Outcome { ..future, recovery: higher }
+  spec unadvanced = Terms { ..terms, already_advanced: 0 }
+  spec low = close(unadvanced, future)
+  spec high = close(unadvanced, better)
+  spec extra_fee = high.percentage_fee - low.percentage_fee
+  prove extra_fee <= higher - future.recovery
+  prove high.cost_of_waiting - low.cost_of_waiting <= higher - future.recovery - extra_fee
+
+  // An advance leaves the client as much of that gain, but for the rounding of the fee.
+  prove close(terms, better).percentage_fee - close(terms, future).percentage_fee <= extra_fee + 1
+  waiting_costs_what_it_would_with_nothing_advanced(terms, future)
+  waiting_costs_what_it_would_with_nothing_advanced(terms, better)
 }
