@@ -202,3 +202,66 @@ test "where the lawyer bears the costs, waiting takes at most what's left" with 
     )
   )
 }
+
+test "a lost case can't collect an award that's written below its end" with scenarios {
+  case_text = """
+    offer $60,000
+    fee 30%
+    stage trial
+    chance 50%
+    if no: end as Lost at trial
+    award $100,000
+    """
+  with_tool(() => {
+    expect run_command("-", input: case_text) == CommandResult {
+      exit_code: 1,
+      stderr: "settle: -:6: move this line above the way out on line 5, or give it a condition "
+        + "that rules that way out\n",
+    }
+  })
+}
+
+test "an amount is refused below a go to that it doesn't rule out" with scenarios {
+  case_text = """
+    offer $60,000
+    fee 30%
+    issue shared fault
+    chance 30%
+    stage trial
+    chance 50%
+    if yes: award $100,000
+    if yes: go to appeal
+    if no: owe $5,000
+    if shared fault: keep 65%
+    end as Lost at trial
+    stage appeal
+    months 12
+    """
+  with_tool(() => {
+    expect run_command("-", input: case_text) == CommandResult {
+      exit_code: 1,
+      stderr: "settle: -:10: move this line above the way out on line 8, or give it a condition "
+        + "that rules that way out\n",
+    }
+  })
+}
+
+test "an amount may stand below ways out if it rules out each of them" with scenarios {
+  with_tool(
+    () => expect_statements(
+      """
+        offer $60,000
+        fee 30%
+        issue in time
+        chance 100%
+        stage trial
+        chance 100%
+        if not in time: end as Too late
+        if no: end as Lost at trial
+        if yes and in time: award $100,000
+        """,
+      offer: "60000.00,18000.00,0.00,0.00,0.00,0.00,42000.00,0.00,0.00,42000.00",
+      future: "0.0,100000.00,30000.00,0.00,0.00,0.00,0.00,70000.00,0.00,0.00,70000.00",
+    )
+  )
+}
