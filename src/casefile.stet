@@ -6,6 +6,7 @@ import ./figures { Mistake, read_dollars, read_hours, read_months, read_percent,
 import ./heading
 import ./lawsuit { Account, Action, Case, Condition, Destination, Exit, Odds, Source, Stage, Step }
 import ./lines { Problem, after, at_line }
+import ./plain { holds }
 import ./units { Amount, max_written }
 
 // A thousand years, in tenths of a month. Each possible delay has an entry in a table of discounts.
@@ -141,6 +142,16 @@ fn Reader.split_line(self, text: Str) -> (Condition, Verb, Str) {
 }
 
 fn Reader.read_line(edit self, edit stage: Stage, source: Source, is_issue: Bool) {
+  // A stage takes all of its steps before its exits. So a step that this line adds must not apply
+  // to any future that could leave by an exit above it.
+  claim every at in (old stage.steps.size)..stage.steps.size {
+    every exit in old stage.exits {
+      every answers: List<Bool> {
+        not (holds(exit.when, answers) and holds(stage.steps[at].when, answers))
+      }
+    }
+  }
+
   (when, verb, value) = @split_line(source.text)
   if is_issue and verb != :chance {
     fail Mistake { message: "an issue only has chances: put this line in a stage" }

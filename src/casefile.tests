@@ -1,3 +1,4 @@
+import sim
 import ./lawsuit { Future }
 import ./plain
 
@@ -79,4 +80,112 @@ test "a mistake is explained on its line" {
 test "a case needs a stage, and hours need a rate" {
   expect read_stages("issue i\nchance 5%") fails Problem { line: none, .. }
   expect read("offer $1\nfee 5%\nstage a\nhours 2") fails Problem { line: some(4), .. }
+}
+
+// What a condition in the stage `trial` can ask about, and the ways to write it.
+table Question | yes: Str | no: Str {
+  issue        | "fault"  | "not fault"
+  earlier      | "motion" | "not Motion"
+  own          | "yes"    | "no"
+}
+
+data Ask { question: Question, wants_yes: Bool }
+data Line { asks: List<Ask>, is_exit: Bool, text: Text }
+
+fn Ask.words(self) -> Str {
+  if @question == :own and Sim.below(3) == 0 {
+    return if @wants_yes { "trial" } else { "not trial" }
+  }
+
+  if @wants_yes { @question.yes } else { @question.no }
+}
+
+const amounts: List<Text> = [
+  "costs $1", "hours 1", "months 1", "fee 9%", "award $50", "keep 50%", "cap $7", "owe $1",
+]
+
+// Amounts and ways out in any order, but with no way out below one that always applies.
+fn any_lines(count: Size) -> List<Line> {
+  var drawn = List<Line>()
+  for _ in 0..count {
+    asks = List.filled_by(Sim.below(4), _ => {
+      Ask { question: sim.one_of(Question.all), wants_yes: Sim.below(2) == 0 }
+    })
+
+    is_exit = Sim.below(2) == 0 and not drawn.any(line => line.is_exit and line.asks.is_empty())
+    action: Text = if is_exit { sim.one_of(["end", "go to appeal"]) } else { sim.one_of(amounts) }
+    condition: Text = if not asks.is_empty() {
+      "if {asks.map(ask => Text(ask.words())).join(" and ")}: "
+    } else if is_exit {
+      sim.one_of(["", "otherwise: "])
+    } else {
+      ""
+    }
+
+    drawn.push(Line { asks, is_exit, text: "{condition}{action}" })
+  }
+
+  drawn
+}
+
+const first_trial_line = 13
+
+// `answers` are by Question. The jump that's never taken lets the trial end every future.
+fn read_trial(body: [Line], answers: [Bool; 3]) -> Case {
+  chances = answers.map(is_yes => if is_yes { 100 } else { 0 })
+  read_stages("""
+    issue fault
+      chance {chances[0]}%
+    issue remand
+      chance 0%
+    stage motion
+      chance {chances[1]}%
+      award $100
+      if remand: go to appeal
+    stage trial
+      chance {chances[2]}%
+    {body.map(line => line.text).join("\n")}
+    stage appeal
+      costs $1,000
+    """)
+}
+
+test "just the amounts that don't contradict a way out above them are refused" (
+  size: u8,
+  answers: [Bool; 3],
+) {
+  for _ in 0..10 {
+    body = any_lines(2 + size % 5)
+    var misplaced = List<Int>()
+    for at, line in body {
+      opposites = line.asks.map(ask => Ask { ..ask, wants_yes: not ask.wants_yes })
+      if not line.is_exit
+          and body[..at].any(
+            above => above.is_exit and not above.asks.any(ask => opposites.has(ask))
+          ) {
+        misplaced.push(first_trial_line + at)
+      }
+    }
+
+    _ = read_trial(body, answers) catch problem {
+      expect problem.line == misplaced.first()
+      expect problem.message.contains("move this line above the way out")
+      continue
+    }
+
+    expect misplaced.is_empty()
+  }
+}
+
+test "no future takes anything from below the way out that it took" (size: u8, answers: [Bool; 3]) {
+  for _ in 0..10 {
+    body = any_lines(2 + size % 5)
+    whole = read_trial(body, answers) catch _ { continue }
+    taken = body.find_where(line => {
+      line.is_exit and line.asks.all(ask => answers[Int(ask.question)] == ask.wants_yes)
+    }) else continue
+
+    cut_off = read_trial(body[..taken + 1], answers)
+    expect plain.follow(whole.stages, 0, 1, 0) == plain.follow(cut_off.stages, 0, 1, 0)
+  }
 }

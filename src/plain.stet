@@ -7,7 +7,7 @@ import ./units { Rate, share_of }
 // A future partway through the case.
 pub data Walk { future: Future, answers: List<Bool>, next: Destination }
 
-fn holds(condition: Condition, answers: [Bool]) -> Bool {
+pub fn holds(condition: Condition, answers: [Bool]) -> Bool {
   condition.all(test => (answers.get(test.stage) == true) == test.wants_yes)
 }
 
