@@ -1,7 +1,9 @@
 # Notes
 
 ## Open questions about the spec
-None.
+- **May a `chance` stand below a way out?** No future may take anything from a line below the way
+  out that it took, but the refusal is only for amount lines. A chance adds nothing to a future, and
+  the ways out need the stage's answer, so it's accepted and decides that answer wherever it stands.
 
 ## Rules that must always hold
 1. In every future, the client's share, the fees and the costs add up to the recovery, to the cent.
@@ -16,6 +18,7 @@ None.
 8. If the offer and every future leave the client something after the fee, the costs and the wait,
    at the same fee rate, what's been advanced changes the gap by no more than two cents of rounding.
 9. A higher recovery never leaves the client with less, beyond a cent of rounding, all else equal.
+10. No future takes an amount from a line below the way out that it took.
 
 ## Other rules
 - The break-even offer and the reversals use the average of what the client keeps. The chance of an

@@ -86,6 +86,12 @@ the lines that name it move together.
 
 - Every amount line that applies is used, in order. Then the case leaves by the first `end` or
   `go to` that applies, or else goes on to the next stage.
+- An amount line (`costs`, `hours`, `months`, `fee`, `award`, `keep`, `cap` or `owe`) may stand below
+  an `end` or a `go to` of its stage only if their conditions contradict each other: one asks for a
+  yes and the other for a no of the same issue or stage. So `if yes: award $9,000` may follow
+  `if no: end`, but `award $9,000` may not. This must be so for every way out above it, whatever the
+  chances are, and a line with no condition or with `otherwise` contradicts nothing. Any other case
+  is refused: move the line above the way out, or give it a condition that rules that way out.
 - A range is `$5,000`, or `$5,000 to $9,000` with all values equally likely, or
   `$5,000 to $9,000, likely $6,000` with a triangular distribution.
 - Any of these lines can start with a condition, such as `if yes and not shared fault:`. `yes` and
@@ -107,6 +113,9 @@ Proved, for every input:
   That the gap to the average moves by two cents at most is only tested.
 - A higher recovery never leaves the client with less, beyond a cent, all else being equal.
 - In the plain version, a future that has reached an `end` is unchanged by any later stages.
+- An amount line is only accepted if no future could meet both its condition and that of a way out
+  already read in its stage. That lines are read in order, and that the rest are accepted, is only
+  tested.
 - The break-even search finds the least offer that leaves the client with a given amount.
 - An amount that the plain version picks is inside its range.
 - A change that the search gives as reversing the comparison does reverse the simulated average.

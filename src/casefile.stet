@@ -1,10 +1,13 @@
 // Reads a whole case file. Whatever it accepts can be played without overflow, even with one
-// estimate stretched, and it refuses lines that could never be used.
+// estimate stretched, and it refuses lines that could never be used, or that a future could take
+// from below its way out.
 import ./conditions { Names }
 import ./dice { Range }
 import ./figures { Mistake, read_dollars, read_hours, read_months, read_percent, read_range }
 import ./heading
-import ./lawsuit { Account, Action, Case, Condition, Destination, Exit, Odds, Source, Stage, Step }
+import ./lawsuit {
+  Account, Action, Case, Condition, Destination, Exit, Odds, Source, Stage, Step, contradict,
+}
 import ./lines { Problem, after, at_line }
 import ./plain { holds }
 import ./units { Amount, max_written }
@@ -119,6 +122,17 @@ fn add_exit(edit stage: Stage, take exit: Exit) {
   stage.exits.push(exit)
 }
 
+fn add_step(edit stage: Stage, take step: Step) {
+  if stage.exits.first_where(exit => not contradict(exit.when, step.when)) is some(exit) {
+    fail Mistake {
+      message: "move this line above the way out on line {exit.source.line}, or give it a "
+        + "condition that rules that way out",
+    }
+  }
+
+  stage.steps.push(step)
+}
+
 // Splits off "if …:" or "otherwise:".
 fn Reader.split_line(self, text: Str) -> (Condition, Verb, Str) {
   from text
@@ -160,8 +174,8 @@ fn Reader.read_line(edit self, edit stage: Stage, source: Source, is_issue: Bool
   action: Action = match verb {
     :chance =>
       return add_odds(edit stage, Odds { when, chance: read_percent(value), source }, @stages.size)
-    :go_to => return add_exit(edit stage, Exit { when, to: @later_stage(value) })
-    :end => return add_exit(edit stage, Exit { when, to: @ending(value, stage.name) })
+    :go_to => return add_exit(edit stage, Exit { when, to: @later_stage(value), source })
+    :end => return add_exit(edit stage, Exit { when, to: @ending(value, stage.name), source })
     :costs => @add(:costs, read_range(value, read_dollars))
     :hours => @add(:hourly_fees, @read_fees(value))
     :months => @add(:delay, read_range(value, read_months))
@@ -172,7 +186,7 @@ fn Reader.read_line(edit self, edit stage: Stage, source: Source, is_issue: Bool
     :cap => :cap(read_dollars(value))
   }
 
-  stage.steps.push(Step { when, action, source })
+  add_step(edit stage, Step { when, action, source })
 }
 
 fn asks_about(stage: Stage, index: Size) -> Bool {

@@ -12,8 +12,8 @@ test "every kind of line does what it says" {
     stage motion
       if expert: chance 0%
       otherwise: chance 100%
-      if yes: go to trial
       costs $10
+      if yes: go to trial
     stage skipped
       costs $1,000
     stage trial
@@ -43,6 +43,11 @@ test "every kind of line does what it says" {
 test "endings with the same name are one" {
   case = read_stages("stage a\nchance 5%\nif no: end as Lost\nstage b\nif a: end as Lost\nend")
   expect case.endings == ["After b", "Lost", "Ended at b"]
+}
+
+test "a stage's chance decides its answer even from below a way out" {
+  case = read_stages("stage a\nif no: end as Lost\nchance 0%")
+  expect case.endings[plain.follow(case.stages, 0, 1, 0).ending] == "Lost"
 }
 
 table Refused    | stages: Str                                    | line: Int | message: Str {

@@ -9,7 +9,12 @@ pub data Test { stage: Size, wants_yes: Bool }
 // A condition holds if all of its tests do.
 pub type Condition = List<Test>
 
-// The line of the case file that an estimate came from.
+// Whether one asks for a yes and the other for a no of the same stage.
+pub fn contradict(one: Condition, other: Condition) -> Bool {
+  one.any(test => other.has(Test { ..test, wants_yes: not test.wants_yes }))
+}
+
+// The line of the case file that something came from.
 pub data Source { line: Int = 0, text: Text = "" }
 
 pub data Odds { when: Condition = [], chance: Rate, source: Source = Source {} }
@@ -28,7 +33,7 @@ pub data Step { when: Condition = [], action: Action, source: Source = Source {}
 // A later stage, or one of the case's endings.
 pub type Destination = stage(Size) | ending(Size)
 
-pub data Exit { when: Condition = [], to: Destination }
+pub data Exit { when: Condition = [], to: Destination, source: Source = Source {} }
 
 // A stage asks its question, takes each step that applies, and leaves by the first exit that
 // applies, or else goes on to the next stage. A linked issue is a stage that only has a question.
