@@ -156,8 +156,10 @@ pub fn break_even_offer(terms: Terms, fee_rate: Rate, target: Int) -> Amount? {
   if settle(terms, max_amount, fee_rate).keeps < target { return none }
   var low: Amount = 0, high: Amount = max_amount
   while low < high {
-    // `high` is always enough, and the offer just below `low` never is.
+    // `high` is always enough.
     invariant low <= high and settle(terms, high, fee_rate).keeps >= target
+
+    // The offer just below `low` never is.
     invariant low == 0 or settle(terms, low - 1, fee_rate).keeps < target
 
     middle = (low + high) / 2
@@ -257,6 +259,4 @@ pub proof fn a_higher_recovery_never_leaves_less(terms: Terms, future: Outcome, 
 
   // An advance leaves the client as much of that gain, but for the rounding of the fee.
   prove close(terms, better).percentage_fee - close(terms, future).percentage_fee <= extra_fee + 1
-  waiting_costs_what_it_would_with_nothing_advanced(terms, future)
-  waiting_costs_what_it_would_with_nothing_advanced(terms, better)
 }
