@@ -86,9 +86,9 @@ the lines that name it move together.
 
 - Every amount line that applies is used, in order. Then the case leaves by the first `end` or
   `go to` that applies, or else goes on to the next stage.
-- An amount line (`costs`, `hours`, `months`, `fee`, `award`, `keep`, `cap` or `owe`) may stand below
-  an `end` or a `go to` of its stage only if their conditions contradict each other: one asks for a
-  yes and the other for a no of the same issue or stage. So `if yes: award $9,000` may follow
+- An amount line (`costs`, `hours`, `months`, `fee`, `award`, `keep`, `cap` or `owe`) may stand
+  below an `end` or a `go to` of its stage only if their conditions contradict each other: one asks
+  for a yes and the other for a no of the same issue or stage. So `if yes: award $9,000` may follow
   `if no: end`, but `award $9,000` may not. This must be so for every way out above it, whatever the
   chances are, and a line with no condition or with `otherwise` contradicts nothing. Any other case
   is refused: move the line above the way out, or give it a condition that rules that way out.
@@ -106,8 +106,8 @@ Proved, for every input:
   lawyer bears uncovered costs never pays costs or that fee out of pocket.
 - What the client has already paid lowers the offer's statement and any future's by just that
   amount. So do advanced costs, if the client owes them regardless and the fee is before costs.
-- Under every agreement, a statement's cost of waiting is what it would be with nothing advanced.
-  If the lawyer bears uncovered costs, it's at most what her percentage and the repaid costs leave.
+- A statement's cost of waiting is what it would be with nothing advanced. The one exception is that
+  if the lawyer bears uncovered costs, it's at most what her percentage and the repaid costs leave.
 - If the offer and a future have the same fee rate, and each leaves the client something after the
   fee, the costs and the wait, then advanced costs change the gap between them by a cent at most.
   That the gap to the average moves by two cents at most is only tested.
