@@ -9,9 +9,13 @@ import ./units { Amount, Rate, certain }
 // Every bit of the input affects every bit of the result, and no two inputs give the same one. The
 // constants are those of Chris Wellons's lowbias32.
 inline fn mix(input: u32) -> u32 {
+  unfinished = start_mix(input)
+  unfinished ^ (unfinished >> 16)
+}
+
+inline fn start_mix(input: u32) -> u32 {
   first = (input ^ (input >> 16)) *% 0x7feb_352d
-  second = (first ^ (first >> 15)) *% 0x846c_a68b
-  second ^ (second >> 16)
+  (first ^ (first >> 15)) *% 0x846c_a68b
 }
 
 // The luck of the future with this number.
@@ -45,6 +49,15 @@ pub fn Range.exactly(amount: Amount) -> Range { Range { low: amount, likely: non
 // A roll's halves are each a fraction of this, taken at the middle of its step.
 pub const fraction_bits = 17
 
+// A roll's first fraction, and the larger and the smaller of its two, for the lanes. The hash's
+// last step leaves its top half alone, so a flat range can skip that step.
+pub inline fn fractions(die: u32, luck: u32) -> (u32, u32, u32) {
+  unfinished = start_mix(die +% luck)
+  first = (unfinished >> 15) | 1
+  second = (((unfinished <<% 1) ^ first) & 0x1_fffe) | 1
+  (first, max(first, second), min(first, second))
+}
+
 // The larger of two uniform fractions of the rise, plus the smaller of the fall, is triangular
 // (Stein and Keblis, 2009). That needs no square root, and so no floats.
 pub fn Range.pick(self, rolled: u32) -> Amount {
@@ -59,4 +72,10 @@ pub fn Range.pick(self, rolled: u32) -> Amount {
   }
 
   @low + (scaled + (1 << (fraction_bits - 1))) / (1 << fraction_bits)
+}
+
+// What a pick adds to `low`, for each unit of a roll's first, larger and smaller fraction.
+pub fn Range.weights(self) -> (Amount, Amount, Amount) {
+  likely = @likely else return (@high - @low, 0, 0)
+  (0, likely - @low, @high - likely)
 }

@@ -1,226 +1,260 @@
-// The fast version: 64 futures go through the case side by side, one in each lane.
-//
-// A set of lanes is a u64 with a bit for each. So conditions, jumps and endings take an instruction
-// or two for all 64 futures, and only rolls and sums need vectors. A lane is in a stage's set only
-// if an exit, or the stage above, has put it there. One that has ended is in no later set.
+// The fast version: a block of futures goes through the case side by side, one in each lane.
 import masks
+import ./closing { Closing, Prices, share, to_float, to_int }
 import ./dice { Range, fraction_bits }
-import ./lawsuit { Account, Condition, Future, Stage, Step, last_ending }
-import ./units { Rate, certain, share_of }
+import ./lawsuit { Account, Case, Future }
+import ./ledger { Discount }
+import ./routes { Route, Router, SetId, Wiring, has_lane, max_rows, width }
+import ./units { Amount, Rate, certain }
 
-const width = 64
-const group = 16  // the rolls in one 64-byte vector
+type Totals = [[Int; width]; max_rows]
+type SmallTotals = [[F32; width]; max_rows]
 
-type Row = [Int; width]
-type Luck = [u32; width]
+// A vector holds twice as many F32s as Ints, and they count whole cents exactly up to here. The
+// upper half of that range has nothing but whole numbers, so a sum that lands there is rounded to
+// one.
+const small_limit = 1 << 24
+const rounder = small_limit / 2
 
-// A Future's fields, with a lane for each future.
-type Block {
-  totals: [Row; 5],  // by Account
-  fee_rate: [u32; width],
-  ending: [u32; width],
-  answered_yes: List<u64>,  // by stage
-  arrivals: List<u64>,      // by stage, with one more for the lanes that get past the last
-}
+// A step's action, with each range in the cheapest form that gives its exact picks.
+type Effect =
+  | add_small(Account, span: F32, start: F32)
+  | add_fixed(Account, Int)
+  | add_flat(Account, low: Int, span: u32)
+  | add_peaked(Account, low: Int, rise: u32, fall: u32)
+  | add_huge(Account, Range)
+  | keep(Rate)
+  | cap(Amount)
+  | set_fee(F32)
 
-inline fn has_lane(lanes: u64, lane: Int) -> Bool {
-  require 0 <= lane < width
+data Move { effect: Effect, die: u32, set: SetId }
 
-  (lanes >> lane) & 1 == 1
-}
+// `small_sums` has the most that each account's small total could reach so far.
+fn add_effect(account: Account, range: Range, edit small_sums: [Int; 5]) -> Effect {
+  (low, span) = (range.low, range.high - range.low)
 
-// Those of `lanes` in which the condition holds.
-inline fn passing(condition: Condition, lanes: u64, answered_yes: [u64]) -> u64 {
-  var left = lanes
-  for test in condition {
-    yes = answered_yes[test.stage]
-    left &= if test.wants_yes { yes } else { ~yes }
+  // A float rounds a half to even, and not up. Only these spans can give a half.
+  has_halves = span % (1 << fraction_bits) == 1 << (fraction_bits - 1)
+  edit sum = small_sums[Int(account)]
+  is_small = range.high < rounder and sum + range.high <= small_limit
+  if account != :recovery and range.likely is none and is_small and not has_halves {
+    sum += range.high
+    return :add_small(account, F32(span) / F32(1 << fraction_bits), F32(rounder + low))
   }
 
-  left
+  if span == 0 { return :add_fixed(account, low) }
+  narrow = u32.of(span) else return :add_huge(account, range)
+  likely = range.likely else return :add_flat(account, low, narrow)
+  :add_peaked(account, low, u32(likely - low), u32(range.high - likely))
 }
 
-// The lanes whose roll of `die` is a yes.
-inline fn roll_yes(die: u32, luck: Luck, chance: Rate) -> u64 {
-  if chance == 0 { return 0 }
-  highest_yes = u32((chance * (1 << 32) - 1) / certain)
-  masks.bitmask_x64(lane => dice.roll(die, luck[lane]) <= highest_yes)
+// A case, laid out to be played. All cores share one.
+pub type Script {
+  seed: u32,
+  wiring: Wiring,
+  moves: List<Move>,
+  pub readonly endings: List<SetId>,
+  fee_rate: [F32; width],
+  prices: Prices,
+  discounts: List<F32>,  // by delay, and empty if waiting costs nothing
+}
+
+pub fn Script.new(case: Case, seed: u32, discounts: [Discount]) -> Script {
+  var wiring = Wiring(), moves = List<Move>(), small_sums = [0; 5]
+  Route { steps, endings, .. } = wiring.route(case)
+  for index, stage in case.stages {
+    for at, step in stage.steps {
+      effect: Effect = match step.action {
+        :add(account, range) => add_effect(account, range, edit small_sums)
+        :keep(rate) => :keep(rate)
+        :cap(limit) => :cap(limit)
+        :set_fee(rate) => :set_fee(F32(rate))
+      }
+
+      moves.push(Move { effect, die: dice.step_die(seed, index, at), set: steps[moves.size] })
+    }
+  }
+
+  Script {
+    seed,
+    wiring,
+    moves,
+    endings,
+    fee_rate: [F32(case.fee_rate); width],
+    prices: Prices(case.terms),
+    discounts: if discounts.all(lost => lost == 0) { [] } else { discounts.map(lost => F32(lost)) },
+  }
+}
+
+// The futures that one core is playing. A lane that holds no future has nothing in its totals.
+pub type Block {
+  totals: [Totals; 5],             // by Account
+  small_totals: [SmallTotals; 5],  // These add to those.
+  fee_rate: [[F32; width]; max_rows],
+  discount: [[F32; width]; max_rows],
+  pub readonly router: Router,
+}
+
+pub fn Block.new(script: Script) -> Block {
+  Block {
+    totals: [[[0; width]; max_rows]; 5],
+    small_totals: [[[0.0; width]; max_rows]; 5],
+    fee_rate: [[0.0; width]; max_rows],
+    discount: [[0.0; width]; max_rows],
+    router: Router(script.wiring),
+  }
 }
 
 // Adds `low` and a random part to `lanes`. `scale` makes that part from a roll's first fraction, or
 // from the larger and the smaller of its two. The sums can't wrap, since a case file's amounts are
 // limited in total.
-//
-// Each loop is over one vector of rolls. A single loop over all the lanes isn't vectorized.
-inline fn add_scaled(
-  edit row: Row,
-  lanes: u64,
+inline fn Block.add_scaled(
+  edit self,
+  account: Account,
+  move: Move,
   low: Int,
-  die: u32,
-  luck: Luck,
   scale: fn(u32, u32, u32) -> u64,
 ) {
-  for start in 0..width by group {
-    var first = [u32(0); group], larger = [u32(0); group], smaller = [u32(0); group]
-    for k in 0..group {
-      rolled = dice.roll(die, luck[start + k])
-      first[k] = (rolled >> 15) | 1
-      second = ((rolled & 0xffff) << 1) | 1
-      (larger[k], smaller[k]) = (max(first[k], second), min(first[k], second))
+  start = (u64(low) << fraction_bits) + (1 << (fraction_bits - 1))
+  edit totals = @totals[Int(account)]
+  (lanes, die) = (@router.sets[move.set], move.die)
+  for row in 0..@router.rows {
+    var first = [u32(0); width], larger = [u32(0); width], smaller = [u32(0); width]
+    for k in 0..width {
+      (first[k], larger[k], smaller[k]) = dice.fractions(die, @router.luck[row][k])
     }
 
-    var picks = [0; group]
-    for k in 0..group {
-      rounded = scale(first[k], larger[k], smaller[k]) +% (1 << (fraction_bits - 1))
-      picks[k] = low +% Int(rounded >> fraction_bits)
-    }
-
-    for k in 0..group {
-      row[start + k] = row[start + k] +% if has_lane(lanes, start + k) { picks[k] } else { 0 }
+    mask = lanes[row]
+    for k in 0..width {
+      pick = Int((scale(first[k], larger[k], smaller[k]) +% start) >> fraction_bits)
+      totals[row][k] = if has_lane(mask, k) { totals[row][k] +% pick } else { totals[row][k] }
     }
   }
 }
 
-// Vectors multiply 32-bit numbers much faster than 64-bit ones, and those reach $42 million.
-inline fn add_picks(edit row: Row, lanes: u64, range: Range, die: u32, luck: Luck) {
-  (low, span) = (range.low, range.high - range.low)
-  if span == 0 {
-    return add_scaled(edit row, lanes, low, die, luck, (_, _, _) => 0)
-  }
-
-  some(likely) = range.likely else {
-    if u32.of(span) is some(narrow) {
-      return add_scaled(edit row, lanes, low, die, luck, (first, _, _) => u64(narrow) *% u64(first))
-    }
-
-    return add_scaled(edit row, lanes, low, die, luck, (first, _, _) => u64(span) *% u64(first))
-  }
-
-  (rise, fall) = (u64(likely - low), u64(range.high - likely))
-  if (u32.of(rise), u32.of(fall)) is (some(narrow_rise), some(narrow_fall)) {
-    return add_scaled(edit row, lanes, low, die, luck, (_, larger, smaller) => {
-      u64(narrow_rise) *% u64(larger) +% u64(narrow_fall) *% u64(smaller)
-    })
-  }
-
-  add_scaled(edit row, lanes, low, die, luck, (_, larger, smaller) => {
-    rise *% u64(larger) +% fall *% u64(smaller)
-  })
-}
-
-inline fn set_lanes(edit row: [u32; width], lanes: u64, value: u32) {
-  for lane in 0..width {
-    row[lane] = if has_lane(lanes, lane) { value } else { row[lane] }
-  }
-}
-
-inline fn Block.take_step(edit self, step: Step, lanes: u64, die: u32, luck: Luck) {
-  match step.action {
-    :add(account, range) => add_picks(edit @totals[Int(account)], lanes, range, die, luck)
-    :set_fee(rate) => set_lanes(edit @fee_rate, lanes, u32(rate))
-    :cap(limit) => {
-      edit recovery = @totals[Int(Account.recovery)]
-      for lane in 0..width {
-        recovery[lane] =
-          min(recovery[lane], if has_lane(lanes, lane) { limit } else { Int.max_value() })
-      }
-    }
-
-    // Vectors can't divide 64-bit integers, so this visits just the lanes that it applies to.
-    :keep(share) => {
-      edit recovery = @totals[Int(Account.recovery)]
-      var left = lanes
-      while left != 0 {
-        lane = masks.first_set_bit(left)
-        recovery[lane] = share_of(recovery[lane], share)
-        left = masks.clear_first_set_bit(left)
-      }
-    }
-  }
-}
-
-inline fn Block.play_stage(edit self, stage: Stage, index: Size, seed: u32, luck: Luck) {
-  here = @arrivals[index]
-  var undecided = here, yes = u64(0)
-  for odds in stage.odds {
-    lanes = passing(odds.when, undecided, @answered_yes)
-    if lanes != 0 {
-      yes |= lanes & roll_yes(dice.question_die(seed, index), luck, odds.chance)
-    }
-
-    undecided &= ~lanes
-  }
-
-  @answered_yes[index] = yes | undecided
-
-  for at, step in stage.steps {
-    lanes = passing(step.when, here, @answered_yes)
-    if lanes != 0 {
-      @take_step(step, lanes, dice.step_die(seed, index, at), luck)
-    }
-  }
-
-  var staying = here
-  for exit in stage.exits {
-    lanes = passing(exit.when, staying, @answered_yes)
-    staying &= ~lanes
-    match exit.to {
-      :stage(later) => @arrivals[later] |= lanes
-      :ending(ending) => set_lanes(edit @ending, lanes, u32(ending))
-    }
-  }
-
-  @arrivals[index + 1] |= staying
-}
-
-// Plays the 64 futures that start at number `first`.
-simd fn Block.play(edit self, stages: [Stage], fee_rate: Rate, seed: u32, first: u32) {
-  var luck: Luck = [0; width]
-  for lane in 0..width { luck[lane] = dice.luck(first +% u32(lane)) }
-
-  @totals = [[0; width]; 5]
-  @fee_rate = [u32(fee_rate); width]
-  @ending = [last_ending; width]
-  @answered_yes.fill(0)
-  @arrivals.fill(0)
-  @arrivals[0] = ~u64(0)
-
-  for index, stage in stages {
-    if @arrivals[index] != 0 { @play_stage(stage, index, seed, luck) }
-  }
-}
-
-inline fn Block.future(self, lane: Int) -> Future {
-  Future {
-    recovery: @totals[Int(Account.recovery)][lane],
-    costs: @totals[Int(Account.costs)][lane],
-    hourly_fees: @totals[Int(Account.hourly_fees)][lane],
-    owed_to_other_side: @totals[Int(Account.owed_to_other_side)][lane],
-    delay: @totals[Int(Account.delay)][lane],
-    fee_rate: @fee_rate[lane],
-    ending: @ending[lane],
-  }
-}
-
-// Passes `visit` the `count` futures that start at number `first`, in order.
-pub inline fn follow_each<E>(
-  stages: [Stage],
-  fee_rate: Rate,
-  seed: u32,
-  first: Size,
-  count: Size,
-  visit: fn(Future) fails E,
+// Passes `change` the value and the luck of each lane in the move's set.
+inline fn update<T: Plain>(
+  edit values: [[T; width]; max_rows],
+  router: Router,
+  move: Move,
+  change: fn(T, u32) -> T,
 ) {
-  var block = Block {
-    totals: [[0; width]; 5],
-    fee_rate: [0; width],
-    ending: [0; width],
-    answered_yes: List.filled(stages.size, u64(0)),
-    arrivals: List.filled(stages.size + 1, u64(0)),
+  lanes = router.sets[move.set]
+  for row in 0..router.rows {
+    mask = lanes[row]
+    for k in 0..width {
+      changed = change(values[row][k], router.luck[row][k])
+      values[row][k] = if has_lane(mask, k) { changed } else { values[row][k] }
+    }
+  }
+}
+
+inline fn Block.make(edit self, move: Move) {
+  (recovery, die) = (Int(Account.recovery), move.die)
+  match move.effect {
+    :add_small(account, span, start) => update(
+      edit @small_totals[Int(account)],
+      @router,
+      move,
+      (total, luck) => {
+        (first, _, _) = dice.fractions(die, luck)
+        total + (F32(i32.wrap(first)).mul_add(span, start) - F32(rounder))
+      },
+    )
+    :add_fixed(account, amount) => @add_scaled(account, move, amount, (_, _, _) => 0)
+    :add_flat(account, low, span) =>
+      @add_scaled(account, move, low, (first, _, _) => u64(span) *% u64(first))
+    :add_peaked(account, low, rise, fall) => @add_scaled(
+      account,
+      move,
+      low,
+      (_, larger, smaller) => { u64(rise) *% u64(larger) +% u64(fall) *% u64(smaller) },
+    )
+    :add_huge(account, range) => {
+      (span, rise, fall) = range.weights()
+      @add_scaled(account, move, range.low, (first, larger, smaller) => {
+        u64(span) *% u64(first) +% u64(rise) *% u64(larger) +% u64(fall) *% u64(smaller)
+      })
+    }
+    :keep(rate) => update(edit @totals[recovery], @router, move, (cents, _) => {
+      to_int(share(to_float(cents), F64(rate), F64(certain)))
+    })
+    :cap(limit) => update(edit @totals[recovery], @router, move, (cents, _) => min(cents, limit))
+    :set_fee(rate) => update(edit @fee_rate, @router, move, (_, _) => rate)
+  }
+}
+
+// Plays the `count` futures that start at number `first`.
+pub simd fn Block.play(edit self, script: Script, first: Size, count: Size) {
+  @router.run(script.wiring, script.seed, first, count)
+  rows = @router.rows
+  for row in 0..rows {
+    for account in 0..5 {
+      for k in 0..width {
+        (@totals[account][row][k], @small_totals[account][row][k]) = (0, 0.0)
+      }
+    }
+
+    for k in 0..width { @fee_rate[row][k] = script.fee_rate[k] }
   }
 
-  for done in 0..count by width {
-    block.play(stages, fee_rate, seed, u32(first + done))
-    for lane in 0..min(width, count - done) { visit(block.future(lane)) }
+  for move in script.moves {
+    lanes = @router.sets[move.set]
+    if masks.bitmask_x32(row => lanes[row] != 0) != 0 { @make(move) }
+  }
+
+  if script.discounts.is_empty() { return }
+  var delays = [[0; width]; max_rows]
+  for row in 0..rows {
+    for k in 0..width { delays[row][k] = to_int(@total(:delay, row, k)) }
+  }
+
+  discounts = script.discounts[..]
+  for row in 0..rows {
+    for k in 0..width { @discount[row][k] = discounts[delays[row][k]] }
+  }
+}
+
+pub inline fn Block.total(self, account: Account, row: Int, lane: Int) -> F64 {
+  total = to_float(@totals[Int(account)][row][lane])
+  if account == :recovery { total } else { total + F64(@small_totals[Int(account)][row][lane]) }
+}
+
+pub inline fn Block.close(self, script: Script, row: Int, lane: Int) -> Closing {
+  script.prices.close(
+    recovery: @total(:recovery, row, lane),
+    fee_rate: F64(@fee_rate[row][lane]),
+    hourly_fees: @total(:hourly_fees, row, lane),
+    costs: @total(:costs, row, lane),
+    owed_to_other_side: @total(:owed_to_other_side, row, lane),
+    discount: F64(@discount[row][lane]),
+  )
+}
+
+// What the client keeps, over all of the block's futures.
+pub simd fn Block.total_keeps(self, script: Script) -> Int {
+  var sums = [0.0; width]
+  for row in 0..@router.rows {
+    mask = @router.sets[routes.playing][row]
+    for k in 0..width {
+      keeps = @close(script, row, k).keeps
+      sums[k] = if has_lane(mask, k) { sums[k] + keeps } else { sums[k] }
+    }
+  }
+
+  closing.total(sums)
+}
+
+pub fn Block.future(self, script: Script, at: Size) -> Future {
+  (row, lane) = (at / width, at % width)
+  Future {
+    recovery: to_int(@total(:recovery, row, lane)),
+    costs: to_int(@total(:costs, row, lane)),
+    hourly_fees: to_int(@total(:hourly_fees, row, lane)),
+    owed_to_other_side: to_int(@total(:owed_to_other_side, row, lane)),
+    delay: to_int(@total(:delay, row, lane)),
+    fee_rate: to_int(F64(@fee_rate[row][lane])),
+    ending: script.endings.find_where(set => has_lane(@router.sets[set][row], lane))
+      else panic("every future ends"),
   }
 }

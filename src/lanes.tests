@@ -1,12 +1,13 @@
 import ./casefile
 import ./generated { any_case }
-import ./lawsuit { Case }
+import ./lawsuit { last_ending }
 import ./plain
 
 fn in_lanes(case: Case, seed: u32, first: Size, count: Size) -> List<Future> {
-  var futures = List<Future>()
-  follow_each(case.stages, case.fee_rate, seed, first, count, future => futures.push(future))
-  futures
+  script = Script(case, seed, [])
+  var block = Block(script)
+  block.play(script, first, count)
+  List.filled_by(count, at => block.future(script, at))
 }
 
 fn plainly(case: Case, seed: u32, first: Size, count: Size) -> List<Future> {
@@ -31,22 +32,27 @@ test "they match for any number of futures, and at the largest amounts" {
       owe $0 to $85,899,345.90, likely $42,949,672.95
       if yes: keep 99.99%
     """)
-  count = each(0, 1, 63, 64, 65, 129)
+  count = each(0, 1, 15, 16, 17, 63, 64, 65, 129, 511, 512)
   expect in_lanes(case, 1, 0, count) == plainly(case, 1, 0, count)
 }
 
-test "they match on a roll right at the edge of a chance" {
-  chance: Rate = each(0, 1, 1875, certain / 3, certain - 1, certain)
-  edge = chance * (1 << 32) / certain
-  rolled = u32.wrap(edge + each(-1, 0, 1))
-
-  // A roll's steps can each be undone, which gives the die that rolls this with no luck.
-  var die = rolled ^ (rolled >> 16)
-  die = die *% 0x4302_1123
-  die = (die ^ (die >> 15) ^ (die >> 30)) *% 0x1d69_e2a5
-  die = die ^ (die >> 16)
-  expect dice.roll(die, 0) == rolled
-  expect (roll_yes(die, [0; width], chance) != 0) == dice.says_yes(rolled, chance)
+test "they match where small amounts are added up in floats, and just beyond" {
+  (one, other) = each(
+    ("$0 to $83,886.07", "$83,886.06 to $83,886.07"),
+    ("$0 to $83,886.08", "$83,886.08"),
+    ("$0.01 to $655.37", "$0 to $1,966.08"),
+  )
+  case = casefile.read("""
+    offer $1
+    fee 0%
+    stage a
+      costs {one}
+      costs {other}
+      costs $0.01 to $0.02
+      costs {one}
+      costs $0.01
+    """)
+  expect in_lanes(case, 1, 0, 512) == plainly(case, 1, 0, 512)
 }
 
 test "a lane that has ended is untouched by later stages" (size: u8, seed: u32) {

@@ -1,9 +1,10 @@
 // Plays a case's futures, and closes the books on each.
 import parallel
-import ./lanes
+import ./lanes { Block, Script }
 import ./lawsuit { Case, Future }
 import ./ledger { Discount, Outcome, Statement, million }
 import ./plain
+import ./routes { block_size }
 import ./units { certain }
 
 // It takes two futures to estimate the sampling error. The report holds 8 bytes for each.
@@ -15,6 +16,10 @@ pub data Sampling { futures: FutureCount, seed: u32 = 1, engine: Engine = :lanes
 
 // A core takes this many futures at a time. Their cents add up within 64 bits.
 pub const batch_size = 8192
+
+// There are enough parts to keep the cores busy, and each is worth setting up.
+const max_parts = 64
+const min_part_blocks = 2
 
 // What waiting takes off a gain, for each delay that the case can have. It compounds yearly.
 fn discounts_by_delay(case: Case) -> List<Discount> {
@@ -29,10 +34,39 @@ fn discounts_by_delay(case: Case) -> List<Discount> {
   })
 }
 
-pub type Trials { case: read Case, sampling: Sampling, discounts: List<Discount> }
+pub type Trials {
+  case: read Case,
+  sampling: Sampling,
+  discounts: List<Discount>,
+  pub readonly script: Script,
+}
 
 pub fn Trials.new(case: Case, sampling: Sampling) -> Trials {
-  Trials { case, sampling, discounts: discounts_by_delay(case) }
+  discounts = discounts_by_delay(case)
+  Trials { case, sampling, script: Script(case, sampling.seed, discounts), discounts }
+}
+
+// Divides the futures from `first` up to `end` into parts of whole blocks, and runs `work` on each
+// part's first and end, on all cores.
+pub inline fn in_parts<T: Owned>(
+  first: Size,
+  end: Size,
+  work: pure fn(Size, Size) -> T,
+) -> List<T> {
+  blocks = (end - first).ceil_div(block_size)
+  size = max(blocks.ceil_div(max_parts), min_part_blocks) * block_size
+  parallel.filled_by((end - first).ceil_div(size), part => {
+    work(first + part * size, min(first + (part + 1) * size, end))
+  })
+}
+
+// Plays the futures from `first` up to `end`, and passes `visit` each block and its first number.
+pub inline fn Trials.each_block<E>(self, first: Size, end: Size, visit: fn(Block, Size) fails E) {
+  var block = Block(@script)
+  for start in first..end by block_size {
+    block.play(@script, start, min(block_size, end - start))
+    visit(block, start)
+  }
 }
 
 inline fn Trials.close(self, future: Future) -> Statement {
@@ -49,14 +83,12 @@ inline fn Trials.close(self, future: Future) -> Statement {
 // Passes `visit` the `count` futures that start at number `first`, in order.
 pub inline fn Trials.each<E>(self, first: Size, count: Size, visit: fn(Future, Statement) fails E) {
   match @sampling.engine {
-    :lanes => lanes.follow_each(
-      @case.stages,
-      @case.fee_rate,
-      @sampling.seed,
-      first,
-      count,
-      future => { visit(future, @close(future)) },
-    )
+    :lanes => @each_block(first, first + count, (block, start) => {
+      for at in 0..min(block_size, first + count - start) {
+        future = block.future(@script, at)
+        visit(future, @close(future))
+      }
+    })
     :plain => for number in first..first + count {
       future = plain.follow(@case.stages, @case.fee_rate, @sampling.seed, u32(number))
       visit(future, @close(future))
@@ -75,17 +107,18 @@ pub fn average(total: i128, count: Int) -> Int {
 // What the client keeps by going on, on average.
 pub fn average_keeps(case: Case, sampling: Sampling) -> Int {
   trials = Trials(case, sampling)
-  totals = parallel.filled_by(sampling.futures.ceil_div(batch_size), batch => {
-    first = batch * batch_size
-    var total = 0
-    trials.each(first, min(batch_size, sampling.futures - first), (_, statement) => {
-      total += statement.keeps
-    })
+  totals = in_parts(0, sampling.futures, (first, end) => {
+    var total: i128 = 0
+    match sampling.engine {
+      :lanes =>
+        trials.each_block(first, end, (block, _) => { total += block.total_keeps(trials.script) })
+      :plain => trials.each(first, end - first, (_, statement) => { total += statement.keeps })
+    }
 
     total
   })
 
-  average(totals.sum(total => i128(total)), sampling.futures)
+  average(totals.sum(), sampling.futures)
 }
 
 pub fn offer_statement(case: Case) -> Statement {

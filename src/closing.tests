@@ -1,0 +1,53 @@
+import sim
+import ./ledger { Discount, Outcome }
+import ./units { Amount, Rate, max_amount }
+
+fn expect_same_statement(terms: Terms, outcome: Outcome) {
+  plain = ledger.close(terms, outcome)
+  fast = Prices(terms).close(
+    recovery: to_float(outcome.recovery),
+    fee_rate: F64(outcome.fee_rate),
+    hourly_fees: to_float(outcome.hourly_fees),
+    costs: to_float(outcome.costs),
+    owed_to_other_side: to_float(outcome.owed_to_other_side),
+    discount: F64(outcome.discount),
+  )
+
+  expect fast == Closing {
+    recovery: F64(plain.recovery),
+    percentage_fee: F64(plain.percentage_fee),
+    hourly_fees: F64(plain.hourly_fees),
+    client_costs: F64(plain.client_costs),
+    owed_to_other_side: F64(plain.owed_to_other_side),
+    already_paid: F64(plain.already_paid),
+    client_share: F64(plain.client_share),
+    lawyer_costs: F64(plain.lawyer_costs),
+    cost_of_waiting: F64(plain.cost_of_waiting),
+    keeps: F64(plain.keeps),
+    left_to_pay: F64(plain.left_to_pay),
+  }
+}
+
+test "it closes the books as the ledger does" (terms: Terms, outcome: Outcome) {
+  expect_same_statement(terms, outcome)
+}
+
+test "it does so when the client comes out ahead" (terms: Terms, outcome: Outcome) {
+  expect_same_statement(
+    Terms { ..terms, already_advanced: Sim.below(outcome.recovery + 1) },
+    Outcome {
+      ..outcome,
+      costs: Sim.below(outcome.recovery / 4 + 1),
+      hourly_fees: Sim.below(outcome.recovery / 8 + 1),
+      owed_to_other_side: Sim.below(outcome.recovery / 8 + 1),
+    },
+  )
+}
+
+// Only a product within a hair of a whole cent could be rounded the wrong way.
+test "a share is rounded down exactly, even of the largest amounts" {
+  whole = each(certain, million)
+  part = each(1, whole / 3, whole - 1, whole)
+  amount = each(0, whole, max_amount - whole) + each(0, 1, 2, whole - 1, whole)
+  expect to_int(share(F64(amount), F64(part), F64(whole))) == amount * part / whole
+}
