@@ -5,6 +5,7 @@ import ./chart
 import ./figures { dollars, exact_dollars, frequency, months }
 import ./lawsuit { Case }
 import ./ledger
+import ./spread { Landmark }
 import ./summary { Breakdown, Deduction, Summary, is_unaffordable }
 import ./tipping { Estimate, Scale, estimates, tipping_point }
 import ./trials { Sampling, average, offer_statement }
@@ -48,7 +49,7 @@ fn verdict(gap: Int, sampling_error: Int) -> Text {
 
 fn Page.comparison(edit self, case: Case, summary: Summary) {
   (settled, going_on) = (offer_statement(case).keeps, summary.average.keeps)
-  futures = summary.keeps.size
+  futures = summary.futures
   delay = months(average(summary.tally.endings.sum(ending => ending.delay), futures))
   rows: List<List<Text>> = [
     ["The offer", dollars(case.offer)],
@@ -56,18 +57,18 @@ fn Page.comparison(edit self, case: Case, summary: Summary) {
     ["Going on leaves the client", dollars(going_on), "on average, in {delay} months"],
     ["The break-even offer", offer_to_keep(case, going_on)],
   ]
-  less = frequency(summary.count_below(settled), futures)
-  more = frequency(futures - summary.count_below(settled + 1), futures)
+  less = frequency(summary.spread.below_settling, futures)
+  more = frequency(summary.spread.above_settling, futures)
 
   @heading("Settle or keep going")
   @table(rows, [:left, :right, :left])
   @text.add("\n")
-  @say(verdict(going_on - settled, summary.sampling_error()))
+  @say(verdict(going_on - settled, summary.spread.sampling_error))
   @say("Going on leaves less than settling in {less} of futures, and more in {more}.")
 }
 
 fn Page.risk(edit self, case: Case, summary: Summary) {
-  (tally, futures) = (summary.tally, summary.keeps.size)
+  (tally, futures) = (summary.tally, summary.futures)
   @heading("The risk of a loss")
   if tally.paying == 0 {
     @say("Going on left the client with no bill to pay in any future played.")
@@ -91,27 +92,17 @@ fn Page.risk(edit self, case: Case, summary: Summary) {
   }
 }
 
-table Landmark  | percentile: Int | title: Str {
-  worst         | 0               | "Worst future played"
-  low           | 10              | "1 in 10 is at or below"
-  lower_quarter | 25              | "1 in 4 is at or below"
-  middle        | 50              | "The middle future"
-  upper_quarter | 75              | "1 in 4 is at or above"
-  high          | 90              | "1 in 10 is at or above"
-  best          | 100             | "Best future played"
-}
-
 fn Page.spread(edit self, case: Case, summary: Summary) {
   var rows: List<List<Text>> = [["", "Client keeps", "An offer to match it"]]
   for landmark in Landmark.all {
-    kept = summary.percentile(landmark.percentile)
+    kept = summary.spread.landmarks[Int(landmark)]
     rows.push([landmark.title, dollars(kept), offer_to_keep(case, kept)])
   }
 
   @heading("The spread of what the client keeps by going on")
   @table(rows, [:left, :right, :right])
   @text.add("\n")
-  @table(chart.rows(summary, offer_statement(case).keeps), [:right, :right, :left])
+  @table(chart.rows(summary.spread.bands, offer_statement(case).keeps), [:right, :right, :left])
 }
 
 fn Page.endings(edit self, case: Case, summary: Summary) {
@@ -123,7 +114,7 @@ fn Page.endings(edit self, case: Case, summary: Summary) {
     if ending.futures == 0 { continue }
     rows.push([
       case.endings[at],
-      frequency(ending.futures, summary.keeps.size),
+      frequency(ending.futures, summary.futures),
       dollars(average(ending.keeps, ending.futures)),
       months(average(ending.delay, ending.futures)),
     ])
@@ -214,7 +205,7 @@ fn Page.caveats(edit self, sampling: Sampling, summary: Summary) {
   @say(
     "They're only as good as the estimates. They come from {sampling.futures.with_commas()} "
       + "futures (seed {sampling.seed}), so the average has a sampling error of "
-      + "{dollars(summary.sampling_error())} either way, with 95% confidence."
+      + "{dollars(summary.spread.sampling_error)} either way, with 95% confidence."
   )
 }
 

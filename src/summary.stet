@@ -1,9 +1,9 @@
 // Adds up all of a case's futures.
 import parallel
-import sorted/numbers
 import ./lawsuit { Case, Future }
 import ./ledger { Statement }
-import ./trials { Sampling, Trials, average, batch_size }
+import ./spread { Ranking, Sorted, Spread }
+import ./trials { Sampling, Trials, average, batch_size, offer_statement }
 
 // What comes out of a recovery, in the order that the report lists it.
 pub table Deduction | title: Str {
@@ -106,19 +106,19 @@ fn Tally.average(self, futures: Int) -> Breakdown {
   Breakdown { recovery, deductions: lines, keeps }
 }
 
-pub data Summary {
-  tally: Tally,
-  average: Breakdown,
-  keeps: List<Int>,  // what the client keeps in each future, from least to most
+pub data Summary { futures: Int, tally: Tally, average: Breakdown, spread: Spread }
+
+fn summarize<T: Ranking>(case: Case, take tally: Tally, ranking: T) -> Summary? {
+  mean = tally.average(ranking.futures())
+  spread = try Spread.of(ranking, mean.keeps, offer_statement(case).keeps)
+  Summary { futures: ranking.futures(), tally, average: mean, spread }
 }
 
-pub fn Summary.new(case: Case, sampling: Sampling) -> Summary {
-  run = Trials(case, sampling)
-  var keeps = List.filled(sampling.futures, 0)
-  bounds = List.filled_by(sampling.futures.ceil_div(batch_size) + 1, batch => {
-    min(batch * batch_size, sampling.futures)
-  })
-
+// Plays the first `futures` futures, and holds on to what the client keeps in each.
+fn play_and_sort(case: Case, run: Trials, futures: Size) -> (Tally, Sorted) {
+  var keeps = List.filled(futures, 0)
+  bounds =
+    List.filled_by(futures.ceil_div(batch_size) + 1, batch => min(batch * batch_size, futures))
   tallies = parallel.map_parts(edit keeps, bounds, (batch, edit part) => {
     var tally = Tally(case), at = 0
     run.each(bounds[batch], part.size, (future, statement) => {
@@ -132,26 +132,10 @@ pub fn Summary.new(case: Case, sampling: Sampling) -> Summary {
 
   var tally = Tally(case)
   for batch in tallies { tally.merge(batch) }
-  numbers.sort_ints(edit keeps)
-  Summary { average: tally.average(sampling.futures), tally, keeps }
+  (tally, Sorted(keeps))
 }
 
-// The least amount that this percentage of futures don't exceed.
-pub fn Summary.percentile(self, percent: Int) -> Int {
-  require 0 <= percent <= 100
-
-  @keeps[max((@keeps.size * percent).ceil_div(100) - 1, 0)]
-}
-
-pub fn Summary.count_below(self, amount: Int) -> Int {
-  @keeps.partition_point(kept => kept < amount)
-}
-
-// How far the average may be from that of endless futures, 19 times out of 20.
-pub fn Summary.sampling_error(self) -> Int {
-  var squares = 0.0
-  for kept in @keeps { squares += F64(kept - @average.keeps).powi(2) }
-  count = F64(@keeps.size)
-  (1.96 * (squares / (count - 1.0) / count).sqrt()).ceil().to_int()
-    else panic("amounts are limited")
+pub fn Summary.new(case: Case, sampling: Sampling) -> Summary {
+  (tally, sorted) = play_and_sort(case, Trials(case, sampling), sampling.futures)
+  summarize(case, tally, sorted) else panic("a sorted list knows every answer")
 }

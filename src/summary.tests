@@ -14,9 +14,14 @@ const coin_toss = """
     if no: end as Lost
   """
 
+fn sorted_keeps(case: Case, sampling: Sampling) -> Sorted {
+  play_and_sort(case, Trials(case, sampling), sampling.futures).1
+}
+
 test "a coin toss has two outcomes" {
-  summary = Summary(casefile.read(coin_toss), Sampling { futures: 10_000 })
-  losses = summary.count_below(0)
+  (case, sampling) = (casefile.read(coin_toss), Sampling { futures: 10_000 })
+  (summary, sorted) = (Summary(case, sampling), sorted_keeps(case, sampling))
+  losses = sorted.keeps.count(kept => kept < 0)
   expect 4800 < losses < 5200
   expect summary.tally.endings == [
     Ending {
@@ -26,11 +31,11 @@ test "a coin toss has two outcomes" {
     },
     Ending { futures: losses, keeps: losses * -107_00, delay: losses * 30 },
   ]
-  expect [0, 45, 55, 100].map(percent => summary.percentile(percent))
+  expect [0, 45, 55, 100].map(percent => sorted.percentile(percent))
     == [-107_00, -107_00, 993_00, 993_00]
 
   // The standard deviation is $550, and 1.96 * $550 / 100 is $10.78.
-  expect 10_77 <= summary.sampling_error() <= 10_79
+  expect 10_77 <= summary.spread.sampling_error <= 10_79
 }
 
 test "a loss is unaffordable only above the limit, and spent money isn't part of it" {
@@ -54,7 +59,7 @@ test "batches add up to what one future at a time gives" {
 
   summary = Summary(case, sampling)
   expect summary.tally == tally
-  expect summary.keeps == keeps.sorted()
+  expect sorted_keeps(case, sampling).keeps == keeps.sorted()
   expect summary.average.keeps == trials.average_keeps(case, sampling)
 }
 
@@ -63,8 +68,9 @@ test "the average statement ends at the average, and has spent money in full" (
   seed: u32,
 ) {
   case = any_case(size)
-  summary = Summary(case, Sampling { futures: 77, seed })
-  expect summary.average.keeps == average(summary.keeps.sum(), 77)
+  sampling = Sampling { futures: 77, seed }
+  summary = Summary(case, sampling)
+  expect summary.average.keeps == average(sorted_keeps(case, sampling).keeps.sum(), 77)
   expect summary.average.deductions[Int(Deduction.already_paid)] == case.terms.already_paid
   expect summary.average.deductions.all(amount => amount >= 0)
 }
