@@ -28,22 +28,24 @@ pub inline fn lesser(one: F64, other: F64) -> F64 {
   if one < other { one } else { other }
 }
 
-// Returns amount * part / whole, rounded down.
-pub inline fn share(amount: F64, part: F64, whole: F64) -> F64 {
+// Returns amount * part / out_of, rounded down.
+pub inline fn share(amount: F64, part: F64, out_of: F64) -> F64 {
   product = amount * part
-  nearest = product.mul_add(1.0 / whole, whole_numbers) - whole_numbers
+  nearest = product.mul_add(1.0 / out_of, whole_numbers) - whole_numbers
 
   // A fused multiply-add rounds only its result, which is small. So these two are exact.
   rounded_away = (-amount).mul_add(part, product)
-  remainder = (-nearest).mul_add(whole, product)
+  remainder = (-nearest).mul_add(out_of, product)
   if remainder < rounded_away { nearest - 1.0 } else { nearest }
 }
+
+pub inline fn whole(number: F64) -> Int { number.to_int() else panic("amounts are limited") }
 
 // The sum of a row of whole numbers.
 pub inline fn total(row: [F64; width]) -> Int {
   var sum = 0.0
   for k in 0..width / 2 { sum += row[k] + row[k + width / 2] }
-  sum.to_int() else panic("amounts are limited")
+  whole(sum)
 }
 
 // The Terms as numbers, so that one formula serves every agreement.

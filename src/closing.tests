@@ -46,8 +46,8 @@ test "it does so when the client comes out ahead" (terms: Terms, outcome: Outcom
 
 // Only a product within a hair of a whole cent could be rounded the wrong way.
 test "a share is rounded down exactly, even of the largest amounts" {
-  whole = each(certain, million)
-  part = each(1, whole / 3, whole - 1, whole)
-  amount = each(0, whole, max_amount - whole) + each(0, 1, 2, whole - 1, whole)
-  expect to_int(share(F64(amount), F64(part), F64(whole))) == amount * part / whole
+  out_of = each(certain, million)
+  part = each(1, out_of / 3, out_of - 1, out_of)
+  amount = each(0, out_of, max_amount - out_of) + each(0, 1, 2, out_of - 1, out_of)
+  expect to_int(share(F64(amount), F64(part), F64(out_of))) == amount * part / out_of
 }

@@ -7,6 +7,9 @@ import ./ledger { Discount }
 import ./routes { Route, Router, SetId, Wiring, has_lane, max_rows, width }
 import ./units { Amount, Rate, certain }
 
+// A whole number for each lane.
+pub type Column = [[F64; width]; max_rows]
+
 type Totals = [[Int; width]; max_rows]
 type SmallTotals = [[F32; width]; max_rows]
 
@@ -92,6 +95,7 @@ pub type Block {
   small_totals: [SmallTotals; 5],  // These add to those.
   fee_rate: [[F32; width]; max_rows],
   discount: [[F32; width]; max_rows],
+  pub readonly delay: [[i32; width]; max_rows],
   pub readonly router: Router,
 }
 
@@ -101,6 +105,7 @@ pub fn Block.new(script: Script) -> Block {
     small_totals: [[[0.0; width]; max_rows]; 5],
     fee_rate: [[0.0; width]; max_rows],
     discount: [[0.0; width]; max_rows],
+    delay: [[0; width]; max_rows],
     router: Router(script.wiring),
   }
 }
@@ -203,15 +208,17 @@ pub simd fn Block.play(edit self, script: Script, first: Size, count: Size) {
     if masks.bitmask_x32(row => lanes[row] != 0) != 0 { @make(move) }
   }
 
-  if script.discounts.is_empty() { return }
-  var delays = [[0; width]; max_rows]
   for row in 0..rows {
-    for k in 0..width { delays[row][k] = to_int(@total(:delay, row, k)) }
+    for k in 0..width {
+      small = @small_totals[Int(Account.delay)][row][k].to_int_clamped(0, small_limit)
+      @delay[row][k] = i32.wrap(@totals[Int(Account.delay)][row][k]) +% i32(small)
+    }
   }
 
+  if script.discounts.is_empty() { return }
   discounts = script.discounts[..]
   for row in 0..rows {
-    for k in 0..width { @discount[row][k] = discounts[delays[row][k]] }
+    for k in 0..width { @discount[row][k] = discounts[@delay[row][k]] }
   }
 }
 
@@ -252,7 +259,7 @@ pub fn Block.future(self, script: Script, at: Size) -> Future {
     costs: to_int(@total(:costs, row, lane)),
     hourly_fees: to_int(@total(:hourly_fees, row, lane)),
     owed_to_other_side: to_int(@total(:owed_to_other_side, row, lane)),
-    delay: to_int(@total(:delay, row, lane)),
+    delay: @delay[row][lane],
     fee_rate: to_int(F64(@fee_rate[row][lane])),
     ending: script.endings.find_where(set => has_lane(@router.sets[set][row], lane))
       else panic("every future ends"),

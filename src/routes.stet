@@ -26,7 +26,7 @@ pub inline fn has_lane(mask: u64, lane: Int) -> Bool {
 }
 
 // The masks of four rows as one, so that a loop over a few lanes seldom has to start again.
-pub inline fn four_rows(lanes: Lanes, first: Int) -> u64 {
+inline fn four_rows(lanes: Lanes, first: Int) -> u64 {
   require 0 <= first <= max_rows - 4
 
   u64(lanes[first])
@@ -39,6 +39,22 @@ pub inline fn count_lanes(lanes: Lanes) -> Int {
   var count = 0
   for first in 0..max_rows by 4 { count += four_rows(lanes, first).count_ones() }
   count
+}
+
+// Passes `visit` the row and the place in it of each of the lanes.
+pub inline fn each_lane(lanes: Lanes, visit: fn(Int, Int)) {
+  var words = [u64(0); max_rows / 4]
+  for at in 0..max_rows / 4 { words[at] = four_rows(lanes, at * 4) }
+
+  // This has a bit for each word with a lane in it, so the empty ones cost nothing.
+  var busy = u64(masks.bitmask_x16(at => at < max_rows / 4 and words[at & 7] != 0))
+  while busy != 0 {
+    at = masks.first_set_bit(busy)
+    lane = at * 64 + masks.first_set_bit(words[at])
+    visit(lane / width, lane % width)
+    words[at] = masks.clear_first_set_bit(words[at])
+    busy ^= u64(words[at] == 0) << at
+  }
 }
 
 // The position of a set in `Router.sets`.

@@ -74,3 +74,33 @@ test "the average statement ends at the average, and has spent money in full" (
   expect summary.average.deductions[Int(Deduction.already_paid)] == case.terms.already_paid
   expect summary.average.deductions.all(amount => amount >= 0)
 }
+
+// A sample this small often misjudges where the ends of the chart will be.
+test "a sifted summary is the plain one, or none" (size: u8, seed: u32, more: u8) {
+  case = any_case(size)
+  sampling = Sampling { futures: 101 + 3 * Int(more), seed }
+  if sifted_summary(case, Trials(case, sampling), sampling.futures, 100) is some(summary) {
+    expect summary == Summary(case, Sampling { ..sampling, engine: :plain })
+  }
+}
+
+test "sifting knows every answer for everyday cases, with or without ties" {
+  case = casefile.read(
+    each(
+      coin_toss,
+      coin_toss.replace("$1,100", "$0 to $900,000"),
+      coin_toss.replace("costs $100", "costs $0 to $0.03").replace("offer $1", "offer $1,099.99"),
+      coin_toss.replace("chance 50%", "chance 0%"),
+    )
+  )
+  sampling = Sampling { futures: 30_001 }
+  expect sifted_summary(case, Trials(case, sampling), 30_001, usual_sample_size)
+    == Summary(case, Sampling { ..sampling, engine: :plain })
+}
+
+test "a chart that the sample couldn't foresee comes from sorting after all" {
+  case = casefile.read("offer $1\nfee 0%\nstage a\nchance 1.2%\nif yes: award $1,000,000,000")
+  sampling = Sampling { futures: 20_000 }
+  expect sifted_summary(case, Trials(case, sampling), 20_000, usual_sample_size) is none
+  expect Summary(case, sampling) == Summary(case, Sampling { ..sampling, engine: :plain })
+}

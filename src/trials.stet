@@ -60,6 +60,11 @@ pub inline fn in_parts<T: Owned>(
   })
 }
 
+// Some work is planned from the futures so far, in rounds. This is where the next round ends.
+pub fn round_end(played: Size, futures: Size) -> Size {
+  if 6 * played >= futures { futures } else { 4 * played }
+}
+
 // Plays the futures from `first` up to `end`, and passes `visit` each block and its first number.
 pub inline fn Trials.each_block<E>(self, first: Size, end: Size, visit: fn(Block, Size) fails E) {
   var block = Block(@script)
