@@ -1,8 +1,11 @@
 // Lists every closing statement as CSV, so that anyone can check that they add up.
+import cores
 import csv
 import ./figures { decimal }
 import ./lawsuit { Case }
 import ./ledger { Statement }
+import ./listing { Name }
+import ./routes { block_size }
 import ./trials { Sampling, Trials, offer_statement }
 
 const header = "future,ending,months,recovery,percentage_fee,hourly_fees,client_costs,"
@@ -28,14 +31,72 @@ fn write_row(edit out: csv.Writer, future: Str, ending: Str, delay: Int, stateme
   out.end_row()
 }
 
-// The offer's row comes first, and then one for each future.
-pub fn write<E>(case: Case, sampling: Sampling, add: fn([u8]) fails E) {
-  var out = csv.Writer.for_people(',', line_ending: :lf), number = 0
-  add(header)
-  write_row(edit out, "offer", "Settled", 0, offer_statement(case))
-  Trials(case, sampling).each(0, sampling.futures, (future, statement) => {
+fn new_writer() -> csv.Writer { csv.Writer.for_people(',', line_ending: :lf) }
+
+fn plain_rows(case: Case, run: Trials, first: Size, end: Size) -> List<u8> {
+  var out = new_writer(), number = first
+  run.each(first, end - first, (future, statement) => {
     number += 1
     write_row(edit out, "{number}", case.endings[future.ending], future.delay, statement)
-    add(out.take_text())
   })
+
+  out.take_text().into_bytes()
+}
+
+// Each ending's cell, as the writer would put it. It's none if a name is very long, or is so odd
+// that the writer would quote the numbers after it.
+fn ending_cells(case: Case) -> List<Name>? {
+  var names = List<Name>()
+  for ending in case.endings {
+    var out = new_writer()
+    for cell in ["1", ending[..], "0"] { out.write_cell(cell) }
+    out.end_row()
+    row = out.take_text()
+    names.push(try Name.of(try (try row.strip_prefix("1,")).strip_suffix("0\n")))
+  }
+
+  names
+}
+
+fn fast_rows(run: Trials, names: [Name], first: Size, end: Size) -> List<u8> {
+  var out = List<u8>()
+  out.reserve((end - first) * usual_row_size)
+  run.each_block(
+    first,
+    end,
+    (block, start) => listing.write(block, run.script, names, start, edit out),
+  )
+  out
+}
+
+// A core writes this many rows at a time, while another's are being sent.
+const piece_size = 4 * block_size
+const usual_row_size = 128
+
+// The offer's row comes first, and then one for each future. `send` is called in order.
+pub fn write<E: Copy>(case: Case, sampling: Sampling, send: concurrent fn([u8]) fails E) {
+  var out = new_writer()
+  write_row(edit out, "offer", "Settled", 0, offer_statement(case))
+  send(header + out.take_text())
+
+  run = Trials(case, sampling)
+  names = if sampling.engine == :lanes { ending_cells(case) } else { none }
+  _ = cores.fold_stream(
+    Size(0),
+    (edit next) => {
+      if next >= sampling.futures { return none }
+      replace(edit next, next + piece_size)
+    },
+    :in_order,
+    0,
+    first => {
+      end = min(first + piece_size, sampling.futures)
+      if names is some(cells) {
+        fast_rows(run, cells, first, end)
+      } else {
+        plain_rows(case, run, first, end)
+      }
+    },
+    (edit _, take rows) => send(rows),
+  )
 }

@@ -7,7 +7,7 @@ import ./routes { width }
 import ./units { certain }
 
 // The floats from here to twice this are just the whole numbers, and their bits count up by one.
-const whole_numbers = 4_503_599_627_370_496.0
+pub const whole_numbers = 4_503_599_627_370_496.0
 const whole_numbers_bits: u64 = 0x4330_0000_0000_0000
 
 // These are for numbers from 0 to 2^52, and need no instruction that AVX2 lacks.

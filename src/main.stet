@@ -31,6 +31,12 @@ fn read_case(file: cli.FileOrDash) -> Case {
   }
 }
 
+fn print(text: [u8]) {
+  io.with_stdout(add => add(text)) catch e {
+    fail Failure.write_failed("the output is incomplete: {e.text()}")
+  }
+}
+
 fn run(options: Options) {
   case = read_case(options.file)
   sampling = Sampling {
@@ -39,11 +45,7 @@ fn run(options: Options) {
     engine: if options.plain { :plain } else { :lanes },
   }
 
-  io.with_stdout(add => {
-    if options.csv { audit.write(case, sampling, add) } else { add(report.write(case, sampling)) }
-  }) catch e {
-    fail Failure.write_failed("the output is incomplete: {e.text()}")
-  }
+  if options.csv { audit.write(case, sampling, print) } else { print(report.write(case, sampling)) }
 }
 
 fn report_error(exit_code: u8, message: Str) -> u8 {
