@@ -5,9 +5,10 @@ import ./chart
 import ./figures { dollars, exact_dollars, frequency, months }
 import ./lawsuit { Case }
 import ./ledger
+import ./reversals { tipping_points }
 import ./spread { Landmark }
 import ./summary { Breakdown, Deduction, Summary, is_unaffordable }
-import ./tipping { Estimate, Scale, estimates, tipping_point }
+import ./tipping { Estimate, Scale, estimates }
 import ./trials { Sampling, average, offer_statement }
 import ./units { max_stretch }
 
@@ -158,8 +159,10 @@ fn describe_move(scale: Scale, percent: Int) -> Text {
 fn Page.reversals(edit self, case: Case, sampling: Sampling, summary: Summary) {
   lead = summary.average.keeps - offer_statement(case).keeps
   var points = List<(Estimate, Int)>(), safe = List<List<Text>>()
-  for estimate in estimates(case).sorted_by(estimate => estimate.source.line) {
-    if tipping_point(case, sampling, estimate, lead) is some(percent) {
+  in_order = estimates(case).sorted_by(estimate => estimate.source.line)
+  for at, point in tipping_points(case, sampling, in_order, lead) {
+    estimate = in_order[at]
+    if point is some(percent) {
       points.push((estimate, percent))
     } else {
       safe.push(["line {estimate.source.line}", describe(estimate)])

@@ -83,12 +83,12 @@ fn moved(case: Case, place: Place, percent: Int) -> Case {
 }
 
 // How far going on comes out ahead of settling, with one estimate moved.
-fn lead_at(case: Case, sampling: Sampling, place: Place, percent: Int) -> Int {
+pub fn lead_at(case: Case, sampling: Sampling, place: Place, percent: Int) -> Int {
   average_keeps(moved(case, place, percent), sampling) - offer_statement(case).keeps
 }
 
 // A tie counts for settling, as it does in the break-even offer.
-fn reverses(lead: Int, moved_lead: Int) -> Bool { (lead > 0) != (moved_lead > 0) }
+pub fn reverses(lead: Int, moved_lead: Int) -> Bool { (lead > 0) != (moved_lead > 0) }
 
 // The first whole percent from `start` toward `end` at which the comparison reverses, if it does at
 // `end`. It's known not to have reversed at `start`, or just past it.
@@ -131,6 +131,26 @@ pub fn Scale.distance(self, percent: Int) -> Int {
   percent * one_percent - written
 }
 
+// A rate such as 12.5% starts down from 13 and up from 12, so that both of those get tried.
+pub fn Scale.down_from(self) -> Int {
+  if self is :rate(rate) { rate.ceil_div(one_percent) } else { 100 }
+}
+
+pub fn Scale.up_from(self) -> Int {
+  if self is :rate(rate) { rate / one_percent } else { 100 }
+}
+
+pub fn Scale.top(self) -> Int {
+  if self is :rate(_) { 100 } else { 100 * max_stretch }
+}
+
+pub fn Scale.nearer(self, lower: Int?, higher: Int?) -> Int? {
+  claim result == lower or result == higher
+
+  (some(down), some(up)) = (lower, higher) else return lower else higher
+  if -@distance(down) <= @distance(up) { down } else { up }
+}
+
 // The nearest whole percent on the estimate's scale that reverses the comparison. `lead` is how far
 // going on comes out ahead as the case was written.
 pub fn tipping_point(case: Case, sampling: Sampling, estimate: Estimate, lead: Int) -> Int? {
@@ -138,14 +158,8 @@ pub fn tipping_point(case: Case, sampling: Sampling, estimate: Estimate, lead: I
     reverses(lead, lead_at(case, sampling, estimate.place, percent))
   }
 
-  // A rate such as 12.5% starts down from 13 and up from 12, so that both of those get tried.
-  (down_from, up_from, top) = match estimate.scale {
-    :rate(rate) => (rate.ceil_div(one_percent), rate / one_percent, 100)
-    :amounts => (100, 100, 100 * max_stretch)
-  }
-
-  lower = search(case, sampling, estimate.place, lead, down_from, 0)
-  higher = search(case, sampling, estimate.place, lead, up_from, top)
-  (some(down), some(up)) = (lower, higher) else return lower else higher
-  if -estimate.scale.distance(down) <= estimate.scale.distance(up) { down } else { up }
+  scale = estimate.scale
+  lower = search(case, sampling, estimate.place, lead, scale.down_from(), 0)
+  higher = search(case, sampling, estimate.place, lead, scale.up_from(), scale.top())
+  scale.nearer(lower, higher)
 }
