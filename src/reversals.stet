@@ -5,7 +5,7 @@ import ./tipping { Estimate, Place, lead_at, tipping_point }
 import ./trials { Sampling }
 
 // More of a recovery never hurts the client, and more of a bill or of a wait never helps.
-fn trend(case: Case, place: Place) -> Trend {
+pub fn trend(case: Case, place: Place) -> Trend {
   match place {
     :odds(_, _) => :unknown
     :discount => :falls

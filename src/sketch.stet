@@ -273,8 +273,8 @@ pub inline fn Drawing.update(self, edit tile: Tile, set: SetId, change: fn(F32, 
   }
 }
 
-pub inline fn Drawing.apply(self, edit tile: Tile, change: Change) {
-  value = change.value
+// Makes the change with this value in place of its own.
+pub inline fn Drawing.apply(self, edit tile: Tile, change: Change, value: F32) {
   match change.operation {
     :add => {
       picks = @picks[change.step]
@@ -324,7 +324,7 @@ pub simd fn Drawing.play(edit self, sketch: Sketch, first_row: FirstRow) {
   for total, chain in sketch.chains[..] {
     var tile = copy @history[total][0]
     for at, change in chain {
-      @apply(edit tile, change)
+      @apply(edit tile, change, change.value)
       @history[total][at + 1] = tile
     }
   }

@@ -56,7 +56,7 @@ pub fn estimates(case: Case) -> List<Estimate> {
   found
 }
 
-fn stretched(range: Range, percent: Int) -> Range {
+pub fn stretched(range: Range, percent: Int) -> Range {
   Range {
     low: range.low * percent / 100,
     likely: range.likely.map(likely => likely * percent / 100),

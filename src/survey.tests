@@ -1,0 +1,51 @@
+import sim
+import ./reversals
+import ./casefile
+import ./generated { any_case }
+import ./tipping { estimates, lead_at }
+import ./trials { Sampling, average_keeps, offer_statement }
+
+// Returns the widest of the bounds.
+fn expect_bounds_hold(case: Case, sampling: Sampling, choose: fn(Int) -> List<Int>) -> Int {
+  sketch = Sketch.of(case, sampling.seed) else panic("its delays are short")
+  lead = average_keeps(case, sampling) - offer_statement(case).keeps
+  var wanted = List<Readings>(), widest = 0
+  for estimate in estimates(case) {
+    if estimate.place is not :odds(_, _) and reversals.trend(case, estimate.place) != :stays {
+      wanted.push(Readings(estimate.place, choose(estimate.scale.top())))
+    }
+  }
+
+  survey(case, sketch, 0, sampling.futures, edit wanted)
+  for readings in wanted {
+    for at, percent in readings.percents {
+      found = bounds(lead, sampling.futures, readings.moves[at].sum(), readings.doubt)
+      expect found.low <= lead_at(case, sampling, readings.place, percent) <= found.high
+      widest = max(widest, found.high - found.low)
+    }
+  }
+
+  widest
+}
+
+// With so few futures, their errors can't cancel out.
+test "the exact lead is within the bounds" (size: u8, seed: u32, futures: u8) {
+  sampling = Sampling { futures: 2 + Int(futures) % 3, seed }
+  _ = expect_bounds_hold(any_case(size), sampling, top => [
+    Sim.below(top + 1),
+    sim.one_of([0, top]),
+  ])
+}
+
+const example: [u8] = embed "../examples/rivera.case"
+
+test "the bounds are a few dollars apart on an everyday case, under each agreement" {
+  text = (example.utf8() else panic("the example is text"))
+    .replace("fall on the client", "fall on the {each("client", "lawyer")}")
+    .replace("offer $85,000", "offer $85,000\nfee is taken {each("before", "after")} costs")
+  widest = expect_bounds_hold(casefile.read(text), Sampling { futures: 600 }, top => [
+    top / 5,
+    top * 2 / 5,
+  ])
+  expect widest < 10_00
+}
