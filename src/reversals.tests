@@ -22,3 +22,12 @@ test "the points are those of the plain search" (size: u8, seed: u32, futures: u
   expect tipping_points(case, sampling, all, lead)
     == tipping_points(case, Sampling { ..sampling, engine: :plain }, all, lead)
 }
+
+// A first look at so few futures misleads the survey often.
+test "they are after several rounds, whatever the survey guessed" (size: u8, seed: u32) {
+  sampling = Sampling { futures: 60, seed }
+  case = close_call(any_case(size % 2), sampling)
+  (all, lead) = (estimates(case), lead_of(case, sampling))
+  expect fast_points(case, sampling, all, lead, first_look: 4)
+    == tipping_points(case, Sampling { ..sampling, engine: :plain }, all, lead)
+}
