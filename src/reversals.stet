@@ -1,9 +1,10 @@
 // Finds the tipping points of all of a case's estimates, with as little playing as it can.
 import ./curve { Curve, Trend }
+import ./flips { Notch, Side }
 import ./lawsuit { Case }
 import ./shortlist { Progress }
 import ./sketch { Sketch }
-import ./survey { Readings, bounds, survey }
+import ./survey { Findings, Readings, SideReadings, Survey }
 import ./tipping { Estimate, Place, lead_at, tipping_point }
 import ./trials { Sampling, round_end }
 
@@ -24,55 +25,84 @@ pub fn trend(case: Case, place: Place) -> Trend {
 // A first look at a few percents takes this many futures, and the survey's first round twice that.
 const usual_first_look = 2048
 
+// The estimate that each of the Findings is about.
+type Owners { amounts: List<Size> = [], sides: List<Size> = [] }
+
+fn first_findings(estimates: [Estimate], curves: [Curve]) -> (Findings, Owners) {
+  var findings = Findings {}, owners = Owners {}
+  for at, estimate in estimates {
+    if estimate.place is :odds(stage, odds) {
+      for (goes_up, start) in [
+        (false, estimate.scale.down_from()),
+        (true, estimate.scale.up_from()),
+      ] {
+        side = Side { stage, odds, goes_up, start }
+        if start == side.end() { continue }
+        findings.sides.push(SideReadings { side })
+        owners.sides.push(at)
+      }
+    } else if curves[at].trend != :stays {
+      percents = shortlist.first_percents(curves[at])
+      if percents.is_empty() { continue }
+      findings.amounts.push(Readings(estimate.place, percents))
+      owners.amounts.push(at)
+    }
+  }
+
+  (findings, owners)
+}
+
 // Gives each curve bounds near where it turns. Those come from one pass over the futures, in rounds
 // that each try fewer percents than the last.
 fn bound_curves(
   case: Case,
-  sampling: Sampling,
   sketch: Sketch,
+  futures: Size,
+  first_look: Size,
   estimates: [Estimate],
   edit curves: [Curve],
-  first_look: Size,
 ) {
-  var wanted = List<Readings>(), owners = List<Size>()
-  for at, curve in curves {
-    percents = shortlist.first_percents(curve)
-    if curve.trend is :rises | :falls and not percents.is_empty() {
-      wanted.push(Readings(estimates[at].place, percents))
-      owners.push(at)
-    }
-  }
+  var (findings, owners) = first_findings(estimates, curves)
+  if owners == Owners {} { return }
+  (survey, lead) = (Survey(case, sketch, findings.sides), curves[0].lead)
 
-  if wanted.is_empty() { return }
-  (lead, futures) = (curves[0].lead, sampling.futures)
-  looked_at = min(first_look, futures)
-  survey(case, sketch, 0, looked_at, edit wanted)
-  for at, edit readings in wanted {
-    shortlist.narrow(edit readings, case, curves[owners[at]], Progress {
-      lead,
-      played: looked_at,
-      futures,
-    })
-
+  // The first look only chooses the percents, so its futures are played again.
+  var progress = Progress { lead, played: min(first_look, futures), futures }
+  survey.run(0, progress.played, edit findings)
+  for at, edit readings in findings.amounts {
+    shortlist.narrow(edit readings, case, curves[owners.amounts[at]], progress)
     readings = shortlist.filled_in(readings)
   }
 
-  var played: Size = 0
-  while played < futures {
-    end = round_end(max(played, first_look / 2), futures)
-    survey(case, sketch, played, end, edit wanted)
-    played = end
-    for at, edit readings in wanted {
-      shortlist.narrow(edit readings, case, curves[owners[at]], Progress { lead, played, futures })
+  for edit readings in findings.sides {
+    notches = List.filled(shortlist.notches_needed(readings, case, progress), Notch {})
+    readings = SideReadings { side: readings.side, notches }
+  }
+
+  progress.played = 0
+  while progress.played < futures {
+    end = round_end(max(progress.played, first_look / 2), futures)
+    survey.run(progress.played, end, edit findings)
+    progress.played = end
+    if end == futures { break }
+    for at, edit readings in findings.amounts {
+      shortlist.narrow(edit readings, case, curves[owners.amounts[at]], progress)
+    }
+
+    for edit readings in findings.sides {
+      readings.notches.truncate(shortlist.notches_needed(readings, case, progress))
     }
   }
 
-  for at, readings in wanted {
-    for tried, percent in readings.percents {
-      curves[owners[at]].learn(
-        percent,
-        bounds(lead, futures, readings.moves[tried].sum(), readings.doubt),
-      )
+  for at, readings in findings.amounts {
+    for (percent, known) in readings.leads(lead, futures) {
+      curves[owners.amounts[at]].learn(percent, known)
+    }
+  }
+
+  for at, readings in findings.sides {
+    for (percent, known) in readings.leads(lead, futures) {
+      curves[owners.sides[at]].learn(percent, known)
     }
   }
 }
@@ -92,7 +122,7 @@ fn fast_points(
   for group in estimates.chunks(estimates_per_pass) {
     var curves = group.map(estimate => Curve(lead, estimate.scale, trend(case, estimate.place)))
     if sketch is some(rough) {
-      bound_curves(case, sampling, rough, group, edit curves, first_look)
+      bound_curves(case, rough, sampling.futures, first_look, group, edit curves)
     }
 
     for at, edit curve in curves {

@@ -26,7 +26,7 @@ pub inline fn has_lane(mask: u64, lane: Int) -> Bool {
 }
 
 // The masks of four rows as one, so that a loop over a few lanes seldom has to start again.
-inline fn four_rows(lanes: Lanes, first: Int) -> u64 {
+pub inline fn four_rows(lanes: Lanes, first: Int) -> u64 {
   require 0 <= first <= max_rows - 4
 
   u64(lanes[first])
@@ -108,12 +108,19 @@ fn Wiring.joined(edit self, one: SetId, other: SetId) -> SetId {
   @gate(Gate { a: one, b: nobody, c: everybody, d: other })
 }
 
-fn Wiring.says_yes(edit self, stage: Size, chance: Rate) -> SetId {
+// Those of `lanes` that are in both sets or in neither.
+pub fn Wiring.agreeing(edit self, lanes: SetId, one: SetId, other: SetId) -> SetId {
+  @gate(Gate { a: one, b: other, c: lanes, d: lanes })
+}
+
+// The lanes whose roll for a stage would be a yes at this chance.
+pub fn Wiring.says_yes(edit self, stage: Size, chance: Rate) -> SetId {
   if chance == 0 { return nobody }
   if chance == certain { return everybody }
   set = @by_chance.get_or_insert((stage, chance), @set_count)
   if set == @set_count {
-    @thresholds.push(Threshold { stage, highest_yes: highest_yes(chance), set })
+    place = @thresholds.partition_point(earlier => earlier.stage <= stage)
+    @thresholds.insert(place, Threshold { stage, highest_yes: highest_yes(chance), set })
     @set_count += 1
   }
 
@@ -128,6 +135,7 @@ fn highest_yes(chance: Rate) -> u32 {
 
 // The lanes that each part of a case applies to.
 pub data Route {
+  asked: List<List<SetId>> = [],   // for each chance of each stage
   answered_yes: List<SetId> = [],  // by stage
   steps: List<SetId> = [],         // for each step of each stage, in order
   endings: List<SetId>,
@@ -145,24 +153,28 @@ fn Wiring.passing(edit self, condition: Condition, lanes: SetId, route: Route) -
 }
 
 // Those of `here` that answer yes.
-fn Wiring.answer(edit self, stage: Stage, index: Size, here: SetId, route: Route) -> SetId {
+fn Wiring.answer(edit self, stage: Stage, index: Size, here: SetId, edit route: Route) -> SetId {
   var undecided = here, yes = nobody
+  route.asked.push([])
   for odds in stage.odds {
     asked = @passing(odds.when, undecided, route)
     yes = @joined(yes, @both(asked, @says_yes(index, odds.chance)))
     undecided = @without(undecided, asked)
+    route.asked[index].push(asked)
   }
 
   @joined(yes, undecided)
 }
 
-pub fn Wiring.route(edit self, case: Case) -> Route {
+// Every future that reaches the `flipped` stage gets the opposite of its answer.
+pub fn Wiring.route(edit self, case: Case, flipped: Size? = none) -> Route {
   var route = Route { endings: List.filled(case.endings.size, nobody) }
   var arrivals = List.filled(case.stages.size + 1, nobody)
   arrivals[0] = playing
   for index, stage in case.stages {
     here = arrivals[index]
-    route.answered_yes.push(@answer(stage, index, here, route))
+    yes = @answer(stage, index, here, edit route)
+    route.answered_yes.push(if flipped == index { @without(here, yes) } else { yes })
     for step in stage.steps { route.steps.push(@passing(step.when, here, route)) }
 
     var staying = here

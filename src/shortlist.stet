@@ -5,7 +5,7 @@
 import ./curve { Curve }
 import ./lawsuit { Account, Case }
 import ./routes { width }
-import ./survey { Readings, Sum }
+import ./survey { Readings, SideReadings, Sum }
 import ./tipping { Place }
 import ./units
 
@@ -98,4 +98,25 @@ pub fn narrow(edit readings: Readings, case: Case, curve: Curve, progress: Progr
 pub fn filled_in(readings: Readings) -> Readings {
   [first, ..] = readings.percents else panic("there's always a percent")
   Readings(readings.place, every_percent(first, readings.percents[readings.percents.size - 1]))
+}
+
+// A lead that wanders by more than this many percents' worth may send the search far from its turn.
+const steady = 0.4
+
+// How many of the nearest percents the search may try, on a side of a chance. It isn't known to
+// have a trend, but it's close to a straight line.
+pub fn notches_needed(readings: SideReadings, case: Case, progress: Progress) -> Size {
+  stake = Account.all.sum(account => highest_total(case, account))
+  at_end = progress.forecast(readings.moves, readings.doubt, stake)
+  if progress.will_reverse(at_end) == false { return 0 }
+
+  length = (readings.side.end() - readings.side.start).abs()
+  if progress.will_reverse(at_end) is none { return length }
+  least_slope = (at_end.moved.abs() - at_end.margin) / F64(length)
+  distance = F64(progress.lead.abs()) / least_slope
+  played_part = F64(progress.played) / F64(progress.futures)
+  wander =
+    standard_error(readings.moves, progress.played) * (played_part * distance / F64(length)).sqrt()
+  if wander > steady * least_slope { return length }
+  (distance + 3.0).to_int_clamped(0, length)
 }

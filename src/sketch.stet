@@ -4,7 +4,7 @@
 import arrays
 import ./dice { Range, fraction_bits }
 import ./lawsuit { Account, Case }
-import ./routes { Route, Router, SetId, Wiring, has_lane, max_rows, width }
+import ./routes { Route, Router, SetId, Wiring, four_rows, has_lane, max_rows, width }
 import ./units { Rate, certain, max_stretch }
 
 // This many rows are worked on together, which is few enough to stay in registers.
@@ -259,6 +259,18 @@ pub fn Drawing.new(sketch: Sketch, wiring: Wiring) -> Drawing {
 // The masks of the tile's rows.
 pub inline fn Drawing.masks(self, set: SetId) -> [u16] {
   @router.sets[set][@first_row..@first_row + tile_rows]
+}
+
+// Passes `visit` the row and the place in it of each of the tile's lanes that's in the set.
+pub inline fn Drawing.each_lane(self, set: SetId, visit: fn(Int, Int)) {
+  lanes = @router.sets[set]
+  var (lower, upper) = (four_rows(lanes, @first_row), four_rows(lanes, @first_row + 4))
+  for _ in 0..lower.count_ones() + upper.count_ones() {
+    is_upper = lower == 0
+    lane = (lower.trailing_zeros() + (if is_upper { upper.trailing_zeros() } else { 0 })) & 127
+    visit(lane / width, lane % width)
+    (lower, upper) = (lower & (lower -% 1), upper & (upper -% u64(is_upper)))
+  }
 }
 
 // Passes `change` each lane of `tile` that's in the set, with its row and its place in that.

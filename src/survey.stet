@@ -2,9 +2,10 @@
 import ./balance { Agreement, Baseline, Totals }
 import ./closing
 import ./curve { Bounds }
+import ./flips { Flip, Flipped, Notch, Side, Watch }
 import ./lawsuit { Case }
 import ./probes { Probe, tiles_per_sum }
-import ./routes { block_size, width }
+import ./routes { Wiring, block_size, width }
 import ./sketch { Drawing, Row, Sketch, tile_rows }
 import ./tipping { Place }
 import ./trials { in_parts }
@@ -24,8 +25,35 @@ pub fn Readings.new(place: Place, take percents: List<Int>) -> Readings {
   Readings { place, moves: List.filled(percents.size, [0.0; width]), percents }
 }
 
+// What some futures have shown about moving a chance one way.
+pub data SideReadings {
+  side: Side,
+  moves: Sum = [0.0; width],  // at the side's end
+  doubt: F64 = 0.0,
+  notches: List<Notch> = [],  // for the nearest percents, going outward
+}
+
+pub data Findings { amounts: List<Readings> = [], sides: List<SideReadings> = [] }
+
+// A case and the flips of some of its stages, laid out for any number of rounds.
+pub type Survey { case: read Case, sketch: read Sketch, wiring: Wiring, flips: List<Flip> }
+
+// A stage's sides have to be next to each other.
+pub fn Survey.new(case: Case, sketch: Sketch, sides: [SideReadings]) -> Survey {
+  from case, sketch
+
+  var wiring = copy sketch.wiring, flips = List<Flip>()
+  for readings in sides {
+    if flips.last()?.stage != readings.side.stage {
+      flips.push(Flip(case, sketch, edit wiring, readings.side.stage))
+    }
+  }
+
+  Survey { case, sketch, wiring, flips }
+}
+
 // The lead, if all of the futures together move by `moved`, give or take `doubt`.
-pub fn bounds(lead: Int, futures: Int, moved: F64, doubt: F64) -> Bounds {
+fn bounds(lead: Int, futures: Int, moved: F64, doubt: F64) -> Bounds {
   margin = 1.01 * doubt  // The doubts were added up in F32s too.
   Bounds {
     low: lead + closing.whole(((moved - margin) / F64(futures)).floor()),
@@ -33,40 +61,89 @@ pub fn bounds(lead: Int, futures: Int, moved: F64, doubt: F64) -> Bounds {
   }
 }
 
-// A probe's sums start at `first`, and its doubt is in the row after them.
-type Job { probe: Probe, first: Size, count: Size }
-
-type Plan { agreement: Agreement, jobs: List<Job>, sum_count: Size }
-
-fn Plan.new(case: Case, sketch: Sketch, wanted: [Readings]) -> Plan {
-  var jobs = List<Job>(), first: Size = 0
-  for readings in wanted {
-    probe = Probe(case, sketch, readings.place, readings.percents)
-    jobs.push(Job { probe, first, count: readings.percents.size })
-    first += readings.percents.size + 1
-  }
-
-  agreement = Agreement {
-    after_costs: case.terms.fee_base == :after_costs,
-    lawyer_bears: case.terms.uncovered_costs == :lawyer,
-  }
-
-  Plan { agreement, jobs, sum_count: first }
+// Each percent with the bounds on its lead, once all of the futures have been surveyed.
+pub fn Readings.leads(self, lead: Int, futures: Int) -> List<(Int, Bounds)> {
+  List.filled_by(
+    @percents.size,
+    at => (@percents[at], bounds(lead, futures, @moves[at].sum(), @doubt)),
+  )
 }
 
-inline fn survey_tile(
+pub fn SideReadings.leads(self, lead: Int, futures: Int) -> List<(Int, Bounds)> {
+  var leads = List<(Int, Bounds)>(), moved = 0.0, doubt = 0.0
+  for at, notch in @notches {
+    (moved, doubt) = (moved + notch.moved, doubt + notch.doubt)
+    leads.push((@side.percent(at + 1), bounds(lead, futures, moved, doubt)))
+  }
+
+  leads.push((@side.end(), bounds(lead, futures, @moves.sum(), @doubt)))
+  leads
+}
+
+// A probe's sums start at `first`, and its doubt is in the row after them.
+type ProbeJob { probe: Probe, first: Size, count: Size }
+
+// A watch's moves are at `sum`, and its doubt is in the row after that.
+type WatchJob { flip: Size, watch: Watch, sum: Size, first_notch: Size, notch_count: Size }
+
+// One round of a survey.
+type Plan {
   agreement: Agreement,
-  plan: Plan,
-  sketch: Sketch,
+  wiring: Wiring,
+  probes: List<ProbeJob> = [],
+  watches: List<WatchJob> = [],
+  sum_count: Size = 0,
+  notch_count: Size = 0,
+}
+
+fn Survey.plan(self, wanted: Findings) -> Plan {
+  agreement = Agreement {
+    after_costs: @case.terms.fee_base == :after_costs,
+    lawyer_bears: @case.terms.uncovered_costs == :lawyer,
+  }
+
+  var plan = Plan { agreement, wiring: @wiring }
+  for readings in wanted.amounts {
+    probe = Probe(@case, @sketch, readings.place, readings.percents)
+    plan.probes.push(ProbeJob { probe, first: plan.sum_count, count: readings.percents.size })
+    plan.sum_count += readings.percents.size + 1
+  }
+
+  for readings in wanted.sides {
+    (side, notch_count) = (readings.side, readings.notches.size)
+    flip = @flips.find_where(flip => flip.stage == side.stage) else panic("each side has a flip")
+    watch = @flips[flip].watch(@sketch, edit plan.wiring, side, notch_count)
+    plan.watches.push(WatchJob {
+      flip,
+      watch,
+      sum: plan.sum_count,
+      first_notch: plan.notch_count,
+      notch_count,
+    })
+
+    plan.sum_count += 2
+    plan.notch_count += notch_count
+  }
+
+  plan
+}
+
+// What one core works on.
+type Desk {
   drawing: Drawing,
-  edit base: Baseline,
-  edit sums: [Row],
-) {
+  base: Baseline,
+  flipped: Flipped,
+  recent: List<Row>,
+  notches: List<Notch>,
+}
+
+inline fn Desk.survey_tile(edit self, agreement: Agreement, survey: Survey, plan: Plan) {
+  (sketch, drawing) = (survey.sketch, @drawing)
   (recovery, costs, bills) =
     (drawing.total(:recovery), drawing.total(:costs), drawing.total(:bills))
   (delay, share) = (drawing.total(:delay), drawing.total(:share))
   discount = sketch.decay.discounts((row, k) => delay[row][k])
-  base.set(agreement, sketch, (row, k) => Totals {
+  @base.set(agreement, sketch, (row, k) => Totals {
     recovery: recovery[row][k],
     costs: costs[row][k],
     bills: bills[row][k],
@@ -74,52 +151,44 @@ inline fn survey_tile(
     discount: discount[row][k],
   })
 
-  for job in plan.jobs {
+  for job in plan.probes {
     end = job.first + job.count
-    job.probe.run(agreement, sketch, drawing, base, edit sums[job.first..end], edit sums[end])
+    job.probe.run(
+      agreement,
+      sketch,
+      drawing,
+      @base,
+      edit @recent[job.first..end],
+      edit @recent[end],
+    )
+  }
+
+  var replayed = -1
+  for job in plan.watches {
+    flip = survey.flips[job.flip]
+    if job.flip != replayed { @flipped.set(agreement, flip, sketch, drawing, @base) }
+    replayed = job.flip
+    @flipped.add_to(
+      flip,
+      job.watch,
+      drawing,
+      edit @recent[job.sum],
+      edit @recent[job.sum + 1],
+      edit @notches[job.first_notch..job.first_notch + job.notch_count],
+    )
   }
 }
 
-simd fn survey_any_tile(
-  plan: Plan,
-  sketch: Sketch,
-  drawing: Drawing,
-  edit base: Baseline,
-  edit sums: [Row],
-) {
+// Each agreement gets its own copy of the code.
+simd fn Desk.survey_any_tile(edit self, survey: Survey, plan: Plan) {
   match (plan.agreement.after_costs, plan.agreement.lawyer_bears) {
-    (false, false) => survey_tile(
-      Agreement { after_costs: false, lawyer_bears: false },
-      plan,
-      sketch,
-      drawing,
-      edit base,
-      edit sums,
-    )
-    (false, true) => survey_tile(
-      Agreement { after_costs: false, lawyer_bears: true },
-      plan,
-      sketch,
-      drawing,
-      edit base,
-      edit sums,
-    )
-    (true, false) => survey_tile(
-      Agreement { after_costs: true, lawyer_bears: false },
-      plan,
-      sketch,
-      drawing,
-      edit base,
-      edit sums,
-    )
-    (true, true) => survey_tile(
-      Agreement { after_costs: true, lawyer_bears: true },
-      plan,
-      sketch,
-      drawing,
-      edit base,
-      edit sums,
-    )
+    (false, false) =>
+      @survey_tile(Agreement { after_costs: false, lawyer_bears: false }, survey, plan)
+    (false, true) =>
+      @survey_tile(Agreement { after_costs: false, lawyer_bears: true }, survey, plan)
+    (true, false) =>
+      @survey_tile(Agreement { after_costs: true, lawyer_bears: false }, survey, plan)
+    (true, true) => @survey_tile(Agreement { after_costs: true, lawyer_bears: true }, survey, plan)
   }
 }
 
@@ -135,36 +204,55 @@ simd fn flush(edit recent: [Row], edit sums: [Sum]) {
 
 const tile_size = tile_rows * width
 
-fn survey_part(plan: Plan, sketch: Sketch, first: Size, end: Size) -> List<Sum> {
-  var drawing = Drawing(sketch, sketch.wiring), base = Baseline()
-  var recent = List.filled(plan.sum_count, [F32(0); width])
+fn Survey.run_part(self, plan: Plan, first: Size, end: Size) -> (List<Sum>, List<Notch>) {
   var sums = List.filled(plan.sum_count, [0.0; width])
+  var desk = Desk {
+    drawing: Drawing(@sketch, plan.wiring),
+    base: Baseline(),
+    flipped: Flipped(),
+    recent: List.filled(plan.sum_count, [F32(0); width]),
+    notches: List.filled(plan.notch_count, Notch {}),
+  }
+
   for start in first..end by tile_size {
     tile = (start - first) / tile_size
     first_row = tile * tile_rows % routes.max_rows
     if first_row == 0 {
-      drawing.router.run(sketch.wiring, sketch.seed, start, min(block_size, end - start))
+      desk.drawing.router.run(plan.wiring, @sketch.seed, start, min(block_size, end - start))
     }
 
-    drawing.play(sketch, first_row)
-    survey_any_tile(plan, sketch, drawing, edit base, edit recent)
-    if (tile + 1) % tiles_per_sum == 0 or start + tile_size >= end { flush(edit recent, edit sums) }
+    desk.drawing.play(@sketch, first_row)
+    desk.survey_any_tile(self, plan)
+    if (tile + 1) % tiles_per_sum == 0 or start + tile_size >= end {
+      flush(edit desk.recent, edit sums)
+    }
   }
 
-  sums
+  (sums, desk.notches)
 }
 
-// Adds what the futures from `first` up to `end` show to each of `wanted`.
-pub fn survey(case: Case, sketch: Sketch, first: Size, end: Size, edit wanted: [Readings]) {
-  plan = Plan(case, sketch, wanted)
-  for sums in in_parts(first, end, (from, to) => survey_part(plan, sketch, from, to)) {
-    for at, job in plan.jobs {
-      edit readings = wanted[at]
-      for try_at, edit moves in readings.moves {
-        for k in 0..width { moves[k] += sums[job.first + try_at][k] }
-      }
+fn add_sum(edit total: Sum, more: Sum) {
+  for k in 0..width { total[k] += more[k] }
+}
 
+// Adds what the futures from `first` up to `end` show to the findings.
+pub fn Survey.run(self, first: Size, end: Size, edit findings: Findings) {
+  plan = @plan(findings)
+  for (sums, notches) in in_parts(first, end, (from, to) => @run_part(plan, from, to)) {
+    for at, job in plan.probes {
+      edit readings = findings.amounts[at]
+      for tried, edit moves in readings.moves { add_sum(edit moves, sums[job.first + tried]) }
       readings.doubt += sums[job.first + job.count].sum()
+    }
+
+    for at, job in plan.watches {
+      edit readings = findings.sides[at]
+      add_sum(edit readings.moves, sums[job.sum])
+      readings.doubt += sums[job.sum + 1].sum()
+      for distance, edit notch in readings.notches {
+        notch.moved += notches[job.first_notch + distance].moved
+        notch.doubt += notches[job.first_notch + distance].doubt
+      }
     }
   }
 }

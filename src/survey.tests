@@ -9,18 +9,33 @@ import ./trials { Sampling, average_keeps, offer_statement }
 fn expect_bounds_hold(case: Case, sampling: Sampling, choose: fn(Int) -> List<Int>) -> Int {
   sketch = Sketch.of(case, sampling.seed) else panic("its delays are short")
   lead = average_keeps(case, sampling) - offer_statement(case).keeps
-  var wanted = List<Readings>(), widest = 0
+  var findings = Findings {}, widest = 0
   for estimate in estimates(case) {
-    if estimate.place is not :odds(_, _) and reversals.trend(case, estimate.place) != :stays {
-      wanted.push(Readings(estimate.place, choose(estimate.scale.top())))
+    if estimate.place is :odds(stage, odds) {
+      for (goes_up, start) in [
+        (false, estimate.scale.down_from()),
+        (true, estimate.scale.up_from()),
+      ] {
+        side = Side { stage, odds, goes_up, start }
+        notches = List.filled(min(choose(100)[0], (side.end() - start).abs()), Notch {})
+        findings.sides.push(SideReadings { side, notches })
+      }
+    } else if reversals.trend(case, estimate.place) != :stays {
+      findings.amounts.push(Readings(estimate.place, choose(estimate.scale.top())))
     }
   }
 
-  survey(case, sketch, 0, sampling.futures, edit wanted)
-  for readings in wanted {
-    for at, percent in readings.percents {
-      found = bounds(lead, sampling.futures, readings.moves[at].sum(), readings.doubt)
-      expect found.low <= lead_at(case, sampling, readings.place, percent) <= found.high
+  Survey(case, sketch, findings.sides).run(0, sampling.futures, edit findings)
+  checks = findings.amounts.map(
+    readings => (readings.place, readings.leads(lead, sampling.futures))
+  )
+    + findings.sides.map(readings => {
+      (Place.odds(readings.side.stage, readings.side.odds), readings.leads(lead, sampling.futures))
+    })
+
+  for (place, leads) in checks {
+    for (percent, found) in leads.last_items(2) {
+      expect found.low <= lead_at(case, sampling, place, percent) <= found.high
       widest = max(widest, found.high - found.low)
     }
   }
