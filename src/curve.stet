@@ -67,6 +67,9 @@ fn guesses(steps: Int, near: Bounds, far: Bounds) -> (Int, Int) {
   (least.clamp(1, steps - 1), most.clamp(1, steps - 1))
 }
 
+// Halving this many takes fewer plays than following the search would.
+const few_doubts = 7
+
 // Follows each way that the search could go on from here. It has reversed at `far`, and not at
 // `near`.
 fn Curve.follow(self, near: Int, near_lead: Bounds, far: Int, tries: Int) -> Finding {
@@ -76,11 +79,15 @@ fn Curve.follow(self, near: Int, near_lead: Bounds, far: Int, tries: Int) -> Fin
   if steps <= 1 { return :found(far) }
 
   // If it turns just once, then every way ends there.
-  between = List.filled_by(steps - 1, at => @reverses_at(near + (at + 1) * direction))
-  doubts = between.count(answer => answer is none)
-  if between.find(none) is some(at) and doubts <= 2 { return :needs(near + (at + 1) * direction) }
-  turn = between.find(true) else steps - 1
-  if doubts == 0 and not between[turn..].has(false) { return :found(near + (turn + 1) * direction) }
+  between = List.filled_by(steps - 1, at => near + (at + 1) * direction)
+  doubts = between.filter(percent => @reverses_at(percent) is none)
+  turn = between.find_where(percent => @reverses_at(percent) == true) else between.size
+  if doubts.is_empty() and between[turn..].all(percent => @reverses_at(percent) == true) {
+    return :found(near + (turn + 1) * direction)
+  }
+
+  // With a trend, an exact lead also settles the doubts on one side of it.
+  if @trend != :unknown and 0 < doubts.size <= few_doubts { return :needs(doubts[doubts.size / 2]) }
 
   halfway = ((near + far) / 2 - near).abs()
   (least, most) = if tries < 3 {

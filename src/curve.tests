@@ -59,3 +59,11 @@ test "bounds on each side of the turn are enough, where there's a trend" {
   curve.learn(141, Bounds { low: -9, high: -3 })
   expect curve.tipping_point(_ => panic("no exact lead is needed")) == 141
 }
+
+test "percents that the search would never try needn't be known" {
+  var curve = Curve(560, :rate(62 * 300), :unknown)
+  for percent in 3..62 { curve.learn(percent, Bounds.exactly(10 * percent - 60)) }
+  curve.learn(0, Bounds.exactly(-60))
+  curve.learn(100, Bounds.exactly(940))
+  expect curve.tipping_point(_ => panic("no exact lead is needed")) == 6
+}

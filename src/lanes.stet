@@ -138,11 +138,11 @@ inline fn Block.add_scaled(
 }
 
 // Passes `change` the value and the luck of each lane in the move's set.
-inline fn update<T: Plain>(
-  edit values: [[T; width]; max_rows],
+inline fn update(
+  edit values: SmallTotals,
   router: Router,
   move: Move,
-  change: fn(T, u32) -> T,
+  change: fn(F32, u32) -> F32,
 ) {
   lanes = router.sets[move.set]
   for row in 0..router.rows {
@@ -150,6 +150,20 @@ inline fn update<T: Plain>(
     for k in 0..width {
       changed = change(values[row][k], router.luck[row][k])
       values[row][k] = if has_lane(mask, k) { changed } else { values[row][k] }
+    }
+  }
+}
+
+// Half of a row of Ints fills a vector.
+inline fn update_wide(edit totals: Totals, router: Router, move: Move, change: fn(Int) -> Int) {
+  lanes = router.sets[move.set]
+  for row in 0..router.rows {
+    for start in 0..width by width / 2 {
+      mask = u8.wrap(lanes[row] >> start)
+      for k in 0..width / 2 {
+        changed = change(totals[row][start + k])
+        totals[row][start + k] = if has_lane(mask, k) { changed } else { totals[row][start + k] }
+      }
     }
   }
 }
@@ -166,7 +180,8 @@ inline fn Block.make(edit self, move: Move) {
         total + (F32(i32.wrap(first)).mul_add(span, start) - F32(rounder))
       },
     )
-    :add_fixed(account, amount) => @add_scaled(account, move, amount, (_, _, _) => 0)
+    :add_fixed(account, amount) =>
+      update_wide(edit @totals[Int(account)], @router, move, cents => cents +% amount)
     :add_flat(account, low, span) =>
       @add_scaled(account, move, low, (first, _, _) => u64(span) *% u64(first))
     :add_peaked(account, low, rise, fall) => @add_scaled(
@@ -181,10 +196,10 @@ inline fn Block.make(edit self, move: Move) {
         u64(span) *% u64(first) +% u64(rise) *% u64(larger) +% u64(fall) *% u64(smaller)
       })
     }
-    :keep(rate) => update(edit @totals[recovery], @router, move, (cents, _) => {
+    :keep(rate) => update_wide(edit @totals[recovery], @router, move, cents => {
       to_int(share(to_float(cents), F64(rate), F64(certain)))
     })
-    :cap(limit) => update(edit @totals[recovery], @router, move, (cents, _) => min(cents, limit))
+    :cap(limit) => update_wide(edit @totals[recovery], @router, move, cents => min(cents, limit))
     :set_fee(rate) => update(edit @fee_rate, @router, move, (_, _) => rate)
   }
 }

@@ -236,12 +236,9 @@ pub simd fn Router.run(edit self, wiring: Wiring, seed: u32, first: Size, count:
   }
 
   for gate, set in wiring.gates {
+    (a, b, c, d) = (@sets[gate.a], @sets[gate.b], @sets[gate.c], @sets[gate.d])
     var made = [u16(0); max_rows]
-    for row in 0..max_rows {
-      made[row] =
-        ((@sets[gate.a][row] ^ @sets[gate.b][row]) & @sets[gate.c][row]) ^ @sets[gate.d][row]
-    }
-
+    for row in 0..max_rows { made[row] = ((a[row] ^ b[row]) & c[row]) ^ d[row] }
     @sets[set] = made
   }
 }

@@ -27,6 +27,13 @@ pub inline fn tile_of(value: fn(Int, Int) -> F32) -> Tile {
   tile
 }
 
+// Stores each lane as it's made, which is quicker than assigning a `tile_of`.
+pub inline fn fill(edit tile: Tile, value: fn(Int, Int) -> F32) {
+  for row in 0..tile_rows {
+    for k in 0..width { tile[row][k] = value(row, k) }
+  }
+}
+
 // Unlike `max` and `min`, these take one instruction, since they don't look for a NaN.
 pub inline fn greater(one: F32, other: F32) -> F32 {
   if one > other { one } else { other }
@@ -305,11 +312,11 @@ pub simd fn Drawing.play(edit self, sketch: Sketch, first_row: FirstRow) {
   for step, (draw, die) in sketch.draws {
     match draw {
       :nothing | :fixed(_) => {}
-      :flat(low, span) => @picks[step] = tile_of((row, k) => {
+      :flat(low, span) => fill(edit @picks[step], (row, k) => {
         (first, _, _) = dice.fractions(die, luck[row][k])
         F32(i32.wrap(first)).mul_add(span, low)
       })
-      :peaked(low, rise, fall) => @picks[step] = tile_of((row, k) => {
+      :peaked(low, rise, fall) => fill(edit @picks[step], (row, k) => {
         (_, larger, smaller) = dice.fractions(die, luck[row][k])
         F32(i32.wrap(larger)).mul_add(rise, F32(i32.wrap(smaller)).mul_add(fall, low))
       })
@@ -328,16 +335,17 @@ pub simd fn Drawing.play(edit self, sketch: Sketch, first_row: FirstRow) {
           }
         }
 
-        @picks[step] = wait.picks(rolls)
+        picks = wait.picks(rolls)
+        fill(edit @picks[step], (row, k) => picks[row][k])
       }
     }
   }
 
   for total, chain in sketch.chains[..] {
-    var tile = copy @history[total][0]
+    var tile = tile_of((row, k) => @history[total][0][row][k])
     for at, change in chain {
       @apply(edit tile, change, change.value)
-      @history[total][at + 1] = tile
+      fill(edit @history[total][at + 1], (row, k) => tile[row][k])
     }
   }
 }
