@@ -14,7 +14,7 @@ pub type Trend = rises | falls | stays | unknown
 
 // A future's picks follow the trend exactly, but its fee and its cost of waiting are rounded. So it
 // can go this many cents against the trend.
-const rounding = 3
+pub const rounding = 3
 
 // What's known about the lead at each whole percent of one estimate's scale.
 pub type Curve {
@@ -48,7 +48,8 @@ pub fn Curve.learn(edit self, percent: Int, known: Bounds) {
   @learn_at(@scale.distance(percent), known)
 }
 
-fn Curve.reverses_at(self, percent: Int) -> Bool? {
+// It's none if the bounds don't say.
+pub fn Curve.reverses_at(self, percent: Int) -> Bool? {
   Bounds { low, high } = @points[percent]
   if (low > 0) == (high > 0) { reverses(@lead, low) } else { none }
 }

@@ -5,7 +5,7 @@ import ./chart
 import ./figures { dollars, exact_dollars, frequency, months }
 import ./lawsuit { Case }
 import ./ledger
-import ./reversals { tipping_points }
+import ./reversals { Standing, tipping_points }
 import ./spread { Landmark }
 import ./summary { Breakdown, Deduction, Summary, is_unaffordable }
 import ./tipping { Estimate, Scale, estimates }
@@ -160,7 +160,8 @@ fn Page.reversals(edit self, case: Case, sampling: Sampling, summary: Summary) {
   lead = summary.average.keeps - offer_statement(case).keeps
   var points = List<(Estimate, Int)>(), safe = List<List<Text>>()
   in_order = estimates(case).sorted_by(estimate => estimate.source.line)
-  for at, point in tipping_points(case, sampling, in_order, lead) {
+  standing = Standing { lead, recovery: summary.average.recovery }
+  for at, point in tipping_points(case, sampling, in_order, standing) {
     estimate = in_order[at]
     if point is some(percent) {
       points.push((estimate, percent))

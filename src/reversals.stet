@@ -1,9 +1,10 @@
 // Finds the tipping points of all of a case's estimates, with as little playing as it can.
-import ./curve { Curve, Trend }
+import ./closing
+import ./curve { Bounds, Curve, Trend, rounding }
 import ./flips { Notch, Side }
 import ./lawsuit { Case }
 import ./shortlist { Progress }
-import ./sketch { Sketch }
+import ./sketch { Decay, Sketch }
 import ./survey { Findings, Readings, SideReadings, Survey }
 import ./tipping { Estimate, Place, lead_at, tipping_point }
 import ./trials { Sampling, round_end }
@@ -20,6 +21,32 @@ pub fn trend(case: Case, place: Place) -> Trend {
       :cap(_) | :set_fee(_) => panic("only estimates are moved")
     }
   }
+}
+
+// How going on comes out as the case was written: how far ahead, and with what recovery on average.
+pub data Standing { lead: Int, recovery: Int }
+
+// What's known of an estimate without playing anything. A future can't move by more than its pick
+// does, or than the part of its recovery that the added delay costs, apart from a few cents of
+// rounding.
+fn first_curve(case: Case, estimate: Estimate, standing: Standing) -> Curve {
+  var curve = Curve(standing.lead, estimate.scale, trend(case, estimate.place))
+  :step(stage, at) = estimate.place else return curve
+  :add(account, range) = case.stages[stage].steps[at].action else return curve
+  for percent in [0, estimate.scale.top()] {
+    var most = range.high * (percent - 100).abs() / 100
+    if account == :delay {
+      part = min(F64(most) * Decay(case.yearly_discount, 0).per_tenth + 2e-6, 1.0)
+      most = closing.whole((part * F64(standing.recovery + 1)).ceil())
+    }
+
+    curve.learn(percent, Bounds {
+      low: standing.lead - most - rounding,
+      high: standing.lead + most + rounding,
+    })
+  }
+
+  curve
 }
 
 // A first look at a few percents takes this many futures, and the survey's first round twice that.
@@ -41,7 +68,7 @@ fn first_findings(estimates: [Estimate], curves: [Curve]) -> (Findings, Owners) 
         findings.sides.push(SideReadings { side })
         owners.sides.push(at)
       }
-    } else if curves[at].trend != :stays {
+    } else {
       percents = shortlist.first_percents(curves[at])
       if percents.is_empty() { continue }
       findings.amounts.push(Readings(estimate.place, percents))
@@ -114,13 +141,13 @@ fn fast_points(
   case: Case,
   sampling: Sampling,
   estimates: [Estimate],
-  lead: Int,
+  standing: Standing,
   first_look: Size = usual_first_look,
 ) -> List<Int?> {
   sketch = Sketch.of(case, sampling.seed)
   var points = List<Int?>()
   for group in estimates.chunks(estimates_per_pass) {
-    var curves = group.map(estimate => Curve(lead, estimate.scale, trend(case, estimate.place)))
+    var curves = group.map(estimate => first_curve(case, estimate, standing))
     if sketch is some(rough) {
       bound_curves(case, rough, sampling.futures, first_look, group, edit curves)
     }
@@ -133,16 +160,15 @@ fn fast_points(
   points
 }
 
-// The tipping point of each estimate. `lead` is how far going on comes out ahead as the case was
-// written.
+// The tipping point of each estimate.
 pub fn tipping_points(
   case: Case,
   sampling: Sampling,
   estimates: [Estimate],
-  lead: Int,
+  standing: Standing,
 ) -> List<Int?> {
   match sampling.engine {
-    :lanes => fast_points(case, sampling, estimates, lead)
-    :plain => estimates.map(estimate => tipping_point(case, sampling, estimate, lead))
+    :lanes => fast_points(case, sampling, estimates, standing)
+    :plain => estimates.map(estimate => tipping_point(case, sampling, estimate, standing.lead))
   }
 }

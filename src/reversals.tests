@@ -1,6 +1,7 @@
 import sim
 import ./generated { any_case }
 import ./ledger
+import ./summary { Summary }
 import ./tipping { estimates }
 import ./trials { average_keeps, offer_statement }
 import ./units
@@ -11,23 +12,36 @@ fn close_call(take case: Case, sampling: Sampling) -> Case {
   Case { ..case, offer: min(even * sim.one_of([90, 99, 100, 101, 120]) / 100, units.max_amount) }
 }
 
-fn lead_of(case: Case, sampling: Sampling) -> Int {
-  average_keeps(case, sampling) - offer_statement(case).keeps
+fn standing_of(case: Case, sampling: Sampling) -> Standing {
+  average = Summary(case, sampling).average
+  Standing { lead: average.keeps - offer_statement(case).keeps, recovery: average.recovery }
+}
+
+test "the lead is within the bounds that need no playing" (size: u8, seed: u32) {
+  (case, sampling) = (any_case(size), Sampling { futures: 2, seed })
+  standing = standing_of(case, sampling)
+  for estimate in estimates(case) {
+    curve = first_curve(case, estimate, standing)
+    for percent in [0, Sim.below(estimate.scale.top()), estimate.scale.top()] {
+      known = curve.points[percent]
+      expect known.low <= lead_at(case, sampling, estimate.place, percent) <= known.high
+    }
+  }
 }
 
 test "the points are those of the plain search" (size: u8, seed: u32, futures: u8) {
   sampling = Sampling { futures: 2 + Int(futures) % 15, seed }
   case = close_call(any_case(size % 4), sampling)
-  (all, lead) = (estimates(case), lead_of(case, sampling))
-  expect tipping_points(case, sampling, all, lead)
-    == tipping_points(case, Sampling { ..sampling, engine: :plain }, all, lead)
+  (all, standing) = (estimates(case), standing_of(case, sampling))
+  expect tipping_points(case, sampling, all, standing)
+    == tipping_points(case, Sampling { ..sampling, engine: :plain }, all, standing)
 }
 
 // A first look at so few futures misleads the survey often.
 test "they are after several rounds, whatever the survey guessed" (size: u8, seed: u32) {
   sampling = Sampling { futures: 60, seed }
   case = close_call(any_case(size % 2), sampling)
-  (all, lead) = (estimates(case), lead_of(case, sampling))
-  expect fast_points(case, sampling, all, lead, first_look: 4)
-    == tipping_points(case, Sampling { ..sampling, engine: :plain }, all, lead)
+  (all, standing) = (estimates(case), standing_of(case, sampling))
+  expect fast_points(case, sampling, all, standing, first_look: 4)
+    == tipping_points(case, Sampling { ..sampling, engine: :plain }, all, standing)
 }

@@ -70,6 +70,7 @@ pub fn first_percents(curve: Curve) -> List<Int> {
   scale = curve.scale
   goes_up = (curve.trend == :falls) == (curve.lead > 0)
   (start, end) = if goes_up { (scale.up_from(), scale.top()) } else { (scale.down_from(), 0) }
+  if curve.reverses_at(end) == false { return [] }
   var percents = List<Int>(), distance = 0
   while distance < (end - start).abs() {
     distance = min(distance + max(distance / 3, 1 + Int(distance > 0)), (end - start).abs())
