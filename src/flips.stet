@@ -60,22 +60,38 @@ pub fn Side.percent(self, distance: Int) -> Int {
 // What the futures that flip at one percent add to the lead, and the most that that's off by.
 pub data Notch { moved: F64 = 0.0, doubt: F64 = 0.0 }
 
-// A Side, with the lanes that flip by its end and those that do within its first few percents.
-pub type Watch { side: Side, by_end: SetId, nearby: SetId }
+pub fn Notch.add(edit self, other: Notch) {
+  (@moved, @doubt) = (@moved + other.moved, @doubt + other.doubt)
+}
 
-pub fn Flip.watch(self, sketch: Sketch, edit wiring: Wiring, side: Side, notches: Size) -> Watch {
+// A Side, with the lanes that flip by its end, those that do within its first `skipped` percents,
+// and those that do in the few after that, which each have a notch.
+pub type Watch { side: Side, skipped: Size, by_end: SetId, early: SetId, notched: SetId }
+
+// A watch's sums: the moves of `by_end` and their doubts, and then those of `early`.
+pub const watch_sums = 4
+
+// Those of `lanes` that have flipped by this many percents from the side's start.
+fn flipped_by(edit wiring: Wiring, lanes: SetId, side: Side, distance: Size) -> SetId {
+  if distance == 0 { return nobody }
+  yes = wiring.says_yes(side.stage, side.percent(distance) * one_percent)
+  if side.goes_up { wiring.both(lanes, yes) } else { wiring.without(lanes, yes) }
+}
+
+pub fn Flip.watch(
+  self,
+  sketch: Sketch,
+  edit wiring: Wiring,
+  side: Side,
+  skipped: Size,
+  notches: Size,
+) -> Watch {
   asked = wiring.both(sketch.route.asked[side.stage][side.odds], @changed)
   yes = sketch.route.answered_yes[side.stage]
   by_end = if side.goes_up { wiring.without(asked, yes) } else { wiring.both(asked, yes) }
-  if notches == 0 { return Watch { side, by_end, nearby: nobody } }
-  yes_there = wiring.says_yes(side.stage, side.percent(notches) * one_percent)
-  nearby = if side.goes_up {
-    wiring.both(by_end, yes_there)
-  } else {
-    wiring.without(by_end, yes_there)
-  }
-
-  Watch { side, by_end, nearby }
+  early = flipped_by(edit wiring, by_end, side, skipped)
+  through_notches = flipped_by(edit wiring, by_end, side, skipped + notches)
+  Watch { side, skipped, by_end, early, notched: wiring.without(through_notches, early) }
 }
 
 inline fn Flip.total(self, drawing: Drawing, total: Total) -> Tile {
@@ -138,31 +154,30 @@ pub inline fn Flipped.set(
   }
 }
 
-// Adds the moves by the side's end to `moves` and `doubts`, and the nearby ones to their notches.
+// Adds the moves to the watch's sums and notches.
 pub inline fn Flipped.add_to(
   self,
   flip: Flip,
   watch: Watch,
   drawing: Drawing,
-  edit moves: Row,
-  edit doubts: Row,
+  edit sums: [Row],
   edit notches: [Notch],
 ) {
-  add_lanes(edit moves, drawing, watch.by_end, (row, k) => @moves[row][k])
-  add_lanes(edit doubts, drawing, watch.by_end, (row, k) => @doubts[row][k])
-  if watch.nearby == nobody { return }
-
-  // A roll is a yes at every whole percent above its own.
-  (direction, origin) = if watch.side.goes_up {
-    (1, -watch.side.start)
-  } else {
-    (-1, watch.side.start - 1)
+  add_lanes(edit sums[0], drawing, watch.by_end, (row, k) => @moves[row][k])
+  add_lanes(edit sums[1], drawing, watch.by_end, (row, k) => @doubts[row][k])
+  if watch.early != nobody {
+    add_lanes(edit sums[2], drawing, watch.early, (row, k) => @moves[row][k])
+    add_lanes(edit sums[3], drawing, watch.early, (row, k) => @doubts[row][k])
   }
 
-  drawing.each_lane(watch.nearby, (row, k) => {
+  if watch.notched == nobody { return }
+
+  // A roll is a yes at every whole percent above its own.
+  start = watch.side.percent(watch.skipped)
+  (direction, origin) = if watch.side.goes_up { (1, -start) } else { (-1, start - 1) }
+  drawing.each_lane(watch.notched, (row, k) => {
     rolled = dice.roll(flip.die, drawing.router.luck[drawing.first_row + row][k])
     edit notch = notches[origin + direction * ((Int(rolled) * 100) >> 32)]
-    notch.moved += F64(@moves[row][k])
-    notch.doubt += F64(@doubts[row][k])
+    notch.add(Notch { moved: F64(@moves[row][k]), doubt: F64(@doubts[row][k]) })
   })
 }

@@ -102,8 +102,9 @@ fn bound_curves(
   }
 
   for edit readings in findings.sides {
-    notches = List.filled(shortlist.notches_needed(readings, case, progress), Notch {})
-    readings = SideReadings { side: readings.side, notches }
+    (skipped, last) = shortlist.notches_needed(readings, case, progress)
+    notches = List.filled(last - skipped, Notch {})
+    readings = SideReadings { side: readings.side, skipped, notches }
   }
 
   progress.played = 0
@@ -117,7 +118,8 @@ fn bound_curves(
     }
 
     for edit readings in findings.sides {
-      readings.notches.truncate(shortlist.notches_needed(readings, case, progress))
+      (skipped, last) = shortlist.notches_needed(readings, case, progress)
+      readings.narrow(skipped, last)
     }
   }
 

@@ -104,20 +104,27 @@ pub fn filled_in(readings: Readings) -> Readings {
 // A lead that wanders by more than this many percents' worth may send the search far from its turn.
 const steady = 0.4
 
-// How many of the nearest percents the search may try, on a side of a chance. It isn't known to
-// have a trend, but it's close to a straight line.
-pub fn notches_needed(readings: SideReadings, case: Case, progress: Progress) -> Size {
+// The search tries a few percents on each side of the turn.
+const spare_percents = 3.0
+
+// The percents that the search may try on a side of a chance are more than the first of these from
+// its start, and no more than the second. Its lead isn't known to have a trend, but is close to a
+// straight line.
+pub fn notches_needed(readings: SideReadings, case: Case, progress: Progress) -> (Size, Size) {
   stake = Account.all.sum(account => highest_total(case, account))
   at_end = progress.forecast(readings.moves, readings.doubt, stake)
-  if progress.will_reverse(at_end) == false { return 0 }
-
   length = (readings.side.end() - readings.side.start).abs()
-  if progress.will_reverse(at_end) is none { return length }
-  least_slope = (at_end.moved.abs() - at_end.margin) / F64(length)
-  distance = F64(progress.lead.abs()) / least_slope
+  will_reverse = progress.will_reverse(at_end) else return (0, length)
+  if not will_reverse { return (0, 0) }
+
+  // These are parts of the way to the end.
+  (gap, moved) = (F64(progress.lead.abs()), at_end.moved.abs())
+  (nearest, farthest) = (gap / (moved + at_end.margin), gap / (moved - at_end.margin))
   played_part = F64(progress.played) / F64(progress.futures)
-  wander =
-    standard_error(readings.moves, progress.played) * (played_part * distance / F64(length)).sqrt()
-  if wander > steady * least_slope { return length }
-  (distance + 3.0).to_int_clamped(0, length)
+  noise = standard_error(readings.moves, progress.played) * (played_part * farthest).sqrt()
+  if noise / (moved - at_end.margin) * F64(length) > steady { return (0, length) }
+  (
+    (nearest * F64(length) - spare_percents).to_int_clamped(0, length),
+    (farthest * F64(length) + spare_percents).to_int_clamped(0, length),
+  )
 }

@@ -2,7 +2,7 @@
 import ./balance { Agreement, Baseline, Totals }
 import ./closing
 import ./curve { Bounds }
-import ./flips { Flip, Flipped, Notch, Side, Watch }
+import ./flips { Flip, Flipped, Notch, Side, Watch, watch_sums }
 import ./lawsuit { Case }
 import ./probes { Probe, tiles_per_sum }
 import ./routes { Wiring, block_size, width }
@@ -30,7 +30,20 @@ pub data SideReadings {
   side: Side,
   moves: Sum = [0.0; width],  // at the side's end
   doubt: F64 = 0.0,
-  notches: List<Notch> = [],  // for the nearest percents, going outward
+  skipped: Size = 0,
+  early: Notch = Notch {},    // for the nearest `skipped` percents together
+  notches: List<Notch> = [],  // for each of the next few, going outward
+}
+
+// Keeps just the notches for the percents that are more than `skipped` from the start, up to
+// `last`.
+pub fn SideReadings.narrow(edit self, skipped: Size, last: Size) {
+  @notches.truncate(max(last - @skipped, 0))
+  dropped = (skipped - @skipped).clamp(0, @notches.size)
+  for notch in @notches[..dropped] { @early.add(notch) }
+  @notches.remove_range(0, dropped)
+  @skipped += dropped
+  if last == 0 { (@skipped, @early) = (0, Notch {}) }
 }
 
 pub data Findings { amounts: List<Readings> = [], sides: List<SideReadings> = [] }
@@ -70,10 +83,12 @@ pub fn Readings.leads(self, lead: Int, futures: Int) -> List<(Int, Bounds)> {
 }
 
 pub fn SideReadings.leads(self, lead: Int, futures: Int) -> List<(Int, Bounds)> {
-  var leads = List<(Int, Bounds)>(), moved = 0.0, doubt = 0.0
+  var leads = List<(Int, Bounds)>(), so_far = @early
   for at, notch in @notches {
-    (moved, doubt) = (moved + notch.moved, doubt + notch.doubt)
-    leads.push((@side.percent(at + 1), bounds(lead, futures, moved, doubt)))
+    so_far.add(notch)
+    leads.push(
+      (@side.percent(@skipped + at + 1), bounds(lead, futures, so_far.moved, so_far.doubt))
+    )
   }
 
   leads.push((@side.end(), bounds(lead, futures, @moves.sum(), @doubt)))
@@ -83,8 +98,7 @@ pub fn SideReadings.leads(self, lead: Int, futures: Int) -> List<(Int, Bounds)> 
 // A probe's sums start at `first`, and its doubt is in the row after them.
 type ProbeJob { probe: Probe, first: Size, count: Size }
 
-// A watch's moves are at `sum`, and its doubt is in the row after that.
-type WatchJob { flip: Size, watch: Watch, sum: Size, first_notch: Size, notch_count: Size }
+type WatchJob { flip: Size, watch: Watch, first_sum: Size, first_notch: Size, notch_count: Size }
 
 // One round of a survey.
 type Plan {
@@ -112,16 +126,16 @@ fn Survey.plan(self, wanted: Findings) -> Plan {
   for readings in wanted.sides {
     (side, notch_count) = (readings.side, readings.notches.size)
     flip = @flips.find_where(flip => flip.stage == side.stage) else panic("each side has a flip")
-    watch = @flips[flip].watch(@sketch, edit plan.wiring, side, notch_count)
+    watch = @flips[flip].watch(@sketch, edit plan.wiring, side, readings.skipped, notch_count)
     plan.watches.push(WatchJob {
       flip,
       watch,
-      sum: plan.sum_count,
+      first_sum: plan.sum_count,
       first_notch: plan.notch_count,
       notch_count,
     })
 
-    plan.sum_count += 2
+    plan.sum_count += watch_sums
     plan.notch_count += notch_count
   }
 
@@ -172,8 +186,7 @@ inline fn Desk.survey_tile(edit self, agreement: Agreement, survey: Survey, plan
       flip,
       job.watch,
       drawing,
-      edit @recent[job.sum],
-      edit @recent[job.sum + 1],
+      edit @recent[job.first_sum..job.first_sum + watch_sums],
       edit @notches[job.first_notch..job.first_notch + job.notch_count],
     )
   }
@@ -247,11 +260,12 @@ pub fn Survey.run(self, first: Size, end: Size, edit findings: Findings) {
 
     for at, job in plan.watches {
       edit readings = findings.sides[at]
-      add_sum(edit readings.moves, sums[job.sum])
-      readings.doubt += sums[job.sum + 1].sum()
+      own = sums[job.first_sum..]
+      add_sum(edit readings.moves, own[0])
+      readings.doubt += own[1].sum()
+      readings.early.add(Notch { moved: own[2].sum(), doubt: own[3].sum() })
       for distance, edit notch in readings.notches {
-        notch.moved += notches[job.first_notch + distance].moved
-        notch.doubt += notches[job.first_notch + distance].doubt
+        notch.add(notches[job.first_notch + distance])
       }
     }
   }

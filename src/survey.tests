@@ -17,15 +17,26 @@ fn expect_bounds_hold(case: Case, sampling: Sampling, choose: fn(Int) -> List<In
         (true, estimate.scale.up_from()),
       ] {
         side = Side { stage, odds, goes_up, start }
-        notches = List.filled(min(choose(100)[0], (side.end() - start).abs()), Notch {})
-        findings.sides.push(SideReadings { side, notches })
+        length = (side.end() - start).abs()
+        last = min(choose(100)[0], length)
+        skipped = if goes_up { last / 2 } else { last / 40 }
+        findings.sides.push(SideReadings {
+          side,
+          skipped,
+          notches: List.filled(last - skipped, Notch {}),
+        })
       }
     } else if reversals.trend(case, estimate.place) != :stays {
       findings.amounts.push(Readings(estimate.place, choose(estimate.scale.top())))
     }
   }
 
-  Survey(case, sketch, findings.sides).run(0, sampling.futures, edit findings)
+  // Between its two rounds, each side gives up its first notch.
+  survey = Survey(case, sketch, findings.sides)
+  survey.run(0, sampling.futures / 2, edit findings)
+  for edit readings in findings.sides { readings.narrow(readings.skipped + 1, 100) }
+  survey.run(sampling.futures / 2, sampling.futures, edit findings)
+
   checks = findings.amounts.map(
     readings => (readings.place, readings.leads(lead, sampling.futures))
   )
