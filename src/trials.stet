@@ -18,8 +18,9 @@ pub data Sampling { futures: FutureCount, seed: u32 = 1, engine: Engine = :lanes
 pub const batch_size = 8192
 
 // There are enough parts to keep the cores busy, and each is worth setting up.
-const max_parts = 64
-const min_part_blocks = 2
+const usual_parts = 32
+const min_part_blocks = 4
+const max_part_blocks = 512
 
 // What waiting takes off a gain, for each delay that the case can have. It compounds yearly.
 fn discounts_by_delay(case: Case) -> List<Discount> {
@@ -54,7 +55,7 @@ pub inline fn in_parts<T: Owned>(
   work: pure fn(Size, Size) -> T,
 ) -> List<T> {
   blocks = (end - first).ceil_div(block_size)
-  size = max(blocks.ceil_div(max_parts), min_part_blocks) * block_size
+  size = blocks.ceil_div(usual_parts).clamp(min_part_blocks, max_part_blocks) * block_size
   parallel.filled_by((end - first).ceil_div(size), part => {
     work(first + part * size, min(first + (part + 1) * size, end))
   })
