@@ -3,7 +3,6 @@
 // Moving a chance gives some futures the other answer, and leaves the rest alone. So each stage is
 // replayed once with every answer flipped, which serves all of its chances and all of their
 // percents.
-import arrays
 import ./balance { Agreement, Baseline, Totals }
 import ./dice
 import ./lawsuit { Case }
@@ -19,8 +18,8 @@ type Tail { first: Size, changes: List<Change> }
 // A stage, with its answers flipped.
 pub type Flip {
   pub readonly stage: Size,
-  tails: [Tail; 5],  // by Total
-  changed: SetId,    // the lanes that then take other steps
+  tails: List<Tail>,  // by Total
+  changed: SetId,     // the lanes that then take other steps
   die: u32,
 }
 
@@ -35,7 +34,7 @@ pub fn Flip.new(case: Case, sketch: Sketch, edit wiring: Wiring, stage: Size) ->
     }
   }
 
-  tails = arrays.map(sketch.chains, chain => {
+  tails = sketch.chains.map(chain => {
     first = chain.find_where(change => change.set != flipped[change.step]) else chain.size
     changes = chain[first..].map(change => Change { ..change, set: flipped[change.step] })
     Tail { first, changes: changes.filter(change => change.set != nobody) }

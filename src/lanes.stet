@@ -5,7 +5,7 @@ import ./dice { Range, fraction_bits }
 import ./lawsuit { Account, Case, Future }
 import ./ledger { Discount }
 import ./routes { Route, Router, SetId, Wiring, has_lane, max_rows, width }
-import ./units { Amount, Rate, certain }
+import ./units { Amount, Rate, certain, max_amount }
 
 // A whole number for each lane.
 pub type Column = [[F64; width]; max_rows]
@@ -63,6 +63,9 @@ pub type Script {
 }
 
 pub fn Script.new(case: Case, seed: u32, discounts: [Discount]) -> Script {
+  // The lanes add without looking, and count on their totals being exact as floats.
+  require Account.all.all(account => case.highest_total(account) <= max_amount)
+
   var wiring = Wiring(), moves = List<Move>(), small_sums = [0; 5]
   Route { steps, endings, .. } = wiring.route(case)
   for index, stage in case.stages {

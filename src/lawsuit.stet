@@ -56,6 +56,13 @@ pub data Case {
   endings: List<Text> = [""],
 }
 
+// No future's total in the account can be more than this.
+pub fn Case.highest_total(self, account: Account) -> Int {
+  @stages.sum(stage => stage.steps.sum(step => {
+    if step.action is :add(added_to, range) and added_to == account { range.high } else { 0 }
+  }))
+}
+
 // The ending of a future that gets past the last stage.
 pub const last_ending = 0
 

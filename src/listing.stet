@@ -2,7 +2,6 @@
 //
 // Vectors make the digits. The text is then put together from its last byte to its first, so that
 // each piece is stored whole, and its padding is covered by the piece before it.
-import arrays
 import masks { Lane16 }
 import ./closing { to_int, whole_numbers }
 import ./lanes { Block, Script }
@@ -133,11 +132,11 @@ inline fn Cells.put(self, lane: Lane16, edit line: [u8], end: Int) -> Int {
 }
 
 // The same, with a joint in place of the comma.
-inline fn Cells.put_joined(self, lane: Lane16, joint: Joint, edit line: [u8], end: Int) -> Int {
-  cell_end = end - joint.size + 1
-  line.store_le32(end - 4, joint.text)
+inline fn Cells.put_joined(self, lane: Lane16, after: Joint, edit line: [u8], end: Int) -> Int {
+  cell_end = end - after.size + 1
+  line.store_le32(end - 4, after.text)
   line.store_le64(cell_end - 16, @head[lane])
-  line.store_le64(cell_end - 8, @tail[lane] ^ joint.comma_change)
+  line.store_le64(cell_end - 8, @tail[lane] ^ after.comma_change)
   cell_end - Int(@size[lane] & 31)
 }
 
@@ -150,9 +149,9 @@ const keeps = 9
 // each of the last four amounts, and after the last, when none of them is negative, when only what
 // the client keeps is, and when the client's share is too.
 const joints = [
-  joints_of([",", ",", ",", ",", "\n"]),
-  joints_of([",", ",", ",", ",\"-", "\"\n"]),
-  joints_of([",\"-", "\",\"", "\",\"", "\",\"-", "\"\n"]),
+  [joint(","), joint(","), joint(","), joint(","), joint("\n")],
+  [joint(","), joint(","), joint(","), joint(",\"-"), joint("\"\n")],
+  [joint(",\"-"), joint("\",\""), joint("\",\""), joint("\",\"-"), joint("\"\n")],
 ]
 
 type JointSize = u8 where 1 <= it <= 4
@@ -160,12 +159,8 @@ type JointSize = u8 where 1 <= it <= 4
 // `comma_change` turns the comma at the end of a cell into the joint's first byte.
 type Joint { comma_change: u64, text: u32, size: JointSize }
 
-fn joints_of(texts: [Str; 5]) -> [Joint; 5] {
-  arrays.map(texts, text => Joint {
-    comma_change: u64(text.bytes[0] ^ ',') << 56,
-    text: word_of(text),
-    size: u8(text.size),
-  })
+fn joint(text: Str) -> Joint {
+  Joint { comma_change: u64(text.bytes[0] ^ ',') << 56, text: word_of(text), size: u8(text.size) }
 }
 
 // An ending's cell and its comma, as the last `size` bytes of `text`.

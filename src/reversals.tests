@@ -1,4 +1,5 @@
 import sim
+import ./casefile
 import ./generated { any_case }
 import ./ledger
 import ./summary { Summary }
@@ -44,4 +45,20 @@ test "they are after several rounds, whatever the survey guessed" (size: u8, see
   (all, standing) = (estimates(case), standing_of(case, sampling))
   expect fast_points(case, sampling, all, standing, first_look: 4)
     == tipping_points(case, Sampling { ..sampling, engine: :plain }, all, standing)
+}
+
+const example: [u8] = embed "../examples/rivera.case"
+
+test "the survey settles an everyday case without playing it again" {
+  case = casefile.read(example.utf8() else panic("the example is text"))
+  sampling = Sampling { futures: 10_000 }
+  (all, standing) = (estimates(case), standing_of(case, sampling))
+  sketch = Sketch.of(case, sampling.seed) else panic("its delays are short")
+  var curves = all.map(estimate => first_curve(case, estimate, standing)), reversed = 0
+  bound_curves(case, sketch, sampling.futures, usual_first_look, all, edit curves)
+  for edit curve in curves {
+    reversed += Int(curve.tipping_point(_ => panic("no exact lead is needed")) is not none)
+  }
+
+  expect reversed >= 10
 }

@@ -43,16 +43,10 @@ fn Progress.will_reverse(self, forecast: Forecast) -> Bool? {
   if expected.abs() <= forecast.margin { none } else { (expected > 0.0) != (@lead > 0) }
 }
 
-fn highest_total(case: Case, account: Account) -> F64 {
-  F64(case.stages.sum(stage => stage.steps.sum(step => {
-    if step.action is :add(added_to, range) and added_to == account { range.high } else { 0 }
-  })))
-}
-
 // About the most that one future moves for each percent that an estimate does.
 fn stake_per_percent(case: Case, place: Place) -> F64 {
-  recovery = highest_total(case, :recovery)
-  years = highest_total(case, :delay) / 120.0
+  recovery = F64(case.highest_total(:recovery))
+  years = F64(case.highest_total(:delay)) / 120.0
   :step(stage, at) = place else return recovery * years / 100.0
   :add(account, range) = case.stages[stage].steps[at].action else return recovery / 100.0
   if account != :delay { return F64(range.high) / 100.0 }
@@ -111,7 +105,7 @@ const spare_percents = 3.0
 // its start, and no more than the second. Its lead isn't known to have a trend, but is close to a
 // straight line.
 pub fn notches_needed(readings: SideReadings, case: Case, progress: Progress) -> (Size, Size) {
-  stake = Account.all.sum(account => highest_total(case, account))
+  stake = F64(Account.all.sum(account => case.highest_total(account)))
   at_end = progress.forecast(readings.moves, readings.doubt, stake)
   length = (readings.side.end() - readings.side.start).abs()
   will_reverse = progress.will_reverse(at_end) else return (0, length)

@@ -1,7 +1,6 @@
 // Plays futures roughly, in F32s, and says how far off that can be. A vector holds 16 of those, and
 // nothing has to be rounded to a cent. No figure in the report comes from here: it only yields
 // bounds, which spare the search for reversals most of its exact plays.
-import arrays
 import ./dice { Range, fraction_bits }
 import ./lawsuit { Account, Case }
 import ./routes { Route, Router, SetId, Wiring, four_rows, has_lane, max_rows, width }
@@ -216,7 +215,7 @@ pub fn Sketch.of(case: Case, seed: u32) -> Sketch? {
 
   longest = all_waits + (max_stretch - 1) * longest_wait
   decay = Decay(case.yearly_discount, longest)
-  [recovery, costs, bills, _, _] = arrays.map(chains, chain => chain.size)
+  [recovery, costs, bills, ..] = chains.map(chain => chain.size) else panic("there are five")
 
   // Each step leaves out a rounding of a cent at most. A pick slips four times, and a total once or
   // twice for each step. A balance counts those twice over at most, and adds a few of its own.
@@ -243,12 +242,12 @@ pub type Drawing {
   pub readonly rolls: List<Fractions>,  // by step, for delays
 
   // Each total before each change in its chain, and after the last.
-  pub readonly history: [List<Tile>; 5],
+  pub readonly history: List<List<Tile>>,
 }
 
 pub fn Drawing.new(sketch: Sketch, wiring: Wiring) -> Drawing {
   no_rolls = [[u32(0); width]; tile_rows]
-  var history = arrays.map(sketch.chains, chain => List.filled(chain.size + 1, zeros))
+  var history = sketch.chains.map(chain => List.filled(chain.size + 1, zeros))
   history[Int(Total.share)][0] = [[sketch.first_share; width]; tile_rows]
   Drawing {
     router: Router(wiring),

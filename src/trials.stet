@@ -7,14 +7,14 @@ import ./plain
 import ./routes { block_size }
 import ./units { certain }
 
-// It takes two futures to estimate the sampling error. The report holds 8 bytes for each.
+// It takes two futures to estimate the sampling error. The plain report holds 8 bytes for each.
 pub type FutureCount = Int where 2 <= it <= 100_000_000
 
 pub type Engine = lanes | plain
 
 pub data Sampling { futures: FutureCount, seed: u32 = 1, engine: Engine = :lanes }
 
-// A core takes this many futures at a time. Their cents add up within 64 bits.
+// Where each future is held on to, a core takes this many at a time.
 pub const batch_size = 8192
 
 // There are enough parts to keep the cores busy, and each is worth setting up.
@@ -24,12 +24,8 @@ const max_part_blocks = 512
 
 // What waiting takes off a gain, for each delay that the case can have. It compounds yearly.
 fn discounts_by_delay(case: Case) -> List<Discount> {
-  longest = case.stages.sum(stage => stage.steps.sum(step => {
-    if step.action is :add(:delay, range) { range.high } else { 0 }
-  }))
-
   growth = 1.0 + F64(case.yearly_discount) / F64(certain)
-  List.filled_by(longest + 1, tenths => {
+  List.filled_by(case.highest_total(:delay) + 1, tenths => {
     lost = 1.0 - growth.pow(-F64(tenths) / 120.0)
     (lost * F64(million)).round().to_int(0, million) else panic("a share is from 0 to 1")
   })

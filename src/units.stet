@@ -1,4 +1,5 @@
-// The whole numbers that a case is measured in. No money is ever held in a float.
+// The whole numbers that a case is measured in. Where the lanes hold money in a float, it's a whole
+// number of cents, and exact. Only src/sketch.stet and its users are rough.
 
 // The most that one account of a future can hold: $30 billion, in cents. This keeps every product
 // of an amount and a rate inside 64 bits.

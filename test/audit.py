@@ -26,7 +26,7 @@ for case in cases:
     listing = run(case, "--csv")
     assert listing == run(case, "--csv", "--plain"), case
     offer, *futures = csv.DictReader(listing.splitlines())
-    assert len(futures) == FUTURES
+    assert [row["future"] for row in futures] == [str(at + 1) for at in range(FUTURES)]
 
     for row in [offer, *futures]:
         assert Decimal(row["recovery"]) == sum(Decimal(row[part]) for part in PARTS.split()), row

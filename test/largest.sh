@@ -18,3 +18,10 @@ for stage in $(seq 500); do
 done >> long.case
 "$PROGRAM" long.case -n 1000 > report
 grep -q 'After s500' report
+
+# These estimates take more than one survey.
+head -n 202 long.case | sed 's/^offer .*/offer $570/' > shorter.case
+"$PROGRAM" shorter.case -n 3000 > fast
+"$PROGRAM" shorter.case -n 3000 --plain > plain
+grep -q '% lower .* s40: if yes: award' fast
+diff plain fast

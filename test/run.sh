@@ -3,7 +3,7 @@
 set -eu
 examples=$(dirname "$0")/../examples
 
-for case in "$examples"/*.case; do
+for case in "$examples"/*.case "$(dirname "$0")"/extremes.case; do
   "$PROGRAM" "$case" -n 50001 > fast
   "$PROGRAM" "$case" -n 50001 --plain > plain
   grep -q 'The break-even offer' fast
@@ -14,3 +14,12 @@ code=0
 "$PROGRAM" missing 2> err || code=$?
 test "$code" = 2
 grep -q 'no such file or folder' err
+
+# The list is written from several cores, and has to stop properly when it can't be.
+code=0
+"$PROGRAM" "$examples/rivera.case" --csv > /dev/full 2> err || code=$?
+test "$code" = 3
+grep -q 'the output is incomplete' err
+
+{ "$PROGRAM" "$examples/rivera.case" --csv || echo $? > code; } | head -c 1000000 > /dev/null
+test "$(cat code)" = 141
