@@ -11,7 +11,8 @@
 3. Money already spent is treated identically whether the client settles or keeps going. That
    includes advanced costs. They may move the comparison only where the agreement makes the lawyer
    bear a different part of them on the two sides, or through the limit on the cost of waiting.
-4. The SIMD lanes give exactly the plain version's results.
+4. The SIMD lanes give exactly the plain version's results. What the fast version guesses or works
+   out roughly may cost time, but never changes what's printed.
 5. The break-even offer is the least that leaves the client as much as going on does on average.
 6. The client is never charged more than the fee agreement allows.
 7. An estimate that's reported to reverse the comparison does reverse it.

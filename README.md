@@ -99,6 +99,10 @@ the lines that name it move together.
 
 ## What's proved, and what's tested
 
+The proofs about closing statements and reversals are of the plain version, which `--plain` runs and
+which always closes the offer's books. The usual, fast version closes the futures' books and finds
+the reversals with code of its own. That it gives the same answers is only tested.
+
 Proved, for every input:
 - In each closing statement, the client's share, the fees, the costs and what's owed or already paid
   add up to the recovery, to the cent. Every cent of costs falls on the client or the lawyer.
@@ -118,20 +122,46 @@ Proved, for every input:
   tested.
 - The break-even search finds the least offer that leaves the client with a given amount.
 - An amount that the plain version picks is inside its range.
-- A change that the search gives as reversing the comparison does reverse the simulated average.
-  Making that change to the case, and its being the smallest, are only tested.
+- A change that the plain search gives as reversing the comparison does reverse the simulated
+  average. Making that change to the case, and its being the smallest, are only tested.
 
 Only tested:
-- The lanes match the plain version, future by future, on generated cases and in the built program.
-  So it's only tested that a lane which has ended incurs nothing more.
+- The lanes match the plain version, future by future and to the cent, on generated cases and in
+  the built program. So it's only tested that a lane which has ended incurs nothing more, and that
+  its statement adds up.
+- The fast version's spread, reversals and CSV rows match the plain version's, and the bounds that
+  its search relies on hold.
 - Reading a case, the quality of the random numbers, how a delay and a yearly rate become a
   discount, the averages and spread, and what's printed. One linked case is compared with its
   decision tree, worked by hand.
 
-That a future's totals stay in range is checked as the program runs.
+That a future's totals stay in range is checked as the program runs: by the plain version for each
+future, and by the lanes for the case's highest amounts, before they play.
 
 ## Speed
 
-64 futures go through the case side by side, on each core. The report on rivera.case plays its
-million futures many times over to find the reversals. On four cores that takes 0.15 s with AVX-512,
-0.26 s with AVX2, and 1.7 s with `--plain`. A hundred million futures take 15 s and 800 MB.
+512 futures go through the case side by side, on each core. A report usually plays them twice:
+
+1. **Exactly,** for its figures. It holds on to just the futures near each percentile.
+2. **Roughly,** with every estimate moved at once, and with a bound on the error. That nearly always
+   shows at which percent each one reverses the comparison. Where it doesn't, the case is played
+   exactly with that one move, so the answer is always the plain version's.
+
+These are seconds of CPU with AVX-512, shared among the cores, on a busy machine. With AVX2 they're
+up to twice that. The ten-stage case is [okafor.case](test/okafor.case), with an offer of $119,629,
+which 42 of its 46 estimates reverse.
+
+| | Futures | CPU | Memory |
+|-|-|-|-|
+| The report on rivera.case | 1 million | 0.05 s | 7 MB |
+| | 100 million | 4 s | 15 MB |
+| The report on ten stages | 1 million | 0.11 s | 9 MB |
+| | 30 million | 2.5 s | 11 MB |
+| `--csv` on ten stages, to /dev/null | 10 million | 0.6 s | 12 MB |
+
+Some unusual cases lose a shortcut, but not an answer:
+- If waiting has a cost and one line's months reach 91 years, every move is played exactly.
+- If the first few thousand futures mislead it about the spread, or the amounts are so large that
+  the sampling error's last cent is in doubt, the report sorts all of the futures, at 8 bytes each.
+- If an ending's name is over 60 bytes or so, or starts with a symbol, `--csv` writes its rows the
+  plain way.
