@@ -1,7 +1,6 @@
-// Closes the books as ledger.close does, in a form that vectors can run.
-//
-// Vectors can't divide 64-bit integers, so this holds whole cents in floats. They're all far below
-// 2^53, so every sum is exact, and `share` rounds down exactly.
+// Closes the books as ledger.close does, in a form that vectors can run: with whole cents in
+// floats.
+import ./exact { greater, lesser, share, whole }
 import ./ledger { Terms, million }
 import ./routes { width }
 import ./units { certain }
@@ -10,36 +9,10 @@ import ./units { certain }
 pub const whole_numbers = 4_503_599_627_370_496.0
 const whole_numbers_bits: u64 = 0x4330_0000_0000_0000
 
-// These are for numbers from 0 to 2^52, and need no instruction that AVX2 lacks.
-pub inline fn to_float(number: Int) -> F64 {
-  F64.from_bits(u64.wrap(number) | whole_numbers_bits) - whole_numbers
-}
-
+// This is for numbers from 0 to 2^52, and needs no instruction that AVX2 lacks.
 pub inline fn to_int(number: F64) -> Int {
   Int.wrap((number + whole_numbers).bits() ^ whole_numbers_bits)
 }
-
-// Unlike `max` and `min`, these take one instruction, since they don't look for a NaN.
-pub inline fn greater(one: F64, other: F64) -> F64 {
-  if one > other { one } else { other }
-}
-
-pub inline fn lesser(one: F64, other: F64) -> F64 {
-  if one < other { one } else { other }
-}
-
-// Returns amount * part / out_of, rounded down.
-pub inline fn share(amount: F64, part: F64, out_of: F64) -> F64 {
-  product = amount * part
-  nearest = product.mul_add(1.0 / out_of, whole_numbers) - whole_numbers
-
-  // A fused multiply-add rounds only its result, which is small. So these two are exact.
-  rounded_away = (-amount).mul_add(part, product)
-  remainder = (-nearest).mul_add(out_of, product)
-  if remainder < rounded_away { nearest - 1.0 } else { nearest }
-}
-
-pub inline fn whole(number: F64) -> Int { number.to_int() else panic("amounts are limited") }
 
 // The sum of a row of whole numbers.
 pub inline fn total(row: [F64; width]) -> Int {
@@ -91,17 +64,17 @@ pub inline fn Prices.close(
 ) -> Closing {
   all_costs = @already_advanced + costs
   fee_base = greater((-@deducted).mul_add(all_costs, recovery), 0.0)
-  percentage_fee = share(fee_base, fee_rate, F64(certain))
+  percentage_fee = share(fee_base, fee_rate, certain)
   after_fee = recovery - percentage_fee
 
   unadvanced_base = greater((-@deducted).mul_add(costs, recovery), 0.0)
-  unadvanced_fee = share(unadvanced_base, fee_rate, F64(certain))
+  unadvanced_fee = share(unadvanced_base, fee_rate, certain)
   other_bills = hourly_fees + owed_to_other_side
   gain = greater(recovery - unadvanced_fee - costs - other_bills, 0.0)
 
   limit = after_fee + @credit
   client_costs = lesser(all_costs, limit)
-  cost_of_waiting = lesser(share(gain, discount, F64(million)), limit - client_costs)
+  cost_of_waiting = lesser(share(gain, discount, million), limit - client_costs)
   shortfall = client_costs + other_bills - after_fee
   client_share = 0.0 - @already_paid - shortfall
 

@@ -1,6 +1,6 @@
 import sim
+import ./exact { to_float }
 import ./ledger { Discount, Outcome }
-import ./units { Amount, Rate, max_amount }
 
 fn expect_same_statement(terms: Terms, outcome: Outcome) {
   plain = ledger.close(terms, outcome)
@@ -42,12 +42,4 @@ test "it does so when the client comes out ahead" (terms: Terms, outcome: Outcom
       owed_to_other_side: Sim.below(outcome.recovery / 8 + 1),
     },
   )
-}
-
-// Only a product within a hair of a whole cent could be rounded the wrong way.
-test "a share is rounded down exactly, even of the largest amounts" {
-  out_of = each(certain, million)
-  part = each(1, out_of / 3, out_of - 1, out_of)
-  amount = each(0, out_of, max_amount - out_of) + each(0, 1, 2, out_of - 1, out_of)
-  expect to_int(share(F64(amount), F64(part), F64(out_of))) == amount * part / out_of
 }

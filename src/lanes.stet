@@ -1,6 +1,7 @@
 // The fast version: a block of futures goes through the case side by side, one in each lane.
 import masks
-import ./closing { Closing, Prices, share, to_float, to_int }
+import ./closing { Closing, Prices, to_int }
+import ./exact { share, to_float }
 import ./dice { Range, fraction_bits }
 import ./lawsuit { Account, Case, Future }
 import ./ledger { Discount }
@@ -200,7 +201,7 @@ inline fn Block.make(edit self, move: Move) {
       })
     }
     :keep(rate) => update_wide(edit @totals[recovery], @router, move, cents => {
-      to_int(share(to_float(cents), F64(rate), F64(certain)))
+      to_int(share(to_float(cents), F64(rate), certain))
     })
     :cap(limit) => update_wide(edit @totals[recovery], @router, move, cents => min(cents, limit))
     :set_fee(rate) => update(edit @fee_rate, @router, move, (_, _) => rate)

@@ -1,6 +1,6 @@
 // Finds the tipping points of all of a case's estimates, with as little playing as it can.
-import ./closing
 import ./curve { Bounds, Curve, Trend, rounding }
+import ./exact
 import ./flips { Notch, Side }
 import ./lawsuit { Case }
 import ./shortlist { Progress }
@@ -37,7 +37,7 @@ fn first_curve(case: Case, estimate: Estimate, standing: Standing) -> Curve {
     var most = range.high * (percent - 100).abs() / 100
     if account == :delay {
       part = min(F64(most) * Decay(case.yearly_discount, 0).per_tenth + 2e-6, 1.0)
-      most = closing.whole((part * F64(standing.recovery + 1)).ceil())
+      most = exact.whole((part * F64(standing.recovery + 1)).ceil())
     }
 
     curve.learn(percent, Bounds {

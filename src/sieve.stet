@@ -6,7 +6,7 @@
 // that it doesn't know, so luck can cost time but can't change an answer.
 import masks
 import sorted/numbers
-import ./closing { greater, lesser }
+import ./exact { greater, lesser }
 import ./lanes { Column }
 import ./routes { Lanes, RowCount, count_lanes, has_lane, max_rows, width }
 import ./spread { Landmark, Ranking, Sorted, band_width, error_from, rank_of, tail_percent }
@@ -205,7 +205,7 @@ inline fn Window.sift(
   var near = lanes_where(playing, rows, (row, k) => rough[row][k] <= F32(high))
   for row in 0..max_rows { near[row] &= ~under[row] }
   @below += count_lanes(under)
-  routes.each_lane(near, (row, k) => @add(closing.whole(keeps[row][k])))
+  routes.each_lane(near, (row, k) => @add(exact.whole(keeps[row][k])))
 }
 
 // Adds what the client keeps in each of the lanes that are playing.
@@ -243,12 +243,12 @@ pub simd fn Sieve.add(edit self, keeps: Column, playing: Lanes, rows: RowCount) 
   var lowest = least[0], highest = most[0], offset = 0, square = 0.0
   for k in 0..width {
     (lowest, highest) = (lesser(lowest, least[k]), greater(highest, most[k]))
-    offset += closing.whole(offsets[k])
+    offset += exact.whole(offsets[k])
     square += squares[k]
   }
 
   @played += count
-  (@least, @most) = (min(@least, closing.whole(lowest)), max(@most, closing.whole(highest)))
+  (@least, @most) = (min(@least, exact.whole(lowest)), max(@most, exact.whole(highest)))
   @offsets += offset
   @squares += square
   for edit window in @windows { window.sift(keeps, rough, playing, rows) }

@@ -1,6 +1,7 @@
 // Adds up all of a case's futures.
 import parallel
-import ./closing { greater }
+import ./closing
+import ./exact { greater }
 import ./lanes { Block, Column, Script }
 import ./lawsuit { Case, Future }
 import ./ledger { Statement }
@@ -106,7 +107,7 @@ simd fn Tally.add_block(edit self, case: Case, script: Script, block: Block, edi
 
   var most = 0.0
   for k in 0..width { most = greater(most, most_to_pay[k]) }
-  @most_to_pay = max(@most_to_pay, closing.whole(most))
+  @most_to_pay = max(@most_to_pay, exact.whole(most))
 
   for at, set in script.endings {
     ended = block.router.sets[set]

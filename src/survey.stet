@@ -1,7 +1,7 @@
 // Tries many moves of many estimates in one rough pass over the futures.
 import ./balance { Agreement, Baseline, Totals }
-import ./closing
 import ./curve { Bounds }
+import ./exact
 import ./flips { Flip, Flipped, Notch, Side, Watch, watch_sums }
 import ./lawsuit { Case }
 import ./probes { Probe, tiles_per_sum }
@@ -69,8 +69,8 @@ pub fn Survey.new(case: Case, sketch: Sketch, sides: [SideReadings]) -> Survey {
 fn bounds(lead: Int, futures: Int, moved: F64, doubt: F64) -> Bounds {
   margin = 1.01 * doubt  // The doubts were added up in F32s too.
   Bounds {
-    low: lead + closing.whole(((moved - margin) / F64(futures)).floor()),
-    high: lead + closing.whole(((moved + margin) / F64(futures)).ceil()),
+    low: lead + exact.whole(((moved - margin) / F64(futures)).floor()),
+    high: lead + exact.whole(((moved + margin) / F64(futures)).ceil()),
   }
 }
 
