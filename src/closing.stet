@@ -1,9 +1,9 @@
 // Closes the books as ledger.close does, in a form that vectors can run: with whole cents in
 // floats.
-import ./exact { greater, lesser, share, whole }
-import ./ledger { Terms, million }
+import ./exact { greater, is_exactly, lesser, minus, plus, share, to_float, whole }
+import ./ledger { Outcome, Statement, Terms, million }
 import ./routes { width }
-import ./units { certain }
+import ./units { certain, max_amount }
 
 // The floats from here to twice this are just the whole numbers, and their bits count up by one.
 pub const whole_numbers = 4_503_599_627_370_496.0
@@ -23,18 +23,29 @@ pub inline fn total(row: [F64; width]) -> Int {
 
 // The Terms as numbers, so that one formula serves every agreement.
 pub type Prices {
+  pub readonly terms: Terms,
   already_paid: F64,
   already_advanced: F64,
-  deducted: F64,  // the part of costs that comes off before the fee: 0 or 1
-  credit: F64,    // how far the client's costs may go beyond what's left of the recovery
+  deductible: F64,  // the most of the costs that comes off before the fee
+  credit: F64,      // how far the client's costs may go beyond what's left of the recovery
 }
+  claim is_exactly(@already_paid, @terms.already_paid)
+  claim is_exactly(@already_advanced, @terms.already_advanced)
+  claim is_exactly(@deductible, if @terms.fee_base == :after_costs { unlimited } else { 0 })
+  claim is_exactly(@credit, if @terms.uncovered_costs == :client { unlimited } else { 0 })
+
+// More than all costs and the cost of waiting could come to.
+const unlimited = 3 * max_amount
 
 pub fn Prices.new(terms: Terms) -> Prices {
+  claim result.terms == terms
+
   Prices {
-    already_paid: F64(terms.already_paid),
-    already_advanced: F64(terms.already_advanced),
-    deducted: if terms.fee_base == :after_costs { 1.0 } else { 0.0 },
-    credit: if terms.uncovered_costs == :client { F64.infinity() } else { 0.0 },
+    terms,
+    already_paid: to_float(terms.already_paid),
+    already_advanced: to_float(terms.already_advanced),
+    deductible: to_float(if terms.fee_base == :after_costs { unlimited } else { 0 }),
+    credit: to_float(if terms.uncovered_costs == :client { unlimited } else { 0 }),
   }
 }
 
@@ -53,30 +64,65 @@ pub data Closing {
   left_to_pay: F64,
 }
 
-pub inline fn Prices.close(
-  self,
+pub spec fn Closing.matches(self, statement: Statement) -> Bool {
+  is_exactly(@recovery, statement.recovery)
+    and is_exactly(@percentage_fee, statement.percentage_fee)
+    and is_exactly(@hourly_fees, statement.hourly_fees)
+    and is_exactly(@client_costs, statement.client_costs)
+    and is_exactly(@owed_to_other_side, statement.owed_to_other_side)
+    and is_exactly(@already_paid, statement.already_paid)
+    and is_exactly(@client_share, statement.client_share)
+    and is_exactly(@lawyer_costs, statement.lawyer_costs)
+    and is_exactly(@cost_of_waiting, statement.cost_of_waiting)
+    and is_exactly(@keeps, statement.keeps)
+    and is_exactly(@left_to_pay, statement.left_to_pay)
+}
+
+// The fields of a ledger.Outcome.
+pub data Totals {
   recovery: F64,
   fee_rate: F64,
   hourly_fees: F64,
   costs: F64,
   owed_to_other_side: F64,
   discount: F64,
-) -> Closing {
-  all_costs = @already_advanced + costs
-  fee_base = greater((-@deducted).mul_add(all_costs, recovery), 0.0)
-  percentage_fee = share(fee_base, fee_rate, certain)
-  after_fee = recovery - percentage_fee
+}
 
-  unadvanced_base = greater((-@deducted).mul_add(costs, recovery), 0.0)
-  unadvanced_fee = share(unadvanced_base, fee_rate, certain)
-  other_bills = hourly_fees + owed_to_other_side
-  gain = greater(recovery - unadvanced_fee - costs - other_bills, 0.0)
+pub spec fn Totals.matches(self, outcome: Outcome) -> Bool {
+  is_exactly(@recovery, outcome.recovery)
+    and is_exactly(@fee_rate, outcome.fee_rate)
+    and is_exactly(@hourly_fees, outcome.hourly_fees)
+    and is_exactly(@costs, outcome.costs)
+    and is_exactly(@owed_to_other_side, outcome.owed_to_other_side)
+    and is_exactly(@discount, outcome.discount)
+}
 
-  limit = after_fee + @credit
+// The percentage fee, when there are these costs.
+inline fn Prices.fee(self, totals: Totals, costs: F64) -> F64 {
+  base = greater(minus(totals.recovery, lesser(costs, @deductible)), to_float(0))
+  share(base, totals.fee_rate, certain)
+}
+
+pub inline fn Prices.close(self, totals: Totals) -> Closing {
+  // So all that's proved of the ledger's statements is true of these too.
+  claim every outcome: Outcome {
+    if totals.matches(outcome) { result.matches(ledger.close(@terms, outcome)) }
+  }
+
+  Totals { recovery, hourly_fees, costs, owed_to_other_side, discount, .. } = totals
+  zero = to_float(0)
+  all_costs = plus(@already_advanced, costs)
+  percentage_fee = @fee(totals, all_costs)
+  after_fee = minus(recovery, percentage_fee)
+
+  other_bills = plus(hourly_fees, owed_to_other_side)
+  gain = greater(minus(minus(recovery, @fee(totals, costs)), plus(costs, other_bills)), zero)
+
+  limit = plus(after_fee, @credit)
   client_costs = lesser(all_costs, limit)
-  cost_of_waiting = lesser(share(gain, discount, million), limit - client_costs)
-  shortfall = client_costs + other_bills - after_fee
-  client_share = 0.0 - @already_paid - shortfall
+  cost_of_waiting = lesser(share(gain, discount, million), minus(limit, client_costs))
+  shortfall = minus(plus(client_costs, other_bills), after_fee)
+  client_share = minus(minus(zero, @already_paid), shortfall)
 
   Closing {
     recovery,
@@ -86,9 +132,9 @@ pub inline fn Prices.close(
     owed_to_other_side,
     already_paid: @already_paid,
     client_share,
-    lawyer_costs: all_costs - client_costs,
+    lawyer_costs: minus(all_costs, client_costs),
     cost_of_waiting,
-    keeps: client_share - cost_of_waiting,
-    left_to_pay: greater(shortfall, 0.0),
+    keeps: minus(client_share, cost_of_waiting),
+    left_to_pay: greater(shortfall, zero),
   }
 }

@@ -1,17 +1,15 @@
 import sim
-import ./exact { to_float }
-import ./ledger { Discount, Outcome }
 
 fn expect_same_statement(terms: Terms, outcome: Outcome) {
   plain = ledger.close(terms, outcome)
-  fast = Prices(terms).close(
+  fast = Prices(terms).close(Totals {
     recovery: to_float(outcome.recovery),
     fee_rate: F64(outcome.fee_rate),
     hourly_fees: to_float(outcome.hourly_fees),
     costs: to_float(outcome.costs),
     owed_to_other_side: to_float(outcome.owed_to_other_side),
     discount: F64(outcome.discount),
-  )
+  })
 
   expect fast == Closing {
     recovery: F64(plain.recovery),

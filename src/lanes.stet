@@ -247,14 +247,14 @@ pub inline fn Block.total(self, account: Account, row: Int, lane: Int) -> F64 {
 }
 
 pub inline fn Block.close(self, script: Script, row: Int, lane: Int) -> Closing {
-  script.prices.close(
+  script.prices.close(closing.Totals {
     recovery: @total(:recovery, row, lane),
     fee_rate: F64(@fee_rate[row][lane]),
     hourly_fees: @total(:hourly_fees, row, lane),
     costs: @total(:costs, row, lane),
     owed_to_other_side: @total(:owed_to_other_side, row, lane),
     discount: F64(@discount[row][lane]),
-  )
+  })
 }
 
 // What the client keeps, over all of the block's futures.
