@@ -1,0 +1,190 @@
+// What one future does, for proofs alone. The plain version and the lanes are each proved to follow
+// this, and so to agree with each other.
+import ./dice
+import ./lawsuit { Account, Action, Condition, Destination, Future, Stage, last_ending }
+import ./units { Rate, certain }
+
+pub spec fn passes(condition: Condition, answers: [Bool]) -> Bool {
+  every test in condition { (answers.get(test.stage) == true) == test.wants_yes }
+}
+
+// The answer of a future that has reached the stage.
+pub spec fn answer(stage: Stage, answers: [Bool], rolled: u32) -> Bool {
+  at = stage.odds.find_where(odds => passes(odds.when, answers)) else return true
+  dice.says_yes(rolled, stage.odds[at].chance)
+}
+
+pub spec fn way_out(stage: Stage, index: Size, answers: [Bool]) -> Destination {
+  require index < max_stages
+
+  at = stage.exits.find_where(exit => passes(exit.when, answers)) else return :stage(index + 1)
+  stage.exits[at].to
+}
+
+// As many as a list can hold.
+pub const max_stages = 1 << 48
+
+// The way that a future has gone so far.
+pub spec data Path {
+  answers: List<Bool> = [],  // for each stage
+  taken: List<Bool> = [],    // for each step of each stage, in order
+  next: Destination = :stage(0),
+}
+
+pub spec fn Path.through(self, stage: Stage, index: Size, seed: u32, luck: u32) -> Path {
+  opaque
+
+  require index < max_stages
+
+  is_here = @next == :stage(index)
+  rolled = dice.roll(dice.question_die(seed, index), luck)
+  answers = @answers + [is_here and answer(stage, @answers, rolled)]
+  Path {
+    answers,
+    taken: @taken + stage.steps.map(step => is_here and passes(step.when, answers)),
+    next: if is_here { way_out(stage, index, answers) } else { @next },
+  }
+}
+
+// The way through the first `count` stages.
+pub spec fn path(stages: [Stage], count: Size, seed: u32, luck: u32) -> Path {
+  require count <= stages.size <= max_stages
+  claim result.answers.size == count and result.taken.size == lines(stages, count, seed).size
+
+  if count == 0 { return Path {} }
+  path(stages, count - 1, seed, luck).through(stages[count - 1], count - 1, seed, luck)
+}
+
+// A step, with the die that picks its amount.
+pub data Line { action: Action, die: u32 }
+
+pub spec fn lines_of(stage: Stage, index: Size, seed: u32) -> [Line] {
+  claim result.size == stage.steps.size
+
+  range_list(0, stage.steps.size).map(at => {
+    Line { action: stage.steps[at].action, die: dice.step_die(seed, index, at) }
+  })
+}
+
+// Those of the first `count` stages.
+pub spec fn lines(stages: [Stage], count: Size, seed: u32) -> [Line] {
+  require count <= stages.size
+
+  if count == 0 { return [] }
+  lines(stages, count - 1, seed) + lines_of(stages[count - 1], count - 1, seed)
+}
+
+// A future's totals, with no limit on their size.
+pub spec data Sums {
+  recovery: Int = 0,
+  costs: Int = 0,
+  hourly_fees: Int = 0,
+  owed_to_other_side: Int = 0,
+  delay: Int = 0,
+  fee_rate: Rate,
+}
+
+pub spec fn Sums.total(self, account: Account) -> Int {
+  match account {
+    :recovery => @recovery
+    :costs => @costs
+    :hourly_fees => @hourly_fees
+    :owed_to_other_side => @owed_to_other_side
+    :delay => @delay
+  }
+}
+
+pub spec fn Sums.plus(self, account: Account, amount: Int) -> Sums {
+  match account {
+    :recovery => Sums { ..self, recovery: @recovery + amount }
+    :costs => Sums { ..self, costs: @costs + amount }
+    :hourly_fees => Sums { ..self, hourly_fees: @hourly_fees + amount }
+    :owed_to_other_side => Sums { ..self, owed_to_other_side: @owed_to_other_side + amount }
+    :delay => Sums { ..self, delay: @delay + amount }
+  }
+}
+
+pub spec fn Sums.after(self, action: Action, rolled: u32) -> Sums {
+  match action {
+    :add(account, range) => @plus(account, range.pick(rolled))
+    :keep(rate) => Sums { ..self, recovery: @recovery * rate / certain }
+    :cap(limit) => Sums { ..self, recovery: min(@recovery, limit) }
+    :set_fee(rate) => Sums { ..self, fee_rate: rate }
+  }
+}
+
+// After those of the first `count` lines that are taken.
+pub spec fn Sums.after_all(self, all: [Line], taken: [Bool], count: Int, luck: u32) -> Sums {
+  require 0 <= count <= all.size, all.size == taken.size
+
+  if count == 0 { return self }
+  before = @after_all(all, taken, count - 1, luck)
+  line = all[count - 1]
+  if taken[count - 1] { before.after(line.action, dice.roll(line.die, luck)) } else { before }
+}
+
+// The totals after the first `count` stages.
+pub spec fn sums(stages: [Stage], count: Size, fee_rate: Rate, seed: u32, luck: u32) -> Sums {
+  require count <= stages.size <= max_stages
+
+  all = lines(stages, count, seed)
+  Sums { fee_rate }.after_all(all, path(stages, count, seed, luck).taken, all.size, luck)
+}
+
+pub spec fn sums_in(future: Future) -> Sums {
+  Sums {
+    recovery: future.recovery,
+    costs: future.costs,
+    hourly_fees: future.hourly_fees,
+    owed_to_other_side: future.owed_to_other_side,
+    delay: future.delay,
+    fee_rate: future.fee_rate,
+  }
+}
+
+pub spec fn ending(stages: [Stage], seed: u32, luck: u32) -> Size {
+  require stages.size <= max_stages
+
+  if path(stages, stages.size, seed, luck).next is :ending(reached) { reached } else { last_ending }
+}
+
+// Whether this is how the future with that luck comes out. Only one future can be.
+pub spec fn is_future(
+  future: Future,
+  stages: [Stage],
+  fee_rate: Rate,
+  seed: u32,
+  luck: u32,
+) -> Bool {
+  require stages.size <= max_stages
+
+  sums_in(future) == sums(stages, stages.size, fee_rate, seed, luck)
+    and future.ending == ending(stages, seed, luck)
+}
+
+// Taking two lists of lines is taking one and then the other.
+pub proof fn lines_follow_on(
+  start: Sums,
+  first: [Line],
+  first_taken: [Bool],
+  more: [Line],
+  more_taken: [Bool],
+  luck: u32,
+) {
+  require first.size == first_taken.size, more.size == more_taken.size
+
+  spec (all, taken) = (first + more, first_taken + more_taken)
+  spec halfway = start.after_all(first, first_taken, first.size, luck)
+
+  claim start.after_all(all, taken, all.size, luck)
+    == halfway.after_all(more, more_taken, more.size, luck)
+
+  prove every count in 0..first.size + 1 {
+    start.after_all(all, taken, count, luck) == start.after_all(first, first_taken, count, luck)
+  }
+
+  prove every count in 0..more.size + 1 {
+    start.after_all(all, taken, first.size + count, luck)
+      == halfway.after_all(more, more_taken, count, luck)
+  }
+}
