@@ -69,6 +69,8 @@ pub const playing: SetId = 2
 // Makes the set ((a ^ b) & c) ^ d. Every operation fits that one form, so none needs a branch.
 data Gate { a: SetId, b: SetId, c: SetId, d: SetId }
 
+fn Gate.last_input(self) -> SetId { max(max(@a, @b), max(@c, @d)) }
+
 // Makes the set of the lanes whose roll for a stage is a yes.
 data Threshold { stage: Size, highest_yes: u32, set: SetId }
 
@@ -79,10 +81,59 @@ pub type Wiring {
   by_chance: Map<(Size, Rate), SetId> = Map(),
   set_count: SetId = playing + 1,
 }
+  // Each set is made just once, and a gate's from earlier ones.
+  claim @set_count > playing
+  claim every gate, set in @gates { gate.last_input() < set and playing < set < @set_count }
+  claim every threshold in @thresholds { playing < threshold.set < @set_count }
+  claim every later in 0..@gates.size {
+    every at in 0..later {
+      @gates.entry_list()[at].value < @gates.entry_list()[later].value
+    }
+  }
+  claim every later in 0..@thresholds.size {
+    every at in 0..later { @thresholds[at].set != @thresholds[later].set }
+  }
+  claim every threshold in @thresholds {
+    every _, set in @gates { threshold.set != set }
+  }
+  claim every (stage, chance), set in @by_chance {
+    chance > 0 and @thresholds.has(Threshold { stage, highest_yes: highest_yes(chance), set })
+  }
+
+// One lane of a block: its future's luck, and which sets it's in.
+pub spec data Lane { seed: u32, luck: u32, is_in: List<Bool> }
+
+pub spec fn Lane.has(self, set: SetId) -> Bool { @is_in.get(set) == true }
+
+pub spec fn Lane.roll(self, stage: Size) -> u32 {
+  dice.roll(dice.question_die(@seed, stage), @luck)
+}
+
+spec fn Lane.passes_gate(self, gate: Gate) -> Bool {
+  ((@has(gate.a) != @has(gate.b)) and @has(gate.c)) != @has(gate.d)
+}
+
+// Whether the lane is in just the sets that the wiring puts it in. A Router sees to that.
+pub spec fn Wiring.fits(self, lane: Lane) -> Bool {
+  opaque
+  not lane.has(nobody)
+    and lane.has(everybody)
+    and (every gate, set in @gates { lane.has(set) == lane.passes_gate(gate) })
+    and every threshold in @thresholds {
+      lane.has(threshold.set) == (lane.roll(threshold.stage) <= threshold.highest_yes)
+    }
+}
 
 pub fn Wiring.new() -> Wiring { Wiring {} }
 
 fn Wiring.gate(edit self, gate: Gate) -> SetId {
+  require gate.last_input() < @set_count
+  claim every lane: Lane {
+    if @fits(lane) {
+      (old self).fits(lane) and lane.has(result) == lane.passes_gate(gate)
+    }
+  }
+
   if gate.a == gate.b or gate.c == nobody { return gate.d }
   set = @gates.get_or_insert(gate, @set_count)
   if set == @set_count { @set_count += 1 }
@@ -90,12 +141,24 @@ fn Wiring.gate(edit self, gate: Gate) -> SetId {
 }
 
 pub fn Wiring.both(edit self, one: SetId, other: SetId) -> SetId {
+  claim every lane: Lane {
+    if @fits(lane) {
+      (old self).fits(lane) and lane.has(result) == (lane.has(one) and lane.has(other))
+    }
+  }
+
   if one == everybody or one == other { return other }
   if other == everybody { return one }
   @gate(Gate { a: one, b: nobody, c: other, d: nobody })
 }
 
 pub fn Wiring.without(edit self, set: SetId, removed: SetId) -> SetId {
+  claim every lane: Lane {
+    if @fits(lane) {
+      (old self).fits(lane) and lane.has(result) == (lane.has(set) and not lane.has(removed))
+    }
+  }
+
   if removed == nobody { return set }
   if removed == set { return nobody }
   @gate(Gate { a: removed, b: everybody, c: set, d: nobody })
@@ -103,6 +166,12 @@ pub fn Wiring.without(edit self, set: SetId, removed: SetId) -> SetId {
 
 // For sets that have no lane in common.
 fn Wiring.joined(edit self, one: SetId, other: SetId) -> SetId {
+  claim every lane: Lane {
+    if @fits(lane) {
+      (old self).fits(lane) and lane.has(result) == (lane.has(one) != lane.has(other))
+    }
+  }
+
   if one == nobody { return other }
   if other == nobody { return one }
   @gate(Gate { a: one, b: nobody, c: everybody, d: other })
@@ -115,6 +184,12 @@ pub fn Wiring.agreeing(edit self, lanes: SetId, one: SetId, other: SetId) -> Set
 
 // The lanes whose roll for a stage would be a yes at this chance.
 pub fn Wiring.says_yes(edit self, stage: Size, chance: Rate) -> SetId {
+  claim every lane: Lane {
+    if @fits(lane) {
+      (old self).fits(lane) and lane.has(result) == dice.says_yes(lane.roll(stage), chance)
+    }
+  }
+
   if chance == 0 { return nobody }
   if chance == certain { return everybody }
   set = @by_chance.get_or_insert((stage, chance), @set_count)
@@ -129,6 +204,7 @@ pub fn Wiring.says_yes(edit self, stage: Size, chance: Rate) -> SetId {
 
 fn highest_yes(chance: Rate) -> u32 {
   require chance > 0
+  claim every rolled: u32 { (rolled <= result) == dice.says_yes(rolled, chance) }
 
   u32((chance * (1 << 32) - 1) / certain)
 }
@@ -194,11 +270,22 @@ pub fn Wiring.route(edit self, case: Case, flipped: Size? = none) -> Route {
   route
 }
 
+// A random number for each lane.
+pub type Luck = [[u32; width]; max_rows]
+
 // What one core needs to route a block, and the result.
 pub type Router {
-  pub readonly luck: [[u32; width]; max_rows],
+  pub readonly luck: Luck,
   pub readonly rows: RowCount,  // those that hold a future
   pub readonly sets: List<Lanes>,
+}
+  claim @sets.size > playing
+  claim every row in 0..max_rows { @sets[nobody][row] == 0 and @sets[everybody][row] == 0xffff }
+
+pub spec fn Router.lane(self, seed: u32, row: Int, k: Int) -> Lane {
+  require 0 <= row < max_rows, 0 <= k < width
+
+  Lane { seed, luck: @luck[row][k], is_in: @sets.map(lanes => has_lane(lanes[row], k)) }
 }
 
 pub fn Router.new(wiring: Wiring) -> Router {
@@ -207,38 +294,130 @@ pub fn Router.new(wiring: Wiring) -> Router {
   Router { luck: [[0; width]; max_rows], rows: 0, sets }
 }
 
-// Routes the `count` futures that start at number `first`.
-pub simd fn Router.run(edit self, wiring: Wiring, seed: u32, first: Size, count: Size) {
+// Gives each lane its luck, and returns those that hold a future.
+inline fn deal(edit luck: Luck, first: Size, count: Size) -> Lanes {
   require count <= block_size
-
-  rows = count.ceil_div(width)
-  @rows = rows
-  @sets[playing] = [0; max_rows]
-  for row in 0..rows {
-    start = u32(first + row * width)
-    for k in 0..width { @luck[row][k] = dice.luck(start +% u32(k)) }
-    @sets[playing][row] = u16((1 << min(count - row * width, width)) - 1)
+  claim every row in 0..max_rows {
+    every k in 0..width { has_lane(result[row], k) == (row * width + k < count) }
   }
+
+  claim every row in 0..count.ceil_div(width) {
+    every k in 0..width { luck[row][k] == dice.luck(u32.wrap(first + row * width + k)) }
+  }
+
+  var lanes = [u16(0); max_rows]
+  for row in 0..count.ceil_div(width) {
+    start = u32(first + row * width)
+    for k in 0..width { luck[row][k] = dice.luck(start +% u32(k)) }
+    lanes[row] = first_lanes(min(count - row * width, width))
+  }
+
+  lanes
+}
+
+inline fn first_lanes(count: Int) -> u16 {
+  require 0 <= count <= width
+  claim every k in 0..width { has_lane(result, k) == (k < count) }
+
+  u16((1 << count) - 1)
+}
+
+spec fn Threshold.is_made(self, lanes: Lanes, luck: Luck, rows: RowCount, seed: u32) -> Bool {
+  opaque
+  every row in 0..rows {
+    every k in 0..width {
+      has_lane(lanes[row], k)
+        == (dice.roll(dice.question_die(seed, @stage), luck[row][k]) <= @highest_yes)
+    }
+  }
+}
+
+inline fn Wiring.roll(self, edit sets: [Lanes], luck: Luck, rows: RowCount, seed: u32) {
+  claim every threshold in @thresholds {
+    threshold.set < sets.size and threshold.is_made(sets[threshold.set], luck, rows, seed)
+  }
+
+  claim every set in 0..min(playing + 1, sets.size) { sets[set] == (old sets)[set] }
 
   var rolls = [[u32(0); width]; max_rows], rolled_stage = -1
-  for threshold in wiring.thresholds {
-    if threshold.stage != rolled_stage {
-      rolled_stage = threshold.stage
-      die = dice.question_die(seed, threshold.stage)
-      for row in 0..rows {
-        for k in 0..width { rolls[row][k] = dice.roll(die, @luck[row][k]) }
-      }
+  for at, threshold in @thresholds {
+    invariant every done in 0..at {
+      @thresholds[done].set < sets.size
+        and @thresholds[done].is_made(sets[@thresholds[done].set], luck, rows, seed)
     }
 
-    edit yes = @sets[threshold.set]
-    highest = threshold.highest_yes
-    for row in 0..rows { yes[row] = masks.bitmask_x16(k => rolls[row][k] <= highest) }
+    invariant rolled_stage == -1
+      or are_rolls(rolls, dice.question_die(seed, rolled_stage), luck, rows)
+
+    if threshold.stage != rolled_stage {
+      rolled_stage = threshold.stage
+      roll_die(edit rolls, dice.question_die(seed, threshold.stage), luck, rows)
+    }
+
+    find_yeses(edit sets[threshold.set], rolls, rows, threshold.highest_yes)
+    prove threshold.is_made(sets[threshold.set], luck, rows, seed)
+  }
+}
+
+spec fn are_rolls(rolls: Luck, die: u32, luck: Luck, rows: RowCount) -> Bool {
+  every row in 0..rows {
+    every k in 0..width { rolls[row][k] == dice.roll(die, luck[row][k]) }
+  }
+}
+
+inline fn roll_die(edit rolls: Luck, die: u32, luck: Luck, rows: RowCount) {
+  claim are_rolls(rolls, die, luck, rows)
+
+  for row in 0..rows {
+    for k in 0..width { rolls[row][k] = dice.roll(die, luck[row][k]) }
+  }
+}
+
+inline fn find_yeses(edit yes: Lanes, rolls: Luck, rows: RowCount, highest: u32) {
+  claim every row in 0..rows {
+    every k in 0..width { has_lane(yes[row], k) == (rolls[row][k] <= highest) }
   }
 
-  for gate, set in wiring.gates {
-    (a, b, c, d) = (@sets[gate.a], @sets[gate.b], @sets[gate.c], @sets[gate.d])
+  for row in 0..rows { yes[row] = masks.bitmask_x16(k => rolls[row][k] <= highest) }
+}
+
+spec fn Gate.is_made(self, set: SetId, sets: [Lanes]) -> Bool {
+  @last_input() < set < sets.size and every row in 0..max_rows {
+    sets[set][row] == ((sets[@a][row] ^ sets[@b][row]) & sets[@c][row]) ^ sets[@d][row]
+  }
+}
+
+inline fn Wiring.run_gates(self, edit sets: [Lanes]) {
+  claim every gate, set in @gates { gate.is_made(set, sets) }
+  claim every other in 0..sets.size {
+    sets[other] == (old sets)[other] or any _, set in @gates { set == other }
+  }
+
+  for gate, set in @gates {
+    (a, b, c, d) = (sets[gate.a], sets[gate.b], sets[gate.c], sets[gate.d])
     var made = [u16(0); max_rows]
     for row in 0..max_rows { made[row] = ((a[row] ^ b[row]) & c[row]) ^ d[row] }
-    @sets[set] = made
+    sets[set] = made
   }
+}
+
+// Whether it has routed the `count` futures that start at number `first`.
+pub spec fn Router.has_run(self, wiring: Wiring, seed: u32, first: Size, count: Size) -> Bool {
+  @rows == count.ceil_div(width) and every row in 0..@rows {
+    every k in 0..width {
+      wiring.fits(@lane(seed, row, k))
+        and @luck[row][k] == dice.luck(u32.wrap(first + row * width + k))
+        and has_lane(@sets[playing][row], k) == (row * width + k < count)
+    }
+  }
+}
+
+pub simd fn Router.run(edit self, wiring: Wiring, seed: u32, first: Size, count: Size) {
+  require count <= block_size
+  claim @has_run(wiring, seed, first, count)
+
+  @rows = count.ceil_div(width)
+  @sets[playing] = deal(edit @luck, first, count)
+  wiring.roll(edit @sets, @luck, @rows, seed)
+  wiring.run_gates(edit @sets)
 }
