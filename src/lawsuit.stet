@@ -33,6 +33,14 @@ pub data Step { when: Condition = [], action: Action, source: Source = Source {}
 // A later stage, or one of the case's endings.
 pub type Destination = stage(Size) | ending(Size)
 
+// Whether it's the stage at `index` or a later one, or else an ending that an exit can give.
+pub fn Destination.is_from(self, index: Size) -> Bool {
+  match self {
+    :stage(stage) => stage >= index
+    :ending(ending) => ending != last_ending
+  }
+}
+
 pub data Exit { when: Condition = [], to: Destination, source: Source = Source {} }
 
 // A stage asks its question, takes each step that applies, and leaves by the first exit that
@@ -54,6 +62,19 @@ pub data Case {
   discount_source: Source = Source {},
   stages: List<Stage> = [],
   endings: List<Text> = [""],
+}
+
+// Whether every exit goes to a later stage or to an ending of its own.
+pub fn Case.leads_onward(self) -> Bool {
+  claim result == every index, stage in @stages {
+    every exit in stage.exits { exit.to.is_from(index + 1) }
+  }
+
+  for index, stage in @stages {
+    if not stage.exits.all(exit => exit.to.is_from(index + 1)) { return false }
+  }
+
+  true
 }
 
 // No future's total in the account can be more than this.

@@ -1,10 +1,10 @@
 // What one future does, for proofs alone. The plain version and the lanes are each proved to follow
 // this, and so to agree with each other.
 import ./dice
-import ./lawsuit { Account, Action, Condition, Destination, Future, Stage, last_ending }
+import ./lawsuit { Account, Action, Destination, Future, Stage, Test, last_ending }
 import ./units { Rate, certain }
 
-pub spec fn passes(condition: Condition, answers: [Bool]) -> Bool {
+pub spec fn passes(condition: [Test], answers: [Bool]) -> Bool {
   every test in condition { (answers.get(test.stage) == true) == test.wants_yes }
 }
 
