@@ -5,15 +5,6 @@ import ./ledger { Outcome, Statement, Terms, million }
 import ./routes { width }
 import ./units { certain, max_amount }
 
-// The floats from here to twice this are just the whole numbers, and their bits count up by one.
-pub const whole_numbers = 4_503_599_627_370_496.0
-const whole_numbers_bits: u64 = 0x4330_0000_0000_0000
-
-// This is for numbers from 0 to 2^52, and needs no instruction that AVX2 lacks.
-pub inline fn to_int(number: F64) -> Int {
-  Int.wrap((number + whole_numbers).bits() ^ whole_numbers_bits)
-}
-
 // The sum of a row of whole numbers.
 pub inline fn total(row: [F64; width]) -> Int {
   var sum = 0.0

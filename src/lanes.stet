@@ -1,10 +1,11 @@
 // The fast version: a block of futures goes through the case side by side, one in each lane.
 import masks
-import ./closing { Closing, Prices, to_int }
-import ./exact { share, to_float }
+import ./closing { Closing, Prices }
+import ./exact { to_float }
 import ./dice { Range, fraction_bits }
 import ./lawsuit { Account, Case, Future }
 import ./ledger { Discount }
+import ./portion { Portion }
 import ./routes { Route, Router, SetId, Wiring, has_lane, max_rows, width }
 import ./units { Amount, Rate, certain, max_amount }
 
@@ -12,40 +13,21 @@ import ./units { Amount, Rate, certain, max_amount }
 pub type Column = [[F64; width]; max_rows]
 
 type Totals = [[Int; width]; max_rows]
-type SmallTotals = [[F32; width]; max_rows]
-
-// A vector holds twice as many F32s as Ints, and they count whole cents exactly up to here. The
-// upper half of that range has nothing but whole numbers, so a sum that lands there is rounded to
-// one.
-const small_limit = 1 << 24
-const rounder = small_limit / 2
 
 // A step's action, with each range in the cheapest form that gives its exact picks.
 type Effect =
-  | add_small(Account, span: F32, start: F32)
   | add_fixed(Account, Int)
   | add_flat(Account, low: Int, span: u32)
   | add_peaked(Account, low: Int, rise: u32, fall: u32)
   | add_huge(Account, Range)
-  | keep(Rate)
+  | keep(Portion)
   | cap(Amount)
-  | set_fee(F32)
+  | set_fee(Rate)
 
 data Move { effect: Effect, die: u32, set: SetId }
 
-// `small_sums` has the most that each account's small total could reach so far.
-fn add_effect(account: Account, range: Range, edit small_sums: [Int; 5]) -> Effect {
+fn add_effect(account: Account, range: Range) -> Effect {
   (low, span) = (range.low, range.high - range.low)
-
-  // A float rounds a half to even, and not up. Only these spans can give a half.
-  has_halves = span % (1 << fraction_bits) == 1 << (fraction_bits - 1)
-  edit sum = small_sums[Int(account)]
-  is_small = range.high < rounder and sum + range.high <= small_limit
-  if account != :recovery and range.likely is none and is_small and not has_halves {
-    sum += range.high
-    return :add_small(account, F32(span) / F32(1 << fraction_bits), F32(rounder + low))
-  }
-
   if span == 0 { return :add_fixed(account, low) }
   narrow = u32.of(span) else return :add_huge(account, range)
   likely = range.likely else return :add_flat(account, low, narrow)
@@ -58,24 +40,24 @@ pub type Script {
   wiring: Wiring,
   moves: List<Move>,
   pub readonly endings: List<SetId>,
-  fee_rate: [F32; width],
+  fee_rate: Rate,
   prices: Prices,
-  discounts: List<F32>,  // by delay, and empty if waiting costs nothing
+  discounts: List<i32>,  // by delay, and empty if waiting costs nothing
 }
 
 pub fn Script.new(case: Case, seed: u32, discounts: [Discount]) -> Script {
   // The lanes add without looking, and count on their totals being exact as floats.
   require Account.all.all(account => case.highest_total(account) <= max_amount)
 
-  var wiring = Wiring(), moves = List<Move>(), small_sums = [0; 5]
+  var wiring = Wiring(), moves = List<Move>()
   Route { steps, endings, .. } = wiring.route(case)
   for index, stage in case.stages {
     for at, step in stage.steps {
       effect: Effect = match step.action {
-        :add(account, range) => add_effect(account, range, edit small_sums)
-        :keep(rate) => :keep(rate)
+        :add(account, range) => add_effect(account, range)
+        :keep(rate) => :keep(Portion(rate))
         :cap(limit) => :cap(limit)
-        :set_fee(rate) => :set_fee(F32(rate))
+        :set_fee(rate) => :set_fee(rate)
       }
 
       moves.push(Move { effect, die: dice.step_die(seed, index, at), set: steps[moves.size] })
@@ -87,18 +69,17 @@ pub fn Script.new(case: Case, seed: u32, discounts: [Discount]) -> Script {
     wiring,
     moves,
     endings,
-    fee_rate: [F32(case.fee_rate); width],
+    fee_rate: case.fee_rate,
     prices: Prices(case.terms),
-    discounts: if discounts.all(lost => lost == 0) { [] } else { discounts.map(lost => F32(lost)) },
+    discounts: if discounts.all(lost => lost == 0) { [] } else { discounts.map(lost => i32(lost)) },
   }
 }
 
 // The futures that one core is playing. A lane that holds no future has nothing in its totals.
 pub type Block {
-  totals: [Totals; 5],             // by Account
-  small_totals: [SmallTotals; 5],  // These add to those.
-  fee_rate: [[F32; width]; max_rows],
-  discount: [[F32; width]; max_rows],
+  totals: [Totals; 5],  // by Account
+  fee_rate: [[i32; width]; max_rows],
+  discount: [[i32; width]; max_rows],
   pub readonly delay: [[i32; width]; max_rows],
   pub readonly router: Router,
 }
@@ -106,9 +87,8 @@ pub type Block {
 pub fn Block.new(script: Script) -> Block {
   Block {
     totals: [[[0; width]; max_rows]; 5],
-    small_totals: [[[0.0; width]; max_rows]; 5],
-    fee_rate: [[0.0; width]; max_rows],
-    discount: [[0.0; width]; max_rows],
+    fee_rate: [[0; width]; max_rows],
+    discount: [[0; width]; max_rows],
     delay: [[0; width]; max_rows],
     router: Router(script.wiring),
   }
@@ -141,25 +121,8 @@ inline fn Block.add_scaled(
   }
 }
 
-// Passes `change` the value and the luck of each lane in the move's set.
-inline fn update(
-  edit values: SmallTotals,
-  router: Router,
-  move: Move,
-  change: fn(F32, u32) -> F32,
-) {
-  lanes = router.sets[move.set]
-  for row in 0..router.rows {
-    mask = lanes[row]
-    for k in 0..width {
-      changed = change(values[row][k], router.luck[row][k])
-      values[row][k] = if has_lane(mask, k) { changed } else { values[row][k] }
-    }
-  }
-}
-
 // Half of a row of Ints fills a vector.
-inline fn update_wide(edit totals: Totals, router: Router, move: Move, change: fn(Int) -> Int) {
+inline fn update(edit totals: Totals, router: Router, move: Move, change: fn(Int) -> Int) {
   lanes = router.sets[move.set]
   for row in 0..router.rows {
     for start in 0..width by width / 2 {
@@ -173,19 +136,10 @@ inline fn update_wide(edit totals: Totals, router: Router, move: Move, change: f
 }
 
 inline fn Block.make(edit self, move: Move) {
-  (recovery, die) = (Int(Account.recovery), move.die)
+  recovery = Int(Account.recovery)
   match move.effect {
-    :add_small(account, span, start) => update(
-      edit @small_totals[Int(account)],
-      @router,
-      move,
-      (total, luck) => {
-        (first, _, _) = dice.fractions(die, luck)
-        total + (F32(i32.wrap(first)).mul_add(span, start) - F32(rounder))
-      },
-    )
     :add_fixed(account, amount) =>
-      update_wide(edit @totals[Int(account)], @router, move, cents => cents +% amount)
+      update(edit @totals[Int(account)], @router, move, cents => cents +% amount)
     :add_flat(account, low, span) =>
       @add_scaled(account, move, low, (first, _, _) => u64(span) *% u64(first))
     :add_peaked(account, low, rise, fall) => @add_scaled(
@@ -200,11 +154,17 @@ inline fn Block.make(edit self, move: Move) {
         u64(span) *% u64(first) +% u64(rise) *% u64(larger) +% u64(fall) *% u64(smaller)
       })
     }
-    :keep(rate) => update_wide(edit @totals[recovery], @router, move, cents => {
-      to_int(share(to_float(cents), F64(rate), certain))
-    })
-    :cap(limit) => update_wide(edit @totals[recovery], @router, move, cents => min(cents, limit))
-    :set_fee(rate) => update(edit @fee_rate, @router, move, (_, _) => rate)
+    :keep(portion) => update(edit @totals[recovery], @router, move, cents => portion.of(cents))
+    :cap(limit) => update(edit @totals[recovery], @router, move, cents => min(cents, limit))
+    :set_fee(rate) => {
+      lanes = @router.sets[move.set]
+      for row in 0..@router.rows {
+        mask = lanes[row]
+        for k in 0..width {
+          @fee_rate[row][k] = if has_lane(mask, k) { i32(rate) } else { @fee_rate[row][k] }
+        }
+      }
+    }
   }
 }
 
@@ -214,12 +174,10 @@ pub simd fn Block.play(edit self, script: Script, first: Size, count: Size) {
   rows = @router.rows
   for row in 0..rows {
     for account in 0..5 {
-      for k in 0..width {
-        (@totals[account][row][k], @small_totals[account][row][k]) = (0, 0.0)
-      }
+      for k in 0..width { @totals[account][row][k] = 0 }
     }
 
-    for k in 0..width { @fee_rate[row][k] = script.fee_rate[k] }
+    for k in 0..width { @fee_rate[row][k] = i32(script.fee_rate) }
   }
 
   for move in script.moves {
@@ -229,8 +187,7 @@ pub simd fn Block.play(edit self, script: Script, first: Size, count: Size) {
 
   for row in 0..rows {
     for k in 0..width {
-      small = @small_totals[Int(Account.delay)][row][k].to_int_clamped(0, small_limit)
-      @delay[row][k] = i32.wrap(@totals[Int(Account.delay)][row][k]) +% i32(small)
+      @delay[row][k] = i32.wrap(@totals[Int(Account.delay)][row][k])
     }
   }
 
@@ -242,8 +199,7 @@ pub simd fn Block.play(edit self, script: Script, first: Size, count: Size) {
 }
 
 pub inline fn Block.total(self, account: Account, row: Int, lane: Int) -> F64 {
-  total = to_float(@totals[Int(account)][row][lane])
-  if account == :recovery { total } else { total + F64(@small_totals[Int(account)][row][lane]) }
+  to_float(@totals[Int(account)][row][lane])
 }
 
 pub inline fn Block.close(self, script: Script, row: Int, lane: Int) -> Closing {
@@ -274,12 +230,12 @@ pub simd fn Block.total_keeps(self, script: Script) -> Int {
 pub fn Block.future(self, script: Script, at: Size) -> Future {
   (row, lane) = (at / width, at % width)
   Future {
-    recovery: to_int(@total(:recovery, row, lane)),
-    costs: to_int(@total(:costs, row, lane)),
-    hourly_fees: to_int(@total(:hourly_fees, row, lane)),
-    owed_to_other_side: to_int(@total(:owed_to_other_side, row, lane)),
+    recovery: @totals[Int(Account.recovery)][row][lane],
+    costs: @totals[Int(Account.costs)][row][lane],
+    hourly_fees: @totals[Int(Account.hourly_fees)][row][lane],
+    owed_to_other_side: @totals[Int(Account.owed_to_other_side)][row][lane],
     delay: @delay[row][lane],
-    fee_rate: to_int(F64(@fee_rate[row][lane])),
+    fee_rate: @fee_rate[row][lane],
     ending: script.endings.find_where(set => has_lane(@router.sets[set][row], lane))
       else panic("every future ends"),
   }

@@ -36,7 +36,7 @@ test "they match for any number of futures, and at the largest amounts" {
   expect in_lanes(case, 1, 0, count) == plainly(case, 1, 0, count)
 }
 
-test "they match where small amounts are added up in floats, and just beyond" {
+test "they match where a pick falls on half a cent, and where an F32 would lose cents" {
   (one, other) = each(
     ("$0 to $83,886.07", "$83,886.06 to $83,886.07"),
     ("$0 to $83,886.08", "$83,886.08"),

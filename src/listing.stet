@@ -3,9 +3,17 @@
 // Vectors make the digits. The text is then put together from its last byte to its first, so that
 // each piece is stored whole, and its padding is covered by the piece before it.
 import masks { Lane16 }
-import ./closing { to_int, whole_numbers }
 import ./lanes { Block, Script }
 import ./routes { has_lane, width }
+
+// The floats from here to twice this are just the whole numbers, and their bits count up by one.
+const whole_numbers = 4_503_599_627_370_496.0
+const whole_numbers_bits: u64 = 0x4330_0000_0000_0000
+
+// This is for numbers from 0 to 2^52, and needs no instruction that AVX2 lacks.
+inline fn to_int(number: F64) -> Int {
+  Int.wrap((number + whole_numbers).bits() ^ whole_numbers_bits)
+}
 
 // A cell for each lane of a row: the last `size` of 16 bytes, which end with a comma.
 type Cells { head: [u64; width], tail: [u64; width], size: [u32; width] }

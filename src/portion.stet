@@ -1,0 +1,50 @@
+// Takes one share of many amounts, as units.share_of does. Vectors can't divide, so this
+// multiplies.
+import ./units { Rate, certain, max_amount }
+
+// An amount is taken in two parts: its last `low_bits` bits, and those above.
+const low_bits = 21
+
+// With this many bits after the point, both parts together are off by less than 1 / `certain`.
+const point = 37
+
+// What each unit of the two parts is worth. The fractions are rounded up.
+pub type Portion { pub readonly rate: Rate, high_whole: u32, high_fraction: u64, low_fraction: u64 }
+  claim @high_whole == (@rate << low_bits) / certain
+  claim @high_fraction == (((@rate << low_bits) % certain) << point).ceil_div(certain)
+  claim @low_fraction == (@rate << point).ceil_div(certain)
+
+pub fn Portion.new(rate: Rate) -> Portion {
+  claim result.rate == rate
+
+  Portion {
+    rate,
+    high_whole: u32((rate << low_bits) / certain),
+    high_fraction: u64((((rate << low_bits) % certain) << point).ceil_div(certain)),
+    low_fraction: u64((rate << point).ceil_div(certain)),
+  }
+}
+
+pub inline fn Portion.of(self, amount: Int) -> Int {
+  claim if 0 <= amount <= max_amount { result == amount * @rate / certain }
+
+  (high, low) = (u64(u32.wrap(amount >> low_bits)), u64.wrap(amount) & ((1 << low_bits) - 1))
+  fractions = high *% @high_fraction +% low *% @low_fraction
+  proof if 0 <= amount <= max_amount {
+    spec left = (@rate << low_bits) % certain
+    spec rest = Int(high) * left + Int(low) * @rate
+    prove amount == (Int(high) << low_bits) + Int(low) and high < 1_500_000 and low < 1 << low_bits
+    prove amount * @rate == Int(high) * Int(@high_whole) * certain + rest
+    prove @high_fraction <= 1 << point and @low_fraction <= 1 << point
+    prove fractions == high * @high_fraction + low * @low_fraction
+    prove 0 <= Int(high) * (Int(@high_fraction) * certain - (left << point)) <= Int(high) * certain
+    prove 0 <= Int(low) * (Int(@low_fraction) * certain - (@rate << point)) <= Int(low) * certain
+    prove 0 <= Int(fractions) * certain - (rest << point) < 1 << point
+    prove fractions >> point == rest / certain
+  }
+
+  Int.wrap(high *% u64(@high_whole) +% (fractions >> point))
+}
+
+expect Portion(certain / 3).of(100) == 33
+expect Portion(certain - 1).of(max_amount - 1) == 2_999_899_999_999
