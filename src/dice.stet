@@ -52,10 +52,22 @@ pub const fraction_bits = 17
 // A roll's first fraction, and the larger and the smaller of its two, for the lanes. The hash's
 // last step leaves its top half alone, so a flat range can skip that step.
 pub inline fn fractions(die: u32, luck: u32) -> (u32, u32, u32) {
-  unfinished = start_mix(die +% luck)
-  first = (unfinished >> 15) | 1
-  second = (((unfinished <<% 1) ^ first) & 0x1_fffe) | 1
+  spec upper = 2 * Int(roll(die, luck) >> 16) + 1
+  spec lower = 2 * Int(roll(die, luck) & 0xffff) + 1
+
+  claim result.0 == upper and result.1 == max(upper, lower) and result.2 == min(upper, lower)
+
+  (first, second) = halves(start_mix(die +% luck))
   (first, max(first, second), min(first, second))
+}
+
+inline fn halves(unfinished: u32) -> (u32, u32) {
+  spec rolled = unfinished ^ (unfinished >> 16)
+
+  claim result.0 == 2 * Int(rolled >> 16) + 1 and result.1 == 2 * Int(rolled & 0xffff) + 1
+
+  first = (unfinished >> 15) | 1
+  (first, (((unfinished <<% 1) ^ first) & 0x1_fffe) | 1)
 }
 
 // The larger of two uniform fractions of the rise, plus the smaller of the fall, is triangular

@@ -3,36 +3,20 @@ import masks
 import ./closing { Closing, Prices }
 import ./exact { to_float }
 import ./dice { Range, fraction_bits }
-import ./lawsuit { Account, Case, Future }
+import ./lawsuit { Account, Action, Case, Future }
 import ./ledger { Discount }
+import ./model { Sums }
 import ./portion { Portion }
 import ./routes { Route, Router, SetId, Wiring, has_lane, max_rows, width }
-import ./units { Amount, Rate, certain, max_amount }
+import ./units { Rate, max_amount }
 
 // A whole number for each lane.
 pub type Column = [[F64; width]; max_rows]
 
 type Totals = [[Int; width]; max_rows]
+pub type SmallNumbers = [[i32; width]; max_rows]
 
-// A step's action, with each range in the cheapest form that gives its exact picks.
-type Effect =
-  | add_fixed(Account, Int)
-  | add_flat(Account, low: Int, span: u32)
-  | add_peaked(Account, low: Int, rise: u32, fall: u32)
-  | add_huge(Account, Range)
-  | keep(Portion)
-  | cap(Amount)
-  | set_fee(Rate)
-
-data Move { effect: Effect, die: u32, set: SetId }
-
-fn add_effect(account: Account, range: Range) -> Effect {
-  (low, span) = (range.low, range.high - range.low)
-  if span == 0 { return :add_fixed(account, low) }
-  narrow = u32.of(span) else return :add_huge(account, range)
-  likely = range.likely else return :add_flat(account, low, narrow)
-  :add_peaked(account, low, u32(likely - low), u32(range.high - likely))
-}
+data Move { action: Action, die: u32, set: SetId }
 
 // A case, laid out to be played. All cores share one.
 pub type Script {
@@ -53,14 +37,11 @@ pub fn Script.new(case: Case, seed: u32, discounts: [Discount]) -> Script {
   Route { steps, endings, .. } = wiring.route(case)
   for index, stage in case.stages {
     for at, step in stage.steps {
-      effect: Effect = match step.action {
-        :add(account, range) => add_effect(account, range)
-        :keep(rate) => :keep(Portion(rate))
-        :cap(limit) => :cap(limit)
-        :set_fee(rate) => :set_fee(rate)
-      }
-
-      moves.push(Move { effect, die: dice.step_die(seed, index, at), set: steps[moves.size] })
+      moves.push(Move {
+        action: step.action,
+        die: dice.step_die(seed, index, at),
+        set: steps[moves.size],
+      })
     }
   }
 
@@ -78,9 +59,9 @@ pub fn Script.new(case: Case, seed: u32, discounts: [Discount]) -> Script {
 // The futures that one core is playing. A lane that holds no future has nothing in its totals.
 pub type Block {
   totals: [Totals; 5],  // by Account
-  fee_rate: [[i32; width]; max_rows],
-  discount: [[i32; width]; max_rows],
-  pub readonly delay: [[i32; width]; max_rows],
+  fee_rate: SmallNumbers,
+  discount: SmallNumbers,
+  pub readonly delay: SmallNumbers,
   pub readonly router: Router,
 }
 
@@ -94,77 +75,207 @@ pub fn Block.new(script: Script) -> Block {
   }
 }
 
-// Adds `low` and a random part to `lanes`. `scale` makes that part from a roll's first fraction, or
-// from the larger and the smaller of its two. The sums can't wrap, since a case file's amounts are
-// limited in total.
-inline fn Block.add_scaled(
-  edit self,
-  account: Account,
-  move: Move,
-  low: Int,
-  scale: fn(u32, u32, u32) -> u64,
-) {
-  start = (u64(low) << fraction_bits) + (1 << (fraction_bits - 1))
-  edit totals = @totals[Int(account)]
-  (lanes, die) = (@router.sets[move.set], move.die)
-  for row in 0..@router.rows {
-    var first = [u32(0); width], larger = [u32(0); width], smaller = [u32(0); width]
-    for k in 0..width {
-      (first[k], larger[k], smaller[k]) = dice.fractions(die, @router.luck[row][k])
-    }
+// The totals of one lane.
+spec fn Block.sums(self, row: Int, k: Int) -> Sums {
+  require 0 <= row < max_rows, 0 <= k < width
 
-    mask = lanes[row]
-    for k in 0..width {
-      pick = Int((scale(first[k], larger[k], smaller[k]) +% start) >> fraction_bits)
-      totals[row][k] = if has_lane(mask, k) { totals[row][k] +% pick } else { totals[row][k] }
+  Sums {
+    recovery: @totals[Int(Account.recovery)][row][k],
+    costs: @totals[Int(Account.costs)][row][k],
+    hourly_fees: @totals[Int(Account.hourly_fees)][row][k],
+    owed_to_other_side: @totals[Int(Account.owed_to_other_side)][row][k],
+    delay: @totals[Int(Account.delay)][row][k],
+    fee_rate: @fee_rate[row][k],
+  }
+}
+
+// Whether the lanes of the move's set have had their picks from the range added, and the others
+// have been left alone.
+spec fn has_picks(
+  totals: Totals,
+  before: Totals,
+  router: Router,
+  move: Move,
+  range: Range,
+) -> Bool {
+  move.set < router.sets.size and every row in 0..router.rows {
+    every k in 0..width {
+      totals[row][k]
+        == if has_lane(router.sets[move.set][row], k) {
+          before[row][k] +% range.pick(dice.roll(move.die, router.luck[row][k]))
+        } else {
+          before[row][k]
+        }
     }
   }
 }
 
-// Half of a row of Ints fills a vector.
+// Adds to the move's lanes what `pick` makes of a roll's first fraction, or of the larger and the
+// smaller of its two.
+inline fn add_picks(
+  edit totals: Totals,
+  router: Router,
+  move: Move,
+  pick: fn(u32, u32, u32) -> Int,
+) {
+  claim move.set < router.sets.size
+  claim every row in 0..router.rows {
+    every k in 0..width {
+      (first, larger, smaller) = dice.fractions(move.die, router.luck[row][k])
+      before = (old totals)[row][k]
+      is_in = has_lane(router.sets[move.set][row], k)
+      totals[row][k] == if is_in { before +% pick(first, larger, smaller) } else { before }
+    }
+  }
+
+  (lanes, die) = (router.sets[move.set], move.die)
+  for row in 0..router.rows {
+    add_to_row(edit totals[row], lanes[row], die, router.luck[row], pick)
+  }
+}
+
+inline fn add_to_row(
+  edit totals: [Int; width],
+  mask: u16,
+  die: u32,
+  luck: [u32; width],
+  pick: fn(u32, u32, u32) -> Int,
+) {
+  claim every k in 0..width {
+    (first, larger, smaller) = dice.fractions(die, luck[k])
+    before = (old totals)[k]
+    totals[k] == if has_lane(mask, k) { before +% pick(first, larger, smaller) } else { before }
+  }
+
+  var first = [u32(0); width], larger = [u32(0); width], smaller = [u32(0); width]
+  for k in 0..width {
+    invariant every done in 0..k {
+      (first[done], larger[done], smaller[done]) == dice.fractions(die, luck[done])
+    }
+
+    (first[k], larger[k], smaller[k]) = dice.fractions(die, luck[k])
+  }
+
+  for k in 0..width {
+    picked = pick(first[k], larger[k], smaller[k])
+    totals[k] = if has_lane(mask, k) { totals[k] +% picked } else { totals[k] }
+  }
+}
+
+// Each range is added in the cheapest way that gives its exact picks.
+inline fn add_range(edit totals: Totals, router: Router, move: Move, range: Range) {
+  claim has_picks(totals, old totals, router, move, range)
+
+  (low, (span, rise, fall)) = (range.low, range.weights())
+  if range.high == low {
+    update(edit totals, router, move, cents => cents +% low)
+  } else if range.high - low >= 1 << 32 {
+    add_picks(edit totals, router, move, (first, larger, smaller) => {
+      rounded(low, u64(span) *% u64(first) +% u64(rise) *% u64(larger) +% u64(fall) *% u64(smaller))
+    })
+  } else if range.likely is none {
+    narrow = u32(span)
+    add_picks(edit totals, router, move, (first, _, _) => rounded(low, u64(narrow) *% u64(first)))
+  } else {
+    (up, down) = (u32(rise), u32(fall))
+    add_picks(edit totals, router, move, (_, larger, smaller) => {
+      rounded(low, u64(up) *% u64(larger) +% u64(down) *% u64(smaller))
+    })
+  }
+}
+
+// `low` plus a number of fractions, to the nearest whole number.
+inline fn rounded(low: Int, scaled: u64) -> Int {
+  claim if 0 <= low <= max_amount and scaled < 1 << 60 {
+    result == low + (Int(scaled) + (1 << (fraction_bits - 1))) / (1 << fraction_bits)
+  }
+
+  start = (u64.wrap(low) <<% fraction_bits) +% (1 << (fraction_bits - 1))
+  Int((scaled +% start) >> fraction_bits)
+}
+
 inline fn update(edit totals: Totals, router: Router, move: Move, change: fn(Int) -> Int) {
+  claim move.set < router.sets.size
+  claim every row in 0..router.rows {
+    every k in 0..width {
+      before = (old totals)[row][k]
+      totals[row][k]
+        == if has_lane(router.sets[move.set][row], k) { change(before) } else { before }
+    }
+  }
+
+  lanes = router.sets[move.set]
+  for row in 0..router.rows { update_row(edit totals[row], lanes[row], change) }
+}
+
+// Half of a row of Ints fills a vector.
+inline fn update_row(edit totals: [Int; width], mask: u16, change: fn(Int) -> Int) {
+  claim every k in 0..width {
+    totals[k] == if has_lane(mask, k) { change((old totals)[k]) } else { (old totals)[k] }
+  }
+
+  update_half(edit totals[..width / 2], u8.wrap(mask), change)
+  update_half(edit totals[width / 2..], u8.wrap(mask >> (width / 2)), change)
+}
+
+inline fn update_half(edit totals: [Int], mask: u8, change: fn(Int) -> Int) {
+  require totals.size == width / 2
+  claim every k in 0..width / 2 {
+    totals[k] == if has_lane(mask, k) { change((old totals)[k]) } else { (old totals)[k] }
+  }
+
+  for k in 0..width / 2 {
+    changed = change(totals[k])
+    totals[k] = if has_lane(mask, k) { changed } else { totals[k] }
+  }
+}
+
+inline fn set_fees(edit fee_rate: SmallNumbers, router: Router, move: Move, rate: Rate) {
+  claim move.set < router.sets.size
+  claim every row in 0..router.rows {
+    every k in 0..width {
+      fee_rate[row][k]
+        == if has_lane(router.sets[move.set][row], k) { rate } else { Int((old fee_rate)[row][k]) }
+    }
+  }
+
   lanes = router.sets[move.set]
   for row in 0..router.rows {
-    for start in 0..width by width / 2 {
-      mask = u8.wrap(lanes[row] >> start)
-      for k in 0..width / 2 {
-        changed = change(totals[row][start + k])
-        totals[row][start + k] = if has_lane(mask, k) { changed } else { totals[row][start + k] }
+    mask = lanes[row]
+    for k in 0..width {
+      fee_rate[row][k] = if has_lane(mask, k) { i32(rate) } else { fee_rate[row][k] }
+    }
+  }
+}
+
+// Whether each lane in the move's set has taken its step, and the others have been left alone.
+spec fn Block.has_made(self, before: Block, move: Move) -> Bool {
+  move.set < @router.sets.size and every row in 0..@router.rows {
+    every k in 0..width {
+      if before.sums(row, k).are_amounts() {
+        @sums(row, k)
+          == if has_lane(@router.sets[move.set][row], k) {
+            before.sums(row, k).after(move.action, dice.roll(move.die, @router.luck[row][k]))
+          } else {
+            before.sums(row, k)
+          }
       }
     }
   }
 }
 
 inline fn Block.make(edit self, move: Move) {
+  claim @has_made(old self, move)
+
   recovery = Int(Account.recovery)
-  match move.effect {
-    :add_fixed(account, amount) =>
-      update(edit @totals[Int(account)], @router, move, cents => cents +% amount)
-    :add_flat(account, low, span) =>
-      @add_scaled(account, move, low, (first, _, _) => u64(span) *% u64(first))
-    :add_peaked(account, low, rise, fall) => @add_scaled(
-      account,
-      move,
-      low,
-      (_, larger, smaller) => { u64(rise) *% u64(larger) +% u64(fall) *% u64(smaller) },
-    )
-    :add_huge(account, range) => {
-      (span, rise, fall) = range.weights()
-      @add_scaled(account, move, range.low, (first, larger, smaller) => {
-        u64(span) *% u64(first) +% u64(rise) *% u64(larger) +% u64(fall) *% u64(smaller)
-      })
+  match move.action {
+    :add(account, range) => add_range(edit @totals[Int(account)], @router, move, range)
+    :keep(rate) => {
+      portion = Portion(rate)
+      update(edit @totals[recovery], @router, move, cents => portion.of(cents))
     }
-    :keep(portion) => update(edit @totals[recovery], @router, move, cents => portion.of(cents))
     :cap(limit) => update(edit @totals[recovery], @router, move, cents => min(cents, limit))
-    :set_fee(rate) => {
-      lanes = @router.sets[move.set]
-      for row in 0..@router.rows {
-        mask = lanes[row]
-        for k in 0..width {
-          @fee_rate[row][k] = if has_lane(mask, k) { i32(rate) } else { @fee_rate[row][k] }
-        }
-      }
-    }
+    :set_fee(rate) => set_fees(edit @fee_rate, @router, move, rate)
   }
 }
 

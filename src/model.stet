@@ -2,7 +2,7 @@
 // this, and so to agree with each other.
 import ./dice
 import ./lawsuit { Account, Action, Destination, Future, Stage, Test, last_ending }
-import ./units { Rate, certain }
+import ./units { Rate, certain, max_amount }
 
 pub spec fn passes(condition: [Test], answers: [Bool]) -> Bool {
   every test in condition { (answers.get(test.stage) == true) == test.wants_yes }
@@ -81,7 +81,7 @@ pub spec data Sums {
   hourly_fees: Int = 0,
   owed_to_other_side: Int = 0,
   delay: Int = 0,
-  fee_rate: Rate,
+  fee_rate: Int,
 }
 
 pub spec fn Sums.total(self, account: Account) -> Int {
@@ -92,6 +92,10 @@ pub spec fn Sums.total(self, account: Account) -> Int {
     :owed_to_other_side => @owed_to_other_side
     :delay => @delay
   }
+}
+
+pub spec fn Sums.are_amounts(self) -> Bool {
+  every account: Account { 0 <= @total(account) <= max_amount }
 }
 
 pub spec fn Sums.plus(self, account: Account, amount: Int) -> Sums {
