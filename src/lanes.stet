@@ -3,12 +3,12 @@ import masks
 import ./closing { Closing, Prices }
 import ./exact { to_float }
 import ./dice { Range, fraction_bits }
-import ./lawsuit { Account, Action, Case, Future }
+import ./lawsuit { Account, Action, Case, Future, Stage }
 import ./ledger { Discount }
-import ./model { Sums }
+import ./model { Line, Sums, highest, lines }
 import ./portion { Portion }
-import ./routes { Route, Router, SetId, Wiring, has_lane, max_rows, width }
-import ./units { Rate, max_amount }
+import ./routes { Lane, Route, Router, RowCount, SetId, Wiring, has_lane, max_rows, playing, width }
+import ./units { Rate, certain, max_amount }
 
 // A whole number for each lane.
 pub type Column = [[F64; width]; max_rows]
@@ -20,38 +20,104 @@ data Move { action: Action, die: u32, set: SetId }
 
 // A case, laid out to be played. All cores share one.
 pub type Script {
-  seed: u32,
+  pub readonly stages: ProofOnly<List<Stage>>,
+  pub readonly table: ProofOnly<List<Discount>>,
+  pub readonly seed: u32,
+  pub readonly fee_rate: Rate,
+  pub readonly prices: Prices,
+  pub readonly endings: List<SetId>,
   wiring: Wiring,
   moves: List<Move>,
-  pub readonly endings: List<SetId>,
-  fee_rate: Rate,
-  prices: Prices,
-  discounts: List<i32>,  // by delay, and empty if waiting costs nothing
+  discounts: List<i32>,  // the table, by delay. It's empty if waiting costs nothing.
+}
+  claim @stages.size <= model.max_stages
+  claim are_lines(@moves, lines(@stages, @stages.size, @seed))
+  claim every account: Account {
+    highest(lines(@stages, @stages.size, @seed), account) <= limit_of(account)
+  }
+  claim every lane: Lane {
+    if @wiring.fits(lane) and lane.seed == @seed {
+      lane.is_routed(@moves.map(move => move.set), @endings, @stages)
+    }
+  }
+  claim if @discounts.is_empty() {
+    every lost in @table { lost == 0 }
+  } else {
+    @discounts.size == @table.size and every at, lost in @table { @discounts[at] == lost }
+  }
+
+spec fn are_lines(moves: [Move], all: [Line]) -> Bool {
+  moves.size == all.size and every at, line in all {
+    moves[at].action == line.action and moves[at].die == line.die
+  }
 }
 
-pub fn Script.new(case: Case, seed: u32, discounts: [Discount]) -> Script {
-  // The lanes add without looking, and count on their totals being exact as floats.
-  require Account.all.all(account => case.highest_total(account) <= max_amount)
+// The lanes add without looking. They count on money being exact as a float, and on a delay
+// fitting in 32 bits.
+fn limit_of(account: Account) -> Int {
+  if account == :delay { Int(i32.max_value()) } else { max_amount }
+}
 
-  var wiring = Wiring(), moves = List<Move>()
-  Route { steps, endings, .. } = wiring.route(case)
-  for index, stage in case.stages {
+// `sets` has the lanes that take each step.
+fn moves_of(stages: [Stage], seed: u32, sets: [SetId]) -> List<Move> {
+  claim are_lines(result, lines(stages, stages.size, seed))
+  claim every at, move in result { at < sets.size and move.set == sets[at] }
+
+  var moves = List<Move>()
+  for index, stage in stages {
+    invariant are_lines(moves, lines(stages, index, seed))
+
     for at, step in stage.steps {
-      moves.push(Move {
-        action: step.action,
-        die: dice.step_die(seed, index, at),
-        set: steps[moves.size],
-      })
+      invariant are_lines(
+        moves,
+        lines(stages, index, seed) + model.lines_of(stage, index, seed)[..at],
+      )
+
+      die = dice.step_die(seed, index, at)
+      moves.push(Move { action: step.action, die, set: sets[moves.size] })
     }
   }
 
+  moves
+}
+
+pub fn Script.new(case: Case, seed: u32, discounts: [Discount]) -> Script {
+  require case.highest_total(:recovery) <= max_amount, case.highest_total(:costs) <= max_amount
+  require case.highest_total(:hourly_fees) <= max_amount
+  require case.highest_total(:owed_to_other_side) <= max_amount
+  require case.highest_total(:delay) <= limit_of(:delay)
+  claim result.stages == case.stages and result.fee_rate == case.fee_rate
+  claim result.prices.terms == case.terms and result.seed == seed and result.table == discounts
+  claim result.endings.size == case.endings.size
+
+  var wiring = Wiring()
+  Route { steps, endings, .. } = wiring.route(case)
+  prove every account: Account {
+    highest(lines(case.stages, case.stages.size, seed), account) <= limit_of(account)
+  } by {
+    model.lines_add_what_stages_do(case.stages, seed, account)
+    cases account
+  }
+
+  moves = moves_of(case.stages, seed, steps)
+  prove every lane: Lane {
+    if wiring.fits(lane) and lane.seed == seed {
+      lane.is_routed(moves.map(move => move.set), endings, case.stages)
+    }
+  } by {
+    prove steps.size == model.path(case.stages, case.stages.size, lane.seed, lane.luck).taken.size
+    prove moves.map(move => move.set) == steps
+  }
+
   Script {
+    stages: proof_only(case.stages),
+    table: proof_only(discounts),
     seed,
-    wiring,
-    moves,
-    endings,
     fee_rate: case.fee_rate,
     prices: Prices(case.terms),
+    endings,
+    wiring,
+    moves,
     discounts: if discounts.all(lost => lost == 0) { [] } else { discounts.map(lost => i32(lost)) },
   }
 }
@@ -279,33 +345,202 @@ inline fn Block.make(edit self, move: Move) {
   }
 }
 
-// Plays the `count` futures that start at number `first`.
-pub simd fn Block.play(edit self, script: Script, first: Size, count: Size) {
-  @router.run(script.wiring, script.seed, first, count)
-  rows = @router.rows
-  for row in 0..rows {
-    for account in 0..5 {
-      for k in 0..width { @totals[account][row][k] = 0 }
-    }
-
-    for k in 0..width { @fee_rate[row][k] = i32(script.fee_rate) }
+inline fn Block.start(edit self, fee_rate: Rate) {
+  claim every row in 0..@router.rows {
+    every k in 0..width { @sums(row, k) == Sums { fee_rate } }
   }
 
-  for move in script.moves {
+  for account in 0..5 {
+    invariant every done in 0..account { is_filled(@totals[done], @router.rows, 0) }
+
+    fill(edit @totals[account], @router.rows, 0)
+  }
+
+  fill(edit @fee_rate, @router.rows, i32(fee_rate))
+}
+
+spec fn is_filled<T: Exact>(values: [[T; width]; max_rows], rows: RowCount, value: T) -> Bool {
+  every row in 0..rows {
+    every k in 0..width { values[row][k] == value }
+  }
+}
+
+inline fn fill<T: Plain + Equal>(edit values: [[T; width]; max_rows], rows: RowCount, value: T) {
+  claim is_filled(values, rows, value)
+
+  for row in 0..rows {
+    for k in 0..width { values[row][k] = value }
+  }
+}
+
+// A lane's totals after the first `count` moves.
+spec fn Script.sums(self, router: Router, row: Int, k: Int, count: Int) -> Sums {
+  require 0 <= row < max_rows, 0 <= k < width, 0 <= count <= @moves.size
+
+  lane = router.lane(@seed, row, k)
+  taken = @moves.map(move => lane.has(move.set))
+  Sums { fee_rate: @fee_rate }.after_all(
+    lines(@stages, @stages.size, @seed),
+    taken,
+    count,
+    lane.luck,
+  )
+}
+
+spec fn Block.has_made_moves(self, script: Script, count: Int) -> Bool {
+  require 0 <= count <= script.moves.size
+
+  every row in 0..@router.rows {
+    every k in 0..width { @sums(row, k) == script.sums(@router, row, k, count) }
+  }
+}
+
+inline fn Block.make_moves(edit self, script: Script) {
+  claim @has_made_moves(script, script.moves.size)
+
+  @start(script.fee_rate)
+  for at, move in script.moves {
+    invariant @has_made_moves(script, at)
+
+    spec before = self
     lanes = @router.sets[move.set]
     if masks.bitmask_x32(row => lanes[row] != 0) != 0 { @make(move) }
-  }
-
-  for row in 0..rows {
-    for k in 0..width {
-      @delay[row][k] = i32.wrap(@totals[Int(Account.delay)][row][k])
+    prove @has_made(before, move)
+    prove every row in 0..@router.rows {
+      every k in 0..width { @sums(row, k) == script.sums(@router, row, k, at + 1) }
+    } by {
+      sums_are_in_range(script, @router, row, k, at)
     }
   }
+}
 
-  if script.discounts.is_empty() { return }
-  discounts = script.discounts[..]
+proof fn sums_are_in_range(script: Script, router: Router, row: Int, k: Int, count: Int) {
+  require 0 <= row < max_rows, 0 <= k < width, 0 <= count <= script.moves.size
+
+  spec sums = script.sums(router, row, k, count)
+
+  claim sums.are_amounts() and sums.delay <= i32.max_value() and 0 <= sums.fee_rate <= certain
+
+  spec lane = router.lane(script.seed, row, k)
+  spec all = lines(script.stages, script.stages.size, script.seed)
+  model.totals_stay_in_range(
+    script.fee_rate,
+    all,
+    script.moves.map(move => lane.has(move.set)),
+    count,
+    lane.luck,
+  )
+  prove sums.total(:delay) <= highest(all, :delay) <= limit_of(:delay)
+}
+
+inline fn narrow(edit delay: SmallNumbers, totals: Totals, rows: RowCount) {
+  claim every row in 0..rows {
+    every k in 0..width { delay[row][k] == i32.wrap(totals[row][k]) }
+  }
+
   for row in 0..rows {
-    for k in 0..width { @discount[row][k] = discounts[@delay[row][k]] }
+    for k in 0..width { delay[row][k] = i32.wrap(totals[row][k]) }
+  }
+}
+
+inline fn Script.look_up(self, edit discount: SmallNumbers, delay: SmallNumbers, rows: RowCount) {
+  claim every row in 0..rows {
+    every k in 0..width { discount[row][k] == (@table.get(delay[row][k]) else 0) }
+  }
+
+  if @discounts.is_empty() { return fill(edit discount, rows, 0) }
+  discounts = @discounts[..]
+  for row in 0..rows {
+    for k in 0..width { discount[row][k] = discounts[delay[row][k]] }
+  }
+}
+
+// Whether a lane has the totals and the ending of the future with this number.
+pub spec fn Block.holds(self, script: Script, row: Int, k: Int, number: u32) -> Bool {
+  require 0 <= row < max_rows, 0 <= k < width
+
+  (stages, seed, luck) = (script.stages, script.seed, dice.luck(number))
+  @sums(row, k) == model.sums(stages, stages.size, script.fee_rate, seed, luck)
+    and every at, set in script.endings {
+      @router.lane(seed, row, k).has(set) == (at == model.ending(stages, seed, luck))
+    }
+}
+
+// Whether a lane's totals are in range, and its delay and discount go with them.
+spec fn Block.is_ready(self, script: Script, row: Int, k: Int) -> Bool {
+  require 0 <= row < max_rows, 0 <= k < width
+
+  sums = @sums(row, k)
+  sums.are_amounts()
+    and 0 <= sums.fee_rate <= certain
+    and @delay[row][k] == sums.delay
+    and @discount[row][k] == (script.table.get(sums.delay) else 0)
+}
+
+// Whether it has played the `count` futures that start at number `first`, one in each lane.
+pub spec fn Block.has_played(self, script: Script, first: Size, count: Size) -> Bool {
+  @router.rows == count.ceil_div(width) and every row in 0..@router.rows {
+    every k in 0..width { @has_played_lane(script, first, count, row, k) }
+  }
+}
+
+spec fn Block.has_played_lane(
+  self,
+  script: Script,
+  first: Size,
+  count: Size,
+  row: Int,
+  k: Int,
+) -> Bool {
+  require 0 <= row < max_rows, 0 <= k < width
+
+  at = row * width + k
+  @is_ready(script, row, k)
+    and has_lane(@router.sets[playing][row], k) == (at < count)
+    and if at < count {
+      @holds(script, row, k, u32.wrap(first + at))
+    } else {
+      @sums(row, k) == Sums { fee_rate: script.fee_rate }
+    }
+}
+
+pub simd fn Block.play(edit self, script: Script, first: Size, count: Size) {
+  claim @has_played(script, first, count)
+
+  @router.run(script.wiring, script.seed, first, count)
+  @make_moves(script)
+  narrow(edit @delay, @totals[Int(Account.delay)], @router.rows)
+  script.look_up(edit @discount, @delay, @router.rows)
+
+  prove every row in 0..@router.rows {
+    every k in 0..width { @has_played_lane(script, first, count, row, k) }
+  } by {
+    sums_are_in_range(script, @router, row, k, script.moves.size)
+    sums_are_the_models(script, @router, row, k)
+    prove @is_ready(script, row, k)
+  }
+}
+
+proof fn sums_are_the_models(script: Script, router: Router, row: Int, k: Int) {
+  require 0 <= row < max_rows, 0 <= k < width, script.wiring.fits(router.lane(script.seed, row, k))
+
+  spec (stages, seed, lane) = (script.stages, script.seed, router.lane(script.seed, row, k))
+
+  claim script.sums(router, row, k, script.moves.size)
+    == if lane.has(playing) {
+      model.sums(stages, stages.size, script.fee_rate, seed, lane.luck)
+    } else {
+      Sums { fee_rate: script.fee_rate }
+    }
+
+  if lane.has(playing) {
+    prove script.moves.map(move => lane.has(move.set))
+      == model.path(stages, stages.size, seed, lane.luck).taken
+  } else {
+    prove every move in script.moves { not lane.has(move.set) }
+    prove every count in 0..script.moves.size + 1 {
+      script.sums(router, row, k, count) == Sums { fee_rate: script.fee_rate }
+    }
   }
 }
 
@@ -328,7 +563,7 @@ pub inline fn Block.close(self, script: Script, row: Int, lane: Int) -> Closing 
 pub simd fn Block.total_keeps(self, script: Script) -> Int {
   var sums = [0.0; width]
   for row in 0..@router.rows {
-    mask = @router.sets[routes.playing][row]
+    mask = @router.sets[playing][row]
     for k in 0..width {
       keeps = @close(script, row, k).keeps
       sums[k] = if has_lane(mask, k) { sums[k] + keeps } else { sums[k] }

@@ -28,6 +28,10 @@ pub type Action =
   | cap(Amount)  // Cuts the recovery to at most this.
   | set_fee(Rate)
 
+pub fn Action.most_added(self, account: Account) -> Amount {
+  if self is :add(added_to, range) and added_to == account { range.high } else { 0 }
+}
+
 pub data Step { when: Condition = [], action: Action, source: Source = Source {} }
 
 // A later stage, or one of the case's endings.
@@ -79,9 +83,13 @@ pub fn Case.leads_onward(self) -> Bool {
 
 // No future's total in the account can be more than this.
 pub fn Case.highest_total(self, account: Account) -> Int {
-  @stages.sum(stage => stage.steps.sum(step => {
-    if step.action is :add(added_to, range) and added_to == account { range.high } else { 0 }
-  }))
+  claim result == most_added(@stages, account)
+
+  @stages.sum(stage => stage.steps.sum(step => step.action.most_added(account)))
+}
+
+pub spec fn most_added(stages: [Stage], account: Account) -> Int {
+  stages.sum(stage => stage.steps.sum(step => step.action.most_added(account)))
 }
 
 // The ending of a future that gets past the last stage.

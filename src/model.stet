@@ -1,7 +1,7 @@
 // What one future does, for proofs alone. The plain version and the lanes are each proved to follow
 // this, and so to agree with each other.
 import ./dice
-import ./lawsuit { Account, Action, Destination, Future, Stage, Test, last_ending }
+import ./lawsuit { Account, Action, Destination, Future, Stage, Test, last_ending, most_added }
 import ./units { Rate, certain, max_amount }
 
 pub spec fn passes(condition: [Test], answers: [Bool]) -> Bool {
@@ -164,6 +164,38 @@ pub spec fn is_future(
 
   sums_in(future) == sums(stages, stages.size, fee_rate, seed, luck)
     and future.ending == ending(stages, seed, luck)
+}
+
+// The most that the lines could add to an account.
+pub spec fn highest(all: [Line], account: Account) -> Int {
+  all.sum(line => line.action.most_added(account))
+}
+
+pub proof fn lines_add_what_stages_do(stages: [Stage], seed: u32, account: Account) {
+  claim highest(lines(stages, stages.size, seed), account) == most_added(stages, account)
+
+  prove every count in 0..stages.size + 1 {
+    highest(lines(stages, count, seed), account) == most_added(stages[..count], account)
+  }
+}
+
+pub proof fn totals_stay_in_range(
+  fee_rate: Rate,
+  all: [Line],
+  taken: [Bool],
+  count: Int,
+  luck: u32,
+) {
+  require 0 <= count <= all.size, all.size == taken.size
+
+  spec so_far = Sums { fee_rate }.after_all(all, taken, count, luck)
+
+  claim 0 <= so_far.fee_rate <= certain
+  claim every account: Account {
+    0 <= so_far.total(account) <= highest(all[..count], account) <= highest(all, account)
+  }
+
+  if count > 0 { totals_stay_in_range(fee_rate, all, taken, count - 1, luck) }
 }
 
 // Taking two lists of lines is taking one and then the other.

@@ -223,13 +223,12 @@ pub spec fn Lane.among(self, sets: [SetId]) -> [Bool] { sets.map(set => @has(set
 
 // Whether a lane takes just the steps that its future does, and has just its ending. One that holds
 // no future takes no step, and has no ending.
-pub spec fn Route.is_right_for(self, lane: Lane, stages: [Stage]) -> Bool {
+pub spec fn Lane.is_routed(self, steps: [SetId], endings: [SetId], stages: [Stage]) -> Bool {
   require stages.size <= max_stages
 
-  lane.mirrors(@steps, path(stages, stages.size, lane.seed, lane.luck).taken)
-    and every at, set in @endings {
-      lane.has(set) == (lane.has(playing) and at == model.ending(stages, lane.seed, lane.luck))
-    }
+  @mirrors(steps, path(stages, stages.size, @seed, @luck).taken) and every at, set in endings {
+    @has(set) == (@has(playing) and at == model.ending(stages, @seed, @luck))
+  }
 }
 
 // Those of `lanes` in which the condition holds.
@@ -470,7 +469,7 @@ pub fn Wiring.route(edit self, case: Case, flipped: Size? = none) -> Route {
   require case.leads_onward()
   claim result.endings.size == case.endings.size
   claim every lane: Lane {
-    if flipped is none and @fits(lane) { result.is_right_for(lane, case.stages) }
+    if flipped is none and @fits(lane) { lane.is_routed(result.steps, result.endings, case.stages) }
   }
 
   var route = Route {}
@@ -493,7 +492,7 @@ pub fn Wiring.route(edit self, case: Case, flipped: Size? = none) -> Route {
   route.endings = copy arrivals.endings
   route.endings[last_ending] = arrivals.stages[case.stages.size]
   prove every lane: Lane {
-    if flipped is none and @fits(lane) { route.is_right_for(lane, case.stages) }
+    if flipped is none and @fits(lane) { lane.is_routed(route.steps, route.endings, case.stages) }
   } by {
     spec next = path(case.stages, case.stages.size, lane.seed, lane.luck).next
     prove not lane.has(nobody)
