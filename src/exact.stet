@@ -22,6 +22,13 @@ pub inline fn to_float(number: Int) -> F64 {
   F64(number)
 }
 
+// In AVX2 this takes one instruction, and `to_float` takes seven.
+pub inline fn small_to_float(number: i32) -> F64 {
+  claim is_exactly(result, number)
+
+  F64(number)
+}
+
 pub inline fn whole(number: F64) -> Int {
   claim result == value(number)
 

@@ -1,11 +1,11 @@
 // The fast version: a block of futures goes through the case side by side, one in each lane.
 import masks
 import ./closing { Closing, Prices }
-import ./exact { to_float }
+import ./exact { small_to_float, to_float }
 import ./dice { Range, fraction_bits }
 import ./lawsuit { Account, Action, Case, Future, Stage }
 import ./ledger { Discount }
-import ./model { Line, Sums, highest, lines }
+import ./model { Futures, Line, Sums, highest, lines }
 import ./portion { Portion }
 import ./routes { Lane, Route, Router, RowCount, SetId, Wiring, has_lane, max_rows, playing, width }
 import ./units { Rate, certain, max_amount }
@@ -45,6 +45,16 @@ pub type Script {
   } else {
     @discounts.size == @table.size and every at, lost in @table { @discounts[at] == lost }
   }
+
+pub spec fn Script.futures(self) -> Futures {
+  Futures {
+    stages: @stages,
+    fee_rate: @fee_rate,
+    terms: @prices.terms,
+    discounts: @table,
+    seed: @seed,
+  }
+}
 
 spec fn are_lines(moves: [Move], all: [Line]) -> Bool {
   moves.size == all.size and every at, line in all {
@@ -129,6 +139,8 @@ pub type Block {
   discount: SmallNumbers,
   pub readonly delay: SmallNumbers,
   pub readonly router: Router,
+  pub readonly first: ProofOnly<Size>,  // the number of its first future
+  pub readonly count: ProofOnly<Size>,
 }
 
 pub fn Block.new(script: Script) -> Block {
@@ -138,6 +150,8 @@ pub fn Block.new(script: Script) -> Block {
     discount: [[0; width]; max_rows],
     delay: [[0; width]; max_rows],
     router: Router(script.wiring),
+    first: proof_only(0),
+    count: proof_only(0),
   }
 }
 
@@ -456,7 +470,7 @@ inline fn Script.look_up(self, edit discount: SmallNumbers, delay: SmallNumbers,
 }
 
 // Whether a lane has the totals and the ending of the future with this number.
-pub spec fn Block.holds(self, script: Script, row: Int, k: Int, number: u32) -> Bool {
+spec fn Block.holds(self, script: Script, row: Int, k: Int, number: u32) -> Bool {
   require 0 <= row < max_rows, 0 <= k < width
 
   (stages, seed, luck) = (script.stages, script.seed, dice.luck(number))
@@ -477,43 +491,35 @@ spec fn Block.is_ready(self, script: Script, row: Int, k: Int) -> Bool {
     and @discount[row][k] == (script.table.get(sums.delay) else 0)
 }
 
-// Whether it has played the `count` futures that start at number `first`, one in each lane.
-pub spec fn Block.has_played(self, script: Script, first: Size, count: Size) -> Bool {
-  @router.rows == count.ceil_div(width) and every row in 0..@router.rows {
-    every k in 0..width { @has_played_lane(script, first, count, row, k) }
+// Whether it has played its futures, one in each lane.
+pub spec fn Block.has_played(self, script: Script) -> Bool {
+  @router.rows == @count.ceil_div(width) and every row in 0..@router.rows {
+    every k in 0..width { @has_played_lane(script, row, k) }
   }
 }
 
-spec fn Block.has_played_lane(
-  self,
-  script: Script,
-  first: Size,
-  count: Size,
-  row: Int,
-  k: Int,
-) -> Bool {
+spec fn Block.has_played_lane(self, script: Script, row: Int, k: Int) -> Bool {
   require 0 <= row < max_rows, 0 <= k < width
 
   at = row * width + k
-  @is_ready(script, row, k)
-    and has_lane(@router.sets[playing][row], k) == (at < count)
-    and if at < count {
-      @holds(script, row, k, u32.wrap(first + at))
-    } else {
-      @sums(row, k) == Sums { fee_rate: script.fee_rate }
+  has_lane(@router.sets[playing][row], k) == (at < @count)
+    and if at < @count {
+      @is_ready(script, row, k) and @holds(script, row, k, u32.wrap(@first + at))
     }
 }
 
+// Plays the `count` futures that start at number `first`.
 pub simd fn Block.play(edit self, script: Script, first: Size, count: Size) {
-  claim @has_played(script, first, count)
+  claim @has_played(script) and @first == first and @count == count
 
+  (@first, @count) = (proof_only(first), proof_only(count))
   @router.run(script.wiring, script.seed, first, count)
   @make_moves(script)
   narrow(edit @delay, @totals[Int(Account.delay)], @router.rows)
   script.look_up(edit @discount, @delay, @router.rows)
 
   prove every row in 0..@router.rows {
-    every k in 0..width { @has_played_lane(script, first, count, row, k) }
+    every k in 0..width { @has_played_lane(script, row, k) }
   } by {
     sums_are_in_range(script, @router, row, k, script.moves.size)
     sums_are_the_models(script, @router, row, k)
@@ -526,37 +532,62 @@ proof fn sums_are_the_models(script: Script, router: Router, row: Int, k: Int) {
 
   spec (stages, seed, lane) = (script.stages, script.seed, router.lane(script.seed, row, k))
 
-  claim script.sums(router, row, k, script.moves.size)
-    == if lane.has(playing) {
-      model.sums(stages, stages.size, script.fee_rate, seed, lane.luck)
-    } else {
-      Sums { fee_rate: script.fee_rate }
-    }
-
-  if lane.has(playing) {
+  claim if lane.has(playing) {
+    script.sums(router, row, k, script.moves.size)
+      == model.sums(stages, stages.size, script.fee_rate, seed, lane.luck)
+  } by {
     prove script.moves.map(move => lane.has(move.set))
       == model.path(stages, stages.size, seed, lane.luck).taken
-  } else {
-    prove every move in script.moves { not lane.has(move.set) }
-    prove every count in 0..script.moves.size + 1 {
-      script.sums(router, row, k, count) == Sums { fee_rate: script.fee_rate }
-    }
   }
 }
 
-pub inline fn Block.total(self, account: Account, row: Int, lane: Int) -> F64 {
+inline fn Block.total(self, account: Account, row: Int, lane: Int) -> F64 {
   to_float(@totals[Int(account)][row][lane])
 }
 
 pub inline fn Block.close(self, script: Script, row: Int, lane: Int) -> Closing {
-  script.prices.close(closing.Totals {
+  spec at = row * width + lane
+
+  // Each of the future's totals reaches its own field of the statement.
+  claim if @has_played(script) and at < @count {
+    result.matches(script.futures().statement(@first + at))
+  }
+
+  totals = closing.Totals {
     recovery: @total(:recovery, row, lane),
-    fee_rate: F64(@fee_rate[row][lane]),
+    fee_rate: small_to_float(@fee_rate[row][lane]),
     hourly_fees: @total(:hourly_fees, row, lane),
     costs: @total(:costs, row, lane),
     owed_to_other_side: @total(:owed_to_other_side, row, lane),
-    discount: F64(@discount[row][lane]),
-  })
+    discount: small_to_float(@discount[row][lane]),
+  }
+
+  proof if @has_played(script) and at < @count {
+    spec future = script.futures().future(@first + at)
+    lane_has_future(self, script, row, lane)
+    prove totals.matches(model.outcome(future, script.table))
+    unfold script.futures().statement(@first + at)
+  }
+
+  script.prices.close(totals)
+}
+
+proof fn lane_has_future(block: Block, script: Script, row: Int, k: Int) {
+  require 0 <= row < max_rows,
+    0 <= k < width,
+    block.has_played(script),
+    row * width + k < block.count
+
+  spec number = block.first + row * width + k
+  spec future = script.futures().future(number)
+
+  claim block.sums(row, k) == model.sums_in(future) and block.is_ready(script, row, k)
+  claim every at, set in script.endings {
+    block.router.lane(script.seed, row, k).has(set) == (at == future.ending)
+  }
+
+  prove block.has_played_lane(script, row, k)
+  unfold script.futures().future(number)
 }
 
 // What the client keeps, over all of the block's futures.
@@ -574,7 +605,10 @@ pub simd fn Block.total_keeps(self, script: Script) -> Int {
 }
 
 pub fn Block.future(self, script: Script, at: Size) -> Future {
+  claim if @has_played(script) and at < @count { result == script.futures().future(@first + at) }
+
   (row, lane) = (at / width, at % width)
+  proof if @has_played(script) and at < @count { lane_has_future(self, script, row, lane) }
   Future {
     recovery: @totals[Int(Account.recovery)][row][lane],
     costs: @totals[Int(Account.costs)][row][lane],

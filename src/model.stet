@@ -2,6 +2,7 @@
 // this, and so to agree with each other.
 import ./dice
 import ./lawsuit { Account, Action, Destination, Future, Stage, Test, last_ending, most_added }
+import ./ledger { Discount, Outcome, Statement, Terms }
 import ./units { Rate, certain, max_amount }
 
 pub spec fn passes(condition: [Test], answers: [Bool]) -> Bool {
@@ -164,6 +165,50 @@ pub spec fn is_future(
 
   sums_in(future) == sums(stages, stages.size, fee_rate, seed, luck)
     and future.ending == ending(stages, seed, luck)
+}
+
+// What decides every future's closing statement.
+pub spec data Futures {
+  stages: List<Stage> where it.size <= max_stages,
+  fee_rate: Rate,
+  terms: Terms,
+  discounts: List<Discount>,  // by delay
+  seed: u32,
+}
+
+// The one with this number. A spec has to have an answer for totals that are out of range, but no
+// such future is ever played.
+pub spec fn Futures.future(self, number: Int) -> Future {
+  opaque
+  luck = dice.luck(u32.wrap(number))
+  all = sums(@stages, @stages.size, @fee_rate, @seed, luck)
+  Future {
+    recovery: in_range(all.recovery, max_amount),
+    costs: in_range(all.costs, max_amount),
+    hourly_fees: in_range(all.hourly_fees, max_amount),
+    owed_to_other_side: in_range(all.owed_to_other_side, max_amount),
+    delay: in_range(all.delay, max_amount),
+    fee_rate: in_range(all.fee_rate, certain),
+    ending: ending(@stages, @seed, luck),
+  }
+}
+
+spec fn in_range(number: Int, most: Int) -> Int { max(min(number, most), 0) }
+
+pub spec fn outcome(future: Future, discounts: [Discount]) -> Outcome {
+  Outcome {
+    recovery: future.recovery,
+    fee_rate: future.fee_rate,
+    hourly_fees: future.hourly_fees,
+    costs: future.costs,
+    owed_to_other_side: future.owed_to_other_side,
+    discount: discounts.get(future.delay) else 0,
+  }
+}
+
+pub spec fn Futures.statement(self, number: Int) -> Statement {
+  opaque
+  ledger.close(@terms, outcome(@future(number), @discounts))
 }
 
 // The most that the lines could add to an account.

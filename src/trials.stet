@@ -3,8 +3,9 @@ import parallel
 import ./lanes { Block, Script }
 import ./lawsuit { Case, Future }
 import ./ledger { Discount, Outcome, Statement, million }
+import ./model { Futures }
 import ./plain
-import ./routes { block_size }
+import ./routes { block_size, width }
 import ./units { certain }
 
 // It takes two futures to estimate the sampling error. The plain report holds 8 bytes for each.
@@ -36,6 +37,11 @@ pub type Trials {
   sampling: Sampling,
   discounts: List<Discount>,
   pub readonly script: Script,
+}
+  claim @script.futures() == futures_of(@case, @discounts, @sampling.seed)
+
+pub spec fn futures_of(case: Case, discounts: [Discount], seed: u32) -> Futures {
+  Futures { stages: case.stages, fee_rate: case.fee_rate, terms: case.terms, discounts, seed }
 }
 
 pub fn Trials.new(case: Case, sampling: Sampling) -> Trials {
@@ -72,6 +78,14 @@ pub inline fn Trials.each_block<E>(self, first: Size, end: Size, visit: fn(Block
 }
 
 inline fn Trials.close(self, future: Future) -> Statement {
+  claim result == ledger.close(@case.terms, model.outcome(future, @discounts))
+
+  // Each of the future's totals reaches its own field.
+  claim result.recovery == future.recovery and result.hourly_fees == future.hourly_fees
+  claim result.owed_to_other_side == future.owed_to_other_side
+  claim result.client_costs + result.lawyer_costs == @case.terms.already_advanced + future.costs
+  claim result.already_paid == @case.terms.already_paid
+
   ledger.close(@case.terms, Outcome {
     recovery: future.recovery,
     fee_rate: future.fee_rate,
@@ -80,6 +94,13 @@ inline fn Trials.close(self, future: Future) -> Statement {
     owed_to_other_side: future.owed_to_other_side,
     discount: @discounts[future.delay],
   })
+}
+
+fn Trials.follow(self, number: Size) -> Future {
+  claim result == @script.futures().future(number)
+
+  proof unfold @script.futures().future(number)
+  plain.follow(@case.stages, @case.fee_rate, @sampling.seed, u32(number))
 }
 
 // Passes `visit` the `count` futures that start at number `first`, in order.
@@ -92,10 +113,34 @@ pub inline fn Trials.each<E>(self, first: Size, count: Size, visit: fn(Future, S
       }
     })
     :plain => for number in first..first + count {
-      future = plain.follow(@case.stages, @case.fee_rate, @sampling.seed, u32(number))
+      future = @follow(number)
       visit(future, @close(future))
     }
   }
+}
+
+// The rule that the lanes give the plain version's results, for any lane of any block. It's here to
+// be proved, and nothing calls it.
+pub fn lanes_match_plain(
+  case: Case,
+  sampling: Sampling,
+  first: Size,
+  count: Size,
+  at: Size,
+) -> ProofOnly<Bool> {
+  require at < count
+  claim result
+
+  run = Trials(case, sampling)
+  var block = Block(run.script)
+  block.play(run.script, first, count)
+  future = plain.follow(case.stages, case.fee_rate, sampling.seed, u32(first + at))
+  (in_lane, closed) =
+    (block.future(run.script, at), block.close(run.script, at / width, at % width))
+  statement = run.close(future)
+  proof unfold run.script.futures().future(first + at)
+  proof unfold run.script.futures().statement(first + at)
+  proof_only(in_lane == future and closed.matches(statement))
 }
 
 // To the nearest whole number. Halves round up whatever their sign, so that taking a fixed amount
