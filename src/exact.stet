@@ -2,8 +2,8 @@
 // here is proved to give just what integers would.
 import ./units { max_amount }
 
-// A float holds every whole number up to twice this.
-pub const max_exact = 1 << 52
+// A float holds every whole number up to 2^53, which is a little more than this.
+pub const max_exact = 8_000_000_000_000_000
 
 pub spec fn value(number: F64) -> Int { number.to_int() else 0 }
 

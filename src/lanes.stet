@@ -5,9 +5,10 @@ import ./exact { small_to_float, to_float }
 import ./dice { Range, fraction_bits }
 import ./lawsuit { Account, Action, Case, Future, Stage }
 import ./ledger { Discount }
-import ./model { Futures, Line, Sums, highest, lines }
+import ./model { Figure, Futures, Line, Sums, highest, lines }
 import ./portion { Portion }
 import ./routes { Lane, Route, Router, RowCount, SetId, Wiring, has_lane, max_rows, playing, width }
+import ./rowsum { RowSum, max_figure }
 import ./units { Rate, certain, max_amount }
 
 // A whole number for each lane.
@@ -590,18 +591,34 @@ proof fn lane_has_future(block: Block, script: Script, row: Int, k: Int) {
   unfold script.futures().future(number)
 }
 
+// A figure's total over the futures in the lanes before the one at `end`.
+pub spec fn Block.total_before(self, script: Script, figure: Figure, end: Int) -> Int {
+  script.futures().total_from(figure, @first, @first + min(end, @count))
+}
+
 // What the client keeps, over all of the block's futures.
 pub simd fn Block.total_keeps(self, script: Script) -> Int {
-  var sums = [0.0; width]
+  proved require @has_played(script)
+  claim result == @total_before(script, :keeps, @count)
+
+  var keeps = RowSum()
   for row in 0..@router.rows {
+    invariant keeps.count == row * width
+      and keeps.so_far == @total_before(script, :keeps, row * width)
+
     mask = @router.sets[playing][row]
     for k in 0..width {
-      keeps = @close(script, row, k).keeps
-      sums[k] = if has_lane(mask, k) { sums[k] + keeps } else { sums[k] }
+      invariant keeps.count == row * width + k
+      invariant keeps.so_far == @total_before(script, :keeps, row * width + k)
+
+      prove @has_played_lane(script, row, k)
+      prove Figure.keeps.of(script.futures().statement(@first + row * width + k)).abs()
+        <= max_figure
+      keeps.add(k, has_lane(mask, k), @close(script, row, k).keeps)
     }
   }
 
-  closing.total(sums)
+  keeps.total()
 }
 
 pub fn Block.future(self, script: Script, at: Size) -> Future {

@@ -208,7 +208,47 @@ pub spec fn outcome(future: Future, discounts: [Discount]) -> Outcome {
 
 pub spec fn Futures.statement(self, number: Int) -> Statement {
   opaque
+
+  claim every figure: Figure { -5 * max_amount <= figure.of(result) <= 5 * max_amount }
+  claim 0 <= result.left_to_pay <= 5 * max_amount
+
   ledger.close(@terms, outcome(@future(number), @discounts))
+}
+
+// What the report adds up over the futures. `bill_above` counts those whose bill is above a limit.
+pub type Figure =
+  | recovery
+  | percentage_fee
+  | hourly_fees
+  | client_costs
+  | owed_to_other_side
+  | already_paid
+  | cost_of_waiting
+  | keeps
+  | bill_above(Int)
+
+pub spec fn Figure.of(self, statement: Statement) -> Int {
+  match self {
+    :recovery => statement.recovery
+    :percentage_fee => statement.percentage_fee
+    :hourly_fees => statement.hourly_fees
+    :client_costs => statement.client_costs
+    :owed_to_other_side => statement.owed_to_other_side
+    :already_paid => statement.already_paid
+    :cost_of_waiting => statement.cost_of_waiting
+    :keeps => statement.keeps
+    :bill_above(limit) => if statement.left_to_pay > limit { 1 } else { 0 }
+  }
+}
+
+// Over the futures that are numbered below `end`.
+pub spec fn Futures.total(self, figure: Figure, end: Int) -> Int {
+  if end <= 0 { 0 } else { @total(figure, end - 1) + figure.of(@statement(end - 1)) }
+}
+
+// Over those from `first` up to `end`.
+pub spec fn Futures.total_from(self, figure: Figure, first: Int, end: Int) -> Int {
+  @total(figure, end) - @total(figure, first)
 }
 
 // The most that the lines could add to an account.

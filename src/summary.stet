@@ -8,7 +8,9 @@ import ./ledger { Statement }
 import ./routes { count_lanes, has_lane, max_rows, playing, width }
 import ./sieve { Sieve }
 import ./spread { Ranking, Sorted, Spread }
-import ./trials { Sampling, Trials, average, batch_size, in_parts, offer_statement, round_end }
+import ./trials {
+  Sampling, Trials, average, batch_size, in_parts, offer_statement, part_bounds, round_end,
+}
 
 // What comes out of a recovery, in the order that the report lists it.
 pub table Deduction | title: Str {
@@ -214,7 +216,8 @@ fn sifted_summary(case: Case, run: Trials, futures: Size, sample_size: Size) -> 
   (first_tally, sample) = play_and_sort(case, run, sample_size)
   var tally = first_tally, sieve = Sieve(sample, offer_statement(case).keeps, futures)
   while sieve.futures() < futures {
-    parts = in_parts(sieve.futures(), round_end(sieve.futures(), futures), (first, end) => {
+    bounds = part_bounds(sieve.futures(), round_end(sieve.futures(), futures))
+    parts = in_parts(bounds, (first, end) => {
       var counted = Tally(case), sifted = sieve.emptied(), keeps = [[0.0; width]; max_rows]
       run.each_block(first, end, (block, _) => {
         counted.add_block(case, run.script, block, edit keeps)

@@ -8,7 +8,7 @@ import ./probes { Probe, tiles_per_sum }
 import ./routes { Wiring, block_size, width }
 import ./sketch { Drawing, Row, Sketch, tile_rows }
 import ./tipping { Place }
-import ./trials { in_parts }
+import ./trials { in_parts, part_bounds }
 
 // A sum over futures, kept apart by their place in a row. That makes 16 samples of it.
 pub type Sum = [F64; width]
@@ -251,7 +251,10 @@ fn add_sum(edit total: Sum, more: Sum) {
 // Adds what the futures from `first` up to `end` show to the findings.
 pub fn Survey.run(self, first: Size, end: Size, edit findings: Findings) {
   plan = @plan(findings)
-  for (sums, notches) in in_parts(first, end, (from, to) => @run_part(plan, from, to)) {
+  for (sums, notches) in in_parts(
+    part_bounds(first, end),
+    (from, to) => @run_part(plan, from, to),
+  ) {
     for at, job in plan.probes {
       edit readings = findings.amounts[at]
       for tried, edit moves in readings.moves { add_sum(edit moves, sums[job.first + tried]) }

@@ -24,7 +24,7 @@ const min_part_blocks = 4
 const max_part_blocks = 512
 
 // What waiting takes off a gain, for each delay that the case can have. It compounds yearly.
-fn discounts_by_delay(case: Case) -> List<Discount> {
+pub fn discounts_by_delay(case: Case) -> List<Discount> {
   growth = 1.0 + F64(case.yearly_discount) / F64(certain)
   List.filled_by(case.highest_total(:delay) + 1, tenths => {
     lost = 1.0 - growth.pow(-F64(tenths) / 120.0)
@@ -33,8 +33,8 @@ fn discounts_by_delay(case: Case) -> List<Discount> {
 }
 
 pub type Trials {
-  case: read Case,
-  sampling: Sampling,
+  pub readonly case: read Case,
+  pub readonly sampling: Sampling,
   discounts: List<Discount>,
   pub readonly script: Script,
 }
@@ -45,22 +45,37 @@ pub spec fn futures_of(case: Case, discounts: [Discount], seed: u32) -> Futures 
 }
 
 pub fn Trials.new(case: Case, sampling: Sampling) -> Trials {
+  claim result.case == case and result.sampling == sampling
+  claim result.script.futures() == futures_of(case, discounts_by_delay(case), sampling.seed)
+
   discounts = discounts_by_delay(case)
   Trials { case, sampling, script: Script(case, sampling.seed, discounts), discounts }
 }
 
-// Divides the futures from `first` up to `end` into parts of whole blocks, and runs `work` on each
-// part's first and end, on all cores.
-pub inline fn in_parts<T: Owned>(
-  first: Size,
-  end: Size,
-  work: pure fn(Size, Size) -> T,
-) -> List<T> {
+// Divides the futures from `first` up to `end` into parts of whole blocks. It gives where each part
+// starts, and then `end`.
+pub fn part_bounds(first: Size, end: Size) -> List<Size> {
+  require first <= end
+  claim result.size > 0 and result[0] == first and result[result.size - 1] == end
+  claim every at in 1..result.size { result[at - 1] <= result[at] }
+
   blocks = (end - first).ceil_div(block_size)
   size = blocks.ceil_div(usual_parts).clamp(min_part_blocks, max_part_blocks) * block_size
-  parallel.filled_by((end - first).ceil_div(size), part => {
-    work(first + part * size, min(first + (part + 1) * size, end))
-  })
+  var bounds: List<Size> = [first]
+  while bounds[bounds.size - 1] < end {
+    invariant bounds.size > 0 and bounds[0] == first and bounds[bounds.size - 1] <= end
+    invariant every at in 1..bounds.size { bounds[at - 1] <= bounds[at] }
+    decreases end - bounds[bounds.size - 1]
+
+    bounds.push(min(bounds[bounds.size - 1] + size, end))
+  }
+
+  bounds
+}
+
+// Runs `work` on each part's first and end, on all cores.
+pub inline fn in_parts<T: Owned>(bounds: [Size], work: pure fn(Size, Size) -> T) -> List<T> {
+  parallel.filled_by(bounds.size - 1, part => work(bounds[part], bounds[part + 1]))
 }
 
 // Some work is planned from the futures so far, in rounds. This is where the next round ends.
@@ -145,26 +160,58 @@ pub fn lanes_match_plain(
 
 // To the nearest whole number. Halves round up whatever their sign, so that taking a fixed amount
 // off every future takes exactly that off the average.
+pub spec fn is_average(mean: Int, total: Int, count: Int) -> Bool {
+  -count < 2 * (mean * count - total) <= count
+}
+
 pub fn average(total: i128, count: Int) -> Int {
   require count > 0
+  claim is_average(result, total, count)
 
   Int((2 * total + count).floor_div(2 * i128(count)))
 }
 
+// What the client keeps, over the futures from `first` up to `end`.
+fn Trials.total_keeps(self, first: Size, end: Size) -> i128 {
+  spec futures = @script.futures()
+
+  require first <= end
+  claim result == futures.total_from(:keeps, first, end)
+
+  var total: i128 = 0
+  match @sampling.engine {
+    :lanes => {
+      var block = Block(@script), start = first
+      while start < end {
+        invariant total == futures.total_from(:keeps, first, start)
+
+        count = min(block_size, end - start)
+        block.play(@script, start, count)
+        total += block.total_keeps(@script)
+        start += count
+      }
+    }
+    :plain => for number in first..end {
+      invariant total == futures.total_from(:keeps, first, number)
+
+      proof unfold futures.statement(number)
+      total += @close(@follow(number)).keeps
+    }
+  }
+
+  total
+}
+
 // What the client keeps by going on, on average.
 pub fn average_keeps(case: Case, sampling: Sampling) -> Int {
-  trials = Trials(case, sampling)
-  totals = in_parts(0, sampling.futures, (first, end) => {
-    var total: i128 = 0
-    match sampling.engine {
-      :lanes =>
-        trials.each_block(first, end, (block, _) => { total += block.total_keeps(trials.script) })
-      :plain => trials.each(first, end - first, (_, statement) => { total += statement.keeps })
-    }
+  spec futures = futures_of(case, discounts_by_delay(case), sampling.seed)
 
-    total
-  })
+  // This is the same for either engine.
+  claim is_average(result, futures.total(:keeps, sampling.futures), sampling.futures)
 
+  (trials, bounds) = (Trials(case, sampling), part_bounds(0, sampling.futures))
+  totals = in_parts(bounds, (first, end) => trials.total_keeps(first, end))
+  prove every at in 0..totals.size + 1 { totals[..at].sum() == futures.total(:keeps, bounds[at]) }
   average(totals.sum(), sampling.futures)
 }
 
