@@ -34,10 +34,9 @@ fn write_row(edit out: csv.Writer, future: Str, ending: Str, delay: Int, stateme
 fn new_writer() -> csv.Writer { csv.Writer.for_people(',', line_ending: :lf) }
 
 fn plain_rows(case: Case, run: Trials, first: Size, end: Size) -> List<u8> {
-  var out = new_writer(), number = first
-  run.each(first, end - first, (future, statement) => {
-    number += 1
-    write_row(edit out, "{number}", case.endings[future.ending], future.delay, statement)
+  var out = new_writer()
+  run.each(first, end - first, (at, future, statement) => {
+    write_row(edit out, "{first + at + 1}", case.endings[future.ending], future.delay, statement)
   })
 
   out.take_text().into_bytes()

@@ -1,16 +1,8 @@
 // Closes the books as ledger.close does, in a form that vectors can run: with whole cents in
 // floats.
-import ./exact { greater, is_exactly, lesser, minus, plus, share, to_float, whole }
+import ./exact { greater, is_exactly, lesser, minus, plus, share, to_float }
 import ./ledger { Outcome, Statement, Terms, million }
-import ./routes { width }
 import ./units { certain, max_amount }
-
-// The sum of a row of whole numbers.
-pub inline fn total(row: [F64; width]) -> Int {
-  var sum = 0.0
-  for k in 0..width / 2 { sum += row[k] + row[k + width / 2] }
-  whole(sum)
-}
 
 // The Terms as numbers, so that one formula serves every agreement.
 pub type Prices {

@@ -68,6 +68,12 @@ pub inline fn minus(one: F64, other: F64) -> F64 {
   one - other
 }
 
+pub inline fn is_above(one: F64, other: F64) -> Bool {
+  claim if is_whole(one) and is_whole(other) { result == (value(one) > value(other)) }
+
+  one > other
+}
+
 // Unlike `max` and `min`, these take one instruction, since they don't look for a NaN.
 pub inline fn greater(one: F64, other: F64) -> F64 {
   claim if is_whole(one) and is_whole(other) { is_exactly(result, max(value(one), value(other))) }

@@ -9,7 +9,7 @@ import ./model { Figure, Futures, Line, Sums, highest, lines }
 import ./portion { Portion }
 import ./routes { Lane, Route, Router, RowCount, SetId, Wiring, has_lane, max_rows, playing, width }
 import ./rowsum { RowSum, max_figure }
-import ./units { Rate, certain, max_amount }
+import ./units { Amount, Rate, certain, max_amount }
 
 // A whole number for each lane.
 pub type Column = [[F64; width]; max_rows]
@@ -26,6 +26,7 @@ pub type Script {
   pub readonly seed: u32,
   pub readonly fee_rate: Rate,
   pub readonly prices: Prices,
+  pub readonly affordable_loss: Amount?,
   pub readonly endings: List<SetId>,
   wiring: Wiring,
   moves: List<Move>,
@@ -52,6 +53,7 @@ pub spec fn Script.futures(self) -> Futures {
     stages: @stages,
     fee_rate: @fee_rate,
     terms: @prices.terms,
+    affordable_loss: @affordable_loss,
     discounts: @table,
     seed: @seed,
   }
@@ -97,9 +99,7 @@ pub fn Script.new(case: Case, seed: u32, discounts: [Discount]) -> Script {
   require case.highest_total(:hourly_fees) <= max_amount
   require case.highest_total(:owed_to_other_side) <= max_amount
   require case.highest_total(:delay) <= limit_of(:delay)
-  claim result.stages == case.stages and result.fee_rate == case.fee_rate
-  claim result.prices.terms == case.terms and result.seed == seed and result.table == discounts
-  claim result.endings.size == case.endings.size
+  claim result.futures() == model.futures_of(case, discounts, seed)
 
   var wiring = Wiring()
   Route { steps, endings, .. } = wiring.route(case)
@@ -126,6 +126,7 @@ pub fn Script.new(case: Case, seed: u32, discounts: [Discount]) -> Script {
     seed,
     fee_rate: case.fee_rate,
     prices: Prices(case.terms),
+    affordable_loss: case.affordable_loss,
     endings,
     wiring,
     moves,
@@ -499,7 +500,7 @@ pub spec fn Block.has_played(self, script: Script) -> Bool {
   }
 }
 
-spec fn Block.has_played_lane(self, script: Script, row: Int, k: Int) -> Bool {
+pub spec fn Block.has_played_lane(self, script: Script, row: Int, k: Int) -> Bool {
   require 0 <= row < max_rows, 0 <= k < width
 
   at = row * width + k
@@ -612,8 +613,8 @@ pub simd fn Block.total_keeps(self, script: Script) -> Int {
       invariant keeps.so_far == @total_before(script, :keeps, row * width + k)
 
       prove @has_played_lane(script, row, k)
-      prove Figure.keeps.of(script.futures().statement(@first + row * width + k)).abs()
-        <= max_figure
+      spec statement = script.futures().statement(@first + row * width + k)
+      prove script.futures().figure(:keeps, statement).abs() <= max_figure
       keeps.add(k, has_lane(mask, k), @close(script, row, k).keeps)
     }
   }

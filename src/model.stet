@@ -1,9 +1,11 @@
 // What one future does, for proofs alone. The plain version and the lanes are each proved to follow
 // this, and so to agree with each other.
 import ./dice
-import ./lawsuit { Account, Action, Destination, Future, Stage, Test, last_ending, most_added }
+import ./lawsuit {
+  Account, Action, Case, Destination, Future, Stage, Test, last_ending, most_added,
+}
 import ./ledger { Discount, Outcome, Statement, Terms }
-import ./units { Rate, certain, max_amount }
+import ./units { Amount, Rate, certain, max_amount }
 
 pub spec fn passes(condition: [Test], answers: [Bool]) -> Bool {
   every test in condition { (answers.get(test.stage) == true) == test.wants_yes }
@@ -167,13 +169,25 @@ pub spec fn is_future(
     and future.ending == ending(stages, seed, luck)
 }
 
-// What decides every future's closing statement.
+// What decides every future's closing statement, and whether the client can afford it.
 pub spec data Futures {
   stages: List<Stage> where it.size <= max_stages,
   fee_rate: Rate,
   terms: Terms,
+  affordable_loss: Amount?,
   discounts: List<Discount>,  // by delay
   seed: u32,
+}
+
+pub spec fn futures_of(case: Case, discounts: [Discount], seed: u32) -> Futures {
+  Futures {
+    stages: case.stages,
+    fee_rate: case.fee_rate,
+    terms: case.terms,
+    affordable_loss: case.affordable_loss,
+    discounts,
+    seed,
+  }
 }
 
 // The one with this number. A spec has to have an answer for totals that are out of range, but no
@@ -209,13 +223,13 @@ pub spec fn outcome(future: Future, discounts: [Discount]) -> Outcome {
 pub spec fn Futures.statement(self, number: Int) -> Statement {
   opaque
 
-  claim every figure: Figure { -5 * max_amount <= figure.of(result) <= 5 * max_amount }
+  claim every figure: Figure { -5 * max_amount <= @figure(figure, result) <= 5 * max_amount }
   claim 0 <= result.left_to_pay <= 5 * max_amount
 
   ledger.close(@terms, outcome(@future(number), @discounts))
 }
 
-// What the report adds up over the futures. `bill_above` counts those whose bill is above a limit.
+// What the report adds up over the futures. The last two count futures.
 pub type Figure =
   | recovery
   | percentage_fee
@@ -225,10 +239,11 @@ pub type Figure =
   | already_paid
   | cost_of_waiting
   | keeps
-  | bill_above(Int)
+  | paying
+  | unaffordable
 
-pub spec fn Figure.of(self, statement: Statement) -> Int {
-  match self {
+pub spec fn Futures.figure(self, figure: Figure, statement: Statement) -> Int {
+  match figure {
     :recovery => statement.recovery
     :percentage_fee => statement.percentage_fee
     :hourly_fees => statement.hourly_fees
@@ -237,18 +252,40 @@ pub spec fn Figure.of(self, statement: Statement) -> Int {
     :already_paid => statement.already_paid
     :cost_of_waiting => statement.cost_of_waiting
     :keeps => statement.keeps
-    :bill_above(limit) => if statement.left_to_pay > limit { 1 } else { 0 }
+    :paying => if statement.left_to_pay > 0 { 1 } else { 0 }
+    :unaffordable => if @affordable_loss is some(limit) and statement.left_to_pay > limit {
+      1
+    } else {
+      0
+    }
   }
 }
 
 // Over the futures that are numbered below `end`.
 pub spec fn Futures.total(self, figure: Figure, end: Int) -> Int {
-  if end <= 0 { 0 } else { @total(figure, end - 1) + figure.of(@statement(end - 1)) }
+  if end <= 0 {
+    0
+  } else {
+    @total(figure, end - 1) + @figure(figure, @statement(end - 1))
+  }
 }
 
 // Over those from `first` up to `end`.
 pub spec fn Futures.total_from(self, figure: Figure, first: Int, end: Int) -> Int {
   @total(figure, end) - @total(figure, first)
+}
+
+pub proof fn totals_add_up(futures: Futures, end: Int) {
+  claim futures.total(:keeps, end)
+    == futures.total(:recovery, end)
+      - futures.total(:percentage_fee, end)
+      - futures.total(:hourly_fees, end)
+      - futures.total(:client_costs, end)
+      - futures.total(:owed_to_other_side, end)
+      - futures.total(:already_paid, end)
+      - futures.total(:cost_of_waiting, end)
+
+  if end > 0 { totals_add_up(futures, end - 1) }
 }
 
 // The most that the lines could add to an account.

@@ -1,15 +1,18 @@
 // Adds up all of a case's futures.
 import parallel
-import ./closing
-import ./exact { greater }
+import ./closing { Closing }
+import ./exact { greater, is_exactly, to_float, whole }
 import ./lanes { Block, Column, Script }
 import ./lawsuit { Case, Future }
 import ./ledger { Statement }
-import ./routes { count_lanes, has_lane, max_rows, playing, width }
+import ./model { Figure, Futures, futures_of }
+import ./rowsum { RowSum, max_figure }
+import ./routes { block_size, count_lanes, has_lane, max_rows, playing, width }
 import ./sieve { Sieve }
 import ./spread { Ranking, Sorted, Spread }
 import ./trials {
-  Sampling, Trials, average, batch_size, in_parts, offer_statement, part_bounds, round_end,
+  Sampling, Trials, average, batch_size, in_parts, is_average, offer_statement, part_bounds,
+  round_end,
 }
 
 // What comes out of a recovery, in the order that the report lists it.
@@ -50,13 +53,45 @@ pub data Tally {
   most_to_pay: Int = 0,
 }
 
-fn Tally.new(case: Case) -> Tally { Tally { endings: List.filled(case.endings.size, Ending {}) } }
+fn Tally.new(case: Case) -> Tally {
+  claim every figure: Figure { result.total(figure) == 0 }
+
+  Tally { endings: List.filled(case.endings.size, Ending {}) }
+}
+
+pub spec fn Tally.total(self, figure: Figure) -> Int {
+  match figure {
+    :recovery => @recovery
+    :percentage_fee => @deductions[Int(Deduction.percentage_fee)]
+    :hourly_fees => @deductions[Int(Deduction.hourly_fees)]
+    :client_costs => @deductions[Int(Deduction.costs)]
+    :owed_to_other_side => @deductions[Int(Deduction.other_side)]
+    :already_paid => @deductions[Int(Deduction.already_paid)]
+    :cost_of_waiting => @deductions[Int(Deduction.waiting)]
+    :keeps => @recovery - @deductions.sum()
+    :paying => @paying
+    :unaffordable => @unaffordable
+  }
+}
+
+// Whether it has counted each of the futures from `first` up to `end` just once.
+pub spec fn Tally.covers(self, futures: Futures, first: Int, end: Int) -> Bool {
+  every figure: Figure { @total(figure) == futures.total_from(figure, first, end) }
+}
 
 pub inline fn is_unaffordable(case: Case, statement: Statement) -> Bool {
   case.affordable_loss is some(limit) and statement.left_to_pay > limit
 }
 
 inline fn Tally.add(edit self, case: Case, future: Future, statement: Statement) {
+  claim every futures: Futures {
+    every figure: Figure {
+      if futures.affordable_loss == case.affordable_loss {
+        @total(figure) == (old self).total(figure) + futures.figure(figure, statement)
+      }
+    }
+  }
+
   @recovery += statement.recovery
   for at, amount in deductions(statement) { @deductions[at] += amount }
 
@@ -70,54 +105,139 @@ inline fn Tally.add(edit self, case: Case, future: Future, statement: Statement)
   @most_to_pay = max(@most_to_pay, statement.left_to_pay)
 }
 
+// The sums of a block's figures.
+type BlockSums {
+  recovery: RowSum = RowSum(),
+  percentage_fee: RowSum = RowSum(),
+  hourly_fees: RowSum = RowSum(),
+  client_costs: RowSum = RowSum(),
+  owed_to_other_side: RowSum = RowSum(),
+  already_paid: RowSum = RowSum(),
+  cost_of_waiting: RowSum = RowSum(),
+  paying: RowSum = RowSum(),
+  unaffordable: RowSum = RowSum(),
+}
+
+spec fn BlockSums.of(self, figure: Figure) -> RowSum {
+  match figure {
+    :recovery | :keeps => @recovery
+    :percentage_fee => @percentage_fee
+    :hourly_fees => @hourly_fees
+    :client_costs => @client_costs
+    :owed_to_other_side => @owed_to_other_side
+    :already_paid => @already_paid
+    :cost_of_waiting => @cost_of_waiting
+    :paying => @paying
+    :unaffordable => @unaffordable
+  }
+}
+
+// Whether it has the lanes before the one at `end`. What the client keeps follows from the rest.
+spec fn BlockSums.covers(self, block: Block, script: Script, end: Int) -> Bool {
+  every figure: Figure {
+    @of(figure).count == end
+      and (figure == :keeps or @of(figure).so_far == block.total_before(script, figure, end))
+  }
+}
+
+inline fn BlockSums.add(
+  edit self,
+  block: Block,
+  script: Script,
+  row: Int,
+  k: Int,
+  is_playing: Bool,
+  affordable: F64,
+) -> Closing {
+  spec at = row * width + k
+
+  proved require block.has_played(script), 0 <= row < block.router.rows, 0 <= k < width
+  proved require is_playing == (at < block.count), @covers(block, script, at)
+  proved require is_exactly(affordable, script.affordable_loss else max_figure)
+  claim @covers(block, script, at + 1)
+
+  spec futures = script.futures()
+  spec statement = futures.statement(block.first + at)
+  prove every figure: Figure {
+    block.total_before(script, figure, at + 1)
+      == block.total_before(script, figure, at)
+        + if is_playing { futures.figure(figure, statement) } else { 0 }
+  }
+
+  closed = block.close(script, row, k)
+  is_paying = exact.is_above(closed.left_to_pay, to_float(0))
+  is_too_much = exact.is_above(closed.left_to_pay, affordable)
+  @recovery.add(k, is_playing, closed.recovery)
+  @percentage_fee.add(k, is_playing, closed.percentage_fee)
+  @hourly_fees.add(k, is_playing, closed.hourly_fees)
+  @client_costs.add(k, is_playing, closed.client_costs)
+  @owed_to_other_side.add(k, is_playing, closed.owed_to_other_side)
+  @already_paid.add(k, is_playing, closed.already_paid)
+  @cost_of_waiting.add(k, is_playing, closed.cost_of_waiting)
+  @paying.add(k, is_playing & is_paying, to_float(1))
+  @unaffordable.add(k, is_playing & is_too_much, to_float(1))
+  closed
+}
+
 // Does what `add` does for each of a block's futures, and gives `keeps` what the client keeps.
-simd fn Tally.add_block(edit self, case: Case, script: Script, block: Block, edit keeps: Column) {
+simd fn Tally.add_block(edit self, script: Script, block: Block, edit keeps: Column) {
+  proved require block.has_played(script)
+  claim every figure: Figure {
+    @total(figure) == (old self).total(figure) + block.total_before(script, figure, block.count)
+  }
+
   (rows, lanes) = (block.router.rows, block.router.sets[playing])
-  affordable = if case.affordable_loss is some(limit) { F64(limit) } else { F64.infinity() }
-  var sums = [[0.0; width]; 6], most_to_pay = [0.0; width]
-  var paying = [0.0; width], unaffordable = [0.0; width]
+  affordable = to_float(script.affordable_loss else max_figure)
+  var sums = BlockSums {}, most_to_pay = [0.0; width]
   for row in 0..rows {
+    invariant sums.covers(block, script, row * width)
+
     mask = lanes[row]
     for k in 0..width {
-      closed = block.close(script, row, k)
+      invariant sums.covers(block, script, row * width + k)
+
+      prove block.has_played_lane(script, row, k)
+      closed = sums.add(block, script, row, k, has_lane(mask, k), affordable)
       keeps[row][k] = closed.keeps
-
-      // In a lane with no future, only the advanced costs aren't zero.
-      sums[0][k] += closed.recovery
-      sums[1][k] += closed.percentage_fee
-      sums[2][k] += closed.hourly_fees
-      sums[3][k] = if has_lane(mask, k) { sums[3][k] + closed.client_costs } else { sums[3][k] }
-      sums[4][k] += closed.owed_to_other_side
-      sums[5][k] += closed.cost_of_waiting
-
-      bill = if has_lane(mask, k) { closed.left_to_pay } else { 0.0 }
-      paying[k] = if bill > 0.0 { paying[k] + 1.0 } else { paying[k] }
-      unaffordable[k] = if bill > affordable { unaffordable[k] + 1.0 } else { unaffordable[k] }
-      most_to_pay[k] = greater(most_to_pay[k], bill)
+      most_to_pay[k] =
+        greater(most_to_pay[k], if has_lane(mask, k) { closed.left_to_pay } else { 0.0 })
     }
   }
 
-  @recovery += closing.total(sums[0])
-  @deductions[Int(Deduction.percentage_fee)] += closing.total(sums[1])
-  @deductions[Int(Deduction.hourly_fees)] += closing.total(sums[2])
-  @deductions[Int(Deduction.costs)] += closing.total(sums[3])
-  @deductions[Int(Deduction.other_side)] += closing.total(sums[4])
-  @deductions[Int(Deduction.already_paid)] += count_lanes(lanes) * case.terms.already_paid
-  @deductions[Int(Deduction.waiting)] += closing.total(sums[5])
-  @paying += closing.total(paying)
-  @unaffordable += closing.total(unaffordable)
+  @add_sums(sums)
+  proof model.totals_add_up(script.futures(), block.first)
+  proof model.totals_add_up(script.futures(), block.first + block.count)
 
   var most = 0.0
   for k in 0..width { most = greater(most, most_to_pay[k]) }
-  @most_to_pay = max(@most_to_pay, exact.whole(most))
+  @most_to_pay = max(@most_to_pay, whole(most))
+  add_endings(edit @endings, script, block, keeps)
+}
 
+inline fn Tally.add_sums(edit self, sums: BlockSums) {
+  claim every figure: Figure {
+    figure == :keeps or @total(figure) == (old self).total(figure) + sums.of(figure).so_far
+  }
+
+  @recovery += sums.recovery.total()
+  @deductions[Int(Deduction.percentage_fee)] += sums.percentage_fee.total()
+  @deductions[Int(Deduction.hourly_fees)] += sums.hourly_fees.total()
+  @deductions[Int(Deduction.costs)] += sums.client_costs.total()
+  @deductions[Int(Deduction.other_side)] += sums.owed_to_other_side.total()
+  @deductions[Int(Deduction.already_paid)] += sums.already_paid.total()
+  @deductions[Int(Deduction.waiting)] += sums.cost_of_waiting.total()
+  @paying += sums.paying.total()
+  @unaffordable += sums.unaffordable.total()
+}
+
+inline fn add_endings(edit endings: [Ending], script: Script, block: Block, keeps: Column) {
   for at, set in script.endings {
     ended = block.router.sets[set]
     count = count_lanes(ended)
     if count == 0 { continue }
 
     var kept = [0.0; width], delay = [i32(0); width]
-    for row in 0..rows {
+    for row in 0..block.router.rows {
       mask = ended[row]
       for k in 0..width {
         kept[k] = if has_lane(mask, k) { kept[k] + keeps[row][k] } else { kept[k] }
@@ -125,16 +245,21 @@ simd fn Tally.add_block(edit self, case: Case, script: Script, block: Block, edi
       }
     }
 
-    var delays = 0
+    var all_kept = 0.0, delays = 0
+    for k in 0..width / 2 { all_kept += kept[k] + kept[k + width / 2] }
     for k in 0..width { delays += delay[k] }
-    edit ending = @endings[at]
+    edit ending = endings[at]
     ending.futures += count
-    ending.keeps += closing.total(kept)
+    ending.keeps += whole(all_kept)
     ending.delay += delays
   }
 }
 
 fn Tally.merge(edit self, other: Tally) {
+  claim every figure: Figure {
+    @total(figure) == (old self).total(figure) + other.total(figure)
+  }
+
   @recovery += other.recovery
   for at, amount in other.deductions { @deductions[at] += amount }
   for at, theirs in other.endings {
@@ -160,14 +285,30 @@ pub fn Breakdown.of(statement: Statement) -> Breakdown {
   }
 }
 
+// The recovery and what the client keeps are to the nearest cent, and each line is within a cent.
+pub spec fn Breakdown.is_average_of(self, tally: Tally, futures: Int) -> Bool {
+  is_average(@recovery, tally.total(:recovery), futures)
+    and is_average(@keeps, tally.total(:keeps), futures)
+    and every at in 0..deduction_count {
+      -futures < @deductions[at] * futures - tally.deductions[at] < futures
+    }
+}
+
 // Rounds the balance after each line, and not the line, so that the averages still add up.
 fn Tally.average(self, futures: Int) -> Breakdown {
   require futures > 0
   claim result.recovery - result.deductions.sum() == result.keeps
+  claim result.is_average_of(self, futures)
 
   recovery = average(@recovery, futures)
   var lines = [0; deduction_count], balance = @recovery, keeps = recovery
   for at in 0..deduction_count {
+    invariant balance == @recovery - @deductions[..at].sum() and is_average(keeps, balance, futures)
+    invariant keeps == recovery - lines[..at].sum()
+    invariant every done in 0..at {
+      -futures < lines[done] * futures - @deductions[done] < futures
+    }
+
     balance -= @deductions[at]
     left = average(balance, futures)
     lines[at] = keeps - left
@@ -179,74 +320,136 @@ fn Tally.average(self, futures: Int) -> Breakdown {
 
 pub data Summary { futures: Int, tally: Tally, average: Breakdown, spread: Spread }
 
-fn summarize<T: Ranking>(case: Case, take tally: Tally, ranking: T) -> Summary? {
-  mean = tally.average(ranking.futures())
+// Whether its totals, its risks and its averages are those of the first `count` futures.
+pub spec fn Summary.is_of(self, futures: Futures, count: Int) -> Bool {
+  @futures == count and @tally.covers(futures, 0, count) and @average.is_average_of(@tally, count)
+}
+
+fn summarize<T: Ranking>(case: Case, take tally: Tally, futures: Size, ranking: T) -> Summary? {
+  claim if result is some(summary) {
+    summary.futures == futures
+      and summary.tally == tally
+      and summary.average.is_average_of(tally, futures)
+  }
+
+  mean = tally.average(futures)
   spread = try Spread.of(ranking, mean.keeps, offer_statement(case).keeps)
-  Summary { futures: ranking.futures(), tally, average: mean, spread }
+  Summary { futures, tally, average: mean, spread }
+}
+
+// Plays a future for each item of `keeps`, starting at number `first`.
+fn play_batch(run: Trials, first: Size, edit keeps: [Int]) -> Tally {
+  spec futures = run.script.futures()
+
+  claim result.covers(futures, first, first + keeps.size)
+
+  var tally = Tally(run.case)
+  run.each(first, keeps.size, (at, future, statement) => {
+    invariant tally.covers(futures, first, first + at)
+
+    tally.add(run.case, future, statement)
+    keeps[at] = statement.keeps
+  })
+
+  tally
 }
 
 // Plays the first `futures` futures, and holds on to what the client keeps in each.
-fn play_and_sort(case: Case, run: Trials, futures: Size) -> (Tally, Sorted) {
+fn play_and_sort(run: Trials, futures: Size) -> (Tally, Sorted) {
+  claim result.0.covers(run.script.futures(), 0, futures)
+
   var keeps = List.filled(futures, 0)
   bounds =
     List.filled_by(futures.ceil_div(batch_size) + 1, batch => min(batch * batch_size, futures))
   tallies = parallel.map_parts(edit keeps, bounds, (batch, edit part) => {
-    var tally = Tally(case), at = 0
-    run.each(bounds[batch], part.size, (future, statement) => {
-      tally.add(case, future, statement)
-      part[at] = statement.keeps
-      at += 1
-    })
-
-    tally
+    play_batch(run, bounds[batch], edit part)
   })
 
-  var tally = Tally(case)
-  for batch in tallies { tally.merge(batch) }
+  prove tallies.size == bounds.size - 1
+  prove every at, batch in tallies {
+    batch.covers(run.script.futures(), bounds[at], bounds[at + 1])
+  }
+
+  var tally = Tally(run.case)
+  for at, batch in tallies {
+    invariant tally.covers(run.script.futures(), 0, bounds[at])
+
+    tally.merge(batch)
+  }
+
   (tally, Sorted(keeps))
 }
 
-fn sorted_summary(case: Case, run: Trials, futures: Size) -> Summary {
-  (tally, sorted) = play_and_sort(case, run, futures)
-  summarize(case, tally, sorted) else panic("a sorted list knows every answer")
+fn sorted_summary(run: Trials, futures: Size) -> Summary {
+  claim result.is_of(run.script.futures(), futures)
+
+  (tally, sorted) = play_and_sort(run, futures)
+  summarize(run.case, tally, futures, sorted) else panic("a sorted list knows every answer")
+}
+
+// Plays the futures from `first` up to `end`, into a sieve like this one.
+fn sift_part(run: Trials, sieve: Sieve, first: Size, end: Size) -> (Tally, Sieve) {
+  require first <= end
+  claim result.0.covers(run.script.futures(), first, end)
+
+  var tally = Tally(run.case), sifted = sieve.emptied(), keeps = [[0.0; width]; max_rows]
+  var block = Block(run.script), start = first
+  while start < end {
+    invariant start <= end and tally.covers(run.script.futures(), first, start)
+    decreases end - start
+
+    count = min(block_size, end - start)
+    block.play(run.script, start, count)
+    tally.add_block(run.script, block, edit keeps)
+    sifted.add(keeps, block.router.sets[playing], block.router.rows)
+    start += count
+  }
+
+  (tally, sifted)
 }
 
 // Sorts the first `sample_size` futures, and sifts the rest.
-fn sifted_summary(case: Case, run: Trials, futures: Size, sample_size: Size) -> Summary? {
-  (first_tally, sample) = play_and_sort(case, run, sample_size)
-  var tally = first_tally, sieve = Sieve(sample, offer_statement(case).keeps, futures)
-  while sieve.futures() < futures {
-    bounds = part_bounds(sieve.futures(), round_end(sieve.futures(), futures))
-    parts = in_parts(bounds, (first, end) => {
-      var counted = Tally(case), sifted = sieve.emptied(), keeps = [[0.0; width]; max_rows]
-      run.each_block(first, end, (block, _) => {
-        counted.add_block(case, run.script, block, edit keeps)
-        sifted.add(keeps, block.router.sets[playing], block.router.rows)
-      })
+fn sifted_summary(run: Trials, futures: Size, sample_size: Size) -> Summary? {
+  require sample_size <= futures
+  claim if result is some(summary) { summary.is_of(run.script.futures(), futures) }
 
-      (counted, sifted)
-    })
+  (first_tally, sample) = play_and_sort(run, sample_size)
+  var tally = first_tally, played = sample_size
+  var sieve = Sieve(sample, offer_statement(run.case).keeps, futures)
+  while played < futures {
+    invariant played <= futures and tally.covers(run.script.futures(), 0, played)
 
-    var sieves = List<Sieve>()
-    for (counted, sifted) in take parts {
+    bounds = part_bounds(played, round_end(played, futures))
+    parts = in_parts(bounds, (first, end) => sift_part(run, sieve, first, end))
+    for at, (counted, _) in parts {
+      invariant tally.covers(run.script.futures(), 0, bounds[at])
+
       tally.merge(counted)
-      sieves.push(sifted)
     }
 
+    var sieves = List<Sieve>()
+    for (_, sifted) in take parts { sieves.push(sifted) }
     sieve.merge(sieves, futures)
+    played = bounds[bounds.size - 1]
   }
 
-  summarize(case, tally, sieve)
+  summarize(run.case, tally, futures, sieve)
 }
 
 // This is enough for the sample to have futures beyond the chart's ends.
 const usual_sample_size = 4096
 
 pub fn Summary.new(case: Case, sampling: Sampling) -> Summary {
+  // This is the same for either engine.
+  claim result.is_of(
+    futures_of(case, trials.discounts_by_delay(case), sampling.seed),
+    sampling.futures,
+  )
+
   (run, futures) = (Trials(case, sampling), sampling.futures)
   if sampling.engine == :lanes and futures > usual_sample_size {
-    if sifted_summary(case, run, futures, usual_sample_size) is some(summary) { return summary }
+    if sifted_summary(run, futures, usual_sample_size) is some(summary) { return summary }
   }
 
-  sorted_summary(case, run, futures)
+  sorted_summary(run, futures)
 }

@@ -15,7 +15,7 @@ const coin_toss = """
   """
 
 fn sorted_keeps(case: Case, sampling: Sampling) -> Sorted {
-  play_and_sort(case, Trials(case, sampling), sampling.futures).1
+  play_and_sort(Trials(case, sampling), sampling.futures).1
 }
 
 test "a coin toss has two outcomes" {
@@ -52,7 +52,7 @@ test "batches add up to what one future at a time gives" {
   sampling = Sampling { futures: batch_size + 65 }
   var tally = Tally(case), keeps = List<Int>()
   Trials(case, Sampling { ..sampling, engine: :plain })
-    .each(0, sampling.futures, (future, statement) => {
+    .each(0, sampling.futures, (_, future, statement) => {
       tally.add(case, future, statement)
       keeps.push(statement.keeps)
     })
@@ -79,7 +79,7 @@ test "the average statement ends at the average, and has spent money in full" (
 test "a sifted summary is the plain one, or none" (size: u8, seed: u32, more: u8) {
   case = any_case(size)
   sampling = Sampling { futures: 101 + 3 * Int(more), seed }
-  if sifted_summary(case, Trials(case, sampling), sampling.futures, 100) is some(summary) {
+  if sifted_summary(Trials(case, sampling), sampling.futures, 100) is some(summary) {
     expect summary == Summary(case, Sampling { ..sampling, engine: :plain })
   }
 }
@@ -94,13 +94,13 @@ test "sifting knows every answer for everyday cases, with or without ties" {
     )
   )
   sampling = Sampling { futures: 30_001 }
-  expect sifted_summary(case, Trials(case, sampling), 30_001, usual_sample_size)
+  expect sifted_summary(Trials(case, sampling), 30_001, usual_sample_size)
     == Summary(case, Sampling { ..sampling, engine: :plain })
 }
 
 test "a chart that the sample couldn't foresee comes from sorting after all" {
   case = casefile.read("offer $1\nfee 0%\nstage a\nchance 1.2%\nif yes: award $1,000,000,000")
   sampling = Sampling { futures: 20_000 }
-  expect sifted_summary(case, Trials(case, sampling), 20_000, usual_sample_size) is none
+  expect sifted_summary(Trials(case, sampling), 20_000, usual_sample_size) is none
   expect Summary(case, sampling) == Summary(case, Sampling { ..sampling, engine: :plain })
 }

@@ -3,7 +3,7 @@ import parallel
 import ./lanes { Block, Script }
 import ./lawsuit { Case, Future }
 import ./ledger { Discount, Outcome, Statement, million }
-import ./model { Futures }
+import ./model { futures_of }
 import ./plain
 import ./routes { block_size, width }
 import ./units { certain }
@@ -39,10 +39,6 @@ pub type Trials {
   pub readonly script: Script,
 }
   claim @script.futures() == futures_of(@case, @discounts, @sampling.seed)
-
-pub spec fn futures_of(case: Case, discounts: [Discount], seed: u32) -> Futures {
-  Futures { stages: case.stages, fee_rate: case.fee_rate, terms: case.terms, discounts, seed }
-}
 
 pub fn Trials.new(case: Case, sampling: Sampling) -> Trials {
   claim result.case == case and result.sampling == sampling
@@ -118,19 +114,38 @@ fn Trials.follow(self, number: Size) -> Future {
   plain.follow(@case.stages, @case.fee_rate, @sampling.seed, u32(number))
 }
 
-// Passes `visit` the `count` futures that start at number `first`, in order.
-pub inline fn Trials.each<E>(self, first: Size, count: Size, visit: fn(Future, Statement) fails E) {
-  match @sampling.engine {
-    :lanes => @each_block(first, first + count, (block, start) => {
-      for at in 0..min(block_size, first + count - start) {
-        future = block.future(@script, at)
-        visit(future, @close(future))
-      }
-    })
-    :plain => for number in first..first + count {
-      future = @follow(number)
-      visit(future, @close(future))
+// Passes `visit` the `count` futures that start at number `first`, each with its place among them.
+pub inline fn Trials.each<E>(
+  self,
+  first: Size,
+  count: Size,
+  visit: fn(Int, Future, Statement) fails E,
+) {
+  var block = Block(@script)
+  for at in 0..count {
+    spec start = at - at % block_size
+
+    invariant if @sampling.engine == :lanes and start < at {
+      block.has_played(@script)
+        and block.first == first + start
+        and block.count == min(block_size, count - start)
     }
+
+    future = match @sampling.engine {
+      :lanes => {
+        if at % block_size == 0 { block.play(@script, first + at, min(block_size, count - at)) }
+        block.future(@script, at % block_size)
+      }
+      :plain => @follow(first + at)
+    }
+
+    statement = @close(future)
+    prove future == @script.futures().future(first + at)
+    prove statement == @script.futures().statement(first + at) by {
+      unfold @script.futures().statement(first + at)
+    }
+
+    visit(at, future, statement)
   }
 }
 
