@@ -4,12 +4,12 @@ import ./closing { Closing, Prices }
 import ./exact { small_to_float, to_float }
 import ./dice { Range, fraction_bits }
 import ./lawsuit { Account, Action, Case, Future, Stage }
-import ./ledger { Discount }
 import ./model { Figure, Futures, Line, Sums, highest, lines }
 import ./portion { Portion }
 import ./routes { Lane, Route, Router, RowCount, SetId, Wiring, has_lane, max_rows, playing, width }
 import ./rowsum { RowSum, max_figure }
 import ./units { Amount, Rate, certain, max_amount }
+import ./waiting { Discounts }
 
 // A whole number for each lane.
 pub type Column = [[F64; width]; max_rows]
@@ -22,7 +22,7 @@ data Move { action: Action, die: u32, set: SetId }
 // A case, laid out to be played. All cores share one.
 pub type Script {
   pub readonly stages: ProofOnly<List<Stage>>,
-  pub readonly table: ProofOnly<List<Discount>>,
+  pub readonly yearly_discount: Rate,
   pub readonly seed: u32,
   pub readonly fee_rate: Rate,
   pub readonly prices: Prices,
@@ -30,7 +30,7 @@ pub type Script {
   pub readonly endings: List<SetId>,
   wiring: Wiring,
   moves: List<Move>,
-  discounts: List<i32>,  // the table, by delay. It's empty if waiting costs nothing.
+  discounts: List<i32>,  // by delay
 }
   claim @stages.size <= model.max_stages
   claim are_lines(@moves, lines(@stages, @stages.size, @seed))
@@ -42,11 +42,7 @@ pub type Script {
       lane.is_routed(@moves.map(move => move.set), @endings, @stages)
     }
   }
-  claim if @discounts.is_empty() {
-    every lost in @table { lost == 0 }
-  } else {
-    @discounts.size == @table.size and every at, lost in @table { @discounts[at] == lost }
-  }
+  claim every tenths, lost in @discounts { lost == waiting.discount(@yearly_discount, tenths) }
 
 pub spec fn Script.futures(self) -> Futures {
   Futures {
@@ -54,7 +50,7 @@ pub spec fn Script.futures(self) -> Futures {
     fee_rate: @fee_rate,
     terms: @prices.terms,
     affordable_loss: @affordable_loss,
-    discounts: @table,
+    yearly_discount: @yearly_discount,
     seed: @seed,
   }
 }
@@ -94,12 +90,13 @@ fn moves_of(stages: [Stage], seed: u32, sets: [SetId]) -> List<Move> {
   moves
 }
 
-pub fn Script.new(case: Case, seed: u32, discounts: [Discount]) -> Script {
+pub fn Script.new(case: Case, seed: u32, discounts: Discounts) -> Script {
+  require discounts.yearly == case.yearly_discount
   require case.highest_total(:recovery) <= max_amount, case.highest_total(:costs) <= max_amount
   require case.highest_total(:hourly_fees) <= max_amount
   require case.highest_total(:owed_to_other_side) <= max_amount
   require case.highest_total(:delay) <= limit_of(:delay)
-  claim result.futures() == model.futures_of(case, discounts, seed)
+  claim result.futures() == model.futures_of(case, seed)
 
   var wiring = Wiring()
   Route { steps, endings, .. } = wiring.route(case)
@@ -122,7 +119,7 @@ pub fn Script.new(case: Case, seed: u32, discounts: [Discount]) -> Script {
 
   Script {
     stages: proof_only(case.stages),
-    table: proof_only(discounts),
+    yearly_discount: case.yearly_discount,
     seed,
     fee_rate: case.fee_rate,
     prices: Prices(case.terms),
@@ -130,7 +127,7 @@ pub fn Script.new(case: Case, seed: u32, discounts: [Discount]) -> Script {
     endings,
     wiring,
     moves,
-    discounts: if discounts.all(lost => lost == 0) { [] } else { discounts.map(lost => i32(lost)) },
+    discounts: discounts.by_delay.map(lost => i32(lost)),
   }
 }
 
@@ -461,10 +458,12 @@ inline fn narrow(edit delay: SmallNumbers, totals: Totals, rows: RowCount) {
 
 inline fn Script.look_up(self, edit discount: SmallNumbers, delay: SmallNumbers, rows: RowCount) {
   claim every row in 0..rows {
-    every k in 0..width { discount[row][k] == (@table.get(delay[row][k]) else 0) }
+    every k in 0..width {
+      discount[row][k] == waiting.discount(@yearly_discount, delay[row][k])
+    }
   }
 
-  if @discounts.is_empty() { return fill(edit discount, rows, 0) }
+  if @yearly_discount == 0 { return fill(edit discount, rows, 0) }
   discounts = @discounts[..]
   for row in 0..rows {
     for k in 0..width { discount[row][k] = discounts[delay[row][k]] }
@@ -490,7 +489,7 @@ spec fn Block.is_ready(self, script: Script, row: Int, k: Int) -> Bool {
   sums.are_amounts()
     and 0 <= sums.fee_rate <= certain
     and @delay[row][k] == sums.delay
-    and @discount[row][k] == (script.table.get(sums.delay) else 0)
+    and @discount[row][k] == waiting.discount(script.yearly_discount, sums.delay)
 }
 
 // Whether it has played its futures, one in each lane.
@@ -567,7 +566,7 @@ pub inline fn Block.close(self, script: Script, row: Int, lane: Int) -> Closing 
   proof if @has_played(script) and at < @count {
     spec future = script.futures().future(@first + at)
     lane_has_future(self, script, row, lane)
-    prove totals.matches(model.outcome(future, script.table))
+    prove totals.matches(model.outcome(future, script.yearly_discount))
     unfold script.futures().statement(@first + at)
   }
 

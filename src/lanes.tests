@@ -4,7 +4,7 @@ import ./lawsuit { last_ending }
 import ./plain
 
 fn in_lanes(case: Case, seed: u32, first: Size, count: Size) -> List<Future> {
-  script = Script(case, seed, [])
+  script = Script(case, seed, Discounts(case.yearly_discount, case.highest_total(:delay)))
   var block = Block(script)
   block.play(script, first, count)
   List.filled_by(count, at => block.future(script, at))

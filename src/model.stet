@@ -4,8 +4,9 @@ import ./dice
 import ./lawsuit {
   Account, Action, Case, Destination, Future, Stage, Test, last_ending, most_added,
 }
-import ./ledger { Discount, Outcome, Statement, Terms }
+import ./ledger { Outcome, Statement, Terms }
 import ./units { Amount, Rate, certain, max_amount }
+import ./waiting
 
 pub spec fn passes(condition: [Test], answers: [Bool]) -> Bool {
   every test in condition { (answers.get(test.stage) == true) == test.wants_yes }
@@ -175,17 +176,17 @@ pub spec data Futures {
   fee_rate: Rate,
   terms: Terms,
   affordable_loss: Amount?,
-  discounts: List<Discount>,  // by delay
+  yearly_discount: Rate,
   seed: u32,
 }
 
-pub spec fn futures_of(case: Case, discounts: [Discount], seed: u32) -> Futures {
+pub spec fn futures_of(case: Case, seed: u32) -> Futures {
   Futures {
     stages: case.stages,
     fee_rate: case.fee_rate,
     terms: case.terms,
     affordable_loss: case.affordable_loss,
-    discounts,
+    yearly_discount: case.yearly_discount,
     seed,
   }
 }
@@ -209,14 +210,14 @@ pub spec fn Futures.future(self, number: Int) -> Future {
 
 spec fn in_range(number: Int, most: Int) -> Int { max(min(number, most), 0) }
 
-pub spec fn outcome(future: Future, discounts: [Discount]) -> Outcome {
+pub spec fn outcome(future: Future, yearly_discount: Rate) -> Outcome {
   Outcome {
     recovery: future.recovery,
     fee_rate: future.fee_rate,
     hourly_fees: future.hourly_fees,
     costs: future.costs,
     owed_to_other_side: future.owed_to_other_side,
-    discount: discounts.get(future.delay) else 0,
+    discount: waiting.discount(yearly_discount, future.delay),
   }
 }
 
@@ -226,7 +227,7 @@ pub spec fn Futures.statement(self, number: Int) -> Statement {
   claim every figure: Figure { -5 * max_amount <= @figure(figure, result) <= 5 * max_amount }
   claim 0 <= result.left_to_pay <= 5 * max_amount
 
-  ledger.close(@terms, outcome(@future(number), @discounts))
+  ledger.close(@terms, outcome(@future(number), @yearly_discount))
 }
 
 // What the report adds up over the futures. The last two count futures.

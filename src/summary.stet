@@ -441,10 +441,7 @@ const usual_sample_size = 4096
 
 pub fn Summary.new(case: Case, sampling: Sampling) -> Summary {
   // This is the same for either engine.
-  claim result.is_of(
-    futures_of(case, trials.discounts_by_delay(case), sampling.seed),
-    sampling.futures,
-  )
+  claim result.is_of(futures_of(case, sampling.seed), sampling.futures)
 
   (run, futures) = (Trials(case, sampling), sampling.futures)
   if sampling.engine == :lanes and futures > usual_sample_size {

@@ -2,11 +2,11 @@
 import parallel
 import ./lanes { Block, Script }
 import ./lawsuit { Case, Future }
-import ./ledger { Discount, Outcome, Statement, million }
+import ./ledger { Outcome, Statement }
 import ./model { futures_of }
 import ./plain
 import ./routes { block_size, width }
-import ./units { certain }
+import ./waiting { Discounts }
 
 // It takes two futures to estimate the sampling error. The plain report holds 8 bytes for each.
 pub type FutureCount = Int where 2 <= it <= 100_000_000
@@ -23,28 +23,20 @@ const usual_parts = 32
 const min_part_blocks = 4
 const max_part_blocks = 512
 
-// What waiting takes off a gain, for each delay that the case can have. It compounds yearly.
-pub fn discounts_by_delay(case: Case) -> List<Discount> {
-  growth = 1.0 + F64(case.yearly_discount) / F64(certain)
-  List.filled_by(case.highest_total(:delay) + 1, tenths => {
-    lost = 1.0 - growth.pow(-F64(tenths) / 120.0)
-    (lost * F64(million)).round().to_int(0, million) else panic("a share is from 0 to 1")
-  })
-}
-
 pub type Trials {
   pub readonly case: read Case,
   pub readonly sampling: Sampling,
-  discounts: List<Discount>,
+  discounts: Discounts,
   pub readonly script: Script,
 }
-  claim @script.futures() == futures_of(@case, @discounts, @sampling.seed)
+  claim @script.futures() == futures_of(@case, @sampling.seed)
+  claim @discounts.yearly == @case.yearly_discount
 
 pub fn Trials.new(case: Case, sampling: Sampling) -> Trials {
   claim result.case == case and result.sampling == sampling
-  claim result.script.futures() == futures_of(case, discounts_by_delay(case), sampling.seed)
+  claim result.script.futures() == futures_of(case, sampling.seed)
 
-  discounts = discounts_by_delay(case)
+  discounts = Discounts(case.yearly_discount, case.highest_total(:delay))
   Trials { case, sampling, script: Script(case, sampling.seed, discounts), discounts }
 }
 
@@ -89,7 +81,7 @@ pub inline fn Trials.each_block<E>(self, first: Size, end: Size, visit: fn(Block
 }
 
 inline fn Trials.close(self, future: Future) -> Statement {
-  claim result == ledger.close(@case.terms, model.outcome(future, @discounts))
+  claim result == ledger.close(@case.terms, model.outcome(future, @case.yearly_discount))
 
   // Each of the future's totals reaches its own field.
   claim result.recovery == future.recovery and result.hourly_fees == future.hourly_fees
@@ -103,7 +95,7 @@ inline fn Trials.close(self, future: Future) -> Statement {
     hourly_fees: future.hourly_fees,
     costs: future.costs,
     owed_to_other_side: future.owed_to_other_side,
-    discount: @discounts[future.delay],
+    discount: @discounts.by_delay[future.delay],
   })
 }
 
@@ -219,7 +211,7 @@ fn Trials.total_keeps(self, first: Size, end: Size) -> i128 {
 
 // What the client keeps by going on, on average.
 pub fn average_keeps(case: Case, sampling: Sampling) -> Int {
-  spec futures = futures_of(case, discounts_by_delay(case), sampling.seed)
+  spec futures = futures_of(case, sampling.seed)
 
   // This is the same for either engine.
   claim is_average(result, futures.total(:keeps, sampling.futures), sampling.futures)
