@@ -276,6 +276,13 @@ pub spec fn Futures.total_from(self, figure: Figure, first: Int, end: Int) -> In
   @total(figure, end) - @total(figure, first)
 }
 
+// To the nearest cent, with a half rounded up.
+pub spec fn Futures.average_keeps(self, count: Int) -> Int {
+  require count > 0
+
+  (2 * @total(:keeps, count) + count).floor_div(2 * count)
+}
+
 pub proof fn totals_add_up(futures: Futures, end: Int) {
   claim futures.total(:keeps, end)
     == futures.total(:recovery, end)

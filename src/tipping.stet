@@ -3,9 +3,11 @@
 // Every try plays the same futures with the same rolls, so a difference between two tries comes
 // from the estimate and not from luck.
 import ./dice { Range }
-import ./lawsuit { Case, Source }
+import ./lawsuit { Action, Case, Odds, Source, Stage, Step }
+import ./model { Futures, futures_of }
 import ./trials { Sampling, average_keeps, offer_statement }
-import ./units { Rate, certain, max_stretch, one_percent }
+import ./turns { narrowed, nearest_turn, turn }
+import ./units { Amount, Rate, certain, max_amount, max_stretch, one_percent }
 
 pub type Place = odds(stage: Size, at: Size) | step(stage: Size, at: Size) | discount
 
@@ -64,8 +66,78 @@ pub fn stretched(range: Range, percent: Int) -> Range {
   }
 }
 
+// A spec has to have an answer for a percent that's off its scale, but none is ever tried.
+pub spec fn rate_at(percent: Int) -> Rate { max(min(percent * one_percent, certain), 0) }
+
+pub spec fn amount_at(amount: Amount, percent: Int) -> Amount {
+  min(amount * max(percent, 0) / 100, max_amount)
+}
+
+pub spec fn moved_action(action: Action, percent: Int) -> Action {
+  match action {
+    :add(account, range) => :add(account, Range {
+      low: amount_at(range.low, percent),
+      likely: if range.likely is some(likely) { amount_at(likely, percent) } else { none },
+      high: amount_at(range.high, percent),
+    })
+    :keep(_) => :keep(rate_at(percent))
+    :cap(_) | :set_fee(_) => action
+  }
+}
+
+pub spec fn with_action(futures: Futures, index: Size, at: Size, action: Action) -> Futures {
+  require index < futures.stages.size, at < futures.stages[index].steps.size
+
+  stage = futures.stages[index]
+  steps = stage.steps.with_item_at(at, Step { ..stage.steps[at], action })
+  Futures { ..futures, stages: futures.stages.with_item_at(index, Stage { ..stage, steps }) }
+}
+
+// One estimate is changed, and nothing else is.
+pub spec fn moved_futures(futures: Futures, place: Place, percent: Int) -> Futures {
+  match place {
+    :discount => Futures { ..futures, yearly_discount: rate_at(percent) }
+    :odds(index, at) => {
+      stage = futures.stages.get(index) else return futures
+      written = stage.odds.get(at) else return futures
+      odds = stage.odds.with_item_at(at, Odds { ..written, chance: rate_at(percent) })
+      Futures { ..futures, stages: futures.stages.with_item_at(index, Stage { ..stage, odds }) }
+    }
+    :step(index, at) => {
+      stage = futures.stages.get(index) else return futures
+      step = stage.steps.get(at) else return futures
+      with_action(futures, index, at, moved_action(step.action, percent))
+    }
+  }
+}
+
+// How far going on comes out ahead of settling, as the case was written.
+pub spec fn true_lead(case: Case, sampling: Sampling) -> Int {
+  futures_of(case, sampling.seed).average_keeps(sampling.futures) - offer_statement(case).keeps
+}
+
+// The same, at each whole percent of an estimate's scale.
+pub spec fn true_leads(case: Case, sampling: Sampling, estimate: Estimate) -> [Int] {
+  opaque
+
+  claim result.size == estimate.scale.top() + 1
+
+  range_list(0, estimate.scale.top() + 1)
+    .map(percent => { true_lead_at(case, sampling, estimate.place, percent) })
+}
+
+pub spec fn true_lead_at(case: Case, sampling: Sampling, place: Place, percent: Int) -> Int {
+  opaque
+  moved_futures(futures_of(case, sampling.seed), place, percent).average_keeps(sampling.futures)
+    - offer_statement(case).keeps
+}
+
 // The case with one estimate moved to `percent` on its scale.
 fn moved(case: Case, place: Place, percent: Int) -> Case {
+  claim every seed: u32 {
+    futures_of(result, seed) == moved_futures(futures_of(case, seed), place, percent)
+  }
+
   var changed = copy case
   match place {
     :odds(stage, at) => changed.stages[stage].odds[at].chance = percent * one_percent
@@ -84,6 +156,8 @@ fn moved(case: Case, place: Place, percent: Int) -> Case {
 
 // How far going on comes out ahead of settling, with one estimate moved.
 pub fn lead_at(case: Case, sampling: Sampling, place: Place, percent: Int) -> Int {
+  claim result == true_lead_at(case, sampling, place, percent)
+
   average_keeps(moved(case, place, percent), sampling) - offer_statement(case).keeps
 }
 
@@ -92,15 +166,35 @@ pub fn reverses(lead: Int, moved_lead: Int) -> Bool { (lead > 0) != (moved_lead 
 
 // The first whole percent from `start` toward `end` at which the comparison reverses, if it does at
 // `end`. It's known not to have reversed at `start`, or just past it.
-fn search(case: Case, sampling: Sampling, place: Place, lead: Int, start: Int, end: Int) -> Int? {
-  claim (result is none) == not reverses(lead, lead_at(case, sampling, place, end))
-  claim if result is some(percent) { reverses(lead, lead_at(case, sampling, place, percent)) }
+fn search(
+  case: Case,
+  sampling: Sampling,
+  estimate: Estimate,
+  lead: Int,
+  start: Int,
+  end: Int,
+) -> Int? {
+  spec leads = true_leads(case, sampling, estimate)
 
-  var near = start, near_lead = lead, far = end, far_lead = lead_at(case, sampling, place, end)
+  require 0 <= start <= estimate.scale.top(), 0 <= end <= estimate.scale.top()
+  claim result == turn(leads, lead, start, end)
+  claim (result is none) == not reverses(lead, lead_at(case, sampling, estimate.place, end))
+  claim if result is some(percent) {
+    reverses(lead, lead_at(case, sampling, estimate.place, percent))
+  }
+
+  var near = start
+  var near_lead = lead
+  var far = end
+  var far_lead = lead_at(case, sampling, estimate.place, end)
   if not reverses(lead, far_lead) { return none }
 
   var tries = 0
   while (far - near).abs() > 1 {
+    invariant 0 <= near < leads.size and 0 <= far < leads.size and far_lead == leads[far]
+    invariant reverses(lead, far_lead) and not reverses(lead, near_lead) and tries >= 0
+    invariant narrowed(leads, lead, near, near_lead, far, tries)
+      == narrowed(leads, lead, start, lead, end, 0)
     decreases (far - near).abs()
 
     // The lead is close to a straight line, so a guess along one is usually within a step. Halving
@@ -112,7 +206,12 @@ fn search(case: Case, sampling: Sampling, place: Place, lead: Int, start: Int, e
     }
 
     percent = guess.clamp(min(near, far) + 1, max(near, far) - 1)
-    moved_lead = lead_at(case, sampling, place, percent)
+    prove percent == turns.next_try(near, near_lead, far, far_lead, tries) by {
+      cases near < far
+      cases near_lead > 0
+    }
+
+    moved_lead = lead_at(case, sampling, estimate.place, percent)
     if reverses(lead, moved_lead) {
       (far, far_lead) = (percent, moved_lead)
     } else {
@@ -154,12 +253,13 @@ pub fn Scale.nearer(self, lower: Int?, higher: Int?) -> Int? {
 // The nearest whole percent on the estimate's scale that reverses the comparison. `lead` is how far
 // going on comes out ahead as the case was written.
 pub fn tipping_point(case: Case, sampling: Sampling, estimate: Estimate, lead: Int) -> Int? {
+  claim result == nearest_turn(true_leads(case, sampling, estimate), lead, estimate.scale)
   claim if result is some(percent) {
     reverses(lead, lead_at(case, sampling, estimate.place, percent))
   }
 
   scale = estimate.scale
-  lower = search(case, sampling, estimate.place, lead, scale.down_from(), 0)
-  higher = search(case, sampling, estimate.place, lead, scale.up_from(), scale.top())
+  lower = search(case, sampling, estimate, lead, scale.down_from(), 0)
+  higher = search(case, sampling, estimate, lead, scale.up_from(), scale.top())
   scale.nearer(lower, higher)
 }

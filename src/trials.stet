@@ -215,6 +215,7 @@ pub fn average_keeps(case: Case, sampling: Sampling) -> Int {
 
   // This is the same for either engine.
   claim is_average(result, futures.total(:keeps, sampling.futures), sampling.futures)
+  claim result == futures.average_keeps(sampling.futures)
 
   (trials, bounds) = (Trials(case, sampling), part_bounds(0, sampling.futures))
   totals = in_parts(bounds, (first, end) => trials.total_keeps(first, end))
