@@ -24,6 +24,18 @@ fn plain_search(leads: [Int], lead: Int, start: Int, end: Int) -> Int? {
   far
 }
 
+fn Curve.point_given(edit self, leads: [Int]) -> Int? {
+  loop {
+    match @tipping_point() {
+      :found(point) => return point
+      :needs(percent) => {
+        expect @points[percent].low < @points[percent].high
+        @learn(percent, Bounds.exactly(leads[percent]))
+      }
+    }
+  }
+}
+
 test "loose or missing bounds on a lead that wanders give the plain search's point" (
   written: u16,
   noise: u8,
@@ -47,7 +59,7 @@ test "loose or missing bounds on a lead that wanders give the plain search's poi
     curve.learn(percent, Bounds { low: exact - below, high: exact + above })
   }
 
-  expect curve.tipping_point(percent => leads[percent]) == scale.nearer(
+  expect curve.point_given(leads) == scale.nearer(
     plain_search(leads, lead, scale.down_from(), 0),
     plain_search(leads, lead, scale.up_from(), 100),
   )
@@ -57,7 +69,7 @@ test "bounds on each side of the turn are enough, where there's a trend" {
   var curve = Curve(1000, :amounts, :falls)
   curve.learn(140, Bounds { low: 4, high: 9 })
   curve.learn(141, Bounds { low: -9, high: -3 })
-  expect curve.tipping_point(_ => panic("no exact lead is needed")) == 141
+  expect curve.tipping_point() == :found(141)
 }
 
 test "percents that the search would never try needn't be known" {
@@ -65,5 +77,5 @@ test "percents that the search would never try needn't be known" {
   for percent in 3..62 { curve.learn(percent, Bounds.exactly(10 * percent - 60)) }
   curve.learn(0, Bounds.exactly(-60))
   curve.learn(100, Bounds.exactly(940))
-  expect curve.tipping_point(_ => panic("no exact lead is needed")) == 6
+  expect curve.tipping_point() == :found(6)
 }

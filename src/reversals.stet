@@ -136,6 +136,20 @@ fn bound_curves(
   }
 }
 
+// Plays the case again at each percent where the curve's bounds leave its tipping point in doubt.
+fn settle_curve(case: Case, sampling: Sampling, place: Place, edit curve: Curve) -> Int? {
+  loop {
+    match curve.tipping_point() {
+      :found(point) => return point
+      :needs(percent) => {
+        known = curve.points[percent]
+        if known.low == known.high { panic("an exact lead leaves no doubt") }
+        curve.learn(percent, Bounds.exactly(lead_at(case, sampling, place, percent)))
+      }
+    }
+  }
+}
+
 // One pass takes up to this many estimates, which keeps its memory small in a very long case.
 const estimates_per_pass = 96
 
@@ -155,7 +169,7 @@ fn fast_points(
     }
 
     for at, edit curve in curves {
-      points.push(curve.tipping_point(percent => lead_at(case, sampling, group[at].place, percent)))
+      points.push(settle_curve(case, sampling, group[at].place, edit curve))
     }
   }
 

@@ -56,8 +56,9 @@ test "the survey settles an everyday case without playing it again" {
   sketch = Sketch.of(case, sampling.seed) else panic("its delays are short")
   var curves = all.map(estimate => first_curve(case, estimate, standing)), reversed = 0
   bound_curves(case, sketch, sampling.futures, usual_first_look, all, edit curves)
-  for edit curve in curves {
-    reversed += Int(curve.tipping_point(_ => panic("no exact lead is needed")) is not none)
+  for curve in curves {
+    :found(point) = curve.tipping_point() else panic("no exact lead is needed")
+    reversed += Int(point is not none)
   }
 
   expect reversed >= 10

@@ -14,6 +14,26 @@ pub spec fn crossing(steps: Int, near_size: Int, far_size: Int) -> Int {
   max(min(along, steps - 1), 1)
 }
 
+pub proof fn crossings_are_ordered(
+  steps: Int,
+  near: Int,
+  far: Int,
+  larger_near: Int,
+  smaller_far: Int,
+) {
+  require steps > 1, 0 <= near <= larger_near, 0 <= smaller_far <= far
+  require near + far > 0, larger_near + smaller_far > 0
+
+  claim crossing(steps, near, far) <= crossing(steps, larger_near, smaller_far)
+
+  spec along = steps * near / (near + far)
+  prove 0 <= along <= steps
+  prove along * far <= (steps - along) * near
+  prove along * smaller_far <= along * far
+  prove (steps - along) * near <= (steps - along) * larger_near
+  prove along * (larger_near + smaller_far) <= steps * larger_near
+}
+
 pub spec fn next_try(near: Int, near_lead: Int, far: Int, far_lead: Int, tries: Int) -> Int {
   require size_of(far - near) > 1
   claim min(near, far) < result < max(near, far)
