@@ -260,3 +260,67 @@ pub proof fn a_higher_recovery_never_leaves_less(terms: Terms, future: Outcome, 
   // An advance leaves the client as much of that gain, but for the rounding of the fee.
   prove close(terms, better).percentage_fee - close(terms, future).percentage_fee <= extra_fee + 1
 }
+
+pub proof fn a_higher_recovery_adds_no_more_than_itself(
+  terms: Terms,
+  future: Outcome,
+  higher: Amount,
+) {
+  require future.recovery <= higher
+
+  spec better = Outcome { ..future, recovery: higher }
+
+  claim close(terms, better).keeps - close(terms, future).keeps <= higher - future.recovery
+
+  spec unadvanced = Terms { ..terms, already_advanced: 0 }
+  spec low = close(unadvanced, future)
+  spec high = close(unadvanced, better)
+  prove 0 <= high.percentage_fee - low.percentage_fee <= higher - future.recovery
+  prove high.cost_of_waiting >= low.cost_of_waiting
+  prove close(terms, better).percentage_fee >= close(terms, future).percentage_fee
+}
+
+// Nor do they cost the client more than themselves. The cent is the rounding of the fee.
+pub proof fn higher_costs_never_leave_more(terms: Terms, future: Outcome, higher: Amount) {
+  require future.costs <= higher
+
+  spec worse = Outcome { ..future, costs: higher }
+
+  claim -1 <= close(terms, future).keeps - close(terms, worse).keeps <= higher - future.costs
+
+  spec unadvanced = Terms { ..terms, already_advanced: 0 }
+  spec low = close(unadvanced, future)
+  spec high = close(unadvanced, worse)
+  spec saved_fee = low.percentage_fee - high.percentage_fee
+  prove 0 <= saved_fee <= higher - future.costs
+  prove 0 <= low.cost_of_waiting - high.cost_of_waiting <= higher - future.costs - saved_fee
+  prove 0
+    <= close(terms, future).percentage_fee - close(terms, worse).percentage_fee
+    <= saved_fee + 1
+}
+
+// These are the hourly fees, and what's owed to the other side.
+pub proof fn higher_bills_never_leave_more(
+  terms: Terms,
+  future: Outcome,
+  hourly_fees: Amount,
+  owed: Amount,
+) {
+  require future.hourly_fees <= hourly_fees, future.owed_to_other_side <= owed
+
+  spec worse = Outcome { ..future, hourly_fees, owed_to_other_side: owed }
+  spec extra = hourly_fees - future.hourly_fees + owed - future.owed_to_other_side
+
+  claim 0 <= close(terms, future).keeps - close(terms, worse).keeps <= extra
+
+  spec unadvanced = Terms { ..terms, already_advanced: 0 }
+  prove 0
+    <= close(unadvanced, future).cost_of_waiting - close(unadvanced, worse).cost_of_waiting
+    <= extra
+}
+
+pub proof fn a_higher_discount_never_leaves_more(terms: Terms, future: Outcome, higher: Discount) {
+  require future.discount <= higher
+
+  claim close(terms, Outcome { ..future, discount: higher }).keeps <= close(terms, future).keeps
+}
