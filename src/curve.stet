@@ -8,6 +8,10 @@ pub data Bounds { low: Int, high: Int }
 
 pub fn Bounds.exactly(lead: Int) -> Bounds { Bounds { low: lead, high: lead } }
 
+pub fn Bounds.around(lead: Int, margin: Int) -> Bounds {
+  Bounds { low: lead - margin, high: lead + margin }
+}
+
 pub spec fn Bounds.hold(self, lead: Int) -> Bool { @low <= lead <= @high }
 
 // Whether they say which side is ahead.

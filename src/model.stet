@@ -283,6 +283,16 @@ pub spec fn Futures.average_keeps(self, count: Int) -> Int {
   (2 * @total(:keeps, count) + count).floor_div(2 * count)
 }
 
+pub proof fn averages_are_limited(futures: Futures, count: Int) {
+  require count > 0
+
+  claim -5 * max_amount <= futures.average_keeps(count) <= 5 * max_amount
+
+  prove every end in 0..count + 1 {
+    -5 * max_amount * end <= futures.total(:keeps, end) <= 5 * max_amount * end
+  }
+}
+
 pub proof fn totals_add_up(futures: Futures, end: Int) {
   claim futures.total(:keeps, end)
     == futures.total(:recovery, end)

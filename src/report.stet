@@ -5,6 +5,7 @@ import ./chart
 import ./figures { dollars, exact_dollars, frequency, months }
 import ./lawsuit { Case }
 import ./ledger
+import ./model { futures_of }
 import ./reversals { Standing, tipping_points }
 import ./spread { Landmark }
 import ./summary { Breakdown, Deduction, Summary, is_unaffordable }
@@ -157,6 +158,8 @@ fn describe_move(scale: Scale, percent: Int) -> Text {
 }
 
 fn Page.reversals(edit self, case: Case, sampling: Sampling, summary: Summary) {
+  proved require summary.is_of(futures_of(case, sampling.seed), sampling.futures)
+
   lead = summary.average.keeps - offer_statement(case).keeps
   var points = List<(Estimate, Int)>(), safe = List<List<Text>>()
   in_order = estimates(case).sorted_by(estimate => estimate.source.line)

@@ -1,49 +1,60 @@
 // Finds the tipping points of all of a case's estimates, with as little playing as it can.
-import ./curve { Bounds, Curve, Trend, rounding }
+import ./curve { Bounds, Curve, rounding }
 import ./exact
 import ./flips { Notch, Side }
 import ./lawsuit { Case }
 import ./shortlist { Progress }
 import ./sketch { Decay, Sketch }
 import ./survey { Findings, Readings, SideReadings, Survey }
-import ./tipping { Estimate, Place, lead_at, tipping_point }
+import ./tipping { Estimate, lead_at, tipping_point, true_lead, true_leads }
+import ./trends { first_curve, is_fair_start, is_true }
 import ./trials { Sampling, round_end }
-
-// More of a recovery never hurts the client, and more of a bill or of a wait never helps.
-pub fn trend(case: Case, place: Place) -> Trend {
-  match place {
-    :odds(_, _) => :unknown
-    :discount => :falls
-    :step(stage, at) => match case.stages[stage].steps[at].action {
-      :add(:recovery, _) | :keep(_) => :rises
-      :add(:delay, _) if case.yearly_discount == 0 => :stays
-      :add(_, _) => :falls
-      :cap(_) | :set_fee(_) => panic("only estimates are moved")
-    }
-  }
-}
+import ./turns { nearest_turn }
+import ./waiting
 
 // How going on comes out as the case was written: how far ahead, and with what recovery on average.
 pub data Standing { lead: Int, recovery: Int }
 
-// What's known of an estimate without playing anything. A future can't move by more than its pick
-// does, or than the part of its recovery that the added delay costs, apart from a few cents of
-// rounding.
-fn first_curve(case: Case, estimate: Estimate, standing: Standing) -> Curve {
-  var curve = Curve(standing.lead, estimate.scale, trend(case, estimate.place))
-  :step(stage, at) = estimate.place else return curve
-  :add(account, range) = case.stages[stage].steps[at].action else return curve
-  for percent in [0, estimate.scale.top()] {
-    var most = range.high * (percent - 100).abs() / 100
-    if account == :delay {
-      part = min(F64(most) * Decay(case.yearly_discount, 0).per_tenth + 2e-6, 1.0)
-      most = exact.whole((part * F64(standing.recovery + 1)).ceil())
-    }
+// Bounds on the lead at one percent that were worked out roughly, by hand. It's only tested that
+// they hold. All else that the search relies on is proved.
+data Hint { percent: Int, lead: Bounds }
 
-    curve.learn(percent, Bounds {
-      low: standing.lead - most - rounding,
-      high: standing.lead + most + rounding,
-    })
+spec fn are_true(hints: [Hint], leads: [Int]) -> Bool {
+  every hint in hints {
+    leads.get(hint.percent) is some(lead) and hint.lead.hold(lead)
+  }
+}
+
+// A future can't move by more than the part of its recovery that an added delay costs, apart from a
+// few cents of rounding.
+fn delay_hints(case: Case, estimate: Estimate, standing: Standing) -> List<Hint> {
+  :step(stage, at) = estimate.place else return []
+  :add(:delay, range) = case.stages[stage].steps[at].action else return []
+  [0, estimate.scale.top()].map(percent => {
+    added = range.high * (percent - 100).abs() / 100
+    part = min(F64(added) * Decay(case.yearly_discount, 0).per_tenth + 2e-6, 1.0)
+    most = exact.whole((part * F64(standing.recovery + 1)).ceil())
+    Hint { percent, lead: Bounds.around(standing.lead, most + rounding) }
+  })
+}
+
+fn hinted_curve(
+  case: Case,
+  sampling: Sampling,
+  estimate: Estimate,
+  lead: Int,
+  hints: [Hint],
+) -> Curve {
+  spec is_sound = is_fair_start(case, sampling, estimate, lead)
+    and are_true(hints, true_leads(case, sampling, estimate))
+
+  claim if is_sound { is_true(result, case, sampling, estimate) }
+
+  var curve = first_curve(case, sampling, estimate, lead)
+  for hint in hints {
+    invariant if is_sound { is_true(curve, case, sampling, estimate) }
+
+    curve.learn(hint.percent, hint.lead)
   }
 
   curve
@@ -79,15 +90,16 @@ fn first_findings(estimates: [Estimate], curves: [Curve]) -> (Findings, Owners) 
   (findings, owners)
 }
 
-// Gives each curve bounds near where it turns. Those come from one pass over the futures, in rounds
-// that each try fewer percents than the last.
-fn bound_curves(
+// Adds hints for each curve, near where it turns. Those come from one pass over the futures, in
+// rounds that each try fewer percents than the last.
+fn add_survey_hints(
   case: Case,
   sketch: Sketch,
   futures: Size,
   first_look: Size,
   estimates: [Estimate],
-  edit curves: [Curve],
+  curves: [Curve],
+  edit hints: [List<Hint>],
 ) {
   var (findings, owners) = first_findings(estimates, curves)
   if owners == Owners {} { return }
@@ -125,27 +137,13 @@ fn bound_curves(
 
   for at, readings in findings.amounts {
     for (percent, known) in readings.leads(lead, futures) {
-      curves[owners.amounts[at]].learn(percent, known)
+      hints[owners.amounts[at]].push(Hint { percent, lead: known })
     }
   }
 
   for at, readings in findings.sides {
     for (percent, known) in readings.leads(lead, futures) {
-      curves[owners.sides[at]].learn(percent, known)
-    }
-  }
-}
-
-// Plays the case again at each percent where the curve's bounds leave its tipping point in doubt.
-fn settle_curve(case: Case, sampling: Sampling, place: Place, edit curve: Curve) -> Int? {
-  loop {
-    match curve.tipping_point() {
-      :found(point) => return point
-      :needs(percent) => {
-        known = curve.points[percent]
-        if known.low == known.high { panic("an exact lead leaves no doubt") }
-        curve.learn(percent, Bounds.exactly(lead_at(case, sampling, place, percent)))
-      }
+      hints[owners.sides[at]].push(Hint { percent, lead: known })
     }
   }
 }
@@ -153,27 +151,68 @@ fn settle_curve(case: Case, sampling: Sampling, place: Place, edit curve: Curve)
 // One pass takes up to this many estimates, which keeps its memory small in a very long case.
 const estimates_per_pass = 96
 
-fn fast_points(
+// The hints for each estimate.
+fn rough_hints(
   case: Case,
   sampling: Sampling,
   estimates: [Estimate],
   standing: Standing,
   first_look: Size = usual_first_look,
-) -> List<Int?> {
-  sketch = Sketch.of(case, sampling.seed)
-  var points = List<Int?>()
-  for group in estimates.chunks(estimates_per_pass) {
-    var curves = group.map(estimate => first_curve(case, estimate, standing))
-    if sketch is some(rough) {
-      bound_curves(case, rough, sampling.futures, first_look, group, edit curves)
-    }
+) -> List<List<Hint>> {
+  var hints = estimates.map(estimate => delay_hints(case, estimate, standing))
+  sketch = Sketch.of(case, sampling.seed) else return hints
+  for first in 0..estimates.size by estimates_per_pass {
+    end = min(first + estimates_per_pass, estimates.size)
+    curves = List.filled_by(end - first, at => {
+      hinted_curve(case, sampling, estimates[first + at], standing.lead, hints[first + at])
+    })
 
-    for at, edit curve in curves {
-      points.push(settle_curve(case, sampling, group[at].place, edit curve))
-    }
+    add_survey_hints(
+      case,
+      sketch,
+      sampling.futures,
+      first_look,
+      estimates[first..end],
+      curves,
+      edit hints[first..end],
+    )
   }
 
-  points
+  hints
+}
+
+// Plays the case again at each percent where the hints leave the tipping point in doubt.
+fn point_from(
+  case: Case,
+  sampling: Sampling,
+  estimate: Estimate,
+  lead: Int,
+  hints: [Hint],
+) -> Int? {
+  spec leads = true_leads(case, sampling, estimate)
+  spec is_sound = is_fair_start(case, sampling, estimate, lead) and are_true(hints, leads)
+
+  claim if is_sound { result == nearest_turn(leads, lead, estimate.scale) }
+
+  var curve = hinted_curve(case, sampling, estimate, lead, hints)
+  loop {
+    invariant if is_sound { is_true(curve, case, sampling, estimate) }
+
+    match curve.tipping_point() {
+      :found(point) => return point
+      :needs(percent) => {
+        known = curve.points[percent]
+        if known.low == known.high { panic("an exact lead leaves no doubt") }
+        curve.learn(percent, Bounds.exactly(lead_at(case, sampling, estimate.place, percent)))
+      }
+    }
+  }
+}
+
+// All that's taken on trust about the fast search for one estimate.
+spec fn is_trusted(case: Case, sampling: Sampling, estimate: Estimate, hints: [Hint]) -> Bool {
+  are_true(hints, true_leads(case, sampling, estimate))
+    and (estimate.place != :discount or waiting.rises_with_the_rate())
 }
 
 // The tipping point of each estimate.
@@ -182,9 +221,36 @@ pub fn tipping_points(
   sampling: Sampling,
   estimates: [Estimate],
   standing: Standing,
+  first_look: Size = usual_first_look,
 ) -> List<Int?> {
+  proved require standing.lead == true_lead(case, sampling),
+    every estimate in estimates { estimate.is_of(case) }
+  claim result.size == estimates.size
+  claim every at, estimate in estimates {
+    if sampling.engine == :plain {
+      result[at]
+        == nearest_turn(true_leads(case, sampling, estimate), standing.lead, estimate.scale)
+    }
+  }
+
+  claim if sampling.engine == :lanes
+      and rough_hints(case, sampling, estimates, standing, first_look) returns hints {
+    every at, estimate in estimates {
+      if hints.get(at) is some(own) and is_trusted(case, sampling, estimate, own) {
+        result[at]
+          == nearest_turn(true_leads(case, sampling, estimate), standing.lead, estimate.scale)
+      }
+    }
+  }
+
   match sampling.engine {
-    :lanes => fast_points(case, sampling, estimates, standing)
+    :lanes => {
+      hints = rough_hints(case, sampling, estimates, standing, first_look)
+      List.filled_by(
+        estimates.size,
+        at => point_from(case, sampling, estimates[at], standing.lead, hints[at]),
+      )
+    }
     :plain => estimates.map(estimate => tipping_point(case, sampling, estimate, standing.lead))
   }
 }

@@ -22,7 +22,8 @@ test "the lead is within the bounds that need no playing" (size: u8, seed: u32) 
   (case, sampling) = (any_case(size), Sampling { futures: 2, seed })
   standing = standing_of(case, sampling)
   for estimate in estimates(case) {
-    curve = first_curve(case, estimate, standing)
+    curve =
+      hinted_curve(case, sampling, estimate, standing.lead, delay_hints(case, estimate, standing))
     for percent in [0, Sim.below(estimate.scale.top()), estimate.scale.top()] {
       known = curve.points[percent]
       expect known.low <= lead_at(case, sampling, estimate.place, percent) <= known.high
@@ -43,7 +44,7 @@ test "they are after several rounds, whatever the survey guessed" (size: u8, see
   sampling = Sampling { futures: 60, seed }
   case = close_call(any_case(size % 2), sampling)
   (all, standing) = (estimates(case), standing_of(case, sampling))
-  expect fast_points(case, sampling, all, standing, first_look: 4)
+  expect tipping_points(case, sampling, all, standing, first_look: 4)
     == tipping_points(case, Sampling { ..sampling, engine: :plain }, all, standing)
 }
 
@@ -53,10 +54,9 @@ test "the survey settles an everyday case without playing it again" {
   case = casefile.read(example.utf8() else panic("the example is text"))
   sampling = Sampling { futures: 10_000 }
   (all, standing) = (estimates(case), standing_of(case, sampling))
-  sketch = Sketch.of(case, sampling.seed) else panic("its delays are short")
-  var curves = all.map(estimate => first_curve(case, estimate, standing)), reversed = 0
-  bound_curves(case, sketch, sampling.futures, usual_first_look, all, edit curves)
-  for curve in curves {
+  var reversed = 0
+  for at, hints in rough_hints(case, sampling, all, standing) {
+    curve = hinted_curve(case, sampling, all[at], standing.lead, hints)
     :found(point) = curve.tipping_point() else panic("no exact lead is needed")
     reversed += Int(point is not none)
   }

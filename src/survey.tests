@@ -1,8 +1,8 @@
 import sim
-import ./reversals
 import ./casefile
 import ./generated { any_case }
 import ./tipping { estimates, lead_at }
+import ./trends
 import ./trials { Sampling, average_keeps, offer_statement }
 
 // Returns the widest of the bounds.
@@ -26,7 +26,7 @@ fn expect_bounds_hold(case: Case, sampling: Sampling, choose: fn(Int) -> List<In
           notches: List.filled(last - skipped, Notch {}),
         })
       }
-    } else if reversals.trend(case, estimate.place) != :stays {
+    } else if trends.trend(case, estimate.place) != :stays {
       findings.amounts.push(Readings(estimate.place, choose(estimate.scale.top())))
     }
   }

@@ -17,8 +17,27 @@ pub type Scale = rate(Rate) | amounts
 
 pub data Estimate { place: Place, scale: Scale, stage_name: Text, source: Source }
 
+// Whether the case has an estimate at that place, on that scale.
+pub spec fn Estimate.is_of(self, case: Case) -> Bool {
+  match @place {
+    :discount => @scale == :rate(case.yearly_discount)
+    :odds(index, at) => case.stages.get(index) is some(stage)
+      and stage.odds.get(at) is some(odds)
+      and @scale == :rate(odds.chance)
+    :step(index, at) => case.stages.get(index) is some(stage)
+      and stage.steps.get(at) is some(step)
+      and match step.action {
+        :add(_, _) => @scale == :amounts
+        :keep(share) => @scale == :rate(share)
+        :cap(_) | :set_fee(_) => false
+      }
+  }
+}
+
 // The offer, the fee agreement, a cap and spent money are facts, so they aren't here.
 pub fn estimates(case: Case) -> List<Estimate> {
+  claim every estimate in result { estimate.is_of(case) }
+
   var found = List<Estimate>()
   for index, stage in case.stages {
     for at, odds in stage.odds {
@@ -121,6 +140,9 @@ pub spec fn true_leads(case: Case, sampling: Sampling, estimate: Estimate) -> [I
   opaque
 
   claim result.size == estimate.scale.top() + 1
+  claim every percent, lead in result {
+    lead == true_lead_at(case, sampling, estimate.place, percent)
+  }
 
   range_list(0, estimate.scale.top() + 1)
     .map(percent => { true_lead_at(case, sampling, estimate.place, percent) })

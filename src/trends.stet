@@ -1,345 +1,299 @@
-// Which way the lead goes as an estimate goes up, and by how much at most. The fast search relies
-// on this to say what's true at the percents that it never tries.
-import ./curve { Trend, rounding }
+// What's known of an estimate without playing anything: which way the lead goes as it goes up, and
+// how far. The fast search relies on this at the percents that it never tries.
+import ./curve { Bounds, Curve, Trend, rounding, unbounded }
 import ./dice { Range }
-import ./lawsuit { Account, Action, Case, Stage }
-import ./ledger { Outcome, Terms }
-import ./model { Futures, Line, Sums, lines, path }
-import ./tipping { Estimate, Place, moved_action, true_lead, true_leads, with_action }
+import ./lawsuit { Account, Action, Case }
+import ./ledger
+import ./model { Futures, futures_of }
+import ./raising { raises, raising_a_line, the_average_follows }
+import ./tipping {
+  Estimate, Place, amount_at, moved_action, moved_futures, rate_at, true_lead, true_lead_at,
+  true_leads, with_action,
+}
 import ./trials { Sampling }
-import ./units { Amount, max_amount }
+import ./units { Rate, max_amount, max_written }
 import ./waiting
 
-// Whether one action leaves at least as much in the account as another, and no more than `most`
-// beyond it, if that's given.
-pub spec fn raises(lower: Action, higher: Action, account: Account, most: Int?) -> Bool {
-  match (lower, higher) {
-    (:add(one, low), :add(other, high)) => one == account
-      and other == account
-      and every rolled: u32 { is_gap(high.pick(rolled) - low.pick(rolled), most) }
-    (:keep(low), :keep(high)) => account == :recovery and low <= high and most is none
-    else => false
-  }
-}
-
-spec fn is_gap(gap: Int, most: Int?) -> Bool { 0 <= gap and gap <= (most else gap) }
-
-// Whether the one account is higher by such a gap, and all else is the same.
-spec fn is_raised(lower: Sums, higher: Sums, account: Account, most: Int?) -> Bool {
-  gap = higher.total(account) - lower.total(account)
-  is_gap(gap, most) and higher == lower.plus(account, gap)
-}
-
-// What a step does has no bearing on the way that a future goes.
-proof fn the_path_is_the_same(futures: Futures, index: Size, at: Size, action: Action, luck: u32) {
-  require index < futures.stages.size, at < futures.stages[index].steps.size
-
-  spec changed = with_action(futures, index, at, action).stages
-
-  claim path(changed, changed.size, futures.seed, luck)
-    == path(futures.stages, changed.size, futures.seed, luck)
-
-  prove every count in 0..changed.size + 1 {
-    path(changed, count, futures.seed, luck) == path(futures.stages, count, futures.seed, luck)
-  } by {
-    if count > 0 {
-      a_stage_leads_alike(
-        path(changed, count - 1, futures.seed, luck),
-        futures.stages[count - 1],
-        changed[count - 1],
-        count - 1,
-        futures.seed,
-        luck,
-      )
+// More of a recovery never hurts the client, and more of a bill or of a wait never helps.
+pub fn trend(case: Case, place: Place) -> Trend {
+  match place {
+    :odds(_, _) => :unknown
+    :discount => :falls
+    :step(stage, at) => match case.stages[stage].steps[at].action {
+      :add(:recovery, _) | :keep(_) => :rises
+      :add(:delay, _) if case.yearly_discount == 0 => :stays
+      :add(_, _) => :falls
+      :cap(_) | :set_fee(_) => panic("only estimates are moved")
     }
   }
 }
 
-proof fn a_stage_leads_alike(
-  way: model.Path,
-  one: Stage,
-  other: Stage,
-  index: Size,
-  seed: u32,
-  luck: u32,
-) {
-  require index < model.max_stages, one.odds == other.odds, one.exits == other.exits
-  require one.steps.size == other.steps.size
-  require every at, step in one.steps { step.when == other.steps[at].when }
-
-  claim way.through(one, index, seed, luck) == way.through(other, index, seed, luck)
-
-  unfold way.through(one, index, seed, luck)
-  unfold way.through(other, index, seed, luck)
+// Whether each of a range's points is at most `factor` times the other's.
+spec fn is_at_most(range: Range, factor: Int, other: Range) -> Bool {
+  range.low <= factor * other.low
+    and range.high <= factor * other.high
+    and (range.likely is none) == (other.likely is none)
+    and (range.likely else 0) <= factor * (other.likely else 0)
 }
 
-// Where a step is among all of a case's lines.
-spec fn position(futures: Futures, index: Size, at: Size) -> Int {
-  require index < futures.stages.size
+// A pick is a weighted average of its range's points, with weights that the roll alone decides.
+proof fn picks_follow_their_ranges(range: Range, factor: Int, other: Range, rolled: u32) {
+  require factor == 1 or factor == 3, is_at_most(range, factor, other)
 
-  lines(futures.stages, index, futures.seed).size + at
+  claim range.pick(rolled) <= factor * other.pick(rolled) + factor / 2
+
+  spec (first, second) = (2 * Int(rolled >> 16) + 1, 2 * Int(rolled & 0xffff) + 1)
+  spec (larger, smaller, whole) = (max(first, second), min(first, second), 1 << dice.fraction_bits)
+  spec low_gap = factor * other.low - range.low
+  spec likely_gap = factor * (other.likely else 0) - (range.likely else 0)
+  spec high_gap = factor * other.high - range.high
+  prove low_gap * (whole - first) >= 0 and high_gap * first >= 0
+  prove low_gap * (whole - larger) >= 0
+    and likely_gap * (larger - smaller) >= 0
+    and high_gap * smaller >= 0
+  cases factor == 1
 }
 
-proof fn one_line_changes(futures: Futures, index: Size, at: Size, action: Action, count: Size) {
-  require count <= futures.stages.size
-  require index < futures.stages.size, at < futures.stages[index].steps.size
-
-  spec written = lines(futures.stages, count, futures.seed)
-  spec changed = lines(with_action(futures, index, at, action).stages, count, futures.seed)
-  spec place = position(futures, index, at)
-
-  claim if count <= index {
-    changed == written
-  } else {
-    place < written.size
-      and changed == written.with_item_at(place, Line { ..written[place], action })
-  }
-
-  if count > 0 { one_line_changes(futures, index, at, action, count - 1) }
+// The account that a step's estimate raises.
+spec fn account_of(action: Action) -> Account {
+  if action is :add(account, _) { account } else { :recovery }
 }
 
-// No later step widens the gap, or reverses it.
-proof fn a_step_keeps_the_gap(
-  lower: Sums,
-  higher: Sums,
-  account: Account,
-  most: Int?,
-  action: Action,
-  rolled: u32,
-) {
-  require is_raised(lower, higher, account, most), lower.recovery >= 0
+proof fn a_higher_percent_raises(action: Action, lower: Int, higher: Int) {
+  require 0 <= lower <= higher <= 300, action is :add(_, _) | :keep(_)
 
-  claim is_raised(lower.after(action, rolled), higher.after(action, rolled), account, most)
+  claim raises(moved_action(action, lower), moved_action(action, higher), account_of(action), none)
 
-  if action is :keep(rate) {
-    prove 0
-      <= higher.recovery * rate - lower.recovery * rate
-      <= (higher.recovery - lower.recovery) * units.certain
+  if action is :add(_, range) {
+    prove every amount: units.Amount { amount_at(amount, lower) <= amount_at(amount, higher) } by {
+      prove amount * lower <= amount * higher
+    }
+
+    if moved_action(action, lower) is :add(_, low)
+        and moved_action(action, higher) is :add(_, high) {
+      prove is_at_most(low, 1, high)
+      prove every rolled: u32 { low.pick(rolled) <= high.pick(rolled) } by {
+        picks_follow_their_ranges(low, 1, high, rolled)
+      }
+    }
   }
 }
 
-proof fn one_total_rises(
-  fee_rate: units.Rate,
-  lower: [Line],
-  higher: [Line],
-  place: Int,
-  account: Account,
-  most: Int?,
-  taken: [Bool],
-  count: Int,
-  luck: u32,
-) {
-  require 0 <= count <= lower.size, lower.size == taken.size, 0 <= place < lower.size
-  require higher.size == lower.size, higher[place].die == lower[place].die, (most else 0) >= 0
-  require every at in 0..lower.size { at == place or higher[at] == lower[at] }
-  require raises(lower[place].action, higher[place].action, account, most)
+proof fn a_higher_rate_costs_more(futures: Futures, lower: Rate, higher: Rate, count: Int) {
+  require lower <= higher, count > 0, waiting.rises_with_the_rate()
 
-  spec low = Sums { fee_rate }.after_all(lower, taken, count, luck)
-  spec high = Sums { fee_rate }.after_all(higher, taken, count, luck)
+  spec low = Futures { ..futures, yearly_discount: lower }
+  spec high = Futures { ..futures, yearly_discount: higher }
 
-  claim is_raised(low, high, account, most) and (count > place or low == high)
-
-  if count > 0 {
-    spec low_before = Sums { fee_rate }.after_all(lower, taken, count - 1, luck)
-    spec high_before = Sums { fee_rate }.after_all(higher, taken, count - 1, luck)
-    spec line = lower[count - 1]
-    one_total_rises(fee_rate, lower, higher, place, account, most, taken, count - 1, luck)
-    model.totals_stay_in_range(fee_rate, lower, taken, count - 1, luck)
-    prove low_before.total(:recovery) >= 0
-    a_step_keeps_the_gap(
-      low_before,
-      high_before,
-      account,
-      most,
-      line.action,
-      dice.roll(line.die, luck),
-    )
-  }
-}
-
-// What raising an account by up to `most` may do to what the client keeps.
-pub spec fn is_effect(change: Int, account: Account, most: Int?, yearly: units.Rate) -> Bool {
-  match account {
-    :recovery => is_gap(change + 1, if most is some(cents) { cents + 1 } else { none })
-    :delay => change <= 0 and (yearly > 0 or change == 0)
-    :costs | :hourly_fees | :owed_to_other_side =>
-      is_gap(1 - change, if most is some(cents) { cents + 1 } else { none })
-  }
-}
-
-proof fn a_future_follows(
-  lower: Futures,
-  higher: Futures,
-  account: Account,
-  most: Int?,
-  number: Int,
-) {
-  require higher == Futures { ..lower, stages: higher.stages }
-  require is_raised(
-    model.sums_in(lower.future(number)),
-    model.sums_in(higher.future(number)),
-    account,
-    most,
-  )
-
-  claim is_effect(
-    higher.statement(number).keeps - lower.statement(number).keeps,
-    account,
-    most,
-    lower.yearly_discount,
-  )
-
-  spec (low, high) = (lower.future(number), higher.future(number))
-  spec outcome = model.outcome(low, lower.yearly_discount)
-  unfold lower.statement(number)
-  unfold higher.statement(number)
-  if account == :recovery {
-    ledger.a_higher_recovery_never_leaves_less(lower.terms, outcome, high.recovery)
-    ledger.a_higher_recovery_adds_no_more_than_itself(lower.terms, outcome, high.recovery)
-  } else if account == :costs {
-    ledger.higher_costs_never_leave_more(lower.terms, outcome, high.costs)
-  } else if account == :delay {
-    waiting.a_longer_wait_never_costs_less(lower.yearly_discount, low.delay, high.delay)
-    ledger.a_higher_discount_never_leaves_more(
-      lower.terms,
-      outcome,
-      waiting.discount(lower.yearly_discount, high.delay),
-    )
-  } else {
-    ledger.higher_bills_never_leave_more(
-      lower.terms, outcome, high.hourly_fees, high.owed_to_other_side,
-    )
-  }
-}
-
-// What's true of every future is true of their average.
-pub proof fn the_average_follows(
-  lower: Futures,
-  higher: Futures,
-  count: Int,
-  least: Int,
-  most: Int,
-) {
-  require count > 0
-  require every number in 0..count {
-    least <= higher.statement(number).keeps - lower.statement(number).keeps <= most
-  }
-
-  claim least <= higher.average_keeps(count) - lower.average_keeps(count) <= most
-
-  prove every end in 0..count + 1 {
-    least * end <= higher.total(:keeps, end) - lower.total(:keeps, end) <= most * end
-  }
-}
-
-proof fn a_future_is_raised(
-  futures: Futures,
-  index: Size,
-  at: Size,
-  lower: Action,
-  higher: Action,
-  account: Account,
-  most: Int?,
-  number: Int,
-) {
-  require index < futures.stages.size, at < futures.stages[index].steps.size
-  require raises(lower, higher, account, most), (most else 0) >= 0
-
-  spec low = with_action(futures, index, at, lower)
-  spec high = with_action(futures, index, at, higher)
-
-  claim is_effect(
-    high.statement(number).keeps - low.statement(number).keeps,
-    account,
-    most,
-    futures.yearly_discount,
-  )
-
-  spec (size, seed, luck) = (futures.stages.size, futures.seed, dice.luck(u32.wrap(number)))
-  spec taken = path(futures.stages, size, seed, luck).taken
-  the_path_is_the_same(futures, index, at, lower, luck)
-  the_path_is_the_same(futures, index, at, higher, luck)
-  one_line_changes(futures, index, at, lower, size)
-  one_line_changes(futures, index, at, higher, size)
-  one_total_rises(
-    futures.fee_rate,
-    lines(low.stages, size, seed),
-    lines(high.stages, size, seed),
-    position(futures, index, at),
-    account,
-    most,
-    taken,
-    taken.size,
-    luck,
-  )
-  prove is_raised(
-    model.sums(low.stages, size, futures.fee_rate, seed, luck),
-    model.sums(high.stages, size, futures.fee_rate, seed, luck),
-    account,
-    most,
-  )
-  prove is_raised(
-    model.sums_in(low.future(number)),
-    model.sums_in(high.future(number)),
-    account,
-    most,
-  ) by {
-    unfold low.future(number)
-    unfold high.future(number)
-    cases account
-  }
-
-  a_future_follows(low, high, account, most, number)
-}
-
-// Raising one line of a case never moves what the client keeps on average the wrong way by more
-// than a cent, or the right way by more than the line does.
-pub proof fn raising_a_line(
-  futures: Futures,
-  index: Size,
-  at: Size,
-  lower: Action,
-  higher: Action,
-  account: Account,
-  most: Int?,
-  count: Int,
-) {
-  require index < futures.stages.size, at < futures.stages[index].steps.size
-  require raises(lower, higher, account, most), (most else 0) >= 0, count > 0
-
-  spec low = with_action(futures, index, at, lower)
-  spec high = with_action(futures, index, at, higher)
-
-  claim is_effect(
-    high.average_keeps(count) - low.average_keeps(count),
-    account,
-    most,
-    futures.yearly_discount,
-  )
+  claim high.average_keeps(count) <= low.average_keeps(count)
 
   prove every number in 0..count {
-    change = high.statement(number).keeps - low.statement(number).keeps
-    is_effect(change, account, most, futures.yearly_discount)
-      and -max_change <= change <= max_change
+    -10 * max_amount <= high.statement(number).keeps - low.statement(number).keeps <= 0
   } by {
-    a_future_is_raised(futures, index, at, lower, higher, account, most, number)
-    prove low.figure(:keeps, low.statement(number)) >= -5 * max_amount
+    spec future = low.future(number)
+    prove high.future(number) == future by {
+      unfold low.future(number)
+      unfold high.future(number)
+    }
+
+    waiting.a_higher_rate_never_costs_less(lower, higher, future.delay)
+    ledger.a_higher_discount_never_leaves_more(
+      futures.terms,
+      model.outcome(future, lower),
+      waiting.discount(higher, future.delay),
+    )
+    unfold low.statement(number)
+    unfold high.statement(number)
+    prove low.figure(:keeps, low.statement(number)) <= 5 * max_amount
     prove high.figure(:keeps, high.statement(number)) >= -5 * max_amount
   }
 
-  if account == :recovery {
-    the_average_follows(low, high, count, -1, most else max_change)
-  } else if account == :delay {
-    the_average_follows(
-      low,
-      high,
-      count,
-      if futures.yearly_discount == 0 { 0 } else { -max_change },
-      0,
+  the_average_follows(low, high, count, -10 * max_amount, 0)
+}
+
+// Where an estimate stands: at a whole percent of its scale, or none for as it was written.
+spec fn distance_of(estimate: Estimate, percent: Int?) -> Int {
+  require 0 <= (percent else 0) <= estimate.scale.top()
+
+  if percent is some(moved) { estimate.scale.distance(moved) } else { 0 }
+}
+
+spec fn futures_at(futures: Futures, place: Place, percent: Int?) -> Futures {
+  if percent is some(moved) { moved_futures(futures, place, moved) } else { futures }
+}
+
+spec fn action_at(action: Action, percent: Int?) -> Action {
+  if percent is some(moved) { moved_action(action, moved) } else { action }
+}
+
+proof fn the_average_keeps_the_trend(
+  case: Case,
+  sampling: Sampling,
+  estimate: Estimate,
+  lower: Int?,
+  higher: Int?,
+) {
+  require estimate.is_of(case), estimate.place != :discount or waiting.rises_with_the_rate()
+  require 0 <= (lower else 0) <= estimate.scale.top(), 0 <= (higher else 0) <= estimate.scale.top()
+  require distance_of(estimate, lower) <= distance_of(estimate, higher)
+
+  spec futures = futures_of(case, sampling.seed)
+  spec low = futures_at(futures, estimate.place, lower)
+  spec high = futures_at(futures, estimate.place, higher)
+  spec change = distance_of(estimate, higher) - distance_of(estimate, lower)
+
+  claim trend(case, estimate.place)
+    .allows(change, low.average_keeps(sampling.futures), high.average_keeps(sampling.futures))
+
+  if estimate.place is :step(index, at) {
+    spec action = case.stages[index].steps[at].action
+    spec (low_action, high_action) = (action_at(action, lower), action_at(action, higher))
+    prove with_action(futures, index, at, action) == futures
+    prove low == with_action(futures, index, at, low_action)
+    prove high == with_action(futures, index, at, high_action)
+    if action is :add(_, _) {
+      prove moved_action(action, 100) == action
+      a_higher_percent_raises(action, lower else 100, higher else 100)
+    }
+
+    prove change > 0 or low_action == high_action
+    prove raises(low_action, high_action, account_of(action), none)
+    raising_a_line(
+      futures,
+      index,
+      at,
+      low_action,
+      high_action,
+      account_of(action),
+      none,
+      sampling.futures,
     )
+  } else if estimate.place is :odds(index, at) {
+    spec stage = case.stages[index]
+    prove stage.odds.with_item_at(at, stage.odds[at]) == stage.odds
+    prove case.stages.with_item_at(index, stage) == case.stages
+    prove change > 0 or low == high
   } else {
-    the_average_follows(low, high, count, -(most else max_change), 1)
+    a_higher_rate_costs_more(futures, low.yearly_discount, high.yearly_discount, sampling.futures)
   }
 }
 
-const max_change = 10 * max_amount
+// The lead does go the way that `trend` says.
+pub proof fn the_lead_keeps_the_trend(case: Case, sampling: Sampling, estimate: Estimate) {
+  require estimate.is_of(case), estimate.place != :discount or waiting.rises_with_the_rate()
+
+  spec leads = true_leads(case, sampling, estimate)
+  spec kept = trend(case, estimate.place)
+
+  claim kept.is_kept(estimate.scale, leads, true_lead(case, sampling))
+
+  prove every percent in 0..leads.size {
+    kept.allows(estimate.scale.distance(percent), true_lead(case, sampling), leads[percent])
+  } by {
+    unfold true_lead_at(case, sampling, estimate.place, percent)
+    if estimate.scale.distance(percent) >= 0 {
+      the_average_keeps_the_trend(case, sampling, estimate, none, percent)
+    } else {
+      the_average_keeps_the_trend(case, sampling, estimate, percent, none)
+    }
+  }
+
+  prove every from in 0..leads.size {
+    every to in 0..leads.size {
+      kept.allows(
+        estimate.scale.distance(to) - estimate.scale.distance(from),
+        leads[from],
+        leads[to],
+      )
+    }
+  } by {
+    unfold true_lead_at(case, sampling, estimate.place, from)
+    unfold true_lead_at(case, sampling, estimate.place, to)
+    the_average_keeps_the_trend(case, sampling, estimate, min(from, to), max(from, to))
+  }
+}
+
+// At either end of an amount's scale, the lead has moved by no more than the amount has.
+proof fn money_moves_the_lead_no_further(
+  case: Case,
+  sampling: Sampling,
+  index: Size,
+  at: Size,
+  account: Account,
+  range: Range,
+) {
+  require index < case.stages.size, at < case.stages[index].steps.size
+  require case.stages[index].steps[at].action == :add(account, range), account != :delay
+
+  spec lead = true_lead(case, sampling)
+
+  claim -range.high - rounding
+    <= true_lead_at(case, sampling, :step(index, at), 0) - lead
+    <= range.high + rounding
+  claim -2 * range.high - rounding
+    <= true_lead_at(case, sampling, :step(index, at), 300) - lead
+    <= 2 * range.high + rounding
+
+  spec (futures, action) = (futures_of(case, sampling.seed), Action.add(account, range))
+  spec (nothing, tripled) = (moved_action(action, 0), moved_action(action, 300))
+  prove with_action(futures, index, at, action) == futures
+  prove moved_action(action, 100) == action
+  a_higher_percent_raises(action, 100, 300)
+  if tripled is :add(_, high) {
+    prove every rolled: u32 { high.pick(rolled) <= 3 * range.pick(rolled) + 1 } by {
+      picks_follow_their_ranges(high, 3, range, rolled)
+    }
+  }
+
+  raising_a_line(futures, index, at, nothing, action, account, range.high, sampling.futures)
+  raising_a_line(futures, index, at, action, tripled, account, 2 * range.high + 1, sampling.futures)
+  unfold true_lead_at(case, sampling, :step(index, at), 0)
+  unfold true_lead_at(case, sampling, :step(index, at), 300)
+}
+
+// Whether a curve is for this estimate, and all that it knows is true.
+pub spec fn is_true(curve: Curve, case: Case, sampling: Sampling, estimate: Estimate) -> Bool {
+  leads = true_leads(case, sampling, estimate)
+  curve.lead == true_lead(case, sampling)
+    and curve.scale == estimate.scale
+    and curve.trend.is_kept(curve.scale, leads, curve.lead)
+    and curve.bounds(leads)
+}
+
+// Whether `lead` is the true one, for an estimate of this case whose trend can be proved.
+pub spec fn is_fair_start(case: Case, sampling: Sampling, estimate: Estimate, lead: Int) -> Bool {
+  lead == true_lead(case, sampling)
+    and estimate.is_of(case)
+    and (estimate.place != :discount or waiting.rises_with_the_rate())
+}
+
+pub fn first_curve(case: Case, sampling: Sampling, estimate: Estimate, lead: Int) -> Curve {
+  claim if is_fair_start(case, sampling, estimate, lead) {
+    is_true(result, case, sampling, estimate)
+  }
+
+  spec leads = true_leads(case, sampling, estimate)
+  proof if is_fair_start(case, sampling, estimate, lead) {
+    the_lead_keeps_the_trend(case, sampling, estimate)
+    prove every percent in 0..leads.size { unbounded.hold(leads[percent]) } by {
+      unfold true_lead_at(case, sampling, estimate.place, percent)
+      model.averages_are_limited(
+        moved_futures(futures_of(case, sampling.seed), estimate.place, percent),
+        sampling.futures,
+      )
+    }
+  }
+
+  var curve = Curve(lead, estimate.scale, trend(case, estimate.place))
+  :step(stage, at) = estimate.place else return curve
+  :add(account, range) = case.stages[stage].steps[at].action else return curve
+  if account == :delay { return curve }
+
+  proof money_moves_the_lead_no_further(case, sampling, stage, at, account, range)
+  curve.learn(0, Bounds.around(lead, range.high + rounding))
+  curve.learn(
+    estimate.scale.top(),
+    Bounds.around(lead, (units.max_stretch - 1) * range.high + rounding),
+  )
+  curve
+}

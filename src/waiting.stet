@@ -22,6 +22,23 @@ pub proof fn a_longer_wait_never_costs_less(yearly: Rate, shorter: Amount, longe
   claim discount(yearly, shorter) <= discount(yearly, longer)
 }
 
+// This is about `pow`, so it's only tested. The proofs that need it say so.
+pub spec fn rises_with_the_rate() -> Bool {
+  every lower: Rate {
+    every higher: Rate {
+      every tenths: Amount {
+        lower > higher or compounded(lower, tenths) <= compounded(higher, tenths)
+      }
+    }
+  }
+}
+
+pub proof fn a_higher_rate_never_costs_less(lower: Rate, higher: Rate, tenths: Amount) {
+  require lower <= higher, rises_with_the_rate()
+
+  claim discount(lower, tenths) <= discount(higher, tenths)
+}
+
 pub type Discounts { pub readonly yearly: Rate, pub readonly by_delay: List<Discount> }
   claim every tenths, lost in @by_delay { lost == discount(@yearly, tenths) }
 
