@@ -82,3 +82,44 @@ pub fn any_case(size: u8) -> Case {
   for index in 0..count { text.add(any_stage(index, count)) }
   casefile.read(text) catch problem { panic("{problem} in:\n{text}") }
 }
+
+// Within a few cents of a simple part of `scale`, so that totals nearly cancel.
+fn cents_near(scale: Int) -> Int { scale / sim.one_of([1, 1, 2, 3, 4]) + Sim.below(4) }
+
+fn any_hard_step(scale: Int, months: Int) -> Text {
+  dollars = any_range(() => cents_near(scale), exact_dollars)
+  match Sim.below(9) {
+    0 | 1 | 2 => "award {dollars}"
+    3 | 4 => "costs {dollars}"
+    5 => "owe {dollars}"
+    6 => "months {any_range(() => Sim.below(months), drawn => "{drawn}.{drawn % 10}")}"
+    7 => "keep {sim.one_of(["99.99%", "50%", "66 2/3%"])}"
+    else => "cap {exact_dollars(2 * cents_near(scale))}"
+  }
+}
+
+// A case that's hard on rough arithmetic. Its amounts are all of one size, from cents to hundreds
+// of millions, so its futures lie near the bends in the fee rules. It may also repeat one line many
+// times, so that its roundings add up, or last for centuries.
+pub fn any_hard_case() -> Case {
+  (scale, months) = (Sim.below(sim.one_of([20, 1000_00, 300_000_000_00])), sim.one_of([3, 40, 380]))
+  var text = """
+    offer {exact_dollars(cents_near(scale))}
+    fee {sim.one_of(["0%", "33 1/3%", "50%", "99.99%"])}
+    fee is taken {sim.one_of(["before", "after"])} costs
+    uncovered costs fall on the {sim.one_of(["client", "lawyer"])}
+    already advanced {exact_dollars(Sim.below(2) * cents_near(scale))}
+    waiting costs {sim.one_of(["0%", "0.01%", "5%", "100%"])} a year
+    stage s0
+    chance {any_percent()}
+    award {exact_dollars(cents_near(scale))}
+    months {Sim.below(months)}
+
+    """
+  for _ in 0..1 + Sim.below(3) {
+    line = "{any_condition(Sim.below(2))}{any_hard_step(scale, months)}\n"
+    text.add(line.repeat(sim.one_of([1, 1, 1, 8])))
+  }
+
+  casefile.read(text) catch problem { panic("{problem} in:\n{text}") }
+}

@@ -1,6 +1,6 @@
 import sim
 import ./casefile
-import ./generated { any_case }
+import ./generated { any_case, any_hard_case }
 import ./ledger
 import ./summary { Summary }
 import ./tipping { estimates }
@@ -27,6 +27,18 @@ test "the lead is within the bounds that need no playing" (size: u8, seed: u32) 
     for percent in [0, Sim.below(estimate.scale.top()), estimate.scale.top()] {
       known = curve.points[percent]
       expect known.low <= lead_at(case, sampling, estimate.place, percent) <= known.high
+    }
+  }
+}
+
+// The proof that both searches agree takes just this on trust.
+test "every hint holds" (size: u8, seed: u32, futures: u8, is_hard: Bool) {
+  sampling = Sampling { futures: 2 + Int(futures) % 40, seed }
+  case = close_call(if is_hard { any_hard_case() } else { any_case(size % 2) }, sampling)
+  all = estimates(case)
+  for at, hints in rough_hints(case, sampling, all, standing_of(case, sampling), first_look: 8) {
+    for hint in hints.first_items(3) + hints.last_items(2) {
+      expect hint.lead.low <= lead_at(case, sampling, all[at].place, hint.percent) <= hint.lead.high
     }
   }
 }

@@ -1,6 +1,6 @@
 import sim
 import ./casefile
-import ./generated { any_case }
+import ./generated { any_case, any_hard_case }
 import ./tipping { estimates, lead_at }
 import ./trends
 import ./trials { Sampling, average_keeps, offer_statement }
@@ -61,6 +61,15 @@ test "the exact lead is within the bounds" (size: u8, seed: u32, futures: u8) {
     Sim.below(top + 1),
     sim.one_of([0, top]),
   ])
+}
+
+test "it is near the bends, at any size, and after long waits" (seed: u32) {
+  for _ in 0..6 {
+    _ = expect_bounds_hold(any_hard_case(), Sampling { futures: 2, seed }, top => [
+      sim.one_of([Sim.below(top + 1), 99, top / 3 + 1]),
+      sim.one_of([0, top]),
+    ])
+  }
 }
 
 const example: [u8] = embed "../examples/rivera.case"
