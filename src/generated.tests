@@ -111,9 +111,9 @@ pub fn any_hard_case() -> Case {
     already advanced {exact_dollars(Sim.below(2) * cents_near(scale))}
     waiting costs {sim.one_of(["0%", "0.01%", "5%", "100%"])} a year
     stage s0
-    chance {any_percent()}
-    award {exact_dollars(cents_near(scale))}
-    months {Sim.below(months)}
+    chance {sim.one_of(["50%", any_percent()[..]])}
+    {any_condition(Sim.below(2))}award {any_range(() => cents_near(scale), exact_dollars)}
+    {any_condition(Sim.below(2))}months {Sim.below(months)}
 
     """
   for _ in 0..1 + Sim.below(3) {

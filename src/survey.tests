@@ -1,9 +1,9 @@
 import sim
 import ./casefile
 import ./generated { any_case, any_hard_case }
-import ./tipping { estimates, lead_at }
+import ./tipping { estimates, lead_at, moved }
 import ./trends
-import ./trials { Sampling, average_keeps, offer_statement }
+import ./trials { Sampling, Trials, average_keeps, offer_statement }
 
 // Returns the widest of the bounds.
 fn expect_bounds_hold(case: Case, sampling: Sampling, choose: fn(Int) -> List<Int>) -> Int {
@@ -70,6 +70,57 @@ test "it is near the bends, at any size, and after long waits" (seed: u32) {
       sim.one_of([0, top]),
     ])
   }
+}
+
+// What the client keeps in each of the first row's futures.
+fn row_keeps(case: Case, seed: u32) -> List<Int> {
+  var keeps = List<Int>()
+  Trials(case, Sampling { futures: width, seed })
+    .each(0, width, (_, _, statement) => keeps.push(statement.keeps))
+  keeps
+}
+
+// With one row, each place has a sum and a doubt of its own, so no future can borrow another's
+// room.
+fn expect_each_future_within_its_doubt(case: Case, seed: u32) {
+  var findings = Findings {}
+  for estimate in estimates(case) {
+    if estimate.place is :odds(stage, odds) {
+      for goes_up in [false, true] {
+        start = if goes_up { estimate.scale.up_from() } else { estimate.scale.down_from() }
+        findings.sides.push(SideReadings { side: Side { stage, odds, goes_up, start } })
+      }
+    } else if trends.trend(case, estimate.place) != :stays {
+      top = estimate.scale.top()
+      findings.amounts.push(Readings(estimate.place, [sim.one_of([0, 99, top, Sim.below(top)])]))
+    }
+  }
+
+  sketch = Sketch.of(case, seed) else panic("its delays are short")
+  survey = Survey(case, sketch, findings.sides)
+  plan = survey.plan(findings)
+  (sums, written) = (survey.run_part(plan, 0, width).0, row_keeps(case, seed))
+
+  // Each has the row of its moves, which comes just before that of their doubts.
+  var checks = List<(Place, Int, Size)>()
+  for at, readings in findings.amounts {
+    checks.push((readings.place, readings.percents[0], plan.probes[at].first))
+  }
+
+  for at, SideReadings { side, .. } in findings.sides {
+    checks.push((:odds(side.stage, side.odds), side.end(), plan.watches[at].first_sum))
+  }
+
+  for (place, percent, row) in checks {
+    for k, kept in row_keeps(moved(case, place, percent), seed) {
+      expect (F64(kept - written[k]) - sums[row][k]).abs() <= sums[row + 1][k]
+    }
+  }
+}
+
+test "each future's move is within its own doubt" (size: u8, seed: u32) {
+  expect_each_future_within_its_doubt(any_case(size % 3), seed)
+  for _ in 0..8 { expect_each_future_within_its_doubt(any_hard_case(), seed) }
 }
 
 const example: [u8] = embed "../examples/rivera.case"

@@ -155,7 +155,7 @@ pub spec fn true_lead_at(case: Case, sampling: Sampling, place: Place, percent: 
 }
 
 // The case with one estimate moved to `percent` on its scale.
-fn moved(case: Case, place: Place, percent: Int) -> Case {
+pub fn moved(case: Case, place: Place, percent: Int) -> Case {
   claim every seed: u32 {
     futures_of(result, seed) == moved_futures(futures_of(case, seed), place, percent)
   }
