@@ -82,7 +82,7 @@ fn row_keeps(case: Case, seed: u32) -> List<Int> {
 
 // With one row, each place has a sum and a doubt of its own, so no future can borrow another's
 // room.
-fn expect_each_future_within_its_doubt(case: Case, seed: u32) {
+fn expect_each_future_within_its_doubt(case: Case, seed: u32, choose: fn(Int) -> Int) {
   var findings = Findings {}
   for estimate in estimates(case) {
     if estimate.place is :odds(stage, odds) {
@@ -91,8 +91,7 @@ fn expect_each_future_within_its_doubt(case: Case, seed: u32) {
         findings.sides.push(SideReadings { side: Side { stage, odds, goes_up, start } })
       }
     } else if trends.trend(case, estimate.place) != :stays {
-      top = estimate.scale.top()
-      findings.amounts.push(Readings(estimate.place, [sim.one_of([0, 99, top, Sim.below(top)])]))
+      findings.amounts.push(Readings(estimate.place, [choose(estimate.scale.top())]))
     }
   }
 
@@ -118,9 +117,40 @@ fn expect_each_future_within_its_doubt(case: Case, seed: u32) {
   }
 }
 
+fn any_percent(top: Int) -> Int { sim.one_of([0, 99, top, Sim.below(top)]) }
+
 test "each future's move is within its own doubt" (size: u8, seed: u32) {
-  expect_each_future_within_its_doubt(any_case(size % 3), seed)
-  for _ in 0..8 { expect_each_future_within_its_doubt(any_hard_case(), seed) }
+  expect_each_future_within_its_doubt(any_case(size % 3), seed, any_percent)
+  for _ in 0..8 {
+    expect_each_future_within_its_doubt(any_hard_case(), seed, any_percent)
+  }
+}
+
+// An F32 holds these to within a few dollars, so it can't tell which side of the bend it's on.
+test "so it is where a small line decides whether a large award covers its costs" {
+  case = casefile.read("""
+    offer $1
+    fee 0%
+    fee is taken {each("before", "after")} costs
+    uncovered costs fall on the {each("client", "lawyer")}
+    waiting costs 100% a year
+    stage a
+      award $900,000,000 to $900,000,050
+      costs $900,000,000 to $900,000,020
+      costs $0 to $10
+      owe $0 to $10
+      months 24
+    """)
+  expect_each_future_within_its_doubt(case, 1, top => top)
+}
+
+// Each of the small costs is lost in the F32 that holds the large one.
+test "so it is where many roundings all go one way" {
+  case = casefile.read(
+    "offer $1\nfee 0%\nstage a\nchance 50%\nif yes: costs $687,194,767.36\n"
+      + "if yes: costs $40\n".repeat(40)
+  )
+  expect_each_future_within_its_doubt(case, 1, top => top)
 }
 
 const example: [u8] = embed "../examples/rivera.case"
