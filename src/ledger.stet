@@ -211,7 +211,7 @@ pub proof fn advanced_money_counts_the_same_on_both_sides(
 }
 
 // What the client gets of the recovery, before hourly fees and what's owed to the other side.
-spec fn left_of_recovery(statement: Statement) -> Int {
+pub spec fn left_of_recovery(statement: Statement) -> Int {
   statement.recovery - statement.percentage_fee - statement.client_costs
 }
 
