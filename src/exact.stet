@@ -49,7 +49,6 @@ pub inline fn plus(one: F64, other: F64) -> F64 {
     is_exactly(result, sum)
   } by {
     equal_floats_add_alike(one, other, F64(value(one)), F64(value(other)))
-    prove F64(value(one)) + F64(value(other)) == F64(sum)
   }
 
   one + other
@@ -62,7 +61,6 @@ pub inline fn minus(one: F64, other: F64) -> F64 {
     is_exactly(result, difference)
   } by {
     equal_floats_add_alike(one, other, F64(value(one)), F64(value(other)))
-    prove F64(value(one)) - F64(value(other)) == F64(difference)
   }
 
   one - other
@@ -143,7 +141,6 @@ inline fn product(lots: F64, part: F64) -> F64 {
   claim if is_up_to(lots, max_lots) and is_up_to(part, 1_000_000) {
     is_exactly(result, value(lots) * value(part))
   } by {
-    prove lots == F64(value(lots)) and part == F64(value(part))
     prove 0.0 <= lots.mul_add(part, 0.5) <= 1e15
     prove result.to_int() == value(lots) * value(part)
   }
@@ -162,7 +159,6 @@ inline fn small_share(amount: F64, part: F64, out_of: Denominator) -> F64 {
   claim if is_up_to(amount, 2_000_000) and is_up_to(part, 1_000_000) {
     is_exactly(result, value(amount) * value(part) / out_of)
   } by {
-    prove amount == F64(value(amount)) and part == F64(value(part))
     prove 0.0 <= (amount * part).mul_add(1.0 / F64(out_of), 0.5 / F64(out_of)) <= 1e15
     small_shares_are_exact(amount, part, value(amount), value(part), out_of)
   }

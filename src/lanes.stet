@@ -106,18 +106,9 @@ pub fn Script.new(case: Case, seed: u32, discounts: Discounts) -> Script {
     highest(lines(case.stages, case.stages.size, seed), account) <= limit_of(account)
   } by {
     model.lines_add_what_stages_do(case.stages, seed, account)
-    cases account
   }
 
   moves = moves_of(case.stages, seed, steps)
-  prove every lane: Lane {
-    if wiring.fits(lane) and lane.seed == seed {
-      lane.is_routed(moves.map(move => move.set), endings, case.stages)
-    }
-  } by {
-    prove steps.size == model.path(case.stages, case.stages.size, lane.seed, lane.luck).taken.size
-    prove moves.map(move => move.set) == steps
-  }
 
   Script {
     stages: proof_only(case.stages),
@@ -175,11 +166,7 @@ inline fn Block.start(edit self, fee_rate: Rate) {
     every k in 0..width { @sums(row, k) == Sums { fee_rate } }
   }
 
-  for account in 0..5 {
-    invariant every done in 0..account { is_filled(@totals[done], @router.rows, 0) }
-
-    fill(edit @totals[account], @router.rows, 0)
-  }
+  for account in 0..5 { fill(edit @totals[account], @router.rows, 0) }
 
   fill(edit @fee_rate, @router.rows, i32(fee_rate))
 }
@@ -255,7 +242,6 @@ proof fn sums_are_in_range(script: Script, router: Router, row: Int, k: Int, cou
     count,
     lane.luck,
   )
-  prove sums.total(:delay) <= highest(all, :delay) <= limit_of(:delay)
 }
 
 inline fn narrow(edit delay: SmallNumbers, totals: Totals, rows: RowCount) {
@@ -336,7 +322,6 @@ pub simd fn Block.play(edit self, script: Script, first: Size, count: Size) {
   } by {
     sums_are_in_range(script, @router, row, k, script.moves.size)
     sums_are_the_models(script, @router, row, k)
-    prove @is_ready(script, row, k)
   }
 }
 
@@ -375,12 +360,7 @@ pub inline fn Block.close(self, script: Script, row: Int, lane: Int) -> Closing 
     discount: small_to_float(@discount[row][lane]),
   }
 
-  proof if @has_played(script) and at < @count {
-    spec future = script.futures().future(@first + at)
-    lane_has_future(self, script, row, lane)
-    prove totals.matches(model.outcome(future, script.yearly_discount))
-    unfold script.futures().statement(@first + at)
-  }
+  proof if @has_played(script) and at < @count { lane_has_future(self, script, row, lane) }
 
   script.prices.close(totals)
 }
@@ -400,7 +380,6 @@ proof fn lane_has_future(block: Block, script: Script, row: Int, k: Int) {
   }
 
   prove block.has_played_lane(script, row, k)
-  unfold script.futures().future(number)
 }
 
 // A figure's total over the futures in the lanes before the one at `end`.
@@ -420,12 +399,9 @@ pub simd fn Block.total_keeps(self, script: Script) -> Int {
 
     mask = @router.sets[playing][row]
     for k in 0..width {
-      invariant keeps.count == row * width + k
       invariant keeps.so_far == @total_before(script, :keeps, row * width + k)
 
       prove @has_played_lane(script, row, k)
-      spec statement = script.futures().statement(@first + row * width + k)
-      prove script.futures().figure(:keeps, statement).abs() <= max_figure
       keeps.add(k, has_lane(mask, k), @close(script, row, k).keeps)
     }
   }

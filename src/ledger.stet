@@ -275,9 +275,7 @@ pub proof fn a_higher_recovery_adds_no_more_than_itself(
   spec unadvanced = Terms { ..terms, already_advanced: 0 }
   spec low = close(unadvanced, future)
   spec high = close(unadvanced, better)
-  prove 0 <= high.percentage_fee - low.percentage_fee <= higher - future.recovery
   prove high.cost_of_waiting >= low.cost_of_waiting
-  prove close(terms, better).percentage_fee >= close(terms, future).percentage_fee
 }
 
 // Nor do they cost the client more than themselves. The cent is the rounding of the fee.
@@ -312,11 +310,6 @@ pub proof fn higher_bills_never_leave_more(
   spec extra = hourly_fees - future.hourly_fees + owed - future.owed_to_other_side
 
   claim 0 <= close(terms, future).keeps - close(terms, worse).keeps <= extra
-
-  spec unadvanced = Terms { ..terms, already_advanced: 0 }
-  prove 0
-    <= close(unadvanced, future).cost_of_waiting - close(unadvanced, worse).cost_of_waiting
-    <= extra
 }
 
 pub proof fn a_higher_discount_never_leaves_more(terms: Terms, future: Outcome, higher: Discount) {

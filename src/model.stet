@@ -355,10 +355,6 @@ pub proof fn lines_follow_on(
   claim start.after_all(all, taken, all.size, luck)
     == halfway.after_all(more, more_taken, more.size, luck)
 
-  prove every count in 0..first.size + 1 {
-    start.after_all(all, taken, count, luck) == start.after_all(first, first_taken, count, luck)
-  }
-
   prove every count in 0..more.size + 1 {
     start.after_all(all, taken, first.size + count, luck)
       == halfway.after_all(more, more_taken, count, luck)

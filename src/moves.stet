@@ -61,10 +61,6 @@ inline fn add_to_row(
 
   var first = [u32(0); width], larger = [u32(0); width], smaller = [u32(0); width]
   for k in 0..width {
-    invariant every done in 0..k {
-      (first[done], larger[done], smaller[done]) == dice.fractions(die, luck[done])
-    }
-
     (first[k], larger[k], smaller[k]) = dice.fractions(die, luck[k])
   }
 

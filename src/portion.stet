@@ -33,14 +33,12 @@ pub inline fn Portion.of(self, amount: Int) -> Int {
   proof if 0 <= amount <= max_amount {
     spec left = (@rate << low_bits) % certain
     spec rest = Int(high) * left + Int(low) * @rate
-    prove amount == (Int(high) << low_bits) + Int(low) and high < 1_500_000 and low < 1 << low_bits
     prove amount * @rate == Int(high) * Int(@high_whole) * certain + rest
-    prove @high_fraction <= 1 << point and @low_fraction <= 1 << point
-    prove fractions == high * @high_fraction + low * @low_fraction
     prove 0 <= Int(high) * (Int(@high_fraction) * certain - (left << point)) <= Int(high) * certain
     prove 0 <= Int(low) * (Int(@low_fraction) * certain - (@rate << point)) <= Int(low) * certain
+
+    // Rounding the fractions up adds too little to reach the next whole number.
     prove 0 <= Int(fractions) * certain - (rest << point) < 1 << point
-    prove fractions >> point == rest / certain
   }
 
   Int.wrap(high *% u64(@high_whole) +% (fractions >> point))

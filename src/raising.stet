@@ -69,7 +69,6 @@ proof fn a_stage_leads_alike(
   claim way.through(one, index, seed, luck) == way.through(other, index, seed, luck)
 
   unfold way.through(one, index, seed, luck)
-  unfold way.through(other, index, seed, luck)
 }
 
 // Where a step is among all of a case's lines.
@@ -109,12 +108,6 @@ proof fn a_step_keeps_the_gap(
   require is_raised(lower, higher, account, most), lower.recovery >= 0
 
   claim is_raised(lower.after(action, rolled), higher.after(action, rolled), account, most)
-
-  if action is :keep(rate) {
-    prove 0
-      <= higher.recovery * rate - lower.recovery * rate
-      <= (higher.recovery - lower.recovery) * units.certain
-  }
 }
 
 proof fn one_total_rises(
@@ -190,8 +183,6 @@ proof fn a_future_follows(
 
   spec (low, high) = (lower.future(number), higher.future(number))
   spec outcome = model.outcome(low, lower.yearly_discount)
-  unfold lower.statement(number)
-  unfold higher.statement(number)
   if account == :recovery {
     ledger.a_higher_recovery_never_leaves_less(lower.terms, outcome, high.recovery)
     ledger.a_higher_recovery_adds_no_more_than_itself(lower.terms, outcome, high.recovery)
@@ -271,22 +262,6 @@ proof fn a_future_is_raised(
     taken.size,
     luck,
   )
-  prove is_raised(
-    model.sums(low.stages, size, futures.fee_rate, seed, luck),
-    model.sums(high.stages, size, futures.fee_rate, seed, luck),
-    account,
-    most,
-  )
-  prove is_raised(
-    model.sums_in(low.future(number)),
-    model.sums_in(high.future(number)),
-    account,
-    most,
-  ) by {
-    unfold low.future(number)
-    unfold high.future(number)
-    cases account
-  }
 
   a_future_follows(low, high, account, most, number)
 }
@@ -322,8 +297,6 @@ pub proof fn raising_a_line(
       and -max_change <= change <= max_change
   } by {
     a_future_is_raised(futures, index, at, lower, higher, account, most, number)
-    prove low.figure(:keeps, low.statement(number)) >= -5 * max_amount
-    prove high.figure(:keeps, high.statement(number)) >= -5 * max_amount
   }
 
   if account == :recovery {

@@ -52,6 +52,7 @@ fn hinted_curve(
 
   var curve = first_curve(case, sampling, estimate, lead)
   for hint in hints {
+    // A true hint can't teach it anything false.
     invariant if is_sound { is_true(curve, case, sampling, estimate) }
 
     curve.learn(hint.percent, hint.lead)

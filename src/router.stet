@@ -71,12 +71,7 @@ inline fn Wiring.roll(self, edit sets: [Lanes], luck: Luck, rows: RowCount, seed
   claim every set in 0..min(playing + 1, sets.size) { sets[set] == (old sets)[set] }
 
   var rolls = [[u32(0); width]; max_rows], rolled_stage = -1
-  for at, threshold in @thresholds {
-    invariant every done in 0..at {
-      @thresholds[done].set < sets.size
-        and @thresholds[done].is_made(sets[@thresholds[done].set], luck, rows, seed)
-    }
-
+  for threshold in @thresholds {
     invariant rolled_stage == -1
       or are_rolls(rolls, dice.question_die(seed, rolled_stage), luck, rows)
 
@@ -151,4 +146,21 @@ pub simd fn Router.run(edit self, wiring: Wiring, seed: u32, first: Size, count:
   @sets[playing] = deal(edit @luck, first, count)
   wiring.roll(edit @sets, @luck, @rows, seed)
   wiring.run_gates(edit @sets)
+
+  // No gate writes over a set that was dealt or rolled.
+  prove every threshold in wiring.thresholds {
+    threshold.set < @sets.size and threshold.is_made(@sets[threshold.set], @luck, @rows, seed)
+  }
+
+  // What's true of whole masks is then true of each lane.
+  prove every row in 0..@rows {
+    every k in 0..width { wiring.fits(@lane(seed, row, k)) }
+  } by {
+    spec lane = @lane(seed, row, k)
+    prove not lane.has(nobody) and lane.has(everybody)
+    prove every gate, set in wiring.gates { lane.has(set) == lane.passes_gate(gate) }
+    prove every threshold in wiring.thresholds {
+      lane.has(threshold.set) == (lane.roll(threshold.stage) <= threshold.highest_yes)
+    }
+  }
 }

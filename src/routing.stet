@@ -32,15 +32,7 @@ fn Wiring.passing(edit self, condition: Condition, lanes: SetId, answered_yes: [
   }
 
   var left = lanes
-  for at, test in condition {
-    invariant every lane: Lane {
-      if @fits(lane) {
-        (old self).fits(lane)
-          and lane.has(left)
-            == (lane.has(lanes) and passes(condition[..at], lane.among(answered_yes)))
-      }
-    }
-
+  for test in condition {
     yes = answered_yes[test.stage]
     left = if test.wants_yes { @both(left, yes) } else { @without(left, yes) }
   }
@@ -100,14 +92,6 @@ fn Wiring.taking(edit self, stage: Stage, here: SetId, answered_yes: [SetId]) ->
   var sets = List<SetId>()
   for count, step in stage.steps {
     invariant sets.size == count
-    invariant every lane: Lane {
-      if @fits(lane) {
-        (old self).fits(lane) and every at in 0..count {
-          lane.has(sets[at])
-            == (lane.has(here) and passes(stage.steps[at].when, lane.among(answered_yes)))
-        }
-      }
-    }
 
     sets.push(@passing(step.when, here, answered_yes))
   }
@@ -243,14 +227,10 @@ fn Wiring.route_stage(
     }
   } by {
     spec onward = way.through(stage, index, lane.seed, lane.luck)
-    unfold way.through(stage, index, lane.seed, lane.luck)
     prove (old arrivals).at(:stage(index)) == here
-    prove lane.has(here) == (lane.has(playing) and way.next == :stage(index))
     prove if lane.has(playing) { lane.among((old route).answered_yes) == way.answers }
-    prove lane.mirrors(route.answered_yes, onward.answers)
     prove if lane.has(playing) { lane.among(route.answered_yes) == onward.answers }
     prove lane.mirrors(route.steps, onward.taken)
-    prove onward.next.is_from(index + 1)
     prove lane.is_sent_to(onward.next, index + 1, arrivals)
   }
 }
@@ -285,10 +265,6 @@ pub fn Wiring.route(edit self, case: Case, flipped: Size? = none) -> Route {
   prove every lane: Lane {
     if flipped is none and @fits(lane) { lane.is_routed(route.steps, route.endings, case.stages) }
   } by {
-    spec next = path(case.stages, case.stages.size, lane.seed, lane.luck).next
-    prove not lane.has(nobody)
-    prove lane.has(arrivals.at(next)) == lane.has(playing)
-    prove arrivals.stages.size == case.stages.size + 1
     prove every at in 1..route.endings.size { route.endings[at] == arrivals.at(:ending(at)) }
     prove route.endings[last_ending] == arrivals.at(:stage(case.stages.size))
   }

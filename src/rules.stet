@@ -21,10 +21,6 @@ pub proof fn an_ended_case_incurs_nothing(futures: Futures, count: Size, number:
   }
 
   spec (stages, seed, luck) = (futures.stages, futures.seed, dice.luck(u32.wrap(number)))
-  unfold futures.future(number)
-  unfold early.future(number)
-  unfold futures.statement(number)
-  unfold early.statement(number)
   prove every done in 0..count + 1 {
     path(early.stages, done, seed, luck) == path(stages, done, seed, luck)
       and lines(early.stages, done, seed) == lines(stages, done, seed)
@@ -51,7 +47,6 @@ proof fn ended_futures_stand_still(futures: Futures, count: Size, later: Size, l
       (lines_of(stages[index], index, seed), stages[index].steps.map(_ => false))
     spec before = sums(stages, index, futures.fee_rate, seed, luck)
     ended_futures_stand_still(futures, count, index, luck)
-    unfold way.through(stages[index], index, seed, luck)
     prove path(stages, later, seed, luck).taken == way.taken + skipped
     model.lines_follow_on(
       Sums { fee_rate: futures.fee_rate },
@@ -65,19 +60,6 @@ proof fn ended_futures_stand_still(futures: Futures, count: Size, later: Size, l
   }
 }
 
-proof fn terms_only_change_the_closing(futures: Futures, terms: Terms, number: Int) {
-  spec other = Futures { ..futures, terms }
-  spec outcome = model.outcome(futures.future(number), futures.yearly_discount)
-
-  claim futures.statement(number) == ledger.close(futures.terms, outcome)
-  claim other.statement(number) == ledger.close(terms, outcome)
-
-  unfold futures.future(number)
-  unfold other.future(number)
-  unfold futures.statement(number)
-  unfold other.statement(number)
-}
-
 // What the client has already paid never moves the comparison.
 pub proof fn paid_money_leaves_the_lead_alone(case: Case, sampling: Sampling) {
   spec unpaid = Case { ..case, terms: Terms { ..case.terms, already_paid: 0 } }
@@ -86,11 +68,6 @@ pub proof fn paid_money_leaves_the_lead_alone(case: Case, sampling: Sampling) {
 
   spec (futures, paid) = (futures_of(case, sampling.seed), case.terms.already_paid)
   spec unpaid_futures = futures_of(unpaid, sampling.seed)
-  prove every number in 0..sampling.futures {
-    unpaid_futures.statement(number).keeps - futures.statement(number).keeps == paid
-  } by {
-    terms_only_change_the_closing(futures, unpaid.terms, number)
-  }
 
   the_average_follows(futures, unpaid_futures, sampling.futures, paid, paid)
 }
@@ -117,7 +94,6 @@ pub proof fn a_repaid_advance_leaves_the_lead_alone(case: Case, sampling: Sampli
       <= fresh.statement(number).keeps - futures.statement(number).keeps
       <= offer_change + 1
   } by {
-    terms_only_change_the_closing(futures, unadvanced.terms, number)
     ledger.a_repaid_advance_leaves_the_gap_alone(
       case.terms,
       case.offer,

@@ -156,14 +156,6 @@ inline fn BlockSums.add(
   proved require is_exactly(affordable, script.affordable_loss else max_figure)
   claim @covers(block, script, at + 1)
 
-  spec futures = script.futures()
-  spec statement = futures.statement(block.first + at)
-  prove every figure: Figure {
-    block.total_before(script, figure, at + 1)
-      == block.total_before(script, figure, at)
-        + if is_playing { futures.figure(figure, statement) } else { 0 }
-  }
-
   closed = block.close(script, row, k)
   is_paying = exact.is_above(closed.left_to_pay, to_float(0))
   is_too_much = exact.is_above(closed.left_to_pay, affordable)
@@ -305,9 +297,6 @@ fn Tally.average(self, futures: Int) -> Breakdown {
   for at in 0..deduction_count {
     invariant balance == @recovery - @deductions[..at].sum() and is_average(keeps, balance, futures)
     invariant keeps == recovery - lines[..at].sum()
-    invariant every done in 0..at {
-      -futures < lines[done] * futures - @deductions[done] < futures
-    }
 
     balance -= @deductions[at]
     left = average(balance, futures)
@@ -345,6 +334,7 @@ fn play_batch(run: Trials, first: Size, edit keeps: [Int]) -> Tally {
 
   var tally = Tally(run.case)
   run.each(first, keeps.size, (at, future, statement) => {
+    // Every future before this one has been counted.
     invariant tally.covers(futures, first, first + at)
 
     tally.add(run.case, future, statement)
@@ -365,7 +355,6 @@ fn play_and_sort(run: Trials, futures: Size) -> (Tally, Sorted) {
     play_batch(run, bounds[batch], edit part)
   })
 
-  prove tallies.size == bounds.size - 1
   prove every at, batch in tallies {
     batch.covers(run.script.futures(), bounds[at], bounds[at + 1])
   }

@@ -228,10 +228,7 @@ fn search(
     }
 
     percent = guess.clamp(min(near, far) + 1, max(near, far) - 1)
-    prove percent == turns.next_try(near, near_lead, far, far_lead, tries) by {
-      cases near < far
-      cases near_lead > 0
-    }
+    prove percent == turns.next_try(near, near_lead, far, far_lead, tries)
 
     moved_lead = lead_at(case, sampling, estimate.place, percent)
     if reverses(lead, moved_lead) {

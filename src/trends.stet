@@ -51,7 +51,6 @@ proof fn picks_follow_their_ranges(range: Range, factor: Int, other: Range, roll
   prove low_gap * (whole - larger) >= 0
     and likely_gap * (larger - smaller) >= 0
     and high_gap * smaller >= 0
-  cases factor == 1
 }
 
 // The account that a step's estimate raises.
@@ -65,13 +64,8 @@ proof fn a_higher_percent_raises(action: Action, lower: Int, higher: Int) {
   claim raises(moved_action(action, lower), moved_action(action, higher), account_of(action), none)
 
   if action is :add(_, range) {
-    prove every amount: units.Amount { amount_at(amount, lower) <= amount_at(amount, higher) } by {
-      prove amount * lower <= amount * higher
-    }
-
     if moved_action(action, lower) is :add(_, low)
         and moved_action(action, higher) is :add(_, high) {
-      prove is_at_most(low, 1, high)
       prove every rolled: u32 { low.pick(rolled) <= high.pick(rolled) } by {
         picks_follow_their_ranges(low, 1, high, rolled)
       }
@@ -91,10 +85,6 @@ proof fn a_higher_rate_costs_more(futures: Futures, lower: Rate, higher: Rate, c
     -10 * max_amount <= high.statement(number).keeps - low.statement(number).keeps <= 0
   } by {
     spec future = low.future(number)
-    prove high.future(number) == future by {
-      unfold low.future(number)
-      unfold high.future(number)
-    }
 
     waiting.a_higher_rate_never_costs_less(lower, higher, future.delay)
     ledger.a_higher_discount_never_leaves_more(
@@ -102,10 +92,6 @@ proof fn a_higher_rate_costs_more(futures: Futures, lower: Rate, higher: Rate, c
       model.outcome(future, lower),
       waiting.discount(higher, future.delay),
     )
-    unfold low.statement(number)
-    unfold high.statement(number)
-    prove low.figure(:keeps, low.statement(number)) <= 5 * max_amount
-    prove high.figure(:keeps, high.statement(number)) >= -5 * max_amount
   }
 
   the_average_follows(low, high, count, -10 * max_amount, 0)
@@ -150,14 +136,12 @@ proof fn the_average_keeps_the_trend(
     spec (low_action, high_action) = (action_at(action, lower), action_at(action, higher))
     prove with_action(futures, index, at, action) == futures
     prove low == with_action(futures, index, at, low_action)
-    prove high == with_action(futures, index, at, high_action)
     if action is :add(_, _) {
       prove moved_action(action, 100) == action
       a_higher_percent_raises(action, lower else 100, higher else 100)
     }
 
     prove change > 0 or low_action == high_action
-    prove raises(low_action, high_action, account_of(action), none)
     raising_a_line(
       futures,
       index,
@@ -168,12 +152,7 @@ proof fn the_average_keeps_the_trend(
       none,
       sampling.futures,
     )
-  } else if estimate.place is :odds(index, at) {
-    spec stage = case.stages[index]
-    prove stage.odds.with_item_at(at, stage.odds[at]) == stage.odds
-    prove case.stages.with_item_at(index, stage) == case.stages
-    prove change > 0 or low == high
-  } else {
+  } else if estimate.place == :discount {
     a_higher_rate_costs_more(futures, low.yearly_discount, high.yearly_discount, sampling.futures)
   }
 }
@@ -190,7 +169,6 @@ pub proof fn the_lead_keeps_the_trend(case: Case, sampling: Sampling, estimate: 
   prove every percent in 0..leads.size {
     kept.allows(estimate.scale.distance(percent), true_lead(case, sampling), leads[percent])
   } by {
-    unfold true_lead_at(case, sampling, estimate.place, percent)
     if estimate.scale.distance(percent) >= 0 {
       the_average_keeps_the_trend(case, sampling, estimate, none, percent)
     } else {
@@ -207,8 +185,6 @@ pub proof fn the_lead_keeps_the_trend(case: Case, sampling: Sampling, estimate: 
       )
     }
   } by {
-    unfold true_lead_at(case, sampling, estimate.place, from)
-    unfold true_lead_at(case, sampling, estimate.place, to)
     the_average_keeps_the_trend(case, sampling, estimate, min(from, to), max(from, to))
   }
 }
@@ -237,7 +213,6 @@ proof fn money_moves_the_lead_no_further(
   spec (futures, action) = (futures_of(case, sampling.seed), Action.add(account, range))
   spec (nothing, tripled) = (moved_action(action, 0), moved_action(action, 300))
   prove with_action(futures, index, at, action) == futures
-  prove moved_action(action, 100) == action
   a_higher_percent_raises(action, 100, 300)
   if tripled is :add(_, high) {
     prove every rolled: u32 { high.pick(rolled) <= 3 * range.pick(rolled) + 1 } by {
@@ -247,8 +222,6 @@ proof fn money_moves_the_lead_no_further(
 
   raising_a_line(futures, index, at, nothing, action, account, range.high, sampling.futures)
   raising_a_line(futures, index, at, action, tripled, account, 2 * range.high + 1, sampling.futures)
-  unfold true_lead_at(case, sampling, :step(index, at), 0)
-  unfold true_lead_at(case, sampling, :step(index, at), 300)
 }
 
 // Whether a curve is for this estimate, and all that it knows is true.

@@ -51,8 +51,6 @@ pub fn part_bounds(first: Size, end: Size) -> List<Size> {
   size = blocks.ceil_div(usual_parts).clamp(min_part_blocks, max_part_blocks) * block_size
   var bounds: List<Size> = [first]
   while bounds[bounds.size - 1] < end {
-    invariant bounds.size > 0 and bounds[0] == first and bounds[bounds.size - 1] <= end
-    invariant every at in 1..bounds.size { bounds[at - 1] <= bounds[at] }
     decreases end - bounds[bounds.size - 1]
 
     bounds.push(min(bounds[bounds.size - 1] + size, end))
@@ -102,7 +100,6 @@ inline fn Trials.close(self, future: Future) -> Statement {
 fn Trials.follow(self, number: Size) -> Future {
   claim result == @script.futures().future(number)
 
-  proof unfold @script.futures().future(number)
   plain.follow(@case.stages, @case.fee_rate, @sampling.seed, u32(number))
 }
 
@@ -160,8 +157,6 @@ pub fn lanes_match_plain(
   (in_lane, closed) =
     (block.future(run.script, at), block.close(run.script, at / width, at % width))
   statement = run.close(future)
-  proof unfold run.script.futures().future(first + at)
-  proof unfold run.script.futures().statement(first + at)
   proof_only(in_lane == future and closed.matches(statement))
 }
 
@@ -190,8 +185,6 @@ fn Trials.total_keeps(self, first: Size, end: Size) -> i128 {
     :lanes => {
       var block = Block(@script), start = first
       while start < end {
-        invariant total == futures.total_from(:keeps, first, start)
-
         count = min(block_size, end - start)
         block.play(@script, start, count)
         total += block.total_keeps(@script)

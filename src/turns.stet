@@ -27,11 +27,7 @@ pub proof fn crossings_are_ordered(
   claim crossing(steps, near, far) <= crossing(steps, larger_near, smaller_far)
 
   spec along = steps * near / (near + far)
-  prove 0 <= along <= steps
   prove along * far <= (steps - along) * near
-  prove along * smaller_far <= along * far
-  prove (steps - along) * near <= (steps - along) * larger_near
-  prove along * (larger_near + smaller_far) <= steps * larger_near
 }
 
 pub spec fn next_try(near: Int, near_lead: Int, far: Int, far_lead: Int, tries: Int) -> Int {

@@ -48,8 +48,6 @@ pub fn Discounts.new(yearly: Rate, longest: Amount) -> Discounts {
   var by_delay: List<Discount> = List.filled(longest + 1, 0)
   if yearly == 0 { return Discounts { yearly, by_delay } }
   for tenths in 1..longest + 1 {
-    invariant every done in 0..tenths { by_delay[done] == discount(yearly, done) }
-
     by_delay[tenths] = max(by_delay[tenths - 1], compounded(yearly, tenths))
   }
 
