@@ -11,6 +11,7 @@ import ./tipping {
   true_leads, with_action,
 }
 import ./trials { Sampling }
+import ./turns { is_reversed, nearest_turn, size_of }
 import ./units { Rate, max_amount, max_written }
 import ./waiting
 
@@ -187,6 +188,30 @@ pub proof fn the_lead_keeps_the_trend(case: Case, sampling: Sampling, estimate: 
   } by {
     the_average_keeps_the_trend(case, sampling, estimate, min(from, to), max(from, to))
   }
+}
+
+// So except for a chance, a change that's smaller than the tipping point, or any change if there is
+// none, can only reverse the comparison by a rounding.
+pub proof fn no_smaller_change_reverses_it(case: Case, sampling: Sampling, estimate: Estimate) {
+  require estimate.is_of(case), estimate.place is not :odds(_, _)
+  require estimate.place != :discount or waiting.rises_with_the_rate()
+
+  spec leads = true_leads(case, sampling, estimate)
+  spec lead = true_lead(case, sampling)
+  spec scale = estimate.scale
+
+  claim every percent, moved_lead in leads {
+    is_nearer = if nearest_turn(leads, lead, scale) is some(point) {
+      size_of(scale.distance(percent)) < size_of(scale.distance(point))
+    } else {
+      true
+    }
+
+    if is_nearer and is_reversed(lead, moved_lead) { size_of(moved_lead) <= 3 }
+  }
+
+  the_lead_keeps_the_trend(case, sampling, estimate)
+  turns.a_tipping_point_is_the_smallest_lasting_reversal(leads, lead, scale)
 }
 
 // At either end of an amount's scale, the lead has moved by no more than the amount has.
