@@ -99,44 +99,70 @@ the lines that name it move together.
 
 ## What's proved, and what's tested
 
-The proofs about closing statements and reversals are of the plain version, which `--plain` runs and
-which always closes the offer's books. The usual, fast version closes the futures' books and finds
-the reversals with code of its own. That it gives the same answers is only tested.
+The proofs start from a case that has been read, and end at the figures that are handed over to be
+printed. Except where it says otherwise, they cover both the usual, fast version and `--plain`. They
+are about runs that finish, and don't rule out a crash.
 
-Proved, for every input:
-- In each closing statement, the client's share, the fees, the costs and what's owed or already paid
-  add up to the recovery, to the cent. Every cent of costs falls on the client or the lawyer.
+**Proved of the futures**
+- Each lane gives just what the plain version does for that future: the same totals, fee rate and
+  ending, and the same closing statement to the cent.
+- A future that has reached an `end` is unchanged by any later stages, and so is its statement.
+- Each of a future's totals reaches its own field of its statement, and the statement uses the
+  discount for that future's delay.
+- An amount that's picked is inside its range.
+- No wait, or no yearly rate, gives no discount, and a longer wait never gives a smaller one.
+- An amount line is only accepted if no future could meet both its condition and that of a way out
+  already read in its stage. That lines are read in order, and that the rest are accepted, is only
+  tested.
+
+**Proved of each closing statement**
+- The client's share, the fees, the costs and what's owed or already paid add up to the recovery, to
+  the cent. Every cent of costs falls on the client or the lawyer.
 - The percentage fee is the given rate of the agreed base, rounded down to a cent. A client whose
   lawyer bears uncovered costs never pays costs or that fee out of pocket.
 - What the client has already paid lowers the offer's statement and any future's by just that
   amount. So do advanced costs, if the client owes them regardless and the fee is before costs.
 - A statement's cost of waiting is what it would be with nothing advanced. The one exception is that
   if the lawyer bears uncovered costs, it's at most what her percentage and the repaid costs leave.
-- If the offer and a future have the same fee rate, and each leaves the client something after the
-  fee, the costs and the wait, then advanced costs change the gap between them by a cent at most.
-  That the gap to the average moves by two cents at most is only tested.
-- A higher recovery never leaves the client with less, beyond a cent, all else being equal.
-- In the plain version, a future that has reached an `end` is unchanged by any later stages.
-- An amount line is only accepted if no future could meet both its condition and that of a way out
-  already read in its stage. That lines are read in order, and that the rest are accepted, is only
-  tested.
+- All else being equal, a higher recovery never leaves the client with less, beyond a cent. Higher
+  costs never leave more, beyond a cent, and higher bills or a longer wait never leave more at all.
+
+**Proved of the comparison**
+- The average recovery and the average that the client keeps are those of all the futures, to the
+  nearest cent. Each line between them is within a cent of its own average, and the lines add up.
+- The counts of futures with a bill, and with one that the client can't afford, are exact.
+- What the client has already paid doesn't move the gap between settling and the average.
+- If the offer and every future have the same fee rate, and each leaves the client something after
+  the fee, the costs and the wait, then advanced costs move that gap by a cent at most.
 - The break-even search finds the least offer that leaves the client with a given amount.
-- An amount that the plain version picks is inside its range.
-- A change that the plain search gives as reversing the comparison does reverse the simulated
-  average. Making that change to the case, and its being the smallest, are only tested.
 
-Only tested:
-- The lanes match the plain version, future by future and to the cent, on generated cases and in
-  the built program. So it's only tested that a lane which has ended incurs nothing more, and that
-  its statement adds up.
-- The fast version's spread, reversals and CSV rows match the plain version's, and the bounds that
-  its search relies on hold.
-- Reading a case, the quality of the random numbers, how a delay and a yearly rate become a
-  discount, the averages and spread, and what's printed. One linked case is compared with its
-  decision tree, worked by hand.
+**Proved of the reversals**
+- Trying a move changes that one estimate, and plays the same futures.
+- With `--plain`, a change that's given as reversing the comparison does reverse the simulated
+  average. A smaller change, or any change to an estimate that's listed as not reversing it, can
+  only reverse it if a larger one in the same direction undoes that.
+- For an amount, a share or the cost of waiting, such a change leaves the two sides within three
+  cents of a tie. Each of these moves the average in the direction that the fast search assumes.
+- **The fast search finds the same changes only if its rough bounds hold, and that's only tested.**
+  Those are the survey's bounds, and the limit on what a longer delay can cost. Given them, the rest
+  of the search is proved. So `--plain` is the way to confirm a reversal that a decision rests on.
+- For the estimate of the cost of waiting, the last two points also take it that a higher yearly
+  rate never gives a smaller discount, which is only tested.
 
-That a future's totals stay in range is checked as the program runs: by the plain version for each
-future, and by the lanes for the case's highest amounts, before they play.
+**Only tested**
+- The rough bounds: for single futures and for whole runs, on generated cases and on ones that are
+  hard for them, and by comparing the built program's two versions on generated close calls.
+- That a discount is the compounded one to the nearest millionth. The proofs can't see inside `pow`.
+- The spread and the sampling error, the largest bill, the table of endings and the average delay.
+  The fast version's are compared with the plain version's.
+- Reading a case, listing all of its estimates, and all that's printed, including the CSV rows.
+- The quality of the random numbers, and the shape of a range's distribution. Both versions and the
+  proofs share the same dice. One linked case is compared with its decision tree, worked by hand.
+
+**Checked as the program runs**
+- A future's totals stay in range. The plain version checks each future, and the lanes check the
+  case's highest amounts before they play, and that every way out leads onward.
+- Whenever the fast search plays a move exactly, the result is inside the bounds that it had.
 
 ## Speed
 
@@ -145,7 +171,7 @@ future, and by the lanes for the case's highest amounts, before they play.
 1. **Exactly,** for its figures. It holds on to just the futures near each percentile.
 2. **Roughly,** with every estimate moved at once, and with a bound on the error. That nearly always
    shows at which percent each one reverses the comparison. Where it doesn't, the case is played
-   exactly with that one move, so the answer is always the plain version's.
+   exactly with that one move.
 
 These are seconds of CPU with AVX-512, shared among the cores, on a busy machine. With AVX2 they're
 up to twice that. The ten-stage case is [okafor.case](test/okafor.case), with an offer of $119,629,
