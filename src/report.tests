@@ -67,3 +67,9 @@ test "estimates are listed by how little they have to move" {
   expect words_of("offer $699\n{stages}").contains("as much: line 5 a: owe $1 About")
   expect words_of("offer $9,000\n{stages}").contains("No estimate could by itself.")
 }
+
+test "a cost of waiting that's written as 0% is an estimate like any other" {
+  // At 1% a year, $100,000 in three years is worth $97,059.
+  text = "offer $99,000\nfee 0%\nwaiting costs 0% a year\nstage trial\nmonths 36\naward $100,000"
+  expect words_of(text).contains("up to 1% line 3 waiting costs 0% a year")
+}
