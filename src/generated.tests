@@ -65,7 +65,7 @@ fn any_stage(index: Int, count: Int) -> Text {
   text
 }
 
-pub fn any_case(size: u8) -> Case {
+pub fn any_case_text(size: u8) -> Text {
   var text = """
     offer {exact_dollars(any_cents())}
     fee {any_percent()}
@@ -80,6 +80,11 @@ pub fn any_case(size: u8) -> Case {
     """
   count = 1 + Int(size) % 8
   for index in 0..count { text.add(any_stage(index, count)) }
+  text
+}
+
+pub fn any_case(size: u8) -> Case {
+  text = any_case_text(size)
   casefile.read(text) catch problem { panic("{problem} in:\n{text}") }
 }
 

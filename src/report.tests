@@ -1,4 +1,5 @@
 import ./casefile
+import ./generated { any_case_text }
 import ./plain
 
 // The report with each run of spaces and line breaks as one space.
@@ -72,4 +73,20 @@ test "a cost of waiting that's written as 0% is an estimate like any other" {
   // At 1% a year, $100,000 in three years is worth $97,059.
   text = "offer $99,000\nfee 0%\nwaiting costs 0% a year\nstage trial\nmonths 36\naward $100,000"
   expect words_of(text).contains("up to 1% line 3 waiting costs 0% a year")
+}
+
+const estimate_words: List<Text> = ["chance", "costs", "hours", "months", "award", "keep", "owe"]
+
+// This goes by the file's own text, and not by the case that was read from it.
+fn states_an_estimate(line: Str) -> Bool {
+  said = (line.cut(':').1 else line).trim()
+  said.starts_with("waiting costs") or estimate_words.any(word => said.starts_with("{word} "))
+}
+
+test "every estimate in the file is listed once, and no fact is" (size: u8) {
+  text = any_case_text(size % 2)
+  words = words_of(text, futures: 2)
+  for index, line in text.lines() {
+    expect (line, words.count(" line {index + 1} ")) == (line, Int(states_an_estimate(line)))
+  }
 }
