@@ -40,6 +40,7 @@
 - Estimates are moved one at a time, by whole percents: a rate from 0% to 100%, and a whole range
   from nothing to three times what was written. One that doesn't reverse the comparison at either
   end is listed as not reversing it. The offer, fees, caps and spent money are facts and don't move.
+  The cost of waiting is an estimate if the case has a line for it, even one that says 0%.
 - The search for a reversal gives a percent that reverses the comparison, next to one that doesn't.
   If luck or rounding makes the comparison swing back and forth, that may not be the nearest one.
 - A case is refused if it has a stage that nothing leads to, or a chance or an exit below one that

@@ -186,7 +186,8 @@ which 42 of its 46 estimates reverse.
 | `--csv` on ten stages, to /dev/null | 10 million | 0.6 s | 12 MB |
 
 Some unusual cases lose a shortcut, but not an answer:
-- If waiting has a cost and one line's months reach 91 years, every move is played exactly.
+- If the case has `waiting costs` and one line's months reach 91 years, every move is played
+  exactly.
 - If the first few thousand futures mislead it about the spread, or the amounts are so large that
   the sampling error's last cent is in doubt, the report sorts all of the futures, at 8 bytes each.
 - If an ending's name is over 60 bytes or so, or starts with a symbol, `--csv` writes its rows the

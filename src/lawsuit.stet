@@ -63,10 +63,13 @@ pub data Case {
   terms: Terms = Terms {},
   affordable_loss: Amount? = none,
   yearly_discount: Rate = 0,
-  discount_source: Source = Source {},
+  discount_source: Source? = none,  // none if the case has no line on waiting
   stages: List<Stage> = [],
   endings: List<Text> = [""],
 }
+
+// Whether delays can cost anything, as the case was written or once its rate of 0% is moved.
+pub fn Case.prices_waiting(self) -> Bool { @yearly_discount > 0 or @discount_source is not none }
 
 // Whether every exit goes to a later stage or to an ending of its own.
 pub fn Case.leads_onward(self) -> Bool {

@@ -184,7 +184,7 @@ pub fn Sketch.of(case: Case, seed: u32) -> Sketch? {
       }
 
       match step.action {
-        :add(:delay, _) if case.yearly_discount == 0 => {}
+        :add(:delay, _) if not case.prices_waiting() => {}
         :add(:delay, range) => {
           if range.high * max_stretch > max_wait { return none }
           draw = :wait(Wait.of(range))

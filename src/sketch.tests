@@ -36,7 +36,7 @@ test "a future's totals are near the plain version's, and its delay is the same"
     }
 
     expect drawing.total(:share)[0][k] == share_left(future.fee_rate)
-    expect case.yearly_discount == 0 or drawing.total(:delay)[0][k] == F32(future.delay)
+    expect drawing.total(:delay)[0][k] == F32(future.delay)
   }
 }
 

@@ -65,12 +65,12 @@ pub fn estimates(case: Case) -> List<Estimate> {
     }
   }
 
-  if case.yearly_discount > 0 {
+  if case.discount_source is some(source) {
     found.push(Estimate {
       place: :discount,
       scale: :rate(case.yearly_discount),
       stage_name: "",
-      source: case.discount_source,
+      source,
     })
   }
 
