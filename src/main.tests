@@ -265,3 +265,22 @@ test "an amount may stand below ways out if it rules out each of them" with scen
     )
   )
 }
+
+test "a stage isn't silently left out because every future ends above it" with scenarios {
+  case_text = """
+    offer $40,000
+    fee 30%
+    stage trial
+    chance 60%
+    if yes: award $100,000
+    if yes: end as Won
+    if no: end as Lost
+    stage appeal
+    chance 50%
+    if no: keep 0%
+    """
+  with_tool(() => {
+    expect run_command("- -n 2", input: case_text)
+      == CommandResult { exit_code: 1, stderr: "settle: -:8: the case never reaches this stage\n" }
+  })
+}
