@@ -194,3 +194,71 @@ test "no future takes anything from below the way out that it took" (size: u8, a
     expect plain.follow(whole.stages, 0, 1, 0) == plain.follow(cut_off.stages, 0, 1, 0)
   }
 }
+
+// A stage with nothing but its ways out. Each goes to the stage with that number, or else ends.
+data Outline { has_chance: Bool, ways_out: List<(Condition, Int?)> = [] }
+
+fn any_outlines(count: Int) -> List<Outline> {
+  var outlines = List<Outline>()
+  for index in 0..count {
+    var outline = Outline { has_chance: index == 0 or Sim.below(4) > 0 }
+    askable = index + Int(outline.has_chance)
+    for _ in 0..Sim.below(4) {
+      when = List.filled_by(sim.one_of([1, 1, 1, 2, 2, 0]), _ => {
+        lawsuit.Test { stage: askable - 1 - Sim.below(askable), wants_yes: Sim.below(2) == 0 }
+      })
+
+      later = index + 1 + Sim.below(count - index)
+      outline.ways_out.push((when, if later < count { later } else { none }))
+      if when.is_empty() { break }
+    }
+
+    outlines.push(outline)
+  }
+
+  outlines
+}
+
+// What the chances are makes no difference, since the report moves them.
+fn Outline.write(self, index: Int) -> Text {
+  var text = "stage s{index}\n"
+  if @has_chance { text.add("chance {sim.one_of([0, 50, 100])}%\n") }
+  for (when, to) in @ways_out {
+    tests = when.map(test => "{if test.wants_yes { "" } else { "not " }}s{test.stage}")
+    if not tests.is_empty() { text.add("if {tests.join(" and ")}: ") }
+    text.add(if to is some(later) { "go to s{later}\n" } else { "end\n" })
+  }
+
+  text
+}
+
+// Follows a future for every way that the chances could come out.
+fn stages_reached(outlines: [Outline]) -> List<Bool> {
+  var reached = outlines.map(_ => false)
+  for yeses in 0..1 << outlines.size {
+    var answers = outlines.map(_ => false), next = 0
+    while outlines.get(next) is some(outline) {
+      reached[next] = true
+      answers[next] = not outline.has_chance or (yeses >> next) & 1 == 1
+      taken = outline.ways_out.first_where(((when, _)) => holds(when, answers))
+      next = if taken is some((_, to)) { to else outlines.size } else { next + 1 }
+    }
+  }
+
+  reached
+}
+
+test "a case is refused at just the first stage that no future could reach" (size: u8) {
+  for _ in 0..20 {
+    outlines = any_outlines(2 + size % 5)
+    texts = List.filled_by(outlines.size, index => outlines[index].write(index))
+    unreached = stages_reached(outlines).find(false)
+    _ = read_stages(texts.join("")) catch problem {
+      expect problem.message == "the case never reaches this stage"
+      expect problem.line == unreached.map(index => 3 + texts[..index].join("").count("\n"))
+      continue
+    }
+
+    expect unreached is none
+  }
+}
