@@ -43,7 +43,7 @@
   The cost of waiting is an estimate if the case has a line for it, even one that says 0%.
 - The search for a reversal gives a percent that reverses the comparison, next to one that doesn't.
   If luck or rounding makes the comparison swing back and forth, that may not be the nearest one.
-- A case is refused if it has a stage that nothing leads to, or a chance or an exit below one that
-  always applies.
+- A case is refused if it has a stage that no future could reach, whatever the chances are, or a
+  chance or an exit below one that has no condition.
 - Each kind of amount may total $10 billion over all of a case's lines, so that cents stay exact in
   64 bits. Months may total 1,000 years.

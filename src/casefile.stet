@@ -1,6 +1,6 @@
 // Reads a whole case file. Whatever it accepts can be played without overflow, even with one
-// estimate stretched, and it refuses lines that could never be used, or that a future could take
-// from below its way out.
+// estimate stretched, and it refuses a stage that no future could reach, and a line that a future
+// could take from below its way out.
 import ./conditions { Names }
 import ./dice { Range }
 import ./figures { Mistake, read_dollars, read_hours, read_months, read_percent, read_range }
@@ -10,6 +10,7 @@ import ./lawsuit {
 }
 import ./lines { Problem, after, at_line }
 import ./plain { holds }
+import ./reach
 import ./units { Amount, max_written }
 
 // A thousand years, in tenths of a month. Each possible delay has an entry in a table of discounts.
@@ -194,12 +195,6 @@ fn asks_about(stage: Stage, index: Size) -> Bool {
     or stage.exits.any(exit => exit.when.any(test => test.stage == index))
 }
 
-fn Reader.can_reach_next_stage(self) -> Bool {
-  above = @stages.last() else return true
-  above.exits.all(exit => not exit.when.is_empty())
-    or @stages.any(stage => stage.exits.any(exit => exit.to == :stage(@stages.size)))
-}
-
 fn Reader.check_stage(self, stage: Stage, is_issue: Bool) {
   if stage.odds.last() is some(odds) {
     if not odds.when.is_empty() {
@@ -209,7 +204,7 @@ fn Reader.check_stage(self, stage: Stage, is_issue: Bool) {
     fail Mistake { message: "this needs a chance, such as \"chance 60%\", to be a yes or a no" }
   }
 
-  if not @can_reach_next_stage() {
+  if not reach.reaches_next(@stages) {
     fail Mistake { message: "the case never reaches this stage" }
   }
 }

@@ -65,7 +65,7 @@ fn any_stage(index: Int, count: Int) -> Text {
   text
 }
 
-pub fn any_case_text(size: u8) -> Text {
+fn any_draft(size: u8) -> Text {
   var text = """
     offer {exact_dollars(any_cents())}
     fee {any_percent()}
@@ -83,9 +83,21 @@ pub fn any_case_text(size: u8) -> Text {
   text
 }
 
+// Ways out that are drawn at random can cut a stage off. Such a case is refused, so it's redrawn.
+pub fn any_case_text(size: u8) -> Text {
+  loop {
+    text = any_draft(size)
+    _ = casefile.read(text) catch problem {
+      if problem.message == "the case never reaches this stage" { continue }
+      panic("{problem} in:\n{text}")
+    }
+
+    return text
+  }
+}
+
 pub fn any_case(size: u8) -> Case {
-  text = any_case_text(size)
-  casefile.read(text) catch problem { panic("{problem} in:\n{text}") }
+  casefile.read(any_case_text(size)) catch _ { panic("it has been read once") }
 }
 
 // Within a few cents of a simple part of `scale`, so that totals nearly cancel.

@@ -6,12 +6,14 @@ import ./units { Amount, Rate }
 // A test of how a stage was answered. A stage that wasn't reached counts as a no.
 pub data Test { stage: Size, wants_yes: Bool }
 
+pub fn Test.opposite(self) -> Test { Test { ..self, wants_yes: not @wants_yes } }
+
 // A condition holds if all of its tests do.
 pub type Condition = List<Test>
 
 // Whether one asks for a yes and the other for a no of the same stage.
 pub fn contradict(one: Condition, other: Condition) -> Bool {
-  one.any(test => other.has(Test { ..test, wants_yes: not test.wants_yes }))
+  one.any(test => other.has(test.opposite()))
 }
 
 // The line of the case file that something came from.

@@ -61,6 +61,16 @@ def any_case(rng):
     return "\n".join(lines) + "\n"
 
 
+def any_accepted_case(rng):
+    """Ways out that are drawn at random can cut a stage off. Such a case is refused."""
+    while True:
+        terms = any_case(rng)
+        command = [os.environ["PROGRAM"], "-", "-n", "2", "--csv"]
+        done = subprocess.run(command, input="offer $1\n" + terms, capture_output=True, text=True)
+        if "the case never reaches this stage" not in done.stderr:
+            return terms
+
+
 def run(case, *options):
     command = [os.environ["PROGRAM"], "-", *options]
     done = subprocess.run(command, input=case, capture_output=True, text=True)
@@ -72,7 +82,7 @@ first, count = map(int, sys.argv[1:]) if sys.argv[1:] else (0, 60)
 with_reversals = 0
 for seed in range(first, first + count):
     rng = random.Random(seed)
-    terms = any_case(rng)
+    terms = any_accepted_case(rng)
     options = ["-n", str(rng.choice([700, 4097, 26_000])), "--seed", str(seed)]
     even = re.search(r"break-even offer +\$([\d,]+)", run("offer $1\n" + terms, *options))
     offer = int(even[1].replace(",", "")) * rng.choice([80, 97, 100, 103]) if even else 100
