@@ -284,3 +284,21 @@ test "a stage isn't silently left out because every future ends above it" with s
       == CommandResult { exit_code: 1, stderr: "settle: -:8: the case never reaches this stage\n" }
   })
 }
+
+test "a case that was won isn't reported as lost by an otherwise below its award" with scenarios {
+  case_text = """
+    offer $50,000
+    fee 30%
+    stage trial
+    chance 60%
+    if yes: award $100,000
+    otherwise: end as Lost at trial
+    """
+  with_tool(() => {
+    expect run_command("- -n 2", input: case_text) == CommandResult {
+      exit_code: 1,
+      stderr: "settle: -:6: this would always apply, since no way out stands above it: give it a "
+        + "condition, or drop \"otherwise\"\n",
+    }
+  })
+}
