@@ -262,3 +262,46 @@ test "a case is refused at just the first stage that no future could reach" (siz
     expect unreached is none
   }
 }
+
+type Kind = amount | chance | way_out
+
+// None of these does what an `otherwise` below does.
+fn Kind.if_line(self) -> Str {
+  match self {
+    :amount => "if fault: award $5\n"
+    :chance => "if fault: chance 100%\n"
+    :way_out => "if fault: end as Won\n"
+  }
+}
+
+test "an otherwise never applies to a future that meets every if above it" {
+  above = List.filled_by(each(1..4), _ => each(Kind.all))
+  (kind, last) = each((Kind.chance, "chance 0%"), (:way_out, "end"), (:way_out, "go to appeal"))
+  var trial = above.map(line => line.if_line()).join("") + "otherwise: {last}\n"
+  if kind != :chance { trial.add("chance 100%\n") }
+
+  // A future pays nothing unless it took the otherwise. The jumps keep each stage within reach.
+  case = read_stages("""
+    issue fault
+      chance 100%
+    stage motion
+      chance 100%
+      if no and fault: go to judgment
+      if no: go to appeal
+    stage trial
+      if no: costs $1
+    {trial}
+    stage judgment
+      end as Won
+    stage appeal
+      costs $1
+    """) catch problem {
+    // It's only refused if it answers no line of its own kind, or an amount is below a way out.
+    is_misplaced = above.find(:way_out) is some(at) and above[at..].has(:amount)
+    expect is_misplaced or (not above.has(kind) and problem.message.contains("always apply"))
+    return
+  }
+
+  future = plain.follow(case.stages, 0, 1, 0)
+  expect (future.costs, case.endings[future.ending]) == (0, "Won")
+}
