@@ -96,6 +96,9 @@ the lines that name it move together.
   `$5,000 to $9,000, likely $6,000` with a triangular distribution.
 - Any of these lines can start with a condition, such as `if yes and not shared fault:`. `yes` and
   `no` are this stage's answer, and a name is that of an issue or an earlier stage.
+- `otherwise:` can start a chance or a way out, and means that no line of that kind above it
+  applied. It never answers the `if` of an amount, so after `if yes: award $9,000`, write
+  `if no: end`. An `otherwise` that follows an `if` but no line of its own kind is refused.
 
 ## What's proved, and what's tested
 

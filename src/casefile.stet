@@ -134,8 +134,33 @@ fn add_step(edit stage: Stage, take step: Step) {
   stage.steps.push(step)
 }
 
-// Splits off "if …:" or "otherwise:".
-fn Reader.split_line(self, text: Str) -> (Condition, Verb, Str) {
+fn has_condition(stage: Stage) -> Bool {
+  stage.odds.any(odds => not odds.when.is_empty())
+    or stage.steps.any(step => not step.when.is_empty())
+    or stage.exits.any(exit => not exit.when.is_empty())
+}
+
+// "otherwise" is no condition at all. It only works because the first chance or way out that
+// applies is used, so as the answer to any other "if" it would be silently untrue.
+fn check_otherwise(stage: Stage, verb: Verb) {
+  (kind, is_first) = match verb {
+    :chance => ("chance", stage.odds.is_empty())
+    :go_to | :end => ("way out", stage.exits.is_empty())
+    else => fail Mistake {
+      message: "only chance, go to and end take \"otherwise\": write \"if not …:\"",
+    }
+  }
+
+  if is_first and has_condition(stage) {
+    fail Mistake {
+      message: "this would always apply, since no {kind} stands above it: give it a condition, or "
+        + "drop \"otherwise\"",
+    }
+  }
+}
+
+// Splits off "if …:" or "otherwise:". `stage` has the lines above this one.
+fn Reader.split_line(self, stage: Stage, text: Str) -> (Condition, Verb, Str) {
   from text
 
   if after(text, "if") is some(conditional) {
@@ -147,12 +172,7 @@ fn Reader.split_line(self, text: Str) -> (Condition, Verb, Str) {
 
   fallback = after(text, "otherwise:")
   (verb, value) = find_verb(fallback else text)
-
-  // Every step that applies is taken, so there "otherwise" would be silently untrue.
-  if fallback is not none and verb is not :chance | :go_to | :end {
-    fail Mistake { message: "only chance, go to and end take \"otherwise\": write \"if not …:\"" }
-  }
-
+  if fallback is not none { check_otherwise(stage, verb) }
   ([], verb, value)
 }
 
@@ -167,7 +187,7 @@ fn Reader.read_line(edit self, edit stage: Stage, source: Source, is_issue: Bool
     }
   }
 
-  (when, verb, value) = @split_line(source.text)
+  (when, verb, value) = @split_line(stage, source.text)
   if is_issue and verb != :chance {
     fail Mistake { message: "an issue only has chances: put this line in a stage" }
   }

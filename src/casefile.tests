@@ -155,30 +155,37 @@ fn read_trial(body: [Line], answers: [Bool; 3]) -> Case {
     """)
 }
 
-test "just the amounts that don't contradict a way out above them are refused" (
+test "just amounts that don't contradict a way out above them, and stray otherwises, are refused" (
   size: u8,
   answers: [Bool; 3],
 ) {
   for _ in 0..10 {
     body = any_lines(2 + size % 5)
-    var misplaced = List<Int>()
+    var mistakes = List<(Int, Text)>()
     for at, line in body {
       opposites = line.asks.map(ask => Ask { ..ask, wants_yes: not ask.wants_yes })
       if not line.is_exit
           and body[..at].any(
             above => above.is_exit and not above.asks.any(ask => opposites.has(ask))
           ) {
-        misplaced.push(first_trial_line + at)
+        mistakes.push((first_trial_line + at, "move this line above the way out"))
+      }
+
+      if line.text.starts_with("otherwise")
+          and body[..at].all(above => not above.is_exit)
+          and body[..at].any(above => not above.asks.is_empty()) {
+        mistakes.push((first_trial_line + at, "this would always apply"))
       }
     }
 
     _ = read_trial(body, answers) catch problem {
-      expect problem.line == misplaced.first()
-      expect problem.message.contains("move this line above the way out")
+      (line, message) = mistakes.first() else panic("{problem}")
+      expect problem.line == line
+      expect problem.message.contains(message)
       continue
     }
 
-    expect misplaced.is_empty()
+    expect mistakes.is_empty()
   }
 }
 
