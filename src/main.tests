@@ -302,3 +302,14 @@ test "a case that was won isn't reported as lost by an otherwise below its award
     }
   })
 }
+
+// A word processor puts in this break for Shift-Return.
+test "a line isn't lost in the comment above it" with scenarios {
+  case_text = "offer $50,000\nfee 30%\nstage trial\naward $100,000 # wages\u{2028}costs $50,000\n"
+  with_tool(() => {
+    expect run_command("- -n 2", input: case_text) == CommandResult {
+      exit_code: 1,
+      stderr: "settle: -:4: this has an unusual line break in it: type an ordinary one there\n",
+    }
+  })
+}
