@@ -312,3 +312,21 @@ test "an otherwise never applies to a future that meets every if above it" {
   future = plain.follow(case.stages, 0, 1, 0)
   expect (future.costs, case.endings[future.ending]) == (0, "Won")
 }
+
+// All that Unicode says must end a line, but for LF and CR LF.
+const odd_breaks: List<Text> = ["\r", "\u{b}", "\u{c}", "\u{85}", "\u{2028}", "\u{2029}"]
+
+test "two lines are never read as one, whatever break is between them" {
+  rows: List<Text> = [
+    "case Roe v. Doe", "already paid $5", "# The terms", "offer $9 # today", "hourly rate $1",
+    "fee 5%", "stage trial", "costs $1", "award $8 # wages", "owe $2", "end as Won", "# The end",
+  ]
+  (at, odd) = (each(1..rows.size), each(odd_breaks))
+  expect read("{rows[..at].join("\n")}{odd}{rows[at..].join("\n")}") fails Problem {
+    line: some(at),
+    message: "this has an unusual line break in it: type an ordinary one there",
+  }
+
+  // One with nothing after it, or nothing before it, hides nothing.
+  expect read("{rows.join("\n")}{odd} \n\u{c}# The next page") == read(rows.join("\n"))
+}
