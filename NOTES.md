@@ -45,5 +45,7 @@
   If luck or rounding makes the comparison swing back and forth, that may not be the nearest one.
 - A case is refused if it has a stage that no future could reach, whatever the chances are, or a
   chance or an exit below one that has no condition.
+- Lines end with LF or CR LF. Any other line break between words, as a word processor may leave, is
+  refused, even in a comment.
 - Each kind of amount may total $10 billion over all of a case's lines, so that cents stay exact in
   64 bits. Months may total 1,000 years.

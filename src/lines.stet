@@ -1,16 +1,29 @@
 // Splits a case file into its lines, and a line into its keyword and the rest.
 import printf
+import unicode
 import ./figures { Mistake }
 import ./lawsuit { Source }
 
 // What's wrong with a case file. `line` is none if something is missing from the whole file.
 pub data Problem { line: Int?, message: Text }
 
+// Some editors show these as the end of a line and others don't, so neither reading is safe.
+fn is_odd_break(char: Char) -> Bool {
+  char is '\r' | '\u{b}' | '\u{c}' | '\u{85}' | '\u{2028}' | '\u{2029}'
+}
+
 // The lines that say something, with single spaces and no comments. Control characters are
 // replaced here, so that all text from the file is safe to print.
 pub fn split(text: Str) -> List<Source> {
   var found = List<Source>()
   for index, line in text.trim_prefix("\u{feff}").lines() {
+    if unicode.trim(line).char_list().any(is_odd_break) {
+      fail Problem {
+        line: index + 1,
+        message: "this has an unusual line break in it: type an ordinary one there",
+      }
+    }
+
     words = line.words().list()
 
     // Within a line only a # by itself starts a comment, so a title can have "#12".
