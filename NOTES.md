@@ -4,6 +4,23 @@
 - **May a `chance` stand below a way out?** No future may take anything from a line below the way
   out that it took, but the refusal is only for amount lines. A chance adds nothing to a future, and
   the ways out need the stage's answer, so it's accepted and decides that answer wherever it stands.
+- **Should the spread say how many futures tie?** Its rows are ordinary percentiles. So if 80% of
+  futures lose the same $9,000, it says "1 in 10 is at or below -$9,000", which a client could take
+  for the risk. The chart has the true share, and the rows could give it too.
+- **Should a reversal that's within the sampling error be marked?** Reversals go by the simulated
+  average. So where a chance changes the risk and hardly the average, luck alone can have it listed
+  as reversing, or as not reversing "anywhere from 0% to 100%" when some percents in between do.
+- **Should the sampling error warn of outcomes too rare to have been played?** It only knows the
+  futures that were. With `-n 200`, a 0.1% chance of $5 million is usually missed, and the error is
+  then given as $0. The usual million futures meet even a 0.01% chance about 100 times.
+- **Should a condition that can be read in two ways be refused?** The longest name that fits wins.
+  So with issues `liability` and `causation` and a stage `liability and causation`, those words mean
+  the stage. An issue named `not negligent` likewise hides the opposite of `negligent`.
+- **Should `otherwise` be refused directly below a conditional amount, even with a way out above?**
+  It answers that way out, and not the amount. That suits `if no: end as Lost`, `if yes: award …`,
+  `otherwise: end as Won`, but the same shape could be written to mean the amount's `if`.
+- **Should a line that can never be used be refused, even if every stage can be reached?** One such
+  is `if a and b: chance 90%` below `if a: chance 70%`. It's accepted, and does nothing.
 
 ## Rules that must always hold
 1. In every future, the client's share, the fees and the costs add up to the recovery, to the cent.

@@ -158,7 +158,8 @@ are about runs that finish, and don't rule out a crash.
 - That a discount is the compounded one to the nearest millionth. The proofs can't see inside `pow`.
 - The spread and the sampling error, the largest bill, the table of endings and the average delay.
   The fast version's are compared with the plain version's.
-- Reading a case, listing all of its estimates, and all that's printed, including the CSV rows.
+- Reading a case, refusing a stage that can't be reached or a stray `otherwise`, listing all of the
+  case's estimates, and all that's printed, including the CSV rows.
 - The quality of the random numbers, and the shape of a range's distribution. Both versions and the
   proofs share the same dice. One linked case is compared with its decision tree, worked by hand.
 
