@@ -313,3 +313,60 @@ test "a line isn't lost in the comment above it" with scenarios {
     }
   })
 }
+
+// `mistake` is the line's number and the message.
+fn expect_refused(case_text: Str, mistake: Str) {
+  with_tool(() => {
+    expect run_command("- -n 2", input: case_text)
+      == CommandResult { exit_code: 1, stderr: "settle: -:{mistake}\n" }
+  })
+}
+
+test "a chance isn't silently hidden by a broader one above it" with scenarios {
+  expect_refused(
+    """
+      offer $50,000
+      fee 30%
+      issue a
+      chance 90%
+      issue b
+      chance 90%
+      stage trial
+      if a: chance 60%
+      if a and b: chance 90%
+      otherwise: chance 20%
+      if yes: award $80,000
+      """,
+    "9: this is never used, since the chance on line 8 applies whenever it does: move it above "
+      + "that line, or remove one of them",
+  )
+}
+
+test "a way out isn't silently hidden by a broader one above it" with scenarios {
+  expect_refused(
+    """
+      offer $50,000
+      fee 30%
+      issue error preserved
+      chance 50%
+      stage trial
+      chance 60%
+      if yes: award $100,000
+      if no: end as Lost
+      if error preserved and no: go to appeal
+      stage appeal
+      chance 80%
+      if yes and not trial: award $100,000
+      """,
+    "9: this is never used, since the way out on line 8 applies whenever it does: move it above "
+      + "that line, or remove one of them",
+  )
+}
+
+test "an award isn't silently lost by asking for a yes and a no" with scenarios {
+  expect_refused(
+    "offer $50,000\nfee 30%\nstage trial\nchance 60%\nif yes and not trial: award $100,000",
+    "5: this is never used, since it asks for both a yes and a no of the same issue or stage: "
+      + "drop one of them",
+  )
+}
