@@ -109,22 +109,29 @@ const amounts: List<Text> = [
   "costs $1", "hours 1", "months 1", "fee 9%", "award $50", "keep 50%", "cap $7", "owe $1",
 ]
 
+// Up to three questions, which may repeat.
+fn any_asks() -> List<Ask> {
+  List.filled_by(Sim.below(4), _ => {
+    Ask { question: sim.one_of(Question.all), wants_yes: Sim.below(2) == 0 }
+  })
+}
+
+fn write_if(asks: [Ask]) -> Text {
+  if asks.is_empty() { return "" }
+  "if {asks.map(ask => Text(ask.words())).join(" and ")}: "
+}
+
 // Amounts and ways out in any order, but with no way out below one that always applies.
 fn any_lines(count: Size) -> List<Line> {
   var drawn = List<Line>()
   for _ in 0..count {
-    asks = List.filled_by(Sim.below(4), _ => {
-      Ask { question: sim.one_of(Question.all), wants_yes: Sim.below(2) == 0 }
-    })
-
+    asks = any_asks()
     is_exit = Sim.below(2) == 0 and not drawn.any(line => line.is_exit and line.asks.is_empty())
     action: Text = if is_exit { sim.one_of(["end", "go to appeal"]) } else { sim.one_of(amounts) }
-    condition: Text = if not asks.is_empty() {
-      "if {asks.map(ask => Text(ask.words())).join(" and ")}: "
-    } else if is_exit {
+    condition: Text = if asks.is_empty() and is_exit {
       sim.one_of(["", "otherwise: "])
     } else {
-      ""
+      write_if(asks)
     }
 
     drawn.push(Line { asks, is_exit, text: "{condition}{action}" })
@@ -202,6 +209,69 @@ test "no future takes anything from below the way out that it took" (size: u8, a
   }
 }
 
+// Of the eight ways to answer the three questions, those that meet the condition.
+fn futures_meeting(asks: [Ask]) -> List<Int> {
+  List
+    .filled_by(8, yeses => yeses)
+    .filter(yeses => asks.all(ask => ((yeses >> Int(ask.question)) & 1 == 1) == ask.wants_yes))
+}
+
+// Whether no future meets the condition, or one of the lines `above` takes all those that do.
+fn is_never_used(asks: [Ask], above: [List<Ask>]) -> Bool {
+  futures = futures_meeting(asks)
+  futures.is_empty()
+    or above.any(other => futures.all(future => futures_meeting(other).has(future)))
+}
+
+type Kind = amount | chance | way_out
+
+test "a line is refused just if no future meets it, or one line above takes all that do" (
+  size: u8,
+) {
+  for kind in Kind.all {
+    // A chance can't ask for its own answer, and the last one has no condition.
+    var conditions = List.filled_by(1 + size % 5, _ => {
+      any_asks().filter(ask => kind != :chance or ask.question != :own)
+    })
+
+    if kind == :chance { conditions.push([]) }
+    var body = "", unused = List<Int>()
+    for at, asks in conditions {
+      action: Text = match kind {
+        :amount => sim.one_of(amounts)
+        :chance => "chance 50%"
+        :way_out => sim.one_of(["end", "go to appeal"])
+      }
+
+      body.add("{write_if(asks)}{action}\n")
+
+      // Every amount that applies is used, so one never hides another.
+      if is_never_used(asks, conditions[..if kind == :amount { 0 } else { at }]) {
+        unused.push(9 + at)
+      }
+    }
+
+    if kind != :chance { body.add("chance 50%\n") }
+    _ = read_stages("""
+      issue fault
+        chance 50%
+      stage motion
+        chance 50%
+        if fault and no: go to appeal
+      stage trial
+      {body}
+      stage appeal
+        if trial: costs $1
+      """) catch problem {
+      expect problem.message.contains("never used")
+      expect problem.line == unused.first()
+      continue
+    }
+
+    expect unused == []
+  }
+}
+
 // A stage with nothing but its ways out. Each goes to the stage with that number, or else ends.
 data Outline { has_chance: Bool, ways_out: List<(Condition, Int?)> = [] }
 
@@ -269,8 +339,6 @@ test "a case is refused at just the first stage that no future could reach" (siz
     expect unreached is none
   }
 }
-
-type Kind = amount | chance | way_out
 
 // None of these does what an `otherwise` below does.
 fn Kind.if_line(self) -> Str {
