@@ -19,8 +19,6 @@
 - **Should `otherwise` be refused directly below a conditional amount, even with a way out above?**
   It answers that way out, and not the amount. That suits `if no: end as Lost`, `if yes: award …`,
   `otherwise: end as Won`, but the same shape could be written to mean the amount's `if`.
-- **Should a line that can never be used be refused, even if every stage can be reached?** One such
-  is `if a and b: chance 90%` below `if a: chance 70%`. It's accepted, and does nothing.
 
 ## Rules that must always hold
 1. In every future, the client's share, the fees and the costs add up to the recovery, to the cent.
@@ -60,8 +58,7 @@
   The cost of waiting is an estimate if the case has a line for it, even one that says 0%.
 - The search for a reversal gives a percent that reverses the comparison, next to one that doesn't.
   If luck or rounding makes the comparison swing back and forth, that may not be the nearest one.
-- A case is refused if it has a stage that no future could reach, whatever the chances are, or a
-  chance or an exit below one that has no condition.
+- A case is refused if it has a stage that no future could reach, whatever the chances are.
 - Lines end with LF or CR LF. Any other line break between words, as a word processor may leave, is
   refused, even in a comment.
 - Each kind of amount may total $10 billion over all of a case's lines, so that cents stay exact in

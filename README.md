@@ -100,6 +100,14 @@ the lines that name it move together.
   applied. It never answers the `if` of an amount, so after `if yes: award $9,000`, write
   `if no: end`. An `otherwise` that follows an `if` but no line of its own kind is refused.
 
+**Some slips are refused,** with the line's number and what to change.
+
+- **A line that can never be used.** That's a chance below another in its issue or stage that asks
+  for nothing that it doesn't also ask for, as with `if a and b: chance 90%` below
+  `if a: chance 60%`, and a way out likewise. It's also any line that asks for both a yes and a no
+  of the same issue or stage. But a line that's only covered by several lines together is accepted,
+  and does nothing, as with `if b: chance 90%` below both `if a: …` and `if not a: …`.
+
 ## What's proved, and what's tested
 
 The proofs start from a case that has been read, and end at the figures that are handed over to be
@@ -158,8 +166,8 @@ are about runs that finish, and don't rule out a crash.
 - That a discount is the compounded one to the nearest millionth. The proofs can't see inside `pow`.
 - The spread and the sampling error, the largest bill, the table of endings and the average delay.
   The fast version's are compared with the plain version's.
-- Reading a case, refusing a stage that can't be reached or a stray `otherwise`, listing all of the
-  case's estimates, and all that's printed, including the CSV rows.
+- Reading a case, refusing its slips or a stage that can't be reached, listing all of the case's
+  estimates, and all that's printed, including the CSV rows.
 - The quality of the random numbers, and the shape of a range's distribution. Both versions and the
   proofs share the same dice. One linked case is compared with its decision tree, worked by hand.
 

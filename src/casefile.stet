@@ -1,12 +1,13 @@
 // Reads a whole case file. Whatever it accepts can be played without overflow, even with one
-// estimate stretched, and it refuses a stage that no future could reach, and a line that a future
-// could take from below its way out.
+// estimate stretched. It also refuses slips that would silently change the report, such as a line
+// that's never used, or one that a future could take from below its way out.
 import ./conditions { Names }
 import ./dice { Range }
 import ./figures { Mistake, read_dollars, read_hours, read_months, read_percent, read_range }
 import ./heading
 import ./lawsuit {
   Account, Action, Case, Condition, Destination, Exit, Odds, Source, Stage, Step, contradict,
+  covers,
 }
 import ./lines { Problem, after, at_line }
 import ./plain { holds }
@@ -103,21 +104,28 @@ fn Reader.ending(edit self, value: Str, stage_name: Str) -> Destination {
   :ending(@endings.size - 1)
 }
 
+fn hidden_by(kind: Str, above: Source) -> Mistake {
+  Mistake {
+    message: "this is never used, since the {kind} on line {above.line} applies whenever it does: "
+      + "move it above that line, or remove one of them",
+  }
+}
+
 fn add_odds(edit stage: Stage, take odds: Odds, here: Size) {
   if odds.when.any(test => test.stage == here) {
     fail Mistake { message: "a chance can't depend on its own answer" }
   }
 
-  if stage.odds.any(earlier => earlier.when.is_empty()) {
-    fail Mistake { message: "this is never used, since the chance above it always applies" }
+  if stage.odds.first_where(earlier => covers(earlier.when, odds.when)) is some(earlier) {
+    fail hidden_by("chance", earlier.source)
   }
 
   stage.odds.push(odds)
 }
 
 fn add_exit(edit stage: Stage, take exit: Exit) {
-  if stage.exits.any(earlier => earlier.when.is_empty()) {
-    fail Mistake { message: "this is never used, since the way out above it always applies" }
+  if stage.exits.first_where(earlier => covers(earlier.when, exit.when)) is some(earlier) {
+    fail hidden_by("way out", earlier.source)
   }
 
   stage.exits.push(exit)

@@ -162,7 +162,7 @@ fn read_trial(body: [Line], answers: [Bool; 3]) -> Case {
     """)
 }
 
-test "just amounts that don't contradict a way out above them, and stray otherwises, are refused" (
+test "just unused lines, stray otherwises and amounts that a way out may cut off are refused" (
   size: u8,
   answers: [Bool; 3],
 ) {
@@ -170,6 +170,11 @@ test "just amounts that don't contradict a way out above them, and stray otherwi
     body = any_lines(2 + size % 5)
     var mistakes = List<(Int, Text)>()
     for at, line in body {
+      ways_out = body[..at].filter(above => line.is_exit and above.is_exit)
+      if is_never_used(line.asks, ways_out.map(above => above.asks)) {
+        mistakes.push((first_trial_line + at, "this is never used"))
+      }
+
       opposites = line.asks.map(ask => Ask { ..ask, wants_yes: not ask.wants_yes })
       if not line.is_exit
           and body[..at].any(
@@ -285,6 +290,11 @@ fn any_outlines(count: Int) -> List<Outline> {
         lawsuit.Test { stage: askable - 1 - Sim.below(askable), wants_yes: Sim.below(2) == 0 }
       })
 
+      // A way out that's never used is refused before the stages below it are looked at.
+      if contradict(when, when) or outline.ways_out.any(((above, _)) => covers(above, when)) {
+        continue
+      }
+
       later = index + 1 + Sim.below(count - index)
       outline.ways_out.push((when, if later < count { later } else { none }))
       if when.is_empty() { break }
@@ -341,27 +351,33 @@ test "a case is refused at just the first stage that no future could reach" (siz
 }
 
 // None of these does what an `otherwise` below does.
-fn Kind.if_line(self) -> Str {
+fn Kind.if_line(self, condition: Str) -> Text {
   match self {
-    :amount => "if fault: award $5\n"
-    :chance => "if fault: chance 100%\n"
-    :way_out => "if fault: end as Won\n"
+    :amount => "if {condition}: award $5\n"
+    :chance => "if {condition}: chance 100%\n"
+    :way_out => "if {condition}: end as Won\n"
   }
 }
 
 test "an otherwise never applies to a future that meets every if above it" {
   above = List.filled_by(each(1..4), _ => each(Kind.all))
   (kind, last) = each((Kind.chance, "chance 0%"), (:way_out, "end"), (:way_out, "go to appeal"))
-  var trial = above.map(line => line.if_line()).join("") + "otherwise: {last}\n"
+  var trial = ""
+  for at, line in above { trial.add(line.if_line("fault {at}")) }
+  trial.add("otherwise: {last}\n")
   if kind != :chance { trial.add("chance 100%\n") }
 
   // A future pays nothing unless it took the otherwise. The jumps keep each stage within reach.
   case = read_stages("""
-    issue fault
+    issue fault 0
+      chance 100%
+    issue fault 1
+      chance 100%
+    issue fault 2
       chance 100%
     stage motion
       chance 100%
-      if no and fault: go to judgment
+      if no and fault 0 and fault 1 and fault 2: go to judgment
       if no: go to appeal
     stage trial
       if no: costs $1

@@ -1,7 +1,7 @@
 // Reads the condition of a line such as "if yes and not shared fault: award $90,000".
 import unicode
 import ./figures { Mistake }
-import ./lawsuit { Condition, Test }
+import ./lawsuit { Condition, Test, contradict }
 import ./lines { after }
 
 // The position of each issue and stage, by the key of its name.
@@ -53,6 +53,13 @@ pub fn Names.read_condition(self, text: Str, here: Size) -> Condition {
 
     condition.push(test)
     at += count
+  }
+
+  if contradict(condition, condition) {
+    fail Mistake {
+      message: "this is never used, since it asks for both a yes and a no of the same issue or "
+        + "stage: drop one of them",
+    }
   }
 
   condition

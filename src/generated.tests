@@ -83,16 +83,30 @@ fn any_draft(size: u8) -> Text {
   text
 }
 
-// Ways out that are drawn at random can cut a stage off. Such a case is refused, so it's redrawn.
-pub fn any_case_text(size: u8) -> Text {
+// Lines that are drawn at random can make slips that the reader refuses. This mends them, and is
+// none if a stage is cut off.
+fn mended(draft: Str) -> Text? {
+  var lines = draft.lines().map(line => Text(line))
   loop {
-    text = any_draft(size)
+    text = lines.join("\n") + "\n"
     _ = casefile.read(text) catch problem {
-      if problem.message == "the case never reaches this stage" { continue }
-      panic("{problem} in:\n{text}")
+      if problem.message == "the case never reaches this stage" { return none }
+      if problem.line is some(line) and problem.message.starts_with("this is never used") {
+        lines.remove(line - 1)
+      } else {
+        panic("{problem} in:\n{text}")
+      }
+
+      continue
     }
 
     return text
+  }
+}
+
+pub fn any_case_text(size: u8) -> Text {
+  loop {
+    if mended(any_draft(size)) is some(text) { return text }
   }
 }
 
@@ -138,5 +152,7 @@ pub fn any_hard_case() -> Case {
     text.add(line.repeat(sim.one_of([1, 1, 1, 8])))
   }
 
-  casefile.read(text) catch problem { panic("{problem} in:\n{text}") }
+  casefile.read(mended(text) else panic("its one stage is reached")) catch _ {
+    panic("it has been read once")
+  }
 }

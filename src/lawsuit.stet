@@ -16,6 +16,9 @@ pub fn contradict(one: Condition, other: Condition) -> Bool {
   one.any(test => other.has(test.opposite()))
 }
 
+// Whether `broad` asks for nothing that `narrow` doesn't, and so holds whenever that does.
+pub fn covers(broad: Condition, narrow: Condition) -> Bool { broad.all(test => narrow.has(test)) }
+
 // The line of the case file that something came from.
 pub data Source { line: Int = 0, text: Text = "" }
 
