@@ -370,3 +370,10 @@ test "an award isn't silently lost by asking for a yes and a no" with scenarios 
       + "drop one of them",
   )
 }
+
+test "a case isn't won in every future because its chance was never asked about" with scenarios {
+  expect_refused(
+    "offer $70,000\nfee 30%\nstage trial\nchance 60%\naward $100,000",
+    "3: nothing uses this chance: put \"if yes:\" on the lines that depend on it, or remove it",
+  )
+}
