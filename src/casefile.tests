@@ -277,6 +277,54 @@ test "a line is refused just if no future meets it, or one line above takes all 
   }
 }
 
+// The ways for a later stage to ask about the answer of `name`, and one that doesn't.
+fn each_use_of(name: Str) -> Text {
+  asked = "{each("", "not ")}{name}"
+  each(
+    "if {asked}: chance 0%\notherwise: chance 100%\nif yes: costs $1",
+    "if {asked}: costs $1",
+    "if {asked}: end as Ended by {name}",
+    "costs $1",
+  )
+}
+
+test "a case is refused just at the first chance that could make no difference" {
+  (fault_use, motion_use) = (each_use_of("fault"), each_use_of("motion"))
+  own_use = each("if yes: owe $1", "if no: end", "if not motion: owe $1", "owe $1")
+  var futures = List<Future>()
+  for (fault, motion) in [(0, 0), (0, 100), (100, 0), (100, 100)] {
+    text = """
+      issue fault
+        chance {fault}%
+      stage motion
+        chance {motion}%
+        {own_use}
+      stage discovery
+      {fault_use}
+      stage trial
+      {motion_use}
+      """
+
+    // Any other mistake comes first, even one that's only seen at the end.
+    expect read_stages("{text}\nstage last\nif no: end") fails Problem {
+      message: "this needs a chance, such as \"chance 60%\", to be a yes or a no",
+      ..,
+    }
+
+    case = read_stages(text) catch problem {
+      expect problem.message.starts_with("nothing uses this chance")
+      expect problem.line == if fault_use.starts_with("if") { 5 } else { 3 }
+      expect problem.line == 3 or not (own_use.starts_with("if") or motion_use.starts_with("if"))
+      return
+    }
+
+    futures.push(plain.follow(case.stages, 0, 1, 0))
+  }
+
+  expect futures[0] != futures[2] or futures[1] != futures[3]
+  expect futures[0] != futures[1] or futures[2] != futures[3]
+}
+
 // A stage with nothing but its ways out. Each goes to the stage with that number, or else ends.
 data Outline { has_chance: Bool, ways_out: List<(Condition, Int?)> = [] }
 
