@@ -107,6 +107,9 @@ the lines that name it move together.
   `if a: chance 60%`, and a way out likewise. It's also any line that asks for both a yes and a no
   of the same issue or stage. But a line that's only covered by several lines together is accepted,
   and does nothing, as with `if b: chance 90%` below both `if a: …` and `if not a: …`.
+- **A chance that nothing uses.** If an issue or a stage has a chance, some condition has to ask
+  about its answer, by `yes`, `no` or its name. The first that's left out is refused on its `issue`
+  or `stage` line, once the file has no other mistake.
 
 ## What's proved, and what's tested
 

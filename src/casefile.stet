@@ -219,7 +219,8 @@ fn Reader.read_line(edit self, edit stage: Stage, source: Source, is_issue: Bool
 }
 
 fn asks_about(stage: Stage, index: Size) -> Bool {
-  stage.steps.any(step => step.when.any(test => test.stage == index))
+  stage.odds.any(odds => odds.when.any(test => test.stage == index))
+    or stage.steps.any(step => step.when.any(test => test.stage == index))
     or stage.exits.any(exit => exit.when.any(test => test.stage == index))
 }
 
@@ -245,6 +246,22 @@ fn Reader.read_section(edit self, section: Section) {
 
   at_line(section.opening, () => @check_stage(stage, section.is_issue))
   @stages.push(stage)
+}
+
+// `stages` are all that were read from `sections`.
+fn check_chances_are_used(sections: [Section], stages: [Stage]) {
+  for index, section in sections {
+    if stages[index].odds.is_empty() or stages[index..].any(stage => asks_about(stage, index)) {
+      continue
+    }
+
+    answer = if section.is_issue { section.name[..] } else { "yes" }
+    fail Problem {
+      line: section.opening.line,
+      message: "nothing uses this chance: put \"if {answer}:\" on the lines that depend on it, or "
+        + "remove it",
+    }
+  }
 }
 
 fn read_names(sections: [Section]) -> Names {
@@ -284,6 +301,7 @@ pub fn read(text: Str) -> Case fails Problem {
 
   var reader = Reader { names, hourly_rate: head.hourly_rate, endings: ["After {last_stage.name}"] }
   for section in sections { reader.read_section(section) }
+  check_chances_are_used(sections, reader.stages)
 
   Case { ..head.case, stages: reader.stages, endings: reader.endings }
 }

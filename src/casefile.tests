@@ -159,6 +159,7 @@ fn read_trial(body: [Line], answers: [Bool; 3]) -> Case {
     {body.map(line => line.text).join("\n")}
     stage appeal
       costs $1,000
+      if fault and motion and trial: owe $1
     """)
 }
 
@@ -325,7 +326,7 @@ test "a case is refused just at the first chance that could make no difference" 
   expect futures[0] != futures[1] or futures[2] != futures[3]
 }
 
-// A stage with nothing but its ways out. Each goes to the stage with that number, or else ends.
+// A stage's ways out. Each goes to the stage with that number, or else ends.
 data Outline { has_chance: Bool, ways_out: List<(Condition, Int?)> = [] }
 
 fn any_outlines(count: Int) -> List<Outline> {
@@ -357,7 +358,10 @@ fn any_outlines(count: Int) -> List<Outline> {
 // What the chances are makes no difference, since the report moves them.
 fn Outline.write(self, index: Int) -> Text {
   var text = "stage s{index}\n"
-  if @has_chance { text.add("chance {sim.one_of([0, 50, 100])}%\n") }
+  if @has_chance {
+    text.add("chance {sim.one_of([0, 50, 100])}%\nif yes: costs $1\n")
+  }
+
   for (when, to) in @ways_out {
     tests = when.map(test => "{if test.wants_yes { "" } else { "not " }}s{test.stage}")
     if not tests.is_empty() { text.add("if {tests.join(" and ")}: ") }

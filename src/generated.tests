@@ -83,7 +83,7 @@ fn any_draft(size: u8) -> Text {
   text
 }
 
-// Lines that are drawn at random can make slips that the reader refuses. This mends them, and is
+// Lines that are drawn at random may do nothing, which the reader refuses. This drops them, and is
 // none if a stage is cut off.
 fn mended(draft: Str) -> Text? {
   var lines = draft.lines().map(line => Text(line))
@@ -91,8 +91,11 @@ fn mended(draft: Str) -> Text? {
     text = lines.join("\n") + "\n"
     _ = casefile.read(text) catch problem {
       if problem.message == "the case never reaches this stage" { return none }
-      if problem.line is some(line) and problem.message.starts_with("this is never used") {
+      line = problem.line else panic("{problem} in:\n{text}")
+      if problem.message.starts_with("this is never used") {
         lines.remove(line - 1)
+      } else if problem.message.starts_with("nothing uses this chance") {
+        lines.remove(line)  // A stage's chances are right below its name.
       } else {
         panic("{problem} in:\n{text}")
       }
