@@ -377,3 +377,21 @@ test "a case isn't won in every future because its chance was never asked about"
     "3: nothing uses this chance: put \"if yes:\" on the lines that depend on it, or remove it",
   )
 }
+
+test "an otherwise doesn't silently answer an if further up than the nearest" with scenarios {
+  expect_refused(
+    """
+      offer $50,000
+      fee 30%
+      issue in time
+      chance 90%
+      stage trial
+      chance 60%
+      if not in time: end as Too late
+      if yes and in time: award $100,000
+      otherwise: end as Lost
+      """,
+    "9: \"otherwise\" can't answer the \"if\" on line 8, which isn't a way out: give this line its "
+      + "own condition, or drop \"otherwise\" to have it apply whenever no way out above it does",
+  )
+}
