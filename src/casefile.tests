@@ -449,6 +449,49 @@ test "an otherwise never applies to a future that meets every if above it" {
   expect (future.costs, case.endings[future.ending]) == (0, "Won")
 }
 
+test "an otherwise never applies to a future that meets just the nearest if above it" {
+  above = List.filled_by(each(1..4), _ => each(Kind.all))
+  (kind, last) = each((Kind.chance, "chance 0%"), (:way_out, "end"), (:way_out, "go to appeal"))
+
+  // Each condition rules out those above it, and only the last one holds.
+  var issues = "", trial = "", earlier = ""
+  for at, line in above {
+    issues.add("issue fault {at}\nchance {if at == above.size - 1 { 100 } else { 0 }}%\n")
+    trial.add(line.if_line("{earlier}fault {at}"))
+    earlier.add("not fault {at} and ")
+  }
+
+  // A line with no condition may stand between the two.
+  if not above.has(:way_out) { trial.add(each("", "months 1\n")) }
+  text = """
+    {issues}
+    stage motion
+      chance 100%
+      if no and fault 0: go to judgment
+      if no: go to appeal
+    stage trial
+      if no: costs $1
+    {trial}otherwise: {last}
+    """
+
+  // A future pays nothing unless it took the otherwise.
+  case = read_stages("""
+    {text}
+    {if kind == :chance { "" } else { "chance 100%" }}
+    stage judgment
+      end as Won
+    stage appeal
+      costs $1
+    """) catch problem {
+    expect above.last() != kind
+    expect problem.line == 2 + text.lines().size
+    return
+  }
+
+  future = plain.follow(case.stages, 0, 1, 0)
+  expect (future.costs, case.endings[future.ending]) == (0, "Won")
+}
+
 // All that Unicode says must end a line, but for LF and CR LF.
 const odd_breaks: List<Text> = ["\r", "\u{b}", "\u{c}", "\u{85}", "\u{2028}", "\u{2029}"]
 
