@@ -16,9 +16,6 @@
 - **Should a condition that can be read in two ways be refused?** The longest name that fits wins.
   So with issues `liability` and `causation` and a stage `liability and causation`, those words mean
   the stage. An issue named `not negligent` likewise hides the opposite of `negligent`.
-- **Should `otherwise` be refused directly below a conditional amount, even with a way out above?**
-  It answers that way out, and not the amount. That suits `if no: end as Lost`, `if yes: award …`,
-  `otherwise: end as Won`, but the same shape could be written to mean the amount's `if`.
 
 ## Rules that must always hold
 1. In every future, the client's share, the fees and the costs add up to the recovery, to the cent.

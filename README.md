@@ -97,8 +97,7 @@ the lines that name it move together.
 - Any of these lines can start with a condition, such as `if yes and not shared fault:`. `yes` and
   `no` are this stage's answer, and a name is that of an issue or an earlier stage.
 - `otherwise:` can start a chance or a way out, and means that no line of that kind above it
-  applied. It never answers the `if` of an amount, so after `if yes: award $9,000`, write
-  `if no: end`. An `otherwise` that follows an `if` but no line of its own kind is refused.
+  applied.
 
 **Some slips are refused,** with the line's number and what to change.
 
@@ -110,6 +109,9 @@ the lines that name it move together.
 - **A chance that nothing uses.** If an issue or a stage has a chance, some condition has to ask
   about its answer, by `yes`, `no` or its name. The first that's left out is refused on its `issue`
   or `stage` line, once the file has no other mistake.
+- **An `otherwise` that answers the wrong `if`.** The nearest `if` above it in its stage has to be
+  on the same kind of line. Chances are one kind, and `end` and `go to` together are another. So
+  after `if yes: award $9,000`, write `if no: end`.
 
 ## What's proved, and what's tested
 

@@ -142,27 +142,27 @@ fn add_step(edit stage: Stage, take step: Step) {
   stage.steps.push(step)
 }
 
-fn has_condition(stage: Stage) -> Bool {
-  stage.odds.any(odds => not odds.when.is_empty())
-    or stage.steps.any(step => not step.when.is_empty())
-    or stage.exits.any(exit => not exit.when.is_empty())
-}
-
 // "otherwise" is no condition at all. It only works because the first chance or way out that
 // applies is used, so as the answer to any other "if" it would be silently untrue.
 fn check_otherwise(stage: Stage, verb: Verb) {
-  (kind, is_first) = match verb {
-    :chance => ("chance", stage.odds.is_empty())
-    :go_to | :end => ("way out", stage.exits.is_empty())
+  // The line of the last "if" of each kind, or 0 if there's none.
+  chance = stage.odds.last_where(odds => not odds.when.is_empty())?.source.line else 0
+  amount = stage.steps.last_where(step => not step.when.is_empty())?.source.line else 0
+  way_out = stage.exits.last_where(exit => not exit.when.is_empty())?.source.line else 0
+  (kind, answered) = match verb {
+    :chance => ("chance", chance)
+    :go_to | :end => ("way out", way_out)
     else => fail Mistake {
       message: "only chance, go to and end take \"otherwise\": write \"if not …:\"",
     }
   }
 
-  if is_first and has_condition(stage) {
+  nearest = max(amount, max(chance, way_out))
+  if nearest != answered {
     fail Mistake {
-      message: "this would always apply, since no {kind} stands above it: give it a condition, or "
-        + "drop \"otherwise\"",
+      message: "\"otherwise\" can't answer the \"if\" on line {nearest}, which isn't a {kind}: "
+        + "give this line its own condition, or drop \"otherwise\" to have it apply whenever no "
+        + "{kind} above it does",
     }
   }
 }

@@ -171,6 +171,11 @@ test "just unused lines, stray otherwises and amounts that a way out may cut off
     body = any_lines(2 + size % 5)
     var mistakes = List<(Int, Text)>()
     for at, line in body {
+      if line.text.starts_with("otherwise")
+          and body[..at].last_where(above => not above.asks.is_empty())?.is_exit == false {
+        mistakes.push((first_trial_line + at, "can't answer the \"if\""))
+      }
+
       ways_out = body[..at].filter(above => line.is_exit and above.is_exit)
       if is_never_used(line.asks, ways_out.map(above => above.asks)) {
         mistakes.push((first_trial_line + at, "this is never used"))
@@ -182,12 +187,6 @@ test "just unused lines, stray otherwises and amounts that a way out may cut off
             above => above.is_exit and not above.asks.any(ask => opposites.has(ask))
           ) {
         mistakes.push((first_trial_line + at, "move this line above the way out"))
-      }
-
-      if line.text.starts_with("otherwise")
-          and body[..at].all(above => not above.is_exit)
-          and body[..at].any(above => not above.asks.is_empty()) {
-        mistakes.push((first_trial_line + at, "this would always apply"))
       }
     }
 
@@ -439,9 +438,9 @@ test "an otherwise never applies to a future that meets every if above it" {
     stage appeal
       costs $1
     """) catch problem {
-    // It's only refused if it answers no line of its own kind, or an amount is below a way out.
+    // It's only refused if the nearest if is of another kind, or an amount is below a way out.
     is_misplaced = above.find(:way_out) is some(at) and above[at..].has(:amount)
-    expect is_misplaced or (not above.has(kind) and problem.message.contains("always apply"))
+    expect is_misplaced or (above.last() != kind and problem.message.contains("can't answer"))
     return
   }
 

@@ -297,8 +297,9 @@ test "a case that was won isn't reported as lost by an otherwise below its award
   with_tool(() => {
     expect run_command("- -n 2", input: case_text) == CommandResult {
       exit_code: 1,
-      stderr: "settle: -:6: this would always apply, since no way out stands above it: give it a "
-        + "condition, or drop \"otherwise\"\n",
+      stderr: "settle: -:6: \"otherwise\" can't answer the \"if\" on line 5, which isn't a way "
+        + "out: give this line its own condition, or drop \"otherwise\" to have it apply whenever "
+        + "no way out above it does\n",
     }
   })
 }
