@@ -396,3 +396,50 @@ test "an otherwise doesn't silently answer an if further up than the nearest" wi
       + "own condition, or drop \"otherwise\" to have it apply whenever no way out above it does",
   )
 }
+
+test "a condition on two issues isn't silently taken for a stage's name" with scenarios {
+  expect_refused(
+    """
+      offer $50,000
+      fee 30%
+      issue liability
+      chance 50%
+      issue causation
+      chance 50%
+      stage liability and causation
+      months 6
+      stage damages
+      if liability and causation: award $100,000
+      """,
+    "10: this could mean \"liability and causation\", or else \"liability\" and \"causation\": "
+      + "change one of those names",
+  )
+}
+
+test "a name may hold an and, and lines that only look like slips are accepted" with scenarios {
+  case_text = """
+    offer $60,000
+    fee 30%
+    issue pain and suffering
+    chance 100%
+    issue shared fault
+    chance 0%
+    stage trial
+    if pain and suffering and shared fault: chance 0%
+    if shared fault: chance 0%
+    if not shared fault: chance 100%
+    costs $5,000
+    otherwise: chance 0%
+    if yes and pain and suffering: award $100,000
+    if no and shared fault: end as Barred
+    if no: end as Lost
+    otherwise: end as Won
+    """
+  with_tool(() => {
+    expect statements_of(case_text) == [
+      "offer,Settled,0.0,60000.00,18000.00,0.00,0.00,0.00,0.00,42000.00,0.00,0.00,42000.00",
+      "1,Won,0.0,100000.00,30000.00,0.00,5000.00,0.00,0.00,65000.00,0.00,0.00,65000.00",
+      "2,Won,0.0,100000.00,30000.00,0.00,5000.00,0.00,0.00,65000.00,0.00,0.00,65000.00",
+    ]
+  })
+}
