@@ -1,3 +1,5 @@
+import sim
+
 fn names() -> Names {
   var names = Names()
   for name in ["pain", "Pain and Suffering", "trial", "appeal"] { names.add(name) }
@@ -20,4 +22,55 @@ test "a condition can't name what's unknown or still to come" {
 test "a name can't be mistaken for anything else" {
   var taken = names()
   expect taken.add(each("", "Yes", "no", "a: b", "TRIAL")) fails Mistake { .. }
+}
+
+// Every way to write a test, when `written` are the names and the last of them is this stage's.
+fn spellings(written: [Text]) -> List<(Text, Test)> {
+  here = written.size - 1
+  var found: List<(Text, Test)> = [
+    ("yes", Test { stage: here, wants_yes: true }),
+    ("no", Test { stage: here, wants_yes: false }),
+  ]
+  for stage, name in written {
+    found.push((name, Test { stage, wants_yes: true }))
+    found.push(("not {name}", Test { stage, wants_yes: false }))
+  }
+
+  found
+}
+
+// Every condition that someone could have meant by `text`.
+fn meanings(text: Str, tests: [(Text, Test)]) -> List<Condition> {
+  var found = List<Condition>()
+  for (words, test) in tests {
+    if text == words { found.push([test]) }
+    rest = text.strip_prefix("{words} and ") else continue
+    for others in meanings(rest, tests) { found.push([test] + others) }
+  }
+
+  found
+}
+
+const tangled_names: List<Text> = [
+  "a", "b", "c", "a and b", "b and c", "a and b and c", "not a", "not not a", "not a and b",
+  "a and not b", "yes and a", "b and no", "not yes", "not", "and", "a and", "and b",
+]
+
+test "a condition is read as it was meant, or refused if it could mean something else" (size: u8) {
+  var written = List<Text>(), known = Names()
+  for _ in 0..2 + size % 8 { _ = written.push_unique(sim.one_of(tangled_names)) }
+  for name in written { known.add(name) }
+  tests = spellings(written)
+  for _ in 0..20 {
+    chosen = List.filled_by(1 + Sim.below(3), _ => sim.one_of(tests))
+    (text, meant) = (chosen.map(pair => pair.0).join(" and "), chosen.map(pair => pair.1))
+    is_ambiguous = meanings(text, tests).size > 1
+    condition = known.read_condition(text, written.size - 1) catch mistake {
+      expect is_ambiguous or lawsuit.contradict(meant, meant)
+      expect mistake.message.starts_with("this could mean") == is_ambiguous
+      continue
+    }
+
+    expect (condition, is_ambiguous) == (meant, false)
+  }
 }
