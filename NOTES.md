@@ -13,9 +13,8 @@
 - **Should the sampling error warn of outcomes too rare to have been played?** It only knows the
   futures that were. With `-n 200`, a 0.1% chance of $5 million is usually missed, and the error is
   then given as $0. The usual million futures meet even a 0.01% chance about 100 times.
-- **Should a condition that can be read in two ways be refused?** The longest name that fits wins.
-  So with issues `liability` and `causation` and a stage `liability and causation`, those words mean
-  the stage. An issue named `not negligent` likewise hides the opposite of `negligent`.
+- **Should `AND` in capitals join two tests?** Only `and` does, though names match in any case. So
+  `if liability AND causation` has one reading, and means a stage of that name if there is one.
 
 ## Rules that must always hold
 1. In every future, the client's share, the fees and the costs add up to the recovery, to the cent.
@@ -56,6 +55,7 @@
 - The search for a reversal gives a percent that reverses the comparison, next to one that doesn't.
   If luck or rounding makes the comparison swing back and forth, that may not be the nearest one.
 - A case is refused if it has a stage that no future could reach, whatever the chances are.
+- All of the file's names count toward a condition's readings, even that of a stage further down.
 - Lines end with LF or CR LF. Any other line break between words, as a word processor may leave, is
   refused, even in a comment.
 - Each kind of amount may total $10 billion over all of a case's lines, so that cents stay exact in

@@ -112,6 +112,10 @@ the lines that name it move together.
 - **An `otherwise` that answers the wrong `if`.** The nearest `if` above it in its stage has to be
   on the same kind of line. Chances are one kind, and `end` and `go to` together are another. So
   after `if yes: award $9,000`, write `if no: end`.
+- **A condition with two readings.** A name may have `and` or `not` in it, as `pain and suffering`
+  does. But a condition is refused if the file's names let it be read in more than one way, as with
+  issues `liability` and `causation` and a stage `liability and causation`, or with both `negligent`
+  and `not negligent`.
 
 ## What's proved, and what's tested
 

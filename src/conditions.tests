@@ -19,6 +19,20 @@ test "a condition can't name what's unknown or still to come" {
   expect names().read_condition(text, 2) fails Mistake { .. }
 }
 
+test "a name that's still to come gives a second reading too" {
+  var later = names()
+  later.add("not pain")
+  expect later.read_condition("Not Pain", 2) fails Mistake {
+    message: "this could mean \"not pain\", or else not \"pain\": change one of those names",
+  }
+}
+
+test "a condition with very many readings is refused without listing them" {
+  var twins = Names()
+  for name in ["a", "a and a"] { twins.add(name) }
+  expect twins.read_condition("a{" and a".repeat(80)}", 1) fails Mistake { .. }
+}
+
 test "a name can't be mistaken for anything else" {
   var taken = names()
   expect taken.add(each("", "Yes", "no", "a: b", "TRIAL")) fails Mistake { .. }
