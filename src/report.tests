@@ -1,6 +1,7 @@
 import ./casefile
-import ./generated { any_case_text }
+import ./generated { any_case, any_case_text }
 import ./plain
+import ./trials { Trials }
 
 // The report with each run of spaces and line breaks as one space.
 fn words_of(case_text: Str, futures: Int = 100) -> Text {
@@ -54,6 +55,47 @@ test "the spread and the endings" {
   expect words.contains(
     "Months Lost {lost}.0% -$10 2.0 After trial {100 - lost}.0% $1,000 5.0 Where"
   )
+}
+
+// Reads each share in the spread as a client would, and counts the futures that it speaks of.
+fn expect_true_shares(case: Case, sampling: Sampling) {
+  var keeps = List<Int>(), page = Page {}
+  Trials(case, sampling).each(0, sampling.futures, (_, _, statement) => keeps.push(statement.keeps))
+  summary = Summary(case, sampling)
+  page.spread(case, summary)
+  for (at, usual, usual_share, side) in [
+    (1, "1 in 10", "10.0%", "below"),
+    (2, "1 in 4", "25.0%", "below"),
+    (4, "1 in 4", "25.0%", "above"),
+    (5, "1 in 10", "10.0%", "above"),
+  ] {
+    amount = summary.spread.landmarks[at]
+    count = keeps.count(kept => if side == "below" { kept <= amount } else { kept >= amount })
+    share = frequency(count, keeps.size)
+    how_many = if share == usual_share { "{usual} is" } else { "{share} are" }
+    row = page.text.lines()[2 + at].words().list().join(" ")
+    expect row.starts_with("{how_many} at or {side} {dollars(amount)} ")
+  }
+}
+
+test "each share in the spread is true of the futures played" (size: u8, seed: u32, more: u8) {
+  case = any_case(size % 4)
+  expect_true_shares(case, Sampling { futures: 2 + Int(more), seed, engine: :plain })
+
+  // This is enough for the lanes to sift them.
+  expect_true_shares(case, Sampling { futures: 4200 + Int(more), seed, engine: :lanes })
+}
+
+test "the spread's shares go by the cent, and may be nearly all" {
+  stage = each(
+    "award $0 to $900,000",
+    "award $5 to $5.30",
+    "chance 99.97%\nif yes: award $5",
+    "chance 10%\nif yes: award $5",
+    "chance 25%\nif yes: costs $5",
+  )
+  sampling = Sampling { futures: 20_000, engine: each(:plain, :lanes) }
+  expect_true_shares(casefile.read("offer $1\nfee 0%\nstage a\n{stage}"), sampling)
 }
 
 test "estimates are listed by how little they have to move" {
