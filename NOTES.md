@@ -4,9 +4,6 @@
 - **May a `chance` stand below a way out?** No future may take anything from a line below the way
   out that it took, but the refusal is only for amount lines. A chance adds nothing to a future, and
   the ways out need the stage's answer, so it's accepted and decides that answer wherever it stands.
-- **Should the spread say how many futures tie?** Its rows are ordinary percentiles. So if 80% of
-  futures lose the same $9,000, it says "1 in 10 is at or below -$9,000", which a client could take
-  for the risk. The chart has the true share, and the rows could give it too.
 - **Should a reversal that's within the sampling error be marked?** Reversals go by the simulated
   average. So where a chance changes the risk and hardly the average, luck alone can have it listed
   as reversing, or as not reversing "anywhere from 0% to 100%" when some percents in between do.
@@ -31,12 +28,16 @@
    at the same fee rate, what's been advanced changes the gap by no more than two cents of rounding.
 9. A higher recovery never leaves the client with less, beyond a cent of rounding, all else equal.
 10. No future takes an amount from a line below the way out that it took.
+11. Each share in the spread is true of the futures played, with or without `--plain`.
 
 ## Other rules
 - The break-even offer and the reversals use the average of what the client keeps. The chance of an
   unaffordable bill stands beside that, and the program recommends neither side.
 - A tie on average counts for settling. A gap within the sampling error is "too close to call".
 - The break-even offer is shown rounded up to a dollar, and is taken today at the opening fee rate.
+- The spread's rows are percentiles. A row says "1 in 10" or "1 in 4" only if the futures at or
+  beyond its amount, to the cent, come to 10.0% or 25.0%. Otherwise it gives their share, as in
+  "80.0% are at or below".
 - Waiting compounds yearly. It costs a part of what the client would come out ahead by had nothing
   been paid or advanced, rounded down to a cent. A loss counts in full, and so does spent money.
 - Where uncovered costs fall on the lawyer, the cost of waiting is at most what's left of the

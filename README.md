@@ -174,7 +174,8 @@ are about runs that finish, and don't rule out a crash.
   hard for them, and by comparing the built program's two versions on generated close calls.
 - That a discount is the compounded one to the nearest millionth. The proofs can't see inside `pow`.
 - The spread and the sampling error, the largest bill, the table of endings and the average delay.
-  The fast version's are compared with the plain version's.
+  The fast version's are compared with the plain version's, and the shares in the spread with a
+  count of the futures.
 - Reading a case, refusing its slips or a stage that can't be reached, listing all of the case's
   estimates, and all that's printed, including the CSV rows.
 - The quality of the random numbers, and the shape of a range's distribution. Both versions and the

@@ -94,11 +94,19 @@ fn Page.risk(edit self, case: Case, summary: Summary) {
   }
 }
 
+// Where futures tie, a tail holds more of them than its landmark's title says.
+fn title_of(landmark: Landmark, summary: Summary) -> Text {
+  side = landmark.side else return landmark.title
+  share = frequency(summary.spread.tails[landmark], summary.futures)
+  usual = frequency(min(landmark.percentile, 100 - landmark.percentile), 100)
+  if share == usual { landmark.title } else { "{share} are at or {side}" }
+}
+
 fn Page.spread(edit self, case: Case, summary: Summary) {
   var rows: List<List<Text>> = [["", "Client keeps", "An offer to match it"]]
   for landmark in Landmark.all {
     kept = summary.spread.landmarks[Int(landmark)]
-    rows.push([landmark.title, dollars(kept), offer_to_keep(case, kept)])
+    rows.push([title_of(landmark, summary), dollars(kept), offer_to_keep(case, kept)])
   }
 
   @heading("The spread of what the client keeps by going on")

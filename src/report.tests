@@ -50,8 +50,10 @@ test "the spread and the endings" {
     .filled_by(100, number => plain.follow(stages, 0, 1, u32(number)))
     .count(future => future.recovery == 0)
   words = words_of(text)
-  expect words.contains("Worst future played -$10 $0 1 in 10 is at or below -$10 $0")
-  expect words.contains("1 in 10 is at or above $1,000 $2,000 Best future played $1,000 $2,000")
+  expect words.contains("Worst future played -$10 $0 {lost}.0% are at or below -$10 $0")
+  expect words.contains(
+    "{100 - lost}.0% are at or above $1,000 $2,000 Best future played $1,000 $2,000"
+  )
   expect words.contains(
     "Months Lost {lost}.0% -$10 2.0 After trial {100 - lost}.0% $1,000 5.0 Where"
   )

@@ -264,7 +264,11 @@ pub Sieve is Ranking {
   }
 
   fn count_below(self, amount: Int) -> Int? {
-    @windows[percents.size].count_below(amount) else @bins.count_below(amount)
+    for window in @windows {
+      if window.count_below(amount) is some(count) { return count }
+    }
+
+    @bins.count_below(amount)
   }
 
   // The sorted list adds its squares in another order. The two sums differ by no more than a

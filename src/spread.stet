@@ -1,14 +1,17 @@
 // What the report says about the spread of what the client keeps.
 import sorted/numbers
 
-pub table Landmark | percentile: Int | title: Str {
-  worst            | 0               | "Worst future played"
-  low              | 10              | "1 in 10 is at or below"
-  lower_quarter    | 25              | "1 in 4 is at or below"
-  middle           | 50              | "The middle future"
-  upper_quarter    | 75              | "1 in 4 is at or above"
-  high             | 90              | "1 in 10 is at or above"
-  best             | 100             | "Best future played"
+pub type Side = below | above
+
+// One with a side speaks of its tail, which is the futures at it or on that side of it.
+pub table Landmark | percentile: Int | side: Side? | title: Str {
+  worst            | 0               | none        | "Worst future played"
+  low              | 10              | :below      | "1 in 10 is at or below"
+  lower_quarter    | 25              | :below      | "1 in 4 is at or below"
+  middle           | 50              | none        | "The middle future"
+  upper_quarter    | 75              | :above      | "1 in 4 is at or above"
+  high             | 90              | :above      | "1 in 10 is at or above"
+  best             | 100             | none        | "Best future played"
 }
 
 // The futures that keep at least `from` and less than `to`. The outer bands may be open.
@@ -19,7 +22,8 @@ pub fn Band.holds(self, amount: Int) -> Bool {
 }
 
 pub data Spread {
-  landmarks: List<Int>,  // by Landmark
+  landmarks: List<Int>,       // by Landmark
+  tails: Map<Landmark, Int>,  // how many futures are in each
   bands: List<Band>,
   below_settling: Int,
   above_settling: Int,
@@ -117,11 +121,20 @@ fn bands<T: Ranking>(ranking: T) -> List<Band>? {
 }
 
 pub fn Spread.of<T: Ranking>(ranking: T, average: Int, settled: Int) -> Spread? {
-  var landmarks = List<Int>()
-  for landmark in Landmark.all { landmarks.push(try ranking.percentile(landmark.percentile)) }
+  var landmarks = List<Int>(), tails = Map<Landmark, Int>()
+  for landmark in Landmark.all {
+    kept = try ranking.percentile(landmark.percentile)
+    landmarks.push(kept)
+    side = landmark.side else continue
+    tails[landmark] = match side {
+      :below => try ranking.count_below(kept + 1)
+      :above => ranking.futures() - (try ranking.count_below(kept))
+    }
+  }
 
   Spread {
     landmarks,
+    tails,
     bands: try bands(ranking),
     below_settling: try ranking.count_below(settled),
     above_settling: ranking.futures() - (try ranking.count_below(settled + 1)),
