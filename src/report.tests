@@ -113,6 +113,18 @@ test "estimates are listed by how little they have to move" {
   expect words_of("offer $9,000\n{stages}").contains("No estimate could by itself.")
 }
 
+const luck_warning = "The two are too close to call, so luck may decide what's listed here."
+
+test "the reversals start with a warning just if the verdict is too close to call" {
+  // The offers run from well below the average to well above it, by way of a tie.
+  stage = each("award $0 to $100", "award $50", "award $49.99 to $50.01")
+  offer = exact_dollars(each(0, 40, 45, 50, 55, 60, 900) * 100 + each(0, 1))
+  words = words_of("offer {offer}\nfee 0%\nstage a\n{stage}")
+  is_close = words.contains("On average the two are too close to call")
+  expect words.contains("could reverse the comparison {luck_warning} ") == is_close
+  expect words.count(luck_warning) == Int(is_close)
+}
+
 test "a cost of waiting that's written as 0% is an estimate like any other" {
   // At 1% a year, $100,000 in three years is worth $97,059.
   text = "offer $99,000\nfee 0%\nwaiting costs 0% a year\nstage trial\nmonths 36\naward $100,000"
