@@ -4,9 +4,6 @@
 - **May a `chance` stand below a way out?** No future may take anything from a line below the way
   out that it took, but the refusal is only for amount lines. A chance adds nothing to a future, and
   the ways out need the stage's answer, so it's accepted and decides that answer wherever it stands.
-- **Should a reversal that's within the sampling error be marked?** Reversals go by the simulated
-  average. So where a chance changes the risk and hardly the average, luck alone can have it listed
-  as reversing, or as not reversing "anywhere from 0% to 100%" when some percents in between do.
 - **Should the sampling error warn of outcomes too rare to have been played?** It only knows the
   futures that were. With `-n 200`, a 0.1% chance of $5 million is usually missed, and the error is
   then given as $0. The usual million futures meet even a 0.01% chance about 100 times.
@@ -33,7 +30,8 @@
 ## Other rules
 - The break-even offer and the reversals use the average of what the client keeps. The chance of an
   unaffordable bill stands beside that, and the program recommends neither side.
-- A tie on average counts for settling. A gap within the sampling error is "too close to call".
+- A tie on average counts for settling. A gap within the sampling error is "too close to call",
+  and then the section on reversals begins by saying that luck may decide what it lists.
 - The break-even offer is shown rounded up to a dollar, and is taken today at the opening fee rate.
 - The spread's rows are percentiles. A row says "1 in 10" or "1 in 4" only if the futures at or
   beyond its amount, to the cent, come to 10.0% or 25.0%. Otherwise it gives their share, as in

@@ -38,10 +38,15 @@ fn offer_to_keep(case: Case, target: Int) -> Text {
   dollars(offer.round_up(100))
 }
 
+// With no sampling error, even a tie can be called.
+fn is_too_close(gap: Int, sampling_error: Int) -> Bool {
+  sampling_error > 0 and gap.abs() <= sampling_error
+}
+
 fn verdict(gap: Int, sampling_error: Int) -> Text {
   if gap == 0 and sampling_error == 0 { return "The two come out even." }
   size = if gap.abs() < 100 { exact_dollars(gap.abs()) } else { dollars(gap.abs()) }
-  if gap.abs() <= sampling_error {
+  if is_too_close(gap, sampling_error) {
     return "On average the two are too close to call: they're {size} apart, which is within the "
       + "sampling error."
   }
@@ -187,6 +192,10 @@ fn Page.reversals(edit self, case: Case, sampling: Sampling, summary: Summary) {
   })
 
   @heading("Which estimates could reverse the comparison")
+  if is_too_close(lead, summary.spread.sampling_error) {
+    @say("The two are too close to call, so luck may decide what's listed here.")
+  }
+
   if points.is_empty() {
     @say("No estimate could by itself.")
   } else {
