@@ -1,12 +1,6 @@
 # Notes
 
 ## Open questions about the spec
-- **May a `chance` stand below a way out?** No future may take anything from a line below the way
-  out that it took, but the refusal is only for amount lines. A chance adds nothing to a future, and
-  the ways out need the stage's answer, so it's accepted and decides that answer wherever it stands.
-- **Should the sampling error warn of outcomes too rare to have been played?** It only knows the
-  futures that were. With `-n 200`, a 0.1% chance of $5 million is usually missed, and the error is
-  then given as $0. The usual million futures meet even a 0.01% chance about 100 times.
 - **Should `AND` in capitals join two tests?** Only `and` does, though names match in any case. So
   `if liability AND causation` has one reading, and means a stage of that name if there is one.
 

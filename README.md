@@ -31,6 +31,11 @@ The report begins:
 | `--csv` | List the closing statement of the offer and of each future, in place of the report. |
 | `--plain` | Use the slow, plain version in place of the SIMD lanes. The output is the same. |
 
+**A small `-n` can miss a rare outcome,** and the sampling error won't show it, since that only
+knows the futures that were played. With `-n 200`, a 0.1% chance of $5 million is usually missed,
+and the error may then be given as $0. The usual million futures meet even a 0.01% chance about 100
+times.
+
 A case named `-` is read from standard input. The exit code is 1 for a mistake in the case, 2 for a
 wrong option or a file that can't be read, and 3 if output was lost.
 
@@ -92,6 +97,7 @@ the lines that name it move together.
   `if no: end`, but `award $9,000` may not. This must be so for every way out above it, whatever the
   chances are, and a line with no condition or with `otherwise` contradicts nothing. Any other case
   is refused: move the line above the way out, or give it a condition that rules that way out.
+- A `chance` may stand below a way out. It decides the stage's answer wherever it stands.
 - A range is `$5,000`, or `$5,000 to $9,000` with all values equally likely, or
   `$5,000 to $9,000, likely $6,000` with a triangular distribution.
 - Any of these lines can start with a condition, such as `if yes and not shared fault:`. `yes` and
@@ -105,7 +111,8 @@ the lines that name it move together.
   for nothing that it doesn't also ask for, as with `if a and b: chance 90%` below
   `if a: chance 60%`, and a way out likewise. It's also any line that asks for both a yes and a no
   of the same issue or stage. But a line that's only covered by several lines together is accepted,
-  and does nothing, as with `if b: chance 90%` below both `if a: …` and `if not a: …`.
+  and does nothing, as with `if b: chance 90%` below both `if a: …` and `if not a: …`. So is
+  one that asks for an answer which no future at that stage can have.
 - **A chance that nothing uses.** If an issue or a stage has a chance, some condition has to ask
   about its answer, by `yes`, `no` or its name. The first that's left out is refused on its `issue`
   or `stage` line, once the file has no other mistake.
