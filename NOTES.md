@@ -1,31 +1,44 @@
 # Notes
 
 ## Open questions about the spec
-- **Should `AND` in capitals join two tests?** Only `and` does, though names match in any case. So
-  `if liability AND causation` has one reading, and means a stage of that name if there is one.
+None.
 
 ## Rules that must always hold
 1. In every future, the client's share, the fees and the costs add up to the recovery, to the cent.
 2. A case that has ended incurs nothing from later stages.
 3. Money already spent is treated identically whether the client settles or keeps going. That
    includes advanced costs. They may move the comparison only where the agreement makes the lawyer
-   bear a different part of them on the two sides, or through the limit on the cost of waiting.
+   bear a different part of them on the two sides, or through the limit on the cost of waiting. By
+   worth, they may also move it through the bills on both sides. What's already paid never moves it.
 4. The SIMD lanes give exactly the plain version's results. What the fast version guesses or works
    out roughly may cost time, but never changes what's printed.
-5. The break-even offer is the least that leaves the client as much as going on does on average.
+5. The break-even offer is the least that leaves the client as much as going on does on average. The
+   one by worth is the least that's worth as much, counting the offer's own hardship.
 6. The client is never charged more than the fee agreement allows.
-7. An estimate that's reported to reverse the comparison does reverse it.
+7. An estimate that's reported to reverse the comparison does reverse it, by worth if the case
+   counts hardship. So does the turning point.
 8. If the offer and every future leave the client something after the fee, the costs and the wait,
-   at the same fee rate, what's been advanced changes the gap by no more than two cents of rounding.
+   at the same fee rate, what's been advanced changes the gap in money by no more than two cents of
+   rounding.
 9. A higher recovery never leaves the client with less, beyond a cent of rounding, all else equal.
 10. No future takes an amount from a line below the way out that it took.
 11. Each share in the spread is true of the futures played, with or without `--plain`.
+12. Worth is never more than what the client keeps, and equals it whenever the bill is affordable or
+    an unaffordable dollar counts as $1. A higher count never raises it.
+13. Hardship isn't money. It changes no fee, cost, bill or cost of waiting, and waiting never shrinks
+    it. Only its own section, the reversals and its two columns of the CSV depend on it.
 
 ## Other rules
-- The break-even offer and the reversals use the average of what the client keeps. The chance of an
-  unaffordable bill stands beside that, and the program recommends neither side.
-- A tie on average counts for settling. A gap within the sampling error is "too close to call",
-  and then the section on reversals begins by saying that luck may decide what it lists.
+- The first break-even offer uses the average of what the client keeps, and so do the reversals
+  unless the case counts hardship. The program recommends neither side.
+- The average worth is to the nearest cent. The average hardship is what lies between that and the
+  average that the client keeps, so the rows add up.
+- The turning point is the least count at which the side that wins at $10 does. If rounding makes
+  the comparison swing, it's a count at which that side wins, and doesn't at a cent less.
+- A tie on average counts for settling, though with no sampling error the verdict calls it even. A
+  gap within the sampling error is "too close to call", and then the section on reversals begins by
+  saying that luck may decide what it lists. If the case counts hardship, that warning goes by the
+  gap in worth and by worth's own sampling error.
 - The break-even offer is shown rounded up to a dollar, and is taken today at the opening fee rate.
 - The spread's rows are percentiles. A row says "1 in 10" or "1 in 4" only if the futures at or
   beyond its amount, to the cent, come to 10.0% or 25.0%. Otherwise it gives their share, as in
@@ -44,6 +57,7 @@
 - Estimates are moved one at a time, by whole percents: a rate from 0% to 100%, and a whole range
   from nothing to three times what was written. One that doesn't reverse the comparison at either
   end is listed as not reversing it. The offer, fees, caps and spent money are facts and don't move.
+  Nor do the affordable amount and the count, but a move does change the bills and their hardship.
   The cost of waiting is an estimate if the case has a line for it, even one that says 0%.
 - The search for a reversal gives a percent that reverses the comparison, next to one that doesn't.
   If luck or rounding makes the comparison swing back and forth, that may not be the nearest one.
