@@ -102,6 +102,8 @@ the lines that name it move together.
   `$5,000 to $9,000, likely $6,000` with a triangular distribution.
 - Any of these lines can start with a condition, such as `if yes and not shared fault:`. `yes` and
   `no` are this stage's answer, and a name is that of an issue or an earlier stage.
+- Only a lower-case `and` joins tests, though names match in any case. So
+  `if liability AND causation:` asks about one issue or stage with that whole name.
 - `otherwise:` can start a chance or a way out, and means that no line of that kind above it
   applied.
 

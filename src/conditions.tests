@@ -14,6 +14,11 @@ test "tests are joined by and, which a name may also hold" {
   ]
 }
 
+test "an AND in capitals joins nothing, and can only be part of a name" {
+  expect names().read_condition("pain AND trial", 3) fails Mistake { .. }
+  expect names().read_condition("pain AND suffering", 3) == [Test { stage: 1, wants_yes: true }]
+}
+
 test "a condition can't name what's unknown or still to come" {
   text = each("", "not", "pain and", "pain or trial", "appeal", "not appeal")
   expect names().read_condition(text, 2) fails Mistake { .. }
