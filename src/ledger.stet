@@ -2,6 +2,7 @@
 // through the one function `close`, so that no rule can favor either side of the comparison.
 must not panic
 
+import ./hardship { Bill, Count, Hardship }
 import ./units { Amount, Rate, certain, max_amount, share_of }
 
 // What the percentage fee is a percentage of.
@@ -43,8 +44,8 @@ pub type Statement {
   pub readonly client_share: Int,  // This is negative for a loss.
   pub readonly lawyer_costs: Int,
   pub readonly cost_of_waiting: Int,
-  pub readonly keeps: Int,        // The client's share, in today's dollars.
-  pub readonly left_to_pay: Int,  // New money that the client has to find.
+  pub readonly keeps: Int,         // The client's share, in today's dollars.
+  pub readonly left_to_pay: Bill,  // New money that the client has to find.
 }
   claim @recovery
     == @client_share
@@ -54,6 +55,15 @@ pub type Statement {
       + @owed_to_other_side
       + @already_paid
   claim @keeps == @client_share - @cost_of_waiting
+  claim -5 * max_amount <= @keeps <= max_amount
+
+// What the client keeps, less the hardship of the bill.
+pub inline fn Statement.worth(self, hardship: Hardship) -> Int {
+  claim result <= @keeps
+  claim if @left_to_pay <= hardship.affordable or hardship.count == 1_00 { result == @keeps }
+
+  @keeps - hardship.of(@left_to_pay)
+}
 
 pub inline fn close(terms: Terms, outcome: Outcome) -> Statement {
   // Nothing is lost or invented on the way to the statement.
@@ -316,4 +326,20 @@ pub proof fn a_higher_discount_never_leaves_more(terms: Terms, future: Outcome, 
   require future.discount <= higher
 
   claim close(terms, Outcome { ..future, discount: higher }).keeps <= close(terms, future).keeps
+}
+
+pub proof fn a_higher_count_never_raises_worth(
+  statement: Statement,
+  hardship: Hardship,
+  higher: Count,
+) {
+  require hardship.count <= higher
+
+  claim statement.worth(Hardship { ..hardship, count: higher }) <= statement.worth(hardship)
+}
+
+// So neither of them changes a hardship.
+pub proof fn waiting_and_paid_money_leave_the_bill_alone(terms: Terms, future: Outcome) {
+  claim close(terms, future).left_to_pay
+    == close(Terms { ..terms, already_paid: 0 }, Outcome { ..future, discount: 0 }).left_to_pay
 }

@@ -43,3 +43,14 @@ test "the break-even offer allows for the fee and for what was spent" {
   expect break_even_offer(terms, third, -9_000_00) == 0
   expect break_even_offer(terms, certain, 0) is none
 }
+
+test "worth counts the bill's hardship, and not what was paid or lost by waiting" {
+  hardship = Hardship { affordable: 10_000_00, count: 3_00 }
+  terms = Terms { already_paid: 500_00, already_advanced: 3_000_00 }
+  expect close(terms, loss).worth(hardship) == -14_500_00 - 8_000_00
+  expect close(terms, win).worth(hardship) == close(terms, win).keeps
+
+  // The win doesn't cover this advance, so it leaves a bill of $19,000 however long it takes.
+  late = close(Terms { already_advanced: 70_000_00 }, Outcome { ..win, discount: million / 10 })
+  expect (late.keeps, late.worth(hardship)) == (-24_100_00, -24_100_00 - 18_000_00)
+}
