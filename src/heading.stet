@@ -1,5 +1,6 @@
 // Reads the top of a case file: the offer, the fee agreement and what has been spent.
 import ./figures { Mistake, read_dollars, read_percent }
+import ./hardship { Count }
 import ./lawsuit { Case, Source }
 import ./lines { Problem, after, at_line }
 import ./units { Amount }
@@ -16,6 +17,7 @@ table Setting      | keyword: Str {
   already_advanced | "already advanced"
   affordable_loss  | "can afford to lose"
   discount         | "waiting costs"
+  count            | "an unaffordable dollar counts as"
 }
 
 // The case has no stages yet.
@@ -30,6 +32,8 @@ fn Heading.set(edit self, setting: Setting, value: Str, source: Source) {
     :already_paid => @case.terms.already_paid = read_dollars(value)
     :already_advanced => @case.terms.already_advanced = read_dollars(value)
     :affordable_loss => @case.affordable_loss = read_dollars(value)
+    :count => @case.unaffordable_dollar = Count.of(read_dollars(value))
+      else fail Mistake { message: "an unaffordable dollar counts as $1 to $10, and not {value}" }
     :fee_base => @case.terms.fee_base = match value {
       "before costs" => :before_costs
       "after costs" => :after_costs
@@ -70,6 +74,14 @@ pub fn read(sources: [Source]) -> Heading {
       seen.push(setting)
       heading.set(setting, value, source)
     })
+  }
+
+  if seen.find(:count) is some(at) and not seen.has(:affordable_loss) {
+    fail Problem {
+      line: sources[at].line,
+      message: "this needs to know what's affordable: add a line such as "
+        + "\"can afford to lose $15,000\" before the first stage",
+    }
   }
 
   if not seen.has(:offer) {

@@ -14,6 +14,7 @@ test "every setting is read" {
     already advanced $20
     can afford to lose $30
     waiting costs 5% a year
+    an unaffordable dollar counts as $2.50
     """)
   expect heading.hourly_rate == 150_00
   expect heading.case == Case {
@@ -27,6 +28,7 @@ test "every setting is read" {
       already_advanced: 20_00,
     },
     affordable_loss: 30_00,
+    unaffordable_dollar: 2_50,
     yearly_discount: 5 * 300,
     discount_source: Source { line: 10, text: "waiting costs 5% a year" },
   }
@@ -48,4 +50,28 @@ test "a mistake is blamed on its line" {
     "costs $5",
   )
   expect read_text("offer $5\nfee 0%\n{line}") fails Problem { line: some(3), .. }
+}
+
+const counts_as = "an unaffordable dollar counts as"
+
+test "the count runs from $1 to $10, above or below what's affordable" {
+  (written, count) = each(("$1", 1_00), ("$1.01", 1_01), ("$10.00", 10_00))
+  (line, limit) = ("{counts_as} {written}", "can afford to lose $0")
+  terms = each("{line}\n{limit}", "{limit}\n{line}")
+  expect read_text("offer $5\nfee 0%\n{terms}").case.hardship().count == count
+}
+
+test "any other count is refused on its line" {
+  written = each("$0", "$0.99", "$10.01", "$1,000,000", "$2.505", "3", "-$3", "")
+  expect read_text("offer $5\n{counts_as} {written}\nfee 0%\ncan afford to lose $0") fails Problem {
+    line: some(2),
+    ..,
+  }
+}
+
+test "so is a second count, and one with nothing affordable to go by" {
+  expect read_text(
+    "offer $5\nfee 0%\ncan afford to lose $0\n{counts_as} $3\n{counts_as} $3"
+  ) fails Problem { line: some(5), .. }
+  expect read_text("offer $5\n\n{counts_as} $1\nfee 0%") fails Problem { line: some(3), .. }
 }

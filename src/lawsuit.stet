@@ -1,5 +1,6 @@
 // A case as the lawyer describes it, and a future of it.
 import ./dice { Range }
+import ./hardship { Count, Hardship }
 import ./ledger { Terms }
 import ./units { Amount, Rate }
 
@@ -67,10 +68,19 @@ pub data Case {
   fee_rate: Rate = 0,  // on the offer, and until a stage changes it
   terms: Terms = Terms {},
   affordable_loss: Amount? = none,
+  unaffordable_dollar: Count? = none,  // only given along with an affordable loss
   yearly_discount: Rate = 0,
   discount_source: Source? = none,  // none if the case has no line on waiting
   stages: List<Stage> = [],
   endings: List<Text> = [""],
+}
+
+pub fn Case.counts_hardship(self) -> Bool { @unaffordable_dollar is not none }
+
+// If the case doesn't count hardship, there's none, so worth is just what the client keeps.
+pub fn Case.hardship(self) -> Hardship {
+  (some(affordable), some(count)) = (@affordable_loss, @unaffordable_dollar) else return Hardship {}
+  Hardship { affordable, count }
 }
 
 // Whether delays can cost anything, as the case was written or once its rate of 0% is moved.

@@ -605,3 +605,23 @@ test "a reversal that may be luck comes with a warning" with scenarios {
     expect run_command("-", input: case_text) == CommandResult { exit_code: 0, stdout }
   })
 }
+
+test "a count is refused if nothing is said to be affordable" with scenarios {
+  expect_refused(
+    "offer $10,000\nfee 30%\nan unaffordable dollar counts as $3\nstage trial\ncosts $9,000\n",
+    "3: this needs to know what's affordable: add a line such as \"can afford to lose $15,000\" "
+      + "before the first stage",
+  )
+}
+
+test "a count is refused above $10" with scenarios {
+  case_text = """
+    offer $10,000
+    fee 30%
+    can afford to lose $5,000
+    an unaffordable dollar counts as $10.01
+    stage trial
+    costs $9,000
+    """
+  expect_refused(case_text, "4: an unaffordable dollar counts as $1 to $10, and not $10.01")
+}
