@@ -9,9 +9,18 @@ import ./routes { block_size }
 import ./trials { Sampling, Trials, offer_statement }
 
 const header = "future,ending,months,recovery,percentage_fee,hourly_fees,client_costs,"
-  + "owed_to_other_side,already_paid,client_share,lawyer_costs,cost_of_waiting,keeps\n"
+  + "owed_to_other_side,already_paid,client_share,lawyer_costs,cost_of_waiting,keeps"
 
-fn write_row(edit out: csv.Writer, future: Str, ending: Str, delay: Int, statement: Statement) {
+const hardship_header = ",hardship,worth"
+
+fn write_row(
+  edit out: csv.Writer,
+  case: Case,
+  future: Str,
+  ending: Str,
+  delay: Int,
+  statement: Statement,
+) {
   out.write_cell(future)
   out.write_cell(ending)
   out.write_cell(figures.months(delay))
@@ -28,6 +37,11 @@ fn write_row(edit out: csv.Writer, future: Str, ending: Str, delay: Int, stateme
     statement.keeps,
   ]
   for cents in amounts { out.write_cell(decimal(cents)) }
+  if case.counts_hardship() {
+    out.write_cell(decimal(case.hardship().of(statement.left_to_pay)))
+    out.write_cell(decimal(statement.worth(case.hardship())))
+  }
+
   out.end_row()
 }
 
@@ -36,7 +50,14 @@ fn new_writer() -> csv.Writer { csv.Writer.for_people(',', line_ending: :lf) }
 fn plain_rows(case: Case, run: Trials, first: Size, end: Size) -> List<u8> {
   var out = new_writer()
   run.each(first, end - first, (at, future, statement) => {
-    write_row(edit out, "{first + at + 1}", case.endings[future.ending], future.delay, statement)
+    write_row(
+      edit out,
+      case,
+      "{first + at + 1}",
+      case.endings[future.ending],
+      future.delay,
+      statement,
+    )
   })
 
   out.take_text().into_bytes()
@@ -75,11 +96,17 @@ const usual_row_size = 128
 // The offer's row comes first, and then one for each future. `send` is called in order.
 pub fn write<E: Copy>(case: Case, sampling: Sampling, send: concurrent fn([u8]) fails E) {
   var out = new_writer()
-  write_row(edit out, "offer", "Settled", 0, offer_statement(case))
-  send(header + out.take_text())
+  write_row(edit out, case, "offer", "Settled", 0, offer_statement(case))
+  send("{header}{if case.counts_hardship() { hardship_header } else { "" }}\n{out.take_text()}")
 
+  // The fast writer has no columns for hardship.
   run = Trials(case, sampling)
-  names = if sampling.engine == :lanes { ending_cells(case) } else { none }
+  names = if sampling.engine == :lanes and not case.counts_hardship() {
+    ending_cells(case)
+  } else {
+    none
+  }
+
   _ = cores.fold_stream(
     Size(0),
     (edit next) => {

@@ -625,3 +625,72 @@ test "a count is refused above $10" with scenarios {
     """
   expect_refused(case_text, "4: an unaffordable dollar counts as $1 to $10, and not $10.01")
 }
+
+// For a case whose futures all come out the same.
+fn expect_rows_with_worth(case_text: Str, offer: Str, future: Str) {
+  stdout = "future,ending,months,recovery,percentage_fee,hourly_fees,client_costs,"
+    + "owed_to_other_side,already_paid,client_share,lawyer_costs,cost_of_waiting,keeps,hardship,"
+    + "worth\noffer,Settled,0.0,{offer}\n1,After trial,{future}\n2,After trial,{future}\n"
+  with_tool(() => {
+    expect run_command("- --csv -n 2{each("", " --plain")}", input: case_text)
+      == CommandResult { exit_code: 0, stdout }
+  })
+}
+
+test "hardship rounds down, and neither waiting nor what's paid changes it" with scenarios {
+  case_text = """
+    offer $20,000
+    fee 25%
+    already paid $7,000
+    already advanced $30,000
+    can afford to lose $5,000
+    an unaffordable dollar counts as $2.50
+    waiting costs 25% a year
+    stage trial
+    costs $1,000.01
+    award $28,000
+    months 12
+    """
+  expect_rows_with_worth(
+    case_text,
+    offer: `20000.00,5000.00,0.00,30000.00,0.00,7000.00,"-22000.00","0.00","0.00","-22000.00","15000.00","-37000.00"`,
+    future: `12.0,28000.00,7000.00,0.00,31000.01,0.00,7000.00,"-17000.01","0.00","3999.99","-21000.00","7500.01","-28500.01"`,
+  )
+}
+
+test "costs that fall on the lawyer are no hardship, but hours and what's owed are" with scenarios {
+  case_text = """
+    offer $40,000
+    fee 25%
+    hourly rate $100
+    uncovered costs fall on the lawyer
+    already advanced $8,000
+    can afford to lose $6,000
+    an unaffordable dollar counts as $4
+    stage trial
+    costs $25,000
+    hours 20
+    owe $4,000.01
+    """
+  expect_rows_with_worth(
+    case_text,
+    offer: "40000.00,10000.00,0.00,8000.00,0.00,0.00,22000.00,0.00,0.00,22000.00,0.00,22000.00",
+    future: `0.0,0.00,0.00,2000.00,0.00,4000.01,0.00,"-6000.01","33000.00","0.00","-6000.01","0.03","-6000.04"`,
+  )
+}
+
+test "a count of $1 still has its columns" with scenarios {
+  case_text = """
+    offer $10,000
+    fee 30%
+    can afford to lose $0
+    an unaffordable dollar counts as $1
+    stage trial
+    costs $9,000
+    """
+  expect_rows_with_worth(
+    case_text,
+    offer: "10000.00,3000.00,0.00,0.00,0.00,0.00,7000.00,0.00,0.00,7000.00,0.00,7000.00",
+    future: `0.0,0.00,0.00,0.00,9000.00,0.00,0.00,"-9000.00","0.00","0.00","-9000.00","0.00","-9000.00"`,
+  )
+}
