@@ -117,6 +117,18 @@ pub fn any_case(size: u8) -> Case {
   casefile.read(any_case_text(size)) catch _ { panic("it has been read once") }
 }
 
+// The case, with a count, and with a limit that some of its bills are likely to be above.
+pub fn with_hardship(take case: Case) -> Case {
+  scale = case.terms.already_advanced
+    + case.highest_total(:costs)
+    + case.highest_total(:owed_to_other_side)
+  Case {
+    ..case,
+    affordable_loss: Sim.below(scale / sim.one_of([2, 10, 1000]) + 1),
+    unaffordable_dollar: sim.one_of([1_00, 1_01, 3_00, 10_00, 1_00 + Sim.below(9_00)]),
+  }
+}
+
 // Within a few cents of a simple part of `scale`, so that totals nearly cancel.
 fn cents_near(scale: Int) -> Int { scale / sim.one_of([1, 1, 2, 3, 4]) + Sim.below(4) }
 

@@ -18,6 +18,9 @@ pub data Hardship { affordable: Amount = 0, count: Count = lowest_count }
 
 pub fn Hardship.is_possible(self) -> Bool { @count > lowest_count }
 
+// A cent more of a bill never takes more than this many cents off what an outcome is worth.
+pub fn Hardship.most_per_cent(self) -> Int { @count.ceil_div(100) }
+
 // The part of the bill above what's affordable, times the count less one, rounded down to a cent.
 pub inline fn Hardship.of(self, bill: Bill) -> Int {
   claim 0 <= result <= 9 * bill

@@ -5,6 +5,7 @@ import masks
 import ./closing { Closing, Prices }
 import ./exact { small_to_float, to_float }
 import ./dice { Range, fraction_bits }
+import ./hardship { Hardship }
 import ./lawsuit { Account, Action, Case, Future, Stage }
 import ./model { Figure, Futures, Line, Sums, highest, lines }
 import ./portion { Portion }
@@ -407,6 +408,35 @@ pub simd fn Block.total_keeps(self, script: Script) -> Int {
   }
 
   keeps.total()
+}
+
+// The hardship of all of the block's futures. That can be too large for a float to hold exactly, so
+// vectors only find the bills.
+pub simd fn Block.total_hardship(self, script: Script, hardship: Hardship) -> Int {
+  spec futures = script.futures()
+  spec before = futures.total_hardship(hardship, @first)
+
+  proved require @has_played(script)
+  claim result == futures.total_hardship(hardship, @first + @count) - before
+
+  var total = 0
+  for row in 0..@router.rows {
+    invariant total == futures.total_hardship(hardship, @first + min(row * width, @count)) - before
+
+    var bills = [0.0; width]
+    for k in 0..width { bills[k] = @close(script, row, k).left_to_pay }
+
+    mask = @router.sets[playing][row]
+    for k in 0..width {
+      invariant total
+        == futures.total_hardship(hardship, @first + min(row * width + k, @count)) - before
+
+      prove @has_played_lane(script, row, k)
+      if has_lane(mask, k) { total += hardship.of(exact.whole(bills[k])) }
+    }
+  }
+
+  total
 }
 
 pub fn Block.future(self, script: Script, at: Size) -> Future {

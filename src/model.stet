@@ -1,6 +1,7 @@
 // What one future does, for proofs alone. The plain version and the lanes are each proved to follow
 // this, and so to agree with each other.
 import ./dice
+import ./hardship { Hardship }
 import ./lawsuit {
   Account, Action, Case, Destination, Future, Stage, Test, last_ending, most_added,
 }
@@ -281,6 +282,25 @@ pub spec fn Futures.average_keeps(self, count: Int) -> Int {
   require count > 0
 
   (2 * @total(:keeps, count) + count).floor_div(2 * count)
+}
+
+// Over the futures that are numbered below `end`.
+pub spec fn Futures.total_hardship(self, hardship: Hardship, end: Int) -> Int {
+  claim result >= 0 and (hardship.is_possible() or result == 0)
+
+  if end <= 0 { return 0 }
+  @total_hardship(hardship, end - 1) + hardship.of(@statement(end - 1).left_to_pay)
+}
+
+pub spec fn Futures.total_worth(self, hardship: Hardship, end: Int) -> Int {
+  @total(:keeps, end) - @total_hardship(hardship, end)
+}
+
+// It's rounded as what the client keeps is.
+pub spec fn Futures.average_worth(self, hardship: Hardship, count: Int) -> Int {
+  require count > 0
+
+  (2 * @total_worth(hardship, count) + count).floor_div(2 * count)
 }
 
 pub proof fn averages_are_limited(futures: Futures, count: Int) {

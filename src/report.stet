@@ -10,7 +10,7 @@ import ./reversals { Standing, tipping_points }
 import ./spread { Landmark }
 import ./summary { Breakdown, Deduction, Summary, is_unaffordable }
 import ./tipping { Estimate, Scale, estimates }
-import ./trials { Sampling, average, offer_statement }
+import ./trials { Sampling, average, average_worth, offer_statement, offer_worth }
 import ./units { max_stretch }
 
 const text_width = 78.0
@@ -173,7 +173,13 @@ fn describe_move(scale: Scale, percent: Int) -> Text {
 fn Page.reversals(edit self, case: Case, sampling: Sampling, summary: Summary) {
   proved require summary.is_of(futures_of(case, sampling.seed), sampling.futures)
 
-  lead = summary.average.keeps - offer_statement(case).keeps
+  going_on = if case.counts_hardship() {
+    average_worth(case, sampling)
+  } else {
+    summary.average.keeps
+  }
+
+  lead = going_on - offer_worth(case)
   var points = List<(Estimate, Int)>(), safe = List<List<Text>>()
   in_order = estimates(case).sorted_by(estimate => estimate.source.line)
   standing = Standing { lead, recovery: summary.average.recovery }
@@ -191,7 +197,8 @@ fn Page.reversals(edit self, case: Case, sampling: Sampling, summary: Summary) {
     (estimate.scale == :amounts, estimate.scale.distance(percent).abs())
   })
 
-  @heading("Which estimates could reverse the comparison")
+  basis = if case.counts_hardship() { ", counting hardship" } else { "" }
+  @heading("Which estimates could reverse the comparison{basis}")
   if is_too_close(lead, summary.spread.sampling_error) {
     @say("The two are too close to call, so luck may decide what's listed here.")
   }

@@ -113,6 +113,17 @@ test "estimates are listed by how little they have to move" {
   expect words_of("offer $9,000\n{stages}").contains("No estimate could by itself.")
 }
 
+test "a bill that's too small to reverse it in money can by its hardship" {
+  terms = "offer $0\nfee 0%\ncan afford to lose $100\n"
+  stages = "stage a\nchance 50%\nif yes: award $1,000\nif no: owe $100"
+  expect words_of(terms + stages).contains("as much: line 7 a: if no: owe $100 About")
+
+  // 45 of these futures win, and the other 55 would each cost $172 and a hardship of $648.
+  words = words_of("{terms}an unaffordable dollar counts as $10\n{stages}")
+  expect words.contains("could reverse the comparison, counting hardship Any one")
+  expect words.contains(" 72% higher line 8 a: if no: owe $100 ")
+}
+
 const luck_warning = "The two are too close to call, so luck may decide what's listed here."
 
 test "the reversals start with a warning just if the verdict is too close to call" {

@@ -26,7 +26,7 @@ spec fn are_true(hints: [Hint], leads: [Int]) -> Bool {
 }
 
 // A future can't move by more than the part of its recovery that an added delay costs, apart from a
-// few cents of rounding.
+// few cents of rounding. A delay changes no bill, so that's true of its worth too.
 fn delay_hints(case: Case, estimate: Estimate, standing: Standing) -> List<Hint> {
   :step(stage, at) = estimate.place else return []
   :add(:delay, range) = case.stages[stage].steps[at].action else return []
@@ -161,6 +161,9 @@ fn rough_hints(
   first_look: Size = usual_first_look,
 ) -> List<List<Hint>> {
   var hints = estimates.map(estimate => delay_hints(case, estimate, standing))
+
+  // The survey only knows money.
+  if case.hardship().is_possible() { return hints }
   sketch = Sketch.of(case, sampling.seed) else return hints
   for first in 0..estimates.size by estimates_per_pass {
     end = min(first + estimates_per_pass, estimates.size)

@@ -1,25 +1,25 @@
 import sim
 import ./casefile
-import ./generated { any_case, any_hard_case }
+import ./generated { any_case, any_hard_case, with_hardship }
 import ./ledger
 import ./summary { Summary }
 import ./tipping { estimates }
-import ./trials { average_keeps, offer_statement }
+import ./trials { average_worth, offer_worth }
 import ./units
 
 // An offer that's close to even gives most estimates a point to find.
 fn close_call(take case: Case, sampling: Sampling) -> Case {
-  even = ledger.break_even_offer(case.terms, case.fee_rate, average_keeps(case, sampling)) else 0
+  even = ledger.break_even_offer(case.terms, case.fee_rate, average_worth(case, sampling)) else 0
   Case { ..case, offer: min(even * sim.one_of([90, 99, 100, 101, 120]) / 100, units.max_amount) }
 }
 
 fn standing_of(case: Case, sampling: Sampling) -> Standing {
-  average = Summary(case, sampling).average
-  Standing { lead: average.keeps - offer_statement(case).keeps, recovery: average.recovery }
+  lead = average_worth(case, sampling) - offer_worth(case)
+  Standing { lead, recovery: Summary(case, sampling).average.recovery }
 }
 
-test "the lead is within the bounds that need no playing" (size: u8, seed: u32) {
-  (case, sampling) = (any_case(size), Sampling { futures: 2, seed })
+fn expect_lead_within_first_bounds(case: Case, seed: u32) {
+  sampling = Sampling { futures: 2, seed }
   standing = standing_of(case, sampling)
   for estimate in estimates(case) {
     curve =
@@ -29,6 +29,17 @@ test "the lead is within the bounds that need no playing" (size: u8, seed: u32) 
       expect known.low <= lead_at(case, sampling, estimate.place, percent) <= known.high
     }
   }
+}
+
+test "the lead is within the bounds that need no playing" (size: u8, seed: u32) {
+  expect_lead_within_first_bounds(any_case(size), seed)
+}
+
+test "so is the lead by worth" (size: u8, seed: u32, is_hard: Bool) {
+  expect_lead_within_first_bounds(
+    with_hardship(if is_hard { any_hard_case() } else { any_case(size % 4) }),
+    seed,
+  )
 }
 
 // The proof that both searches agree takes just this on trust.
@@ -58,6 +69,19 @@ test "they are after several rounds, whatever the survey guessed" (size: u8, see
   (all, standing) = (estimates(case), standing_of(case, sampling))
   expect tipping_points(case, sampling, all, standing, first_look: 4)
     == tipping_points(case, Sampling { ..sampling, engine: :plain }, all, standing)
+}
+
+test "they are by worth too, and each reverses that comparison" (size: u8, seed: u32, futures: u8) {
+  sampling = Sampling { futures: 2 + Int(futures) % 15, seed }
+  case = close_call(with_hardship(any_case(size % 3)), sampling)
+  (all, standing) = (estimates(case), standing_of(case, sampling))
+  points = tipping_points(case, sampling, all, standing)
+  expect points == tipping_points(case, Sampling { ..sampling, engine: :plain }, all, standing)
+  for at, point in points {
+    percent = point else continue
+    moved = standing_of(tipping.moved(case, all[at].place, percent), sampling)
+    expect (moved.lead > 0) != (standing.lead > 0)
+  }
 }
 
 const example: [u8] = embed "../examples/rivera.case"

@@ -60,7 +60,7 @@ test "batches add up to what one future at a time gives" {
   summary = Summary(case, sampling)
   expect summary.tally == tally
   expect sorted_keeps(case, sampling).keeps == keeps.sorted()
-  expect summary.average.keeps == trials.average_keeps(case, sampling)
+  expect summary.average.keeps == trials.average_worth(case, sampling)
 }
 
 test "the average statement ends at the average, and has spent money in full" (

@@ -3,12 +3,12 @@ import ./casefile
 import ./generated { any_case, any_hard_case }
 import ./tipping { estimates, lead_at, moved }
 import ./trends
-import ./trials { Sampling, Trials, average_keeps, offer_statement }
+import ./trials { Sampling, Trials, average_worth, offer_worth }
 
 // Returns the widest of the bounds.
 fn expect_bounds_hold(case: Case, sampling: Sampling, choose: fn(Int) -> List<Int>) -> Int {
   sketch = Sketch.of(case, sampling.seed) else panic("its delays are short")
-  lead = average_keeps(case, sampling) - offer_statement(case).keeps
+  lead = average_worth(case, sampling) - offer_worth(case)
   var findings = Findings {}, widest = 0
   for estimate in estimates(case) {
     if estimate.place is :odds(stage, odds) {

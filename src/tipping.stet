@@ -1,11 +1,12 @@
 // Finds how far each estimate would have to move, by itself, to reverse the comparison.
 //
 // Every try plays the same futures with the same rolls, so a difference between two tries comes
-// from the estimate and not from luck.
+// from the estimate and not from luck. The comparison is by worth, which is just what the client
+// keeps unless the case counts hardship.
 import ./dice { Range }
 import ./lawsuit { Action, Case, Odds, Source, Stage, Step }
 import ./model { Futures, futures_of }
-import ./trials { Sampling, average_keeps, offer_statement }
+import ./trials { Sampling, average_worth, offer_worth }
 import ./turns { narrowed, nearest_turn, turn }
 import ./units { Amount, Rate, certain, max_amount, max_stretch, one_percent }
 
@@ -132,7 +133,8 @@ pub spec fn moved_futures(futures: Futures, place: Place, percent: Int) -> Futur
 
 // How far going on comes out ahead of settling, as the case was written.
 pub spec fn true_lead(case: Case, sampling: Sampling) -> Int {
-  futures_of(case, sampling.seed).average_keeps(sampling.futures) - offer_statement(case).keeps
+  futures_of(case, sampling.seed).average_worth(case.hardship(), sampling.futures)
+    - offer_worth(case)
 }
 
 // The same, at each whole percent of an estimate's scale.
@@ -150,12 +152,14 @@ pub spec fn true_leads(case: Case, sampling: Sampling, estimate: Estimate) -> [I
 
 pub spec fn true_lead_at(case: Case, sampling: Sampling, place: Place, percent: Int) -> Int {
   opaque
-  moved_futures(futures_of(case, sampling.seed), place, percent).average_keeps(sampling.futures)
-    - offer_statement(case).keeps
+  moved_futures(futures_of(case, sampling.seed), place, percent)
+      .average_worth(case.hardship(), sampling.futures)
+    - offer_worth(case)
 }
 
 // The case with one estimate moved to `percent` on its scale.
 pub fn moved(case: Case, place: Place, percent: Int) -> Case {
+  claim result.hardship() == case.hardship()
   claim every seed: u32 {
     futures_of(result, seed) == moved_futures(futures_of(case, seed), place, percent)
   }
@@ -180,7 +184,7 @@ pub fn moved(case: Case, place: Place, percent: Int) -> Case {
 pub fn lead_at(case: Case, sampling: Sampling, place: Place, percent: Int) -> Int {
   claim result == true_lead_at(case, sampling, place, percent)
 
-  average_keeps(moved(case, place, percent), sampling) - offer_statement(case).keeps
+  average_worth(moved(case, place, percent), sampling) - offer_worth(case)
 }
 
 // A tie counts for settling, as it does in the break-even offer.

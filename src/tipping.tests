@@ -3,7 +3,7 @@ import ./generated { any_case }
 import ./ledger
 
 fn lead_of(case: Case, sampling: Sampling) -> Int {
-  average_keeps(case, sampling) - offer_statement(case).keeps
+  average_worth(case, sampling) - offer_worth(case)
 }
 
 fn tipping_points(text: Str, futures: Int = 2) -> List<Int?> {
@@ -55,7 +55,7 @@ test "an amount tips where a scan of every percent says" (size: u8, which: u8) {
   estimate = amounts[Int(which) % amounts.size]
 
   // An offer that's close to even gives most estimates a point to find.
-  going_on = average_keeps(case, sampling)
+  going_on = average_worth(case, sampling)
   close = Case {
     ..case,
     offer: Int(ledger.break_even_offer(case.terms, case.fee_rate, going_on) else 0) * 9 / 10,

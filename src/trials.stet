@@ -173,49 +173,62 @@ pub fn average(total: i128, count: Int) -> Int {
   Int((2 * total + count).floor_div(2 * i128(count)))
 }
 
-// What the client keeps, over the futures from `first` up to `end`.
-fn Trials.total_keeps(self, first: Size, end: Size) -> i128 {
+// What the futures from `first` up to `end` are worth together.
+fn Trials.total_worth(self, first: Size, end: Size) -> i128 {
   spec futures = @script.futures()
+  spec before = futures.total_worth(@case.hardship(), first)
 
   require first <= end
-  claim result == futures.total_from(:keeps, first, end)
+  claim result == futures.total_worth(@case.hardship(), end) - before
 
+  hardship = @case.hardship()
   var total: i128 = 0
   match @sampling.engine {
     :lanes => {
       var block = Block(@script), start = first
       while start < end {
+        invariant start <= end and total == futures.total_worth(hardship, start) - before
+
         count = min(block_size, end - start)
         block.play(@script, start, count)
         total += block.total_keeps(@script)
+        if hardship.is_possible() { total -= block.total_hardship(@script, hardship) }
         start += count
       }
     }
     :plain => for number in first..end {
-      invariant total == futures.total_from(:keeps, first, number)
+      invariant total == futures.total_worth(hardship, number) - before
 
       proof unfold futures.statement(number)
-      total += @close(@follow(number)).keeps
+      total += @close(@follow(number)).worth(hardship)
     }
   }
 
   total
 }
 
-// What the client keeps by going on, on average.
-pub fn average_keeps(case: Case, sampling: Sampling) -> Int {
+// What going on is worth, on average. With no hardship, that's what the client keeps.
+pub fn average_worth(case: Case, sampling: Sampling) -> Int {
   spec futures = futures_of(case, sampling.seed)
+  spec hardship = case.hardship()
 
   // This is the same for either engine.
-  claim is_average(result, futures.total(:keeps, sampling.futures), sampling.futures)
-  claim result == futures.average_keeps(sampling.futures)
+  claim is_average(result, futures.total_worth(hardship, sampling.futures), sampling.futures)
+  claim result == futures.average_worth(hardship, sampling.futures)
+  claim result <= futures.average_keeps(sampling.futures)
+  claim hardship.is_possible() or result == futures.average_keeps(sampling.futures)
 
   (trials, bounds) = (Trials(case, sampling), part_bounds(0, sampling.futures))
-  totals = in_parts(bounds, (first, end) => trials.total_keeps(first, end))
-  prove every at in 0..totals.size + 1 { totals[..at].sum() == futures.total(:keeps, bounds[at]) }
+  totals = in_parts(bounds, (first, end) => trials.total_worth(first, end))
+  prove every at in 0..totals.size + 1 {
+    totals[..at].sum() == futures.total_worth(hardship, bounds[at])
+  }
+
   average(totals.sum(), sampling.futures)
 }
 
 pub fn offer_statement(case: Case) -> Statement {
   ledger.settle(case.terms, case.offer, case.fee_rate)
 }
+
+pub fn offer_worth(case: Case) -> Int { offer_statement(case).worth(case.hardship()) }

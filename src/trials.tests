@@ -1,5 +1,5 @@
 import ./casefile
-import ./generated { any_case }
+import ./generated { any_case, with_hardship }
 import ./ledger { Terms }
 
 test "a linked case comes out as its decision tree does by hand" {
@@ -25,26 +25,61 @@ test "a linked case comes out as its decision tree does by hand" {
   // The case reaches trial in .63 + .12 = .75 of futures, and wins in .504 + .03 = .534. So the
   // client keeps .534 * .6 * $110,000 - $2,000 - .75 * $10,000 - .216 * $5,000 = $24,664. Had the
   // two stages not been linked, it would be about $20,560. The standard error here is about $180.
-  expect (average_keeps(case, Sampling { futures: 40_000 }) - 24_664_00).abs() < 600_00
+  expect (average_worth(case, Sampling { futures: 40_000 }) - 24_664_00).abs() < 600_00
 }
 
 test "waiting compounds by the year" {
   case = casefile.read("offer $1\nfee 0%\nwaiting costs 25% a year\nstage a\nmonths 24\naward $100")
-  expect average_keeps(case, Sampling { futures: 2 }) == 64_00
+  expect average_worth(case, Sampling { futures: 2 }) == 64_00
 }
 
 test "both engines give the same average" (size: u8, seed: u32) {
   case = any_case(size)
-  expect average_keeps(case, Sampling { futures: 100, seed })
-    == average_keeps(case, Sampling { futures: 100, seed, engine: :plain })
+  expect average_worth(case, Sampling { futures: 100, seed })
+    == average_worth(case, Sampling { futures: 100, seed, engine: :plain })
+}
+
+test "the average worth is that of the futures, one by one" (size: u8, seed: u32) {
+  (case, sampling) = (with_hardship(any_case(size)), Sampling { futures: 37, seed })
+  (affordable, count) = (case.affordable_loss else 0, case.unaffordable_dollar else 0)
+  var total = 0
+  Trials(case, sampling).each(0, 37, (_, _, statement) => {
+    total += statement.keeps - max(statement.left_to_pay - affordable, 0) * (count - 100) / 100
+  })
+
+  expect average_worth(case, sampling) == average(total, 37)
+  expect average_worth(case, Sampling { ..sampling, engine: :plain }) == average(total, 37)
+}
+
+test "a full block of the largest hardships adds up to the cent" {
+  most = "$9,999,999,999.99"
+  case = casefile.read("""
+    offer $1
+    hourly rate {most}
+    already advanced {most}
+    can afford to lose $0.03
+    an unaffordable dollar counts as $9.99
+    stage a
+      costs {most}
+      hours 1
+      owe {most}
+    """)
+  expect average_worth(case, Sampling { futures: 600 }) == -399_599_999_999_33
+}
+
+fn expect_spent_money_moves_nothing(spent: Case, seed: u32) {
+  fresh = Case { ..spent, terms: Terms { ..spent.terms, already_paid: 0 } }
+  sampling = Sampling { futures: 70, seed }
+  expect average_worth(spent, sampling) - offer_worth(spent)
+    == average_worth(fresh, sampling) - offer_worth(fresh)
 }
 
 test "money that the client has spent never moves the comparison" (size: u8, seed: u32) {
-  spent = any_case(size)
-  fresh = Case { ..spent, terms: Terms { ..spent.terms, already_paid: 0 } }
-  sampling = Sampling { futures: 70, seed }
-  expect average_keeps(spent, sampling) - offer_statement(spent).keeps
-    == average_keeps(fresh, sampling) - offer_statement(fresh).keeps
+  expect_spent_money_moves_nothing(any_case(size), seed)
+}
+
+test "nor does it move the one by worth" (size: u8, seed: u32) {
+  expect_spent_money_moves_nothing(with_hardship(any_case(size)), seed)
 }
 
 test "an advance that's always repaid moves the comparison by two cents at most" (
@@ -74,8 +109,8 @@ test "an advance that's always repaid moves the comparison by two cents at most"
   }) else panic("there are two")
 
   sampling = Sampling { futures: 70, seed }
-  spent_gap = average_keeps(spent, sampling) - offer_statement(spent).keeps
-  fresh_gap = average_keeps(fresh, sampling) - offer_statement(fresh).keeps
+  spent_gap = average_worth(spent, sampling) - offer_worth(spent)
+  fresh_gap = average_worth(fresh, sampling) - offer_worth(fresh)
   expect (spent_gap - fresh_gap).abs() <= 2
 }
 
@@ -83,7 +118,7 @@ test "going on to win the offer at once, for nothing, is the same as taking it" 
   case = any_case(size)
   win = casefile.read("offer $1\nfee 0%\nstage a\naward $54,321.99")
   same = Case { ..case, offer: 54_321_99, stages: win.stages }
-  expect average_keeps(same, Sampling { futures: 2 }) == offer_statement(same).keeps
+  expect average_worth(same, Sampling { futures: 2 }) == offer_worth(same)
 }
 
 expect [average(5, 2), average(-5, 2), average(-7, 3)] == [3, -2, -2]
