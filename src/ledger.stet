@@ -154,26 +154,35 @@ pub fn settle(terms: Terms, offer: Amount, fee_rate: Rate) -> Statement {
   close(terms, Outcome { recovery: offer, fee_rate })
 }
 
-// The least offer that leaves the client with `target`. It's none if no offer would, as when the
-// fee is 100%.
-pub fn break_even_offer(terms: Terms, fee_rate: Rate, target: Int) -> Amount? {
-  claim (result is none) == (settle(terms, max_amount, fee_rate).keeps < target)
+// The least offer that's worth `target`, which with no hardship is the least that leaves the client
+// that much. It's none if no offer would, as when the fee is 100%.
+pub fn break_even_offer(
+  terms: Terms,
+  fee_rate: Rate,
+  target: Int,
+  hardship: Hardship = Hardship {},
+) -> Amount? {
+  claim (result is none) == (settle(terms, max_amount, fee_rate).worth(hardship) < target)
   claim if result is some(offer) {
-    settle(terms, offer, fee_rate).keeps >= target
-      and (offer == 0 or settle(terms, offer - 1, fee_rate).keeps < target)
+    settle(terms, offer, fee_rate).worth(hardship) >= target
+      and (offer == 0 or settle(terms, offer - 1, fee_rate).worth(hardship) < target)
   }
 
-  if settle(terms, max_amount, fee_rate).keeps < target { return none }
+  if settle(terms, max_amount, fee_rate).worth(hardship) < target { return none }
   var low: Amount = 0, high: Amount = max_amount
   while low < high {
     // `high` is always enough.
-    invariant low <= high and settle(terms, high, fee_rate).keeps >= target
+    invariant low <= high and settle(terms, high, fee_rate).worth(hardship) >= target
 
     // The offer just below `low` never is.
-    invariant low == 0 or settle(terms, low - 1, fee_rate).keeps < target
+    invariant low == 0 or settle(terms, low - 1, fee_rate).worth(hardship) < target
 
     middle = (low + high) / 2
-    if settle(terms, middle, fee_rate).keeps >= target { high = middle } else { low = middle + 1 }
+    if settle(terms, middle, fee_rate).worth(hardship) >= target {
+      high = middle
+    } else {
+      low = middle + 1
+    }
   }
 
   high
@@ -189,6 +198,10 @@ pub proof fn a_higher_offer_never_leaves_less(
   require lower <= higher
 
   claim settle(terms, lower, fee_rate).keeps <= settle(terms, higher, fee_rate).keeps
+  claim every hardship: Hardship {
+    settle(terms, lower, fee_rate).worth(hardship)
+      <= settle(terms, higher, fee_rate).worth(hardship)
+  }
 }
 
 // What the client has paid comes off the offer and off any future in full, under any agreement.

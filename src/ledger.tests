@@ -54,3 +54,13 @@ test "worth counts the bill's hardship, and not what was paid or lost by waiting
   late = close(Terms { already_advanced: 70_000_00 }, Outcome { ..win, discount: million / 10 })
   expect (late.keeps, late.worth(hardship)) == (-24_100_00, -24_100_00 - 18_000_00)
 }
+
+test "the break-even offer by worth counts the offer's own hardship" {
+  (terms, hardship) =
+    (Terms { already_advanced: 3_000_00 }, Hardship { affordable: 1_000_00, count: 3_00 })
+
+  // An offer of $1,500 leaves a bill of $1,500, with a hardship of $1,000.
+  expect break_even_offer(terms, 0, -2_500_00, hardship) == 1_500_00
+  expect break_even_offer(terms, 0, -2_500_00) == 500_00
+  expect break_even_offer(terms, certain, -3_000_00, hardship) is none
+}
