@@ -5,13 +5,13 @@ import ./chart
 import ./figures { dollars, exact_dollars, frequency, months }
 import ./lawsuit { Case }
 import ./ledger
-import ./model { futures_of }
 import ./reversals { Standing, tipping_points }
 import ./spread { Landmark }
 import ./summary { Breakdown, Deduction, Summary, is_unaffordable }
-import ./tipping { Estimate, Scale, estimates }
-import ./trials { Sampling, average, average_worth, offer_statement, offer_worth }
+import ./tipping { Estimate, Scale, estimates, true_lead }
+import ./trials { Sampling, average, offer_statement }
 import ./units { max_stretch }
+import ./weighing { Weighing }
 
 const text_width = 78.0
 
@@ -33,9 +33,11 @@ fn Page.table(edit self, rows: [List<Text>], alignments: [Align]) {
 }
 
 // Rounds up, so that an offer of this many dollars is enough.
+fn offer_dollars(offer: Int) -> Text { dollars(offer.round_up(100)) }
+
 fn offer_to_keep(case: Case, target: Int) -> Text {
   offer = ledger.break_even_offer(case.terms, case.fee_rate, target) else return "none"
-  dollars(offer.round_up(100))
+  offer_dollars(offer)
 }
 
 // With no sampling error, even a tie can be called.
@@ -97,6 +99,33 @@ fn Page.risk(edit self, case: Case, summary: Summary) {
     warning = if is_unaffordable(case, settled) { ", which the client can't afford" } else { "" }
     @say("Settling leaves a bill of {dollars(settled.left_to_pay)}{warning}.")
   }
+}
+
+fn Page.hardship(edit self, case: Case, summary: Summary, weighing: Weighing) {
+  (settled, going_on) = (offer_statement(case).keeps, summary.average.keeps)
+  rows: List<List<Text>> = [
+    ["", "Settling", "Going on (average)"],
+    ["The client keeps", exact_dollars(settled), exact_dollars(going_on)],
+    [
+      "Hardship",
+      exact_dollars(weighing.settling - settled),
+      exact_dollars(weighing.going_on - going_on),
+    ],
+    ["Worth to the client", exact_dollars(weighing.settling), exact_dollars(weighing.going_on)],
+  ]
+  even = ledger.break_even_offer(case.terms, case.fee_rate, weighing.going_on, case.hardship())
+
+  @heading("Counting the hardship of an unaffordable bill")
+  @table(rows, [:left, :right, :right])
+  @text.add("\n")
+  @say(verdict(weighing.lead(), weighing.sampling_error))
+  if even is some(offer) {
+    @say("The break-even offer is {offer_dollars(offer)}.")
+  } else {
+    @say("No offer breaks even.")
+  }
+
+  @say("The sampling error is {dollars(weighing.sampling_error)} either way.")
 }
 
 // Where futures tie, a tail holds more of them than its landmark's title says.
@@ -170,19 +199,18 @@ fn describe_move(scale: Scale, percent: Int) -> Text {
   }
 }
 
-fn Page.reversals(edit self, case: Case, sampling: Sampling, summary: Summary) {
-  proved require summary.is_of(futures_of(case, sampling.seed), sampling.futures)
+fn Page.reversals(
+  edit self,
+  case: Case,
+  sampling: Sampling,
+  standing: Standing,
+  sampling_error: Int,
+) {
+  proved require standing.lead == true_lead(case, sampling)
 
-  going_on = if case.counts_hardship() {
-    average_worth(case, sampling)
-  } else {
-    summary.average.keeps
-  }
-
-  lead = going_on - offer_worth(case)
+  lead = standing.lead
   var points = List<(Estimate, Int)>(), safe = List<List<Text>>()
   in_order = estimates(case).sorted_by(estimate => estimate.source.line)
-  standing = Standing { lead, recovery: summary.average.recovery }
   for at, point in tipping_points(case, sampling, in_order, standing) {
     estimate = in_order[at]
     if point is some(percent) {
@@ -199,7 +227,7 @@ fn Page.reversals(edit self, case: Case, sampling: Sampling, summary: Summary) {
 
   basis = if case.counts_hardship() { ", counting hardship" } else { "" }
   @heading("Which estimates could reverse the comparison{basis}")
-  if is_too_close(lead, summary.spread.sampling_error) {
+  if is_too_close(lead, sampling_error) {
     @say("The two are too close to call, so luck may decide what's listed here.")
   }
 
@@ -246,10 +274,25 @@ pub fn write(case: Case, sampling: Sampling) -> Text {
   if not case.title.is_empty() { page.heading(case.title) }
   page.comparison(case, summary)
   page.risk(case, summary)
+
+  // The reversals follow the comparison by worth if there is one, and else the one in money.
+  (lead, sampling_error) = if case.counts_hardship() {
+    weighing = Weighing(case, sampling)
+    page.hardship(case, summary, weighing)
+    (weighing.lead(), weighing.sampling_error)
+  } else {
+    (summary.average.keeps - offer_statement(case).keeps, summary.spread.sampling_error)
+  }
+
   page.spread(case, summary)
   page.endings(case, summary)
   page.statements(case, summary)
-  page.reversals(case, sampling, summary)
+  page.reversals(
+    case,
+    sampling,
+    Standing { lead, recovery: summary.average.recovery },
+    sampling_error,
+  )
   page.caveats(sampling, summary)
   page.text
 }

@@ -1,5 +1,5 @@
 import ./casefile
-import ./generated { any_case, any_case_text }
+import ./generated { any_case, any_case_text, with_hardship }
 import ./plain
 import ./trials { Trials }
 
@@ -134,6 +134,48 @@ test "the reversals start with a warning just if the verdict is too close to cal
   is_close = words.contains("On average the two are too close to call")
   expect words.contains("could reverse the comparison {luck_warning} ") == is_close
   expect words.count(luck_warning) == Int(is_close)
+}
+
+test "with hardship, the warning goes by worth and by its own sampling error" {
+  // 45 of these futures win. In money that's $340, give or take $118, and in worth it's -$155, give
+  // or take $207.
+  terms = "fee 0%\ncan afford to lose $100\nan unaffordable dollar counts as $10\n"
+  stages = "stage a\nchance 50%\nif yes: award $1,000\nif no: owe $200"
+  close_in_worth = words_of("offer $0\n{terms}{stages}")
+  expect close_in_worth.contains("going on comes out $340 ahead")
+  expect close_in_worth.contains("counting hardship {luck_warning} ")
+
+  close_in_money = words_of("offer $300\n{terms}{stages}")
+  expect close_in_money.contains("too close to call: they're $40 apart")
+  expect close_in_money.contains("settling comes out $455 ahead")
+  expect not close_in_money.contains(luck_warning)
+}
+
+test "the hardship's table has all its rows, and its break-even offer rounds up or is out of reach" {
+  terms = "can afford to lose $0\nan unaffordable dollar counts as $3\nstage a\nfee 0%\n"
+  expect words_of("offer $9.01\nfee 0%\n{terms}award $9.01").contains(
+    "The client keeps $9.01 $9.01 Hardship $0.00 $0.00 Worth to the client $9.01 $9.01 "
+      + "The two come out even. The break-even offer is $10. The sampling error is $0 either way."
+  )
+  expect words_of("offer $5\nfee 0%\n{terms}costs $9").contains("The break-even offer is $0.")
+  expect words_of("offer $5\nfee 100%\n{terms}award $9")
+    .contains("ahead. No offer breaks even. The")
+}
+
+// The report without the text from one heading up to another.
+fn without(report: Str, first: Str, next: Str) -> Text {
+  (before, some(rest)) = report.cut_text(first) else panic("no {first} in:\n{report}")
+  before + (rest.cut_text(next).1 else panic("no {next} in:\n{report}"))
+}
+
+test "every other section is just as it is without the line" (size: u8, seed: u32) {
+  (case, sampling) = (with_hardship(any_case(size % 3)), Sampling { futures: 5, seed })
+  [by_worth, in_money] = [case, Case { ..case, unaffordable_dollar: none }].map(version => {
+    without(write(version, sampling), "Which estimates could", "About these figures")
+  }) else panic("there are two")
+
+  expect without(by_worth, "Counting the hardship", "The spread of")
+    == in_money.replace("The spread of", "")
 }
 
 test "a cost of waiting that's written as 0% is an estimate like any other" {
