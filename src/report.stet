@@ -11,7 +11,7 @@ import ./summary { Breakdown, Deduction, Summary, is_unaffordable }
 import ./tipping { Estimate, Scale, estimates, true_lead }
 import ./trials { Sampling, average, offer_statement }
 import ./units { max_stretch }
-import ./weighing { Weighing }
+import ./weighing { Weighing, turning_point }
 
 const text_width = 78.0
 
@@ -101,7 +101,7 @@ fn Page.risk(edit self, case: Case, summary: Summary) {
   }
 }
 
-fn Page.hardship(edit self, case: Case, summary: Summary, weighing: Weighing) {
+fn Page.hardship(edit self, case: Case, sampling: Sampling, summary: Summary, weighing: Weighing) {
   (settled, going_on) = (offer_statement(case).keeps, summary.average.keeps)
   rows: List<List<Text>> = [
     ["", "Settling", "Going on (average)"],
@@ -126,6 +126,11 @@ fn Page.hardship(edit self, case: Case, summary: Summary, weighing: Weighing) {
   }
 
   @say("The sampling error is {dollars(weighing.sampling_error)} either way.")
+  if turning_point(case, sampling) is some(count) {
+    @say("The comparison turns where an unaffordable dollar counts as {exact_dollars(count)}.")
+  } else {
+    @say("The comparison doesn't turn between $1 and $10.")
+  }
 }
 
 // Where futures tie, a tail holds more of them than its landmark's title says.
@@ -278,7 +283,7 @@ pub fn write(case: Case, sampling: Sampling) -> Text {
   // The reversals follow the comparison by worth if there is one, and else the one in money.
   (lead, sampling_error) = if case.counts_hardship() {
     weighing = Weighing(case, sampling)
-    page.hardship(case, summary, weighing)
+    page.hardship(case, sampling, summary, weighing)
     (weighing.lead(), weighing.sampling_error)
   } else {
     (summary.average.keeps - offer_statement(case).keeps, summary.spread.sampling_error)

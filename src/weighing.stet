@@ -1,4 +1,5 @@
 // Compares going on with settling by worth, for a case that counts hardship.
+import ./hardship { Count, highest_count, lowest_count }
 import ./lawsuit { Case }
 import ./spread { error_from }
 import ./tipping { true_lead }
@@ -34,4 +35,41 @@ fn sampling_error(case: Case, sampling: Sampling, average: Int) -> Int {
   })
 
   error_from(F64(parts.sum()), sampling.futures)
+}
+
+// Whether going on wins, if an unaffordable dollar counts as this much. A tie counts for settling.
+spec fn wins_at(case: Case, sampling: Sampling, count: Count) -> Bool {
+  true_lead(Case { ..case, unaffordable_dollar: count }, sampling) > 0
+}
+
+fn going_on_wins(case: Case, sampling: Sampling, count: Count) -> Bool {
+  claim result == wins_at(case, sampling, count)
+
+  recounted = Case { ..case, unaffordable_dollar: count }
+  average_worth(recounted, sampling) > offer_worth(recounted)
+}
+
+// The count at which the side that wins at $10 starts to. It's none if that side wins at $1 too.
+pub fn turning_point(case: Case, sampling: Sampling) -> Count? {
+  spec at_the_top = wins_at(case, sampling, 10_00)
+
+  claim (result is none) == (wins_at(case, sampling, 1_00) == at_the_top)
+  claim if result is some(count) {
+    count > 1_00
+      and wins_at(case, sampling, count) == at_the_top
+      and wins_at(case, sampling, count - 1) != at_the_top
+  }
+
+  winner = going_on_wins(case, sampling, highest_count)
+  if going_on_wins(case, sampling, lowest_count) == winner { return none }
+  var low: Count = lowest_count, high: Count = highest_count
+  while high - low > 1 {
+    invariant low < high
+    invariant wins_at(case, sampling, low) != winner and wins_at(case, sampling, high) == winner
+
+    middle = (low + high) / 2
+    if going_on_wins(case, sampling, middle) == winner { high = middle } else { low = middle }
+  }
+
+  high
 }
