@@ -694,3 +694,274 @@ test "a count of $1 still has its columns" with scenarios {
     future: `0.0,0.00,0.00,0.00,9000.00,0.00,0.00,"-9000.00","0.00","0.00","-9000.00","0.00","-9000.00"`,
   )
 }
+
+fn expect_report(case_text: Str, futures: Int, stdout: Str) {
+  with_tool(() => {
+    expect run_command("- -n {futures}{each("", " --plain")}", input: case_text)
+      == CommandResult { exit_code: 0, stdout }
+  })
+}
+
+test "hardship can make settling the better side, and the reversals follow it" with scenarios {
+  case_text = """
+    offer $45,000
+    fee 30%
+    can afford to lose $10,000
+    an unaffordable dollar counts as $3
+    stage trial
+    chance 60%
+    costs $20,000
+    if yes: award $150,000
+    if no: owe $10,000
+    """
+  stdout = """
+    Settle or keep going
+      The offer                   $45,000
+      Settling leaves the client  $31,500  now, for certain
+      Going on leaves the client  $40,035  on average, in 0.0 months
+      The break-even offer        $57,193
+
+      On average, going on comes out $8,535 ahead.
+      Going on leaves less than settling in 39.1% of futures, and more in 60.9%.
+
+    The risk of a loss
+      Going on leaves the client with a bill to pay in 39.1% of futures.
+      In 39.1% of futures, it's above the $10,000 that the client can afford.
+      The largest bill in any future played is $30,000.
+      Settling leaves no bill to pay.
+
+    Counting the hardship of an unaffordable bill
+                             Settling  Going on (average)
+      The client keeps     $31,500.00          $40,035.00
+      Hardship                  $0.00         -$15,640.00
+      Worth to the client  $31,500.00          $24,395.00
+
+      On average, settling comes out $7,105 ahead.
+      The break-even offer is $34,850.
+      The sampling error is $3,316 either way.
+      The comparison turns where an unaffordable dollar counts as $2.10.
+
+    The spread of what the client keeps by going on
+                             Client keeps  An offer to match it
+      Worst future played        -$30,000                    $0
+      39.1% are at or below      -$30,000                    $0
+      39.1% are at or below      -$30,000                    $0
+      The middle future           $85,000              $121,429
+      60.9% are at or above       $85,000              $121,429
+      60.9% are at or above       $85,000              $121,429
+      Best future played          $85,000              $121,429
+
+      -$30,000 to -$20,000  39.1%  ####################
+      -$20,000 to -$10,000   0.0%
+            -$10,000 to $0   0.0%
+             $0 to $10,000   0.0%
+        $10,000 to $20,000   0.0%
+        $20,000 to $30,000   0.0%
+        $30,000 to $40,000   0.0%   <- settling
+        $40,000 to $50,000   0.0%
+        $50,000 to $60,000   0.0%
+        $60,000 to $70,000   0.0%
+        $70,000 to $80,000   0.0%
+        $80,000 to $90,000  60.9%  ##############################
+
+    How the case ends
+                   Futures  Average kept  Months
+      After trial   100.0%       $40,035     0.0
+
+    Where the money goes
+                                           Settling  Going on (average)
+      Recovery                           $45,000.00          $91,350.00
+      Percentage fee                    -$13,500.00         -$27,405.00
+      Costs, with any already advanced        $0.00         -$20,000.00
+      Owed to the other side                  $0.00          -$3,910.00
+      The client keeps                   $31,500.00          $40,035.00
+
+    Which estimates could reverse the comparison, counting hardship
+      Any one of these changes would make going on better on average. Odds and rates
+      come first and then amounts, each with the smallest change at the top.
+
+       up to 66%  line 6  trial: chance 60%
+      12% higher  line 8  trial: if yes: award $150,000
+       20% lower  line 7  trial: costs $20,000
+       61% lower  line 9  trial: if no: owe $10,000
+
+    About these figures
+      They're only as good as the estimates. They come from 2,000 futures (seed 1),
+      so the average has a sampling error of $2,460 either way, with 95% confidence.
+
+    """
+  expect_report(case_text, futures: 2000, stdout: stdout)
+}
+
+test "a gap that's clear in money can be too close to call by worth" with scenarios {
+  case_text = """
+    offer $30,000
+    fee 30%
+    can afford to lose $10,000
+    an unaffordable dollar counts as $3.25
+    stage trial
+    chance 60%
+    costs $20,000
+    if yes: award $150,000
+    if no: owe $10,000
+    """
+  stdout = """
+    Settle or keep going
+      The offer                   $30,000
+      Settling leaves the client  $21,000  now, for certain
+      Going on leaves the client  $40,035  on average, in 0.0 months
+      The break-even offer        $57,193
+
+      On average, going on comes out $19,035 ahead.
+      Going on leaves less than settling in 39.1% of futures, and more in 60.9%.
+
+    The risk of a loss
+      Going on leaves the client with a bill to pay in 39.1% of futures.
+      In 39.1% of futures, it's above the $10,000 that the client can afford.
+      The largest bill in any future played is $30,000.
+      Settling leaves no bill to pay.
+
+    Counting the hardship of an unaffordable bill
+                             Settling  Going on (average)
+      The client keeps     $21,000.00          $40,035.00
+      Hardship                  $0.00         -$17,595.00
+      Worth to the client  $21,000.00          $22,440.00
+
+      On average the two are too close to call: they're $1,440 apart, which is
+      within the sampling error.
+      The break-even offer is $32,058.
+      The sampling error is $3,423 either way.
+      The comparison turns where an unaffordable dollar counts as $3.44.
+
+    The spread of what the client keeps by going on
+                             Client keeps  An offer to match it
+      Worst future played        -$30,000                    $0
+      39.1% are at or below      -$30,000                    $0
+      39.1% are at or below      -$30,000                    $0
+      The middle future           $85,000              $121,429
+      60.9% are at or above       $85,000              $121,429
+      60.9% are at or above       $85,000              $121,429
+      Best future played          $85,000              $121,429
+
+      -$30,000 to -$20,000  39.1%  ####################
+      -$20,000 to -$10,000   0.0%
+            -$10,000 to $0   0.0%
+             $0 to $10,000   0.0%
+        $10,000 to $20,000   0.0%
+        $20,000 to $30,000   0.0%   <- settling
+        $30,000 to $40,000   0.0%
+        $40,000 to $50,000   0.0%
+        $50,000 to $60,000   0.0%
+        $60,000 to $70,000   0.0%
+        $70,000 to $80,000   0.0%
+        $80,000 to $90,000  60.9%  ##############################
+
+    How the case ends
+                   Futures  Average kept  Months
+      After trial   100.0%       $40,035     0.0
+
+    Where the money goes
+                                          Settling  Going on (average)
+      Recovery                          $30,000.00          $91,350.00
+      Percentage fee                    -$9,000.00         -$27,405.00
+      Costs, with any already advanced       $0.00         -$20,000.00
+      Owed to the other side                 $0.00          -$3,910.00
+      The client keeps                  $21,000.00          $40,035.00
+
+    Which estimates could reverse the comparison, counting hardship
+      The two are too close to call, so luck may decide what's listed here.
+      Any one of these changes would make settling at least as good on average. Odds
+      and rates come first and then amounts, each with the smallest change at the
+      top.
+
+      down to 59%  line 6  trial: chance 60%
+         3% lower  line 8  trial: if yes: award $150,000
+        4% higher  line 7  trial: costs $20,000
+       12% higher  line 9  trial: if no: owe $10,000
+
+    About these figures
+      They're only as good as the estimates. They come from 2,000 futures (seed 1),
+      so the average has a sampling error of $2,460 either way, with 95% confidence.
+
+    """
+  expect_report(case_text, futures: 2000, stdout: stdout)
+}
+
+test "an offer's own hardship counts, and so it does in the break-even offer" with scenarios {
+  case_text = """
+    offer $8,000
+    fee 25%
+    an unaffordable dollar counts as $10
+    can afford to lose $5,000
+    already paid $2,000
+    already advanced $30,000
+    stage trial
+    costs $4,000
+    award $24,000
+    """
+  stdout = """
+    Settle or keep going
+      The offer                     $8,000
+      Settling leaves the client  -$26,000  now, for certain
+      Going on leaves the client  -$18,000  on average, in 0.0 months
+      The break-even offer         $18,667
+
+      On average, going on comes out $8,000 ahead.
+      Going on leaves less than settling in 0.0% of futures, and more in 100.0%.
+
+    The risk of a loss
+      Going on leaves the client with a bill to pay in 100.0% of futures.
+      In 100.0% of futures, it's above the $5,000 that the client can afford.
+      The largest bill in any future played is $16,000.
+      Settling leaves a bill of $24,000, which the client can't afford.
+
+    Counting the hardship of an unaffordable bill
+                               Settling  Going on (average)
+      The client keeps      -$26,000.00         -$18,000.00
+      Hardship             -$171,000.00         -$99,000.00
+      Worth to the client  -$197,000.00        -$117,000.00
+
+      On average, going on comes out $80,000 ahead.
+      The break-even offer is $18,667.
+      The sampling error is $0 either way.
+      The comparison doesn't turn between $1 and $10.
+
+    The spread of what the client keeps by going on
+                              Client keeps  An offer to match it
+      Worst future played         -$18,000               $18,667
+      100.0% are at or below      -$18,000               $18,667
+      100.0% are at or below      -$18,000               $18,667
+      The middle future           -$18,000               $18,667
+      100.0% are at or above      -$18,000               $18,667
+      100.0% are at or above      -$18,000               $18,667
+      Best future played          -$18,000               $18,667
+
+      -$18,000 to -$17,999  100.0%  ##############################
+
+    How the case ends
+                   Futures  Average kept  Months
+      After trial   100.0%      -$18,000     0.0
+
+    Where the money goes
+                                           Settling  Going on (average)
+      Recovery                            $8,000.00          $24,000.00
+      Percentage fee                     -$2,000.00          -$6,000.00
+      Costs, with any already advanced  -$30,000.00         -$34,000.00
+      Already paid                       -$2,000.00          -$2,000.00
+      The client keeps                  -$26,000.00         -$18,000.00
+
+    Which estimates could reverse the comparison, counting hardship
+      Any one of these changes would make settling at least as good on average. Odds
+      and rates come first and then amounts, each with the smallest change at the
+      top.
+
+        45% lower  line 9  trial: award $24,000
+      200% higher  line 8  trial: costs $4,000
+
+    About these figures
+      They're only as good as the estimates. They come from 2 futures (seed 1), so
+      the average has a sampling error of $0 either way, with 95% confidence.
+
+    """
+  expect_report(case_text, futures: 2, stdout: stdout)
+}
