@@ -333,6 +333,7 @@ pub proof fn higher_bills_never_leave_more(
   spec extra = hourly_fees - future.hourly_fees + owed - future.owed_to_other_side
 
   claim 0 <= close(terms, future).keeps - close(terms, worse).keeps <= extra
+  claim 0 <= close(terms, worse).left_to_pay - close(terms, future).left_to_pay <= extra
 }
 
 pub proof fn a_higher_discount_never_leaves_more(terms: Terms, future: Outcome, higher: Discount) {
@@ -355,4 +356,37 @@ pub proof fn a_higher_count_never_raises_worth(
 pub proof fn waiting_and_paid_money_leave_the_bill_alone(terms: Terms, future: Outcome) {
   claim close(terms, future).left_to_pay
     == close(Terms { ..terms, already_paid: 0 }, Outcome { ..future, discount: 0 }).left_to_pay
+}
+
+// Unlike what the client keeps, a bill never goes the wrong way by a rounding.
+pub proof fn a_higher_recovery_never_raises_the_bill(
+  terms: Terms,
+  future: Outcome,
+  higher: Amount,
+) {
+  require future.recovery <= higher
+
+  spec better = Outcome { ..future, recovery: higher }
+
+  claim 0
+    <= close(terms, future).left_to_pay - close(terms, better).left_to_pay
+    <= higher - future.recovery
+
+  prove 0
+    <= close(terms, better).percentage_fee - close(terms, future).percentage_fee
+    <= higher - future.recovery
+}
+
+pub proof fn higher_costs_never_lower_the_bill(terms: Terms, future: Outcome, higher: Amount) {
+  require future.costs <= higher
+
+  spec worse = Outcome { ..future, costs: higher }
+
+  claim 0
+    <= close(terms, worse).left_to_pay - close(terms, future).left_to_pay
+    <= higher - future.costs
+
+  prove 0
+    <= close(terms, future).percentage_fee - close(terms, worse).percentage_fee
+    <= higher - future.costs
 }

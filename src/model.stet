@@ -1,7 +1,7 @@
 // What one future does, for proofs alone. The plain version and the lanes are each proved to follow
 // this, and so to agree with each other.
 import ./dice
-import ./hardship { Hardship }
+import ./hardship { Hardship, max_bill }
 import ./lawsuit {
   Account, Action, Case, Destination, Future, Stage, Test, last_ending, most_added,
 }
@@ -296,6 +296,9 @@ pub spec fn Futures.total_worth(self, hardship: Hardship, end: Int) -> Int {
   @total(:keeps, end) - @total_hardship(hardship, end)
 }
 
+// No future is worth more than this, either way.
+pub const max_worth = 5 * max_amount + 9 * max_bill
+
 // It's rounded as what the client keeps is.
 pub spec fn Futures.average_worth(self, hardship: Hardship, count: Int) -> Int {
   require count > 0
@@ -303,13 +306,13 @@ pub spec fn Futures.average_worth(self, hardship: Hardship, count: Int) -> Int {
   (2 * @total_worth(hardship, count) + count).floor_div(2 * count)
 }
 
-pub proof fn averages_are_limited(futures: Futures, count: Int) {
+pub proof fn averages_are_limited(futures: Futures, hardship: Hardship, count: Int) {
   require count > 0
 
-  claim -5 * max_amount <= futures.average_keeps(count) <= 5 * max_amount
+  claim -max_worth <= futures.average_worth(hardship, count) <= max_worth
 
   prove every end in 0..count + 1 {
-    -5 * max_amount * end <= futures.total(:keeps, end) <= 5 * max_amount * end
+    -max_worth * end <= futures.total_worth(hardship, end) <= max_worth * end
   }
 }
 

@@ -1,12 +1,14 @@
-// What raising one line of a case does to what the client keeps, for proofs alone.
+// What raising one line of a case does to what going on is worth, for proofs alone. With no
+// hardship, that's what the client keeps.
 import ./curve { Trend, rounding }
 import ./dice { Range }
+import ./hardship { Hardship, hardship_follows_the_bill }
 import ./lawsuit { Account, Action, Case, Stage }
 import ./ledger { Outcome, Terms }
-import ./model { Futures, Line, Sums, lines, path }
+import ./model { Futures, Line, Sums, lines, max_worth, path }
 import ./tipping { Estimate, Place, moved_action, true_lead, true_leads, with_action }
 import ./trials { Sampling }
-import ./units { Amount, max_amount }
+import ./units { Amount }
 import ./waiting
 
 // Whether one action leaves at least as much in the account as another, and no more than `most`
@@ -149,7 +151,12 @@ proof fn one_total_rises(
   }
 }
 
-// What raising an account by up to `most` may do to what the client keeps.
+// The most that so many cents can move a worth by.
+pub spec fn weighed(most: Int?, hardship: Hardship) -> Int? {
+  if most is some(cents) { cents * hardship.most_per_cent() } else { none }
+}
+
+// What raising an account may do to a worth, if that can't move by more than `most`.
 pub spec fn is_effect(change: Int, account: Account, most: Int?, yearly: units.Rate) -> Bool {
   match account {
     :recovery => is_gap(change + 1, if most is some(cents) { cents + 1 } else { none })
@@ -162,6 +169,7 @@ pub spec fn is_effect(change: Int, account: Account, most: Int?, yearly: units.R
 proof fn a_future_follows(
   lower: Futures,
   higher: Futures,
+  hardship: Hardship,
   account: Account,
   most: Int?,
   number: Int,
@@ -175,19 +183,26 @@ proof fn a_future_follows(
   )
 
   claim is_effect(
-    higher.statement(number).keeps - lower.statement(number).keeps,
+    higher.statement(number).worth(hardship) - lower.statement(number).worth(hardship),
     account,
-    most,
+    weighed(most, hardship),
     lower.yearly_discount,
   )
 
   spec (low, high) = (lower.future(number), higher.future(number))
   spec outcome = model.outcome(low, lower.yearly_discount)
+  spec (low_bill, high_bill) =
+    (lower.statement(number).left_to_pay, higher.statement(number).left_to_pay)
+  spec gap = model.sums_in(high).total(account) - model.sums_in(low).total(account)
   if account == :recovery {
     ledger.a_higher_recovery_never_leaves_less(lower.terms, outcome, high.recovery)
     ledger.a_higher_recovery_adds_no_more_than_itself(lower.terms, outcome, high.recovery)
+    ledger.a_higher_recovery_never_raises_the_bill(lower.terms, outcome, high.recovery)
+    hardship_follows_the_bill(hardship, high_bill, low_bill, most else gap)
   } else if account == :costs {
     ledger.higher_costs_never_leave_more(lower.terms, outcome, high.costs)
+    ledger.higher_costs_never_lower_the_bill(lower.terms, outcome, high.costs)
+    hardship_follows_the_bill(hardship, low_bill, high_bill, most else gap)
   } else if account == :delay {
     waiting.a_longer_wait_never_costs_less(lower.yearly_discount, low.delay, high.delay)
     ledger.a_higher_discount_never_leaves_more(
@@ -195,10 +210,12 @@ proof fn a_future_follows(
       outcome,
       waiting.discount(lower.yearly_discount, high.delay),
     )
+    prove high_bill == low_bill
   } else {
     ledger.higher_bills_never_leave_more(
       lower.terms, outcome, high.hourly_fees, high.owed_to_other_side,
     )
+    hardship_follows_the_bill(hardship, low_bill, high_bill, most else gap)
   }
 }
 
@@ -206,24 +223,32 @@ proof fn a_future_follows(
 pub proof fn the_average_follows(
   lower: Futures,
   higher: Futures,
+  hardship: Hardship,
   count: Int,
   least: Int,
   most: Int,
 ) {
   require count > 0
   require every number in 0..count {
-    least <= higher.statement(number).keeps - lower.statement(number).keeps <= most
+    least
+      <= higher.statement(number).worth(hardship) - lower.statement(number).worth(hardship)
+      <= most
   }
 
-  claim least <= higher.average_keeps(count) - lower.average_keeps(count) <= most
+  claim least
+    <= higher.average_worth(hardship, count) - lower.average_worth(hardship, count)
+    <= most
 
   prove every end in 0..count + 1 {
-    least * end <= higher.total(:keeps, end) - lower.total(:keeps, end) <= most * end
+    least * end
+      <= higher.total_worth(hardship, end) - lower.total_worth(hardship, end)
+      <= most * end
   }
 }
 
 proof fn a_future_is_raised(
   futures: Futures,
+  hardship: Hardship,
   index: Size,
   at: Size,
   lower: Action,
@@ -239,9 +264,9 @@ proof fn a_future_is_raised(
   spec high = with_action(futures, index, at, higher)
 
   claim is_effect(
-    high.statement(number).keeps - low.statement(number).keeps,
+    high.statement(number).worth(hardship) - low.statement(number).worth(hardship),
     account,
-    most,
+    weighed(most, hardship),
     futures.yearly_discount,
   )
 
@@ -263,13 +288,14 @@ proof fn a_future_is_raised(
     luck,
   )
 
-  a_future_follows(low, high, account, most, number)
+  a_future_follows(low, high, hardship, account, most, number)
 }
 
-// Raising one line of a case never moves what the client keeps on average the wrong way by more
-// than a cent, or the right way by more than the line does.
+// Raising one line of a case never moves the average worth the wrong way by more than a cent, or
+// the right way by more than the line and its hardship do.
 pub proof fn raising_a_line(
   futures: Futures,
+  hardship: Hardship,
   index: Size,
   at: Size,
   lower: Action,
@@ -285,33 +311,34 @@ pub proof fn raising_a_line(
   spec high = with_action(futures, index, at, higher)
 
   claim is_effect(
-    high.average_keeps(count) - low.average_keeps(count),
+    high.average_worth(hardship, count) - low.average_worth(hardship, count),
     account,
-    most,
+    weighed(most, hardship),
     futures.yearly_discount,
   )
 
   prove every number in 0..count {
-    change = high.statement(number).keeps - low.statement(number).keeps
-    is_effect(change, account, most, futures.yearly_discount)
+    change = high.statement(number).worth(hardship) - low.statement(number).worth(hardship)
+    is_effect(change, account, weighed(most, hardship), futures.yearly_discount)
       and -max_change <= change <= max_change
   } by {
-    a_future_is_raised(futures, index, at, lower, higher, account, most, number)
+    a_future_is_raised(futures, hardship, index, at, lower, higher, account, most, number)
   }
 
   if account == :recovery {
-    the_average_follows(low, high, count, -1, most else max_change)
+    the_average_follows(low, high, hardship, count, -1, weighed(most, hardship) else max_change)
   } else if account == :delay {
     the_average_follows(
       low,
       high,
+      hardship,
       count,
       if futures.yearly_discount == 0 { 0 } else { -max_change },
       0,
     )
   } else {
-    the_average_follows(low, high, count, -(most else max_change), 1)
+    the_average_follows(low, high, hardship, count, -(weighed(most, hardship) else max_change), 1)
   }
 }
 
-const max_change = 10 * max_amount
+const max_change = 2 * max_worth

@@ -1,6 +1,7 @@
 // The rules in NOTES.md that compare two whole runs. They hold for either engine, since each is
 // proved to give the model's futures and averages.
 import ./dice
+import ./hardship { Hardship }
 import ./lawsuit { Case, last_ending }
 import ./ledger { Terms, left_of_recovery }
 import ./model { Futures, Sums, futures_of, lines, lines_of, path, sums }
@@ -60,20 +61,27 @@ proof fn ended_futures_stand_still(futures: Futures, count: Size, later: Size, l
   }
 }
 
-// What the client has already paid never moves the comparison.
+// How far going on comes out ahead in money, whether or not the case counts hardship.
+spec fn money_lead(case: Case, sampling: Sampling) -> Int {
+  futures_of(case, sampling.seed).average_keeps(sampling.futures) - offer_statement(case).keeps
+}
+
+// What the client has already paid never moves the comparison, in money or by worth.
 pub proof fn paid_money_leaves_the_lead_alone(case: Case, sampling: Sampling) {
   spec unpaid = Case { ..case, terms: Terms { ..case.terms, already_paid: 0 } }
 
+  claim money_lead(case, sampling) == money_lead(unpaid, sampling)
   claim true_lead(case, sampling) == true_lead(unpaid, sampling)
 
   spec (futures, paid) = (futures_of(case, sampling.seed), case.terms.already_paid)
   spec unpaid_futures = futures_of(unpaid, sampling.seed)
 
-  the_average_follows(futures, unpaid_futures, sampling.futures, paid, paid)
+  the_average_follows(futures, unpaid_futures, Hardship {}, sampling.futures, paid, paid)
+  the_average_follows(futures, unpaid_futures, case.hardship(), sampling.futures, paid, paid)
 }
 
-// Nor does an advance, beyond a cent, if the offer and every future leave the client something at
-// the same fee rate.
+// Nor does an advance move the one in money, beyond a cent, if the offer and every future leave the
+// client something at the same fee rate.
 pub proof fn a_repaid_advance_leaves_the_lead_alone(case: Case, sampling: Sampling) {
   spec futures = futures_of(case, sampling.seed)
   spec unadvanced = Case { ..case, terms: Terms { ..case.terms, already_advanced: 0 } }
@@ -85,7 +93,7 @@ pub proof fn a_repaid_advance_leaves_the_lead_alone(case: Case, sampling: Sampli
       and left_of_recovery(statement) > statement.cost_of_waiting
   }
 
-  claim -1 <= true_lead(case, sampling) - true_lead(unadvanced, sampling) <= 1
+  claim -1 <= money_lead(case, sampling) - money_lead(unadvanced, sampling) <= 1
 
   spec fresh = futures_of(unadvanced, sampling.seed)
   spec offer_change = offer_statement(unadvanced).keeps - offer_statement(case).keeps
@@ -101,5 +109,12 @@ pub proof fn a_repaid_advance_leaves_the_lead_alone(case: Case, sampling: Sampli
     )
   }
 
-  the_average_follows(futures, fresh, sampling.futures, offer_change - 1, offer_change + 1)
+  the_average_follows(
+    futures,
+    fresh,
+    Hardship {},
+    sampling.futures,
+    offer_change - 1,
+    offer_change + 1,
+  )
 }

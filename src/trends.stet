@@ -2,6 +2,7 @@
 // how far. The fast search relies on this at the percents that it never tries.
 import ./curve { Bounds, Curve, Trend, rounding, unbounded }
 import ./dice { Range }
+import ./hardship { Hardship }
 import ./lawsuit { Account, Action, Case }
 import ./ledger
 import ./model { Futures, futures_of }
@@ -74,16 +75,24 @@ proof fn a_higher_percent_raises(action: Action, lower: Int, higher: Int) {
   }
 }
 
-proof fn a_higher_rate_costs_more(futures: Futures, lower: Rate, higher: Rate, count: Int) {
+proof fn a_higher_rate_costs_more(
+  futures: Futures,
+  hardship: Hardship,
+  lower: Rate,
+  higher: Rate,
+  count: Int,
+) {
   require lower <= higher, count > 0, waiting.rises_with_the_rate()
 
   spec low = Futures { ..futures, yearly_discount: lower }
   spec high = Futures { ..futures, yearly_discount: higher }
 
-  claim high.average_keeps(count) <= low.average_keeps(count)
+  claim high.average_worth(hardship, count) <= low.average_worth(hardship, count)
 
   prove every number in 0..count {
-    -10 * max_amount <= high.statement(number).keeps - low.statement(number).keeps <= 0
+    -10 * max_amount
+      <= high.statement(number).worth(hardship) - low.statement(number).worth(hardship)
+      <= 0
   } by {
     spec future = low.future(number)
 
@@ -93,9 +102,10 @@ proof fn a_higher_rate_costs_more(futures: Futures, lower: Rate, higher: Rate, c
       model.outcome(future, lower),
       waiting.discount(higher, future.delay),
     )
+    prove high.statement(number).left_to_pay == low.statement(number).left_to_pay
   }
 
-  the_average_follows(low, high, count, -10 * max_amount, 0)
+  the_average_follows(low, high, hardship, count, -10 * max_amount, 0)
 }
 
 // Where an estimate stands: at a whole percent of its scale, or none for as it was written.
@@ -129,8 +139,11 @@ proof fn the_average_keeps_the_trend(
   spec high = futures_at(futures, estimate.place, higher)
   spec change = distance_of(estimate, higher) - distance_of(estimate, lower)
 
-  claim trend(case, estimate.place)
-    .allows(change, low.average_keeps(sampling.futures), high.average_keeps(sampling.futures))
+  claim trend(case, estimate.place).allows(
+    change,
+    low.average_worth(case.hardship(), sampling.futures),
+    high.average_worth(case.hardship(), sampling.futures),
+  )
 
   if estimate.place is :step(index, at) {
     spec action = case.stages[index].steps[at].action
@@ -145,6 +158,7 @@ proof fn the_average_keeps_the_trend(
     prove change > 0 or low_action == high_action
     raising_a_line(
       futures,
+      case.hardship(),
       index,
       at,
       low_action,
@@ -154,7 +168,13 @@ proof fn the_average_keeps_the_trend(
       sampling.futures,
     )
   } else if estimate.place == :discount {
-    a_higher_rate_costs_more(futures, low.yearly_discount, high.yearly_discount, sampling.futures)
+    a_higher_rate_costs_more(
+      futures,
+      case.hardship(),
+      low.yearly_discount,
+      high.yearly_discount,
+      sampling.futures,
+    )
   }
 }
 
@@ -214,7 +234,8 @@ pub proof fn no_smaller_change_reverses_it(case: Case, sampling: Sampling, estim
   turns.a_tipping_point_is_the_smallest_lasting_reversal(leads, lead, scale)
 }
 
-// At either end of an amount's scale, the lead has moved by no more than the amount has.
+// At either end of an amount's scale, the lead has moved by no more than the amount and its
+// hardship have.
 proof fn money_moves_the_lead_no_further(
   case: Case,
   sampling: Sampling,
@@ -227,13 +248,14 @@ proof fn money_moves_the_lead_no_further(
   require case.stages[index].steps[at].action == :add(account, range), account != :delay
 
   spec lead = true_lead(case, sampling)
+  spec most = range.high * case.hardship().most_per_cent()
 
-  claim -range.high - rounding
+  claim -most - rounding
     <= true_lead_at(case, sampling, :step(index, at), 0) - lead
-    <= range.high + rounding
-  claim -2 * range.high - rounding
+    <= most + rounding
+  claim -2 * most - rounding
     <= true_lead_at(case, sampling, :step(index, at), 300) - lead
-    <= 2 * range.high + rounding
+    <= 2 * most + rounding
 
   spec (futures, action) = (futures_of(case, sampling.seed), Action.add(account, range))
   spec (nothing, tripled) = (moved_action(action, 0), moved_action(action, 300))
@@ -245,8 +267,28 @@ proof fn money_moves_the_lead_no_further(
     }
   }
 
-  raising_a_line(futures, index, at, nothing, action, account, range.high, sampling.futures)
-  raising_a_line(futures, index, at, action, tripled, account, 2 * range.high + 1, sampling.futures)
+  raising_a_line(
+    futures,
+    case.hardship(),
+    index,
+    at,
+    nothing,
+    action,
+    account,
+    range.high,
+    sampling.futures,
+  )
+  raising_a_line(
+    futures,
+    case.hardship(),
+    index,
+    at,
+    action,
+    tripled,
+    account,
+    2 * range.high,
+    sampling.futures,
+  )
 }
 
 // Whether a curve is for this estimate, and all that it knows is true.
@@ -277,6 +319,7 @@ pub fn first_curve(case: Case, sampling: Sampling, estimate: Estimate, lead: Int
       unfold true_lead_at(case, sampling, estimate.place, percent)
       model.averages_are_limited(
         moved_futures(futures_of(case, sampling.seed), estimate.place, percent),
+        case.hardship(),
         sampling.futures,
       )
     }
