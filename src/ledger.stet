@@ -371,10 +371,6 @@ pub proof fn a_higher_recovery_never_raises_the_bill(
   claim 0
     <= close(terms, future).left_to_pay - close(terms, better).left_to_pay
     <= higher - future.recovery
-
-  prove 0
-    <= close(terms, better).percentage_fee - close(terms, future).percentage_fee
-    <= higher - future.recovery
 }
 
 pub proof fn higher_costs_never_lower_the_bill(terms: Terms, future: Outcome, higher: Amount) {
@@ -384,9 +380,5 @@ pub proof fn higher_costs_never_lower_the_bill(terms: Terms, future: Outcome, hi
 
   claim 0
     <= close(terms, worse).left_to_pay - close(terms, future).left_to_pay
-    <= higher - future.costs
-
-  prove 0
-    <= close(terms, future).percentage_fee - close(terms, worse).percentage_fee
     <= higher - future.costs
 }

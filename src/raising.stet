@@ -69,8 +69,6 @@ proof fn a_stage_leads_alike(
   require every at, step in one.steps { step.when == other.steps[at].when }
 
   claim way.through(one, index, seed, luck) == way.through(other, index, seed, luck)
-
-  unfold way.through(one, index, seed, luck)
 }
 
 // Where a step is among all of a case's lines.

@@ -157,7 +157,6 @@ pub simd fn Router.run(edit self, wiring: Wiring, seed: u32, first: Size, count:
     every k in 0..width { wiring.fits(@lane(seed, row, k)) }
   } by {
     spec lane = @lane(seed, row, k)
-    prove not lane.has(nobody) and lane.has(everybody)
     prove every gate, set in wiring.gates { lane.has(set) == lane.passes_gate(gate) }
     prove every threshold in wiring.thresholds {
       lane.has(threshold.set) == (lane.roll(threshold.stage) <= threshold.highest_yes)

@@ -295,7 +295,10 @@ fn Tally.average(self, futures: Int) -> Breakdown {
   recovery = average(@recovery, futures)
   var lines = [0; deduction_count], balance = @recovery, keeps = recovery
   for at in 0..deduction_count {
+    // `keeps` is the rounded average of what's left so far.
     invariant balance == @recovery - @deductions[..at].sum() and is_average(keeps, balance, futures)
+
+    // The lines so far lead from the recovery to just that.
     invariant keeps == recovery - lines[..at].sum()
 
     balance -= @deductions[at]

@@ -148,10 +148,8 @@ proof fn the_average_keeps_the_trend(
   if estimate.place is :step(index, at) {
     spec action = case.stages[index].steps[at].action
     spec (low_action, high_action) = (action_at(action, lower), action_at(action, higher))
-    prove with_action(futures, index, at, action) == futures
     prove low == with_action(futures, index, at, low_action)
     if action is :add(_, _) {
-      prove moved_action(action, 100) == action
       a_higher_percent_raises(action, lower else 100, higher else 100)
     }
 
@@ -316,7 +314,6 @@ pub fn first_curve(case: Case, sampling: Sampling, estimate: Estimate, lead: Int
   proof if is_fair_start(case, sampling, estimate, lead) {
     the_lead_keeps_the_trend(case, sampling, estimate)
     prove every percent in 0..leads.size { unbounded.hold(leads[percent]) } by {
-      unfold true_lead_at(case, sampling, estimate.place, percent)
       model.averages_are_limited(
         moved_futures(futures_of(case, sampling.seed), estimate.place, percent),
         case.hardship(),

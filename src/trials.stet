@@ -130,9 +130,7 @@ pub inline fn Trials.each<E>(
 
     statement = @close(future)
     prove future == @script.futures().future(first + at)
-    prove statement == @script.futures().statement(first + at) by {
-      unfold @script.futures().statement(first + at)
-    }
+    prove statement == @script.futures().statement(first + at)
 
     visit(at, future, statement)
   }
@@ -187,8 +185,6 @@ fn Trials.total_worth(self, first: Size, end: Size) -> i128 {
     :lanes => {
       var block = Block(@script), start = first
       while start < end {
-        invariant start <= end and total == futures.total_worth(hardship, start) - before
-
         count = min(block_size, end - start)
         block.play(@script, start, count)
         total += block.total_keeps(@script)

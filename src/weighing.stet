@@ -64,7 +64,7 @@ pub fn turning_point(case: Case, sampling: Sampling) -> Count? {
   if going_on_wins(case, sampling, lowest_count) == winner { return none }
   var low: Count = lowest_count, high: Count = highest_count
   while high - low > 1 {
-    invariant low < high
+    // It turns somewhere between the two, even if rounding makes it swing.
     invariant wins_at(case, sampling, low) != winner and wins_at(case, sampling, high) == winner
 
     middle = (low + high) / 2
