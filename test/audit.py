@@ -3,8 +3,10 @@
 import csv
 import os
 import pathlib
+import re
+import statistics
 import subprocess
-from decimal import Decimal
+from decimal import ROUND_DOWN, Decimal
 
 FUTURES = 20_001
 PARTS = "client_share percentage_fee hourly_fees client_costs owed_to_other_side already_paid"
@@ -17,6 +19,32 @@ def run(case, *options):
 
 def dollars(amount):
     return f"{'-' if amount < 0 else ''}${abs(amount):,.2f}"
+
+
+def written_dollars(case, keyword):
+    found = re.search(rf"^{keyword} \$([\d,.]+)", case.read_text(), re.MULTILINE)
+    return found and Decimal(found[1].replace(",", ""))
+
+
+def rows_titled(report, title):
+    return [line.split()[-2:] for line in report.splitlines() if line.startswith(f"  {title}")]
+
+
+def both_sides(column, offer, futures):
+    average = sum(Decimal(row[column]) for row in futures) / FUTURES
+    return [dollars(Decimal(offer[column])), dollars(average)]
+
+
+def check_worth(report, offer, futures, affordable, count):
+    for row in [offer, *futures]:
+        bill = -Decimal(row["client_share"]) - Decimal(row["already_paid"])
+        hardship = (max(bill - affordable, 0) * (count - 1)).quantize(Decimal("0.01"), ROUND_DOWN)
+        assert Decimal(row["hardship"]) == hardship, row
+        assert Decimal(row["worth"]) == Decimal(row["keeps"]) - hardship, row
+
+    assert rows_titled(report, "Worth to the client") == [both_sides("worth", offer, futures)]
+    error = 1.96 * statistics.stdev(float(row["worth"]) for row in futures) / FUTURES**0.5
+    assert f"The sampling error is ${error:,.0f} either way." in report, error
 
 
 project = pathlib.Path(__file__).parent.parent
@@ -32,6 +60,10 @@ for case in cases:
         assert Decimal(row["recovery"]) == sum(Decimal(row[part]) for part in PARTS.split()), row
         assert row["already_paid"] == offer["already_paid"], row
 
-    average = sum(Decimal(row["keeps"]) for row in futures) / FUTURES
-    [line] = [line for line in run(case).splitlines() if line.startswith("  The client keeps")]
-    assert line.split()[-2:] == [dollars(Decimal(offer["keeps"])), dollars(average)], line
+    # The section on hardship repeats what the client keeps.
+    report, count = run(case), written_dollars(case, "an unaffordable dollar counts as")
+    kept = both_sides("keeps", offer, futures)
+    assert rows_titled(report, "The client keeps") == [kept] * (2 if count else 1), report
+    assert ("worth" in offer) == bool(count), case
+    if count:
+        check_worth(report, offer, futures, written_dollars(case, "can afford to lose"), count)

@@ -10,6 +10,10 @@ for case in "$examples"/*.case "$(dirname "$0")"/extremes.case; do
   diff plain fast
 done
 
+"$PROGRAM" "$examples/rivera-hardship.case" > report
+grep -q 'going on comes out \$5,308 ahead' report
+grep -q 'settling comes out \$7,863 ahead' report
+
 code=0
 "$PROGRAM" missing 2> err || code=$?
 test "$code" = 2
