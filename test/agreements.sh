@@ -6,14 +6,16 @@ case=$(dirname "$0")/okafor.case
 
 after='fee is taken after costs'
 lawyer='uncovered costs fall on the lawyer'
-for terms in '' "$after" "$lawyer" "$after\n$lawyer" 'hourly rate $250'; do
+hardship='an unaffordable dollar counts as $3'
+for terms in '' "$after" "$lawyer" "$after\n$lawyer" 'hourly rate $250' "$hardship"; do
   { printf '%b\n' "$terms"; cat "$case"; } > agreed.case
   case $terms in
     hourly*) sed '/^ *fee [0-9]/d; s/costs $2,000 to .*/hours 20 to 60, likely 30/' agreed.case ;;
     *) cat agreed.case ;;
   esac > far.case
 
-  even=$("$PROGRAM" far.case -n 40001 | sed -n 's/^  The break-even offer *\$//p' | tr -d ,)
+  # The last break-even offer is the one that the reversals go by.
+  even=$("$PROGRAM" far.case -n 40001 | grep 'The break-even offer' | tail -n 1 | tr -dc 0-9)
   sed "s/^offer .*/offer \$$((even * 99 / 100))/" far.case > close.case
   for offer in far close; do
     "$PROGRAM" $offer.case -n 40001 > fast

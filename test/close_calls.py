@@ -78,19 +78,27 @@ def run(case, *options):
     return done.stdout
 
 
-first, count = map(int, sys.argv[1:]) if sys.argv[1:] else (0, 60)
-with_reversals = 0
-for seed in range(first, first + count):
-    rng = random.Random(seed)
-    terms = any_accepted_case(rng)
-    options = ["-n", str(rng.choice([700, 4097, 26_000])), "--seed", str(seed)]
-    even = re.search(r"break-even offer +\$([\d,]+)", run("offer $1\n" + terms, *options))
+def compare_close_call(rng, terms, options, break_even):
+    """`break_even` finds the offer to come close to. Returns whether any reversal was listed."""
+    even = re.search(rf"{break_even}\$([\d,]+)", run("offer $1\n" + terms, *options))
     offer = int(even[1].replace(",", "")) * rng.choice([80, 97, 100, 103]) if even else 100
     case = f"offer ${min(offer, 10**12) / 100:.2f}\n{terms}"
 
     report = run(case, *options)
     assert report == run(case, *options, "--plain"), f"{options}\n{case}"
     assert run(case, *options, "--csv") == run(case, *options, "--csv", "--plain"), case
-    with_reversals += "Any one of these changes" in report
+    return "Any one of these changes" in report
 
-assert with_reversals > count / 2
+
+first, count = map(int, sys.argv[1:]) if sys.argv[1:] else (0, 60)
+reversed_in_money = reversed_by_worth = 0
+for seed in range(first, first + count):
+    rng = random.Random(seed)
+    terms = any_accepted_case(rng)
+    options = ["-n", str(rng.choice([700, 4097, 26_000])), "--seed", str(seed)]
+    reversed_in_money += compare_close_call(rng, terms, options, "break-even offer +")
+
+    hardship = f"an unaffordable dollar counts as ${rng.choice(['1', '1.01', '2.37', '3', '10'])}\n"
+    reversed_by_worth += compare_close_call(rng, hardship + terms, options, "break-even offer is ")
+
+assert min(reversed_in_money, reversed_by_worth) > count / 2
