@@ -1,6 +1,7 @@
 // Compares going on with settling by worth, for a case that counts hardship.
 import ./hardship { Count, highest_count, lowest_count }
 import ./lawsuit { Case }
+import ./model { futures_of }
 import ./spread { error_from }
 import ./tipping { true_lead }
 import ./trials { Sampling, Trials, average_worth, in_parts, offer_worth, part_bounds }
@@ -11,6 +12,9 @@ pub data Weighing { settling: Int, going_on: Int, sampling_error: Int }
 pub fn Weighing.lead(self) -> Int { @going_on - @settling }
 
 pub fn Weighing.new(case: Case, sampling: Sampling) -> Weighing {
+  spec futures = futures_of(case, sampling.seed)
+
+  claim result.going_on == futures.average_worth(case.hardship(), sampling.futures)
   claim result.going_on - result.settling == true_lead(case, sampling)
 
   going_on = average_worth(case, sampling)
