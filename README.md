@@ -70,6 +70,7 @@ line. Indenting is optional, and `# ` starts a comment.
 | `already paid $1,500` | Fees and costs that the client has paid. |
 | `already advanced $4,200` | Costs that the lawyer has paid, and that haven't been repaid. |
 | `can afford to lose $15,000` | The largest bill that the client could still pay. |
+| `an unaffordable dollar counts as $3` | How much a dollar of a bill above that hurts, from $1 to $10. See [below](#counting-hardship). |
 | `waiting costs 5% a year` | How much less the client values money that comes later. |
 
 **Then come the issues,** each with a name and its chance. A future decides an issue once, so all
@@ -126,6 +127,51 @@ the lines that name it move together.
   issues `liability` and `causation` and a stage `liability and causation`, or with both `negligent`
   and `not negligent`.
 
+## Counting hardship
+
+A bill that the client can't pay may hurt far more than its face value. To count that, add this term
+along with `can afford to lose`:
+
+    an unaffordable dollar counts as $3
+
+It takes $1 to $10, to the cent. It's refused if it's outside that range, if it's given twice, or if
+the terms have no `can afford to lose`.
+
+**To find the count,** ask the client something like this:
+
+> Suppose that a coin toss will decide your case. If you win, you have plenty coming to you. If you
+> lose, you owe $1,000 more than the $15,000 that you can afford. How much of the winnings would you
+> give up, if you won, to be let off that last $1,000 if you lost?
+
+If she says $3,000, the count is $3. If she says $1,000, it's $1, and there's no hardship.
+
+For the offer and for each future alike:
+- **Hardship** is the part of the bill above what the client can afford, times the count less one,
+  rounded down to a cent. At $3, a $20,000 bill with $15,000 affordable has a hardship of $10,000.
+- **Worth** is what the client keeps, less the hardship.
+
+Hardship isn't money. It changes no fee, cost, bill or cost of waiting, and waiting never shrinks
+it. Advanced costs are part of a bill, so they may move the comparison by worth. What's already paid
+never does.
+
+The report gains a section. [rivera-hardship.case](examples/rivera-hardship.case) is the case above
+at $3, where going on is still $5,308 ahead in money:
+
+    Counting the hardship of an unaffordable bill
+                             Settling  Going on (average)
+      The client keeps     $50,966.67          $56,274.58
+      Hardship                  $0.00         -$13,170.71
+      Worth to the client  $50,966.67          $43,103.87
+
+      On average, settling comes out $7,863 ahead.
+      The break-even offer is $73,206.
+      The sampling error is $212 either way.
+      The comparison turns where an unaffordable dollar counts as $1.81.
+
+No client knows her count exactly, so the last line says where the other side starts to win. Here
+settling does at $1.81 and up. The estimates that could reverse the comparison then go by worth too,
+and every other section stays in money. With `--csv`, each row ends with `hardship` and `worth`.
+
 ## What's proved, and what's tested
 
 The proofs start from a case that has been read, and end at the figures that are handed over to be
@@ -156,7 +202,7 @@ are about runs that finish, and don't rule out a crash.
 - All else being equal, a higher recovery never leaves the client with less, beyond a cent. Higher
   costs never leave more, beyond a cent, and higher bills or a longer wait never leave more at all.
 
-**Proved of the comparison**
+**Proved of the comparison in money**
 - The average recovery and the average that the client keeps are those of all the futures, to the
   nearest cent. Each line between them is within a cent of its own average, and the lines add up.
 - The counts of futures with a bill, and with one that the client can't afford, are exact.
@@ -165,7 +211,19 @@ are about runs that finish, and don't rule out a crash.
   the fee, the costs and the wait, then advanced costs move that gap by a cent at most.
 - The break-even search finds the least offer that leaves the client with a given amount.
 
-**Proved of the reversals**
+**Proved of hardship and worth**
+- A hardship is the part of the bill above what's affordable, times the count less one, rounded down
+  to a cent. Neither waiting nor what's already paid changes a bill.
+- Worth is never more than what the client keeps, and equals it if the bill is affordable or the
+  count is $1. A higher count never raises it.
+- The average worth is that of all the futures, to the nearest cent. What's already paid doesn't move
+  the gap between that and the offer's worth.
+- The break-even search finds the least offer that's worth a given amount.
+- There's a turning point just if different sides win at $1 and at $10. The side that wins at $10
+  does at that point, and doesn't at a cent less. That it's the least such count, where rounding
+  doesn't make the comparison swing, is only tested.
+
+**Proved of the reversals,** which go by worth if the case counts hardship
 - Trying a move changes that one estimate, and plays the same futures.
 - With `--plain`, a change that's given as reversing the comparison does reverse the simulated
   average. A smaller change, or any change to an estimate that's listed as not reversing it, can
@@ -175,6 +233,7 @@ are about runs that finish, and don't rule out a crash.
 - **The fast search finds the same changes only if its rough bounds hold, and that's only tested.**
   Those are the survey's bounds, and the limit on what a longer delay can cost. Given them, the rest
   of the search is proved. So `--plain` is the way to confirm a reversal that a decision rests on.
+  With a count above $1 there's no survey, so only the limit on a delay is taken on trust.
 - For the estimate of the cost of waiting, the last two points also take it that a higher yearly
   rate never gives a smaller discount, which is only tested.
 
@@ -185,6 +244,8 @@ are about runs that finish, and don't rule out a crash.
 - The spread and the sampling error, the largest bill, the table of endings and the average delay.
   The fast version's are compared with the plain version's, and the shares in the spread with a
   count of the futures.
+- The sampling error by worth, which is compared with one worked out from the CSV, and that the line
+  on hardship leaves the report's other sections as they were.
 - Reading a case, refusing its slips or a stage that can't be reached, listing all of the case's
   estimates, and all that's printed, including the CSV rows.
 - The quality of the random numbers, and the shape of a range's distribution. Both versions and the
@@ -215,6 +276,12 @@ which 42 of its 46 estimates reverse.
 | The report on ten stages | 1 million | 0.11 s | 9 MB |
 | | 30 million | 2.5 s | 11 MB |
 | `--csv` on ten stages, to /dev/null | 10 million | 0.6 s | 12 MB |
+| The report on ten stages, counting hardship, in a close call | 1 million | 1.9 s | 6 MB |
+| `--csv` on that, to /dev/null | 10 million | 4.6 s | 13 MB |
+
+The rough pass only knows money, so with a count above $1 every move is played exactly. On four
+cores, the usual report on ten stages then takes half a second or less, and one on 100 million
+futures takes 40 s. With any count, `--csv` writes its rows the plain way.
 
 Some unusual cases lose a shortcut, but not an answer:
 - If the case has `waiting costs` and one line's months reach 91 years, every move is played
