@@ -25,8 +25,8 @@ None.
 11. Each share in the spread is true of the futures played, with or without `--plain`.
 12. Worth is never more than what the client keeps, and equals it whenever the bill is affordable or
     an unaffordable dollar counts as $1. A higher count never raises it.
-13. Hardship isn't money. It changes no fee, cost, bill or cost of waiting, and waiting never shrinks
-    it. Only its own section, the reversals and its two columns of the CSV depend on it.
+13. Hardship isn't money. It changes no fee, cost, bill or cost of waiting, and waiting never
+    shrinks it. Only its own section, the reversals and its two columns of the CSV depend on it.
 
 ## Other rules
 - The first break-even offer uses the average of what the client keeps, and so do the reversals

@@ -216,8 +216,8 @@ are about runs that finish, and don't rule out a crash.
   to a cent. Neither waiting nor what's already paid changes a bill.
 - Worth is never more than what the client keeps, and equals it if the bill is affordable or the
   count is $1. A higher count never raises it.
-- The average worth is that of all the futures, to the nearest cent. What's already paid doesn't move
-  the gap between that and the offer's worth.
+- The average worth is that of all the futures, to the nearest cent. What's already paid doesn't
+  move the gap between that and the offer's worth.
 - The break-even search finds the least offer that's worth a given amount.
 - There's a turning point just if different sides win at $1 and at $10. The side that wins at $10
   does at that point, and doesn't at a cent less. That it's the least such count, where rounding
