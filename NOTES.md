@@ -1,10 +1,19 @@
 # Notes
 
 ## Open questions about the spec
-None.
+**What's paid on a lien that the recovery can't cover?** The ticket repays it out of any recovery,
+but then a $1 recovery would leave the client $30,000 worse off than none, against rule 9. So the
+lien takes at most what the percentage fee leaves, and the rest is never charged to anyone.
+- It comes ahead of the costs, so it can leave them uncovered, for the client or the lawyer as they
+  agreed. Many lienholders in fact wait until the costs are repaid. But then what's been advanced
+  would come out of the lien on one side and out of the client on the other, against rule 3.
+- For the same reason, it doesn't take what an advance saves on a fee that's taken after costs.
+
+Is that the order that the owner wants? It only matters where the client is left with nothing.
 
 ## Rules that must always hold
-1. In every future, the client's share, the fees and the costs add up to the recovery, to the cent.
+1. For the offer and in every future, the client's share, the fees, the costs and what's paid on the
+   lien add up to the recovery, to the cent.
 2. A case that has ended incurs nothing from later stages.
 3. Money already spent is treated identically whether the client settles or keeps going. That
    includes advanced costs. They may move the comparison only where the agreement makes the lawyer
@@ -17,9 +26,9 @@ None.
 6. The client is never charged more than the fee agreement allows.
 7. An estimate that's reported to reverse the comparison does reverse it, by worth if the case
    counts hardship. So does the turning point.
-8. If the offer and every future leave the client something after the fee, the costs and the wait,
-   at the same fee rate, what's been advanced changes the gap in money by no more than two cents of
-   rounding.
+8. If the offer and every future leave the client something after the fee, the costs, the lien and
+   the wait, at the same fee rate, what's been advanced changes the gap in money by no more than two
+   cents of rounding.
 9. A higher recovery never leaves the client with less, beyond a cent of rounding, all else equal.
 10. No future takes an amount from a line below the way out that it took.
 11. Each share in the spread is true of the futures played, with or without `--plain`.
@@ -27,6 +36,8 @@ None.
     an unaffordable dollar counts as $1. A higher count never raises it.
 13. Hardship isn't money. It changes no fee, cost, bill or cost of waiting, and waiting never
     shrinks it. Only its own section, the reversals and its two columns of the CSV depend on it.
+14. A lien is only repaid out of a recovery, so with none it's no part of a bill. It's repaid in
+    full before the client gains anything. It never changes the percentage fee, or grows with time.
 
 ## Other rules
 - The first break-even offer uses the average of what the client keeps, and so do the reversals
@@ -43,10 +54,14 @@ None.
 - The spread's rows are percentiles. A row says "1 in 10" or "1 in 4" only if the futures at or
   beyond its amount, to the cent, come to 10.0% or 25.0%. Otherwise it gives their share, as in
   "80.0% are at or below".
-- Waiting compounds yearly. It costs a part of what the client would come out ahead by had nothing
-  been paid or advanced, rounded down to a cent. A loss counts in full, and so does spent money.
+- Waiting compounds yearly. It costs a part of what the client would come out ahead by, after the
+  lien, had nothing been paid or advanced, rounded down to a cent. A loss counts in full, and so
+  does spent money.
 - Where uncovered costs fall on the lawyer, the cost of waiting is at most what's left of the
-  recovery after the percentage fee and the costs that the client repays.
+  recovery after the percentage fee, the lien and the costs that the client repays.
+- An offer that breaks even, or that matches a row of the spread, repays the lien too. Where the
+  lien takes all that a range of offers would leave, the least of them is given, which may be $0.
+- The CSV has its `lien` column whenever the case has the line, even one that says $0.
 - A bill is what the client is short when the case ends. It leaves out what's already paid, and
   doesn't say whether the client could carry the fees and costs until then.
 - A fee that's taken after costs deducts advanced and future costs, and not `already paid`. To have
@@ -56,9 +71,9 @@ None.
 - A stage that wasn't reached counts as a no, and one that was reached and has no chance as a yes.
 - Estimates are moved one at a time, by whole percents: a rate from 0% to 100%, and a whole range
   from nothing to three times what was written. One that doesn't reverse the comparison at either
-  end is listed as not reversing it. The offer, fees, caps and spent money are facts and don't move.
-  Nor do the affordable amount and the count, but a move does change the bills and their hardship.
-  The cost of waiting is an estimate if the case has a line for it, even one that says 0%.
+  end is listed as not reversing it. The offer, fees, caps, lien and spent money are facts and don't
+  move. Nor do the affordable amount and the count, but a move does change the bills and their
+  hardship. The cost of waiting is an estimate if the case has a line for it, even one that says 0%.
 - The search for a reversal gives a percent that reverses the comparison, next to one that doesn't.
   If luck or rounding makes the comparison swing back and forth, that may not be the nearest one.
 - A case is refused if it has a stage that no future could reach, whatever the chances are.
