@@ -9,11 +9,13 @@ pub type Prices {
   pub readonly terms: Terms,
   already_paid: F64,
   already_advanced: F64,
+  lien: F64,
   deductible: F64,  // the most of the costs that comes off before the fee
   credit: F64,      // how far the client's costs may go beyond what's left of the recovery
 }
   claim is_exactly(@already_paid, @terms.already_paid)
   claim is_exactly(@already_advanced, @terms.already_advanced)
+  claim is_exactly(@lien, @terms.lien_owed())
   claim is_exactly(@deductible, if @terms.fee_base == :after_costs { unlimited } else { 0 })
   claim is_exactly(@credit, if @terms.uncovered_costs == :client { unlimited } else { 0 })
 
@@ -27,6 +29,7 @@ pub fn Prices.new(terms: Terms) -> Prices {
     terms,
     already_paid: to_float(terms.already_paid),
     already_advanced: to_float(terms.already_advanced),
+    lien: to_float(terms.lien_owed()),
     deductible: to_float(if terms.fee_base == :after_costs { unlimited } else { 0 }),
     credit: to_float(if terms.uncovered_costs == :client { unlimited } else { 0 }),
   }
@@ -38,6 +41,7 @@ pub data Closing {
   percentage_fee: F64,
   hourly_fees: F64,
   client_costs: F64,
+  lien: F64,
   owed_to_other_side: F64,
   already_paid: F64,
   client_share: F64,
@@ -52,6 +56,7 @@ pub spec fn Closing.matches(self, statement: Statement) -> Bool {
     and is_exactly(@percentage_fee, statement.percentage_fee)
     and is_exactly(@hourly_fees, statement.hourly_fees)
     and is_exactly(@client_costs, statement.client_costs)
+    and is_exactly(@lien, statement.lien)
     and is_exactly(@owed_to_other_side, statement.owed_to_other_side)
     and is_exactly(@already_paid, statement.already_paid)
     and is_exactly(@client_share, statement.client_share)
@@ -80,31 +85,39 @@ pub spec fn Totals.matches(self, outcome: Outcome) -> Bool {
     and is_exactly(@discount, outcome.discount)
 }
 
-// The percentage fee, when there are these costs.
-inline fn Prices.fee(self, totals: Totals, costs: F64) -> F64 {
-  base = greater(minus(totals.recovery, lesser(costs, @deductible)), to_float(0))
-  share(base, totals.fee_rate, certain)
+// What the fee is a percentage of, when there are these costs.
+inline fn Prices.fee_base(self, recovery: F64, costs: F64) -> F64 {
+  greater(minus(recovery, lesser(costs, @deductible)), to_float(0))
 }
 
-pub inline fn Prices.close(self, totals: Totals) -> Closing {
+// Code that's inlined with a literal false for `with_lien` has none of the lien's arithmetic.
+pub inline fn Prices.close(self, totals: Totals, with_lien: Bool = true) -> Closing {
+  proved require with_lien or not @terms.owes_lien()
+
   // So all that's proved of the ledger's statements is true of these too.
   claim every outcome: Outcome {
     if totals.matches(outcome) { result.matches(ledger.close(@terms, outcome)) }
   }
 
-  Totals { recovery, hourly_fees, costs, owed_to_other_side, discount, .. } = totals
+  Totals { recovery, fee_rate, hourly_fees, costs, owed_to_other_side, discount } = totals
   zero = to_float(0)
   all_costs = plus(@already_advanced, costs)
-  percentage_fee = @fee(totals, all_costs)
+  (fee_base, unadvanced_base) = (@fee_base(recovery, all_costs), @fee_base(recovery, costs))
+  percentage_fee = share(fee_base, fee_rate, certain)
   after_fee = minus(recovery, percentage_fee)
 
-  other_bills = plus(hourly_fees, owed_to_other_side)
-  gain = greater(minus(minus(recovery, @fee(totals, costs)), plus(costs, other_bills)), zero)
+  saved_by_advance = share(minus(unadvanced_base, fee_base), fee_rate, certain)
+  lien = if with_lien { lesser(@lien, minus(after_fee, saved_by_advance)) } else { zero }
+  after_lien = minus(after_fee, lien)
 
-  limit = plus(after_fee, @credit)
+  other_bills = plus(hourly_fees, owed_to_other_side)
+  after_unadvanced_fee = minus(recovery, share(unadvanced_base, fee_rate, certain))
+  gain = greater(minus(minus(after_unadvanced_fee, lien), plus(costs, other_bills)), zero)
+
+  limit = plus(after_lien, @credit)
   client_costs = lesser(all_costs, limit)
   cost_of_waiting = lesser(share(gain, discount, million), minus(limit, client_costs))
-  shortfall = minus(plus(client_costs, other_bills), after_fee)
+  shortfall = minus(plus(client_costs, other_bills), after_lien)
   client_share = minus(minus(zero, @already_paid), shortfall)
 
   Closing {
@@ -112,6 +125,7 @@ pub inline fn Prices.close(self, totals: Totals) -> Closing {
     percentage_fee,
     hourly_fees,
     client_costs,
+    lien,
     owed_to_other_side,
     already_paid: @already_paid,
     client_share,

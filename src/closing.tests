@@ -16,6 +16,7 @@ fn expect_same_statement(terms: Terms, outcome: Outcome) {
     percentage_fee: F64(plain.percentage_fee),
     hourly_fees: F64(plain.hourly_fees),
     client_costs: F64(plain.client_costs),
+    lien: F64(plain.lien),
     owed_to_other_side: F64(plain.owed_to_other_side),
     already_paid: F64(plain.already_paid),
     client_share: F64(plain.client_share),
@@ -39,5 +40,13 @@ test "it does so when the client comes out ahead" (terms: Terms, outcome: Outcom
       hourly_fees: Sim.below(outcome.recovery / 8 + 1),
       owed_to_other_side: Sim.below(outcome.recovery / 8 + 1),
     },
+  )
+}
+
+test "it does so when the recovery may or may not cover a lien" (terms: Terms, outcome: Outcome) {
+  part = outcome.recovery / 4 + 1
+  expect_same_statement(
+    Terms { ..terms, already_advanced: Sim.below(part), lien: Sim.below(outcome.recovery + 1) },
+    Outcome { ..outcome, costs: Sim.below(part), hourly_fees: 0, owed_to_other_side: 0 },
   )
 }

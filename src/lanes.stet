@@ -58,6 +58,8 @@ pub spec fn Script.futures(self) -> Futures {
   }
 }
 
+pub inline fn Script.owes_lien(self) -> Bool { @prices.terms.owes_lien() }
+
 spec fn are_lines(moves: [Move], all: [Line]) -> Bool {
   moves.size == all.size and every at, line in all {
     moves[at].action == line.action and moves[at].die == line.die
@@ -344,8 +346,16 @@ inline fn Block.total(self, account: Account, row: Int, lane: Int) -> F64 {
   to_float(@totals[Int(account)][row][lane])
 }
 
-pub inline fn Block.close(self, script: Script, row: Int, lane: Int) -> Closing {
+pub inline fn Block.close(
+  self,
+  script: Script,
+  row: Int,
+  lane: Int,
+  with_lien: Bool = true,
+) -> Closing {
   spec at = row * width + lane
+
+  proved require with_lien or not script.owes_lien()
 
   // Each of the future's totals reaches its own field of the statement.
   claim if @has_played(script) and at < @count {
@@ -363,7 +373,7 @@ pub inline fn Block.close(self, script: Script, row: Int, lane: Int) -> Closing 
 
   proof if @has_played(script) and at < @count { lane_has_future(self, script, row, lane) }
 
-  script.prices.close(totals)
+  script.prices.close(totals, with_lien)
 }
 
 proof fn lane_has_future(block: Block, script: Script, row: Int, k: Int) {
@@ -393,6 +403,13 @@ pub simd fn Block.total_keeps(self, script: Script) -> Int {
   proved require @has_played(script)
   claim result == @total_before(script, :keeps, @count)
 
+  if script.owes_lien() { @add_up_keeps(script, true) } else { @add_up_keeps(script, false) }
+}
+
+inline fn Block.add_up_keeps(self, script: Script, with_lien: Bool) -> Int {
+  proved require @has_played(script), with_lien == script.owes_lien()
+  claim result == @total_before(script, :keeps, @count)
+
   var keeps = RowSum()
   for row in 0..@router.rows {
     invariant keeps.count == row * width
@@ -403,7 +420,7 @@ pub simd fn Block.total_keeps(self, script: Script) -> Int {
       invariant keeps.so_far == @total_before(script, :keeps, row * width + k)
 
       prove @has_played_lane(script, row, k)
-      keeps.add(k, has_lane(mask, k), @close(script, row, k).keeps)
+      keeps.add(k, has_lane(mask, k), @close(script, row, k, with_lien).keeps)
     }
   }
 
@@ -424,7 +441,13 @@ pub simd fn Block.total_hardship(self, script: Script, hardship: Hardship) -> In
     invariant total == futures.total_hardship(hardship, @first + min(row * width, @count)) - before
 
     var bills = [0.0; width]
-    for k in 0..width { bills[k] = @close(script, row, k).left_to_pay }
+    if script.owes_lien() {
+      for k in 0..width { bills[k] = @close(script, row, k).left_to_pay }
+    } else {
+      for k in 0..width {
+        bills[k] = @close(script, row, k, with_lien: false).left_to_pay
+      }
+    }
 
     mask = @router.sets[playing][row]
     for k in 0..width {

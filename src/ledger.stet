@@ -1,5 +1,5 @@
-// Divides a recovery among the client, the lawyer and the costs. The offer and every future go
-// through the one function `close`, so that no rule can favor either side of the comparison.
+// Divides a recovery among the client, the lawyer, the costs and a lien. The offer and every future
+// go through the one function `close`, so that no rule can favor either side of the comparison.
 must not panic
 
 import ./hardship { Bill, Count, Hardship }
@@ -17,7 +17,11 @@ pub data Terms {
   uncovered_costs: CostBearer = :client,
   already_paid: Amount = 0,      // by the client
   already_advanced: Amount = 0,  // by the lawyer, and not yet repaid
+  lien: Amount? = none,          // none if the case has no line for it
 }
+
+pub inline fn Terms.lien_owed(self) -> Amount { @lien else 0 }
+pub inline fn Terms.owes_lien(self) -> Bool { @lien_owed() > 0 }
 
 // The part of its value that money loses by arriving late, in millionths.
 pub const million = 1_000_000
@@ -39,6 +43,7 @@ pub type Statement {
   pub readonly percentage_fee: Int,
   pub readonly hourly_fees: Int,
   pub readonly client_costs: Int,
+  pub readonly lien: Int,  // What's paid on it.
   pub readonly owed_to_other_side: Int,
   pub readonly already_paid: Int,
   pub readonly client_share: Int,  // This is negative for a loss.
@@ -52,6 +57,7 @@ pub type Statement {
       + @percentage_fee
       + @hourly_fees
       + @client_costs
+      + @lien
       + @owed_to_other_side
       + @already_paid
   claim @keeps == @client_share - @cost_of_waiting
@@ -76,10 +82,14 @@ pub inline fn close(terms: Terms, outcome: Outcome) -> Statement {
   // The fee is the agreed percentage, rounded down to a cent.
   claim result.percentage_fee == agreed_fee_base(terms, outcome) * outcome.fee_rate / certain
 
+  // The lien is only repaid out of the recovery, and in full before the client gains anything.
+  claim 0 <= result.lien <= min(terms.lien_owed(), outcome.recovery - result.percentage_fee)
+  claim if left_of_recovery(result) > 0 { result.lien == terms.lien_owed() }
+
   // The lawyer is left with costs only if she agreed to that, and the recovery has run out.
   claim if result.lawyer_costs > 0 {
     terms.uncovered_costs == :lawyer
-      and result.percentage_fee + result.client_costs == outcome.recovery
+      and result.percentage_fee + result.lien + result.client_costs == outcome.recovery
   }
 
   // A client whose lawyer bears the costs never pays for them, or for the percentage, out of
@@ -100,29 +110,39 @@ pub inline fn close(terms: Terms, outcome: Outcome) -> Statement {
 
   percentage_fee = share_of(fee_base, outcome.fee_rate)
   after_fee = outcome.recovery - percentage_fee
+  unadvanced_base = match terms.fee_base {
+    :before_costs => outcome.recovery
+    :after_costs => max(outcome.recovery - outcome.costs, 0)
+  }
+
+  // The lien takes no more than the fee leaves, or a small recovery would be worse than none. It
+  // comes ahead of the costs, and doesn't take what an advance saves on the fee, or spent money
+  // would count differently on the side where the lien isn't covered.
+  saved_by_advance = share_of(unadvanced_base - fee_base, outcome.fee_rate)
+  lien = min(terms.lien_owed(), after_fee - saved_by_advance)
+  after_lien = after_fee - lien
 
   // Waiting works on what the client would gain had nothing been paid or advanced, or a long wait
   // would shrink spent money on one side of the comparison.
   after_unadvanced_fee = match terms.fee_base {
     :before_costs => after_fee
-    :after_costs =>
-      outcome.recovery - share_of(max(outcome.recovery - outcome.costs, 0), outcome.fee_rate)
+    :after_costs => outcome.recovery - share_of(unadvanced_base, outcome.fee_rate)
   }
 
   other_bills = outcome.hourly_fees + outcome.owed_to_other_side
-  gain = max(after_unadvanced_fee - outcome.costs - other_bills, 0)
+  gain = max(after_unadvanced_fee - terms.lien_owed() - outcome.costs - other_bills, 0)
   lost_by_waiting = gain * outcome.discount / million
 
   // If the lawyer bears the costs, neither they nor the wait can take more than there is.
   (client_costs, cost_of_waiting) = match terms.uncovered_costs {
     :client => (all_costs, lost_by_waiting)
     :lawyer => {
-      repaid = min(all_costs, after_fee)
-      (repaid, min(lost_by_waiting, after_fee - repaid))
+      repaid = min(all_costs, after_lien)
+      (repaid, min(lost_by_waiting, after_lien - repaid))
     }
   }
 
-  from_today = after_fee - client_costs - other_bills
+  from_today = after_lien - client_costs - other_bills
   client_share = from_today - terms.already_paid
 
   Statement {
@@ -130,6 +150,7 @@ pub inline fn close(terms: Terms, outcome: Outcome) -> Statement {
     percentage_fee,
     hourly_fees: outcome.hourly_fees,
     client_costs,
+    lien,
     owed_to_other_side: outcome.owed_to_other_side,
     already_paid: terms.already_paid,
     client_share,
@@ -235,7 +256,7 @@ pub proof fn advanced_money_counts_the_same_on_both_sides(
 
 // What the client gets of the recovery, before hourly fees and what's owed to the other side.
 pub spec fn left_of_recovery(statement: Statement) -> Int {
-  statement.recovery - statement.percentage_fee - statement.client_costs
+  statement.recovery - statement.percentage_fee - statement.client_costs - statement.lien
 }
 
 // With nothing advanced, waiting takes its part of what the client gains from today on. An advance

@@ -64,3 +64,53 @@ test "the break-even offer by worth counts the offer's own hardship" {
   expect break_even_offer(terms, 0, -2_500_00) == 500_00
   expect break_even_offer(terms, certain, -3_000_00, hardship) is none
 }
+
+test "a lien comes out of the client's share, and changes neither the fee nor the costs" {
+  terms = Terms {
+    fee_base: each(FeeBase.all),
+    uncovered_costs: each(CostBearer.all),
+    already_advanced: 3_000_00,
+  }
+
+  (free, owing) = (close(terms, win), close(Terms { ..terms, lien: 20_000_00 }, win))
+  expect (owing.lien, owing.client_share) == (20_000_00, free.client_share - 20_000_00)
+  expect (owing.percentage_fee, owing.client_costs) == (free.percentage_fee, free.client_costs)
+}
+
+test "nothing is paid on a lien if nothing is recovered" (terms: Terms) {
+  expect close(terms, loss) == close(Terms { ..terms, lien: none }, loss)
+}
+
+test "waiting works on what's gained after the lien" {
+  late = Outcome { ..win, discount: million / 10 }
+  expect close(Terms { lien: 21_000_00 }, late).cost_of_waiting == 3_000_00
+  expect close(Terms { lien: 55_000_00 }, late).cost_of_waiting == 0
+}
+
+test "a lien takes no more than the fee leaves, so a small recovery is no worse than none" {
+  terms = Terms { lien: 30_000_00, uncovered_costs: each(CostBearer.all) }
+  small = close(terms, Outcome { ..win, recovery: 6_000_00 })
+  expect (small.lien, small.keeps) == (4_000_00, close(terms, Outcome { ..win, recovery: 0 }).keeps)
+}
+
+test "costs that a lien leaves uncovered fall on whoever agreed to bear them" {
+  on_client = close(Terms { lien: 55_000_00 }, win)
+  expect (on_client.lien, on_client.left_to_pay) == (55_000_00, 4_000_00)
+
+  on_lawyer = close(Terms { lien: 55_000_00, uncovered_costs: :lawyer }, win)
+  expect (on_lawyer.lien, on_lawyer.left_to_pay, on_lawyer.lawyer_costs) == (55_000_00, 0, 4_000_00)
+}
+
+test "an advance costs the client the same whether or not the lien is covered" {
+  (fee_base, cost) = each((FeeBase.before_costs, 3_000_00), (FeeBase.after_costs, 2_000_00))
+  fresh = Terms { fee_base, lien: each(10_000_00, 62_000_00, 63_500_00, 500_000_00) }
+  spent = Terms { ..fresh, already_advanced: 3_000_00 }
+  expect close(fresh, win).keeps - close(spent, win).keeps == cost
+}
+
+test "the break-even offer repays the lien too, and is the least of those that it swallows" {
+  terms = Terms { lien: 30_000_00 }
+  expect break_even_offer(terms, 0, 5_000_00) == 35_000_00
+  expect break_even_offer(terms, 0, 1) == 30_000_01
+  expect break_even_offer(terms, 0, 0) == 0
+}

@@ -237,6 +237,7 @@ pub type Figure =
   | percentage_fee
   | hourly_fees
   | client_costs
+  | lien
   | owed_to_other_side
   | already_paid
   | cost_of_waiting
@@ -250,6 +251,7 @@ pub spec fn Futures.figure(self, figure: Figure, statement: Statement) -> Int {
     :percentage_fee => statement.percentage_fee
     :hourly_fees => statement.hourly_fees
     :client_costs => statement.client_costs
+    :lien => statement.lien
     :owed_to_other_side => statement.owed_to_other_side
     :already_paid => statement.already_paid
     :cost_of_waiting => statement.cost_of_waiting
@@ -322,6 +324,7 @@ pub proof fn totals_add_up(futures: Futures, end: Int) {
       - futures.total(:percentage_fee, end)
       - futures.total(:hourly_fees, end)
       - futures.total(:client_costs, end)
+      - futures.total(:lien, end)
       - futures.total(:owed_to_other_side, end)
       - futures.total(:already_paid, end)
       - futures.total(:cost_of_waiting, end)

@@ -20,12 +20,13 @@ pub table Deduction | title: Str {
   percentage_fee    | "Percentage fee"
   hourly_fees       | "Hourly fees"
   costs             | "Costs, with any already advanced"
+  lien              | "Lien"
   other_side        | "Owed to the other side"
   already_paid      | "Already paid"
   waiting           | "Cost of waiting"
 }
 
-const deduction_count = 6
+const deduction_count = 7
 
 // By Deduction.
 pub inline fn deductions(statement: Statement) -> [Int; deduction_count] {
@@ -35,6 +36,7 @@ pub inline fn deductions(statement: Statement) -> [Int; deduction_count] {
     statement.percentage_fee,
     statement.hourly_fees,
     statement.client_costs,
+    statement.lien,
     statement.owed_to_other_side,
     statement.already_paid,
     statement.cost_of_waiting,
@@ -65,6 +67,7 @@ pub spec fn Tally.total(self, figure: Figure) -> Int {
     :percentage_fee => @deductions[Int(Deduction.percentage_fee)]
     :hourly_fees => @deductions[Int(Deduction.hourly_fees)]
     :client_costs => @deductions[Int(Deduction.costs)]
+    :lien => @deductions[Int(Deduction.lien)]
     :owed_to_other_side => @deductions[Int(Deduction.other_side)]
     :already_paid => @deductions[Int(Deduction.already_paid)]
     :cost_of_waiting => @deductions[Int(Deduction.waiting)]
@@ -111,6 +114,7 @@ type BlockSums {
   percentage_fee: RowSum = RowSum(),
   hourly_fees: RowSum = RowSum(),
   client_costs: RowSum = RowSum(),
+  lien: RowSum = RowSum(),
   owed_to_other_side: RowSum = RowSum(),
   already_paid: RowSum = RowSum(),
   cost_of_waiting: RowSum = RowSum(),
@@ -124,6 +128,7 @@ spec fn BlockSums.of(self, figure: Figure) -> RowSum {
     :percentage_fee => @percentage_fee
     :hourly_fees => @hourly_fees
     :client_costs => @client_costs
+    :lien => @lien
     :owed_to_other_side => @owed_to_other_side
     :already_paid => @already_paid
     :cost_of_waiting => @cost_of_waiting
@@ -148,21 +153,24 @@ inline fn BlockSums.add(
   k: Int,
   is_playing: Bool,
   affordable: F64,
+  with_lien: Bool,
 ) -> Closing {
   spec at = row * width + k
 
   proved require block.has_played(script), 0 <= row < block.router.rows, 0 <= k < width
   proved require is_playing == (at < block.count), @covers(block, script, at)
   proved require is_exactly(affordable, script.affordable_loss else max_figure)
+  proved require with_lien == script.owes_lien()
   claim @covers(block, script, at + 1)
 
-  closed = block.close(script, row, k)
+  closed = block.close(script, row, k, with_lien)
   is_paying = exact.is_above(closed.left_to_pay, to_float(0))
   is_too_much = exact.is_above(closed.left_to_pay, affordable)
   @recovery.add(k, is_playing, closed.recovery)
   @percentage_fee.add(k, is_playing, closed.percentage_fee)
   @hourly_fees.add(k, is_playing, closed.hourly_fees)
   @client_costs.add(k, is_playing, closed.client_costs)
+  @lien.add(k, is_playing, closed.lien)
   @owed_to_other_side.add(k, is_playing, closed.owed_to_other_side)
   @already_paid.add(k, is_playing, closed.already_paid)
   @cost_of_waiting.add(k, is_playing, closed.cost_of_waiting)
@@ -178,6 +186,25 @@ simd fn Tally.add_block(edit self, script: Script, block: Block, edit keeps: Col
     @total(figure) == (old self).total(figure) + block.total_before(script, figure, block.count)
   }
 
+  if script.owes_lien() {
+    @add_lanes(script, block, edit keeps, with_lien: true)
+  } else {
+    @add_lanes(script, block, edit keeps, with_lien: false)
+  }
+}
+
+inline fn Tally.add_lanes(
+  edit self,
+  script: Script,
+  block: Block,
+  edit keeps: Column,
+  with_lien: Bool,
+) {
+  proved require block.has_played(script), with_lien == script.owes_lien()
+  claim every figure: Figure {
+    @total(figure) == (old self).total(figure) + block.total_before(script, figure, block.count)
+  }
+
   (rows, lanes) = (block.router.rows, block.router.sets[playing])
   affordable = to_float(script.affordable_loss else max_figure)
   var sums = BlockSums {}, most_to_pay = [0.0; width]
@@ -189,7 +216,7 @@ simd fn Tally.add_block(edit self, script: Script, block: Block, edit keeps: Col
       invariant sums.covers(block, script, row * width + k)
 
       prove block.has_played_lane(script, row, k)
-      closed = sums.add(block, script, row, k, has_lane(mask, k), affordable)
+      closed = sums.add(block, script, row, k, has_lane(mask, k), affordable, with_lien)
       keeps[row][k] = closed.keeps
       most_to_pay[k] =
         greater(most_to_pay[k], if has_lane(mask, k) { closed.left_to_pay } else { 0.0 })
@@ -215,6 +242,7 @@ inline fn Tally.add_sums(edit self, sums: BlockSums) {
   @deductions[Int(Deduction.percentage_fee)] += sums.percentage_fee.total()
   @deductions[Int(Deduction.hourly_fees)] += sums.hourly_fees.total()
   @deductions[Int(Deduction.costs)] += sums.client_costs.total()
+  @deductions[Int(Deduction.lien)] += sums.lien.total()
   @deductions[Int(Deduction.other_side)] += sums.owed_to_other_side.total()
   @deductions[Int(Deduction.already_paid)] += sums.already_paid.total()
   @deductions[Int(Deduction.waiting)] += sums.cost_of_waiting.total()
