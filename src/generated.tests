@@ -3,6 +3,7 @@ import sim
 import ./casefile
 import ./figures { exact_dollars }
 import ./lawsuit { Case }
+import ./ledger { Terms }
 
 // Mostly of everyday sizes, and now and then large enough to need more than 32 bits.
 fn any_cents() -> Int {
@@ -127,6 +128,12 @@ pub fn with_hardship(take case: Case) -> Case {
     affordable_loss: Sim.below(scale / sim.one_of([2, 10, 1000]) + 1),
     unaffordable_dollar: sim.one_of([1_00, 1_01, 3_00, 10_00, 1_00 + Sim.below(9_00)]),
   }
+}
+
+// The case, with a lien that its recoveries may cover always, sometimes or never.
+pub fn with_lien(take case: Case) -> Case {
+  lien = Sim.below(case.highest_total(:recovery) / sim.one_of([1, 2, 10, 1000]) + 2)
+  Case { ..case, terms: Terms { ..case.terms, lien } }
 }
 
 // Within a few cents of a simple part of `scale`, so that totals nearly cancel.

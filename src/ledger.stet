@@ -23,6 +23,12 @@ pub data Terms {
 pub inline fn Terms.lien_owed(self) -> Amount { @lien else 0 }
 pub inline fn Terms.owes_lien(self) -> Bool { @lien_owed() > 0 }
 
+// Each cent of costs takes no more than this many cents from the client. It can be more than one
+// where the costs use up what an advance saved on the fee, and the lien gets that.
+pub fn Terms.most_per_cent(self) -> Int {
+  if @owes_lien() and @fee_base == :after_costs { 2 } else { 1 }
+}
+
 // The part of its value that money loses by arriving late, in millionths.
 pub const million = 1_000_000
 pub type Discount = Int where 0 <= it <= million

@@ -162,8 +162,8 @@ fn rough_hints(
 ) -> List<List<Hint>> {
   var hints = estimates.map(estimate => delay_hints(case, estimate, standing))
 
-  // The survey only knows money.
-  if case.hardship().is_possible() { return hints }
+  // The survey knows nothing of hardship, or of a lien.
+  if case.hardship().is_possible() or case.terms.owes_lien() { return hints }
   sketch = Sketch.of(case, sampling.seed) else return hints
   for first in 0..estimates.size by estimates_per_pass {
     end = min(first + estimates_per_pass, estimates.size)

@@ -1,6 +1,6 @@
 import sim
 import ./casefile
-import ./generated { any_case, any_hard_case, with_hardship }
+import ./generated { any_case, any_hard_case, with_hardship, with_lien }
 import ./ledger
 import ./summary { Summary }
 import ./tipping { estimates }
@@ -42,6 +42,26 @@ test "so is the lead by worth" (size: u8, seed: u32, is_hard: Bool) {
   )
 }
 
+test "so is the lead with a lien" (size: u8, seed: u32, is_hard: Bool, by_worth: Bool) {
+  case = with_lien(if is_hard { any_hard_case() } else { any_case(size % 4) })
+  expect_lead_within_first_bounds(if by_worth { with_hardship(case) } else { case }, seed)
+}
+
+// Without these costs, the advance would save the client $2,000 of the fee.
+test "so it is where costs take more than themselves, since the lien isn't covered" {
+  case = casefile.read("""
+    offer $1
+    fee 50%
+    fee is taken after costs
+    already advanced $4,000
+    stage trial
+      award $4,000
+      costs $4,000
+    """)
+  owing = Case { ..case, terms: ledger.Terms { ..case.terms, lien: 30_000_00 } }
+  expect_lead_within_first_bounds(owing, 1)
+}
+
 // The proof that both searches agree takes just this on trust.
 test "every hint holds" (size: u8, seed: u32, futures: u8, is_hard: Bool) {
   sampling = Sampling { futures: 2 + Int(futures) % 40, seed }
@@ -71,9 +91,9 @@ test "they are after several rounds, whatever the survey guessed" (size: u8, see
     == tipping_points(case, Sampling { ..sampling, engine: :plain }, all, standing)
 }
 
-test "they are by worth too, and each reverses that comparison" (size: u8, seed: u32, futures: u8) {
+fn expect_plain_points_that_reverse(take far: Case, seed: u32, futures: u8) {
   sampling = Sampling { futures: 2 + Int(futures) % 15, seed }
-  case = close_call(with_hardship(any_case(size % 3)), sampling)
+  case = close_call(far, sampling)
   (all, standing) = (estimates(case), standing_of(case, sampling))
   points = tipping_points(case, sampling, all, standing)
   expect points == tipping_points(case, Sampling { ..sampling, engine: :plain }, all, standing)
@@ -82,6 +102,15 @@ test "they are by worth too, and each reverses that comparison" (size: u8, seed:
     moved = standing_of(tipping.moved(case, all[at].place, percent), sampling)
     expect (moved.lead > 0) != (standing.lead > 0)
   }
+}
+
+test "they are by worth too, and each reverses that comparison" (size: u8, seed: u32, futures: u8) {
+  expect_plain_points_that_reverse(with_hardship(any_case(size % 3)), seed, futures)
+}
+
+test "they are with a lien" (size: u8, seed: u32, futures: u8, by_worth: Bool) {
+  case = with_lien(any_case(size % 3))
+  expect_plain_points_that_reverse(if by_worth { with_hardship(case) } else { case }, seed, futures)
 }
 
 const example: [u8] = embed "../examples/rivera.case"

@@ -1,5 +1,5 @@
 import ./casefile
-import ./generated { any_case }
+import ./generated { any_case, with_lien }
 
 const coin_toss = """
   offer $1
@@ -82,6 +82,17 @@ test "a sifted summary is the plain one, or none" (size: u8, seed: u32, more: u8
   if sifted_summary(Trials(case, sampling), sampling.futures, 100) is some(summary) {
     expect summary == Summary(case, Sampling { ..sampling, engine: :plain })
   }
+}
+
+test "so it is with a lien, whose line is the average of what's paid on it" (size: u8, seed: u32) {
+  (case, sampling) = (with_lien(any_case(size)), Sampling { futures: 150, seed, engine: :plain })
+  var paid = 0
+  Trials(case, sampling).each(0, 150, (_, _, statement) => { paid += statement.lien })
+  summary = Summary(case, sampling)
+  expect (summary.average.deductions[Int(Deduction.lien)] * 150 - paid).abs() < 150
+
+  lanes = Trials(case, Sampling { ..sampling, engine: :lanes })
+  if sifted_summary(lanes, 150, 100) is some(sifted) { expect sifted == summary }
 }
 
 test "sifting knows every answer for everyday cases, with or without ties" {

@@ -328,7 +328,7 @@ pub fn first_curve(case: Case, sampling: Sampling, estimate: Estimate, lead: Int
   if account == :delay { return curve }
 
   proof money_moves_the_lead_no_further(case, sampling, stage, at, account, range)
-  most = range.high * case.hardship().most_per_cent()
+  most = range.high * case.terms.most_per_cent() * case.hardship().most_per_cent()
   curve.learn(0, Bounds.around(lead, most + rounding))
   curve.learn(estimate.scale.top(), Bounds.around(lead, (units.max_stretch - 1) * most + rounding))
   curve
