@@ -1,4 +1,4 @@
-// Reads the top of a case file: the offer, the fee agreement and what has been spent.
+// Reads the top of a case file: the offer, the fee agreement, what has been spent and any lien.
 import ./figures { Mistake, read_dollars, read_percent }
 import ./hardship { Count }
 import ./lawsuit { Case, Source }
@@ -18,6 +18,7 @@ table Setting      | keyword: Str {
   affordable_loss  | "can afford to lose"
   discount         | "waiting costs"
   count            | "an unaffordable dollar counts as"
+  lien             | "lien"
 }
 
 // The case has no stages yet.
@@ -31,6 +32,7 @@ fn Heading.set(edit self, setting: Setting, value: Str, source: Source) {
     :hourly_rate => @hourly_rate = read_dollars(value)
     :already_paid => @case.terms.already_paid = read_dollars(value)
     :already_advanced => @case.terms.already_advanced = read_dollars(value)
+    :lien => @case.terms.lien = read_dollars(value)
     :affordable_loss => @case.affordable_loss = read_dollars(value)
     :count => @case.unaffordable_dollar = Count.of(read_dollars(value))
       else fail Mistake { message: "an unaffordable dollar counts as $1 to $10, and not {value}" }

@@ -15,6 +15,7 @@ test "every setting is read" {
     can afford to lose $30
     waiting costs 5% a year
     an unaffordable dollar counts as $2.50
+    lien $1,040.05
     """)
   expect heading.hourly_rate == 150_00
   expect heading.case == Case {
@@ -26,6 +27,7 @@ test "every setting is read" {
       uncovered_costs: :lawyer,
       already_paid: 10_00,
       already_advanced: 20_00,
+      lien: 1_040_05,
     },
     affordable_loss: 30_00,
     unaffordable_dollar: 2_50,
@@ -74,4 +76,9 @@ test "so is a second count, and one with nothing affordable to go by" {
     "offer $5\nfee 0%\ncan afford to lose $0\n{counts_as} $3\n{counts_as} $3"
   ) fails Problem { line: some(5), .. }
   expect read_text("offer $5\n\n{counts_as} $1\nfee 0%") fails Problem { line: some(3), .. }
+}
+
+test "a lien is one amount, written like the offer's" {
+  written = each("", "5", "-$5", "$5.005", "30%", "$5 to $9", "$5 $9", "$10,000,000,000.01")
+  expect read_text("offer $5\nlien {written}\nfee 0%") fails Problem { line: some(2), .. }
 }

@@ -199,3 +199,23 @@ test "every estimate in the file is listed once, and no fact is" (size: u8) {
     expect (line, words.count(" line {index + 1} ")) == (line, Int(states_an_estimate(line)))
   }
 }
+
+test "the lien's row is left out if nothing is paid on it on either side" {
+  expect not words_of("offer $0\nfee 0%\nlien $9\nstage a\ncosts $5").contains("Lien")
+  expect words_of("offer $20\nfee 0%\nlien $9\nstage a\ncosts $5\nowe $1")
+    .contains("advanced $0.00 -$5.00 Lien -$9.00 $0.00 Owed to the other side")
+}
+
+test "a lien of $0 leaves the report as it is" (size: u8) {
+  (text, blank) = (any_case_text(size % 2), "# This keeps the lines' numbers.")
+  expect words_of("lien $0\n{text}", futures: 5) == words_of("{blank}\n{text}", futures: 5)
+}
+
+test "worth and its break-even offer count the lien" {
+  // Going on leaves a bill of $400, which is worth -$1,000. An offer of $900 would too.
+  terms = "already advanced $800\nlien $500\ncan afford to lose $100\n"
+    + "an unaffordable dollar counts as $3"
+  words = words_of("offer $2,000\nfee 0%\n{terms}\nstage a\naward $1,000\ncosts $100")
+  expect words.contains("Worth to the client $700.00 -$1,000.00")
+  expect words.contains("The break-even offer is $900.")
+}

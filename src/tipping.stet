@@ -35,7 +35,7 @@ pub spec fn Estimate.is_of(self, case: Case) -> Bool {
   }
 }
 
-// The offer, the fee agreement, a cap and spent money are facts, so they aren't here.
+// The offer, the fee agreement, a cap, a lien and spent money are facts, so they aren't here.
 pub fn estimates(case: Case) -> List<Estimate> {
   claim every estimate in result { estimate.is_of(case) }
 
