@@ -8,10 +8,16 @@ import ./listing { Name }
 import ./routes { block_size }
 import ./trials { Sampling, Trials, offer_statement }
 
-const header = "future,ending,months,recovery,percentage_fee,hourly_fees,client_costs,"
+const usual_header = "future,ending,months,recovery,percentage_fee,hourly_fees,client_costs,"
   + "owed_to_other_side,already_paid,client_share,lawyer_costs,cost_of_waiting,keeps"
 
-const hardship_header = ",hardship,worth"
+// The columns that only some cases have.
+fn extra_header(case: Case) -> Text {
+  var header = ""
+  if case.counts_hardship() { header.add(",hardship,worth") }
+  if case.terms.lien is not none { header.add(",lien") }
+  header
+}
 
 fn write_row(
   edit out: csv.Writer,
@@ -42,6 +48,7 @@ fn write_row(
     out.write_cell(decimal(statement.worth(case.hardship())))
   }
 
+  if case.terms.lien is not none { out.write_cell(decimal(statement.lien)) }
   out.end_row()
 }
 
@@ -97,11 +104,11 @@ const usual_row_size = 128
 pub fn write<E: Copy>(case: Case, sampling: Sampling, send: concurrent fn([u8]) fails E) {
   var out = new_writer()
   write_row(edit out, case, "offer", "Settled", 0, offer_statement(case))
-  send("{header}{if case.counts_hardship() { hardship_header } else { "" }}\n{out.take_text()}")
+  send("{usual_header}{extra_header(case)}\n{out.take_text()}")
 
-  // The fast writer has no columns for hardship.
+  // The fast writer only has the usual columns.
   run = Trials(case, sampling)
-  names = if sampling.engine == :lanes and not case.counts_hardship() {
+  names = if sampling.engine == :lanes and extra_header(case).is_empty() {
     ending_cells(case)
   } else {
     none

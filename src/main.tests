@@ -628,13 +628,8 @@ test "a count is refused above $10" with scenarios {
 
 // For a case whose futures all come out the same.
 fn expect_rows_with_worth(case_text: Str, offer: Str, future: Str) {
-  stdout = "future,ending,months,recovery,percentage_fee,hourly_fees,client_costs,"
-    + "owed_to_other_side,already_paid,client_share,lawyer_costs,cost_of_waiting,keeps,hardship,"
-    + "worth\noffer,Settled,0.0,{offer}\n1,After trial,{future}\n2,After trial,{future}\n"
-  with_tool(() => {
-    expect run_command("- --csv -n 2{each("", " --plain")}", input: case_text)
-      == CommandResult { exit_code: 0, stdout }
-  })
+  rows = ["offer,Settled,0.0,{offer}", "1,After trial,{future}", "2,After trial,{future}"]
+  expect_listing(case_text, "hardship,worth", rows)
 }
 
 test "hardship rounds down, and neither waiting nor what's paid changes it" with scenarios {
@@ -1038,4 +1033,148 @@ test "a lien is repaid on both sides, and by the offers that match going on" wit
       the average has a sampling error of $0 either way, with 95% confidence.
 
     """)
+}
+
+// `columns` are those after the usual ones, and `rows` has the offer's and then each future's.
+fn expect_listing(case_text: Str, columns: Str, rows: [Text]) {
+  stdout = "future,ending,months,recovery,percentage_fee,hourly_fees,client_costs,"
+    + "owed_to_other_side,already_paid,client_share,lawyer_costs,cost_of_waiting,keeps,"
+    + "{columns}\n{rows.join("\n")}\n"
+  with_tool(() => {
+    expect run_command("- --csv -n {rows.size - 1}{each("", " --plain")}", input: case_text)
+      == CommandResult { exit_code: 0, stdout }
+  })
+}
+
+test "a lien is paid in the futures that are won, and is no part of a loss" with scenarios {
+  case_text = """
+    offer $85,000
+    fee 33 1/3%
+    already advanced $4,200
+    lien $30,000
+    stage trial
+    chance 50%
+    fee 40%
+    costs $15,000
+    if yes: award $250,000
+    if yes: end as Won
+    if no: end as Lost
+    """
+  expect_listing(case_text, "lien", [
+    "offer,Settled,0.0,85000.00,28333.33,0.00,4200.00,0.00,0.00,22466.67,0.00,0.00,22466.67,30000.00",
+    `1,Lost,0.0,0.00,0.00,0.00,19200.00,0.00,0.00,"-19200.00","0.00","0.00","-19200.00","0.00"`,
+    "2,Won,0.0,250000.00,100000.00,0.00,19200.00,0.00,0.00,100800.00,0.00,0.00,100800.00,30000.00",
+    "3,Won,0.0,250000.00,100000.00,0.00,19200.00,0.00,0.00,100800.00,0.00,0.00,100800.00,30000.00",
+    `4,Lost,0.0,0.00,0.00,0.00,19200.00,0.00,0.00,"-19200.00","0.00","0.00","-19200.00","0.00"`,
+  ])
+}
+
+test "a lien doesn't lower a fee after costs, and waiting works on what it leaves" with scenarios {
+  case_text = """
+    offer $60,000
+    fee 25%
+    already paid $1,500
+    already advanced $4,000
+    lien $12,000.01
+    fee is taken after costs
+    waiting costs 25% a year
+    stage trial
+    costs $16,000
+    award $140,000
+    months 12
+    """
+  expect_listing(case_text, "lien", [
+    "offer,Settled,0.0,60000.00,14000.00,0.00,4000.00,0.00,1500.00,28499.99,0.00,0.00,28499.99,12000.01",
+    "1,After trial,12.0,140000.00,30000.00,0.00,20000.00,0.00,1500.00,76499.99,0.00,16199.99,60300.00,12000.01",
+    "2,After trial,12.0,140000.00,30000.00,0.00,20000.00,0.00,1500.00,76499.99,0.00,16199.99,60300.00,12000.01",
+  ])
+}
+
+test "nothing is paid on a lien if the award is reversed" with scenarios {
+  case_text = """
+    offer $50,000
+    fee 30%
+    already advanced $5,000
+    lien $10,000
+    uncovered costs fall on the lawyer
+    stage trial
+    costs $20,000
+    award $200,000
+    stage appeal
+    costs $4,000
+    keep 0%
+    """
+  expect_listing(case_text, "lien", [
+    "offer,Settled,0.0,50000.00,15000.00,0.00,5000.00,0.00,0.00,20000.00,0.00,0.00,20000.00,10000.00",
+    "1,After appeal,0.0,0.00,0.00,0.00,0.00,0.00,0.00,0.00,29000.00,0.00,0.00,0.00",
+    "2,After appeal,0.0,0.00,0.00,0.00,0.00,0.00,0.00,0.00,29000.00,0.00,0.00,0.00",
+  ])
+}
+
+test "the lien's column comes after worth, and an unpaid lien is no hardship" with scenarios {
+  case_text = """
+    offer $40,000
+    fee 25%
+    can afford to lose $5,000
+    an unaffordable dollar counts as $3
+    lien $18,000
+    stage trial
+    costs $9,000
+    owe $2,000
+    """
+  expect_listing(case_text, "hardship,worth,lien", [
+    "offer,Settled,0.0,40000.00,10000.00,0.00,0.00,0.00,0.00,12000.00,0.00,0.00,12000.00,0.00,12000.00,18000.00",
+    `1,After trial,0.0,0.00,0.00,0.00,9000.00,2000.00,0.00,"-11000.00","0.00","0.00","-11000.00","12000.00","-23000.00","0.00"`,
+    `2,After trial,0.0,0.00,0.00,0.00,9000.00,2000.00,0.00,"-11000.00","0.00","0.00","-11000.00","12000.00","-23000.00","0.00"`,
+  ])
+}
+
+test "a lien is repaid on an hourly agreement too, and doesn't grow with time" with scenarios {
+  case_text = """
+    offer $30,000
+    hourly rate $200
+    lien $7,500
+    stage trial
+    hours 50
+    costs $3,000
+    award $90,000
+    cap $50,000
+    months 36
+    """
+  expect_listing(case_text, "lien", [
+    "offer,Settled,0.0,30000.00,0.00,0.00,0.00,0.00,0.00,22500.00,0.00,0.00,22500.00,7500.00",
+    "1,After trial,36.0,50000.00,0.00,10000.00,3000.00,0.00,0.00,29500.00,0.00,0.00,29500.00,7500.00",
+    "2,After trial,36.0,50000.00,0.00,10000.00,3000.00,0.00,0.00,29500.00,0.00,0.00,29500.00,7500.00",
+  ])
+}
+
+test "a recovery that's below the lien leaves the client no worse off than none" with scenarios {
+  case_text = """
+    offer $9,000
+    fee 33 1/3%
+    lien $30,000
+    stage trial
+    costs $500
+    award $3
+    """
+  expect_listing(case_text, "lien", [
+    "offer,Settled,0.0,9000.00,3000.00,0.00,0.00,0.00,0.00,0.00,0.00,0.00,0.00,6000.00",
+    `1,After trial,0.0,3.00,1.00,0.00,500.00,0.00,0.00,"-500.00","0.00","0.00","-500.00","2.00"`,
+    `2,After trial,0.0,3.00,1.00,0.00,500.00,0.00,0.00,"-500.00","0.00","0.00","-500.00","2.00"`,
+  ])
+}
+
+test "a lien of $0 still has its column" with scenarios {
+  case_text = """
+    offer $5
+    fee 0%
+    lien $0
+    stage trial
+    award $7
+    """
+  expect_listing(case_text, "lien", [
+    "offer,Settled,0.0,5.00,0.00,0.00,0.00,0.00,0.00,5.00,0.00,0.00,5.00,0.00",
+    "1,After trial,0.0,7.00,0.00,0.00,0.00,0.00,0.00,7.00,0.00,0.00,7.00,0.00",
+    "2,After trial,0.0,7.00,0.00,0.00,0.00,0.00,0.00,7.00,0.00,0.00,7.00,0.00",
+  ])
 }
