@@ -7,7 +7,9 @@ case=$(dirname "$0")/okafor.case
 after='fee is taken after costs'
 lawyer='uncovered costs fall on the lawyer'
 hardship='an unaffordable dollar counts as $3'
-for terms in '' "$after" "$lawyer" "$after\n$lawyer" 'hourly rate $250' "$hardship"; do
+lien='lien $150,000'
+for terms in '' "$after" "$lawyer" "$after\n$lawyer" 'hourly rate $250' "$hardship" \
+    "$lien" "$lien\n$after\n$lawyer" "$lien\n$after\n$hardship"; do
   { printf '%b\n' "$terms"; cat "$case"; } > agreed.case
   case $terms in
     hourly*) sed '/^ *fee [0-9]/d; s/costs $2,000 to .*/hours 20 to 60, likely 30/' agreed.case ;;

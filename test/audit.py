@@ -47,17 +47,43 @@ def check_worth(report, offer, futures, affordable, count):
     assert f"The sampling error is ${error:,.0f} either way." in report, error
 
 
+def check_lien(report, rows, free_rows, lien):
+    """`free_rows` are those of the same case without its lien."""
+    for row, free in zip(rows, free_rows, strict=True):
+        paid, recovery, fee = (Decimal(row[part]) for part in ["lien", "recovery", "percentage_fee"])
+        assert (row["recovery"], row["percentage_fee"]) == (free["recovery"], free["percentage_fee"])
+        assert 0 <= paid <= min(lien, recovery - fee), row
+        if recovery - fee - Decimal(free["client_costs"]) >= lien:
+            assert Decimal(row["client_share"]) == Decimal(free["client_share"]) - lien, row
+            assert paid == lien, row
+
+    [(settling, going_on)] = rows_titled(report, "Lien")
+    assert settling == dollars(-Decimal(rows[0]["lien"]))
+    average = sum(Decimal(row["lien"]) for row in rows[1:]) / FUTURES
+    assert abs(Decimal(re.sub("[$,]", "", going_on)) + average) < Decimal("0.01"), report
+
+
+def with_lien(case):
+    """A copy whose lien is half of the offer, so that some futures won't cover it."""
+    copy = pathlib.Path(f"{case.stem}-lien.case")
+    copy.write_text(f"lien {dollars(written_dollars(case, 'offer') / 2)}\n{case.read_text()}")
+    return copy
+
+
 project = pathlib.Path(__file__).parent.parent
 cases = [*project.glob("examples/*.case"), project / "test/extremes.case"]
 assert len(cases) > 1
-for case in cases:
+free_case_of = {with_lien(case): case for case in cases}
+for case in [*cases, *free_case_of]:
     listing = run(case, "--csv")
     assert listing == run(case, "--csv", "--plain"), case
     offer, *futures = csv.DictReader(listing.splitlines())
     assert [row["future"] for row in futures] == [str(at + 1) for at in range(FUTURES)]
 
+    lien = written_dollars(case, "lien")
+    parts = PARTS.split() + (["lien"] if lien else [])
     for row in [offer, *futures]:
-        assert Decimal(row["recovery"]) == sum(Decimal(row[part]) for part in PARTS.split()), row
+        assert Decimal(row["recovery"]) == sum(Decimal(row[part]) for part in parts), row
         assert row["already_paid"] == offer["already_paid"], row
 
     # The section on hardship repeats what the client keeps.
@@ -67,3 +93,8 @@ for case in cases:
     assert ("worth" in offer) == bool(count), case
     if count:
         check_worth(report, offer, futures, written_dollars(case, "can afford to lose"), count)
+
+    assert ("lien" in offer) == bool(lien), case
+    if lien:
+        free_rows = csv.DictReader(run(free_case_of[case], "--csv").splitlines())
+        check_lien(report, [offer, *futures], free_rows, lien)

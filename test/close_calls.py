@@ -91,7 +91,7 @@ def compare_close_call(rng, terms, options, break_even):
 
 
 first, count = map(int, sys.argv[1:]) if sys.argv[1:] else (0, 60)
-reversed_in_money = reversed_by_worth = 0
+reversed_in_money = reversed_by_worth = reversed_with_lien = 0
 for seed in range(first, first + count):
     rng = random.Random(seed)
     terms = any_accepted_case(rng)
@@ -101,4 +101,10 @@ for seed in range(first, first + count):
     hardship = f"an unaffordable dollar counts as ${rng.choice(['1', '1.01', '2.37', '3', '10'])}\n"
     reversed_by_worth += compare_close_call(rng, hardship + terms, options, "break-even offer is ")
 
-assert min(reversed_in_money, reversed_by_worth) > count / 2
+    # The recoveries may cover this always, sometimes or never.
+    award = int(re.search(r"award \$(\d+)", terms)[1])
+    lien = f"lien ${rng.randrange(award * rng.choice([10, 50, 150])) / 100:.2f}\n"
+    more, break_even = rng.choice([("", "break-even offer +"), (hardship, "break-even offer is ")])
+    reversed_with_lien += compare_close_call(rng, lien + more + terms, options, break_even)
+
+assert min(reversed_in_money, reversed_by_worth, reversed_with_lien) > count / 2

@@ -31,6 +31,12 @@ END
 grep -q 'Worth to the client  *-\$10,000,000,000.00  *-\$2[01][09],' report
 grep -q 'The sampling error is \$39,200,000 either way' report
 
+# The largest lien, paid in full in every future.
+{ echo 'lien $10,000,000,000'; cat most.case; } > lien.case
+"$PROGRAM" lien.case -n 100000000 > report
+grep -q 'Lien  *-\$10,000,000,000.00  *-\$10,000,000,000.00' report
+grep -q 'The client keeps  *\$0.00  *\$0.00' report
+
 printf 'offer $1\nfee 0%%\n' > long.case
 for stage in $(seq 500); do
   printf 'stage s%d\nchance 99.9%%\ncosts $1 to $9\nif yes: award $20\nif no: end\n' "$stage"

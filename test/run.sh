@@ -14,6 +14,9 @@ done
 grep -q 'going on comes out \$5,308 ahead' report
 grep -q 'settling comes out \$7,863 ahead' report
 
+{ echo 'lien $30,000'; cat "$examples/rivera.case"; } | "$PROGRAM" - > report
+grep -q 'Settling leaves the client  *\$20,967' report
+
 code=0
 "$PROGRAM" missing 2> err || code=$?
 test "$code" = 2
