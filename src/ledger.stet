@@ -292,6 +292,39 @@ pub proof fn a_repaid_advance_leaves_the_gap_alone(terms: Terms, offer: Amount, 
   }
 }
 
+// A lien that the recovery covers comes off the client's share, and changes no other line but the
+// cost of waiting. Whatever is recovered, it leaves the fee alone, and doesn't grow with time.
+pub proof fn a_lien_comes_out_of_the_clients_share(terms: Terms, future: Outcome) {
+  spec owing = close(terms, future)
+  spec free = close(Terms { ..terms, lien: none }, future)
+
+  claim owing.percentage_fee == free.percentage_fee
+  claim owing.lien == close(terms, Outcome { ..future, discount: 0 }).lien
+  claim if future.recovery == 0 { owing == free }
+  claim if left_of_recovery(free) >= terms.lien_owed() {
+    owing.lien == terms.lien_owed()
+      and owing.client_share == free.client_share - terms.lien_owed()
+      and owing.client_costs == free.client_costs
+  }
+}
+
+// However large the lien, recovering something is never worse than recovering nothing.
+pub proof fn a_lien_never_makes_a_recovery_a_loss(terms: Terms, future: Outcome) {
+  spec nothing = close(terms, Outcome { ..future, recovery: 0 })
+
+  claim close(terms, future).keeps >= nothing.keeps
+  claim close(terms, future).left_to_pay <= nothing.left_to_pay
+}
+
+// With nothing advanced, the lien takes what it can of what the fee leaves. An advance doesn't come
+// out of that, so it can't move the comparison that way. The cent is the rounding of the fee.
+pub proof fn an_advance_leaves_the_lien_alone(terms: Terms, future: Outcome) {
+  spec unadvanced = close(Terms { ..terms, already_advanced: 0 }, future)
+
+  claim unadvanced.lien == min(terms.lien else 0, future.recovery - unadvanced.percentage_fee)
+  claim 0 <= close(terms, future).lien - unadvanced.lien <= 1
+}
+
 // The cent is the rounding of the fee.
 pub proof fn a_higher_recovery_never_leaves_less(terms: Terms, future: Outcome, higher: Amount) {
   require future.recovery <= higher
@@ -328,13 +361,16 @@ pub proof fn a_higher_recovery_adds_no_more_than_itself(
   prove high.cost_of_waiting >= low.cost_of_waiting
 }
 
-// Nor do they cost the client more than themselves. The cent is the rounding of the fee.
+// Nor do they cost the client more than themselves, except through a lien. The cent is the rounding
+// of the fee.
 pub proof fn higher_costs_never_leave_more(terms: Terms, future: Outcome, higher: Amount) {
   require future.costs <= higher
 
   spec worse = Outcome { ..future, costs: higher }
 
-  claim -1 <= close(terms, future).keeps - close(terms, worse).keeps <= higher - future.costs
+  claim -1
+    <= close(terms, future).keeps - close(terms, worse).keeps
+    <= (higher - future.costs) * terms.most_per_cent()
 
   spec unadvanced = Terms { ..terms, already_advanced: 0 }
   spec low = close(unadvanced, future)
@@ -407,5 +443,5 @@ pub proof fn higher_costs_never_lower_the_bill(terms: Terms, future: Outcome, hi
 
   claim 0
     <= close(terms, worse).left_to_pay - close(terms, future).left_to_pay
-    <= higher - future.costs
+    <= (higher - future.costs) * terms.most_per_cent()
 }

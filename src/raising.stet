@@ -150,8 +150,8 @@ proof fn one_total_rises(
 }
 
 // The most that so many cents can move a worth by.
-pub spec fn weighed(most: Int?, hardship: Hardship) -> Int? {
-  if most is some(cents) { cents * hardship.most_per_cent() } else { none }
+pub spec fn weighed(most: Int?, terms: Terms, hardship: Hardship) -> Int? {
+  if most is some(cents) { cents * terms.most_per_cent() * hardship.most_per_cent() } else { none }
 }
 
 // What raising an account may do to a worth, if that can't move by more than `most`.
@@ -183,7 +183,7 @@ proof fn a_future_follows(
   claim is_effect(
     higher.statement(number).worth(hardship) - lower.statement(number).worth(hardship),
     account,
-    weighed(most, hardship),
+    weighed(most, lower.terms, hardship),
     lower.yearly_discount,
   )
 
@@ -200,7 +200,12 @@ proof fn a_future_follows(
   } else if account == :costs {
     ledger.higher_costs_never_leave_more(lower.terms, outcome, high.costs)
     ledger.higher_costs_never_lower_the_bill(lower.terms, outcome, high.costs)
-    hardship_follows_the_bill(hardship, low_bill, high_bill, most else gap)
+    hardship_follows_the_bill(
+      hardship,
+      low_bill,
+      high_bill,
+      (most else gap) * lower.terms.most_per_cent(),
+    )
   } else if account == :delay {
     waiting.a_longer_wait_never_costs_less(lower.yearly_discount, low.delay, high.delay)
     ledger.a_higher_discount_never_leaves_more(
@@ -264,7 +269,7 @@ proof fn a_future_is_raised(
   claim is_effect(
     high.statement(number).worth(hardship) - low.statement(number).worth(hardship),
     account,
-    weighed(most, hardship),
+    weighed(most, futures.terms, hardship),
     futures.yearly_discount,
   )
 
@@ -311,20 +316,27 @@ pub proof fn raising_a_line(
   claim is_effect(
     high.average_worth(hardship, count) - low.average_worth(hardship, count),
     account,
-    weighed(most, hardship),
+    weighed(most, futures.terms, hardship),
     futures.yearly_discount,
   )
 
   prove every number in 0..count {
     change = high.statement(number).worth(hardship) - low.statement(number).worth(hardship)
-    is_effect(change, account, weighed(most, hardship), futures.yearly_discount)
+    is_effect(change, account, weighed(most, futures.terms, hardship), futures.yearly_discount)
       and -max_change <= change <= max_change
   } by {
     a_future_is_raised(futures, hardship, index, at, lower, higher, account, most, number)
   }
 
   if account == :recovery {
-    the_average_follows(low, high, hardship, count, -1, weighed(most, hardship) else max_change)
+    the_average_follows(
+      low,
+      high,
+      hardship,
+      count,
+      -1,
+      weighed(most, futures.terms, hardship) else max_change,
+    )
   } else if account == :delay {
     the_average_follows(
       low,
@@ -335,7 +347,14 @@ pub proof fn raising_a_line(
       0,
     )
   } else {
-    the_average_follows(low, high, hardship, count, -(weighed(most, hardship) else max_change), 1)
+    the_average_follows(
+      low,
+      high,
+      hardship,
+      count,
+      -(weighed(most, futures.terms, hardship) else max_change),
+      1,
+    )
   }
 }
 

@@ -246,7 +246,7 @@ proof fn money_moves_the_lead_no_further(
   require case.stages[index].steps[at].action == :add(account, range), account != :delay
 
   spec lead = true_lead(case, sampling)
-  spec most = range.high * case.hardship().most_per_cent()
+  spec most = range.high * case.terms.most_per_cent() * case.hardship().most_per_cent()
 
   claim -most - rounding
     <= true_lead_at(case, sampling, :step(index, at), 0) - lead
