@@ -69,6 +69,7 @@ line. Indenting is optional, and `# ` starts a comment.
 | `uncovered costs fall on the lawyer` | Costs are only repaid out of a recovery. The default is `the client`. |
 | `already paid $1,500` | Fees and costs that the client has paid. |
 | `already advanced $4,200` | Costs that the lawyer has paid, and that haven't been repaid. |
+| `lien $30,000` | What an insurer or a hospital has to be repaid out of any recovery. See [below](#repaying-a-lien). |
 | `can afford to lose $15,000` | The largest bill that the client could still pay. |
 | `an unaffordable dollar counts as $3` | How much a dollar of a bill above that hurts, from $1 to $10. See [below](#counting-hardship). |
 | `waiting costs 5% a year` | How much less the client values money that comes later. |
@@ -127,6 +128,25 @@ the lines that name it move together.
   issues `liability` and `causation` and a stage `liability and causation`, or with both `negligent`
   and `not negligent`.
 
+## Repaying a lien
+
+If a health insurer or a hospital has to be repaid when the client recovers, add this term, with one
+amount:
+
+    lien $30,000
+
+It's repaid out of the offer, and out of whatever a future ends with, so settling the case above
+then leaves $20,967. It doesn't change the percentage fee or grow with time, and the cost of waiting
+is worked out on what the client gains after it. It's a fact, so it isn't among the estimates.
+
+**A lien takes no more than the percentage fee leaves of the recovery,** and the rest of it is never
+charged to the client. So nothing is paid on it if nothing is recovered, and a small recovery is
+never worse than none. It comes ahead of the costs, and any that it leaves uncovered fall on the
+client or the lawyer, as they agreed. If the fee is taken after costs, the lien doesn't take what
+advanced costs save on that fee.
+
+"Where the money goes" gains a row for what's paid on it. With `--csv`, each row ends with `lien`.
+
 ## Counting hardship
 
 A bill that the client can't pay may hurt far more than its face value. To count that, add this term
@@ -170,7 +190,8 @@ at $3, where going on is still $5,308 ahead in money:
 
 No client knows her count exactly, so the last line says where the other side starts to win. Here
 settling does at $1.81 and up. The estimates that could reverse the comparison then go by worth too,
-and every other section stays in money. With `--csv`, each row ends with `hardship` and `worth`.
+and every other section stays in money. With `--csv`, each row gains `hardship` and `worth`, which
+come last but for any `lien`.
 
 ## What's proved, and what's tested
 
@@ -191,14 +212,20 @@ are about runs that finish, and don't rule out a crash.
   tested.
 
 **Proved of each closing statement**
-- The client's share, the fees, the costs and what's owed or already paid add up to the recovery, to
-  the cent. Every cent of costs falls on the client or the lawyer.
+- The client's share, the fees, the costs, the lien and what's owed or already paid add up to the
+  recovery, to the cent. Every cent of costs falls on the client or the lawyer.
 - The percentage fee is the given rate of the agreed base, rounded down to a cent. A client whose
   lawyer bears uncovered costs never pays costs or that fee out of pocket.
+- A lien that the recovery covers, after the percentage fee and the costs, is paid in full out of
+  the client's share. Any lien is paid as far as that fee would leave room with nothing advanced, to
+  within a cent. It never changes that fee, and a wait never changes what's paid on it.
+- With no recovery, a lien changes nothing. However large it is, a recovery never leaves the client
+  with less, or with a larger bill, than none would.
 - What the client has already paid lowers the offer's statement and any future's by just that
   amount. So do advanced costs, if the client owes them regardless and the fee is before costs.
-- A statement's cost of waiting is what it would be with nothing advanced. The one exception is that
-  if the lawyer bears uncovered costs, it's at most what her percentage and the repaid costs leave.
+- A statement's cost of waiting is the discount on what the client would gain after the lien, with
+  nothing paid or advanced. The one exception is that if the lawyer bears uncovered costs, it's at
+  most what her percentage, the lien and the repaid costs leave.
 - All else being equal, a higher recovery never leaves the client with less, beyond a cent. Higher
   costs never leave more, beyond a cent, and higher bills or a longer wait never leave more at all.
 
@@ -208,7 +235,7 @@ are about runs that finish, and don't rule out a crash.
 - The counts of futures with a bill, and with one that the client can't afford, are exact.
 - What the client has already paid doesn't move the gap between settling and the average.
 - If the offer and every future have the same fee rate, and each leaves the client something after
-  the fee, the costs and the wait, then advanced costs move that gap by a cent at most.
+  the fee, the costs, the lien and the wait, then advanced costs move that gap by a cent at most.
 - The break-even search finds the least offer that leaves the client with a given amount.
 
 **Proved of hardship and worth**
@@ -233,7 +260,8 @@ are about runs that finish, and don't rule out a crash.
 - **The fast search finds the same changes only if its rough bounds hold, and that's only tested.**
   Those are the survey's bounds, and the limit on what a longer delay can cost. Given them, the rest
   of the search is proved. So `--plain` is the way to confirm a reversal that a decision rests on.
-  With a count above $1 there's no survey, so only the limit on a delay is taken on trust.
+  With a lien, or a count above $1, there's no survey, so only the limit on a delay is taken on
+  trust.
 - For the estimate of the cost of waiting, the last two points also take it that a higher yearly
   rate never gives a smaller discount, which is only tested.
 
@@ -278,10 +306,12 @@ which 42 of its 46 estimates reverse.
 | `--csv` on ten stages, to /dev/null | 10 million | 0.6 s | 12 MB |
 | The report on ten stages, counting hardship, in a close call | 1 million | 1.9 s | 6 MB |
 | `--csv` on that, to /dev/null | 10 million | 4.6 s | 13 MB |
+| The report on ten stages, with a lien, in a close call | 1 million | 2.6 s | 13 MB |
 
-The rough pass only knows money, so with a count above $1 every move is played exactly. On four
-cores, the usual report on ten stages then takes half a second or less, and one on 100 million
-futures takes 40 s. With any count, `--csv` writes its rows the plain way.
+The rough pass knows nothing of hardship or liens, so with a count above $1 or a lien above $0,
+every move is played exactly. On four cores, the usual report on ten stages then takes from a third
+of a second to about a second, and one on 100 million futures takes 40 to 90 s. With either line,
+`--csv` writes its rows the plain way.
 
 Some unusual cases lose a shortcut, but not an answer:
 - If the case has `waiting costs` and one line's months reach 91 years, every move is played
