@@ -312,10 +312,6 @@ pub proof fn averages_are_limited(futures: Futures, hardship: Hardship, count: I
   require count > 0
 
   claim -max_worth <= futures.average_worth(hardship, count) <= max_worth
-
-  prove every end in 0..count + 1 {
-    -max_worth * end <= futures.total_worth(hardship, end) <= max_worth * end
-  }
 }
 
 pub proof fn totals_add_up(futures: Futures, end: Int) {

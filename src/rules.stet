@@ -97,6 +97,8 @@ pub proof fn a_repaid_advance_leaves_the_lead_alone(case: Case, sampling: Sampli
 
   spec fresh = futures_of(unadvanced, sampling.seed)
   spec offer_change = offer_statement(unadvanced).keeps - offer_statement(case).keeps
+
+  // The advance costs each future what it costs the offer, so it does the same to their average.
   prove every number in 0..sampling.futures {
     offer_change - 1
       <= fresh.statement(number).keeps - futures.statement(number).keeps

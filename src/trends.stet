@@ -102,7 +102,6 @@ proof fn a_higher_rate_costs_more(
       model.outcome(future, lower),
       waiting.discount(higher, future.delay),
     )
-    prove high.statement(number).left_to_pay == low.statement(number).left_to_pay
   }
 
   the_average_follows(low, high, hardship, count, -10 * max_amount, 0)
