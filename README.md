@@ -139,8 +139,8 @@ It's repaid out of the offer, and out of whatever a future ends with, so settlin
 then leaves $20,967. It doesn't change the percentage fee or grow with time, and the cost of waiting
 is worked out on what the client gains after it. It's a fact, so it isn't among the estimates.
 
-**A lien takes no more than the percentage fee leaves of the recovery,** and the rest of it is never
-charged to the client. So nothing is paid on it if nothing is recovered, and a small recovery is
+**A lien takes no more than the percentage fee leaves of the recovery,** and the rest of it is in no
+figure of the report. So nothing is paid on it if nothing is recovered, and a small recovery is
 never worse than none. It comes ahead of the costs, and any that it leaves uncovered fall on the
 client or the lawyer, as they agreed. If the fee is taken after costs, the lien doesn't take what
 advanced costs save on that fee.
@@ -217,8 +217,9 @@ are about runs that finish, and don't rule out a crash.
 - The percentage fee is the given rate of the agreed base, rounded down to a cent. A client whose
   lawyer bears uncovered costs never pays costs or that fee out of pocket.
 - A lien that the recovery covers, after the percentage fee and the costs, is paid in full out of
-  the client's share. Any lien is paid as far as that fee would leave room with nothing advanced, to
-  within a cent. It never changes that fee, and a wait never changes what's paid on it.
+  the client's share. With nothing advanced, any lien gets as much of what that fee leaves as it's
+  owed, and an advance changes that by a cent at most. A lien never changes that fee, and a wait
+  never changes what's paid on it.
 - With no recovery, a lien changes nothing. However large it is, a recovery never leaves the client
   with less, or with a larger bill, than none would.
 - What the client has already paid lowers the offer's statement and any future's by just that
