@@ -197,14 +197,15 @@ come last but for any `lien`.
 
 The proofs start from a case that has been read, and end at the figures that are handed over to be
 printed. Except where it says otherwise, they cover both the usual, fast version and `--plain`. They
-are about runs that finish, and don't rule out a crash.
+are about runs that finish, and don't rule out a crash or a slow run. An average here is that of the
+futures played, which may miss a rare outcome.
 
 **Proved of the futures**
-- Each lane gives just what the plain version does for that future: the same totals, fee rate and
-  ending, and the same closing statement to the cent.
+- The fast version gives each future just what `--plain` does: the same totals, fee rate and ending,
+  and the same closing statement to the cent.
 - A future that has reached an `end` is unchanged by any later stages, and so is its statement.
-- Each of a future's totals reaches its own field of its statement, and the statement uses the
-  discount for that future's delay.
+- A future's statement has that future's own recovery, costs, hourly fees and what's owed, and is
+  discounted for its own delay.
 - An amount that's picked is inside its range.
 - No wait, or no yearly rate, gives no discount, and a longer wait never gives a smaller one.
 - An amount line is only accepted if no future could meet both its condition and that of a way out
@@ -212,31 +213,35 @@ are about runs that finish, and don't rule out a crash.
   tested.
 
 **Proved of each closing statement**
-- The client's share, the fees, the costs, the lien and what's owed or already paid add up to the
-  recovery, to the cent. Every cent of costs falls on the client or the lawyer.
+- The client's share, the fees, her costs, what's paid on the lien, what's owed to the other side
+  and what's already paid add up to the recovery, to the cent. Every cent of costs falls on the
+  client or the lawyer.
 - The percentage fee is the given rate of the agreed base, rounded down to a cent. A client whose
   lawyer bears uncovered costs never pays costs or that fee out of pocket.
 - A lien that the recovery covers, after the percentage fee and the costs, is paid in full out of
-  the client's share. With nothing advanced, any lien gets as much of what that fee leaves as it's
-  owed, and an advance changes that by a cent at most. A lien never changes that fee, and a wait
-  never changes what's paid on it.
-- With no recovery, a lien changes nothing. However large it is, a recovery never leaves the client
-  with less, or with a larger bill, than none would.
+  the client's share. A lien never changes that fee, and a wait never changes what's paid on it.
+- With nothing advanced, a lien is paid in full or takes all that the percentage fee leaves,
+  whichever is less. Advanced costs change that payment by a cent at most.
+- With no recovery, a lien changes nothing. However large the lien, a recovery never leaves the
+  client with less, or with a larger bill, than the same future would with no recovery. Any part of
+  the lien that's left unpaid isn't counted, even if she'd still owe it.
 - What the client has already paid lowers the offer's statement and any future's by just that
   amount. So do advanced costs, if the client owes them regardless and the fee is before costs.
-- A statement's cost of waiting is the discount on what the client would gain after the lien, with
-  nothing paid or advanced. The one exception is that if the lawyer bears uncovered costs, it's at
-  most what her percentage, the lien and the repaid costs leave.
-- All else being equal, a higher recovery never leaves the client with less, beyond a cent. Higher
-  costs never leave more, beyond a cent, and higher bills or a longer wait never leave more at all.
+- The cost of waiting is the discount on what the client would gain after the lien, had nothing been
+  paid or advanced. But if the lawyer bears uncovered costs, it's at most what's left of the
+  recovery after the percentage fee, the lien and the repaid costs.
+- All else being equal, a higher recovery never leaves the client with less, and higher costs never
+  leave her more, beyond a cent. Nor is she left with more by higher hourly fees, by owing the other
+  side more, or by a longer wait.
 
 **Proved of the comparison in money**
 - The average recovery and the average that the client keeps are those of all the futures, to the
-  nearest cent. Each line between them is within a cent of its own average, and the lines add up.
+  nearest cent. The other rows of "Where the money goes" are within a cent, and the rows add up.
 - The counts of futures with a bill, and with one that the client can't afford, are exact.
 - What the client has already paid doesn't move the gap between settling and the average.
-- If the offer and every future have the same fee rate, and each leaves the client something after
-  the fee, the costs, the lien and the wait, then advanced costs move that gap by a cent at most.
+- Advanced costs move that gap by a cent at most, if the offer and every future have the same fee
+  rate, and each leaves the client something after the fee, the costs, the lien and the wait. So
+  this doesn't cover a case that can be lost.
 - The break-even search finds the least offer that leaves the client with a given amount.
 
 **Proved of hardship and worth**
@@ -247,43 +252,48 @@ are about runs that finish, and don't rule out a crash.
 - The average worth is that of all the futures, to the nearest cent. What's already paid doesn't
   move the gap between that and the offer's worth.
 - The break-even search finds the least offer that's worth a given amount.
-- There's a turning point just if different sides win at $1 and at $10. The side that wins at $10
-  does at that point, and doesn't at a cent less. That it's the least such count, where rounding
-  doesn't make the comparison swing, is only tested.
+- A turning point is given exactly when different sides win at counts of $1 and $10. The side that
+  wins at $10 wins at that point, and doesn't at a cent less. That it doesn't win at any lower count
+  either, apart from rounding, is only tested.
 
 **Proved of the reversals,** which go by worth if the case counts hardship
-- Trying a move changes that one estimate, and plays the same futures.
-- With `--plain`, a change that's given as reversing the comparison does reverse the simulated
-  average. A smaller change, or any change to an estimate that's listed as not reversing it, can
-  only reverse it if a larger one in the same direction undoes that.
-- For an amount, a share or the cost of waiting, such a change leaves the two sides within three
-  cents of a tie. Each of these moves the average in the direction that the fast search assumes.
-- **The fast search finds the same changes only if its rough bounds hold, and that's only tested.**
-  Those are the survey's bounds, and the limit on what a longer delay can cost. Given them, the rest
-  of the search is proved. So `--plain` is the way to confirm a reversal that a decision rests on.
-  With a lien, or a count above $1, there's no survey, so only the limit on a delay is taken on
-  trust.
-- For the estimate of the cost of waiting, the last two points also take it that a higher yearly
-  rate never gives a smaller discount, which is only tested.
+
+These only cover the changes that the program tries: one estimate at a time, **in whole percents,**
+with a rate from 0% to 100% and an amount from nothing to three times as much. So a 0.1% chance that
+reverses the comparison at 0.13% is given as "up to 1%".
+- Trying a change alters just that estimate, and plays the same futures.
+- With `--plain`, each change that's listed does reverse the comparison on those futures.
+- With `--plain`, no smaller change reverses it, and nor does any change to an estimate that's
+  listed as not reversing it. The exception is where the comparison swings back at a larger change
+  in the same direction. Unless the estimate is a chance, a reversal that's missed in this way is
+  within three cents of a tie.
+- **That the fast version lists the same changes is only partly proved,** so `--plain` is the way to
+  confirm a reversal that a decision rests on. The proof assumes two things that are only tested:
+  the error bounds of the [rough pass](#speed), and a limit on what a longer delay can cost. With a
+  lien above $0 or a count above $1 there's no rough pass, so it only assumes the second.
+- For the cost of waiting, the three cents and the fast version's proof also assume that a higher
+  yearly rate never gives a smaller discount, which is only tested.
 
 **Only tested**
-- The rough bounds: for single futures and for whole runs, on generated cases and on ones that are
-  hard for them, and by comparing the built program's two versions on generated close calls.
+- The rough pass's bounds and the limit on a delay's cost. They're tested on generated cases and on
+  ones that are hard for them, and by comparing the built program's two versions on close calls.
 - That a discount is the compounded one to the nearest millionth. The proofs can't see inside `pow`.
-- The spread and the sampling error, the largest bill, the table of endings and the average delay.
-  The fast version's are compared with the plain version's, and the shares in the spread with a
-  count of the futures.
+- The spread, how often going on leaves less or more than settling, the sampling error, the largest
+  bill, the table of endings and the average delay. The fast version's are compared with the plain
+  version's, and the shares in the spread with a count of the futures.
 - The sampling error by worth, which is compared with one worked out from the CSV, and that the line
   on hardship leaves the report's other sections as they were.
-- Reading a case, refusing its slips or a stage that can't be reached, listing all of the case's
-  estimates, and all that's printed, including the CSV rows.
+- Reading a case, and refusing its slips or a stage that can't be reached.
+- That the proved parts are given the right figures: the case's count and affordable amount for a
+  hardship, the right average or row of the spread for a break-even search, and all of the case's
+  estimates for the reversals.
+- All that's printed, including the verdict, "too close to call" and the CSV rows.
 - The quality of the random numbers, and the shape of a range's distribution. Both versions and the
   proofs share the same dice. One linked case is compared with its decision tree, worked by hand.
 
-**Checked as the program runs**
-- A future's totals stay in range. The plain version checks each future, and the lanes check the
-  case's highest amounts before they play, and that every way out leads onward.
-- Whenever the fast search plays a move exactly, the result is inside the bounds that it had.
+**Checked as the program runs,** which stops it if a check fails
+- No future's totals are too large to be exact, and every way out leads to a later stage or an end.
+- Whenever the fast version plays a change exactly, the result is inside the bounds that it had.
 
 ## Speed
 
