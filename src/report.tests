@@ -1,5 +1,5 @@
 import ./casefile
-import ./generated { any_case, any_case_text, with_hardship }
+import ./generated { any_case, any_case_text, with_hardship, with_lien }
 import ./plain
 import ./trials { Trials }
 
@@ -218,4 +218,46 @@ test "worth and its break-even offer count the lien" {
   words = words_of("offer $2,000\nfee 0%\n{terms}\nstage a\naward $1,000\ncosts $100")
   expect words.contains("Worth to the client $700.00 -$1,000.00")
   expect words.contains("The break-even offer is $900.")
+}
+
+// Reads the section on risk as a client would, and checks it against each closing statement.
+fn expect_unpaid_lien_is_told(case: Case, sampling: Sampling) {
+  var short = 0, page = Page {}
+  owed = case.terms.lien else 0
+  Trials(case, Sampling { ..sampling, engine: :plain })
+    .each(0, sampling.futures, (_, _, statement) => {
+      if statement.recovery > 0 and statement.lien != owed { short += 1 }
+    })
+
+  page.risk(case, Summary(case, sampling))
+  words = page.text.words().list().join(" ")
+  (share, unpaid) = (frequency(short, sampling.futures), owed - offer_statement(case).lien)
+  (going_on, settling) = (short > 0, case.offer > 0 and unpaid > 0)
+  expect words.count(" lien ") == Int(going_on) + Int(settling)
+  expect going_on == words.contains(
+    "In {share} of futures, a recovery leaves part of the lien unpaid. Settling leaves "
+  )
+  expect settling == words.ends_with(
+    ". Settling leaves {exact_dollars(unpaid)} of the lien unpaid, which may still be claimed."
+  )
+}
+
+test "no recovery leaves a lien unpaid without the report saying so" (size: u8, seed: u32) {
+  case = with_lien(any_case(size % 3))
+  expect_unpaid_lien_is_told(case, Sampling { futures: 50, seed })
+  expect_unpaid_lien_is_told(Case { ..case, offer: 0 }, Sampling { futures: 2, seed })
+}
+
+// This is enough futures for the lanes to count them.
+test "nor does one that's nothing, a cent, or within a cent of covering it" {
+  case = casefile.read("""
+    offer {each("$0", "$0.01", "$99.98", "$100")}
+    fee {each("25%", "100%")}
+    lien {each("$0", "$75")}
+    stage trial
+      chance 50%
+      if yes: award $99.95 to $100.05
+      if no: award $0 to $0.02
+    """)
+  expect_unpaid_lien_is_told(case, Sampling { futures: 6000 })
 }
