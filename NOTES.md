@@ -1,15 +1,7 @@
 # Notes
 
 ## Open questions about the spec
-**What's paid on a lien that the recovery can't cover?** The ticket repays it out of any recovery,
-but then a $1 recovery would leave the client $30,000 worse off than none, against rule 9. So the
-lien takes at most what the percentage fee leaves, and the rest is never charged to anyone.
-- It comes ahead of the costs, so it can leave them uncovered, for the client or the lawyer as they
-  agreed. Many lienholders in fact wait until the costs are repaid. But then what's been advanced
-  would come out of the lien on one side and out of the client on the other, against rule 3.
-- For the same reason, it doesn't take what an advance saves on a fee that's taken after costs.
-
-Is that the order that the owner wants? It only matters where the client is left with nothing.
+None.
 
 ## Rules that must always hold
 1. For the offer and in every future, the client's share, the fees, the costs and what's paid on the
@@ -38,6 +30,9 @@ Is that the order that the owner wants? It only matters where the client is left
     shrinks it. Only its own section, the reversals and its two columns of the CSV depend on it.
 14. A lien is only repaid out of a recovery, so with none it's no part of a bill. It's repaid in
     full before the client gains anything. It never changes the percentage fee, or grows with time.
+15. A lien comes ahead of the costs, so it can leave them uncovered. It takes at most what the
+    percentage fee leaves, apart from what an advance saves on that fee. What a recovery leaves
+    unpaid is reported, but is in no bill or other figure.
 
 ## Other rules
 - The first break-even offer uses the average of what the client keeps, and so do the reversals

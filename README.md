@@ -139,11 +139,21 @@ It's repaid out of the offer, and out of whatever a future ends with, so settlin
 then leaves $20,967. It doesn't change the percentage fee or grow with time, and the cost of waiting
 is worked out on what the client gains after it. It's a fact, so it isn't among the estimates.
 
-**A lien takes no more than the percentage fee leaves of the recovery,** and the rest of it is in no
-figure of the report. So nothing is paid on it if nothing is recovered, and a small recovery is
-never worse than none. It comes ahead of the costs, and any that it leaves uncovered fall on the
-client or the lawyer, as they agreed. If the fee is taken after costs, the lien doesn't take what
-advanced costs save on that fee.
+**A lien takes no more than the percentage fee leaves of the recovery,** so nothing is paid on it
+if nothing is recovered, and a small recovery is never worse than none. It comes ahead of the costs,
+and any that it leaves uncovered fall on the client or the lawyer, as they agreed. If the fee is
+taken after costs, the lien doesn't take what advanced costs save on that fee.
+
+**The unpaid part may still be claimed.** It's in no bill or other figure, but "The risk of a loss"
+says when there is one:
+
+    In 15.5% of futures, a recovery leaves part of the lien unpaid.
+    Settling leaves no bill to pay.
+    Settling leaves $33,333.33 of the lien unpaid, which may still be claimed.
+
+The first line counts the futures that recover more than $0 and pay less than the whole lien, as a
+share of all futures, and is left out if there are none. The last is left out if the offer is $0 or
+repays the whole lien.
 
 "Where the money goes" gains a row for what's paid on it. With `--csv`, each row ends with `lien`.
 
@@ -237,7 +247,8 @@ futures played, which may miss a rare outcome.
 **Proved of the comparison in money**
 - The average recovery and the average that the client keeps are those of all the futures, to the
   nearest cent. The other rows of "Where the money goes" are within a cent, and the rows add up.
-- The counts of futures with a bill, and with one that the client can't afford, are exact.
+- The counts of futures with a bill, with one that the client can't afford, and with a recovery that
+  leaves part of the lien unpaid are exact.
 - What the client has already paid doesn't move the gap between settling and the average.
 - Advanced costs move that gap by a cent at most, if the offer and every future have the same fee
   rate, and each leaves the client something after the fee, the costs, the lien and the wait. So

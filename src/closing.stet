@@ -135,3 +135,8 @@ pub inline fn Prices.close(self, totals: Totals, with_lien: Bool = true) -> Clos
     left_to_pay: greater(shortfall, zero),
   }
 }
+
+// Whether something is recovered, and yet part of the lien is left unpaid.
+pub inline fn Prices.is_short_of_lien(self, closed: Closing) -> Bool {
+  exact.is_above(closed.recovery, to_float(0)) & exact.is_above(@lien, closed.lien)
+}

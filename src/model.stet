@@ -231,7 +231,7 @@ pub spec fn Futures.statement(self, number: Int) -> Statement {
   ledger.close(@terms, outcome(@future(number), @yearly_discount))
 }
 
-// What the report adds up over the futures. The last two count futures.
+// What the report adds up over the futures. The last three count futures.
 pub type Figure =
   | recovery
   | percentage_fee
@@ -244,6 +244,7 @@ pub type Figure =
   | keeps
   | paying
   | unaffordable
+  | short_of_lien
 
 pub spec fn Futures.figure(self, figure: Figure, statement: Statement) -> Int {
   match figure {
@@ -258,6 +259,11 @@ pub spec fn Futures.figure(self, figure: Figure, statement: Statement) -> Int {
     :keeps => statement.keeps
     :paying => if statement.left_to_pay > 0 { 1 } else { 0 }
     :unaffordable => if @affordable_loss is some(limit) and statement.left_to_pay > limit {
+      1
+    } else {
+      0
+    }
+    :short_of_lien => if statement.recovery > 0 and statement.lien < @terms.lien_owed() {
       1
     } else {
       0

@@ -7,7 +7,7 @@ import ./lawsuit { Case }
 import ./ledger
 import ./reversals { Standing, tipping_points }
 import ./spread { Landmark }
-import ./summary { Breakdown, Deduction, Summary, is_unaffordable }
+import ./summary { Breakdown, Deduction, Summary, is_unaffordable, unpaid_lien }
 import ./tipping { Estimate, Scale, estimates, true_lead }
 import ./trials { Sampling, average, offer_statement }
 import ./units { max_stretch }
@@ -92,12 +92,22 @@ fn Page.risk(edit self, case: Case, summary: Summary) {
     @say("The largest bill in any future played is {dollars(tally.most_to_pay)}.")
   }
 
+  if tally.short_of_lien > 0 {
+    short = frequency(tally.short_of_lien, futures)
+    @say("In {short} of futures, a recovery leaves part of the lien unpaid.")
+  }
+
   settled = offer_statement(case)
   if settled.left_to_pay == 0 {
     @say("Settling leaves no bill to pay.")
   } else {
     warning = if is_unaffordable(case, settled) { ", which the client can't afford" } else { "" }
     @say("Settling leaves a bill of {dollars(settled.left_to_pay)}{warning}.")
+  }
+
+  unpaid = unpaid_lien(case, settled)
+  if unpaid > 0 {
+    @say("Settling leaves {exact_dollars(unpaid)} of the lien unpaid, which may still be claimed.")
   }
 }
 

@@ -50,8 +50,9 @@ pub data Tally {
   recovery: i128 = 0,
   deductions: [i128; deduction_count] = [0; deduction_count],
   endings: List<Ending>,
-  paying: Int = 0,        // futures in which the client has to find new money
-  unaffordable: Int = 0,  // those in which that's more than the client can afford
+  paying: Int = 0,         // futures in which the client has to find new money
+  unaffordable: Int = 0,   // those in which that's more than the client can afford
+  short_of_lien: Int = 0,  // futures that recover something, and leave part of the lien unpaid
   most_to_pay: Int = 0,
 }
 
@@ -74,6 +75,7 @@ pub spec fn Tally.total(self, figure: Figure) -> Int {
     :keeps => @recovery - @deductions.sum()
     :paying => @paying
     :unaffordable => @unaffordable
+    :short_of_lien => @short_of_lien
   }
 }
 
@@ -86,10 +88,15 @@ pub inline fn is_unaffordable(case: Case, statement: Statement) -> Bool {
   case.affordable_loss is some(limit) and statement.left_to_pay > limit
 }
 
+// With no recovery, nothing is due on a lien.
+pub inline fn unpaid_lien(case: Case, statement: Statement) -> Int {
+  if statement.recovery > 0 { case.terms.lien_owed() - statement.lien } else { 0 }
+}
+
 inline fn Tally.add(edit self, case: Case, future: Future, statement: Statement) {
   claim every futures: Futures {
     every figure: Figure {
-      if futures.affordable_loss == case.affordable_loss {
+      if futures.affordable_loss == case.affordable_loss and futures.terms == case.terms {
         @total(figure) == (old self).total(figure) + futures.figure(figure, statement)
       }
     }
@@ -105,6 +112,7 @@ inline fn Tally.add(edit self, case: Case, future: Future, statement: Statement)
 
   @paying += Int(statement.left_to_pay > 0)
   @unaffordable += Int(is_unaffordable(case, statement))
+  @short_of_lien += Int(unpaid_lien(case, statement) > 0)
   @most_to_pay = max(@most_to_pay, statement.left_to_pay)
 }
 
@@ -120,6 +128,7 @@ type BlockSums {
   cost_of_waiting: RowSum = RowSum(),
   paying: RowSum = RowSum(),
   unaffordable: RowSum = RowSum(),
+  short_of_lien: RowSum = RowSum(),
 }
 
 spec fn BlockSums.of(self, figure: Figure) -> RowSum {
@@ -134,6 +143,7 @@ spec fn BlockSums.of(self, figure: Figure) -> RowSum {
     :cost_of_waiting => @cost_of_waiting
     :paying => @paying
     :unaffordable => @unaffordable
+    :short_of_lien => @short_of_lien
   }
 }
 
@@ -166,6 +176,7 @@ inline fn BlockSums.add(
   closed = block.close(script, row, k, with_lien)
   is_paying = exact.is_above(closed.left_to_pay, to_float(0))
   is_too_much = exact.is_above(closed.left_to_pay, affordable)
+  is_short = with_lien & script.prices.is_short_of_lien(closed)
   @recovery.add(k, is_playing, closed.recovery)
   @percentage_fee.add(k, is_playing, closed.percentage_fee)
   @hourly_fees.add(k, is_playing, closed.hourly_fees)
@@ -176,6 +187,7 @@ inline fn BlockSums.add(
   @cost_of_waiting.add(k, is_playing, closed.cost_of_waiting)
   @paying.add(k, is_playing & is_paying, to_float(1))
   @unaffordable.add(k, is_playing & is_too_much, to_float(1))
+  @short_of_lien.add(k, is_playing & is_short, to_float(1))
   closed
 }
 
@@ -248,6 +260,7 @@ inline fn Tally.add_sums(edit self, sums: BlockSums) {
   @deductions[Int(Deduction.waiting)] += sums.cost_of_waiting.total()
   @paying += sums.paying.total()
   @unaffordable += sums.unaffordable.total()
+  @short_of_lien += sums.short_of_lien.total()
 }
 
 inline fn add_endings(edit endings: [Ending], script: Script, block: Block, keeps: Column) {
@@ -291,6 +304,7 @@ fn Tally.merge(edit self, other: Tally) {
 
   @paying += other.paying
   @unaffordable += other.unaffordable
+  @short_of_lien += other.short_of_lien
   @most_to_pay = max(@most_to_pay, other.most_to_pay)
 }
 
