@@ -1322,3 +1322,48 @@ test "a lien may be left a cent short by going on, and be just repaid by the off
 
     """)
 }
+
+const nothing_to_cut =
+  "this has no award above it, so it does nothing: move it below the award " + "that it cuts"
+
+test "a policy limit isn't silently ignored because it's above the award" with scenarios {
+  expect_refused(
+    "offer $150,000\nfee 0%\nstage trial\ncap $100,000\naward $300,000\n",
+    "4: {nothing_to_cut}",
+  )
+}
+
+test "nor is shared fault, in a stage above the damages" with scenarios {
+  expect_refused(
+    """
+      offer $150,000
+      fee 0%
+      issue shared fault
+      chance 50%
+      stage liability
+      if shared fault: keep 40%
+      stage damages
+      award $200,000
+      """,
+    "6: {nothing_to_cut}",
+  )
+}
+
+test "a cap cuts an award in an earlier stage, and not one below it" with scenarios {
+  case_text = """
+    offer $150,000
+    fee 0%
+    stage trial
+    award $300,000
+    stage judgment
+    cap $100,000
+    award $20,000
+    """
+  with_tool(() => {
+    expect statements_of(case_text) == [
+      "offer,Settled,0.0,150000.00,0.00,0.00,0.00,0.00,0.00,150000.00,0.00,0.00,150000.00",
+      "1,After judgment,0.0,120000.00,0.00,0.00,0.00,0.00,0.00,120000.00,0.00,0.00,120000.00",
+      "2,After judgment,0.0,120000.00,0.00,0.00,0.00,0.00,0.00,120000.00,0.00,0.00,120000.00",
+    ]
+  })
+}
