@@ -508,3 +508,37 @@ test "two lines are never read as one, whatever break is between them" {
   // One with nothing after it, or nothing before it, hides nothing.
   expect read("{rows.join("\n")}{odd} \n\u{c}# The next page") == read(rows.join("\n"))
 }
+
+test "a cap or a keep is refused just if no award is above it, whatever the conditions" (size: u8) {
+  for _ in 0..10 {
+    var rows: List<Text> = [], has_award = false, idle = List<Int>()
+    for stage in 0..1 + size % 3 {
+      rows.extend(["stage s{stage}", "chance 100%", "if no: costs $1"])
+      for _ in 0..Sim.below(4) {
+        amount = sim.one_of(amounts + ["award $0"])
+        rows.push("{sim.one_of(["", "if yes: ", "if no: "])}{amount}")
+        has_award = has_award or amount.starts_with("award")
+        if amount is "keep 50%" | "cap $7" and not has_award { idle.push(2 + rows.size) }
+      }
+    }
+
+    _ = read_stages(rows.join("\n")) catch problem {
+      expect problem.line == idle.first()
+      expect problem.message.ends_with("move it below the award that it cuts")
+      continue
+    }
+
+    expect idle == []
+  }
+}
+
+test "in a case that's accepted, a cap or a keep that applies makes a difference" {
+  rows = List.filled_by(each(1..4), _ => each("award $50", "costs $1", "stage next"))
+  (at, cut) = (each(0..=rows.size), each("keep 50%", "cap $7"))
+  if rows.count(row => row == "stage next") > 1 { return }
+  (above, below) = (rows[..at].join("\n"), rows[at..].join("\n"))
+  with_cut = read_stages("stage first\n{above}\n{cut}\n{below}") catch _ { return }
+  without = read_stages("stage first\n{above}\n{below}")
+  expect plain.follow(with_cut.stages, 0, 1, 0).recovery
+    < plain.follow(without.stages, 0, 1, 0).recovery
+}
