@@ -117,6 +117,9 @@ the lines that name it move together.
   of the same issue or stage. But a line that's only covered by several lines together is accepted,
   and does nothing, as with `if b: chance 90%` below both `if a: …` and `if not a: …`. So is
   one that asks for an answer which no future at that stage can have.
+- **A `cap` or a `keep` with no `award` line above it,** anywhere in the file. Move it below the
+  award that it cuts. Any award above it is enough, whatever their conditions, and it never cuts an
+  award below it. So a policy limit has to stand below every award that it limits.
 - **A chance that nothing uses.** If an issue or a stage has a chance, some condition has to ask
   about its answer, by `yes`, `no` or its name. The first that's left out is refused on its `issue`
   or `stage` line, once the file has no other mistake.

@@ -73,6 +73,18 @@ fn Reader.add(edit self, account: Account, range: Range) -> Action {
   :add(account, range)
 }
 
+// A cap or a keep only cuts what's been awarded so far.
+fn Reader.cut(self, action: Action) -> Action {
+  if not @totals.has(:recovery) {
+    fail Mistake {
+      message: "this has no award above it, so it does nothing: move it below the award that it "
+        + "cuts",
+    }
+  }
+
+  action
+}
+
 fn Reader.read_fees(self, text: Str) -> Range {
   rate = @hourly_rate
     else fail Mistake { message: "hours need an \"hourly rate\" line before the first stage" }
@@ -211,8 +223,8 @@ fn Reader.read_line(edit self, edit stage: Stage, source: Source, is_issue: Bool
     :award => @add(:recovery, read_range(value, read_dollars))
     :owe => @add(:owed_to_other_side, read_range(value, read_dollars))
     :fee => :set_fee(read_percent(value))
-    :keep => :keep(read_percent(value))
-    :cap => :cap(read_dollars(value))
+    :keep => @cut(:keep(read_percent(value)))
+    :cap => @cut(:cap(read_dollars(value)))
   }
 
   add_step(edit stage, Step { when, action, source })

@@ -252,7 +252,7 @@ test "a line is refused just if no future meets it, or one line above takes all 
 
       // Every amount that applies is used, so one never hides another.
       if is_never_used(asks, conditions[..if kind == :amount { 0 } else { at }]) {
-        unused.push(9 + at)
+        unused.push(10 + at)
       }
     }
 
@@ -262,6 +262,7 @@ test "a line is refused just if no future meets it, or one line above takes all 
         chance 50%
       stage motion
         chance 50%
+        award $100
         if fault and no: go to appeal
       stage trial
       {body}

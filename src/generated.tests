@@ -93,7 +93,8 @@ fn mended(draft: Str) -> Text? {
     _ = casefile.read(text) catch problem {
       if problem.message == "the case never reaches this stage" { return none }
       line = problem.line else panic("{problem} in:\n{text}")
-      if problem.message.starts_with("this is never used") {
+      if problem.message.starts_with("this is never used")
+          or problem.message.starts_with("this has no award above it") {
         lines.remove(line - 1)
       } else if problem.message.starts_with("nothing uses this chance") {
         lines.remove(line)  // A stage's chances are right below its name.

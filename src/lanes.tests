@@ -61,6 +61,7 @@ test "a lane that has ended is untouched by later stages" (size: u8, seed: u32) 
     offer $1
     hourly rate $1
     stage later
+      award $0
       cap $5
       award $1 to $9
       keep 50%
