@@ -1,4 +1,6 @@
 import ./casefile
+import ./exact
+import ./figures { exact_dollars, months }
 import ./generated { any_case }
 import ./ledger
 
@@ -90,4 +92,34 @@ test "writing a reported rate into the case file reverses it, and one point less
   }
 
   expect checked >= 5
+}
+
+// With no rounding, a moved number would be `written * percent / 100`.
+test "a delay is moved to the last tenth that isn't beyond the change that's named" (
+  tenths: [u8; 3],
+) {
+  [low, likely, high] = tenths.map(number => Int(number)).sorted() else panic("there are three")
+  range = "{months(low)} to {months(high)}, likely {months(likely)}"
+  case = casefile.read("offer $1\nfee 0%\nstage a\nmonths {range}")
+  for percent in 0..=300 {
+    :add(_, tried) =
+      moved(case, :step(0, 0), percent).stages[0].steps[0].action else panic("it's still a delay")
+    expect tried.likely is not none
+    for (written, got) in [(low, tried.low), (likely, tried.likely else 0), (high, tried.high)] {
+      short_by = (written * percent - got * 100) * (percent - 100).sign()
+      expect 0 <= short_by < 100 and (percent != 100 or got == written)
+    }
+  }
+}
+
+// What $100,000 is worth today at 12% a year, in cents, after a delay that isn't rounded.
+fn worth_after(tenths: F64) -> F64 { 10_000_000.0 * (1.12).pow(-tenths / 120.0) }
+
+test "a listed change to a delay reverses the comparison when it's made exactly" {
+  (tenths, margin) = (each(1, 3, 10, 25, 77), each(-900_00, -80_00, -3_00, 3_00, 80_00, 900_00))
+  offer = exact.whole(worth_after(F64(tenths)).round()) + margin
+  terms = "offer {exact_dollars(offer)}\nfee 0%\nwaiting costs 12% a year"
+  percent =
+    tipping_points("{terms}\nstage a\nmonths {months(tenths)}\naward $100,000")[0] else return
+  expect (worth_after(F64(tenths * percent) / 100.0) > F64(offer)) == (margin > 0)
 }
