@@ -104,6 +104,9 @@ the lines that name it move together.
   `$5,000 to $9,000, likely $6,000` with a triangular distribution.
 - Any of these lines can start with a condition, such as `if yes and not shared fault:`. `yes` and
   `no` are this stage's answer, and a name is that of an issue or an earlier stage.
+- Delays are in tenths of a month. When the report moves a `months` line to see what would reverse
+  the comparison, each of its numbers is rounded to a tenth, toward what was written. So `months 1`
+  doesn't change until it's 10% lower or higher. Money that's moved is rounded down to a cent.
 - Only a lower-case `and` joins tests, though names match in any case. So
   `if liability AND causation:` asks about one issue or stage with that whole name.
 - `otherwise:` can start a chance or a way out, and means that no line of that kind above it
@@ -275,6 +278,7 @@ futures played, which may miss a rare outcome.
 These only cover the changes that the program tries: one estimate at a time, **in whole percents,**
 with a rate from 0% to 100% and an amount from nothing to three times as much. So a 0.1% chance that
 reverses the comparison at 0.13% is given as "up to 1%".
+- A `months` line is never moved by more than the percent that's listed.
 - Trying a change alters just that estimate, and plays the same futures.
 - With `--plain`, each change that's listed does reverse the comparison on those futures.
 - With `--plain`, no smaller change reverses it, and nor does any change to an estimate that's

@@ -64,7 +64,7 @@ pub fn Probe.new(case: Case, sketch: Sketch, place: Place, percents: [Int]) -> P
     :costs => Probe { tries: :costs(step, factors), set, reach, wobble }
     :bills => Probe { tries: :bills(step, factors), set, reach, wobble }
     :delay => {
-      waits = percents.map(percent => Wait.of(stretched(range, percent)))
+      waits = percents.map(percent => Wait.of(stretched(account, range, percent)))
       most = min(reach * F32(sketch.decay.per_tenth) + wobble, 1.0)
       Probe { tries: :delay(step, waits), set, reach: most, wobble }
     }

@@ -4,7 +4,7 @@
 // from the estimate and not from luck. The comparison is by worth, which is just what the client
 // keeps unless the case counts hardship.
 import ./dice { Range }
-import ./lawsuit { Action, Case, Odds, Source, Stage, Step }
+import ./lawsuit { Account, Action, Case, Odds, Source, Stage, Step }
 import ./model { Futures, futures_of }
 import ./trials { Sampling, average_worth, offer_worth }
 import ./turns { narrowed, nearest_turn, turn }
@@ -78,27 +78,42 @@ pub fn estimates(case: Case) -> List<Estimate> {
   found
 }
 
-pub fn stretched(range: Range, percent: Int) -> Range {
+// Money is rounded down to a cent. A tenth of a month can be a large part of a delay, so that's
+// rounded toward what was written.
+fn stretched_amount(account: Account, written: Amount, percent: Int) -> Amount {
+  require percent >= 0
+
+  // So a delay is never moved by more than the report says.
+  claim if account == :delay {
+    100 * (result - written).abs() <= written * (percent - 100).abs()
+  }
+
+  hundredths = written * percent
+  if account == :delay and percent < 100 { hundredths.ceil_div(100) } else { hundredths / 100 }
+}
+
+pub fn stretched(account: Account, range: Range, percent: Int) -> Range {
   Range {
-    low: range.low * percent / 100,
-    likely: range.likely.map(likely => likely * percent / 100),
-    high: range.high * percent / 100,
+    low: stretched_amount(account, range.low, percent),
+    likely: range.likely.map(likely => stretched_amount(account, likely, percent)),
+    high: stretched_amount(account, range.high, percent),
   }
 }
 
 // A spec has to have an answer for a percent that's off its scale, but none is ever tried.
 pub spec fn rate_at(percent: Int) -> Rate { max(min(percent * one_percent, certain), 0) }
 
-pub spec fn amount_at(amount: Amount, percent: Int) -> Amount {
-  min(amount * max(percent, 0) / 100, max_amount)
+pub spec fn amount_at(account: Account, amount: Amount, percent: Int) -> Amount {
+  upward = if account == :delay and percent < 100 { 99 } else { 0 }
+  min((amount * max(percent, 0) + upward) / 100, max_amount)
 }
 
 pub spec fn moved_action(action: Action, percent: Int) -> Action {
   match action {
     :add(account, range) => :add(account, Range {
-      low: amount_at(range.low, percent),
-      likely: if range.likely is some(likely) { amount_at(likely, percent) } else { none },
-      high: amount_at(range.high, percent),
+      low: amount_at(account, range.low, percent),
+      likely: if range.likely is some(likely) { amount_at(account, likely, percent) } else { none },
+      high: amount_at(account, range.high, percent),
     })
     :keep(_) => :keep(rate_at(percent))
     :cap(_) | :set_fee(_) => action
@@ -170,7 +185,7 @@ pub fn moved(case: Case, place: Place, percent: Int) -> Case {
     :discount => changed.yearly_discount = percent * one_percent
     :step(stage, at) => {
       changed.stages[stage].steps[at].action = match case.stages[stage].steps[at].action {
-        :add(account, range) => :add(account, stretched(range, percent))
+        :add(account, range) => :add(account, stretched(account, range, percent))
         :keep(_) => :keep(percent * one_percent)
         :cap(_) | :set_fee(_) => panic("only estimates are moved")
       }
