@@ -1501,3 +1501,37 @@ test "nor is a range of months, each of whose numbers is rounded" with scenarios
 
     """)
 }
+
+// Each defense is decided on a motion of its own.
+fn with_defenses(count: Int, condition: Str) -> Text {
+  var text = "offer $50,000\nfee 33 1/3%\nissue in time\nchance 90%\nissue insured\nchance 80%\n"
+  for n in 1..=count { text.add("issue defense {n}\nchance 10%\n") }
+  text.add("stage dismissal\nif not in time: end as Too late\n")
+  for n in 1..=count {
+    text.add("stage motion {n}\nchance 50%\ncosts $500\nif no and defense {n}: end as Lost\n")
+  }
+
+  text.add("stage mediation\nif {condition}: award $80,000\nif {condition}: end as Settled\n")
+  text + "stage trial\naward $100,000\n"
+}
+
+test "a case with 24 defenses is read, however its last condition is worded" with scenarios {
+  case_text = with_defenses(24, each("in time and insured", "insured and in time"))
+  with_tool(() => {
+    expect run_command("- --csv -n 12", input: case_text).stdout.lines()[1..] == [
+      "offer,Settled,0.0,50000.00,16666.66,0.00,0.00,0.00,0.00,33333.34,0.00,0.00,33333.34",
+      `1,Lost,0.0,0.00,0.00,0.00,10000.00,0.00,0.00,"-10000.00","0.00","0.00","-10000.00"`,
+      `2,Lost,0.0,0.00,0.00,0.00,1000.00,0.00,0.00,"-1000.00","0.00","0.00","-1000.00"`,
+      `3,Lost,0.0,0.00,0.00,0.00,4000.00,0.00,0.00,"-4000.00","0.00","0.00","-4000.00"`,
+      `4,Lost,0.0,0.00,0.00,0.00,1500.00,0.00,0.00,"-1500.00","0.00","0.00","-1500.00"`,
+      "5,After trial,0.0,100000.00,33333.33,0.00,12000.00,0.00,0.00,54666.67,0.00,0.00,54666.67",
+      "6,Too late,0.0,0.00,0.00,0.00,0.00,0.00,0.00,0.00,0.00,0.00,0.00",
+      `7,Lost,0.0,0.00,0.00,0.00,1500.00,0.00,0.00,"-1500.00","0.00","0.00","-1500.00"`,
+      "8,Settled,0.0,80000.00,26666.66,0.00,12000.00,0.00,0.00,41333.34,0.00,0.00,41333.34",
+      "9,Too late,0.0,0.00,0.00,0.00,0.00,0.00,0.00,0.00,0.00,0.00,0.00",
+      `10,Lost,0.0,0.00,0.00,0.00,1000.00,0.00,0.00,"-1000.00","0.00","0.00","-1000.00"`,
+      `11,Lost,0.0,0.00,0.00,0.00,500.00,0.00,0.00,"-500.00","0.00","0.00","-500.00"`,
+      "12,Too late,0.0,0.00,0.00,0.00,0.00,0.00,0.00,0.00,0.00,0.00,0.00",
+    ]
+  })
+}
