@@ -134,6 +134,12 @@ the lines that name it move together.
   issues `liability` and `causation` and a stage `liability and causation`, or with both `negligent`
   and `not negligent`.
 
+**A case may be refused as too tangled.** The reader checks that some future could reach each stage,
+and the checks for one file may take a billion steps in all, which is up to about three seconds and
+100 MB. Past that, the case is refused at the line of the stage that was being checked. It takes a
+contrived file, such as one with hundreds of ways out that all ask about the same few dozen issues.
+Even thousands of separate defenses are read in under a second.
+
 ## Repaying a lien
 
 If a health insurer or a hospital has to be repaid when the client recovers, add this term, with one

@@ -11,7 +11,7 @@ import ./lawsuit {
 }
 import ./lines { Problem, after, at_line }
 import ./plain { holds }
-import ./reach
+import ./reach { Reach }
 import ./units { Amount, max_written }
 
 // A thousand years, in tenths of a month. Each possible delay has an entry in a table of discounts.
@@ -55,6 +55,7 @@ type Reader {
   names: Names,
   hourly_rate: Amount?,
   stages: List<Stage> = [],
+  reach: Reach = Reach(),
   endings: List<Text>,
   totals: Map<Account, Int> = Map(),  // the sum of the high ends so far
 }
@@ -236,7 +237,7 @@ fn asks_about(stage: Stage, index: Size) -> Bool {
     or stage.exits.any(exit => exit.when.any(test => test.stage == index))
 }
 
-fn Reader.check_stage(self, stage: Stage, is_issue: Bool) {
+fn Reader.check_stage(edit self, stage: Stage, is_issue: Bool) {
   if stage.odds.last() is some(odds) {
     if not odds.when.is_empty() {
       fail Mistake { message: "this needs a last chance for when no condition holds" }
@@ -245,7 +246,14 @@ fn Reader.check_stage(self, stage: Stage, is_issue: Bool) {
     fail Mistake { message: "this needs a chance, such as \"chance 60%\", to be a yes or a no" }
   }
 
-  if not reach.reaches_next(@stages) {
+  is_reached = @reach.reaches_next() catch _ {
+    fail Mistake {
+      message: "the ways out above this stage are too tangled to check that the case reaches it: "
+        + "simplify their conditions",
+    }
+  }
+
+  if not is_reached {
     fail Mistake { message: "the case never reaches this stage" }
   }
 }
@@ -257,6 +265,7 @@ fn Reader.read_section(edit self, section: Section) {
   }
 
   at_line(section.opening, () => @check_stage(stage, section.is_issue))
+  @reach.add(stage)
   @stages.push(stage)
 }
 

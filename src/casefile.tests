@@ -389,7 +389,7 @@ fn stages_reached(outlines: [Outline]) -> List<Bool> {
 
 test "a case is refused at just the first stage that no future could reach" (size: u8) {
   for _ in 0..20 {
-    outlines = any_outlines(2 + size % 5)
+    outlines = any_outlines(2 + size % 9)
     texts = List.filled_by(outlines.size, index => outlines[index].write(index))
     unreached = stages_reached(outlines).find(false)
     _ = read_stages(texts.join("")) catch problem {
