@@ -1535,3 +1535,34 @@ test "a case with 24 defenses is read, however its last condition is worded" wit
     ]
   })
 }
+
+// What going on leaves the client, in dollars.
+fn going_on_at(case_text: [u8], seed: Int, futures: Int) -> Int {
+  printed = run_command("- -n {futures} --seed {seed}", input: case_text).stdout
+  row = printed.cut_text("Going on leaves the client").1 else panic("no average in:\n{printed}")
+  row.trim().cut(' ').0[1..].replace(",", "").to_int() else panic("no dollars in:\n{row}")
+}
+
+// The first seed gave both lines one die. The others gave them two that roll much alike.
+test "no seed makes the appeal go by the size of the award" with scenarios {
+  case_text = """
+    offer $20,000
+    fee 0%
+    stage trial
+      award $0 to $100,000
+    stage appeal
+      chance 50%
+      if no: keep 0%
+    """
+  with_tool(() => {
+    seed = each(1_640_531_527, 1_128_187_554, 324_417_139)
+    expect 24_800 <= going_on_at(case_text, seed, 1_000_000) <= 25_200
+  })
+}
+
+// Settling leaves $50,967. With this few futures, the sampling error is about $1,100.
+test "no seed reverses the verdict on the example" with scenarios {
+  with_tool(() => {
+    expect 54_000 <= going_on_at(example, each(70_629_915, 165_196_932), 25_000) <= 58_000
+  })
+}

@@ -30,3 +30,11 @@ grep -q 'the output is incomplete' err
 
 { "$PROGRAM" "$examples/rivera.case" --csv || echo $? > code; } | head -c 1000000 > /dev/null
 test "$(cat code)" = 141
+
+# Each of these seeds would give two of the example's lines the same die.
+for seed in 70629915 165196932; do
+  "$PROGRAM" "$examples/rivera.case" --seed $seed > report
+  ahead=$(grep 'going on comes out' report | tr -dc 0-9)
+  test "$ahead" -ge 4800
+  test "$ahead" -le 5600
+done
