@@ -17,7 +17,7 @@ None.
    one by worth is the least that's worth as much, counting the offer's own hardship.
 6. The client is never charged more than the fee agreement allows.
 7. An estimate that's reported to reverse the comparison does reverse it, by worth if the case
-   counts hardship. So does the turning point.
+   counts hardship. So does the turning point. A delay is never moved by more than what's reported.
 8. If the offer and every future leave the client something after the fee, the costs, the lien and
    the wait, at the same fee rate, what's been advanced changes the gap in money by no more than two
    cents of rounding.
@@ -33,6 +33,7 @@ None.
 15. A lien comes ahead of the costs, so it can leave them uncovered. It takes at most what the
     percentage fee leaves, apart from what an advance saves on that fee. What a recovery leaves
     unpaid is reported, but is in no bill or other figure.
+16. A seed only changes the luck. No seed makes two independent lines move together.
 
 ## Other rules
 - The first break-even offer uses the average of what the client keeps, and so do the reversals
@@ -63,6 +64,9 @@ None.
   it deduct costs that the client paid, enter them as advanced, though they then count toward a bill.
 - Hourly fees and what's owed to the other side always fall on the client.
 - Lines are drawn independently, unless they name the same issue or stage.
+- If a seed would link two lines that one future could take, the later one gets other luck, and all
+  other lines keep theirs. A chance of 0% or 100% counts as last. A link is a correlation of 0.005
+  or more, as src/links.stet measures it. Weaker ones are left, since no hash is free of them.
 - A stage that wasn't reached counts as a no, and one that was reached and has no chance as a yes.
 - Estimates are moved one at a time, by whole percents: a rate from 0% to 100%, and a whole range
   from nothing to three times what was written. One that doesn't reverse the comparison at either

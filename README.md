@@ -36,6 +36,9 @@ knows the futures that were played. With `-n 200`, a 0.1% chance of $5 million i
 and the error may then be given as $0. The usual million futures meet even a 0.01% chance about 100
 times.
 
+**A seed only changes the luck.** At a rare seed, two lines that should be independent would roll
+alike. The program looks for that before it plays, and gives one of them other luck.
+
 A case named `-` is read from standard input. The exit code is 1 for a mistake in the case, 2 for a
 wrong option or a file that can't be read, and 3 if output was lost.
 
@@ -307,13 +310,16 @@ reverses the comparison at 0.13% is given as "up to 1%".
   version's, and the shares in the spread with a count of the futures.
 - The sampling error by worth, which is compared with one worked out from the CSV, and that the line
   on hardship leaves the report's other sections as they were.
-- Reading a case, and refusing its slips or a stage that can't be reached.
+- Reading a case, and refusing its slips or a stage that can't be reached. The search for such a
+  stage is compared with trying every future, and timed on long and on tangled cases.
 - That the proved parts are given the right figures: the case's count and affordable amount for a
   hardship, the right average or row of the spread for a break-even search, and all of the case's
   estimates for the reversals.
 - All that's printed, including the verdict, "too close to call" and the CSV rows.
 - The quality of the random numbers, and the shape of a range's distribution. Both versions and the
   proofs share the same dice. One linked case is compared with its decision tree, worked by hand.
+- That no seed makes two independent lines move together. The pairs of dice that do were found by a
+  search, which passed over correlations below 0.005. The tests play the worst seeds for one case.
 
 **Checked as the program runs,** which stops it if a check fails
 - No future's totals are too large to be exact, and every way out leads to a later stage or an end.

@@ -371,20 +371,24 @@ fn Outline.write(self, index: Int) -> Text {
   text
 }
 
-// Follows a future for every way that the chances could come out.
-fn stages_reached(outlines: [Outline]) -> List<Bool> {
-  var reached = outlines.map(_ => false)
-  for yeses in 0..1 << outlines.size {
-    var answers = outlines.map(_ => false), next = 0
+// The stages that a future reaches and its answers, for every way that the chances could come out.
+fn every_future(outlines: [Outline]) -> List<(List<Bool>, List<Bool>)> {
+  List.filled_by(1 << outlines.size, yeses => {
+    var reached = outlines.map(_ => false), answers = outlines.map(_ => false), next = 0
     while outlines.get(next) is some(outline) {
       reached[next] = true
       answers[next] = not outline.has_chance or (yeses >> next) & 1 == 1
       taken = outline.ways_out.first_where(((when, _)) => holds(when, answers))
       next = if taken is some((_, to)) { to else outlines.size } else { next + 1 }
     }
-  }
 
-  reached
+    (reached, answers)
+  })
+}
+
+fn stages_reached(outlines: [Outline]) -> List<Bool> {
+  futures = every_future(outlines)
+  List.filled_by(outlines.size, index => futures.any(((reached, _)) => reached[index]))
 }
 
 test "a case is refused at just the first stage that no future could reach" (size: u8) {
@@ -399,6 +403,31 @@ test "a case is refused at just the first stage that no future could reach" (siz
     }
 
     expect unreached is none
+  }
+}
+
+test "two lines are said to meet just if some future takes them both" (size: u8) {
+  for _ in 0..20 {
+    outlines = any_outlines(2 + size % 5)
+    case = read_stages(
+      List.filled_by(outlines.size, at => outlines[at].write(at)).join("")
+    ) catch _ {
+      continue
+    }
+
+    [one, other] = List.filled_by(2, _ => {
+      stage = Sim.below(outlines.size)
+      when = List.filled_by(Sim.below(3), _ => {
+        lawsuit.Test { stage: Sim.below(stage + 1), wants_yes: Sim.below(2) == 0 }
+      })
+
+      reach.Spot { stage, when }
+    }) else panic("there are two")
+
+    expect reach.may_meet_both(case.stages, one, other)
+      == every_future(outlines).any(((reached, answers)) => {
+        [one, other].all(spot => reached[spot.stage] and holds(spot.when, answers))
+      })
   }
 }
 

@@ -7,7 +7,7 @@ must not panic
 import ./units { Amount, Rate, certain }
 
 // Every bit of the input affects every bit of the result, and no two inputs give the same one. The
-// constants are those of Chris Wellons's lowbias32.
+// constants are those of Chris Wellons's lowbias32. src/links.stet lists its weak spots.
 inline fn mix(input: u32) -> u32 {
   unfinished = start_mix(input)
   unfinished ^ (unfinished >> 16)
@@ -21,9 +21,9 @@ inline fn start_mix(input: u32) -> u32 {
 // The luck of the future with this number.
 pub inline fn luck(future: u32) -> u32 { mix(future) }
 
-// The die that answers a stage's question.
-pub inline fn question_die(seed: u32, stage: Int) -> u32 {
-  mix(mix(seed +% 0x9e37_79b9) +% u32.wrap(stage))
+// The die that answers the question with this number, which is usually that of its stage.
+pub inline fn question_die(seed: u32, question: Int) -> u32 {
+  mix(mix(seed +% 0x9e37_79b9) +% u32.wrap(question))
 }
 
 // The die that picks the amount for one of a stage's steps.

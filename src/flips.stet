@@ -20,6 +20,7 @@ pub type Flip {
   pub readonly stage: Size,
   tails: List<Tail>,  // by Total
   changed: SetId,     // the lanes that then take other steps
+  question: Size,
   die: u32,
 }
 
@@ -41,7 +42,8 @@ pub fn Flip.new(case: Case, sketch: Sketch, edit wiring: Wiring, stage: Size) ->
   })
 
   changed = wiring.without(routes.playing, alike)
-  Flip { stage, tails, changed, die: dice.question_die(sketch.seed, stage) }
+  question = case.stages[stage].question(stage)
+  Flip { stage, tails, changed, question, die: dice.question_die(sketch.seed, question) }
 }
 
 // Moving one of a stage's chances one way from `start`, which is Scale.up_from or down_from.
@@ -71,9 +73,9 @@ pub type Watch { side: Side, skipped: Size, by_end: SetId, early: SetId, notched
 pub const watch_sums = 4
 
 // Those of `lanes` that have flipped by this many percents from the side's start.
-fn flipped_by(edit wiring: Wiring, lanes: SetId, side: Side, distance: Size) -> SetId {
+fn Flip.flipped_by(self, edit wiring: Wiring, lanes: SetId, side: Side, distance: Size) -> SetId {
   if distance == 0 { return nobody }
-  yes = wiring.says_yes(side.stage, side.percent(distance) * one_percent)
+  yes = wiring.says_yes(@question, side.percent(distance) * one_percent)
   if side.goes_up { wiring.both(lanes, yes) } else { wiring.without(lanes, yes) }
 }
 
@@ -88,8 +90,8 @@ pub fn Flip.watch(
   asked = wiring.both(sketch.route.asked[side.stage][side.odds], @changed)
   yes = sketch.route.answered_yes[side.stage]
   by_end = if side.goes_up { wiring.without(asked, yes) } else { wiring.both(asked, yes) }
-  early = flipped_by(edit wiring, by_end, side, skipped)
-  through_notches = flipped_by(edit wiring, by_end, side, skipped + notches)
+  early = @flipped_by(edit wiring, by_end, side, skipped)
+  through_notches = @flipped_by(edit wiring, by_end, side, skipped + notches)
   Watch { side, skipped, by_end, early, notched: wiring.without(through_notches, early) }
 }
 

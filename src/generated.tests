@@ -137,6 +137,21 @@ pub fn with_lien(take case: Case) -> Case {
   Case { ..case, terms: Terms { ..case.terms, lien } }
 }
 
+// The case, with about half of its lines on spare dice.
+pub fn with_spares(take case: Case) -> Case {
+  var dealt = case, spare: Size = dealt.stages.size
+  for edit stage in dealt.stages {
+    if Sim.below(2) == 0 { stage.spare = spare }
+    for at, edit step in stage.steps {
+      if Sim.below(2) == 0 { step.spare = spare + 1 + at }
+    }
+
+    spare += 1 + stage.steps.size
+  }
+
+  dealt
+}
+
 // Within a few cents of a simple part of `scale`, so that totals nearly cancel.
 fn cents_near(scale: Int) -> Int { scale / sim.one_of([1, 1, 2, 3, 4]) + Sim.below(4) }
 

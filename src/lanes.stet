@@ -87,7 +87,7 @@ fn moves_of(stages: [Stage], seed: u32, sets: [SetId]) -> List<Move> {
         lines(stages, index, seed) + model.lines_of(stage, index, seed)[..at],
       )
 
-      die = dice.step_die(seed, index, at)
+      die = step.die(seed, index, at)
       moves.push(Move { action: step.action, die, set: sets[moves.size] })
     }
   }

@@ -4,6 +4,7 @@ import io
 import system
 import ./audit
 import ./casefile
+import ./dealing
 import ./lawsuit { Case }
 import ./report
 import ./trials { FutureCount, Sampling }
@@ -38,7 +39,7 @@ fn print(text: [u8]) {
 }
 
 fn run(options: Options) {
-  case = read_case(options.file)
+  case = dealing.deal(read_case(options.file), options.seed)
   sampling = Sampling {
     futures: options.futures,
     seed: options.seed,

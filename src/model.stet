@@ -42,7 +42,7 @@ pub spec fn Path.through(self, stage: Stage, index: Size, seed: u32, luck: u32) 
   require index < max_stages
 
   is_here = @next == :stage(index)
-  rolled = dice.roll(dice.question_die(seed, index), luck)
+  rolled = dice.roll(dice.question_die(seed, stage.question(index)), luck)
   answers = @answers + [is_here and answer(stage, @answers, rolled)]
   Path {
     answers,
@@ -67,7 +67,7 @@ pub spec fn lines_of(stage: Stage, index: Size, seed: u32) -> [Line] {
   claim result.size == stage.steps.size
 
   range_list(0, stage.steps.size).map(at => {
-    Line { action: stage.steps[at].action, die: dice.step_die(seed, index, at) }
+    Line { action: stage.steps[at].action, die: stage.steps[at].die(seed, index, at) }
   })
 }
 

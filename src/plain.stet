@@ -56,7 +56,7 @@ fn Walk.visit(edit self, stage: Stage, index: Size, seed: u32, luck: u32) {
   }
 
   answer = if stage.odds.first_where(odds => holds(odds.when, @answers)) is some(odds) {
-    dice.says_yes(dice.roll(dice.question_die(seed, index), luck), odds.chance)
+    dice.says_yes(dice.roll(dice.question_die(seed, stage.question(index)), luck), odds.chance)
   } else {
     true
   }
@@ -68,7 +68,7 @@ fn Walk.visit(edit self, stage: Stage, index: Size, seed: u32, luck: u32) {
     invariant sums_in(@future) == sums_in(old @future).after_all(lines, way.taken, at, luck)
 
     if holds(step.when, @answers) {
-      act(edit @future, step.action, dice.roll(dice.step_die(seed, index, at), luck))
+      act(edit @future, step.action, dice.roll(step.die(seed, index, at), luck))
     }
   }
 

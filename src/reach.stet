@@ -4,7 +4,7 @@
 // It stops as soon as it needs nothing of the stages above. Where it's stuck, it remembers just the
 // answers that were to blame, and goes straight back to the last choice that asked for one of them.
 // So issues that have nothing to do with each other never multiply the work.
-import ./lawsuit { Condition, Stage, Test }
+import ./lawsuit { Condition, Exit, Stage, Test }
 
 // No search is known to be quick on every case, so those for one file share this many steps. That's
 // up to about three seconds. A step is one answer that's looked at, and other work counts as more.
@@ -174,4 +174,31 @@ pub fn Reach.reaches_next(edit self) -> Bool fails TooTangled {
 
   for met in waiting + [goal] { @let_go(met) }
   true
+}
+
+// Where a line stands, and when it applies.
+pub data Spot { stage: Size, when: Condition = [] }
+
+// A long case may be asked about many pairs of lines, so each gets a few milliseconds.
+const steps_per_pair = 1_000_000
+
+// It's false if it can show that no future takes both lines, whatever the chances are.
+pub fn may_meet_both(stages: [Stage], one: Spot, other: Spot) -> Bool {
+  // This ends each future that misses either line, and asks whether any is left.
+  (spots, last) = ([one, other], max(one.stage, other.stage))
+  var reach = Reach { steps_left: steps_per_pair }, is_reached = true
+  for index, stage in stages[..last + 1] {
+    var exits = spots
+      .flat_map(spot => if spot.stage == index { spot.when } else { [] })
+      .map(test => Exit { when: [test.opposite()], to: :ending(1) })
+    for exit in if index < last { stage.exits[..] } else { [] } {
+      skips_one = exit.to is :stage(later) and spots.any(spot => index < spot.stage < later)
+      exits.push(if skips_one { Exit { when: exit.when, to: :ending(1) } } else { exit })
+    }
+
+    reach.add(Stage { odds: stage.odds, exits })
+    is_reached = reach.reaches_next() catch _ { return true }
+  }
+
+  is_reached
 }

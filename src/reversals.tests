@@ -1,6 +1,6 @@
 import sim
 import ./casefile
-import ./generated { any_case, any_hard_case, with_hardship, with_lien }
+import ./generated { any_case, any_hard_case, with_hardship, with_lien, with_spares }
 import ./ledger
 import ./summary { Summary }
 import ./tipping { estimates }
@@ -111,6 +111,10 @@ test "they are by worth too, and each reverses that comparison" (size: u8, seed:
 test "they are with a lien" (size: u8, seed: u32, futures: u8, by_worth: Bool) {
   case = with_lien(any_case(size % 3))
   expect_plain_points_that_reverse(if by_worth { with_hardship(case) } else { case }, seed, futures)
+}
+
+test "they are with spare dice" (size: u8, seed: u32, futures: u8) {
+  expect_plain_points_that_reverse(with_spares(any_case(size % 3)), seed, futures)
 }
 
 const example: [u8] = embed "../examples/rivera.case"

@@ -58,7 +58,7 @@ spec fn Threshold.is_made(self, lanes: Lanes, luck: Luck, rows: RowCount, seed: 
   every row in 0..rows {
     every k in 0..width {
       has_lane(lanes[row], k)
-        == (dice.roll(dice.question_die(seed, @stage), luck[row][k]) <= @highest_yes)
+        == (dice.roll(dice.question_die(seed, @question), luck[row][k]) <= @highest_yes)
     }
   }
 }
@@ -70,14 +70,14 @@ inline fn Wiring.roll(self, edit sets: [Lanes], luck: Luck, rows: RowCount, seed
 
   claim every set in 0..min(playing + 1, sets.size) { sets[set] == (old sets)[set] }
 
-  var rolls = [[u32(0); width]; max_rows], rolled_stage = -1
+  var rolls = [[u32(0); width]; max_rows], rolled_question = -1
   for threshold in @thresholds {
-    invariant rolled_stage == -1
-      or are_rolls(rolls, dice.question_die(seed, rolled_stage), luck, rows)
+    invariant rolled_question == -1
+      or are_rolls(rolls, dice.question_die(seed, rolled_question), luck, rows)
 
-    if threshold.stage != rolled_stage {
-      rolled_stage = threshold.stage
-      roll_die(edit rolls, dice.question_die(seed, threshold.stage), luck, rows)
+    if threshold.question != rolled_question {
+      rolled_question = threshold.question
+      roll_die(edit rolls, dice.question_die(seed, threshold.question), luck, rows)
     }
 
     find_yeses(edit sets[threshold.set], rolls, rows, threshold.highest_yes)
@@ -159,7 +159,7 @@ pub simd fn Router.run(edit self, wiring: Wiring, seed: u32, first: Size, count:
     spec lane = @lane(seed, row, k)
     prove every gate, set in wiring.gates { lane.has(set) == lane.passes_gate(gate) }
     prove every threshold in wiring.thresholds {
-      lane.has(threshold.set) == (lane.roll(threshold.stage) <= threshold.highest_yes)
+      lane.has(threshold.set) == (lane.roll(threshold.question) <= threshold.highest_yes)
     }
   }
 }

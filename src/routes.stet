@@ -74,12 +74,12 @@ data Gate { a: SetId, b: SetId, c: SetId, d: SetId }
 
 fn Gate.last_input(self) -> SetId { max(max(@a, @b), max(@c, @d)) }
 
-// Makes the set of the lanes whose roll for a stage is a yes.
-data Threshold { stage: Size, highest_yes: u32, set: SetId }
+// Makes the set of the lanes whose roll for a question is a yes.
+data Threshold { question: Size, highest_yes: u32, set: SetId }
 
 // The sets that a block needs, and how to make each from earlier ones.
 pub type Wiring {
-  thresholds: List<Threshold> = [],  // in the order of their stages
+  thresholds: List<Threshold> = [],  // in the order of their questions
   gates: Map<Gate, SetId> = Map(),   // in the order that they have to run
   by_chance: Map<(Size, Rate), SetId> = Map(),
   set_count: SetId = playing + 1,
@@ -99,8 +99,8 @@ pub type Wiring {
   claim every threshold in @thresholds {
     every _, set in @gates { threshold.set != set }
   }
-  claim every (stage, chance), set in @by_chance {
-    chance > 0 and @thresholds.has(Threshold { stage, highest_yes: highest_yes(chance), set })
+  claim every (question, chance), set in @by_chance {
+    chance > 0 and @thresholds.has(Threshold { question, highest_yes: highest_yes(chance), set })
   }
 
 // One lane of a block: its future's luck, and which sets it's in.
@@ -108,8 +108,8 @@ pub spec data Lane { seed: u32, luck: u32, is_in: List<Bool> }
 
 pub spec fn Lane.has(self, set: SetId) -> Bool { @is_in.get(set) == true }
 
-pub spec fn Lane.roll(self, stage: Size) -> u32 {
-  dice.roll(dice.question_die(@seed, stage), @luck)
+pub spec fn Lane.roll(self, question: Size) -> u32 {
+  dice.roll(dice.question_die(@seed, question), @luck)
 }
 
 spec fn Lane.passes_gate(self, gate: Gate) -> Bool {
@@ -123,7 +123,7 @@ pub spec fn Wiring.fits(self, lane: Lane) -> Bool {
     and lane.has(everybody)
     and (every gate, set in @gates { lane.has(set) == lane.passes_gate(gate) })
     and every threshold in @thresholds {
-      lane.has(threshold.set) == (lane.roll(threshold.stage) <= threshold.highest_yes)
+      lane.has(threshold.set) == (lane.roll(threshold.question) <= threshold.highest_yes)
     }
 }
 
@@ -185,20 +185,20 @@ pub fn Wiring.agreeing(edit self, lanes: SetId, one: SetId, other: SetId) -> Set
   @gate(Gate { a: one, b: other, c: lanes, d: lanes })
 }
 
-// The lanes whose roll for a stage would be a yes at this chance.
-pub fn Wiring.says_yes(edit self, stage: Size, chance: Rate) -> SetId {
+// The lanes whose roll for a question would be a yes at this chance.
+pub fn Wiring.says_yes(edit self, question: Size, chance: Rate) -> SetId {
   claim every lane: Lane {
     if @fits(lane) {
-      (old self).fits(lane) and lane.has(result) == dice.says_yes(lane.roll(stage), chance)
+      (old self).fits(lane) and lane.has(result) == dice.says_yes(lane.roll(question), chance)
     }
   }
 
   if chance == 0 { return nobody }
   if chance == certain { return everybody }
-  set = @by_chance.get_or_insert((stage, chance), @set_count)
+  set = @by_chance.get_or_insert((question, chance), @set_count)
   if set == @set_count {
-    place = @thresholds.partition_point(earlier => earlier.stage <= stage)
-    @thresholds.insert(place, Threshold { stage, highest_yes: highest_yes(chance), set })
+    place = @thresholds.partition_point(earlier => earlier.question <= question)
+    @thresholds.insert(place, Threshold { question, highest_yes: highest_yes(chance), set })
     @set_count += 1
   }
 

@@ -52,7 +52,8 @@ fn Wiring.answer(
     if @fits(lane) {
       (old self).fits(lane)
         and lane.has(result.0)
-          == (lane.has(here) and model.answer(stage, lane.among(answered_yes), lane.roll(index)))
+          == (lane.has(here)
+            and model.answer(stage, lane.among(answered_yes), lane.roll(stage.question(index))))
     }
   }
 
@@ -65,12 +66,14 @@ fn Wiring.answer(
         (old self).fits(lane)
           and lane.has(undecided) == (lane.has(here) and not is_decided)
           and lane.has(yes)
-            == (lane.has(here) and is_decided and model.answer(stage, answers, lane.roll(index)))
+            == (lane.has(here)
+              and is_decided
+              and model.answer(stage, answers, lane.roll(stage.question(index))))
       }
     }
 
     asked = @passing(odds.when, undecided, answered_yes)
-    yes = @joined(yes, @both(asked, @says_yes(index, odds.chance)))
+    yes = @joined(yes, @both(asked, @says_yes(stage.question(index), odds.chance)))
     undecided = @without(undecided, asked)
     all_asked.push(asked)
   }

@@ -209,7 +209,7 @@ pub fn Sketch.of(case: Case, seed: u32) -> Sketch? {
         })
       }
 
-      draws.push((draw, dice.step_die(seed, index, at)))
+      draws.push((draw, step.die(seed, index, at)))
     }
   }
 

@@ -37,4 +37,7 @@ for seed in 70629915 165196932; do
   ahead=$(grep 'going on comes out' report | tr -dc 0-9)
   test "$ahead" -ge 4800
   test "$ahead" -le 5600
+  "$PROGRAM" "$examples/rivera.case" --seed $seed -n 50001 > fast
+  "$PROGRAM" "$examples/rivera.case" --seed $seed -n 50001 --plain > plain
+  diff plain fast
 done
