@@ -141,7 +141,7 @@ the lines that name it move together.
 and the checks for one file may take a billion steps in all, which is up to about three seconds and
 100 MB. Past that, the case is refused at the line of the stage that was being checked. It takes a
 contrived file, such as one with hundreds of ways out that all ask about the same few dozen issues.
-Even thousands of separate defenses are read in under a second.
+Separate defenses are no trouble: even 3,000 are read in under a second.
 
 ## Repaying a lien
 
