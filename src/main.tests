@@ -1,5 +1,6 @@
 // These tests run the real main on a simulated machine.
 import server/scenarios { CommandResult, run_command, start_command }
+import ./end_to_end/running { expect_csv, expect_refused, expect_report, output_of, sure_rows }
 
 const example: [u8] = embed "../examples/rivera.case"
 
@@ -100,19 +101,6 @@ test "a damaged case is reported or refused, and never panics" (position: u16, n
   expect report.write(case, Sampling { futures: 2 }).contains("The break-even offer")
 }
 
-// The rows of --csv for the offer and for two futures.
-fn statements_of(case_text: Str) -> List<Text> {
-  ran = run_command("- -n 2 --csv", input: case_text)
-  expect (ran.exit_code, ran.stderr) == (0, "")
-  ran.stdout.lines()[1..].map(row => Text(row))
-}
-
-// For a case whose futures all come out the same.
-fn expect_statements(case_text: Str, offer: Str, future: Str) {
-  expect statements_of(case_text)
-    == ["offer,Settled,0.0,{offer}", "1,After trial,{future}", "2,After trial,{future}"]
-}
-
 test "an advance that's repaid either way doesn't reverse the advice" with scenarios {
   case_text = """
     offer $90,000
@@ -124,83 +112,81 @@ test "an advance that's repaid either way doesn't reverse the advice" with scena
     award $97,500
     months 12
     """
-  with_tool(() => {
-    printed = run_command("- -n 2", input: case_text).stdout
-    expect printed.contains("Going on leaves the client  $39,091")
-    expect printed.contains("settling comes out $909 ahead")
-    expect_statements(
-      case_text,
-      offer: "90000.00,30000.00,0.00,20000.00,0.00,0.00,40000.00,0.00,0.00,40000.00",
-      future: "12.0,97500.00,32500.00,0.00,20000.00,0.00,0.00,45000.00,0.00,5909.08,39090.92",
-    )
-  })
+  printed = output_of(case_text, "-n 2")
+  expect printed.contains("Going on leaves the client  $39,091")
+  expect printed.contains("settling comes out $909 ahead")
+  rows = sure_rows(
+    offer: "90000.00,30000.00,0.00,20000.00,0.00,0.00,40000.00,0.00,0.00,40000.00",
+    future: "After trial,12.0,97500.00,32500.00,0.00,20000.00,0.00,0.00,45000.00,0.00,5909.08,39090.92",
+  )
+  expect_csv(case_text, rows)
 }
 
 test "an advance that lowers the fee doesn't raise the cost of waiting" with scenarios {
-  with_tool(
-    () => expect_statements(
-      """
-        offer $100,000
-        fee 40%
-        fee is taken after costs
-        already advanced $20,000
-        waiting costs 25% a year
-        stage trial
-        award $125,000
-        months 12
-        """,
-      offer: "100000.00,32000.00,0.00,20000.00,0.00,0.00,48000.00,0.00,0.00,48000.00",
-      future: "12.0,125000.00,42000.00,0.00,20000.00,0.00,0.00,63000.00,0.00,15000.00,48000.00",
-    )
+  case_text = """
+    offer $100,000
+    fee 40%
+    fee is taken after costs
+    already advanced $20,000
+    waiting costs 25% a year
+    stage trial
+    award $125,000
+    months 12
+    """
+  rows = sure_rows(
+    offer: "100000.00,32000.00,0.00,20000.00,0.00,0.00,48000.00,0.00,0.00,48000.00",
+    future: "After trial,12.0,125000.00,42000.00,0.00,20000.00,0.00,0.00,63000.00,0.00,15000.00,48000.00",
   )
+  expect_csv(case_text, rows)
 }
 
 test "the cost of waiting allows for new costs, hours and what's owed" with scenarios {
-  with_tool(
-    () => expect_statements(
-      """
-        offer $100,000
-        fee 40%
-        fee is taken after costs
-        hourly rate $100
-        uncovered costs fall on the lawyer
-        already paid $1,000
-        already advanced $20,000
-        waiting costs 25% a year
-        stage trial
-        award $160,000
-        costs $10,000
-        hours 50
-        owe $2,000
-        months 12
-        """,
-      offer: "100000.00,32000.00,0.00,20000.00,0.00,1000.00,47000.00,0.00,0.00,47000.00",
-      future: "12.0,160000.00,52000.00,5000.00,30000.00,2000.00,1000.00,70000.00,0.00,16600.00,53400.00",
-    )
+  case_text = """
+    offer $100,000
+    fee 40%
+    fee is taken after costs
+    hourly rate $100
+    uncovered costs fall on the lawyer
+    already paid $1,000
+    already advanced $20,000
+    waiting costs 25% a year
+    stage trial
+    award $160,000
+    costs $10,000
+    hours 50
+    owe $2,000
+    months 12
+    """
+  rows = sure_rows(
+    offer: "100000.00,32000.00,0.00,20000.00,0.00,1000.00,47000.00,0.00,0.00,47000.00",
+    future: "After trial,12.0,160000.00,52000.00,5000.00,30000.00,2000.00,1000.00,70000.00,0.00,16600.00,53400.00",
   )
+  expect_csv(case_text, rows)
 }
 
 test "where the lawyer bears the costs, waiting takes at most what's left" with scenarios {
   (award, future) = each(
-    ("$28,000", "12.0,28000.00,7000.00,0.00,20000.00,0.00,0.00,1000.00,0.00,1000.00,0.00"),
-    ("$16,000", "12.0,16000.00,4000.00,0.00,12000.00,0.00,0.00,0.00,8000.00,0.00,0.00"),
+    (
+      "$28,000",
+      "After trial,12.0,28000.00,7000.00,0.00,20000.00,0.00,0.00,1000.00,0.00,1000.00,0.00",
+    ),
+    ("$16,000", "After trial,12.0,16000.00,4000.00,0.00,12000.00,0.00,0.00,0.00,8000.00,0.00,0.00"),
   )
-  with_tool(
-    () => expect_statements(
-      """
-        offer $40,000
-        fee 25%
-        uncovered costs fall on the lawyer
-        already advanced $20,000
-        waiting costs 25% a year
-        stage trial
-        award {award}
-        months 12
-        """,
-      offer: "40000.00,10000.00,0.00,20000.00,0.00,0.00,10000.00,0.00,0.00,10000.00",
-      future,
-    )
+  case_text = """
+    offer $40,000
+    fee 25%
+    uncovered costs fall on the lawyer
+    already advanced $20,000
+    waiting costs 25% a year
+    stage trial
+    award {award}
+    months 12
+    """
+  rows = sure_rows(
+    offer: "40000.00,10000.00,0.00,20000.00,0.00,0.00,10000.00,0.00,0.00,10000.00",
+    future,
   )
+  expect_csv(case_text, rows)
 }
 
 test "a lost case can't collect an award that's written below its end" with scenarios {
@@ -212,13 +198,11 @@ test "a lost case can't collect an award that's written below its end" with scen
     if no: end as Lost at trial
     award $100,000
     """
-  with_tool(() => {
-    expect run_command("-", input: case_text) == CommandResult {
-      exit_code: 1,
-      stderr: "settle: -:6: move this line above the way out on line 5, or give it a condition "
-        + "that rules that way out\n",
-    }
-  })
+  expect_refused(
+    case_text,
+    "6: move this line above the way out on line 5, or give it a condition "
+      + "that rules that way out",
+  )
 }
 
 test "an amount is refused below a go to that it doesn't rule out" with scenarios {
@@ -237,33 +221,30 @@ test "an amount is refused below a go to that it doesn't rule out" with scenario
     stage appeal
     months 12
     """
-  with_tool(() => {
-    expect run_command("-", input: case_text) == CommandResult {
-      exit_code: 1,
-      stderr: "settle: -:10: move this line above the way out on line 8, or give it a condition "
-        + "that rules that way out\n",
-    }
-  })
+  expect_refused(
+    case_text,
+    "10: move this line above the way out on line 8, or give it a condition "
+      + "that rules that way out",
+  )
 }
 
 test "an amount may stand below ways out if it rules out each of them" with scenarios {
-  with_tool(
-    () => expect_statements(
-      """
-        offer $60,000
-        fee 30%
-        issue in time
-        chance 100%
-        stage trial
-        chance 100%
-        if not in time: end as Too late
-        if no: end as Lost at trial
-        if yes and in time: award $100,000
-        """,
-      offer: "60000.00,18000.00,0.00,0.00,0.00,0.00,42000.00,0.00,0.00,42000.00",
-      future: "0.0,100000.00,30000.00,0.00,0.00,0.00,0.00,70000.00,0.00,0.00,70000.00",
-    )
+  case_text = """
+    offer $60,000
+    fee 30%
+    issue in time
+    chance 100%
+    stage trial
+    chance 100%
+    if not in time: end as Too late
+    if no: end as Lost at trial
+    if yes and in time: award $100,000
+    """
+  rows = sure_rows(
+    offer: "60000.00,18000.00,0.00,0.00,0.00,0.00,42000.00,0.00,0.00,42000.00",
+    future: "After trial,0.0,100000.00,30000.00,0.00,0.00,0.00,0.00,70000.00,0.00,0.00,70000.00",
   )
+  expect_csv(case_text, rows)
 }
 
 test "a stage isn't silently left out because every future ends above it" with scenarios {
@@ -279,10 +260,7 @@ test "a stage isn't silently left out because every future ends above it" with s
     chance 50%
     if no: keep 0%
     """
-  with_tool(() => {
-    expect run_command("- -n 2", input: case_text)
-      == CommandResult { exit_code: 1, stderr: "settle: -:8: the case never reaches this stage\n" }
-  })
+  expect_refused(case_text, "8: the case never reaches this stage")
 }
 
 test "a case that was won isn't reported as lost by an otherwise below its award" with scenarios {
@@ -294,71 +272,58 @@ test "a case that was won isn't reported as lost by an otherwise below its award
     if yes: award $100,000
     otherwise: end as Lost at trial
     """
-  with_tool(() => {
-    expect run_command("- -n 2", input: case_text) == CommandResult {
-      exit_code: 1,
-      stderr: "settle: -:6: \"otherwise\" can't answer the \"if\" on line 5, which isn't a way "
-        + "out: give this line its own condition, or drop \"otherwise\" to have it apply whenever "
-        + "no way out above it does\n",
-    }
-  })
+  expect_refused(
+    case_text,
+    "6: \"otherwise\" can't answer the \"if\" on line 5, which isn't a way "
+      + "out: give this line its own condition, or drop \"otherwise\" to have it apply whenever "
+      + "no way out above it does",
+  )
 }
 
 // A word processor puts in this break for Shift-Return.
 test "a line isn't lost in the comment above it" with scenarios {
   case_text = "offer $50,000\nfee 30%\nstage trial\naward $100,000 # wages\u{2028}costs $50,000\n"
-  with_tool(() => {
-    expect run_command("- -n 2", input: case_text) == CommandResult {
-      exit_code: 1,
-      stderr: "settle: -:4: this has an unusual line break in it: type an ordinary one there\n",
-    }
-  })
-}
-
-// `mistake` is the line's number and the message.
-fn expect_refused(case_text: Str, mistake: Str) {
-  with_tool(() => {
-    expect run_command("- -n 2", input: case_text)
-      == CommandResult { exit_code: 1, stderr: "settle: -:{mistake}\n" }
-  })
+  expect_refused(case_text, "4: this has an unusual line break in it: type an ordinary one there")
 }
 
 test "a chance isn't silently hidden by a broader one above it" with scenarios {
-  expect_refused(
+  case_text = """
+    offer $50,000
+    fee 30%
+    issue a
+    chance 90%
+    issue b
+    chance 90%
+    stage trial
+    if a: chance 60%
+    if a and b: chance 90%
+    otherwise: chance 20%
+    if yes: award $80,000
     """
-      offer $50,000
-      fee 30%
-      issue a
-      chance 90%
-      issue b
-      chance 90%
-      stage trial
-      if a: chance 60%
-      if a and b: chance 90%
-      otherwise: chance 20%
-      if yes: award $80,000
-      """,
+  expect_refused(
+    case_text,
     "9: this is never used, since the chance on line 8 applies whenever it does: move it above "
       + "that line, or remove one of them",
   )
 }
 
 test "a way out isn't silently hidden by a broader one above it" with scenarios {
-  expect_refused(
+  case_text = """
+    offer $50,000
+    fee 30%
+    issue error preserved
+    chance 50%
+    stage trial
+    chance 60%
+    if yes: award $100,000
+    if no: end as Lost
+    if error preserved and no: go to appeal
+    stage appeal
+    chance 80%
+    if yes and not trial: award $100,000
     """
-      offer $50,000
-      fee 30%
-      issue error preserved
-      chance 50%
-      stage trial
-      chance 60%
-      if yes: award $100,000
-      if no: end as Lost
-      if error preserved and no: go to appeal
-      stage appeal
-      chance 80%
-      if yes and not trial: award $100,000
-      """,
+  expect_refused(
+    case_text,
     "9: this is never used, since the way out on line 8 applies whenever it does: move it above "
       + "that line, or remove one of them",
   )
@@ -380,37 +345,39 @@ test "a case isn't won in every future because its chance was never asked about"
 }
 
 test "an otherwise doesn't silently answer an if further up than the nearest" with scenarios {
-  expect_refused(
+  case_text = """
+    offer $50,000
+    fee 30%
+    issue in time
+    chance 90%
+    stage trial
+    chance 60%
+    if not in time: end as Too late
+    if yes and in time: award $100,000
+    otherwise: end as Lost
     """
-      offer $50,000
-      fee 30%
-      issue in time
-      chance 90%
-      stage trial
-      chance 60%
-      if not in time: end as Too late
-      if yes and in time: award $100,000
-      otherwise: end as Lost
-      """,
+  expect_refused(
+    case_text,
     "9: \"otherwise\" can't answer the \"if\" on line 8, which isn't a way out: give this line its "
       + "own condition, or drop \"otherwise\" to have it apply whenever no way out above it does",
   )
 }
 
 test "a condition on two issues isn't silently taken for a stage's name" with scenarios {
-  expect_refused(
+  case_text = """
+    offer $50,000
+    fee 30%
+    issue liability
+    chance 50%
+    issue causation
+    chance 50%
+    stage liability and causation
+    months 6
+    stage damages
+    if liability and causation: award $100,000
     """
-      offer $50,000
-      fee 30%
-      issue liability
-      chance 50%
-      issue causation
-      chance 50%
-      stage liability and causation
-      months 6
-      stage damages
-      if liability and causation: award $100,000
-      """,
+  expect_refused(
+    case_text,
     "10: this could mean \"liability and causation\", or else \"liability\" and \"causation\": "
       + "change one of those names",
   )
@@ -435,13 +402,11 @@ test "a name may hold an and, and lines that only look like slips are accepted" 
     if no: end as Lost
     otherwise: end as Won
     """
-  with_tool(() => {
-    expect statements_of(case_text) == [
-      "offer,Settled,0.0,60000.00,18000.00,0.00,0.00,0.00,0.00,42000.00,0.00,0.00,42000.00",
-      "1,Won,0.0,100000.00,30000.00,0.00,5000.00,0.00,0.00,65000.00,0.00,0.00,65000.00",
-      "2,Won,0.0,100000.00,30000.00,0.00,5000.00,0.00,0.00,65000.00,0.00,0.00,65000.00",
-    ]
-  })
+  rows = sure_rows(
+    offer: "60000.00,18000.00,0.00,0.00,0.00,0.00,42000.00,0.00,0.00,42000.00",
+    future: "Won,0.0,100000.00,30000.00,0.00,5000.00,0.00,0.00,65000.00,0.00,0.00,65000.00",
+  )
+  expect_csv(case_text, rows)
 }
 
 test "a loss in most futures isn't shown as one in ten" with scenarios {
@@ -517,9 +482,7 @@ test "a loss in most futures isn't shown as one in ten" with scenarios {
       confidence.
 
     """
-  with_tool(() => {
-    expect run_command("-", input: case_text) == CommandResult { exit_code: 0, stdout }
-  })
+  expect output_of(case_text, "") == stdout
 }
 
 test "a reversal that may be luck comes with a warning" with scenarios {
@@ -601,9 +564,7 @@ test "a reversal that may be luck comes with a warning" with scenarios {
       confidence.
 
     """
-  with_tool(() => {
-    expect run_command("-", input: case_text) == CommandResult { exit_code: 0, stdout }
-  })
+  expect output_of(case_text, "") == stdout
 }
 
 test "a count is refused if nothing is said to be affordable" with scenarios {
@@ -626,12 +587,6 @@ test "a count is refused above $10" with scenarios {
   expect_refused(case_text, "4: an unaffordable dollar counts as $1 to $10, and not $10.01")
 }
 
-// For a case whose futures all come out the same.
-fn expect_rows_with_worth(case_text: Str, offer: Str, future: Str) {
-  rows = ["offer,Settled,0.0,{offer}", "1,After trial,{future}", "2,After trial,{future}"]
-  expect_listing(case_text, "hardship,worth", rows)
-}
-
 test "hardship rounds down, and neither waiting nor what's paid changes it" with scenarios {
   case_text = """
     offer $20,000
@@ -646,11 +601,11 @@ test "hardship rounds down, and neither waiting nor what's paid changes it" with
     award $28,000
     months 12
     """
-  expect_rows_with_worth(
-    case_text,
+  rows = sure_rows(
     offer: `20000.00,5000.00,0.00,30000.00,0.00,7000.00,"-22000.00","0.00","0.00","-22000.00","15000.00","-37000.00"`,
-    future: `12.0,28000.00,7000.00,0.00,31000.01,0.00,7000.00,"-17000.01","0.00","3999.99","-21000.00","7500.01","-28500.01"`,
+    future: `After trial,12.0,28000.00,7000.00,0.00,31000.01,0.00,7000.00,"-17000.01","0.00","3999.99","-21000.00","7500.01","-28500.01"`,
   )
+  expect_csv(case_text, rows, extra_columns: ["hardship", "worth"])
 }
 
 test "costs that fall on the lawyer are no hardship, but hours and what's owed are" with scenarios {
@@ -667,11 +622,11 @@ test "costs that fall on the lawyer are no hardship, but hours and what's owed a
     hours 20
     owe $4,000.01
     """
-  expect_rows_with_worth(
-    case_text,
+  rows = sure_rows(
     offer: "40000.00,10000.00,0.00,8000.00,0.00,0.00,22000.00,0.00,0.00,22000.00,0.00,22000.00",
-    future: `0.0,0.00,0.00,2000.00,0.00,4000.01,0.00,"-6000.01","33000.00","0.00","-6000.01","0.03","-6000.04"`,
+    future: `After trial,0.0,0.00,0.00,2000.00,0.00,4000.01,0.00,"-6000.01","33000.00","0.00","-6000.01","0.03","-6000.04"`,
   )
+  expect_csv(case_text, rows, extra_columns: ["hardship", "worth"])
 }
 
 test "a count of $1 still has its columns" with scenarios {
@@ -683,18 +638,11 @@ test "a count of $1 still has its columns" with scenarios {
     stage trial
     costs $9,000
     """
-  expect_rows_with_worth(
-    case_text,
+  rows = sure_rows(
     offer: "10000.00,3000.00,0.00,0.00,0.00,0.00,7000.00,0.00,0.00,7000.00,0.00,7000.00",
-    future: `0.0,0.00,0.00,0.00,9000.00,0.00,0.00,"-9000.00","0.00","0.00","-9000.00","0.00","-9000.00"`,
+    future: `After trial,0.0,0.00,0.00,0.00,9000.00,0.00,0.00,"-9000.00","0.00","0.00","-9000.00","0.00","-9000.00"`,
   )
-}
-
-fn expect_report(case_text: Str, futures: Int, stdout: Str) {
-  with_tool(() => {
-    expect run_command("- -n {futures}{each("", " --plain")}", input: case_text)
-      == CommandResult { exit_code: 0, stdout }
-  })
+  expect_csv(case_text, rows, extra_columns: ["hardship", "worth"])
 }
 
 test "hardship can make settling the better side, and the reversals follow it" with scenarios {
@@ -785,7 +733,7 @@ test "hardship can make settling the better side, and the reversals follow it" w
       so the average has a sampling error of $2,460 either way, with 95% confidence.
 
     """
-  expect_report(case_text, futures: 2000, stdout: stdout)
+  expect_report(case_text, futures: 2000, report: stdout)
 }
 
 test "a gap that's clear in money can be too close to call by worth" with scenarios {
@@ -879,7 +827,7 @@ test "a gap that's clear in money can be too close to call by worth" with scenar
       so the average has a sampling error of $2,460 either way, with 95% confidence.
 
     """
-  expect_report(case_text, futures: 2000, stdout: stdout)
+  expect_report(case_text, futures: 2000, report: stdout)
 }
 
 test "an offer's own hardship counts, and so it does in the break-even offer" with scenarios {
@@ -958,7 +906,7 @@ test "an offer's own hardship counts, and so it does in the break-even offer" wi
       the average has a sampling error of $0 either way, with 95% confidence.
 
     """
-  expect_report(case_text, futures: 2, stdout: stdout)
+  expect_report(case_text, futures: 2, report: stdout)
 }
 
 test "a lien is refused if it's given twice, or as a range" with scenarios {
@@ -1035,17 +983,6 @@ test "a lien is repaid on both sides, and by the offers that match going on" wit
     """)
 }
 
-// `columns` are those after the usual ones, and `rows` has the offer's and then each future's.
-fn expect_listing(case_text: Str, columns: Str, rows: [Text]) {
-  stdout = "future,ending,months,recovery,percentage_fee,hourly_fees,client_costs,"
-    + "owed_to_other_side,already_paid,client_share,lawyer_costs,cost_of_waiting,keeps,"
-    + "{columns}\n{rows.join("\n")}\n"
-  with_tool(() => {
-    expect run_command("- --csv -n {rows.size - 1}{each("", " --plain")}", input: case_text)
-      == CommandResult { exit_code: 0, stdout }
-  })
-}
-
 test "a lien is paid in the futures that are won, and is no part of a loss" with scenarios {
   case_text = """
     offer $85,000
@@ -1060,13 +997,14 @@ test "a lien is paid in the futures that are won, and is no part of a loss" with
     if yes: end as Won
     if no: end as Lost
     """
-  expect_listing(case_text, "lien", [
+  rows: List<Text> = [
     "offer,Settled,0.0,85000.00,28333.33,0.00,4200.00,0.00,0.00,22466.67,0.00,0.00,22466.67,30000.00",
     `1,Lost,0.0,0.00,0.00,0.00,19200.00,0.00,0.00,"-19200.00","0.00","0.00","-19200.00","0.00"`,
     "2,Won,0.0,250000.00,100000.00,0.00,19200.00,0.00,0.00,100800.00,0.00,0.00,100800.00,30000.00",
     "3,Won,0.0,250000.00,100000.00,0.00,19200.00,0.00,0.00,100800.00,0.00,0.00,100800.00,30000.00",
     `4,Lost,0.0,0.00,0.00,0.00,19200.00,0.00,0.00,"-19200.00","0.00","0.00","-19200.00","0.00"`,
-  ])
+  ]
+  expect_csv(case_text, rows, extra_columns: ["lien"])
 }
 
 test "a lien doesn't lower a fee after costs, and waiting works on what it leaves" with scenarios {
@@ -1083,11 +1021,11 @@ test "a lien doesn't lower a fee after costs, and waiting works on what it leave
     award $140,000
     months 12
     """
-  expect_listing(case_text, "lien", [
-    "offer,Settled,0.0,60000.00,14000.00,0.00,4000.00,0.00,1500.00,28499.99,0.00,0.00,28499.99,12000.01",
-    "1,After trial,12.0,140000.00,30000.00,0.00,20000.00,0.00,1500.00,76499.99,0.00,16199.99,60300.00,12000.01",
-    "2,After trial,12.0,140000.00,30000.00,0.00,20000.00,0.00,1500.00,76499.99,0.00,16199.99,60300.00,12000.01",
-  ])
+  rows = sure_rows(
+    offer: "60000.00,14000.00,0.00,4000.00,0.00,1500.00,28499.99,0.00,0.00,28499.99,12000.01",
+    future: "After trial,12.0,140000.00,30000.00,0.00,20000.00,0.00,1500.00,76499.99,0.00,16199.99,60300.00,12000.01",
+  )
+  expect_csv(case_text, rows, extra_columns: ["lien"])
 }
 
 test "nothing is paid on a lien if the award is reversed" with scenarios {
@@ -1104,11 +1042,11 @@ test "nothing is paid on a lien if the award is reversed" with scenarios {
     costs $4,000
     keep 0%
     """
-  expect_listing(case_text, "lien", [
-    "offer,Settled,0.0,50000.00,15000.00,0.00,5000.00,0.00,0.00,20000.00,0.00,0.00,20000.00,10000.00",
-    "1,After appeal,0.0,0.00,0.00,0.00,0.00,0.00,0.00,0.00,29000.00,0.00,0.00,0.00",
-    "2,After appeal,0.0,0.00,0.00,0.00,0.00,0.00,0.00,0.00,29000.00,0.00,0.00,0.00",
-  ])
+  rows = sure_rows(
+    offer: "50000.00,15000.00,0.00,5000.00,0.00,0.00,20000.00,0.00,0.00,20000.00,10000.00",
+    future: "After appeal,0.0,0.00,0.00,0.00,0.00,0.00,0.00,0.00,29000.00,0.00,0.00,0.00",
+  )
+  expect_csv(case_text, rows, extra_columns: ["lien"])
 }
 
 test "the lien's column comes after worth, and an unpaid lien is no hardship" with scenarios {
@@ -1122,11 +1060,11 @@ test "the lien's column comes after worth, and an unpaid lien is no hardship" wi
     costs $9,000
     owe $2,000
     """
-  expect_listing(case_text, "hardship,worth,lien", [
-    "offer,Settled,0.0,40000.00,10000.00,0.00,0.00,0.00,0.00,12000.00,0.00,0.00,12000.00,0.00,12000.00,18000.00",
-    `1,After trial,0.0,0.00,0.00,0.00,9000.00,2000.00,0.00,"-11000.00","0.00","0.00","-11000.00","12000.00","-23000.00","0.00"`,
-    `2,After trial,0.0,0.00,0.00,0.00,9000.00,2000.00,0.00,"-11000.00","0.00","0.00","-11000.00","12000.00","-23000.00","0.00"`,
-  ])
+  rows = sure_rows(
+    offer: "40000.00,10000.00,0.00,0.00,0.00,0.00,12000.00,0.00,0.00,12000.00,0.00,12000.00,18000.00",
+    future: `After trial,0.0,0.00,0.00,0.00,9000.00,2000.00,0.00,"-11000.00","0.00","0.00","-11000.00","12000.00","-23000.00","0.00"`,
+  )
+  expect_csv(case_text, rows, extra_columns: ["hardship", "worth", "lien"])
 }
 
 test "a lien is repaid on an hourly agreement too, and doesn't grow with time" with scenarios {
@@ -1141,11 +1079,11 @@ test "a lien is repaid on an hourly agreement too, and doesn't grow with time" w
     cap $50,000
     months 36
     """
-  expect_listing(case_text, "lien", [
-    "offer,Settled,0.0,30000.00,0.00,0.00,0.00,0.00,0.00,22500.00,0.00,0.00,22500.00,7500.00",
-    "1,After trial,36.0,50000.00,0.00,10000.00,3000.00,0.00,0.00,29500.00,0.00,0.00,29500.00,7500.00",
-    "2,After trial,36.0,50000.00,0.00,10000.00,3000.00,0.00,0.00,29500.00,0.00,0.00,29500.00,7500.00",
-  ])
+  rows = sure_rows(
+    offer: "30000.00,0.00,0.00,0.00,0.00,0.00,22500.00,0.00,0.00,22500.00,7500.00",
+    future: "After trial,36.0,50000.00,0.00,10000.00,3000.00,0.00,0.00,29500.00,0.00,0.00,29500.00,7500.00",
+  )
+  expect_csv(case_text, rows, extra_columns: ["lien"])
 }
 
 test "a recovery that's below the lien leaves the client no worse off than none" with scenarios {
@@ -1157,11 +1095,11 @@ test "a recovery that's below the lien leaves the client no worse off than none"
     costs $500
     award $3
     """
-  expect_listing(case_text, "lien", [
-    "offer,Settled,0.0,9000.00,3000.00,0.00,0.00,0.00,0.00,0.00,0.00,0.00,0.00,6000.00",
-    `1,After trial,0.0,3.00,1.00,0.00,500.00,0.00,0.00,"-500.00","0.00","0.00","-500.00","2.00"`,
-    `2,After trial,0.0,3.00,1.00,0.00,500.00,0.00,0.00,"-500.00","0.00","0.00","-500.00","2.00"`,
-  ])
+  rows = sure_rows(
+    offer: "9000.00,3000.00,0.00,0.00,0.00,0.00,0.00,0.00,0.00,0.00,6000.00",
+    future: `After trial,0.0,3.00,1.00,0.00,500.00,0.00,0.00,"-500.00","0.00","0.00","-500.00","2.00"`,
+  )
+  expect_csv(case_text, rows, extra_columns: ["lien"])
 }
 
 test "a lien of $0 still has its column" with scenarios {
@@ -1172,11 +1110,11 @@ test "a lien of $0 still has its column" with scenarios {
     stage trial
     award $7
     """
-  expect_listing(case_text, "lien", [
-    "offer,Settled,0.0,5.00,0.00,0.00,0.00,0.00,0.00,5.00,0.00,0.00,5.00,0.00",
-    "1,After trial,0.0,7.00,0.00,0.00,0.00,0.00,0.00,7.00,0.00,0.00,7.00,0.00",
-    "2,After trial,0.0,7.00,0.00,0.00,0.00,0.00,0.00,7.00,0.00,0.00,7.00,0.00",
-  ])
+  rows = sure_rows(
+    offer: "5.00,0.00,0.00,0.00,0.00,0.00,5.00,0.00,0.00,5.00,0.00",
+    future: "After trial,0.0,7.00,0.00,0.00,0.00,0.00,0.00,7.00,0.00,0.00,7.00,0.00",
+  )
+  expect_csv(case_text, rows, extra_columns: ["lien"])
 }
 
 test "the part of a lien that's left unpaid is reported, on both sides" with scenarios {
@@ -1324,7 +1262,7 @@ test "a lien may be left a cent short by going on, and be just repaid by the off
 }
 
 const nothing_to_cut =
-  "this has no award above it, so it does nothing: move it below the award " + "that it cuts"
+  "this has no award above it, so it does nothing: move it below the award that it cuts"
 
 test "a policy limit isn't silently ignored because it's above the award" with scenarios {
   expect_refused(
@@ -1334,19 +1272,17 @@ test "a policy limit isn't silently ignored because it's above the award" with s
 }
 
 test "nor is shared fault, in a stage above the damages" with scenarios {
-  expect_refused(
+  case_text = """
+    offer $150,000
+    fee 0%
+    issue shared fault
+    chance 50%
+    stage liability
+    if shared fault: keep 40%
+    stage damages
+    award $200,000
     """
-      offer $150,000
-      fee 0%
-      issue shared fault
-      chance 50%
-      stage liability
-      if shared fault: keep 40%
-      stage damages
-      award $200,000
-      """,
-    "6: {nothing_to_cut}",
-  )
+  expect_refused(case_text, "6: {nothing_to_cut}")
 }
 
 test "a cap cuts an award in an earlier stage, and not one below it" with scenarios {
@@ -1359,13 +1295,11 @@ test "a cap cuts an award in an earlier stage, and not one below it" with scenar
     cap $100,000
     award $20,000
     """
-  with_tool(() => {
-    expect statements_of(case_text) == [
-      "offer,Settled,0.0,150000.00,0.00,0.00,0.00,0.00,0.00,150000.00,0.00,0.00,150000.00",
-      "1,After judgment,0.0,120000.00,0.00,0.00,0.00,0.00,0.00,120000.00,0.00,0.00,120000.00",
-      "2,After judgment,0.0,120000.00,0.00,0.00,0.00,0.00,0.00,120000.00,0.00,0.00,120000.00",
-    ]
-  })
+  rows = sure_rows(
+    offer: "150000.00,0.00,0.00,0.00,0.00,0.00,150000.00,0.00,0.00,150000.00",
+    future: "After judgment,0.0,120000.00,0.00,0.00,0.00,0.00,0.00,120000.00,0.00,0.00,120000.00",
+  )
+  expect_csv(case_text, rows)
 }
 
 test "a short delay isn't listed as reversing it at a change that's too small to" with scenarios {
@@ -1426,9 +1360,7 @@ test "a short delay isn't listed as reversing it at a change that's too small to
       1), so the average has a sampling error of $0 either way, with 95% confidence.
 
     """
-  with_tool(() => {
-    expect run_command("-", input: case_text) == CommandResult { exit_code: 0, stdout }
-  })
+  expect output_of(case_text, "") == stdout
 }
 
 test "nor is a range of months, each of whose numbers is rounded" with scenarios {
@@ -1517,28 +1449,26 @@ fn with_defenses(count: Int, condition: Str) -> Text {
 
 test "a case with 24 defenses is read, however its last condition is worded" with scenarios {
   case_text = with_defenses(24, each("in time and insured", "insured and in time"))
-  with_tool(() => {
-    expect run_command("- --csv -n 12", input: case_text).stdout.lines()[1..] == [
-      "offer,Settled,0.0,50000.00,16666.66,0.00,0.00,0.00,0.00,33333.34,0.00,0.00,33333.34",
-      `1,Lost,0.0,0.00,0.00,0.00,10000.00,0.00,0.00,"-10000.00","0.00","0.00","-10000.00"`,
-      `2,Lost,0.0,0.00,0.00,0.00,1000.00,0.00,0.00,"-1000.00","0.00","0.00","-1000.00"`,
-      `3,Lost,0.0,0.00,0.00,0.00,4000.00,0.00,0.00,"-4000.00","0.00","0.00","-4000.00"`,
-      `4,Lost,0.0,0.00,0.00,0.00,1500.00,0.00,0.00,"-1500.00","0.00","0.00","-1500.00"`,
-      "5,After trial,0.0,100000.00,33333.33,0.00,12000.00,0.00,0.00,54666.67,0.00,0.00,54666.67",
-      "6,Too late,0.0,0.00,0.00,0.00,0.00,0.00,0.00,0.00,0.00,0.00,0.00",
-      `7,Lost,0.0,0.00,0.00,0.00,1500.00,0.00,0.00,"-1500.00","0.00","0.00","-1500.00"`,
-      "8,Settled,0.0,80000.00,26666.66,0.00,12000.00,0.00,0.00,41333.34,0.00,0.00,41333.34",
-      "9,Too late,0.0,0.00,0.00,0.00,0.00,0.00,0.00,0.00,0.00,0.00,0.00",
-      `10,Lost,0.0,0.00,0.00,0.00,1000.00,0.00,0.00,"-1000.00","0.00","0.00","-1000.00"`,
-      `11,Lost,0.0,0.00,0.00,0.00,500.00,0.00,0.00,"-500.00","0.00","0.00","-500.00"`,
-      "12,Too late,0.0,0.00,0.00,0.00,0.00,0.00,0.00,0.00,0.00,0.00,0.00",
-    ]
-  })
+  expect_csv(case_text, [
+    "offer,Settled,0.0,50000.00,16666.66,0.00,0.00,0.00,0.00,33333.34,0.00,0.00,33333.34",
+    `1,Lost,0.0,0.00,0.00,0.00,10000.00,0.00,0.00,"-10000.00","0.00","0.00","-10000.00"`,
+    `2,Lost,0.0,0.00,0.00,0.00,1000.00,0.00,0.00,"-1000.00","0.00","0.00","-1000.00"`,
+    `3,Lost,0.0,0.00,0.00,0.00,4000.00,0.00,0.00,"-4000.00","0.00","0.00","-4000.00"`,
+    `4,Lost,0.0,0.00,0.00,0.00,1500.00,0.00,0.00,"-1500.00","0.00","0.00","-1500.00"`,
+    "5,After trial,0.0,100000.00,33333.33,0.00,12000.00,0.00,0.00,54666.67,0.00,0.00,54666.67",
+    "6,Too late,0.0,0.00,0.00,0.00,0.00,0.00,0.00,0.00,0.00,0.00,0.00",
+    `7,Lost,0.0,0.00,0.00,0.00,1500.00,0.00,0.00,"-1500.00","0.00","0.00","-1500.00"`,
+    "8,Settled,0.0,80000.00,26666.66,0.00,12000.00,0.00,0.00,41333.34,0.00,0.00,41333.34",
+    "9,Too late,0.0,0.00,0.00,0.00,0.00,0.00,0.00,0.00,0.00,0.00,0.00",
+    `10,Lost,0.0,0.00,0.00,0.00,1000.00,0.00,0.00,"-1000.00","0.00","0.00","-1000.00"`,
+    `11,Lost,0.0,0.00,0.00,0.00,500.00,0.00,0.00,"-500.00","0.00","0.00","-500.00"`,
+    "12,Too late,0.0,0.00,0.00,0.00,0.00,0.00,0.00,0.00,0.00,0.00,0.00",
+  ])
 }
 
 // What going on leaves the client, in dollars.
 fn going_on_at(case_text: [u8], seed: Int, futures: Int) -> Int {
-  printed = run_command("- -n {futures} --seed {seed}", input: case_text).stdout
+  printed = output_of(case_text, "-n {futures} --seed {seed}")
   row = printed.cut_text("Going on leaves the client").1 else panic("no average in:\n{printed}")
   row.trim().cut(' ').0[1..].replace(",", "").to_int() else panic("no dollars in:\n{row}")
 }
@@ -1554,17 +1484,13 @@ test "no seed makes the appeal go by the size of the award" with scenarios {
       chance 50%
       if no: keep 0%
     """
-  with_tool(() => {
-    seed = each(1_640_531_527, 1_128_187_554, 324_417_139)
-    expect 24_800 <= going_on_at(case_text, seed, 1_000_000) <= 25_200
-  })
+  seed = each(1_640_531_527, 1_128_187_554, 324_417_139)
+  expect 24_800 <= going_on_at(case_text, seed, 1_000_000) <= 25_200
 }
 
 // Settling leaves $50,967. With this few futures, the sampling error is about $1,100.
 test "no seed reverses the verdict on the example" with scenarios {
-  with_tool(() => {
-    expect 54_000 <= going_on_at(example, each(70_629_915, 165_196_932), 25_000) <= 58_000
-  })
+  expect 54_000 <= going_on_at(example, each(70_629_915, 165_196_932), 25_000) <= 58_000
 }
 
 // Each of its six uncertain lines shows in the CSV by itself.
@@ -1600,16 +1526,14 @@ fn low_lines(row: Str) -> List<Bool> {
 }
 
 test "no two independent lines move together, whatever the seed" with scenarios {
-  with_tool(() => {
-    printed = run_command("- --csv -n 4000 --seed {each(unlucky_seeds)}", input: six_lines).stdout
-    futures = printed.lines()[2..].map(low_lines)
-    for one in 0..6 {
-      for other in 0..one {
-        // This allows for four and a half standard deviations.
-        expect 1858 <= futures.count(low => low[one] == low[other]) <= 2142
-      }
+  printed = output_of(six_lines, "--csv -n 4000 --seed {each(unlucky_seeds)}")
+  futures = printed.lines()[2..].map(low_lines)
+  for one in 0..6 {
+    for other in 0..one {
+      // This allows for four and a half standard deviations.
+      expect 1858 <= futures.count(low => low[one] == low[other]) <= 2142
     }
-  })
+  }
 }
 
 // At this seed, the first stage's first amount has the same die as the second stage's chance.
@@ -1637,10 +1561,7 @@ test "a seed keeps its futures if no future depends on both of the lines" with s
       "9.00 9.00 9.00 9.00 -42.73 -67.36 0.00 9.00",
     ),
   )
-  with_tool(() => {
-    printed = run_command("- --csv -n 8 --seed 1640531527", input: "offer $1\nfee 0%\n{stages}")
-    futures =
-      printed.stdout.replace("\"", "").lines()[2..].map(row => Text(row.cut_last(',').1 else ""))
-    expect futures.join(" ") == kept
-  })
+  printed = output_of("offer $1\nfee 0%\n{stages}", "--csv -n 8 --seed 1640531527")
+  futures = printed.replace("\"", "").lines()[2..].map(row => Text(row.cut_last(',').1 else ""))
+  expect futures.join(" ") == kept
 }

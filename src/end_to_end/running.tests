@@ -1,0 +1,51 @@
+// Runs the real main on a simulated machine, with a case on standard input.
+import server/scenarios { CommandResult, run_command }
+import ../main
+
+const usual_columns: List<Text> = [
+  "future", "ending", "months", "recovery", "percentage_fee", "hourly_fees", "client_costs",
+  "owed_to_other_side", "already_paid", "client_share", "lawyer_costs", "cost_of_waiting", "keeps",
+]
+
+fn run_case(case_text: [u8], options: Str) -> CommandResult {
+  var result = CommandResult { exit_code: 0 }
+  scenarios.run(main.main, autostart: false, () => {
+    result = run_command("- {options}", input: case_text)
+  })
+
+  result
+}
+
+// What's printed for a case that's accepted.
+pub fn output_of(case_text: [u8], options: Str) -> Text {
+  result = run_case(case_text, options)
+  expect (result.exit_code, result.stderr) == (0, "")
+  result.stdout
+}
+
+// `mistake` is the line's number and the message.
+pub fn expect_refused(case_text: Str, mistake: Str) {
+  expect run_case(case_text, "-n 2")
+    == CommandResult { exit_code: 1, stderr: "settle: -:{mistake}\n" }
+}
+
+// `options` follow the case's name. This checks the usual version and the plain one.
+fn expect_output(case_text: Str, options: Str, output: Str) {
+  expect output_of(case_text, "{options}{each("", " --plain")}") == output
+}
+
+// `rows` has the offer's and then each future's. `extra_columns` come after the usual ones.
+pub fn expect_csv(case_text: Str, rows: [Text], extra_columns: [Text] = []) {
+  header = (usual_columns + extra_columns).join(",")
+  expect_output(case_text, "--csv -n {rows.size - 1}", "{header}\n{rows.join("\n")}\n")
+}
+
+// The rows of a case whose futures all come out the same. `offer` starts at the recovery, and
+// `future` at the ending.
+pub fn sure_rows(offer: Str, future: Str) -> List<Text> {
+  ["offer,Settled,0.0,{offer}", "1,{future}", "2,{future}"]
+}
+
+pub fn expect_report(case_text: Str, futures: Int, report: Str) {
+  expect_output(case_text, "-n {futures}", report)
+}
