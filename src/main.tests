@@ -1,6 +1,8 @@
 // These tests run the real main on a simulated machine.
 import server/scenarios { CommandResult, run_command, start_command }
-import ./end_to_end/running { expect_csv, expect_refused, expect_report, output_of, sure_rows }
+import ./end_to_end/running {
+  expect_csv, expect_refused, expect_report, in_each_version, output_of, sure_rows,
+}
 
 const example: [u8] = embed "../examples/rivera.case"
 
@@ -418,71 +420,12 @@ test "a loss in most futures isn't shown as one in ten" with scenarios {
     costs $9,000
     if yes: award $100,000 to $300,000
     """
-  stdout = """
-    Settle or keep going
-      The offer                   $20,000
-      Settling leaves the client  $14,000  now, for certain
-      Going on leaves the client  $19,061  on average, in 0.0 months
-      The break-even offer        $27,231
-
-      On average, going on comes out $5,061 ahead.
-      Going on leaves less than settling in 80.0% of futures, and more in 20.0%.
-
-    The risk of a loss
-      Going on leaves the client with a bill to pay in 80.0% of futures.
-      The largest bill in any future played is $9,000.
-      Settling leaves no bill to pay.
-
-    The spread of what the client keeps by going on
-                              Client keeps  An offer to match it
-      Worst future played          -$9,000                    $0
-      80.0% are at or below        -$9,000                    $0
-      80.0% are at or below        -$9,000                    $0
-      The middle future            -$9,000                    $0
-      100.0% are at or above       -$9,000                    $0
-      1 in 10 is at or above      $131,082              $187,261
-      Best future played          $200,999              $287,142
-
-            -$20,000 to $0  80.0%  ##############################
-             $0 to $20,000   0.0%   <- settling
-        $20,000 to $40,000   0.0%
-        $40,000 to $60,000   0.0%
-        $60,000 to $80,000   2.7%  ##
-       $80,000 to $100,000   2.9%  ##
-      $100,000 to $120,000   2.9%  ##
-      $120,000 to $140,000   2.9%  ##
-      $140,000 to $160,000   2.9%  ##
-      $160,000 to $180,000   2.9%  ##
-      $180,000 to $200,000   2.9%  ##
-          $200,000 or more   0.1%  #
-
-    How the case ends
-                   Futures  Average kept  Months
-      After trial   100.0%       $19,061     0.0
-
-    Where the money goes
-                                          Settling  Going on (average)
-      Recovery                          $20,000.00          $40,087.47
-      Percentage fee                    -$6,000.00         -$12,026.24
-      Costs, with any already advanced       $0.00          -$9,000.00
-      The client keeps                  $14,000.00          $19,061.23
-
-    Which estimates could reverse the comparison
-      Any one of these changes would make settling at least as good on average. Odds
-      and rates come first and then amounts, each with the smallest change at the
-      top.
-
-      down to 16%  line 4  trial: chance 20%
-        19% lower  line 6  trial: if yes: award $100,000 to $300,000
-       57% higher  line 5  trial: costs $9,000
-
-    About these figures
-      They're only as good as the estimates. They come from 1,000,000 futures (seed
-      1), so the average has a sampling error of $115 either way, with 95%
-      confidence.
-
+  key_lines = """
+    80.0% are at or below        -$9,000                    $0
+    100.0% are at or above       -$9,000                    $0
+    1 in 10 is at or above      $131,082              $187,261
     """
-  expect output_of(case_text, "") == stdout
+  expect_report(case_text, "", "likely_loss.txt", key_lines)
 }
 
 test "a reversal that may be luck comes with a warning" with scenarios {
@@ -496,75 +439,11 @@ test "a reversal that may be luck comes with a warning" with scenarios {
     if jury and yes: award $100,000
     if not jury: award $50,000
     """
-  stdout = """
-    Settle or keep going
-      The offer                   $50,000
-      Settling leaves the client  $35,000  now, for certain
-      Going on leaves the client  $35,018  on average, in 0.0 months
-      The break-even offer        $50,026
-
-      On average the two are too close to call: they're $18 apart, which is within
-      the sampling error.
-      Going on leaves less than settling in 25.0% of futures, and more in 25.0%.
-
-    The risk of a loss
-      Going on left the client with no bill to pay in any future played.
-      Settling leaves no bill to pay.
-
-    The spread of what the client keeps by going on
-                             Client keeps  An offer to match it
-      Worst future played              $0                    $0
-      25.0% are at or below            $0                    $0
-      75.0% are at or below       $35,000               $50,000
-      The middle future           $35,000               $50,000
-      1 in 4 is at or above       $70,000              $100,000
-      25.0% are at or above       $70,000              $100,000
-      Best future played          $70,000              $100,000
-
-            $0 to $5,000  25.0%  ###############
-       $5,000 to $10,000   0.0%
-      $10,000 to $15,000   0.0%
-      $15,000 to $20,000   0.0%
-      $20,000 to $25,000   0.0%
-      $25,000 to $30,000   0.0%
-      $30,000 to $35,000   0.0%
-      $35,000 to $40,000  50.0%  ############################## <- settling
-      $40,000 to $45,000   0.0%
-      $45,000 to $50,000   0.0%
-      $50,000 to $55,000   0.0%
-      $55,000 to $60,000   0.0%
-      $60,000 to $65,000   0.0%
-      $65,000 to $70,000   0.0%
-      $70,000 to $75,000  25.0%  ################
-
-    How the case ends
-                   Futures  Average kept  Months
-      After trial   100.0%       $35,018     0.0
-
-    Where the money goes
-                           Settling  Going on (average)
-      Recovery           $50,000.00          $50,025.25
-      Percentage fee    -$15,000.00         -$15,007.57
-      The client keeps   $35,000.00          $35,017.68
-
-    Which estimates could reverse the comparison
-      The two are too close to call, so luck may decide what's listed here.
-      Any one of these changes would make settling at least as good on average. Odds
-      and rates come first and then amounts, each with the smallest change at the
-      top.
-
-      down to 49%  line 6  trial: chance 50%
-        up to 96%  line 4  jury: chance 50%
-         1% lower  line 7  trial: if jury and yes: award $100,000
-         1% lower  line 8  trial: if not jury: award $50,000
-
-    About these figures
-      They're only as good as the estimates. They come from 1,000,000 futures (seed
-      1), so the average has a sampling error of $49 either way, with 95%
-      confidence.
-
+  key_lines = """
+    On average the two are too close to call: they're $18 apart, which is within
+    The two are too close to call, so luck may decide what's listed here.
     """
-  expect output_of(case_text, "") == stdout
+  expect_report(case_text, "", "too_close_to_call.txt", key_lines)
 }
 
 test "a count is refused if nothing is said to be affordable" with scenarios {
@@ -657,83 +536,14 @@ test "hardship can make settling the better side, and the reversals follow it" w
     if yes: award $150,000
     if no: owe $10,000
     """
-  stdout = """
-    Settle or keep going
-      The offer                   $45,000
-      Settling leaves the client  $31,500  now, for certain
-      Going on leaves the client  $40,035  on average, in 0.0 months
-      The break-even offer        $57,193
-
-      On average, going on comes out $8,535 ahead.
-      Going on leaves less than settling in 39.1% of futures, and more in 60.9%.
-
-    The risk of a loss
-      Going on leaves the client with a bill to pay in 39.1% of futures.
-      In 39.1% of futures, it's above the $10,000 that the client can afford.
-      The largest bill in any future played is $30,000.
-      Settling leaves no bill to pay.
-
-    Counting the hardship of an unaffordable bill
-                             Settling  Going on (average)
-      The client keeps     $31,500.00          $40,035.00
-      Hardship                  $0.00         -$15,640.00
-      Worth to the client  $31,500.00          $24,395.00
-
-      On average, settling comes out $7,105 ahead.
-      The break-even offer is $34,850.
-      The sampling error is $3,316 either way.
-      The comparison turns where an unaffordable dollar counts as $2.10.
-
-    The spread of what the client keeps by going on
-                             Client keeps  An offer to match it
-      Worst future played        -$30,000                    $0
-      39.1% are at or below      -$30,000                    $0
-      39.1% are at or below      -$30,000                    $0
-      The middle future           $85,000              $121,429
-      60.9% are at or above       $85,000              $121,429
-      60.9% are at or above       $85,000              $121,429
-      Best future played          $85,000              $121,429
-
-      -$30,000 to -$20,000  39.1%  ####################
-      -$20,000 to -$10,000   0.0%
-            -$10,000 to $0   0.0%
-             $0 to $10,000   0.0%
-        $10,000 to $20,000   0.0%
-        $20,000 to $30,000   0.0%
-        $30,000 to $40,000   0.0%   <- settling
-        $40,000 to $50,000   0.0%
-        $50,000 to $60,000   0.0%
-        $60,000 to $70,000   0.0%
-        $70,000 to $80,000   0.0%
-        $80,000 to $90,000  60.9%  ##############################
-
-    How the case ends
-                   Futures  Average kept  Months
-      After trial   100.0%       $40,035     0.0
-
-    Where the money goes
-                                           Settling  Going on (average)
-      Recovery                           $45,000.00          $91,350.00
-      Percentage fee                    -$13,500.00         -$27,405.00
-      Costs, with any already advanced        $0.00         -$20,000.00
-      Owed to the other side                  $0.00          -$3,910.00
-      The client keeps                   $31,500.00          $40,035.00
-
-    Which estimates could reverse the comparison, counting hardship
-      Any one of these changes would make going on better on average. Odds and rates
-      come first and then amounts, each with the smallest change at the top.
-
-       up to 66%  line 6  trial: chance 60%
-      12% higher  line 8  trial: if yes: award $150,000
-       20% lower  line 7  trial: costs $20,000
-       61% lower  line 9  trial: if no: owe $10,000
-
-    About these figures
-      They're only as good as the estimates. They come from 2,000 futures (seed 1),
-      so the average has a sampling error of $2,460 either way, with 95% confidence.
-
+  key_lines = """
+    On average, going on comes out $8,535 ahead.
+    On average, settling comes out $7,105 ahead.
+    The comparison turns where an unaffordable dollar counts as $2.10.
+    Any one of these changes would make going on better on average. Odds and rates
+    up to 66%  line 6  trial: chance 60%
     """
-  expect_report(case_text, futures: 2000, report: stdout)
+  expect_report(case_text, in_each_version("-n 2000"), "hardship_favors_settling.txt", key_lines)
 }
 
 test "a gap that's clear in money can be too close to call by worth" with scenarios {
@@ -748,86 +558,13 @@ test "a gap that's clear in money can be too close to call by worth" with scenar
     if yes: award $150,000
     if no: owe $10,000
     """
-  stdout = """
-    Settle or keep going
-      The offer                   $30,000
-      Settling leaves the client  $21,000  now, for certain
-      Going on leaves the client  $40,035  on average, in 0.0 months
-      The break-even offer        $57,193
-
-      On average, going on comes out $19,035 ahead.
-      Going on leaves less than settling in 39.1% of futures, and more in 60.9%.
-
-    The risk of a loss
-      Going on leaves the client with a bill to pay in 39.1% of futures.
-      In 39.1% of futures, it's above the $10,000 that the client can afford.
-      The largest bill in any future played is $30,000.
-      Settling leaves no bill to pay.
-
-    Counting the hardship of an unaffordable bill
-                             Settling  Going on (average)
-      The client keeps     $21,000.00          $40,035.00
-      Hardship                  $0.00         -$17,595.00
-      Worth to the client  $21,000.00          $22,440.00
-
-      On average the two are too close to call: they're $1,440 apart, which is
-      within the sampling error.
-      The break-even offer is $32,058.
-      The sampling error is $3,423 either way.
-      The comparison turns where an unaffordable dollar counts as $3.44.
-
-    The spread of what the client keeps by going on
-                             Client keeps  An offer to match it
-      Worst future played        -$30,000                    $0
-      39.1% are at or below      -$30,000                    $0
-      39.1% are at or below      -$30,000                    $0
-      The middle future           $85,000              $121,429
-      60.9% are at or above       $85,000              $121,429
-      60.9% are at or above       $85,000              $121,429
-      Best future played          $85,000              $121,429
-
-      -$30,000 to -$20,000  39.1%  ####################
-      -$20,000 to -$10,000   0.0%
-            -$10,000 to $0   0.0%
-             $0 to $10,000   0.0%
-        $10,000 to $20,000   0.0%
-        $20,000 to $30,000   0.0%   <- settling
-        $30,000 to $40,000   0.0%
-        $40,000 to $50,000   0.0%
-        $50,000 to $60,000   0.0%
-        $60,000 to $70,000   0.0%
-        $70,000 to $80,000   0.0%
-        $80,000 to $90,000  60.9%  ##############################
-
-    How the case ends
-                   Futures  Average kept  Months
-      After trial   100.0%       $40,035     0.0
-
-    Where the money goes
-                                          Settling  Going on (average)
-      Recovery                          $30,000.00          $91,350.00
-      Percentage fee                    -$9,000.00         -$27,405.00
-      Costs, with any already advanced       $0.00         -$20,000.00
-      Owed to the other side                 $0.00          -$3,910.00
-      The client keeps                  $21,000.00          $40,035.00
-
-    Which estimates could reverse the comparison, counting hardship
-      The two are too close to call, so luck may decide what's listed here.
-      Any one of these changes would make settling at least as good on average. Odds
-      and rates come first and then amounts, each with the smallest change at the
-      top.
-
-      down to 59%  line 6  trial: chance 60%
-         3% lower  line 8  trial: if yes: award $150,000
-        4% higher  line 7  trial: costs $20,000
-       12% higher  line 9  trial: if no: owe $10,000
-
-    About these figures
-      They're only as good as the estimates. They come from 2,000 futures (seed 1),
-      so the average has a sampling error of $2,460 either way, with 95% confidence.
-
+  key_lines = """
+    On average, going on comes out $19,035 ahead.
+    On average the two are too close to call: they're $1,440 apart, which is
+    The sampling error is $3,423 either way.
+    The two are too close to call, so luck may decide what's listed here.
     """
-  expect_report(case_text, futures: 2000, report: stdout)
+  expect_report(case_text, in_each_version("-n 2000"), "too_close_by_worth.txt", key_lines)
 }
 
 test "an offer's own hardship counts, and so it does in the break-even offer" with scenarios {
@@ -842,71 +579,12 @@ test "an offer's own hardship counts, and so it does in the break-even offer" wi
     costs $4,000
     award $24,000
     """
-  stdout = """
-    Settle or keep going
-      The offer                     $8,000
-      Settling leaves the client  -$26,000  now, for certain
-      Going on leaves the client  -$18,000  on average, in 0.0 months
-      The break-even offer         $18,667
-
-      On average, going on comes out $8,000 ahead.
-      Going on leaves less than settling in 0.0% of futures, and more in 100.0%.
-
-    The risk of a loss
-      Going on leaves the client with a bill to pay in 100.0% of futures.
-      In 100.0% of futures, it's above the $5,000 that the client can afford.
-      The largest bill in any future played is $16,000.
-      Settling leaves a bill of $24,000, which the client can't afford.
-
-    Counting the hardship of an unaffordable bill
-                               Settling  Going on (average)
-      The client keeps      -$26,000.00         -$18,000.00
-      Hardship             -$171,000.00         -$99,000.00
-      Worth to the client  -$197,000.00        -$117,000.00
-
-      On average, going on comes out $80,000 ahead.
-      The break-even offer is $18,667.
-      The sampling error is $0 either way.
-      The comparison doesn't turn between $1 and $10.
-
-    The spread of what the client keeps by going on
-                              Client keeps  An offer to match it
-      Worst future played         -$18,000               $18,667
-      100.0% are at or below      -$18,000               $18,667
-      100.0% are at or below      -$18,000               $18,667
-      The middle future           -$18,000               $18,667
-      100.0% are at or above      -$18,000               $18,667
-      100.0% are at or above      -$18,000               $18,667
-      Best future played          -$18,000               $18,667
-
-      -$18,000 to -$17,999  100.0%  ##############################
-
-    How the case ends
-                   Futures  Average kept  Months
-      After trial   100.0%      -$18,000     0.0
-
-    Where the money goes
-                                           Settling  Going on (average)
-      Recovery                            $8,000.00          $24,000.00
-      Percentage fee                     -$2,000.00          -$6,000.00
-      Costs, with any already advanced  -$30,000.00         -$34,000.00
-      Already paid                       -$2,000.00          -$2,000.00
-      The client keeps                  -$26,000.00         -$18,000.00
-
-    Which estimates could reverse the comparison, counting hardship
-      Any one of these changes would make settling at least as good on average. Odds
-      and rates come first and then amounts, each with the smallest change at the
-      top.
-
-        45% lower  line 9  trial: award $24,000
-      200% higher  line 8  trial: costs $4,000
-
-    About these figures
-      They're only as good as the estimates. They come from 2 futures (seed 1), so
-      the average has a sampling error of $0 either way, with 95% confidence.
-
+  key_lines = """
+    Settling leaves a bill of $24,000, which the client can't afford.
+    Hardship             -$171,000.00         -$99,000.00
+    The break-even offer is $18,667.
     """
-  expect_report(case_text, futures: 2, report: stdout)
+  expect_report(case_text, in_each_version("-n 2"), "offer_with_hardship.txt", key_lines)
 }
 
 test "a lien is refused if it's given twice, or as a range" with scenarios {
@@ -930,57 +608,12 @@ test "a lien is repaid on both sides, and by the offers that match going on" wit
     costs $10,000
     award $120,000
     """
-  expect_report(case_text, 10, """
-    Settle or keep going
-      The offer                   $60,000
-      Settling leaves the client  $25,000  now, for certain
-      Going on leaves the client  $42,000  on average, in 0.0 months
-      The break-even offer        $82,667
-
-      On average, going on comes out $17,000 ahead.
-      Going on leaves less than settling in 0.0% of futures, and more in 100.0%.
-
-    The risk of a loss
-      Going on left the client with no bill to pay in any future played.
-      Settling leaves no bill to pay.
-
-    The spread of what the client keeps by going on
-                              Client keeps  An offer to match it
-      Worst future played          $42,000               $82,667
-      100.0% are at or below       $42,000               $82,667
-      100.0% are at or below       $42,000               $82,667
-      The middle future            $42,000               $82,667
-      100.0% are at or above       $42,000               $82,667
-      100.0% are at or above       $42,000               $82,667
-      Best future played           $42,000               $82,667
-
-      $42,000 to $42,001  100.0%  ##############################
-
-    How the case ends
-                   Futures  Average kept  Months
-      After trial   100.0%       $42,000     0.0
-
-    Where the money goes
-                                           Settling  Going on (average)
-      Recovery                           $60,000.00         $120,000.00
-      Percentage fee                    -$15,000.00         -$48,000.00
-      Costs, with any already advanced        $0.00         -$10,000.00
-      Lien                              -$20,000.00         -$20,000.00
-      The client keeps                   $25,000.00          $42,000.00
-
-    Which estimates could reverse the comparison
-      Any one of these changes would make settling at least as good on average. Odds
-      and rates come first and then amounts, each with the smallest change at the
-      top.
-
-        24% lower  line 7  trial: award $120,000
-      170% higher  line 6  trial: costs $10,000
-
-    About these figures
-      They're only as good as the estimates. They come from 10 futures (seed 1), so
-      the average has a sampling error of $0 either way, with 95% confidence.
-
-    """)
+  key_lines = """
+    The break-even offer        $82,667
+    The middle future            $42,000               $82,667
+    Lien                              -$20,000.00         -$20,000.00
+    """
+  expect_report(case_text, in_each_version("-n 10"), "lien_repaid.txt", key_lines)
 }
 
 test "a lien is paid in the futures that are won, and is no part of a loss" with scenarios {
@@ -1126,72 +759,11 @@ test "the part of a lien that's left unpaid is reported, on both sides" with sce
     chance 60%
     if yes: award $50,000 to $200,000
     """
-  expect_report(case_text, 2000, """
-    Settle or keep going
-      The offer                    $40,000
-      Settling leaves the client        $0  now, for certain
-      Going on leaves the client   $16,689  on average, in 0.0 months
-      The break-even offer        $115,033
-
-      On average, going on comes out $16,689 ahead.
-      Going on leaves less than settling in 0.0% of futures, and more in 45.5%.
-
-    The risk of a loss
-      Going on left the client with no bill to pay in any future played.
-      In 15.5% of futures, a recovery leaves part of the lien unpaid.
-      Settling leaves no bill to pay.
-      Settling leaves $33,333.33 of the lien unpaid, which may still be claimed.
-
-    The spread of what the client keeps by going on
-                             Client keeps  An offer to match it
-      Worst future played              $0                    $0
-      54.6% are at or below            $0                    $0
-      54.6% are at or below            $0                    $0
-      The middle future                $0                    $0
-      25.1% are at or above       $32,070              $138,105
-      10.1% are at or above       $56,511              $174,767
-      Best future played          $73,232              $199,848
-
-            $0 to $5,000  57.6%  ############################## <- settling
-       $5,000 to $10,000   2.4%  ##
-      $10,000 to $15,000   3.5%  ##
-      $15,000 to $20,000   3.3%  ##
-      $20,000 to $25,000   3.7%  ##
-      $25,000 to $30,000   3.2%  ##
-      $30,000 to $35,000   2.7%  ##
-      $35,000 to $40,000   3.2%  ##
-      $40,000 to $45,000   2.7%  ##
-      $45,000 to $50,000   3.2%  ##
-      $50,000 to $55,000   3.4%  ##
-      $55,000 to $60,000   3.1%  ##
-      $60,000 to $65,000   3.0%  ##
-      $65,000 to $70,000   2.9%  ##
-      $70,000 to $75,000   2.3%  ##
-
-    How the case ends
-                   Futures  Average kept  Months
-      After trial   100.0%       $16,689     0.0
-
-    Where the money goes
-                           Settling  Going on (average)
-      Recovery           $40,000.00          $76,805.95
-      Percentage fee    -$13,333.33         -$25,601.98
-      Lien              -$26,666.67         -$34,515.42
-      The client keeps        $0.00          $16,688.55
-
-    Which estimates could reverse the comparison
-      Any one of these changes would make settling at least as good on average. Odds
-      and rates come first and then amounts, each with the smallest change at the
-      top.
-
-      down to 0%  line 5  trial: chance 60%
-       55% lower  line 6  trial: if yes: award $50,000 to $200,000
-
-    About these figures
-      They're only as good as the estimates. They come from 2,000 futures (seed 1),
-      so the average has a sampling error of $1,016 either way, with 95% confidence.
-
-    """)
+  key_lines = """
+    In 15.5% of futures, a recovery leaves part of the lien unpaid.
+    Settling leaves $33,333.33 of the lien unpaid, which may still be claimed.
+    """
+  expect_report(case_text, in_each_version("-n 2000"), "lien_unpaid.txt", key_lines)
 }
 
 test "a lien may be left a cent short by going on, and be just repaid by the offer" with scenarios {
@@ -1203,62 +775,12 @@ test "a lien may be left a cent short by going on, and be just repaid by the off
     costs $5,000
     award $79,999.98
     """
-  expect_report(case_text, 2, """
-    Settle or keep going
-      The offer                   $80,000
-      Settling leaves the client       $0  now, for certain
-      Going on leaves the client  -$5,000  on average, in 0.0 months
-      The break-even offer             $0
-
-      On average, settling comes out $5,000 ahead.
-      Going on leaves less than settling in 100.0% of futures, and more in 0.0%.
-
-    The risk of a loss
-      Going on leaves the client with a bill to pay in 100.0% of futures.
-      The largest bill in any future played is $5,000.
-      In 100.0% of futures, a recovery leaves part of the lien unpaid.
-      Settling leaves no bill to pay.
-
-    The spread of what the client keeps by going on
-                              Client keeps  An offer to match it
-      Worst future played          -$5,000                    $0
-      100.0% are at or below       -$5,000                    $0
-      100.0% are at or below       -$5,000                    $0
-      The middle future            -$5,000                    $0
-      100.0% are at or above       -$5,000                    $0
-      100.0% are at or above       -$5,000                    $0
-      Best future played           -$5,000                    $0
-
-      -$5,000 to -$4,999  100.0%  ##############################
-
-    How the case ends
-                   Futures  Average kept  Months
-      After trial   100.0%       -$5,000     0.0
-
-    Where the money goes
-                                           Settling  Going on (average)
-      Recovery                           $80,000.00          $79,999.98
-      Percentage fee                    -$20,000.00         -$19,999.99
-      Costs, with any already advanced        $0.00          -$5,000.00
-      Lien                              -$60,000.00         -$59,999.99
-      The client keeps                        $0.00          -$5,000.00
-
-    Which estimates could reverse the comparison
-      Any one of these changes would make going on better on average. Odds and rates
-      come first and then amounts, each with the smallest change at the top.
-
-      9% higher  line 6  trial: award $79,999.98
-
-      These don't reverse it alone, with a rate anywhere from 0% to 100%, or an
-      amount from nothing to 3 times as much:
-
-      line 5  trial: costs $5,000
-
-    About these figures
-      They're only as good as the estimates. They come from 2 futures (seed 1), so
-      the average has a sampling error of $0 either way, with 95% confidence.
-
-    """)
+  key_lines = """
+    In 100.0% of futures, a recovery leaves part of the lien unpaid.
+    Settling leaves no bill to pay.
+    Lien                              -$60,000.00         -$59,999.99
+    """
+  expect_report(case_text, in_each_version("-n 2"), "lien_a_cent_short.txt", key_lines)
 }
 
 const nothing_to_cut =
@@ -1311,56 +833,10 @@ test "a short delay isn't listed as reversing it at a change that's too small to
     months 1
     award $100,000
     """
-  stdout = """
-    Settle or keep going
-      The offer                   $99,140
-      Settling leaves the client  $99,140  now, for certain
-      Going on leaves the client  $99,060  on average, in 1.0 months
-      The break-even offer        $99,060
-
-      On average, settling comes out $80 ahead.
-      Going on leaves less than settling in 100.0% of futures, and more in 0.0%.
-
-    The risk of a loss
-      Going on left the client with no bill to pay in any future played.
-      Settling leaves no bill to pay.
-
-    The spread of what the client keeps by going on
-                              Client keeps  An offer to match it
-      Worst future played          $99,060               $99,060
-      100.0% are at or below       $99,060               $99,060
-      100.0% are at or below       $99,060               $99,060
-      The middle future            $99,060               $99,060
-      100.0% are at or above       $99,060               $99,060
-      100.0% are at or above       $99,060               $99,060
-      Best future played           $99,060               $99,060
-
-      $99,060 to $99,061  100.0%  ##############################
-
-    How the case ends
-                   Futures  Average kept  Months
-      After trial   100.0%       $99,060     1.0
-
-    Where the money goes
-                          Settling  Going on (average)
-      Recovery          $99,140.00         $100,000.00
-      Cost of waiting        $0.00            -$940.00
-      The client keeps  $99,140.00          $99,060.00
-
-    Which estimates could reverse the comparison
-      Any one of these changes would make going on better on average. Odds and rates
-      come first and then amounts, each with the smallest change at the top.
-
-      down to 10%  line 3  waiting costs 12% a year
-        1% higher  line 6  trial: award $100,000
-        10% lower  line 5  trial: months 1
-
-    About these figures
-      They're only as good as the estimates. They come from 1,000,000 futures (seed
-      1), so the average has a sampling error of $0 either way, with 95% confidence.
-
+  key_lines = """
+    10% lower  line 5  trial: months 1
     """
-  expect output_of(case_text, "") == stdout
+  expect_report(case_text, "", "short_delay.txt", key_lines)
 }
 
 test "nor is a range of months, each of whose numbers is rounded" with scenarios {
@@ -1372,66 +848,10 @@ test "nor is a range of months, each of whose numbers is rounded" with scenarios
     months 0.5 to 3, likely 1
     award $100,000
     """
-  expect_report(case_text, 2000, """
-    Settle or keep going
-      The offer                   $98,700
-      Settling leaves the client  $98,700  now, for certain
-      Going on leaves the client  $98,579  on average, in 1.5 months
-      The break-even offer        $98,579
-
-      On average, settling comes out $121 ahead.
-      Going on leaves less than settling in 55.0% of futures, and more in 45.1%.
-
-    The risk of a loss
-      Going on left the client with no bill to pay in any future played.
-      Settling leaves no bill to pay.
-
-    The spread of what the client keeps by going on
-                             Client keeps  An offer to match it
-      Worst future played         $97,207               $97,207
-      11.8% are at or below       $97,851               $97,852
-      27.0% are at or below       $98,222               $98,222
-      The middle future           $98,687               $98,687
-      30.4% are at or above       $98,967               $98,967
-      14.4% are at or above       $99,154               $99,154
-      Best future played          $99,529               $99,529
-
-      $97,200 to $97,400   1.2%  ###
-      $97,400 to $97,600   2.8%  #####
-      $97,600 to $97,800   5.2%  ##########
-      $97,800 to $98,000   5.7%  ###########
-      $98,000 to $98,200   7.8%  ##############
-      $98,200 to $98,400   9.8%  ##################
-      $98,400 to $98,600  17.0%  ##############################
-      $98,600 to $98,800  12.4%  ###################### <- settling
-      $98,800 to $99,000  15.9%  #############################
-      $99,000 to $99,200  13.4%  ########################
-      $99,200 to $99,400   7.6%  ##############
-      $99,400 to $99,600   1.3%  ###
-
-    How the case ends
-                   Futures  Average kept  Months
-      After trial   100.0%       $98,579     1.5
-
-    Where the money goes
-                          Settling  Going on (average)
-      Recovery          $98,700.00         $100,000.00
-      Cost of waiting        $0.00          -$1,421.38
-      The client keeps  $98,700.00          $98,578.62
-
-    Which estimates could reverse the comparison
-      Any one of these changes would make going on better on average. Odds and rates
-      come first and then amounts, each with the smallest change at the top.
-
-      down to 10%  line 3  waiting costs 12% a year
-        1% higher  line 6  trial: award $100,000
-        10% lower  line 5  trial: months 0.5 to 3, likely 1
-
-    About these figures
-      They're only as good as the estimates. They come from 2,000 futures (seed 1),
-      so the average has a sampling error of $22 either way, with 95% confidence.
-
-    """)
+  key_lines = """
+    10% lower  line 5  trial: months 0.5 to 3, likely 1
+    """
+  expect_report(case_text, in_each_version("-n 2000"), "range_of_months.txt", key_lines)
 }
 
 // Each defense is decided on a motion of its own.

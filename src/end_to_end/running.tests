@@ -29,15 +29,14 @@ pub fn expect_refused(case_text: Str, mistake: Str) {
     == CommandResult { exit_code: 1, stderr: "settle: -:{mistake}\n" }
 }
 
-// `options` follow the case's name. This checks the usual version and the plain one.
-fn expect_output(case_text: Str, options: Str, output: Str) {
-  expect output_of(case_text, "{options}{each("", " --plain")}") == output
-}
+// Runs the test once with these options, and again with --plain as well.
+pub fn in_each_version(options: Str) -> Text { "{options}{each("", " --plain")}" }
 
 // `rows` has the offer's and then each future's. `extra_columns` come after the usual ones.
 pub fn expect_csv(case_text: Str, rows: [Text], extra_columns: [Text] = []) {
   header = (usual_columns + extra_columns).join(",")
-  expect_output(case_text, "--csv -n {rows.size - 1}", "{header}\n{rows.join("\n")}\n")
+  expect output_of(case_text, in_each_version("--csv -n {rows.size - 1}"))
+    == "{header}\n{rows.join("\n")}\n"
 }
 
 // The rows of a case whose futures all come out the same. `offer` starts at the recovery, and
@@ -46,6 +45,16 @@ pub fn sure_rows(offer: Str, future: Str) -> List<Text> {
   ["offer,Settled,0.0,{offer}", "1,{future}", "2,{future}"]
 }
 
-pub fn expect_report(case_text: Str, futures: Int, report: Str) {
-  expect_output(case_text, "-n {futures}", report)
+const saved_reports = embed "reports/"
+
+// The report has to have each of `key_lines`, which are those that the test is about. Then all of
+// it has to match the file in reports/ that's named by `saved_as`.
+pub fn expect_report(case_text: Str, options: Str, saved_as: Str, key_lines: Str) {
+  report = output_of(case_text, options)
+  lines = report.lines().map(line => line.trim())
+  for line in key_lines.lines() { expect lines.has(line.trim()) }
+
+  (_, saved) = saved_reports.first_where(((name, _)) => name == saved_as)
+    else panic("reports/ has no {saved_as}")
+  expect report == saved.utf8_lossy()
 }
