@@ -3,8 +3,7 @@ import server/scenarios { CommandResult, run_command, start_command }
 import ./end_to_end/running {
   expect_csv, expect_refused, expect_report, in_each_version, output_of, sure_rows,
 }
-
-const example: [u8] = embed "../examples/rivera.case"
+import ./samples { rivera_text }
 
 const sure_thing = """
   case Roe v. Doe
@@ -62,10 +61,10 @@ test "--csv lists the offer's statement, and then each future's" with scenarios 
 
 test "the plain version prints the same report, and another seed doesn't" with scenarios {
   with_tool(() => {
-    fast = run_command("- -n 100", input: example)
+    fast = run_command("- -n 100", input: rivera_text())
     expect fast.exit_code == 0
-    expect run_command("- -n 100 --plain", input: example) == fast
-    expect run_command("- -n 100 --seed 2", input: example).stdout.lines()[..8]
+    expect run_command("- -n 100 --plain", input: rivera_text()) == fast
+    expect run_command("- -n 100 --seed 2", input: rivera_text()).stdout.lines()[..8]
       != fast.stdout.lines()[..8]
   })
 }
@@ -96,7 +95,7 @@ test "a reader that goes away ends the tool with 141" with scenarios {
 
 // Changes one byte of the example, or cuts it off there.
 test "a damaged case is reported or refused, and never panics" (position: u16, new_byte: u8?) {
-  var input = copy example
+  var input = rivera_text().into_bytes()
   index = Int(position) % input.size
   if new_byte is some(byte) { input[index] = byte } else { input.truncate(index) }
   case = casefile.read(input.utf8_lossy()) catch _ { return }
@@ -910,7 +909,7 @@ test "no seed makes the appeal go by the size of the award" with scenarios {
 
 // Settling leaves $50,967. With this few futures, the sampling error is about $1,100.
 test "no seed reverses the verdict on the example" with scenarios {
-  expect 54_000 <= going_on_at(example, each(70_629_915, 165_196_932), 25_000) <= 58_000
+  expect 54_000 <= going_on_at(rivera_text(), each(70_629_915, 165_196_932), 25_000) <= 58_000
 }
 
 // Each of its six uncertain lines shows in the CSV by itself.

@@ -1,7 +1,7 @@
 import ./casefile
 import ./generated { any_case, any_case_text, with_hardship, with_lien }
 import ./plain
-import ./trials { Trials }
+import ./samples { keeps_of, statements_of }
 
 // The report with each run of spaces and line breaks as one space.
 fn words_of(case_text: Str, futures: Int = 100) -> Text {
@@ -61,9 +61,8 @@ test "the spread and the endings" {
 
 // Reads each share in the spread as a client would, and counts the futures that it speaks of.
 fn expect_true_shares(case: Case, sampling: Sampling) {
-  var keeps = List<Int>(), page = Page {}
-  Trials(case, sampling).each(0, sampling.futures, (_, _, statement) => keeps.push(statement.keeps))
-  summary = Summary(case, sampling)
+  (keeps, summary) = (keeps_of(case, sampling), Summary(case, sampling))
+  var page = Page {}
   page.spread(case, summary)
   for (at, usual, usual_share, side) in [
     (1, "1 in 10", "10.0%", "below"),
@@ -222,13 +221,11 @@ test "worth and its break-even offer count the lien" {
 
 // Reads the section on risk as a client would, and checks it against each closing statement.
 fn expect_unpaid_lien_is_told(case: Case, sampling: Sampling) {
-  var short = 0, page = Page {}
   owed = case.terms.lien else 0
-  Trials(case, Sampling { ..sampling, engine: :plain })
-    .each(0, sampling.futures, (_, _, statement) => {
-      if statement.recovery > 0 and statement.lien != owed { short += 1 }
-    })
+  short = statements_of(case, Sampling { ..sampling, engine: :plain })
+    .count(statement => statement.recovery > 0 and statement.lien != owed)
 
+  var page = Page {}
   page.risk(case, Summary(case, sampling))
   words = page.text.words().list().join(" ")
   (share, unpaid) = (frequency(short, sampling.futures), owed - offer_statement(case).lien)

@@ -2,6 +2,7 @@ import sim
 import ./casefile
 import ./generated { any_case, any_hard_case, with_hardship, with_lien, with_spares }
 import ./ledger
+import ./samples { rivera_text }
 import ./summary { Summary }
 import ./tipping { estimates }
 import ./trials { average_worth, offer_worth }
@@ -117,10 +118,8 @@ test "they are with spare dice" (size: u8, seed: u32, futures: u8) {
   expect_plain_points_that_reverse(with_spares(any_case(size % 3)), seed, futures)
 }
 
-const example: [u8] = embed "../examples/rivera.case"
-
 test "the survey settles an everyday case without playing it again" {
-  case = casefile.read(example.utf8() else panic("the example is text"))
+  case = casefile.read(rivera_text())
   sampling = Sampling { futures: 10_000 }
   (all, standing) = (estimates(case), standing_of(case, sampling))
   var reversed = 0

@@ -1,11 +1,9 @@
 import ./generated { any_case }
-import ./trials { Sampling, Trials }
+import ./samples { keeps_of }
+import ./trials { Sampling }
 
 test "every future is counted in the one band that holds it" (size: u8) {
-  case = any_case(size)
-  var keeps = List<Int>()
-  Trials(case, Sampling { futures: 128 })
-    .each(0, 128, (_, _, statement) => keeps.push(statement.keeps))
+  keeps = keeps_of(any_case(size), Sampling { futures: 128 })
   found = bands(Sorted(keeps)) else panic("a sorted list knows every answer")
   expect found.size <= most_bands + 2
   expect found.sum(band => band.futures) == 128

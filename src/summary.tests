@@ -1,5 +1,6 @@
 import ./casefile
 import ./generated { any_case, with_lien }
+import ./samples { keeps_of, statements_of }
 
 const coin_toss = """
   offer $1
@@ -50,16 +51,14 @@ test "a loss is unaffordable only above the limit, and spent money isn't part of
 test "batches add up to what one future at a time gives" {
   case = casefile.read(coin_toss.replace("costs $100", "costs $50 to $150"))
   sampling = Sampling { futures: batch_size + 65 }
-  var tally = Tally(case), keeps = List<Int>()
-  Trials(case, Sampling { ..sampling, engine: :plain })
-    .each(0, sampling.futures, (_, future, statement) => {
-      tally.add(case, future, statement)
-      keeps.push(statement.keeps)
-    })
+  plainly = Sampling { ..sampling, engine: :plain }
+  var tally = Tally(case)
+  Trials(case, plainly)
+    .each(0, sampling.futures, (_, future, statement) => tally.add(case, future, statement))
 
   summary = Summary(case, sampling)
   expect summary.tally == tally
-  expect sorted_keeps(case, sampling).keeps == keeps.sorted()
+  expect sorted_keeps(case, sampling).keeps == keeps_of(case, plainly).sorted()
   expect summary.average.keeps == trials.average_worth(case, sampling)
 }
 
@@ -86,8 +85,7 @@ test "a sifted summary is the plain one, or none" (size: u8, seed: u32, more: u8
 
 test "so it is with a lien, whose line is the average of what's paid on it" (size: u8, seed: u32) {
   (case, sampling) = (with_lien(any_case(size)), Sampling { futures: 150, seed, engine: :plain })
-  var paid = 0
-  Trials(case, sampling).each(0, 150, (_, _, statement) => { paid += statement.lien })
+  paid = statements_of(case, sampling).sum(statement => statement.lien)
   summary = Summary(case, sampling)
   expect (summary.average.deductions[Int(Deduction.lien)] * 150 - paid).abs() < 150
 

@@ -1,9 +1,10 @@
 import sim
 import ./casefile
 import ./generated { any_case, any_hard_case }
+import ./samples { keeps_of, rivera_text }
 import ./tipping { estimates, lead_at, moved }
 import ./trends
-import ./trials { Sampling, Trials, average_worth, offer_worth }
+import ./trials { Sampling, average_worth, offer_worth }
 
 // Returns the widest of the bounds.
 fn expect_bounds_hold(case: Case, sampling: Sampling, choose: fn(Int) -> List<Int>) -> Int {
@@ -74,10 +75,7 @@ test "it is near the bends, at any size, and after long waits" (seed: u32) {
 
 // What the client keeps in each of the first row's futures.
 fn row_keeps(case: Case, seed: u32) -> List<Int> {
-  var keeps = List<Int>()
-  Trials(case, Sampling { futures: width, seed })
-    .each(0, width, (_, _, statement) => keeps.push(statement.keeps))
-  keeps
+  keeps_of(case, Sampling { futures: width, seed })
 }
 
 // With one row, each place has a sum and a doubt of its own, so no future can borrow another's
@@ -153,10 +151,8 @@ test "so it is where many roundings all go one way" {
   expect_each_future_within_its_doubt(case, 1, top => top)
 }
 
-const example: [u8] = embed "../examples/rivera.case"
-
 test "the bounds are a few dollars apart on an everyday case, under each agreement" {
-  text = (example.utf8() else panic("the example is text"))
+  text = rivera_text()
     .replace("fall on the client", "fall on the {each("client", "lawyer")}")
     .replace("offer $85,000", "offer $85,000\nfee is taken {each("before", "after")} costs")
   widest = expect_bounds_hold(casefile.read(text), Sampling { futures: 600 }, top => [

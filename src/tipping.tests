@@ -3,6 +3,7 @@ import ./exact
 import ./figures { exact_dollars, months }
 import ./generated { any_case }
 import ./ledger
+import ./samples { rivera_text }
 
 fn lead_of(case: Case, sampling: Sampling) -> Int {
   average_worth(case, sampling) - offer_worth(case)
@@ -71,10 +72,8 @@ test "an amount tips where a scan of every percent says" (size: u8, which: u8) {
   expect tipping_point(close, sampling, estimate, lead) == scanned
 }
 
-const example: [u8] = embed "../examples/rivera.case"
-
 test "writing a reported rate into the case file reverses it, and one point less far doesn't" {
-  text = example.utf8() else panic("the example is text")
+  text = rivera_text()
   (case, sampling) = (casefile.read(text), Sampling { futures: 1000 })
   lead = lead_of(case, sampling)
   var checked = 0

@@ -1,6 +1,7 @@
 import ./casefile
 import ./generated { any_case, with_hardship }
 import ./ledger { Terms }
+import ./samples { statements_of }
 
 test "a linked case comes out as its decision tree does by hand" {
   case = casefile.read("""
@@ -42,9 +43,8 @@ test "both engines give the same average" (size: u8, seed: u32) {
 test "the average worth is that of the futures, one by one" (size: u8, seed: u32) {
   (case, sampling) = (with_hardship(any_case(size)), Sampling { futures: 37, seed })
   (affordable, count) = (case.affordable_loss else 0, case.unaffordable_dollar else 0)
-  var total = 0
-  Trials(case, sampling).each(0, 37, (_, _, statement) => {
-    total += statement.keeps - max(statement.left_to_pay - affordable, 0) * (count - 100) / 100
+  total = statements_of(case, sampling).sum(statement => {
+    statement.keeps - max(statement.left_to_pay - affordable, 0) * (count - 100) / 100
   })
 
   expect average_worth(case, sampling) == average(total, 37)

@@ -1,7 +1,7 @@
 import ./casefile
 import ./generated { any_case, with_hardship }
 import ./hardship { Hardship }
-import ./ledger
+import ./samples { statements_of }
 import ./summary { Summary }
 
 test "the sampling error is that of the worth" {
@@ -77,8 +77,7 @@ test "the turning point is where a scan of every count says" (seed: u32, offer: 
       if yes: award $0 to $9,000
     """)
   sampling = Sampling { futures: 3, seed }
-  var statements = List<ledger.Statement>()
-  Trials(case, sampling).each(0, 3, (_, _, statement) => statements.push(statement))
+  statements = statements_of(case, sampling)
   wins = List.filled_by(901, above => {
     hardship = Hardship { affordable: 200_00, count: 1_00 + above }
     total = statements.sum(statement => statement.worth(hardship))

@@ -1,0 +1,20 @@
+// A case and ways to play one, which the tests of several modules share.
+import ./lawsuit { Case }
+import ./ledger { Statement }
+import ./trials { Sampling, Trials }
+
+const rivera_bytes: [u8] = embed "../examples/rivera.case"
+
+pub fn rivera_text() -> Text { rivera_bytes.utf8() else panic("the example is text") }
+
+// The closing statement of each future, in order.
+pub fn statements_of(case: Case, sampling: Sampling) -> List<Statement> {
+  var statements = List<Statement>()
+  Trials(case, sampling).each(0, sampling.futures, (_, _, statement) => statements.push(statement))
+  statements
+}
+
+// What the client keeps in each future, in order.
+pub fn keeps_of(case: Case, sampling: Sampling) -> List<Int> {
+  statements_of(case, sampling).map(statement => statement.keeps)
+}
