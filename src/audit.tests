@@ -14,7 +14,7 @@ test "the lanes write the plain version's rows" (size: u8, seed: u32, first: u16
   expect_same_rows(any_case(size), seed, first, Int(count) % 50)
 }
 
-test "they do so for every length of number, and wherever a minus sign starts the quotes" {
+test "the lanes write the plain rows for every length of number, and quote from a minus sign on" {
   nines = 10.pow(each(1..13)) - 1
   case = casefile.read("""
     offer $1

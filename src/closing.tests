@@ -27,11 +27,11 @@ fn expect_same_statement(terms: Terms, outcome: Outcome) {
   }
 }
 
-test "it closes the books as the ledger does" (terms: Terms, outcome: Outcome) {
+test "a lane closes the books as the ledger does" (terms: Terms, outcome: Outcome) {
   expect_same_statement(terms, outcome)
 }
 
-test "it does so when the client comes out ahead" (terms: Terms, outcome: Outcome) {
+test "a lane matches the ledger when the client comes out ahead" (terms: Terms, outcome: Outcome) {
   expect_same_statement(
     Terms { ..terms, already_advanced: Sim.below(outcome.recovery + 1) },
     Outcome {
@@ -43,7 +43,7 @@ test "it does so when the client comes out ahead" (terms: Terms, outcome: Outcom
   )
 }
 
-test "it does so when the recovery may or may not cover a lien" (terms: Terms, outcome: Outcome) {
+test "a lane matches the ledger whether or not a lien is covered" (terms: Terms, outcome: Outcome) {
   part = outcome.recovery / 4 + 1
   expect_same_statement(
     Terms { ..terms, already_advanced: Sim.below(part), lien: Sim.below(outcome.recovery + 1) },

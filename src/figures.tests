@@ -49,7 +49,7 @@ test "hours become a fee, and months tenths" {
   expect read_months("1.5") == 15
 }
 
-test "ranges" {
+test "a range is one amount, or two and perhaps a likely one" {
   expect read_range("$5", read_dollars) == Range.exactly(500)
   expect read_range("$5 to $9", read_dollars) == Range { low: 500, likely: none, high: 900 }
   expect read_range(each("$5 to $9, likely $6", "$5 to $9 likely $6"), read_dollars)

@@ -63,7 +63,7 @@ test "the count runs from $1 to $10, above or below what's affordable" {
   expect read_text("offer $5\nfee 0%\n{terms}").case.hardship().count == count
 }
 
-test "any other count is refused on its line" {
+test "a count that isn't dollars from $1 to $10 is refused on its line" {
   written = each("$0", "$0.99", "$10.01", "$1,000,000", "$2.505", "3", "-$3", "")
   expect read_text("offer $5\n{counts_as} {written}\nfee 0%\ncan afford to lose $0") fails Problem {
     line: some(2),
@@ -71,7 +71,7 @@ test "any other count is refused on its line" {
   }
 }
 
-test "so is a second count, and one with nothing affordable to go by" {
+test "a count is refused if it's the second, or has nothing affordable to go by" {
   expect read_text(
     "offer $5\nfee 0%\ncan afford to lose $0\n{counts_as} $3\n{counts_as} $3"
   ) fails Problem { line: some(5), .. }

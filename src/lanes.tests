@@ -19,7 +19,7 @@ test "the lanes match the plain version" (size: u8, seed: u32, first: u16, count
   expect in_lanes(case, seed, first, 64 + count) == plainly(case, seed, first, 64 + count)
 }
 
-test "they match for any number of futures, and at the largest amounts" {
+test "the lanes match the plain version for any number of futures, and at the largest amounts" {
   case = casefile.read("""
     offer $1
     fee 0%
@@ -36,7 +36,7 @@ test "they match for any number of futures, and at the largest amounts" {
   expect in_lanes(case, 1, 0, count) == plainly(case, 1, 0, count)
 }
 
-test "they match where a pick falls on half a cent, and where an F32 would lose cents" {
+test "the lanes match the plain version at half a cent, and where an F32 would lose cents" {
   (one, other) = each(
     ("$0 to $83,886.07", "$83,886.06 to $83,886.07"),
     ("$0 to $83,886.08", "$83,886.08"),

@@ -30,7 +30,7 @@ test "a loss is reported on either side" {
   expect words.contains("Settling leaves a bill of $20, which the client can't afford.")
 }
 
-test "the spread and the endings" {
+test "the spread and the endings show how many futures were lost and won" {
   text = """
     offer $500
     fee 50%
@@ -167,7 +167,7 @@ fn without(report: Str, first: Str, next: Str) -> Text {
   before + (rest.cut_text(next).1 else panic("no {next} in:\n{report}"))
 }
 
-test "every other section is just as it is without the line" (size: u8, seed: u32) {
+test "counting hardship changes no section but its own and the reversals" (size: u8, seed: u32) {
   (case, sampling) = (with_hardship(any_case(size % 3)), Sampling { futures: 5, seed })
   [by_worth, in_money] = [case, Case { ..case, unaffordable_dollar: none }].map(version => {
     without(write(version, sampling), "Which estimates could", "About these figures")
@@ -246,7 +246,7 @@ test "no recovery leaves a lien unpaid without the report saying so" (size: u8, 
 }
 
 // This is enough futures for the lanes to count them.
-test "nor does one that's nothing, a cent, or within a cent of covering it" {
+test "an unpaid lien is reported rightly if a recovery is nothing, a cent, or a cent short" {
   case = casefile.read("""
     offer {each("$0", "$0.01", "$99.98", "$100")}
     fee {each("25%", "100%")}

@@ -36,20 +36,29 @@ test "the lead is within the bounds that need no playing" (size: u8, seed: u32) 
   expect_lead_within_first_bounds(any_case(size), seed)
 }
 
-test "so is the lead by worth" (size: u8, seed: u32, is_hard: Bool) {
+test "the lead by worth is within the bounds that need no playing" (
+  size: u8,
+  seed: u32,
+  is_hard: Bool,
+) {
   expect_lead_within_first_bounds(
     with_hardship(if is_hard { any_hard_case() } else { any_case(size % 4) }),
     seed,
   )
 }
 
-test "so is the lead with a lien" (size: u8, seed: u32, is_hard: Bool, by_worth: Bool) {
+test "the lead with a lien is within the bounds that need no playing" (
+  size: u8,
+  seed: u32,
+  is_hard: Bool,
+  by_worth: Bool,
+) {
   case = with_lien(if is_hard { any_hard_case() } else { any_case(size % 4) })
   expect_lead_within_first_bounds(if by_worth { with_hardship(case) } else { case }, seed)
 }
 
 // Without these costs, the advance would save the client $2,000 of the fee.
-test "so it is where costs take more than themselves, since the lien isn't covered" {
+test "the lead is within its bounds where an uncovered lien makes costs take more than themselves" {
   case = casefile.read("""
     offer $1
     fee 50%
@@ -75,7 +84,7 @@ test "every hint holds" (size: u8, seed: u32, futures: u8, is_hard: Bool) {
   }
 }
 
-test "the points are those of the plain search" (size: u8, seed: u32, futures: u8) {
+test "the tipping points are those of the plain search" (size: u8, seed: u32, futures: u8) {
   sampling = Sampling { futures: 2 + Int(futures) % 15, seed }
   case = close_call(any_case(size % 4), sampling)
   (all, standing) = (estimates(case), standing_of(case, sampling))
@@ -84,7 +93,7 @@ test "the points are those of the plain search" (size: u8, seed: u32, futures: u
 }
 
 // A first look at so few futures misleads the survey often.
-test "they are after several rounds, whatever the survey guessed" (size: u8, seed: u32) {
+test "the tipping points are the plain ones even if the survey is misled" (size: u8, seed: u32) {
   sampling = Sampling { futures: 60, seed }
   case = close_call(any_case(size % 2), sampling)
   (all, standing) = (estimates(case), standing_of(case, sampling))
@@ -105,16 +114,25 @@ fn expect_plain_points_that_reverse(take far: Case, seed: u32, futures: u8) {
   }
 }
 
-test "they are by worth too, and each reverses that comparison" (size: u8, seed: u32, futures: u8) {
+test "the tipping points by worth are the plain ones, and each reverses that comparison" (
+  size: u8,
+  seed: u32,
+  futures: u8,
+) {
   expect_plain_points_that_reverse(with_hardship(any_case(size % 3)), seed, futures)
 }
 
-test "they are with a lien" (size: u8, seed: u32, futures: u8, by_worth: Bool) {
+test "the tipping points with a lien are the plain ones" (
+  size: u8,
+  seed: u32,
+  futures: u8,
+  by_worth: Bool,
+) {
   case = with_lien(any_case(size % 3))
   expect_plain_points_that_reverse(if by_worth { with_hardship(case) } else { case }, seed, futures)
 }
 
-test "they are with spare dice" (size: u8, seed: u32, futures: u8) {
+test "the tipping points with spare dice are the plain ones" (size: u8, seed: u32, futures: u8) {
   expect_plain_points_that_reverse(with_spares(any_case(size % 3)), seed, futures)
 }
 

@@ -83,7 +83,7 @@ test "a sifted summary is the plain one, or none" (size: u8, seed: u32, more: u8
   }
 }
 
-test "so it is with a lien, whose line is the average of what's paid on it" (size: u8, seed: u32) {
+test "a lien's line is the average of what's paid on it, sifted or not" (size: u8, seed: u32) {
   (case, sampling) = (with_lien(any_case(size)), Sampling { futures: 150, seed, engine: :plain })
   paid = statements_of(case, sampling).sum(statement => statement.lien)
   summary = Summary(case, sampling)

@@ -56,7 +56,7 @@ fn expect_bounds_hold(case: Case, sampling: Sampling, choose: fn(Int) -> List<In
 }
 
 // With so few futures, their errors can't cancel out.
-test "the exact lead is within the bounds" (size: u8, seed: u32, futures: u8) {
+test "the exact lead is within the survey's bounds" (size: u8, seed: u32, futures: u8) {
   sampling = Sampling { futures: 2 + Int(futures) % 3, seed }
   _ = expect_bounds_hold(any_case(size), sampling, top => [
     Sim.below(top + 1),
@@ -64,7 +64,7 @@ test "the exact lead is within the bounds" (size: u8, seed: u32, futures: u8) {
   ])
 }
 
-test "it is near the bends, at any size, and after long waits" (seed: u32) {
+test "the survey's bounds hold near the bends, at any size, and after long waits" (seed: u32) {
   for _ in 0..6 {
     _ = expect_bounds_hold(any_hard_case(), Sampling { futures: 2, seed }, top => [
       sim.one_of([Sim.below(top + 1), 99, top / 3 + 1]),
@@ -125,7 +125,7 @@ test "each future's move is within its own doubt" (size: u8, seed: u32) {
 }
 
 // An F32 holds these to within a few dollars, so it can't tell which side of the bend it's on.
-test "so it is where a small line decides whether a large award covers its costs" {
+test "a move is within its doubt where a small line decides if a large award covers its costs" {
   case = casefile.read("""
     offer $1
     fee 0%
@@ -143,7 +143,7 @@ test "so it is where a small line decides whether a large award covers its costs
 }
 
 // Each of the small costs is lost in the F32 that holds the large one.
-test "so it is where many roundings all go one way" {
+test "a move is within its doubt where many roundings all go one way" {
   case = casefile.read(
     "offer $1\nfee 0%\nstage a\nchance 50%\nif yes: costs $687,194,767.36\n"
       + "if yes: costs $40\n".repeat(40)

@@ -78,7 +78,7 @@ test "money that the client has spent never moves the comparison" (size: u8, see
   expect_spent_money_moves_nothing(any_case(size), seed)
 }
 
-test "nor does it move the one by worth" (size: u8, seed: u32) {
+test "money that the client has spent never moves the comparison by worth" (size: u8, seed: u32) {
   expect_spent_money_moves_nothing(with_hardship(any_case(size)), seed)
 }
 

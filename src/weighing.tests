@@ -19,7 +19,7 @@ test "the sampling error is that of the worth" {
   expect 10_77 <= Weighing(case, Sampling { futures: 10_000 }).sampling_error <= 10_79
 }
 
-test "at $1 it's the comparison in money" (size: u8, seed: u32) {
+test "at a count of $1, the comparison by worth is the one in money" (size: u8, seed: u32) {
   case = Case { ..any_case(size), unaffordable_dollar: 1_00 }
   sampling = Sampling { futures: 30, seed }
   (weighing, summary) = (Weighing(case, sampling), Summary(case, sampling))

@@ -123,7 +123,7 @@ test "a gap that's clear in money can be too close to call by worth" with scenar
   expect_report(case_text, in_each_version("-n 2000"), "too_close_by_worth.txt", key_lines)
 }
 
-test "an offer's own hardship counts, and so it does in the break-even offer" with scenarios {
+test "an offer's own hardship counts in its worth and in the break-even offer" with scenarios {
   case_text = """
     offer $8,000
     fee 25%

@@ -158,7 +158,7 @@ test "a policy limit isn't silently ignored because it's above the award" with s
   )
 }
 
-test "nor is shared fault, in a stage above the damages" with scenarios {
+test "shared fault isn't silently ignored because it's above the damages" with scenarios {
   case_text = """
     offer $150,000
     fee 0%

@@ -90,7 +90,7 @@ test "an advance that lowers the fee doesn't raise the cost of waiting" with sce
   expect_csv(case_text, rows)
 }
 
-test "a short delay isn't listed as reversing it at a change that's too small to" with scenarios {
+test "a short delay isn't listed at a change too small to reverse the comparison" with scenarios {
   case_text = """
     offer $99,140
     fee 0%
@@ -105,7 +105,7 @@ test "a short delay isn't listed as reversing it at a change that's too small to
   expect_report(case_text, "", "short_delay.txt", key_lines)
 }
 
-test "nor is a range of months, each of whose numbers is rounded" with scenarios {
+test "a range of months isn't listed at a change too small to reverse it" with scenarios {
   case_text = """
     offer $98,700
     fee 0%
