@@ -78,7 +78,8 @@ test "each kind of failure has its message and exit code" with scenarios {
       == CommandResult { exit_code: 1, stderr: "settle: -: save this as plain text, in UTF-8\n" }
     expect run_command("x")
       == CommandResult { exit_code: 2, stderr: "settle: \"x\": no such file or folder\n" }
-    expect run_command("sure -n 1").exit_code == 2
+    too_few = run_command("sure -n 1")
+    expect (too_few.exit_code, too_few.stdout) == (2, "")
     expect run_command("--help").stdout.contains("usage")
   })
 }

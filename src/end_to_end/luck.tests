@@ -1,7 +1,7 @@
 // What the report says of chance, and that a seed changes nothing else.
 import server/scenarios
 import ../samples { rivera_text }
-import ./running { expect_report, output_of }
+import ./running { expect_csv, expect_report, output_of }
 
 test "a loss in most futures isn't shown as one in ten" with scenarios {
   case_text = """
@@ -136,4 +136,50 @@ test "a seed keeps its futures if no future depends on both of the lines" with s
   printed = output_of("offer $1\nfee 0%\n{stages}", "--csv -n 8 --seed 1640531527")
   futures = printed.replace("\"", "").lines()[2..].map(row => Text(row.cut_last(',').1 else ""))
   expect futures.join(" ") == kept
+}
+
+test "an ordinary seed always picks the same amounts" with scenarios {
+  case_text = """
+    offer $45,000
+    fee 33 1/3%
+    stage trial
+    chance 60%
+    costs $10,000 to $20,000
+    if yes: award $60,000 to $250,000, likely $100,000
+    if no: end as Lost
+    """
+  rows: List<Text> = [
+    "offer,Settled,0.0,45000.00,15000.00,0.00,0.00,0.00,0.00,30000.00,0.00,0.00,30000.00",
+    "1,After trial,0.0,174473.19,58157.73,0.00,18480.30,0.00,0.00,97835.16,0.00,0.00,97835.16",
+    "2,After trial,0.0,113008.04,37669.34,0.00,14753.65,0.00,0.00,60585.05,0.00,0.00,60585.05",
+    "3,After trial,0.0,109589.46,36529.82,0.00,15665.66,0.00,0.00,57393.98,0.00,0.00,57393.98",
+    "4,After trial,0.0,178707.05,59569.01,0.00,19254.38,0.00,0.00,99883.66,0.00,0.00,99883.66",
+    "5,After trial,0.0,179259.87,59753.29,0.00,17460.86,0.00,0.00,102045.72,0.00,0.00,102045.72",
+    "6,After trial,0.0,106202.93,35400.97,0.00,11541.06,0.00,0.00,59260.90,0.00,0.00,59260.90",
+  ]
+  expect_csv(case_text, rows, seed: 7)
+}
+
+test "a seed that needs a spare die always gives the same futures" with scenarios {
+  case_text = """
+    offer $20,000
+    fee 0%
+    stage trial
+    award $0 to $100,000
+    stage appeal
+    chance 50%
+    if no: keep 0%
+    """
+  rows: List<Text> = [
+    "offer,Settled,0.0,20000.00,0.00,0.00,0.00,0.00,0.00,20000.00,0.00,0.00,20000.00",
+    "1,After appeal,0.0,34749.60,0.00,0.00,0.00,0.00,0.00,34749.60,0.00,0.00,34749.60",
+    "2,After appeal,0.0,7120.51,0.00,0.00,0.00,0.00,0.00,7120.51,0.00,0.00,7120.51",
+    "3,After appeal,0.0,48302.46,0.00,0.00,0.00,0.00,0.00,48302.46,0.00,0.00,48302.46",
+    "4,After appeal,0.0,32686.61,0.00,0.00,0.00,0.00,0.00,32686.61,0.00,0.00,32686.61",
+    "5,After appeal,0.0,47475.43,0.00,0.00,0.00,0.00,0.00,47475.43,0.00,0.00,47475.43",
+    "6,After appeal,0.0,74840.55,0.00,0.00,0.00,0.00,0.00,74840.55,0.00,0.00,74840.55",
+    "7,After appeal,0.0,0.00,0.00,0.00,0.00,0.00,0.00,0.00,0.00,0.00,0.00",
+    "8,After appeal,0.0,0.00,0.00,0.00,0.00,0.00,0.00,0.00,0.00,0.00,0.00",
+  ]
+  expect_csv(case_text, rows, seed: 1_640_531_527)
 }

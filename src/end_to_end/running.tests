@@ -33,9 +33,9 @@ pub fn expect_refused(case_text: Str, mistake: Str) {
 pub fn in_each_version(options: Str) -> Text { "{options}{each("", " --plain")}" }
 
 // `rows` has the offer's and then each future's. `extra_columns` come after the usual ones.
-pub fn expect_csv(case_text: Str, rows: [Text], extra_columns: [Text] = []) {
+pub fn expect_csv(case_text: Str, rows: [Text], extra_columns: [Text] = [], seed: Int = 1) {
   header = (usual_columns + extra_columns).join(",")
-  expect output_of(case_text, in_each_version("--csv -n {rows.size - 1}"))
+  expect output_of(case_text, in_each_version("--csv -n {rows.size - 1} --seed {seed}"))
     == "{header}\n{rows.join("\n")}\n"
 }
 

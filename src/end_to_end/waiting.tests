@@ -119,3 +119,13 @@ test "a range of months isn't listed at a change too small to reverse it" with s
     """
   expect_report(case_text, in_each_version("-n 2000"), "range_of_months.txt", key_lines)
 }
+
+test "waiting doesn't shrink a loss, in a file with capitals, tabs and CR LF" with scenarios {
+  case_text = "# A likely loss\r\nOffer $10,000\r\nFee 30%  # as agreed\r\n"
+    + "waiting costs 25% a year\r\n\r\nStage Trial\r\n\tcosts $8,000\r\n\towe $2,000\r\n\tmonths 24\r\n"
+  rows = sure_rows(
+    offer: "10000.00,3000.00,0.00,0.00,0.00,0.00,7000.00,0.00,0.00,7000.00",
+    future: `After Trial,24.0,0.00,0.00,0.00,8000.00,2000.00,0.00,"-10000.00","0.00","0.00","-10000.00"`,
+  )
+  expect_csv(case_text, rows)
+}

@@ -76,6 +76,21 @@ test "a stage isn't silently left out because every future ends above it" with s
   expect_refused(case_text, "8: the case never reaches this stage")
 }
 
+test "a stage that only has costs is refused too if every future ends above it" with scenarios {
+  case_text = """
+    offer $40,000
+    fee 30%
+    stage trial
+    chance 60%
+    if yes: award $100,000
+    if yes: end as Won
+    if no: end as Lost
+    stage appeal
+    costs $5,000
+    """
+  expect_refused(case_text, "8: the case never reaches this stage")
+}
+
 // Each defense is decided on a motion of its own.
 fn with_defenses(count: Int, condition: Str) -> Text {
   var text = "offer $50,000\nfee 33 1/3%\nissue in time\nchance 90%\nissue insured\nchance 80%\n"
