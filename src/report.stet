@@ -1,13 +1,16 @@
 // Words the results for a lawyer and her client to read together.
 import unicode { Align }
 import unicode/wrapping
+import ./breakdown { Breakdown }
 import ./chart
+import ./deductions { Deduction }
 import ./figures { dollars, exact_dollars, frequency, months }
 import ./lawsuit { Case }
 import ./ledger
 import ./reversals { Standing, tipping_points }
+import ./risks { is_unaffordable, unpaid_lien }
 import ./spread { Landmark }
-import ./summary { Breakdown, Deduction, Summary, is_unaffordable, unpaid_lien }
+import ./summary { Summary }
 import ./tipping { Estimate, Scale, estimates, true_lead }
 import ./trials { Sampling, average, offer_statement }
 import ./units { max_stretch }

@@ -1,6 +1,9 @@
 import ./casefile
+import ./deductions { Deduction }
 import ./generated { any_case, with_lien }
 import ./samples { keeps_of, statements_of }
+import ./tally { Ending }
+import ./trials { average }
 
 const coin_toss = """
   offer $1
