@@ -1,11 +1,13 @@
 // What one future does, for proofs alone. The plain version and the lanes are each proved to follow
 // this, and so to agree with each other.
+import ./deductions { Deduction }
 import ./dice
 import ./hardship { Hardship, max_bill }
 import ./lawsuit {
   Account, Action, Case, Destination, Future, Stage, Test, last_ending, most_added,
 }
 import ./ledger { Outcome, Statement, Terms }
+import ./risks { Risk }
 import ./units { Amount, Rate, certain, max_amount }
 import ./waiting
 
@@ -231,43 +233,24 @@ pub spec fn Futures.statement(self, number: Int) -> Statement {
   ledger.close(@terms, outcome(@future(number), @yearly_discount))
 }
 
-// What the report adds up over the futures. The last three count futures.
-pub type Figure =
-  | recovery
-  | percentage_fee
-  | hourly_fees
-  | client_costs
-  | lien
-  | owed_to_other_side
-  | already_paid
-  | cost_of_waiting
-  | keeps
-  | paying
-  | unaffordable
-  | short_of_lien
+// What the report adds up over the futures. A risk counts the futures that it applies to.
+pub type Figure = recovery | deduction(Deduction) | keeps | risk(Risk)
 
 pub spec fn Futures.figure(self, figure: Figure, statement: Statement) -> Int {
   match figure {
     :recovery => statement.recovery
-    :percentage_fee => statement.percentage_fee
-    :hourly_fees => statement.hourly_fees
-    :client_costs => statement.client_costs
-    :lien => statement.lien
-    :owed_to_other_side => statement.owed_to_other_side
-    :already_paid => statement.already_paid
-    :cost_of_waiting => statement.cost_of_waiting
+    :deduction(:percentage_fee) => statement.percentage_fee
+    :deduction(:hourly_fees) => statement.hourly_fees
+    :deduction(:client_costs) => statement.client_costs
+    :deduction(:lien) => statement.lien
+    :deduction(:owed_to_other_side) => statement.owed_to_other_side
+    :deduction(:already_paid) => statement.already_paid
+    :deduction(:cost_of_waiting) => statement.cost_of_waiting
     :keeps => statement.keeps
-    :paying => if statement.left_to_pay > 0 { 1 } else { 0 }
-    :unaffordable => if @affordable_loss is some(limit) and statement.left_to_pay > limit {
-      1
-    } else {
-      0
-    }
-    :short_of_lien => if statement.recovery > 0 and statement.lien < @terms.lien_owed() {
-      1
-    } else {
-      0
-    }
+    :risk(:bill) => Int(statement.left_to_pay > 0)
+    :risk(:unaffordable_bill) =>
+      Int(@affordable_loss is some(limit) and statement.left_to_pay > limit)
+    :risk(:unpaid_lien) => Int(statement.recovery > 0 and statement.lien < @terms.lien_owed())
   }
 }
 
@@ -323,13 +306,13 @@ pub proof fn averages_are_limited(futures: Futures, hardship: Hardship, count: I
 pub proof fn totals_add_up(futures: Futures, end: Int) {
   claim futures.total(:keeps, end)
     == futures.total(:recovery, end)
-      - futures.total(:percentage_fee, end)
-      - futures.total(:hourly_fees, end)
-      - futures.total(:client_costs, end)
-      - futures.total(:lien, end)
-      - futures.total(:owed_to_other_side, end)
-      - futures.total(:already_paid, end)
-      - futures.total(:cost_of_waiting, end)
+      - futures.total(:deduction(:percentage_fee), end)
+      - futures.total(:deduction(:hourly_fees), end)
+      - futures.total(:deduction(:client_costs), end)
+      - futures.total(:deduction(:lien), end)
+      - futures.total(:deduction(:owed_to_other_side), end)
+      - futures.total(:deduction(:already_paid), end)
+      - futures.total(:deduction(:cost_of_waiting), end)
 
   if end > 0 { totals_add_up(futures, end - 1) }
 }

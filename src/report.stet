@@ -8,7 +8,7 @@ import ./figures { dollars, exact_dollars, frequency, months }
 import ./lawsuit { Case }
 import ./ledger
 import ./reversals { Standing, tipping_points }
-import ./risks { is_unaffordable, unpaid_lien }
+import ./risks { Risk, unpaid_lien }
 import ./spread { Landmark }
 import ./summary { Summary }
 import ./tipping { Estimate, Scale, estimates, true_lead }
@@ -82,21 +82,21 @@ fn Page.comparison(edit self, case: Case, summary: Summary) {
 fn Page.risk(edit self, case: Case, summary: Summary) {
   (tally, futures) = (summary.tally, summary.futures)
   @heading("The risk of a loss")
-  if tally.paying == 0 {
+  if tally.futures_with(:bill) == 0 {
     @say("Going on left the client with no bill to pay in any future played.")
   } else {
-    paying = frequency(tally.paying, futures)
+    paying = frequency(tally.futures_with(:bill), futures)
     @say("Going on leaves the client with a bill to pay in {paying} of futures.")
     if case.affordable_loss is some(limit) {
-      often = frequency(tally.unaffordable, futures)
+      often = frequency(tally.futures_with(:unaffordable_bill), futures)
       @say("In {often} of futures, it's above the {dollars(limit)} that the client can afford.")
     }
 
     @say("The largest bill in any future played is {dollars(tally.most_to_pay)}.")
   }
 
-  if tally.short_of_lien > 0 {
-    short = frequency(tally.short_of_lien, futures)
+  if tally.futures_with(:unpaid_lien) > 0 {
+    short = frequency(tally.futures_with(:unpaid_lien), futures)
     @say("In {short} of futures, a recovery leaves part of the lien unpaid.")
   }
 
@@ -104,7 +104,12 @@ fn Page.risk(edit self, case: Case, summary: Summary) {
   if settled.left_to_pay == 0 {
     @say("Settling leaves no bill to pay.")
   } else {
-    warning = if is_unaffordable(case, settled) { ", which the client can't afford" } else { "" }
+    warning = if Risk.unaffordable_bill.applies(case, settled) {
+      ", which the client can't afford"
+    } else {
+      ""
+    }
+
     @say("Settling leaves a bill of {dollars(settled.left_to_pay)}{warning}.")
   }
 

@@ -6,20 +6,19 @@ import ./lanes { Block, Column, Script }
 import ./lawsuit { Case, Future }
 import ./ledger { Statement }
 import ./model { Figure, Futures }
-import ./risks { is_unaffordable, unpaid_lien }
+import ./risks { Risk, risk_count }
 import ./routes { count_lanes, has_lane, playing, width }
 import ./rowsum { RowSum, max_figure }
 
 // Totals over the futures that end in one way.
 pub data Ending { futures: Int = 0, keeps: i128 = 0, delay: Int = 0 }
 
+// What the client keeps is the recovery less the deductions, so it has no total of its own.
 pub data Tally {
   recovery: i128 = 0,
-  deductions: [i128; deduction_count] = [0; deduction_count],
+  deductions: [i128; deduction_count] = [0; deduction_count],  // by Deduction
+  risks: [Int; risk_count] = [0; risk_count],                  // by Risk
   endings: List<Ending>,
-  paying: Int = 0,         // futures in which the client has to find new money
-  unaffordable: Int = 0,   // those in which that's more than the client can afford
-  short_of_lien: Int = 0,  // futures that recover something, and leave part of the lien unpaid
   most_to_pay: Int = 0,
 }
 
@@ -29,20 +28,14 @@ pub fn Tally.new(case: Case) -> Tally {
   Tally { endings: List.filled(case.endings.size, Ending {}) }
 }
 
+pub fn Tally.futures_with(self, risk: Risk) -> Int { @risks[Int(risk)] }
+
 pub spec fn Tally.total(self, figure: Figure) -> Int {
   match figure {
     :recovery => @recovery
-    :percentage_fee => @deductions[Int(Deduction.percentage_fee)]
-    :hourly_fees => @deductions[Int(Deduction.hourly_fees)]
-    :client_costs => @deductions[Int(Deduction.costs)]
-    :lien => @deductions[Int(Deduction.lien)]
-    :owed_to_other_side => @deductions[Int(Deduction.other_side)]
-    :already_paid => @deductions[Int(Deduction.already_paid)]
-    :cost_of_waiting => @deductions[Int(Deduction.waiting)]
+    :deduction(deduction) => @deductions[Int(deduction)]
     :keeps => @recovery - @deductions.sum()
-    :paying => @paying
-    :unaffordable => @unaffordable
-    :short_of_lien => @short_of_lien
+    :risk(risk) => @futures_with(risk)
   }
 }
 
@@ -62,55 +55,52 @@ pub inline fn Tally.add(edit self, case: Case, future: Future, statement: Statem
 
   @recovery += statement.recovery
   for at, amount in deductions(statement) { @deductions[at] += amount }
+  for at, risk in Risk.all { @risks[at] += Int(risk.applies(case, statement)) }
+  @most_to_pay = max(@most_to_pay, statement.left_to_pay)
 
   edit ending = @endings[future.ending]
   ending.futures += 1
   ending.keeps += statement.keeps
   ending.delay += future.delay
-
-  @paying += Int(statement.left_to_pay > 0)
-  @unaffordable += Int(is_unaffordable(case, statement))
-  @short_of_lien += Int(unpaid_lien(case, statement) > 0)
-  @most_to_pay = max(@most_to_pay, statement.left_to_pay)
 }
 
-// The sums of a block's figures.
+pub fn Tally.merge(edit self, other: Tally) {
+  claim every figure: Figure {
+    @total(figure) == (old self).total(figure) + other.total(figure)
+  }
+
+  @recovery += other.recovery
+  for at, amount in other.deductions { @deductions[at] += amount }
+  for at, count in other.risks { @risks[at] += count }
+  @most_to_pay = max(@most_to_pay, other.most_to_pay)
+  for at, theirs in other.endings {
+    edit ours = @endings[at]
+    ours.futures += theirs.futures
+    ours.keeps += theirs.keeps
+    ours.delay += theirs.delay
+  }
+}
+
+// The totals of a Tally over one block, in a form that vectors can add to.
 type BlockSums {
   recovery: RowSum = RowSum(),
-  percentage_fee: RowSum = RowSum(),
-  hourly_fees: RowSum = RowSum(),
-  client_costs: RowSum = RowSum(),
-  lien: RowSum = RowSum(),
-  owed_to_other_side: RowSum = RowSum(),
-  already_paid: RowSum = RowSum(),
-  cost_of_waiting: RowSum = RowSum(),
-  paying: RowSum = RowSum(),
-  unaffordable: RowSum = RowSum(),
-  short_of_lien: RowSum = RowSum(),
+  deductions: [RowSum; deduction_count] = [RowSum(); deduction_count],
+  risks: [RowSum; risk_count] = [RowSum(); risk_count],
 }
 
-spec fn BlockSums.of(self, figure: Figure) -> RowSum {
-  match figure {
-    :recovery | :keeps => @recovery
-    :percentage_fee => @percentage_fee
-    :hourly_fees => @hourly_fees
-    :client_costs => @client_costs
-    :lien => @lien
-    :owed_to_other_side => @owed_to_other_side
-    :already_paid => @already_paid
-    :cost_of_waiting => @cost_of_waiting
-    :paying => @paying
-    :unaffordable => @unaffordable
-    :short_of_lien => @short_of_lien
-  }
+// Whether the sum has the figure of each lane before the one at `end`.
+spec fn is_sum_of(sum: RowSum, figure: Figure, block: Block, script: Script, end: Int) -> Bool {
+  sum.count == end and sum.so_far == block.total_before(script, figure, end)
 }
 
-// Whether it has the lanes before the one at `end`. What the client keeps follows from the rest.
 spec fn BlockSums.covers(self, block: Block, script: Script, end: Int) -> Bool {
-  every figure: Figure {
-    @of(figure).count == end
-      and (figure == :keeps or @of(figure).so_far == block.total_before(script, figure, end))
-  }
+  is_sum_of(@recovery, :recovery, block, script, end)
+    and (every deduction: Deduction {
+      is_sum_of(@deductions[Int(deduction)], :deduction(deduction), block, script, end)
+    })
+    and every risk: Risk {
+      is_sum_of(@risks[Int(risk)], :risk(risk), block, script, end)
+    }
 }
 
 inline fn BlockSums.add(
@@ -132,20 +122,26 @@ inline fn BlockSums.add(
   claim @covers(block, script, at + 1)
 
   closed = block.close(script, row, k, with_lien)
-  is_paying = exact.is_above(closed.left_to_pay, to_float(0))
-  is_too_much = exact.is_above(closed.left_to_pay, affordable)
-  is_short = with_lien & script.prices.is_short_of_lien(closed)
   @recovery.add(k, is_playing, closed.recovery)
-  @percentage_fee.add(k, is_playing, closed.percentage_fee)
-  @hourly_fees.add(k, is_playing, closed.hourly_fees)
-  @client_costs.add(k, is_playing, closed.client_costs)
-  @lien.add(k, is_playing, closed.lien)
-  @owed_to_other_side.add(k, is_playing, closed.owed_to_other_side)
-  @already_paid.add(k, is_playing, closed.already_paid)
-  @cost_of_waiting.add(k, is_playing, closed.cost_of_waiting)
-  @paying.add(k, is_playing & is_paying, to_float(1))
-  @unaffordable.add(k, is_playing & is_too_much, to_float(1))
-  @short_of_lien.add(k, is_playing & is_short, to_float(1))
+  for place, deduction in Deduction.all {
+    invariant every other: Deduction {
+      end = if Int(other) < place { at + 1 } else { at }
+      is_sum_of(@deductions[Int(other)], :deduction(other), block, script, end)
+    }
+
+    @deductions[place].add(k, is_playing, deduction.amount_in_lane(closed))
+  }
+
+  for place, risk in Risk.all {
+    invariant every other: Risk {
+      end = if Int(other) < place { at + 1 } else { at }
+      is_sum_of(@risks[Int(other)], :risk(other), block, script, end)
+    }
+
+    applies = risk.applies_in_lane(script.prices, affordable, closed, with_lien)
+    @risks[place].add(k, is_playing & applies, to_float(1))
+  }
+
   closed
 }
 
@@ -193,7 +189,9 @@ inline fn Tally.add_lanes(
     }
   }
 
-  @add_sums(sums)
+  @recovery += sums.recovery.total()
+  for at, sum in sums.deductions { @deductions[at] += sum.total() }
+  for at, sum in sums.risks { @risks[at] += sum.total() }
   proof model.totals_add_up(script.futures(), block.first)
   proof model.totals_add_up(script.futures(), block.first + block.count)
 
@@ -201,24 +199,6 @@ inline fn Tally.add_lanes(
   for k in 0..width { most = greater(most, most_to_pay[k]) }
   @most_to_pay = max(@most_to_pay, whole(most))
   add_endings(edit @endings, script, block, keeps)
-}
-
-inline fn Tally.add_sums(edit self, sums: BlockSums) {
-  claim every figure: Figure {
-    figure == :keeps or @total(figure) == (old self).total(figure) + sums.of(figure).so_far
-  }
-
-  @recovery += sums.recovery.total()
-  @deductions[Int(Deduction.percentage_fee)] += sums.percentage_fee.total()
-  @deductions[Int(Deduction.hourly_fees)] += sums.hourly_fees.total()
-  @deductions[Int(Deduction.costs)] += sums.client_costs.total()
-  @deductions[Int(Deduction.lien)] += sums.lien.total()
-  @deductions[Int(Deduction.other_side)] += sums.owed_to_other_side.total()
-  @deductions[Int(Deduction.already_paid)] += sums.already_paid.total()
-  @deductions[Int(Deduction.waiting)] += sums.cost_of_waiting.total()
-  @paying += sums.paying.total()
-  @unaffordable += sums.unaffordable.total()
-  @short_of_lien += sums.short_of_lien.total()
 }
 
 inline fn add_endings(edit endings: [Ending], script: Script, block: Block, keeps: Column) {
@@ -244,24 +224,4 @@ inline fn add_endings(edit endings: [Ending], script: Script, block: Block, keep
     ending.keeps += whole(all_kept)
     ending.delay += delays
   }
-}
-
-pub fn Tally.merge(edit self, other: Tally) {
-  claim every figure: Figure {
-    @total(figure) == (old self).total(figure) + other.total(figure)
-  }
-
-  @recovery += other.recovery
-  for at, amount in other.deductions { @deductions[at] += amount }
-  for at, theirs in other.endings {
-    edit ours = @endings[at]
-    ours.futures += theirs.futures
-    ours.keeps += theirs.keeps
-    ours.delay += theirs.delay
-  }
-
-  @paying += other.paying
-  @unaffordable += other.unaffordable
-  @short_of_lien += other.short_of_lien
-  @most_to_pay = max(@most_to_pay, other.most_to_pay)
 }
