@@ -1,6 +1,6 @@
 // Closes the books as ledger.close does, in a form that vectors can run: with whole cents in
 // floats.
-import ./exact { greater, is_exactly, lesser, minus, plus, share, to_float }
+import ./exact { greater, is_above, is_exactly, lesser, minus, plus, share, to_float }
 import ./ledger { Outcome, Statement, Terms, million }
 import ./units { certain, max_amount }
 
@@ -49,6 +49,7 @@ pub data Closing {
   cost_of_waiting: F64,
   keeps: F64,
   left_to_pay: F64,
+  unpaid_lien: F64,
 }
 
 pub spec fn Closing.matches(self, statement: Statement) -> Bool {
@@ -64,6 +65,7 @@ pub spec fn Closing.matches(self, statement: Statement) -> Bool {
     and is_exactly(@cost_of_waiting, statement.cost_of_waiting)
     and is_exactly(@keeps, statement.keeps)
     and is_exactly(@left_to_pay, statement.left_to_pay)
+    and is_exactly(@unpaid_lien, statement.unpaid_lien)
 }
 
 // The fields of a ledger.Outcome.
@@ -90,14 +92,31 @@ inline fn Prices.fee_base(self, recovery: F64, costs: F64) -> F64 {
   greater(minus(recovery, lesser(costs, @deductible)), to_float(0))
 }
 
-// Code that's inlined with a literal false for `with_lien` has none of the lien's arithmetic.
-pub inline fn Prices.close(self, totals: Totals, with_lien: Bool = true) -> Closing {
-  proved require with_lien or not @terms.owes_lien()
-
-  // So all that's proved of the ledger's statements is true of these too.
-  claim every outcome: Outcome {
-    if totals.matches(outcome) { result.matches(ledger.close(@terms, outcome)) }
+// Whether it's the ledger's statement for these totals. All that's proved of those is then true of
+// it.
+spec fn Closing.is_for(self, terms: Terms, totals: Totals) -> Bool {
+  every outcome: Outcome {
+    if totals.matches(outcome) { @matches(ledger.close(terms, outcome)) }
   }
+}
+
+pub inline fn Prices.close(self, totals: Totals) -> Closing {
+  claim result.is_for(@terms, totals)
+
+  @close_owing(totals, @lien)
+}
+
+// This is quicker than `close`, since it compiles to none of the lien's arithmetic.
+pub inline fn Prices.close_without_lien(self, totals: Totals) -> Closing {
+  proved require not @terms.owes_lien()
+  claim result.is_for(@terms, totals)
+
+  @close_owing(totals, none)
+}
+
+inline fn Prices.close_owing(self, totals: Totals, lien_due: F64?) -> Closing {
+  proved require is_exactly(lien_due else to_float(0), @terms.lien_owed())
+  claim result.is_for(@terms, totals)
 
   Totals { recovery, fee_rate, hourly_fees, costs, owed_to_other_side, discount } = totals
   zero = to_float(0)
@@ -107,12 +126,13 @@ pub inline fn Prices.close(self, totals: Totals, with_lien: Bool = true) -> Clos
   after_fee = minus(recovery, percentage_fee)
 
   saved_by_advance = share(minus(unadvanced_base, fee_base), fee_rate, certain)
-  lien = if with_lien { lesser(@lien, minus(after_fee, saved_by_advance)) } else { zero }
+  lien_owed = lien_due else zero
+  lien = if lien_due is none { zero } else { lesser(lien_owed, minus(after_fee, saved_by_advance)) }
   after_lien = minus(after_fee, lien)
 
   other_bills = plus(hourly_fees, owed_to_other_side)
   after_unadvanced_fee = minus(recovery, share(unadvanced_base, fee_rate, certain))
-  gain = greater(minus(minus(after_unadvanced_fee, lien), plus(costs, other_bills)), zero)
+  gain = greater(minus(minus(after_unadvanced_fee, lien_owed), plus(costs, other_bills)), zero)
 
   limit = plus(after_lien, @credit)
   client_costs = lesser(all_costs, limit)
@@ -133,10 +153,6 @@ pub inline fn Prices.close(self, totals: Totals, with_lien: Bool = true) -> Clos
     cost_of_waiting,
     keeps: minus(client_share, cost_of_waiting),
     left_to_pay: greater(shortfall, zero),
+    unpaid_lien: if is_above(recovery, zero) { minus(lien_owed, lien) } else { zero },
   }
-}
-
-// Whether something is recovered, and yet part of the lien is left unpaid.
-pub inline fn Prices.is_short_of_lien(self, closed: Closing) -> Bool {
-  exact.is_above(closed.recovery, to_float(0)) & exact.is_above(@lien, closed.lien)
 }

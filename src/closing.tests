@@ -24,6 +24,7 @@ fn expect_same_statement(terms: Terms, outcome: Outcome) {
     cost_of_waiting: F64(plain.cost_of_waiting),
     keeps: F64(plain.keeps),
     left_to_pay: F64(plain.left_to_pay),
+    unpaid_lien: F64(plain.unpaid_lien),
   }
 }
 

@@ -58,8 +58,6 @@ pub spec fn Script.futures(self) -> Futures {
   }
 }
 
-pub inline fn Script.owes_lien(self) -> Bool { @prices.terms.owes_lien() }
-
 spec fn are_lines(moves: [Move], all: [Line]) -> Bool {
   moves.size == all.size and every at, line in all {
     moves[at].action == line.action and moves[at].die == line.die
@@ -346,34 +344,55 @@ inline fn Block.total(self, account: Account, row: Int, lane: Int) -> F64 {
   to_float(@totals[Int(account)][row][lane])
 }
 
-pub inline fn Block.close(
-  self,
-  script: Script,
-  row: Int,
-  lane: Int,
-  with_lien: Bool = true,
-) -> Closing {
-  spec at = row * width + lane
+inline fn Block.outcome(self, row: Int, k: Int) -> closing.Totals {
+  closing.Totals {
+    recovery: @total(:recovery, row, k),
+    fee_rate: small_to_float(@fee_rate[row][k]),
+    hourly_fees: @total(:hourly_fees, row, k),
+    costs: @total(:costs, row, k),
+    owed_to_other_side: @total(:owed_to_other_side, row, k),
+    discount: small_to_float(@discount[row][k]),
+  }
+}
 
-  proved require with_lien or not script.owes_lien()
+// Whether it's the statement of the future in this lane, if there is one. Each of that future's
+// totals has then reached its own field.
+pub spec fn Block.is_closing(self, script: Script, row: Int, k: Int, closed: Closing) -> Bool {
+  at = row * width + k
+  if @has_played(script) and at < @count { closed.matches(script.futures().statement(@first + at)) }
+}
 
-  // Each of the future's totals reaches its own field of the statement.
-  claim if @has_played(script) and at < @count {
-    result.matches(script.futures().statement(@first + at))
+pub inline fn Block.close(self, script: Script, row: Int, k: Int) -> Closing {
+  claim @is_closing(script, row, k, result)
+
+  outcome = @outcome(row, k)
+  proof if @has_played(script) and row * width + k < @count {
+    lane_has_future(self, script, row, k)
   }
 
-  totals = closing.Totals {
-    recovery: @total(:recovery, row, lane),
-    fee_rate: small_to_float(@fee_rate[row][lane]),
-    hourly_fees: @total(:hourly_fees, row, lane),
-    costs: @total(:costs, row, lane),
-    owed_to_other_side: @total(:owed_to_other_side, row, lane),
-    discount: small_to_float(@discount[row][lane]),
+  script.prices.close(outcome)
+}
+
+inline fn Block.close_without_lien(self, script: Script, row: Int, k: Int) -> Closing {
+  proved require not script.prices.terms.owes_lien()
+  claim @is_closing(script, row, k, result)
+
+  outcome = @outcome(row, k)
+  proof if @has_played(script) and row * width + k < @count {
+    lane_has_future(self, script, row, k)
   }
 
-  proof if @has_played(script) and at < @count { lane_has_future(self, script, row, lane) }
+  script.prices.close_without_lien(outcome)
+}
 
-  script.prices.close(totals, with_lien)
+// Passes `visit` each place in the row, with its closing statement. The choice is made outside the
+// loops, since vectors would work out both sides of it.
+pub inline fn Block.close_row(self, script: Script, row: Int, visit: fn(Int, Closing)) {
+  if script.prices.terms.owes_lien() {
+    for k in 0..width { visit(k, @close(script, row, k)) }
+  } else {
+    for k in 0..width { visit(k, @close_without_lien(script, row, k)) }
+  }
 }
 
 proof fn lane_has_future(block: Block, script: Script, row: Int, k: Int) {
@@ -403,25 +422,18 @@ pub simd fn Block.total_keeps(self, script: Script) -> Int {
   proved require @has_played(script)
   claim result == @total_before(script, :keeps, @count)
 
-  if script.owes_lien() { @add_up_keeps(script, true) } else { @add_up_keeps(script, false) }
-}
-
-inline fn Block.add_up_keeps(self, script: Script, with_lien: Bool) -> Int {
-  proved require @has_played(script), with_lien == script.owes_lien()
-  claim result == @total_before(script, :keeps, @count)
-
   var keeps = RowSum()
   for row in 0..@router.rows {
     invariant keeps.count == row * width
       and keeps.so_far == @total_before(script, :keeps, row * width)
 
     mask = @router.sets[playing][row]
-    for k in 0..width {
+    @close_row(script, row, (k, closed) => {
       invariant keeps.so_far == @total_before(script, :keeps, row * width + k)
 
       prove @has_played_lane(script, row, k)
-      keeps.add(k, has_lane(mask, k), @close(script, row, k, with_lien).keeps)
-    }
+      keeps.add(k, has_lane(mask, k), closed.keeps)
+    })
   }
 
   keeps.total()
@@ -441,13 +453,7 @@ pub simd fn Block.total_hardship(self, script: Script, hardship: Hardship) -> In
     invariant total == futures.total_hardship(hardship, @first + min(row * width, @count)) - before
 
     var bills = [0.0; width]
-    if script.owes_lien() {
-      for k in 0..width { bills[k] = @close(script, row, k).left_to_pay }
-    } else {
-      for k in 0..width {
-        bills[k] = @close(script, row, k, with_lien: false).left_to_pay
-      }
-    }
+    @close_row(script, row, (k, closed) => { bills[k] = closed.left_to_pay })
 
     mask = @router.sets[playing][row]
     for k in 0..width {

@@ -57,6 +57,7 @@ pub type Statement {
   pub readonly cost_of_waiting: Int,
   pub readonly keeps: Int,         // The client's share, in today's dollars.
   pub readonly left_to_pay: Bill,  // New money that the client has to find.
+  pub readonly unpaid_lien: Int,   // This may still be claimed, but is in no other figure.
 }
   claim @recovery
     == @client_share
@@ -91,6 +92,9 @@ pub inline fn close(terms: Terms, outcome: Outcome) -> Statement {
   // The lien is only repaid out of the recovery, and in full before the client gains anything.
   claim 0 <= result.lien <= min(terms.lien_owed(), outcome.recovery - result.percentage_fee)
   claim if left_of_recovery(result) > 0 { result.lien == terms.lien_owed() }
+
+  // With no recovery, nothing is due on the lien. With one, all that isn't paid is still due.
+  claim result.lien + result.unpaid_lien == if outcome.recovery > 0 { terms.lien_owed() } else { 0 }
 
   // The lawyer is left with costs only if she agreed to that, and the recovery has run out.
   claim if result.lawyer_costs > 0 {
@@ -164,6 +168,7 @@ pub inline fn close(terms: Terms, outcome: Outcome) -> Statement {
     cost_of_waiting,
     keeps: client_share - cost_of_waiting,
     left_to_pay: max(-from_today, 0),
+    unpaid_lien: if outcome.recovery > 0 { terms.lien_owed() - lien } else { 0 },
   }
 }
 

@@ -229,6 +229,7 @@ pub spec fn Futures.statement(self, number: Int) -> Statement {
 
   claim every figure: Figure { -5 * max_amount <= @figure(figure, result) <= 5 * max_amount }
   claim 0 <= result.left_to_pay <= 5 * max_amount
+  claim (result.unpaid_lien > 0) == (result.recovery > 0 and result.lien < @terms.lien_owed())
 
   ledger.close(@terms, outcome(@future(number), @yearly_discount))
 }
@@ -250,7 +251,7 @@ pub spec fn Futures.figure(self, figure: Figure, statement: Statement) -> Int {
     :risk(:bill) => Int(statement.left_to_pay > 0)
     :risk(:unaffordable_bill) =>
       Int(@affordable_loss is some(limit) and statement.left_to_pay > limit)
-    :risk(:unpaid_lien) => Int(statement.recovery > 0 and statement.lien < @terms.lien_owed())
+    :risk(:unpaid_lien) => Int(statement.unpaid_lien > 0)
   }
 }
 

@@ -8,7 +8,7 @@ import ./figures { dollars, exact_dollars, frequency, months }
 import ./lawsuit { Case }
 import ./ledger
 import ./reversals { Standing, tipping_points }
-import ./risks { Risk, unpaid_lien }
+import ./risks { Risk }
 import ./spread { Landmark }
 import ./summary { Summary }
 import ./tipping { Estimate, Scale, estimates, true_lead }
@@ -113,7 +113,7 @@ fn Page.risk(edit self, case: Case, summary: Summary) {
     @say("Settling leaves a bill of {dollars(settled.left_to_pay)}{warning}.")
   }
 
-  unpaid = unpaid_lien(case, settled)
+  unpaid = settled.unpaid_lien
   if unpaid > 0 {
     @say("Settling leaves {exact_dollars(unpaid)} of the lien unpaid, which may still be claimed.")
   }

@@ -47,7 +47,7 @@ pub spec fn Tally.covers(self, futures: Futures, first: Int, end: Int) -> Bool {
 pub inline fn Tally.add(edit self, case: Case, future: Future, statement: Statement) {
   claim every futures: Futures {
     every figure: Figure {
-      if futures.affordable_loss == case.affordable_loss and futures.terms == case.terms {
+      if futures.affordable_loss == case.affordable_loss {
         @total(figure) == (old self).total(figure) + futures.figure(figure, statement)
       }
     }
@@ -111,17 +111,16 @@ inline fn BlockSums.add(
   k: Int,
   is_playing: Bool,
   affordable: F64,
-  with_lien: Bool,
-) -> Closing {
+  closed: Closing,
+) {
   spec at = row * width + k
 
   proved require block.has_played(script), 0 <= row < block.router.rows, 0 <= k < width
   proved require is_playing == (at < block.count), @covers(block, script, at)
   proved require is_exactly(affordable, script.affordable_loss else max_figure)
-  proved require with_lien == script.owes_lien()
+  proved require block.is_closing(script, row, k, closed)
   claim @covers(block, script, at + 1)
 
-  closed = block.close(script, row, k, with_lien)
   @recovery.add(k, is_playing, closed.recovery)
   for place, deduction in Deduction.all {
     invariant every other: Deduction {
@@ -138,35 +137,14 @@ inline fn BlockSums.add(
       is_sum_of(@risks[Int(other)], :risk(other), block, script, end)
     }
 
-    applies = risk.applies_in_lane(script.prices, affordable, closed, with_lien)
+    applies = risk.applies_in_lane(affordable, closed)
     @risks[place].add(k, is_playing & applies, to_float(1))
   }
-
-  closed
 }
 
 // Does what `add` does for each of a block's futures, and gives `keeps` what the client keeps.
 pub simd fn Tally.add_block(edit self, script: Script, block: Block, edit keeps: Column) {
   proved require block.has_played(script)
-  claim every figure: Figure {
-    @total(figure) == (old self).total(figure) + block.total_before(script, figure, block.count)
-  }
-
-  if script.owes_lien() {
-    @add_lanes(script, block, edit keeps, with_lien: true)
-  } else {
-    @add_lanes(script, block, edit keeps, with_lien: false)
-  }
-}
-
-inline fn Tally.add_lanes(
-  edit self,
-  script: Script,
-  block: Block,
-  edit keeps: Column,
-  with_lien: Bool,
-) {
-  proved require block.has_played(script), with_lien == script.owes_lien()
   claim every figure: Figure {
     @total(figure) == (old self).total(figure) + block.total_before(script, figure, block.count)
   }
@@ -178,15 +156,15 @@ inline fn Tally.add_lanes(
     invariant sums.covers(block, script, row * width)
 
     mask = lanes[row]
-    for k in 0..width {
+    block.close_row(script, row, (k, closed) => {
       invariant sums.covers(block, script, row * width + k)
 
       prove block.has_played_lane(script, row, k)
-      closed = sums.add(block, script, row, k, has_lane(mask, k), affordable, with_lien)
+      sums.add(block, script, row, k, has_lane(mask, k), affordable, closed)
       keeps[row][k] = closed.keeps
       most_to_pay[k] =
         greater(most_to_pay[k], if has_lane(mask, k) { closed.left_to_pay } else { 0.0 })
-    }
+    })
   }
 
   @recovery += sums.recovery.total()
