@@ -8,20 +8,34 @@ import ./listing { Name }
 import ./routes { block_size }
 import ./trials { Sampling, Trials, offer_statement }
 
-const usual_header = "future,ending,months,recovery,percentage_fee,hourly_fees,client_costs,"
-  + "owed_to_other_side,already_paid,client_share,lawyer_costs,cost_of_waiting,keeps"
+// The columns that only some cases have. They come last, and their names are their headers.
+type Extra = hardship | worth | lien
 
-// The columns that only some cases have.
-fn extra_header(case: Case) -> Text {
-  var header = ""
-  if case.counts_hardship() { header.add(",hardship,worth") }
-  if case.terms.lien is not none { header.add(",lien") }
-  header
+fn extras_of(case: Case) -> List<Extra> {
+  Extra.all.filter(extra => match extra {
+    :hardship | :worth => case.counts_hardship()
+    :lien => case.terms.lien is not none
+  })
+}
+
+fn Extra.amount(self, case: Case, statement: Statement) -> Int {
+  match self {
+    :hardship => case.hardship().of(statement.left_to_pay)
+    :worth => statement.worth(case.hardship())
+    :lien => statement.lien
+  }
+}
+
+fn header(extras: [Extra]) -> Text {
+  "future,ending,months,recovery,percentage_fee,hourly_fees,client_costs,owed_to_other_side,"
+    + "already_paid,client_share,lawyer_costs,cost_of_waiting,keeps"
+    + extras.map(extra => ",{extra.name}").join("")
 }
 
 fn write_row(
   edit out: csv.Writer,
   case: Case,
+  extras: [Extra],
   future: Str,
   ending: Str,
   delay: Int,
@@ -43,23 +57,20 @@ fn write_row(
     statement.keeps,
   ]
   for cents in amounts { out.write_cell(decimal(cents)) }
-  if case.counts_hardship() {
-    out.write_cell(decimal(case.hardship().of(statement.left_to_pay)))
-    out.write_cell(decimal(statement.worth(case.hardship())))
-  }
-
-  if case.terms.lien is not none { out.write_cell(decimal(statement.lien)) }
+  for extra in extras { out.write_cell(decimal(extra.amount(case, statement))) }
   out.end_row()
 }
 
 fn new_writer() -> csv.Writer { csv.Writer.for_people(',', line_ending: :lf) }
 
 fn plain_rows(case: Case, run: Trials, first: Size, end: Size) -> List<u8> {
+  extras = extras_of(case)
   var out = new_writer()
   run.each(first, end - first, (at, future, statement) => {
     write_row(
       edit out,
       case,
+      extras,
       "{first + at + 1}",
       case.endings[future.ending],
       future.delay,
@@ -96,23 +107,27 @@ fn fast_rows(run: Trials, names: [Name], first: Size, end: Size) -> List<u8> {
   out
 }
 
+// How the futures' rows are written. The fast way holds each ending's cell.
+type RowWriter = plain | fast(List<Name>)
+
+// The fast writer has no extra columns, and can't write every name.
+fn choose_writer(case: Case, sampling: Sampling) -> RowWriter {
+  if sampling.engine == :plain or not extras_of(case).is_empty() { return :plain }
+  :fast(ending_cells(case) else return :plain)
+}
+
 // A core writes this many rows at a time, while another's are being sent.
 const piece_size = 4 * block_size
 const usual_row_size = 128
 
 // The offer's row comes first, and then one for each future. `send` is called in order.
 pub fn write<E: Copy>(case: Case, sampling: Sampling, send: concurrent fn([u8]) fails E) {
+  extras = extras_of(case)
   var out = new_writer()
-  write_row(edit out, case, "offer", "Settled", 0, offer_statement(case))
-  send("{usual_header}{extra_header(case)}\n{out.take_text()}")
+  write_row(edit out, case, extras, "offer", "Settled", 0, offer_statement(case))
+  send("{header(extras)}\n{out.take_text()}")
 
-  // The fast writer only has the usual columns.
-  run = Trials(case, sampling)
-  names = if sampling.engine == :lanes and extra_header(case).is_empty() {
-    ending_cells(case)
-  } else {
-    none
-  }
+  (run, writer) = (Trials(case, sampling), choose_writer(case, sampling))
 
   _ = cores.fold_stream(
     Size(0),
@@ -124,10 +139,9 @@ pub fn write<E: Copy>(case: Case, sampling: Sampling, send: concurrent fn([u8]) 
     0,
     first => {
       end = min(first + piece_size, sampling.futures)
-      if names is some(cells) {
-        fast_rows(run, cells, first, end)
-      } else {
-        plain_rows(case, run, first, end)
+      match writer {
+        :fast(names) => fast_rows(run, names, first, end)
+        :plain => plain_rows(case, run, first, end)
       }
     },
     (edit _, take rows) => send(rows),
