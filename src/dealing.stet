@@ -17,12 +17,7 @@ data Roller { spot: Spot, step: Size?, die: u32 }
 fn rollers(case: Case, seed: u32) -> List<Roller> {
   var uncertain = List<Roller>(), sure = List<Roller>()
   for index, stage in case.stages {
-    question = Roller {
-      spot: Spot { stage: index },
-      step: none,
-      die: dice.question_die(seed, index),
-    }
-
+    question = Roller { spot: Spot { stage: index }, step: none, die: stage.die(seed, index) }
     if stage.odds.any(odds => 0 < odds.chance < certain) {
       uncertain.push(question)
     } else if not stage.odds.is_empty() {
@@ -32,7 +27,7 @@ fn rollers(case: Case, seed: u32) -> List<Roller> {
     for at, step in stage.steps {
       if step.action is :add(_, range) and range.low < range.high {
         spot = Spot { stage: index, when: step.when }
-        uncertain.push(Roller { spot, step: at, die: dice.step_die(seed, index, at) })
+        uncertain.push(Roller { spot, step: at, die: step.die(seed, index, at) })
       }
     }
   }
@@ -57,12 +52,21 @@ pub fn deal(take case: Case, seed: u32) -> Case {
     }
   }
 
-  var dealt = case, spare: Size = case.stages.size
+  // The spare dice are those that stages past the case's last one would have.
+  var dealt = case, unused_stage: Size = case.stages.size
   for roller in waiting {
-    while linked_with(dice.question_die(seed, spare)).any(die => holders.has(die)) { spare += 1 }
-    holders[dice.question_die(seed, spare)] = [roller.spot]
+    while linked_with(dice.stage_die(seed, unused_stage)).any(die => holders.has(die)) {
+      unused_stage += 1
+    }
+
+    spare = dice.stage_die(seed, unused_stage)
+    holders[spare] = [roller.spot]
     edit stage = dealt.stages[roller.spot.stage]
-    if roller.step is some(at) { stage.steps[at].spare = spare } else { stage.spare = spare }
+    if roller.step is some(at) {
+      stage.steps[at].spare_die = spare
+    } else {
+      stage.spare_die = spare
+    }
   }
 
   dealt

@@ -9,7 +9,7 @@ fn each_unlucky_seed() -> u32 {
 
 fn dealt_die(case: Case, seed: u32, roller: Roller) -> u32 {
   (index, stage) = (roller.spot.stage, case.stages[roller.spot.stage])
-  at = roller.step else return dice.question_die(seed, stage.question(index))
+  at = roller.step else return stage.die(seed, index)
   stage.steps[at].die(seed, index, at)
 }
 
@@ -30,7 +30,11 @@ test "dealing changes nothing but the dice" (size: u8) {
   case = any_case(size)
   dealt = deal(case, each_unlucky_seed())
   stages = dealt.stages.map(stage => {
-    Stage { ..stage, spare: none, steps: stage.steps.map(step => Step { ..step, spare: none }) }
+    Stage {
+      ..stage,
+      spare_die: none,
+      steps: stage.steps.map(step => Step { ..step, spare_die: none }),
+    }
   })
 
   expect Case { ..dealt, stages } == case
@@ -55,5 +59,7 @@ test "several lines may need spares, and a sure chance needs one for when it's m
       chance 50%
       if no: keep 0%
     """)
-  expect deal(case, 1_640_531_527).stages.map(stage => stage.spare) == [none, 4, 3]
+  seed: u32 = 1_640_531_527
+  expect deal(case, seed).stages.map(stage => stage.spare_die)
+    == [none, dice.stage_die(seed, 4), dice.stage_die(seed, 3)]
 }

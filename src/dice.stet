@@ -21,14 +21,14 @@ inline fn start_mix(input: u32) -> u32 {
 // The luck of the future with this number.
 pub inline fn luck(future: u32) -> u32 { mix(future) }
 
-// The die that answers the question with this number, which is usually that of its stage.
-pub inline fn question_die(seed: u32, question: Int) -> u32 {
-  mix(mix(seed +% 0x9e37_79b9) +% u32.wrap(question))
+// The die that decides the answer of the stage at this place.
+pub inline fn stage_die(seed: u32, stage: Int) -> u32 {
+  mix(mix(seed +% 0x9e37_79b9) +% u32.wrap(stage))
 }
 
 // The die that picks the amount for one of a stage's steps.
 pub inline fn step_die(seed: u32, stage: Int, step: Int) -> u32 {
-  mix(question_die(seed, stage) +% u32.wrap(step) +% 1)
+  mix(stage_die(seed, stage) +% u32.wrap(step) +% 1)
 }
 
 pub inline fn roll(die: u32, luck: u32) -> u32 { mix(die +% luck) }

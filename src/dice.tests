@@ -12,13 +12,13 @@ fn is_near(count: Int, probability: F64) -> Bool {
 
 test "a chance comes true as often as it says" {
   percent = each(0, 1, 30, 50, 99, 100)
-  yeses = rolls(question_die(1, 0)).count(rolled => says_yes(rolled, percent * 300))
+  yeses = rolls(stage_die(1, 0)).count(rolled => says_yes(rolled, percent * 300))
   expect is_near(yeses, F64(percent) / 100.0)
 }
 
 test "different stages, steps and seeds roll independently" {
-  other = each(question_die(1, 1), question_die(2, 0), step_die(1, 0, 0), step_die(1, 1, 0))
-  (ours, theirs) = (rolls(question_die(1, 0)), rolls(other))
+  other = each(stage_die(1, 1), stage_die(2, 0), step_die(1, 0, 0), step_die(1, 1, 0))
+  (ours, theirs) = (rolls(stage_die(1, 0)), rolls(other))
   var pairs = [0; 16]
   for future in 0..samples {
     pairs[Int(ours[future] >> 30) * 4 + Int(theirs[future] >> 30)] += 1

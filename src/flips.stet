@@ -20,12 +20,11 @@ pub type Flip {
   pub readonly stage: Size,
   tails: List<Tail>,  // by Total
   changed: SetId,     // the lanes that then take other steps
-  question: Size,
   die: u32,
 }
 
 pub fn Flip.new(case: Case, sketch: Sketch, edit wiring: Wiring, stage: Size) -> Flip {
-  (written, flipped) = (sketch.route.steps, wiring.route(case, flipped: stage).steps)
+  (written, flipped) = (sketch.route.steps, wiring.route(case, sketch.seed, flipped: stage).steps)
   var alike = routes.playing, compared = Set<(SetId, SetId)>()
   for chain in sketch.chains {
     for change in chain {
@@ -42,8 +41,7 @@ pub fn Flip.new(case: Case, sketch: Sketch, edit wiring: Wiring, stage: Size) ->
   })
 
   changed = wiring.without(routes.playing, alike)
-  question = case.stages[stage].question(stage)
-  Flip { stage, tails, changed, question, die: dice.question_die(sketch.seed, question) }
+  Flip { stage, tails, changed, die: case.stages[stage].die(sketch.seed, stage) }
 }
 
 // Moving one of a stage's chances one way from `start`, which is Scale.up_from or down_from.
@@ -75,7 +73,7 @@ pub const watch_sums = 4
 // Those of `lanes` that have flipped by this many percents from the side's start.
 fn Flip.flipped_by(self, edit wiring: Wiring, lanes: SetId, side: Side, distance: Size) -> SetId {
   if distance == 0 { return nobody }
-  yes = wiring.says_yes(@question, side.percent(distance) * one_percent)
+  yes = wiring.says_yes(@die, side.percent(distance) * one_percent)
   if side.goes_up { wiring.both(lanes, yes) } else { wiring.without(lanes, yes) }
 }
 

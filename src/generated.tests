@@ -137,16 +137,16 @@ pub fn with_lien(take case: Case) -> Case {
   Case { ..case, terms: Terms { ..case.terms, lien } }
 }
 
+fn any_die() -> u32 { u32(Sim.below(1 << 32)) }
+
 // The case, with about half of its lines on spare dice.
 pub fn with_spares(take case: Case) -> Case {
-  var dealt = case, spare: Size = dealt.stages.size
+  var dealt = case
   for edit stage in dealt.stages {
-    if Sim.below(2) == 0 { stage.spare = spare }
-    for at, edit step in stage.steps {
-      if Sim.below(2) == 0 { step.spare = spare + 1 + at }
+    if Sim.below(2) == 0 { stage.spare_die = any_die() }
+    for edit step in stage.steps {
+      if Sim.below(2) == 0 { step.spare_die = any_die() }
     }
-
-    spare += 1 + stage.steps.size
   }
 
   dealt

@@ -41,8 +41,8 @@ pub type Script {
     highest(lines(@stages, @stages.size, @seed), account) <= limit_of(account)
   }
   claim every lane: Lane {
-    if @wiring.fits(lane) and lane.seed == @seed {
-      lane.is_routed(@moves.map(move => move.set), @endings, @stages)
+    if @wiring.fits(lane) {
+      lane.is_routed(@moves.map(move => move.set), @endings, @stages, @seed)
     }
   }
   claim every tenths, lost in @discounts { lost == waiting.discount(@yearly_discount, tenths) }
@@ -102,7 +102,7 @@ pub fn Script.new(case: Case, seed: u32, discounts: Discounts) -> Script {
   claim result.futures() == model.futures_of(case, seed)
 
   var wiring = Wiring()
-  Route { steps, endings, .. } = wiring.route(case)
+  Route { steps, endings, .. } = wiring.route(case, seed)
   prove every account: Account {
     highest(lines(case.stages, case.stages.size, seed), account) <= limit_of(account)
   } by {
@@ -190,7 +190,7 @@ inline fn fill<T: Plain + Equal>(edit values: [[T; width]; max_rows], rows: RowC
 spec fn Script.sums(self, router: Router, row: Int, k: Int, count: Int) -> Sums {
   require 0 <= row < max_rows, 0 <= k < width, 0 <= count <= @moves.size
 
-  lane = router.lane(@seed, row, k)
+  lane = router.lane(row, k)
   taken = @moves.map(move => lane.has(move.set))
   Sums { fee_rate: @fee_rate }.after_all(
     lines(@stages, @stages.size, @seed),
@@ -234,7 +234,7 @@ proof fn sums_are_in_range(script: Script, router: Router, row: Int, k: Int, cou
 
   claim sums.are_amounts() and sums.delay <= i32.max_value() and 0 <= sums.fee_rate <= certain
 
-  spec lane = router.lane(script.seed, row, k)
+  spec lane = router.lane(row, k)
   spec all = lines(script.stages, script.stages.size, script.seed)
   model.totals_stay_in_range(
     script.fee_rate,
@@ -276,7 +276,7 @@ spec fn Block.holds(self, script: Script, row: Int, k: Int, number: u32) -> Bool
   (stages, seed, luck) = (script.stages, script.seed, dice.luck(number))
   @sums(row, k) == model.sums(stages, stages.size, script.fee_rate, seed, luck)
     and every at, set in script.endings {
-      @router.lane(seed, row, k).has(set) == (at == model.ending(stages, seed, luck))
+      @router.lane(row, k).has(set) == (at == model.ending(stages, seed, luck))
     }
 }
 
@@ -313,7 +313,7 @@ pub simd fn Block.play(edit self, script: Script, first: Size, count: Size) {
   claim @has_played(script) and @first == first and @count == count
 
   (@first, @count) = (proof_only(first), proof_only(count))
-  @router.run(script.wiring, script.seed, first, count)
+  @router.run(script.wiring, first, count)
   @make_moves(script)
   narrow(edit @delay, @totals[Int(Account.delay)], @router.rows)
   script.look_up(edit @discount, @delay, @router.rows)
@@ -327,9 +327,9 @@ pub simd fn Block.play(edit self, script: Script, first: Size, count: Size) {
 }
 
 proof fn sums_are_the_models(script: Script, router: Router, row: Int, k: Int) {
-  require 0 <= row < max_rows, 0 <= k < width, script.wiring.fits(router.lane(script.seed, row, k))
+  require 0 <= row < max_rows, 0 <= k < width, script.wiring.fits(router.lane(row, k))
 
-  spec (stages, seed, lane) = (script.stages, script.seed, router.lane(script.seed, row, k))
+  spec (stages, seed, lane) = (script.stages, script.seed, router.lane(row, k))
 
   claim if lane.has(playing) {
     script.sums(router, row, k, script.moves.size)
@@ -406,7 +406,7 @@ proof fn lane_has_future(block: Block, script: Script, row: Int, k: Int) {
 
   claim block.sums(row, k) == model.sums_in(future) and block.is_ready(script, row, k)
   claim every at, set in script.endings {
-    block.router.lane(script.seed, row, k).has(set) == (at == future.ending)
+    block.router.lane(row, k).has(set) == (at == future.ending)
   }
 
   prove block.has_played_lane(script, row, k)

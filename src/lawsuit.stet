@@ -38,23 +38,16 @@ pub fn Action.most_added(self, account: Account) -> Amount {
   if self is :add(added_to, range) and added_to == account { range.high } else { 0 }
 }
 
-// A line that can't have its own die borrows that of a question past the case's last stage.
-pub type Spare = Size?
-
 pub data Step {
   when: Condition = [],
   action: Action,
   source: Source = Source {},
-  spare: Spare = none,
+  spare_die: u32? = none,  // See src/dealing.stet.
 }
 
 // The die that picks its amount, if it's at this place.
 pub inline fn Step.die(self, seed: u32, stage: Int, at: Int) -> u32 {
-  if @spare is some(question) {
-    dice.question_die(seed, question)
-  } else {
-    dice.step_die(seed, stage, at)
-  }
+  @spare_die else dice.step_die(seed, stage, at)
 }
 
 // A later stage, or one of the case's endings.
@@ -77,11 +70,13 @@ pub data Stage {
   odds: List<Odds> = [],  // The first that applies is used. With none, the answer is yes.
   steps: List<Step> = [],
   exits: List<Exit> = [],
-  spare: Spare = none,
+  spare_die: u32? = none,  // See src/dealing.stet.
 }
 
-// The number of the question whose die answers it, if it's the stage at `index`.
-pub inline fn Stage.question(self, index: Size) -> Size { @spare else index }
+// The die that decides its answer, if it's the stage at `index`.
+pub inline fn Stage.die(self, seed: u32, index: Int) -> u32 {
+  @spare_die else dice.stage_die(seed, index)
+}
 
 pub data Case {
   title: Text = "",

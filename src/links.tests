@@ -16,7 +16,7 @@ fn unevenness(one: u32, other: u32) -> F64 {
 
 // The hash starts by folding a number's halves together, which can cancel a gap like one of these.
 test "of the gaps whose halves match, those that show in the rolls are listed" {
-  (die, half) = (dice.question_die(1, 0), u32(each(0..32) << 11))
+  (die, half) = (dice.stage_die(1, 0), u32(each(0..32) << 11))
   other = die +% (half << 16) +% each(half, 0 -% half)
   expect linked_with(die).has(other) or unevenness(die, other) < 4.5
 }

@@ -44,7 +44,7 @@ pub spec fn Path.through(self, stage: Stage, index: Size, seed: u32, luck: u32) 
   require index < max_stages
 
   is_here = @next == :stage(index)
-  rolled = dice.roll(dice.question_die(seed, stage.question(index)), luck)
+  rolled = dice.roll(stage.die(seed, index), luck)
   answers = @answers + [is_here and answer(stage, @answers, rolled)]
   Path {
     answers,

@@ -56,7 +56,7 @@ fn Walk.visit(edit self, stage: Stage, index: Size, seed: u32, luck: u32) {
   }
 
   answer = if stage.odds.first_where(odds => holds(odds.when, @answers)) is some(odds) {
-    dice.says_yes(dice.roll(dice.question_die(seed, stage.question(index)), luck), odds.chance)
+    dice.says_yes(dice.roll(stage.die(seed, index), luck), odds.chance)
   } else {
     true
   }

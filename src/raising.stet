@@ -65,7 +65,7 @@ proof fn a_stage_leads_alike(
   luck: u32,
 ) {
   require index < model.max_stages, one.odds == other.odds, one.exits == other.exits
-  require one.spare == other.spare, one.steps.size == other.steps.size
+  require one.spare_die == other.spare_die, one.steps.size == other.steps.size
   require every at, step in one.steps { step.when == other.steps[at].when }
 
   claim way.through(one, index, seed, luck) == way.through(other, index, seed, luck)

@@ -13,10 +13,10 @@ pub type Router {
   claim @sets.size > playing
   claim every row in 0..max_rows { @sets[nobody][row] == 0 and @sets[everybody][row] == 0xffff }
 
-pub spec fn Router.lane(self, seed: u32, row: Int, k: Int) -> Lane {
+pub spec fn Router.lane(self, row: Int, k: Int) -> Lane {
   require 0 <= row < max_rows, 0 <= k < width
 
-  Lane { seed, luck: @luck[row][k], is_in: @sets.map(lanes => has_lane(lanes[row], k)) }
+  Lane { luck: @luck[row][k], is_in: @sets.map(lanes => has_lane(lanes[row], k)) }
 }
 
 pub fn Router.new(wiring: Wiring) -> Router {
@@ -53,35 +53,33 @@ inline fn first_lanes(count: Int) -> u16 {
   u16((1 << count) - 1)
 }
 
-spec fn Threshold.is_made(self, lanes: Lanes, luck: Luck, rows: RowCount, seed: u32) -> Bool {
+spec fn Threshold.is_made(self, lanes: Lanes, luck: Luck, rows: RowCount) -> Bool {
   opaque
   every row in 0..rows {
     every k in 0..width {
-      has_lane(lanes[row], k)
-        == (dice.roll(dice.question_die(seed, @question), luck[row][k]) <= @highest_yes)
+      has_lane(lanes[row], k) == (dice.roll(@die, luck[row][k]) <= @highest_yes)
     }
   }
 }
 
-inline fn Wiring.roll(self, edit sets: [Lanes], luck: Luck, rows: RowCount, seed: u32) {
+inline fn Wiring.roll(self, edit sets: [Lanes], luck: Luck, rows: RowCount) {
   claim every threshold in @thresholds {
-    threshold.set < sets.size and threshold.is_made(sets[threshold.set], luck, rows, seed)
+    threshold.set < sets.size and threshold.is_made(sets[threshold.set], luck, rows)
   }
 
   claim every set in 0..min(playing + 1, sets.size) { sets[set] == (old sets)[set] }
 
-  var rolls = [[u32(0); width]; max_rows], rolled_question = -1
+  var rolls = [[u32(0); width]; max_rows], rolled_die: u32? = none
   for threshold in @thresholds {
-    invariant rolled_question == -1
-      or are_rolls(rolls, dice.question_die(seed, rolled_question), luck, rows)
+    invariant if rolled_die is some(die) { are_rolls(rolls, die, luck, rows) }
 
-    if threshold.question != rolled_question {
-      rolled_question = threshold.question
-      roll_die(edit rolls, dice.question_die(seed, threshold.question), luck, rows)
+    if threshold.die != rolled_die {
+      rolled_die = threshold.die
+      roll_die(edit rolls, threshold.die, luck, rows)
     }
 
     find_yeses(edit sets[threshold.set], rolls, rows, threshold.highest_yes)
-    prove threshold.is_made(sets[threshold.set], luck, rows, seed)
+    prove threshold.is_made(sets[threshold.set], luck, rows)
   }
 }
 
@@ -128,38 +126,38 @@ inline fn Wiring.run_gates(self, edit sets: [Lanes]) {
 }
 
 // Whether it has routed the `count` futures that start at number `first`.
-pub spec fn Router.has_run(self, wiring: Wiring, seed: u32, first: Size, count: Size) -> Bool {
+pub spec fn Router.has_run(self, wiring: Wiring, first: Size, count: Size) -> Bool {
   @rows == count.ceil_div(width) and every row in 0..@rows {
     every k in 0..width {
-      wiring.fits(@lane(seed, row, k))
+      wiring.fits(@lane(row, k))
         and @luck[row][k] == dice.luck(u32.wrap(first + row * width + k))
         and has_lane(@sets[playing][row], k) == (row * width + k < count)
     }
   }
 }
 
-pub simd fn Router.run(edit self, wiring: Wiring, seed: u32, first: Size, count: Size) {
+pub simd fn Router.run(edit self, wiring: Wiring, first: Size, count: Size) {
   require count <= block_size
-  claim @has_run(wiring, seed, first, count)
+  claim @has_run(wiring, first, count)
 
   @rows = count.ceil_div(width)
   @sets[playing] = deal(edit @luck, first, count)
-  wiring.roll(edit @sets, @luck, @rows, seed)
+  wiring.roll(edit @sets, @luck, @rows)
   wiring.run_gates(edit @sets)
 
   // No gate writes over a set that was dealt or rolled.
   prove every threshold in wiring.thresholds {
-    threshold.set < @sets.size and threshold.is_made(@sets[threshold.set], @luck, @rows, seed)
+    threshold.set < @sets.size and threshold.is_made(@sets[threshold.set], @luck, @rows)
   }
 
   // What's true of whole masks is then true of each lane.
   prove every row in 0..@rows {
-    every k in 0..width { wiring.fits(@lane(seed, row, k)) }
+    every k in 0..width { wiring.fits(@lane(row, k)) }
   } by {
-    spec lane = @lane(seed, row, k)
+    spec lane = @lane(row, k)
     prove every gate, set in wiring.gates { lane.has(set) == lane.passes_gate(gate) }
     prove every threshold in wiring.thresholds {
-      lane.has(threshold.set) == (lane.roll(threshold.question) <= threshold.highest_yes)
+      lane.has(threshold.set) == (lane.roll(threshold.die) <= threshold.highest_yes)
     }
   }
 }

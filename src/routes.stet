@@ -74,14 +74,14 @@ data Gate { a: SetId, b: SetId, c: SetId, d: SetId }
 
 fn Gate.last_input(self) -> SetId { max(max(@a, @b), max(@c, @d)) }
 
-// Makes the set of the lanes whose roll for a question is a yes.
-data Threshold { question: Size, highest_yes: u32, set: SetId }
+// Makes the set of the lanes whose roll of a die is a yes.
+data Threshold { die: u32, highest_yes: u32, set: SetId }
 
 // The sets that a block needs, and how to make each from earlier ones.
 pub type Wiring {
-  thresholds: List<Threshold> = [],  // in the order of their questions
+  thresholds: List<Threshold> = [],  // sorted by die, so that each is rolled once
   gates: Map<Gate, SetId> = Map(),   // in the order that they have to run
-  by_chance: Map<(Size, Rate), SetId> = Map(),
+  by_chance: Map<(u32, Rate), SetId> = Map(),
   set_count: SetId = playing + 1,
 }
   // Each set is made just once, and a gate's from earlier ones.
@@ -99,18 +99,16 @@ pub type Wiring {
   claim every threshold in @thresholds {
     every _, set in @gates { threshold.set != set }
   }
-  claim every (question, chance), set in @by_chance {
-    chance > 0 and @thresholds.has(Threshold { question, highest_yes: highest_yes(chance), set })
+  claim every (die, chance), set in @by_chance {
+    chance > 0 and @thresholds.has(Threshold { die, highest_yes: highest_yes(chance), set })
   }
 
 // One lane of a block: its future's luck, and which sets it's in.
-pub spec data Lane { seed: u32, luck: u32, is_in: List<Bool> }
+pub spec data Lane { luck: u32, is_in: List<Bool> }
 
 pub spec fn Lane.has(self, set: SetId) -> Bool { @is_in.get(set) == true }
 
-pub spec fn Lane.roll(self, question: Size) -> u32 {
-  dice.roll(dice.question_die(@seed, question), @luck)
-}
+pub spec fn Lane.roll(self, die: u32) -> u32 { dice.roll(die, @luck) }
 
 spec fn Lane.passes_gate(self, gate: Gate) -> Bool {
   ((@has(gate.a) != @has(gate.b)) and @has(gate.c)) != @has(gate.d)
@@ -123,7 +121,7 @@ pub spec fn Wiring.fits(self, lane: Lane) -> Bool {
     and lane.has(everybody)
     and (every gate, set in @gates { lane.has(set) == lane.passes_gate(gate) })
     and every threshold in @thresholds {
-      lane.has(threshold.set) == (lane.roll(threshold.question) <= threshold.highest_yes)
+      lane.has(threshold.set) == (lane.roll(threshold.die) <= threshold.highest_yes)
     }
 }
 
@@ -185,20 +183,20 @@ pub fn Wiring.agreeing(edit self, lanes: SetId, one: SetId, other: SetId) -> Set
   @gate(Gate { a: one, b: other, c: lanes, d: lanes })
 }
 
-// The lanes whose roll for a question would be a yes at this chance.
-pub fn Wiring.says_yes(edit self, question: Size, chance: Rate) -> SetId {
+// The lanes whose roll of this die would be a yes at this chance.
+pub fn Wiring.says_yes(edit self, die: u32, chance: Rate) -> SetId {
   claim every lane: Lane {
     if @fits(lane) {
-      (old self).fits(lane) and lane.has(result) == dice.says_yes(lane.roll(question), chance)
+      (old self).fits(lane) and lane.has(result) == dice.says_yes(lane.roll(die), chance)
     }
   }
 
   if chance == 0 { return nobody }
   if chance == certain { return everybody }
-  set = @by_chance.get_or_insert((question, chance), @set_count)
+  set = @by_chance.get_or_insert((die, chance), @set_count)
   if set == @set_count {
-    place = @thresholds.partition_point(earlier => earlier.question <= question)
-    @thresholds.insert(place, Threshold { question, highest_yes: highest_yes(chance), set })
+    place = @thresholds.partition_point(earlier => earlier.die <= die)
+    @thresholds.insert(place, Threshold { die, highest_yes: highest_yes(chance), set })
     @set_count += 1
   }
 

@@ -4,13 +4,14 @@ test "the lanes match the plain version on a roll right at the edge of a chance"
   rolled = u32.wrap(edge + each(-1, 0, 1))
 
   // A roll's steps can each be undone, which gives the future that rolls this.
-  number = unmix(unmix(rolled) -% dice.question_die(1, 0))
-  expect dice.roll(dice.question_die(1, 0), dice.luck(number)) == rolled
+  die = dice.stage_die(1, 0)
+  number = unmix(unmix(rolled) -% die)
+  expect dice.roll(die, dice.luck(number)) == rolled
 
   var wiring = Wiring()
-  yes = wiring.says_yes(0, chance)
+  yes = wiring.says_yes(die, chance)
   var router = Router(wiring)
-  router.run(wiring, 1, Size(number), 1)
+  router.run(wiring, Size(number), 1)
   expect has_lane(router.sets[yes][0], 0) == dice.says_yes(rolled, chance)
 }
 

@@ -14,11 +14,17 @@ pub spec fn Lane.among(self, sets: [SetId]) -> [Bool] { sets.map(set => @has(set
 
 // Whether a lane takes just the steps that its future does, and has just its ending. One that holds
 // no future takes no step, and has no ending.
-pub spec fn Lane.is_routed(self, steps: [SetId], endings: [SetId], stages: [Stage]) -> Bool {
+pub spec fn Lane.is_routed(
+  self,
+  steps: [SetId],
+  endings: [SetId],
+  stages: [Stage],
+  seed: u32,
+) -> Bool {
   require stages.size <= max_stages
 
-  @mirrors(steps, path(stages, stages.size, @seed, @luck).taken) and every at, set in endings {
-    @has(set) == (@has(playing) and at == model.ending(stages, @seed, @luck))
+  @mirrors(steps, path(stages, stages.size, seed, @luck).taken) and every at, set in endings {
+    @has(set) == (@has(playing) and at == model.ending(stages, seed, @luck))
   }
 }
 
@@ -44,7 +50,7 @@ fn Wiring.passing(edit self, condition: Condition, lanes: SetId, answered_yes: [
 fn Wiring.answer(
   edit self,
   stage: Stage,
-  index: Size,
+  die: u32,
   here: SetId,
   answered_yes: [SetId],
 ) -> (SetId, List<SetId>) {
@@ -52,8 +58,7 @@ fn Wiring.answer(
     if @fits(lane) {
       (old self).fits(lane)
         and lane.has(result.0)
-          == (lane.has(here)
-            and model.answer(stage, lane.among(answered_yes), lane.roll(stage.question(index))))
+          == (lane.has(here) and model.answer(stage, lane.among(answered_yes), lane.roll(die)))
     }
   }
 
@@ -66,14 +71,12 @@ fn Wiring.answer(
         (old self).fits(lane)
           and lane.has(undecided) == (lane.has(here) and not is_decided)
           and lane.has(yes)
-            == (lane.has(here)
-              and is_decided
-              and model.answer(stage, answers, lane.roll(stage.question(index))))
+            == (lane.has(here) and is_decided and model.answer(stage, answers, lane.roll(die)))
       }
     }
 
     asked = @passing(odds.when, undecided, answered_yes)
-    yes = @joined(yes, @both(asked, @says_yes(stage.question(index), odds.chance)))
+    yes = @joined(yes, @both(asked, @says_yes(die, odds.chance)))
     undecided = @without(undecided, asked)
     all_asked.push(asked)
   }
@@ -200,6 +203,7 @@ fn Wiring.route_stage(
   edit self,
   stage: Stage,
   index: Size,
+  seed: u32,
   is_flipped: Bool,
   edit route: Route,
   edit arrivals: Arrivals,
@@ -209,14 +213,14 @@ fn Wiring.route_stage(
     if @fits(lane) {
       (old self).fits(lane) and every way: Path {
         if not is_flipped and lane.has_gone(way, index, old route, old arrivals) {
-          lane.has_gone(way.through(stage, index, lane.seed, lane.luck), index + 1, route, arrivals)
+          lane.has_gone(way.through(stage, index, seed, lane.luck), index + 1, route, arrivals)
         }
       }
     }
   }
 
   here = arrivals.stages[index]
-  (yes, asked) = @answer(stage, index, here, route.answered_yes)
+  (yes, asked) = @answer(stage, stage.die(seed, index), here, route.answered_yes)
   route.asked.push(asked)
   route.answered_yes.push(if is_flipped { @without(here, yes) } else { yes })
   route.steps.append(@taking(stage, here, route.answered_yes))
@@ -225,11 +229,11 @@ fn Wiring.route_stage(
   prove every lane: Lane {
     every way: Path {
       if @fits(lane) and not is_flipped and lane.has_gone(way, index, old route, old arrivals) {
-        lane.has_gone(way.through(stage, index, lane.seed, lane.luck), index + 1, route, arrivals)
+        lane.has_gone(way.through(stage, index, seed, lane.luck), index + 1, route, arrivals)
       }
     }
   } by {
-    spec onward = way.through(stage, index, lane.seed, lane.luck)
+    spec onward = way.through(stage, index, seed, lane.luck)
     prove (old arrivals).at(:stage(index)) == here
     prove if lane.has(playing) { lane.among((old route).answered_yes) == way.answers }
     prove if lane.has(playing) { lane.among(route.answered_yes) == onward.answers }
@@ -239,11 +243,13 @@ fn Wiring.route_stage(
 }
 
 // Every future that reaches the `flipped` stage gets the opposite of its answer.
-pub fn Wiring.route(edit self, case: Case, flipped: Size? = none) -> Route {
+pub fn Wiring.route(edit self, case: Case, seed: u32, flipped: Size? = none) -> Route {
   require case.leads_onward()
   claim result.endings.size == case.endings.size
   claim every lane: Lane {
-    if flipped is none and @fits(lane) { lane.is_routed(result.steps, result.endings, case.stages) }
+    if flipped is none and @fits(lane) {
+      lane.is_routed(result.steps, result.endings, case.stages, seed)
+    }
   }
 
   var route = Route {}
@@ -256,17 +262,19 @@ pub fn Wiring.route(edit self, case: Case, flipped: Size? = none) -> Route {
   for index, stage in case.stages {
     invariant every lane: Lane {
       if flipped is none and @fits(lane) {
-        lane.has_gone(path(case.stages, index, lane.seed, lane.luck), index, route, arrivals)
+        lane.has_gone(path(case.stages, index, seed, lane.luck), index, route, arrivals)
       }
     }
 
-    @route_stage(stage, index, flipped == index, edit route, edit arrivals)
+    @route_stage(stage, index, seed, flipped == index, edit route, edit arrivals)
   }
 
   route.endings = copy arrivals.endings
   route.endings[last_ending] = arrivals.stages[case.stages.size]
   prove every lane: Lane {
-    if flipped is none and @fits(lane) { lane.is_routed(route.steps, route.endings, case.stages) }
+    if flipped is none and @fits(lane) {
+      lane.is_routed(route.steps, route.endings, case.stages, seed)
+    }
   } by {
     prove every at in 1..route.endings.size { route.endings[at] == arrivals.at(:ending(at)) }
     prove route.endings[last_ending] == arrivals.at(:stage(case.stages.size))

@@ -172,7 +172,7 @@ pub fn Sketch.of(case: Case, seed: u32) -> Sketch? {
   var draws = List<(Draw, u32)>()
   var chains: [List<Change>; 5] = [[], [], [], [], []]
   var all_waits = 0, longest_wait = 0
-  route = wiring.route(case)
+  route = wiring.route(case, seed)
   for index, stage in case.stages {
     for at, step in stage.steps {
       var draw = Draw.nothing

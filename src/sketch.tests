@@ -21,7 +21,7 @@ test "a future's totals are near the plain version's, and its delay is the same"
   case = any_case(size)
   sketch = Sketch.of(case, seed) else panic("its delays are short")
   var drawing = Drawing(sketch, sketch.wiring)
-  drawing.router.run(sketch.wiring, seed, 0, 3 * tile_rows * width)
+  drawing.router.run(sketch.wiring, 0, 3 * tile_rows * width)
   drawing.play(sketch, 2 * tile_rows)
   for k in 0..width {
     future = plain.follow(case.stages, case.fee_rate, seed, u32(2 * tile_rows * width + k))

@@ -231,7 +231,7 @@ fn Survey.run_part(self, plan: Plan, first: Size, end: Size) -> (List<Sum>, List
     tile = (start - first) / tile_size
     first_row = tile * tile_rows % routes.max_rows
     if first_row == 0 {
-      desk.drawing.router.run(plan.wiring, @sketch.seed, start, min(block_size, end - start))
+      desk.drawing.router.run(plan.wiring, start, min(block_size, end - start))
     }
 
     desk.drawing.play(@sketch, first_row)
