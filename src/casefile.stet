@@ -11,7 +11,7 @@ import ./lawsuit {
 }
 import ./lines { Problem, after, at_line }
 import ./plain { holds }
-import ./reach { Reach }
+import ./reach { Departure, Reach }
 import ./units { Amount, max_written }
 
 // A thousand years, in tenths of a month. Each possible delay has an entry in a table of discounts.
@@ -265,7 +265,7 @@ fn Reader.read_section(edit self, section: Section) {
   }
 
   at_line(section.opening, () => @check_stage(stage, section.is_issue))
-  @reach.add(stage)
+  @reach.add(has_chance: not stage.odds.is_empty(), departures: stage.exits.map(Departure.of))
   @stages.push(stage)
 }
 

@@ -1,9 +1,7 @@
 import sim
 import ./lawsuit { Future }
 import ./plain
-
-// The first line of `stages` is line 3.
-fn read_stages(stages: Str) -> Case { read("offer $1\nhourly rate $200\n{stages}") }
+import ./samples { read_stages }
 
 test "every kind of line does what it says" {
   case = read_stages("""
@@ -326,111 +324,6 @@ test "a case is refused just at the first chance that could make no difference" 
   expect futures[0] != futures[1] or futures[2] != futures[3]
 }
 
-// A stage's ways out. Each goes to the stage with that number, or else ends.
-data Outline { has_chance: Bool, ways_out: List<(Condition, Int?)> = [] }
-
-fn any_outlines(count: Int) -> List<Outline> {
-  var outlines = List<Outline>()
-  for index in 0..count {
-    var outline = Outline { has_chance: index == 0 or Sim.below(4) > 0 }
-    askable = index + Int(outline.has_chance)
-    for _ in 0..Sim.below(4) {
-      when = List.filled_by(sim.one_of([1, 1, 1, 2, 2, 0]), _ => {
-        lawsuit.Test { stage: askable - 1 - Sim.below(askable), wants_yes: Sim.below(2) == 0 }
-      })
-
-      // A way out that's never used is refused before the stages below it are looked at.
-      if contradict(when, when) or outline.ways_out.any(((above, _)) => covers(above, when)) {
-        continue
-      }
-
-      later = index + 1 + Sim.below(count - index)
-      outline.ways_out.push((when, if later < count { later } else { none }))
-      if when.is_empty() { break }
-    }
-
-    outlines.push(outline)
-  }
-
-  outlines
-}
-
-// What the chances are makes no difference, since the report moves them.
-fn Outline.write(self, index: Int) -> Text {
-  var text = "stage s{index}\n"
-  if @has_chance {
-    text.add("chance {sim.one_of([0, 50, 100])}%\nif yes: costs $1\n")
-  }
-
-  for (when, to) in @ways_out {
-    tests = when.map(test => "{if test.wants_yes { "" } else { "not " }}s{test.stage}")
-    if not tests.is_empty() { text.add("if {tests.join(" and ")}: ") }
-    text.add(if to is some(later) { "go to s{later}\n" } else { "end\n" })
-  }
-
-  text
-}
-
-// The stages that a future reaches and its answers, for every way that the chances could come out.
-fn every_future(outlines: [Outline]) -> List<(List<Bool>, List<Bool>)> {
-  List.filled_by(1 << outlines.size, yeses => {
-    var reached = outlines.map(_ => false), answers = outlines.map(_ => false), next = 0
-    while outlines.get(next) is some(outline) {
-      reached[next] = true
-      answers[next] = not outline.has_chance or (yeses >> next) & 1 == 1
-      taken = outline.ways_out.first_where(((when, _)) => holds(when, answers))
-      next = if taken is some((_, to)) { to else outlines.size } else { next + 1 }
-    }
-
-    (reached, answers)
-  })
-}
-
-fn stages_reached(outlines: [Outline]) -> List<Bool> {
-  futures = every_future(outlines)
-  List.filled_by(outlines.size, index => futures.any(((reached, _)) => reached[index]))
-}
-
-test "a case is refused at just the first stage that no future could reach" (size: u8) {
-  for _ in 0..20 {
-    outlines = any_outlines(2 + size % 9)
-    texts = List.filled_by(outlines.size, index => outlines[index].write(index))
-    unreached = stages_reached(outlines).find(false)
-    _ = read_stages(texts.join("")) catch problem {
-      expect problem.message == "the case never reaches this stage"
-      expect problem.line == unreached.map(index => 3 + texts[..index].join("").count("\n"))
-      continue
-    }
-
-    expect unreached is none
-  }
-}
-
-test "two lines are said to meet just if some future takes them both" (size: u8) {
-  for _ in 0..20 {
-    outlines = any_outlines(2 + size % 5)
-    case = read_stages(
-      List.filled_by(outlines.size, at => outlines[at].write(at)).join("")
-    ) catch _ {
-      continue
-    }
-
-    [one, other] = List.filled_by(2, _ => {
-      stage = Sim.below(outlines.size)
-      when = List.filled_by(Sim.below(3), _ => {
-        lawsuit.Test { stage: Sim.below(stage + 1), wants_yes: Sim.below(2) == 0 }
-      })
-
-      reach.Spot { stage, when }
-    }) else panic("there are two")
-
-    expect reach.may_meet_both(case.stages, one, other)
-      == every_future(outlines).any(((reached, answers)) => {
-        [one, other].all(spot => reached[spot.stage] and holds(spot.when, answers))
-      })
-  }
-}
-
 // None of these does what an `otherwise` below does.
 fn Kind.if_line(self, condition: Str) -> Text {
   match self {
@@ -571,41 +464,4 @@ test "in a case that's accepted, a cap or a keep that applies makes a difference
   without = read_stages("stage first\n{above}\n{below}")
   expect plain.follow(with_cut.stages, 0, 1, 0).recovery
     < plain.follow(without.stages, 0, 1, 0).recovery
-}
-
-// Joins the tests in any order.
-fn any_wording(take tests: List<Text>) -> Text {
-  var shuffled = List<Text>()
-  while not tests.is_empty() { shuffled.push(tests.remove(Sim.below(tests.size))) }
-  "if {shuffled.join(" and ")}: "
-}
-
-// The defenses decide nothing here, since some futures get past them all whatever else is so.
-test "60 defenses are read at once, in any shape and wording" (is_cut_off: Bool) {
-  var issues: List<Text> = ["in time", "insured"], motions = ""
-  for n in 1..=60 {
-    issues.insert(Sim.below(issues.size + 1), "defense {n}")
-    var tests: List<Text> = [sim.one_of(["no", "yes"]), "defense {n}"]
-    if n > 1 and Sim.below(3) == 0 {
-      tests.push(sim.one_of(["insured", "not defense {1 + Sim.below(n - 1)}"]))
-    }
-
-    way_out: Text = sim.one_of(["end", "go to mediation", "go to motion {min(n + 2, 61)}"])
-    motions.add("stage motion {n}\nchance 50%\n{any_wording(tests)}{way_out}\n")
-  }
-
-  // Every future that gets here is in time.
-  ways_out = "{any_wording(["insured", "in time"])}end\n"
-    + if is_cut_off { "{any_wording(["not insured", "in time"])}end\n" } else { "" }
-  text = issues.map(name => "issue {name}\nchance 50%\n").join("")
-    + "stage dismissal\nif not in time: end\n{motions}stage motion 61\n"
-    + "stage mediation\n{ways_out}stage trial"
-  if is_cut_off {
-    expect read_stages(text) fails Problem {
-      line: some(2 + text.lines().size),
-      message: "the case never reaches this stage",
-    }
-  } else {
-    expect read_stages(text).stages.size == 126
-  }
 }

@@ -6,7 +6,7 @@
 import ./dice
 import ./lawsuit { Case }
 import ./links { linked_with }
-import ./reach { Spot }
+import ./overlap { Spot }
 import ./units { certain }
 
 // A step with an uncertain amount, or else a stage's chances.
@@ -42,7 +42,7 @@ pub fn deal(take case: Case, seed: u32) -> Case {
     // Lines can't move together if no future takes them both.
     is_linked = linked_with(roller.die).any(die => {
       holders.get(die) is some(spots)
-        and spots.any(spot => reach.may_meet_both(case.stages, spot, roller.spot))
+        and spots.any(spot => overlap.may_meet_both(case.stages, spot, roller.spot))
     })
 
     if is_linked {

@@ -21,7 +21,7 @@ test "no two lines that a future could take are left with linked dice" (size: u8
     linked = Set.of(linked_with(dealt_die(case, seed, one)))
     for other in all[..at] {
       expect not linked.has(dealt_die(case, seed, other))
-        or not reach.may_meet_both(case.stages, one.spot, other.spot)
+        or not overlap.may_meet_both(case.stages, one.spot, other.spot)
     }
   }
 }

@@ -4,11 +4,11 @@
 // It stops as soon as it needs nothing of the stages above. Where it's stuck, it remembers just the
 // answers that were to blame, and goes straight back to the last choice that asked for one of them.
 // So issues that have nothing to do with each other never multiply the work.
-import ./lawsuit { Condition, Exit, Stage, Test }
+import ./lawsuit { Condition, Exit, Test }
 
 // No search is known to be quick on every case, so those for one file share this many steps. That's
 // up to about three seconds. A step is one answer that's looked at, and other work counts as more.
-const max_steps = 1_000_000_000
+const steps_per_file = 1_000_000_000
 const steps_per_try = 30
 
 // This keeps all that's remembered within about 100 MB.
@@ -32,19 +32,27 @@ pub type Reach {
   points: List<Point> = [Point { stage: 0, is_start: true, ways: [] }],
   jumps: Map<Size, List<Way>> = Map(),  // by the stage that they go to
   needed: List<Bool?> = [],             // by stage, and all none between searches
-  steps_left: Int = max_steps,
+  steps_left: Int,
 }
 
-pub fn Reach.new() -> Reach { Reach {} }
+pub fn Reach.new(steps: Int = steps_per_file) -> Reach { Reach { steps_left: steps } }
 
-pub fn Reach.add(edit self, stage: Stage) {
+// What the search needs to know of an exit. One that skips to no stage ends the case.
+pub data Departure { when: Condition, skips_to: Size? = none }
+
+pub fn Departure.of(exit: Exit) -> Departure {
+  Departure { when: exit.when, skips_to: if exit.to is :stage(later) { later } else { none } }
+}
+
+// Adds the next stage. A future leaves it by the first of `departures` that applies.
+pub fn Reach.add(edit self, has_chance: Bool, departures: [Departure]) {
   index = @needed.size
   @needed.push(none)
 
   // A stage with no chance is a yes.
-  if stage.odds.is_empty() { @add_point(index, [Test { stage: index, wants_yes: true }]) }
-  for exit in stage.exits {
-    if exit.to is :stage(later) {
+  if not has_chance { @add_point(index, [Test { stage: index, wants_yes: true }]) }
+  for exit in departures {
+    if exit.skips_to is some(later) {
       @jumps.get_or_insert(later, []).push(Way { from: @points.size - 1, needs: exit.when })
     }
 
@@ -174,31 +182,4 @@ pub fn Reach.reaches_next(edit self) -> Bool fails TooTangled {
 
   for met in waiting + [goal] { @let_go(met) }
   true
-}
-
-// Where a line stands, and when it applies.
-pub data Spot { stage: Size, when: Condition = [] }
-
-// A long case may be asked about many pairs of lines, so each gets a few milliseconds.
-const steps_per_pair = 1_000_000
-
-// It's false if it can show that no future takes both lines, whatever the chances are.
-pub fn may_meet_both(stages: [Stage], one: Spot, other: Spot) -> Bool {
-  // This ends each future that misses either line, and asks whether any is left.
-  (spots, last) = ([one, other], max(one.stage, other.stage))
-  var reach = Reach { steps_left: steps_per_pair }, is_reached = true
-  for index, stage in stages[..last + 1] {
-    var exits = spots
-      .flat_map(spot => if spot.stage == index { spot.when } else { [] })
-      .map(test => Exit { when: [test.opposite()], to: :ending(1) })
-    for exit in if index < last { stage.exits[..] } else { [] } {
-      skips_one = exit.to is :stage(later) and spots.any(spot => index < spot.stage < later)
-      exits.push(if skips_one { Exit { when: exit.when, to: :ending(1) } } else { exit })
-    }
-
-    reach.add(Stage { odds: stage.odds, exits })
-    is_reached = reach.reaches_next() catch _ { return true }
-  }
-
-  is_reached
 }
