@@ -20,7 +20,7 @@ fn extras_of(case: Case) -> List<Extra> {
 
 fn Extra.amount(self, case: Case, statement: Statement) -> Int {
   match self {
-    :hardship => case.hardship().of(statement.left_to_pay)
+    :hardship => case.hardship().of(statement.bill)
     :worth => statement.worth(case.hardship())
     :lien => statement.lien
   }

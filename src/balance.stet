@@ -24,7 +24,7 @@ inline fn Bend.rise(self, row: Int, k: Int, factor: F32, amount: F32) -> F32 {
 }
 
 // One future's totals.
-pub data Totals { recovery: F32, costs: F32, bills: F32, share: F32, discount: F32 }
+pub data Totals { recovery: F32, costs: F32, charges: F32, share: F32, discount: F32 }
 
 // `keeps` leaves out what's already paid.
 pub data Balances { gain: F32, bend: F32, keeps: F32 }
@@ -37,15 +37,15 @@ pub inline fn Totals.balances(self, agreement: Agreement, advanced: F32) -> Bala
     @share.mul_add(@recovery, -@costs)
   }
 
-  gain = net - @bills
+  gain = net - @charges
   covered = after_costs - advanced
   left = if agreement.after_costs { @share * covered } else { net - advanced }
   if agreement.lawyer_bears {
     after_wait = (-@discount).mul_add(greater(gain, 0.0), left)
-    return Balances { gain, bend: after_wait, keeps: greater(after_wait, 0.0) - @bills }
+    return Balances { gain, bend: after_wait, keeps: greater(after_wait, 0.0) - @charges }
   }
 
-  before_wait = (if agreement.after_costs { lesser(left, covered) } else { left }) - @bills
+  before_wait = (if agreement.after_costs { lesser(left, covered) } else { left }) - @charges
   keeps = (-@discount).mul_add(greater(gain, 0.0), before_wait)
   Balances { gain, bend: if agreement.after_costs { covered } else { gain }, keeps }
 }
@@ -75,7 +75,7 @@ pub inline fn Baseline.set(
     for k in 0..width {
       future = totals(row, k)
       Balances { gain, bend, keeps } = future.balances(agreement, sketch.advanced)
-      blur = (future.recovery + future.costs + future.bills).mul_add(blur_part, least_blur)
+      blur = (future.recovery + future.costs + future.charges).mul_add(blur_part, least_blur)
       @gain.set(row, k, gain)
       if agreement.after_costs or agreement.lawyer_bears { @bend.set(row, k, bend) }
       (@share[row][k], @discount[row][k], @keeps[row][k]) = (future.share, future.discount, keeps)
@@ -108,8 +108,8 @@ pub inline fn Baseline.add_net(
   gross.mul_add(factor, less_fee)
 }
 
-// The bills fall by factor * amount.
-pub inline fn Baseline.add_bills(
+// The charges fall by factor * amount.
+pub inline fn Baseline.add_charges(
   self,
   agreement: Agreement,
   row: Int,

@@ -48,7 +48,7 @@ pub data Closing {
   lawyer_costs: F64,
   cost_of_waiting: F64,
   keeps: F64,
-  left_to_pay: F64,
+  bill: F64,
   unpaid_lien: F64,
 }
 
@@ -64,7 +64,7 @@ pub spec fn Closing.matches(self, statement: Statement) -> Bool {
     and is_exactly(@lawyer_costs, statement.lawyer_costs)
     and is_exactly(@cost_of_waiting, statement.cost_of_waiting)
     and is_exactly(@keeps, statement.keeps)
-    and is_exactly(@left_to_pay, statement.left_to_pay)
+    and is_exactly(@bill, statement.bill)
     and is_exactly(@unpaid_lien, statement.unpaid_lien)
 }
 
@@ -130,14 +130,14 @@ inline fn Prices.close_owing(self, totals: Totals, lien_due: F64?) -> Closing {
   lien = if lien_due is none { zero } else { lesser(lien_owed, minus(after_fee, saved_by_advance)) }
   after_lien = minus(after_fee, lien)
 
-  other_bills = plus(hourly_fees, owed_to_other_side)
+  charges = plus(hourly_fees, owed_to_other_side)
   after_unadvanced_fee = minus(recovery, share(unadvanced_base, fee_rate, certain))
-  gain = greater(minus(minus(after_unadvanced_fee, lien_owed), plus(costs, other_bills)), zero)
+  gain = greater(minus(minus(after_unadvanced_fee, lien_owed), plus(costs, charges)), zero)
 
   limit = plus(after_lien, @credit)
   client_costs = lesser(all_costs, limit)
   cost_of_waiting = lesser(share(gain, discount, million), minus(limit, client_costs))
-  shortfall = minus(plus(client_costs, other_bills), after_lien)
+  shortfall = minus(plus(client_costs, charges), after_lien)
   client_share = minus(minus(zero, @already_paid), shortfall)
 
   Closing {
@@ -152,7 +152,7 @@ inline fn Prices.close_owing(self, totals: Totals, lien_due: F64?) -> Closing {
     lawyer_costs: minus(all_costs, client_costs),
     cost_of_waiting,
     keeps: minus(client_share, cost_of_waiting),
-    left_to_pay: greater(shortfall, zero),
+    bill: greater(shortfall, zero),
     unpaid_lien: if is_above(recovery, zero) { minus(lien_owed, lien) } else { zero },
   }
 }

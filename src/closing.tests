@@ -23,7 +23,7 @@ fn expect_same_statement(terms: Terms, outcome: Outcome) {
     lawyer_costs: F64(plain.lawyer_costs),
     cost_of_waiting: F64(plain.cost_of_waiting),
     keeps: F64(plain.keeps),
-    left_to_pay: F64(plain.left_to_pay),
+    bill: F64(plain.bill),
     unpaid_lien: F64(plain.unpaid_lien),
   }
 }

@@ -101,7 +101,7 @@ inline fn Flip.total(self, drawing: Drawing, total: Total) -> Tile {
     match total {
       :recovery => drawing.apply(edit tile, change, change.value)
       :share => drawing.update(edit tile, change.set, (_, _, _) => change.value)
-      :costs | :bills | :delay => {
+      :costs | :charges | :delay => {
         picks = drawing.picks[change.step]
         drawing.update(edit tile, change.set, (sum, row, k) => sum + picks[row][k])
       }
@@ -129,7 +129,7 @@ pub inline fn Flipped.set(
 ) {
   delay = flip.total(drawing, :delay)
   discount = sketch.decay.discounts((row, k) => delay[row][k])
-  (share, bills) = (flip.total(drawing, :share), flip.total(drawing, :bills))
+  (share, charges) = (flip.total(drawing, :share), flip.total(drawing, :charges))
   (costs, recovery) = (flip.total(drawing, :costs), flip.total(drawing, :recovery))
 
   // Adding up the moves slips too, by a part of both futures' totals.
@@ -141,13 +141,13 @@ pub inline fn Flipped.set(
       future = Totals {
         recovery: recovery[row][k],
         costs: costs[row][k],
-        bills: bills[row][k],
+        charges: charges[row][k],
         share: share[row][k],
         discount: discount[row][k],
       }
 
       @moves[row][k] = future.balances(agreement, sketch.advanced).keeps - base.keeps[row][k]
-      blur = (future.recovery + future.costs + future.bills).mul_add(blur_part, least_blur)
+      blur = (future.recovery + future.costs + future.charges).mul_add(blur_part, least_blur)
       @doubts[row][k] = base.blur[row][k].mul_add(F32(stretch), blur)
     }
   }

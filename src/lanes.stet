@@ -453,7 +453,7 @@ pub simd fn Block.total_hardship(self, script: Script, hardship: Hardship) -> In
     invariant total == futures.total_hardship(hardship, @first + min(row * width, @count)) - before
 
     var bills = [0.0; width]
-    @close_row(script, row, (k, closed) => { bills[k] = closed.left_to_pay })
+    @close_row(script, row, (k, closed) => { bills[k] = closed.bill })
 
     mask = @router.sets[playing][row]
     for k in 0..width {

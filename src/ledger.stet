@@ -55,9 +55,9 @@ pub type Statement {
   pub readonly client_share: Int,  // This is negative for a loss.
   pub readonly lawyer_costs: Int,
   pub readonly cost_of_waiting: Int,
-  pub readonly keeps: Int,         // The client's share, in today's dollars.
-  pub readonly left_to_pay: Bill,  // New money that the client has to find.
-  pub readonly unpaid_lien: Int,   // This may still be claimed, but is in no other figure.
+  pub readonly keeps: Int,        // The client's share, in today's dollars.
+  pub readonly bill: Bill,        // New money that the client has to find.
+  pub readonly unpaid_lien: Int,  // This may still be claimed, but is in no other figure.
 }
   claim @recovery
     == @client_share
@@ -73,9 +73,9 @@ pub type Statement {
 // What the client keeps, less the hardship of the bill.
 pub inline fn Statement.worth(self, hardship: Hardship) -> Int {
   claim result <= @keeps
-  claim if @left_to_pay <= hardship.affordable or hardship.count == 1_00 { result == @keeps }
+  claim if @bill <= hardship.affordable or hardship.count == 1_00 { result == @keeps }
 
-  @keeps - hardship.of(@left_to_pay)
+  @keeps - hardship.of(@bill)
 }
 
 pub inline fn close(terms: Terms, outcome: Outcome) -> Statement {
@@ -105,12 +105,12 @@ pub inline fn close(terms: Terms, outcome: Outcome) -> Statement {
   // A client whose lawyer bears the costs never pays for them, or for the percentage, out of
   // pocket.
   claim if terms.uncovered_costs == :lawyer {
-    result.left_to_pay <= outcome.hourly_fees + outcome.owed_to_other_side
+    result.bill <= outcome.hourly_fees + outcome.owed_to_other_side
   }
 
   // Waiting never makes a loss look smaller, or a gain larger.
   claim result.keeps <= result.client_share
-  claim result.left_to_pay == max(-(result.client_share + terms.already_paid), 0)
+  claim result.bill == max(-(result.client_share + terms.already_paid), 0)
 
   all_costs = terms.already_advanced + outcome.costs
   fee_base = match terms.fee_base {
@@ -139,8 +139,9 @@ pub inline fn close(terms: Terms, outcome: Outcome) -> Statement {
     :after_costs => outcome.recovery - share_of(unadvanced_base, outcome.fee_rate)
   }
 
-  other_bills = outcome.hourly_fees + outcome.owed_to_other_side
-  gain = max(after_unadvanced_fee - terms.lien_owed() - outcome.costs - other_bills, 0)
+  // The charges are the hourly fees and what's owed to the other side. The client always pays them.
+  charges = outcome.hourly_fees + outcome.owed_to_other_side
+  gain = max(after_unadvanced_fee - terms.lien_owed() - outcome.costs - charges, 0)
   lost_by_waiting = gain * outcome.discount / million
 
   // If the lawyer bears the costs, neither they nor the wait can take more than there is.
@@ -152,7 +153,7 @@ pub inline fn close(terms: Terms, outcome: Outcome) -> Statement {
     }
   }
 
-  from_today = after_lien - client_costs - other_bills
+  from_today = after_lien - client_costs - charges
   client_share = from_today - terms.already_paid
 
   Statement {
@@ -167,7 +168,7 @@ pub inline fn close(terms: Terms, outcome: Outcome) -> Statement {
     lawyer_costs: all_costs - client_costs,
     cost_of_waiting,
     keeps: client_share - cost_of_waiting,
-    left_to_pay: max(-from_today, 0),
+    bill: max(-from_today, 0),
     unpaid_lien: if outcome.recovery > 0 { terms.lien_owed() - lien } else { 0 },
   }
 }
@@ -318,7 +319,7 @@ pub proof fn a_lien_never_makes_a_recovery_a_loss(terms: Terms, future: Outcome)
   spec nothing = close(terms, Outcome { ..future, recovery: 0 })
 
   claim close(terms, future).keeps >= nothing.keeps
-  claim close(terms, future).left_to_pay <= nothing.left_to_pay
+  claim close(terms, future).bill <= nothing.bill
 }
 
 // With nothing advanced, the lien takes what it can of what the fee leaves. An advance doesn't come
@@ -388,8 +389,8 @@ pub proof fn higher_costs_never_leave_more(terms: Terms, future: Outcome, higher
     <= saved_fee + 1
 }
 
-// These are the hourly fees, and what's owed to the other side.
-pub proof fn higher_bills_never_leave_more(
+// Higher charges never leave the client more, and never cost her more than themselves.
+pub proof fn higher_charges_never_leave_more(
   terms: Terms,
   future: Outcome,
   hourly_fees: Amount,
@@ -401,7 +402,7 @@ pub proof fn higher_bills_never_leave_more(
   spec extra = hourly_fees - future.hourly_fees + owed - future.owed_to_other_side
 
   claim 0 <= close(terms, future).keeps - close(terms, worse).keeps <= extra
-  claim 0 <= close(terms, worse).left_to_pay - close(terms, future).left_to_pay <= extra
+  claim 0 <= close(terms, worse).bill - close(terms, future).bill <= extra
 }
 
 pub proof fn a_higher_discount_never_leaves_more(terms: Terms, future: Outcome, higher: Discount) {
@@ -422,8 +423,8 @@ pub proof fn a_higher_count_never_raises_worth(
 
 // So neither of them changes a hardship.
 pub proof fn waiting_and_paid_money_leave_the_bill_alone(terms: Terms, future: Outcome) {
-  claim close(terms, future).left_to_pay
-    == close(Terms { ..terms, already_paid: 0 }, Outcome { ..future, discount: 0 }).left_to_pay
+  claim close(terms, future).bill
+    == close(Terms { ..terms, already_paid: 0 }, Outcome { ..future, discount: 0 }).bill
 }
 
 // Unlike what the client keeps, a bill never goes the wrong way by a rounding.
@@ -436,9 +437,7 @@ pub proof fn a_higher_recovery_never_raises_the_bill(
 
   spec better = Outcome { ..future, recovery: higher }
 
-  claim 0
-    <= close(terms, future).left_to_pay - close(terms, better).left_to_pay
-    <= higher - future.recovery
+  claim 0 <= close(terms, future).bill - close(terms, better).bill <= higher - future.recovery
 }
 
 pub proof fn higher_costs_never_lower_the_bill(terms: Terms, future: Outcome, higher: Amount) {
@@ -447,6 +446,6 @@ pub proof fn higher_costs_never_lower_the_bill(terms: Terms, future: Outcome, hi
   spec worse = Outcome { ..future, costs: higher }
 
   claim 0
-    <= close(terms, worse).left_to_pay - close(terms, future).left_to_pay
+    <= close(terms, worse).bill - close(terms, future).bill
     <= (higher - future.costs) * terms.most_per_cent()
 }

@@ -13,10 +13,10 @@ test "the fee comes off before or after the costs" {
 test "a loss leaves the costs with whoever agreed to bear them" {
   terms = Terms { already_paid: 500_00, already_advanced: 3_000_00 }
   on_client = close(terms, loss)
-  expect (on_client.keeps, on_client.left_to_pay) == (-14_500_00, 14_000_00)
+  expect (on_client.keeps, on_client.bill) == (-14_500_00, 14_000_00)
 
   on_lawyer = close(Terms { ..terms, uncovered_costs: :lawyer }, loss)
-  expect (on_lawyer.keeps, on_lawyer.left_to_pay) == (-2_500_00, 2_000_00)
+  expect (on_lawyer.keeps, on_lawyer.bill) == (-2_500_00, 2_000_00)
   expect on_lawyer.lawyer_costs == 12_000_00
 }
 
@@ -33,7 +33,7 @@ test "waiting shrinks a gain, but not a loss or what was spent" {
 }
 
 test "an offer that doesn't cover the costs is a loss" {
-  expect settle(Terms { already_advanced: 3_000_00 }, 3_000_00, third).left_to_pay == 1_000_00
+  expect settle(Terms { already_advanced: 3_000_00 }, 3_000_00, third).bill == 1_000_00
 }
 
 test "the break-even offer allows for the fee and for what was spent" {
@@ -95,10 +95,10 @@ test "a lien takes no more than the fee leaves, so a small recovery is no worse 
 
 test "costs that a lien leaves uncovered fall on whoever agreed to bear them" {
   on_client = close(Terms { lien: 55_000_00 }, win)
-  expect (on_client.lien, on_client.left_to_pay) == (55_000_00, 4_000_00)
+  expect (on_client.lien, on_client.bill) == (55_000_00, 4_000_00)
 
   on_lawyer = close(Terms { lien: 55_000_00, uncovered_costs: :lawyer }, win)
-  expect (on_lawyer.lien, on_lawyer.left_to_pay, on_lawyer.lawyer_costs) == (55_000_00, 0, 4_000_00)
+  expect (on_lawyer.lien, on_lawyer.bill, on_lawyer.lawyer_costs) == (55_000_00, 0, 4_000_00)
 }
 
 test "an advance costs the client the same whether or not the lien is covered" {

@@ -228,7 +228,7 @@ pub spec fn Futures.statement(self, number: Int) -> Statement {
   opaque
 
   claim every figure: Figure { -5 * max_amount <= @figure(figure, result) <= 5 * max_amount }
-  claim 0 <= result.left_to_pay <= 5 * max_amount
+  claim 0 <= result.bill <= 5 * max_amount
   claim (result.unpaid_lien > 0) == (result.recovery > 0 and result.lien < @terms.lien_owed())
 
   ledger.close(@terms, outcome(@future(number), @yearly_discount))
@@ -248,9 +248,8 @@ pub spec fn Futures.figure(self, figure: Figure, statement: Statement) -> Int {
     :deduction(:already_paid) => statement.already_paid
     :deduction(:cost_of_waiting) => statement.cost_of_waiting
     :keeps => statement.keeps
-    :risk(:bill) => Int(statement.left_to_pay > 0)
-    :risk(:unaffordable_bill) =>
-      Int(@affordable_loss is some(limit) and statement.left_to_pay > limit)
+    :risk(:bill) => Int(statement.bill > 0)
+    :risk(:unaffordable_bill) => Int(@affordable_loss is some(limit) and statement.bill > limit)
     :risk(:unpaid_lien) => Int(statement.unpaid_lien > 0)
   }
 }
@@ -281,7 +280,7 @@ pub spec fn Futures.total_hardship(self, hardship: Hardship, end: Int) -> Int {
   claim result >= 0 and (hardship.is_possible() or result == 0)
 
   if end <= 0 { return 0 }
-  @total_hardship(hardship, end - 1) + hardship.of(@statement(end - 1).left_to_pay)
+  @total_hardship(hardship, end - 1) + hardship.of(@statement(end - 1).bill)
 }
 
 pub spec fn Futures.total_worth(self, hardship: Hardship, end: Int) -> Int {

@@ -25,7 +25,7 @@ const closing_cents: F32 = 3.0
 // Each list has an item for each percent. A factor is the part of the step's pick that's saved.
 type Tries =
   | costs(step: u32, factors: List<F32>)
-  | bills(step: u32, factors: List<F32>)
+  | charges(step: u32, factors: List<F32>)
   | recovery(at: Size, values: List<F32>)  // for the Change at this place in its chain
   | delay(step: u32, waits: List<Wait>)
   | discount(List<Decay>)
@@ -33,7 +33,7 @@ type Tries =
 pub type Probe {
   tries: Tries,
   set: SetId,   // the lanes that can change
-  reach: F32,   // the most that a try moves a bill, or a discount
+  reach: F32,   // the most that a try moves an expense, or a discount
   wobble: F32,  // the most that the discounts are off by
 }
 
@@ -62,7 +62,7 @@ pub fn Probe.new(case: Case, sketch: Sketch, place: Place, percents: [Int]) -> P
   factors = percents.map(percent => F32(100 - percent) / 100.0)
   match Total.of(account) {
     :costs => Probe { tries: :costs(step, factors), set, reach, wobble }
-    :bills => Probe { tries: :bills(step, factors), set, reach, wobble }
+    :charges => Probe { tries: :charges(step, factors), set, reach, wobble }
     :delay => {
       waits = percents.map(percent => Wait.of(stretched(account, range, percent)))
       most = min(reach * F32(sketch.decay.per_tenth) + wobble, 1.0)
@@ -105,7 +105,7 @@ inline fn bend_doubt(base: Baseline, row: Int, k: Int, reach: F32, doubt: F32) -
   if base.room[row][k] <= reach { base.blur[row][k].mul_add(2.0, doubt) } else { doubt }
 }
 
-inline fn Probe.add_bill_doubt(self, drawing: Drawing, base: Baseline, edit doubts: Row) {
+inline fn Probe.add_expense_doubt(self, drawing: Drawing, base: Baseline, edit doubts: Row) {
   doubt = pick_cents + closing_cents + (F32(move_slips) + @wobble) * @reach
   add_lanes(edit doubts, drawing, @set, (row, k) => bend_doubt(base, row, k, @reach, doubt))
 }
@@ -165,18 +165,18 @@ pub inline fn Probe.run(
         )
       }
 
-      @add_bill_doubt(drawing, base, edit doubts)
+      @add_expense_doubt(drawing, base, edit doubts)
     }
-    :bills(step, factors) => {
-      bills = only(drawing, @set, drawing.picks[step])
+    :charges(step, factors) => {
+      charges = only(drawing, @set, drawing.picks[step])
       for at, factor in factors {
         add_rows(
           edit sums[at],
-          (sum, row, k) => base.add_bills(agreement, row, k, sum, factor, bills[row][k]),
+          (sum, row, k) => base.add_charges(agreement, row, k, sum, factor, charges[row][k]),
         )
       }
 
-      @add_bill_doubt(drawing, base, edit doubts)
+      @add_expense_doubt(drawing, base, edit doubts)
     }
     :recovery(first, values) => {
       (chain, written) = (sketch.chains[Int(Total.recovery)], drawing.total(:recovery))

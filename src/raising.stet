@@ -189,8 +189,7 @@ proof fn a_future_follows(
 
   spec (low, high) = (lower.future(number), higher.future(number))
   spec outcome = model.outcome(low, lower.yearly_discount)
-  spec (low_bill, high_bill) =
-    (lower.statement(number).left_to_pay, higher.statement(number).left_to_pay)
+  spec (low_bill, high_bill) = (lower.statement(number).bill, higher.statement(number).bill)
   spec gap = model.sums_in(high).total(account) - model.sums_in(low).total(account)
   if account == :recovery {
     ledger.a_higher_recovery_never_leaves_less(lower.terms, outcome, high.recovery)
@@ -215,7 +214,7 @@ proof fn a_future_follows(
     )
     prove high_bill == low_bill
   } else {
-    ledger.higher_bills_never_leave_more(
+    ledger.higher_charges_never_leave_more(
       lower.terms, outcome, high.hourly_fees, high.owed_to_other_side,
     )
     hardship_follows_the_bill(hardship, low_bill, high_bill, most else gap)

@@ -92,7 +92,7 @@ fn Page.risk(edit self, case: Case, summary: Summary) {
       @say("In {often} of futures, it's above the {dollars(limit)} that the client can afford.")
     }
 
-    @say("The largest bill in any future played is {dollars(tally.most_to_pay)}.")
+    @say("The largest bill in any future played is {dollars(tally.largest_bill)}.")
   }
 
   if tally.futures_with(:unpaid_lien) > 0 {
@@ -101,7 +101,7 @@ fn Page.risk(edit self, case: Case, summary: Summary) {
   }
 
   settled = offer_statement(case)
-  if settled.left_to_pay == 0 {
+  if settled.bill == 0 {
     @say("Settling leaves no bill to pay.")
   } else {
     warning = if Risk.unaffordable_bill.applies(case, settled) {
@@ -110,7 +110,7 @@ fn Page.risk(edit self, case: Case, summary: Summary) {
       ""
     }
 
-    @say("Settling leaves a bill of {dollars(settled.left_to_pay)}{warning}.")
+    @say("Settling leaves a bill of {dollars(settled.bill)}{warning}.")
   }
 
   unpaid = settled.unpaid_lien

@@ -13,8 +13,8 @@ pub const risk_count = Risk.all.size
 
 pub inline fn Risk.applies(self, case: Case, statement: Statement) -> Bool {
   match self {
-    :bill => statement.left_to_pay > 0
-    :unaffordable_bill => case.affordable_loss is some(limit) and statement.left_to_pay > limit
+    :bill => statement.bill > 0
+    :unaffordable_bill => case.affordable_loss is some(limit) and statement.bill > limit
     :unpaid_lien => statement.unpaid_lien > 0
   }
 }
@@ -22,8 +22,8 @@ pub inline fn Risk.applies(self, case: Case, statement: Statement) -> Bool {
 // The fast version of `applies`.
 pub inline fn Risk.applies_in_lane(self, affordable: F64, closed: Closing) -> Bool {
   match self {
-    :bill => is_above(closed.left_to_pay, to_float(0))
-    :unaffordable_bill => is_above(closed.left_to_pay, affordable)
+    :bill => is_above(closed.bill, to_float(0))
+    :unaffordable_bill => is_above(closed.bill, affordable)
     :unpaid_lien => is_above(closed.unpaid_lien, to_float(0))
   }
 }

@@ -127,15 +127,15 @@ fn Draw.of(range: Range) -> Draw {
   :peaked(low, per_fraction(rise), per_fraction(fall))
 }
 
-// What a future ends with. Its bills are hourly fees and what's owed to the other side, and its
+// What a future ends with. Its charges are hourly fees and what's owed to the other side, and its
 // share is the part that the percentage fee leaves.
-pub type Total = recovery | costs | bills | delay | share
+pub type Total = recovery | costs | charges | delay | share
 
 pub fn Total.of(account: Account) -> Total {
   match account {
     :recovery => :recovery
     :costs => :costs
-    :hourly_fees | :owed_to_other_side => :bills
+    :hourly_fees | :owed_to_other_side => :charges
     :delay => :delay
   }
 }
@@ -159,7 +159,7 @@ pub data Sketch {
   decay: Decay,
 
   // A balance that's worked out from a future's totals is off by at most `blur_cents`, plus
-  // `blur_part` of the sum of its recovery, its costs and its bills.
+  // `blur_part` of the sum of its recovery, its costs and its charges.
   blur_cents: F64,
   blur_part: F64,
 }
@@ -215,7 +215,7 @@ pub fn Sketch.of(case: Case, seed: u32) -> Sketch? {
 
   longest = all_waits + (max_stretch - 1) * longest_wait
   decay = Decay(case.yearly_discount, longest)
-  [recovery, costs, bills, ..] = chains.map(chain => chain.size) else panic("there are five")
+  [recovery, costs, charges, ..] = chains.map(chain => chain.size) else panic("there are five")
 
   // Each step leaves out a rounding of a cent at most. A pick slips four times, and a total once or
   // twice for each step. A balance counts those twice over at most, and adds a few of its own.
@@ -229,8 +229,8 @@ pub fn Sketch.of(case: Case, seed: u32) -> Sketch? {
     advanced: F32(case.terms.already_advanced),
     longest,
     decay,
-    blur_cents: F64(2 * (recovery + costs + bills)),
-    blur_part: F64(2 * (4 + max(2 * recovery, max(costs, bills))) + 24) * slip + decay.error,
+    blur_cents: F64(2 * (recovery + costs + charges)),
+    blur_part: F64(2 * (4 + max(2 * recovery, max(costs, charges))) + 24) * slip + decay.error,
   }
 }
 

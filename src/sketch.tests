@@ -25,11 +25,11 @@ test "a future's totals are near the plain version's, and its delay is the same"
   drawing.play(sketch, 2 * tile_rows)
   for k in 0..width {
     future = plain.follow(case.stages, case.fee_rate, seed, u32(2 * tile_rows * width + k))
-    bills = future.hourly_fees + future.owed_to_other_side
+    charges = future.hourly_fees + future.owed_to_other_side
     for (total, exact) in [
       (Total.recovery, future.recovery),
       (Total.costs, future.costs),
-      (Total.bills, bills),
+      (Total.charges, charges),
     ] {
       blur = sketch.blur_cents + sketch.blur_part * F64(exact)
       expect (F64(drawing.total(total)[0][k]) - F64(exact)).abs() <= blur / 2.0

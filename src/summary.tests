@@ -44,7 +44,7 @@ test "a coin toss has two outcomes" {
 
 test "a loss is unaffordable only above the limit, and spent money isn't part of it" {
   at_limit = Summary(casefile.read(coin_toss), Sampling { futures: 100 }).tally
-  expect (at_limit.futures_with(:unaffordable_bill), at_limit.most_to_pay) == (0, 100_00)
+  expect (at_limit.futures_with(:unaffordable_bill), at_limit.largest_bill) == (0, 100_00)
   expect at_limit.futures_with(:bill) == at_limit.endings[1].futures
 
   dearer = casefile.read(coin_toss.replace("costs $100", "costs $100.01"))

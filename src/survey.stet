@@ -153,14 +153,14 @@ type Desk {
 
 inline fn Desk.survey_tile(edit self, agreement: Agreement, survey: Survey, plan: Plan) {
   (sketch, drawing) = (survey.sketch, @drawing)
-  (recovery, costs, bills) =
-    (drawing.total(:recovery), drawing.total(:costs), drawing.total(:bills))
+  (recovery, costs, charges) =
+    (drawing.total(:recovery), drawing.total(:costs), drawing.total(:charges))
   (delay, share) = (drawing.total(:delay), drawing.total(:share))
   discount = sketch.decay.discounts((row, k) => delay[row][k])
   @base.set(agreement, sketch, (row, k) => Totals {
     recovery: recovery[row][k],
     costs: costs[row][k],
-    bills: bills[row][k],
+    charges: charges[row][k],
     share: share[row][k],
     discount: discount[row][k],
   })

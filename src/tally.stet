@@ -19,7 +19,7 @@ pub data Tally {
   deductions: [i128; deduction_count] = [0; deduction_count],  // by Deduction
   risks: [Int; risk_count] = [0; risk_count],                  // by Risk
   endings: List<Ending>,
-  most_to_pay: Int = 0,
+  largest_bill: Int = 0,
 }
 
 pub fn Tally.new(case: Case) -> Tally {
@@ -56,7 +56,7 @@ pub inline fn Tally.add(edit self, case: Case, future: Future, statement: Statem
   @recovery += statement.recovery
   for at, amount in deductions(statement) { @deductions[at] += amount }
   for at, risk in Risk.all { @risks[at] += Int(risk.applies(case, statement)) }
-  @most_to_pay = max(@most_to_pay, statement.left_to_pay)
+  @largest_bill = max(@largest_bill, statement.bill)
 
   edit ending = @endings[future.ending]
   ending.futures += 1
@@ -72,7 +72,7 @@ pub fn Tally.merge(edit self, other: Tally) {
   @recovery += other.recovery
   for at, amount in other.deductions { @deductions[at] += amount }
   for at, count in other.risks { @risks[at] += count }
-  @most_to_pay = max(@most_to_pay, other.most_to_pay)
+  @largest_bill = max(@largest_bill, other.largest_bill)
   for at, theirs in other.endings {
     edit ours = @endings[at]
     ours.futures += theirs.futures
@@ -151,7 +151,7 @@ pub simd fn Tally.add_block(edit self, script: Script, block: Block, edit keeps:
 
   (rows, lanes) = (block.router.rows, block.router.sets[playing])
   affordable = to_float(script.affordable_loss else max_figure)
-  var sums = BlockSums {}, most_to_pay = [0.0; width]
+  var sums = BlockSums {}, largest_bills = [0.0; width]
   for row in 0..rows {
     invariant sums.covers(block, script, row * width)
 
@@ -162,8 +162,8 @@ pub simd fn Tally.add_block(edit self, script: Script, block: Block, edit keeps:
       prove block.has_played_lane(script, row, k)
       sums.add(block, script, row, k, has_lane(mask, k), affordable, closed)
       keeps[row][k] = closed.keeps
-      most_to_pay[k] =
-        greater(most_to_pay[k], if has_lane(mask, k) { closed.left_to_pay } else { 0.0 })
+      largest_bills[k] =
+        greater(largest_bills[k], if has_lane(mask, k) { closed.bill } else { 0.0 })
     })
   }
 
@@ -174,8 +174,8 @@ pub simd fn Tally.add_block(edit self, script: Script, block: Block, edit keeps:
   proof model.totals_add_up(script.futures(), block.first + block.count)
 
   var most = 0.0
-  for k in 0..width { most = greater(most, most_to_pay[k]) }
-  @most_to_pay = max(@most_to_pay, whole(most))
+  for k in 0..width { most = greater(most, largest_bills[k]) }
+  @largest_bill = max(@largest_bill, whole(most))
   add_endings(edit @endings, script, block, keeps)
 }
 

@@ -16,7 +16,7 @@ import ./turns { is_reversed, nearest_turn, size_of }
 import ./units { Rate, max_amount, max_written }
 import ./waiting
 
-// More of a recovery never hurts the client, and more of a bill or of a wait never helps.
+// More of a recovery never hurts the client, and more of an expense or a wait never helps.
 pub fn trend(case: Case, place: Place) -> Trend {
   match place {
     :odds(_, _) => :unknown

@@ -44,7 +44,7 @@ test "the average worth is that of the futures, one by one" (size: u8, seed: u32
   (case, sampling) = (with_hardship(any_case(size)), Sampling { futures: 37, seed })
   (affordable, count) = (case.affordable_loss else 0, case.unaffordable_dollar else 0)
   total = statements_of(case, sampling).sum(statement => {
-    statement.keeps - max(statement.left_to_pay - affordable, 0) * (count - 100) / 100
+    statement.keeps - max(statement.bill - affordable, 0) * (count - 100) / 100
   })
 
   expect average_worth(case, sampling) == average(total, 37)
