@@ -24,12 +24,12 @@ inline fn Bend.rise(self, row: Int, k: Int, factor: F32, amount: F32) -> F32 {
 }
 
 // One future's totals.
-pub data Totals { recovery: F32, costs: F32, charges: F32, share: F32, discount: F32 }
+pub data RoughOutcome { recovery: F32, costs: F32, charges: F32, share: F32, discount: F32 }
 
 // `keeps` leaves out what's already paid.
 pub data Balances { gain: F32, bend: F32, keeps: F32 }
 
-pub inline fn Totals.balances(self, agreement: Agreement, advanced: F32) -> Balances {
+pub inline fn RoughOutcome.balances(self, agreement: Agreement, advanced: F32) -> Balances {
   after_costs = @recovery - @costs
   net = if agreement.after_costs {
     @share * after_costs
@@ -67,7 +67,7 @@ pub inline fn Baseline.set(
   edit self,
   agreement: Agreement,
   sketch: Sketch,
-  totals: fn(Int, Int) -> Totals,
+  totals: fn(Int, Int) -> RoughOutcome,
 ) {
   blur_part = F32(sketch.blur_part)
   least_blur = F32(sketch.blur_cents) + blur_part * sketch.advanced

@@ -69,7 +69,7 @@ pub spec fn Closing.matches(self, statement: Statement) -> Bool {
 }
 
 // The fields of a ledger.Outcome.
-pub data Totals {
+pub data LaneOutcome {
   recovery: F64,
   fee_rate: F64,
   hourly_fees: F64,
@@ -78,7 +78,7 @@ pub data Totals {
   discount: F64,
 }
 
-pub spec fn Totals.matches(self, outcome: Outcome) -> Bool {
+pub spec fn LaneOutcome.matches(self, outcome: Outcome) -> Bool {
   is_exactly(@recovery, outcome.recovery)
     and is_exactly(@fee_rate, outcome.fee_rate)
     and is_exactly(@hourly_fees, outcome.hourly_fees)
@@ -92,33 +92,33 @@ inline fn Prices.fee_base(self, recovery: F64, costs: F64) -> F64 {
   greater(minus(recovery, lesser(costs, @deductible)), to_float(0))
 }
 
-// Whether it's the ledger's statement for these totals. All that's proved of those is then true of
+// Whether it's the ledger's statement for this outcome. All that's proved of those is then true of
 // it.
-spec fn Closing.is_for(self, terms: Terms, totals: Totals) -> Bool {
+spec fn Closing.is_for(self, terms: Terms, lane: LaneOutcome) -> Bool {
   every outcome: Outcome {
-    if totals.matches(outcome) { @matches(ledger.close(terms, outcome)) }
+    if lane.matches(outcome) { @matches(ledger.close(terms, outcome)) }
   }
 }
 
-pub inline fn Prices.close(self, totals: Totals) -> Closing {
-  claim result.is_for(@terms, totals)
+pub inline fn Prices.close(self, lane: LaneOutcome) -> Closing {
+  claim result.is_for(@terms, lane)
 
-  @close_owing(totals, @lien)
+  @close_owing(lane, @lien)
 }
 
 // This is quicker than `close`, since it compiles to none of the lien's arithmetic.
-pub inline fn Prices.close_without_lien(self, totals: Totals) -> Closing {
+pub inline fn Prices.close_without_lien(self, lane: LaneOutcome) -> Closing {
   proved require not @terms.owes_lien()
-  claim result.is_for(@terms, totals)
+  claim result.is_for(@terms, lane)
 
-  @close_owing(totals, none)
+  @close_owing(lane, none)
 }
 
-inline fn Prices.close_owing(self, totals: Totals, lien_due: F64?) -> Closing {
+inline fn Prices.close_owing(self, lane: LaneOutcome, lien_due: F64?) -> Closing {
   proved require is_exactly(lien_due else to_float(0), @terms.lien_owed())
-  claim result.is_for(@terms, totals)
+  claim result.is_for(@terms, lane)
 
-  Totals { recovery, fee_rate, hourly_fees, costs, owed_to_other_side, discount } = totals
+  LaneOutcome { recovery, fee_rate, hourly_fees, costs, owed_to_other_side, discount } = lane
   zero = to_float(0)
   all_costs = plus(@already_advanced, costs)
   (fee_base, unadvanced_base) = (@fee_base(recovery, all_costs), @fee_base(recovery, costs))

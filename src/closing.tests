@@ -2,7 +2,7 @@ import sim
 
 fn expect_same_statement(terms: Terms, outcome: Outcome) {
   plain = ledger.close(terms, outcome)
-  fast = Prices(terms).close(Totals {
+  fast = Prices(terms).close(LaneOutcome {
     recovery: to_float(outcome.recovery),
     fee_rate: F64(outcome.fee_rate),
     hourly_fees: to_float(outcome.hourly_fees),

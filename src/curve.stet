@@ -78,7 +78,7 @@ pub fn Curve.new(lead: Int, scale: Scale, trend: Trend) -> Curve {
 }
 
 // What's then known of a lead that's `change` further up the scale than the `known` one.
-fn Trend.narrow(self, point: Bounds, change: Int, known: Bounds) -> Bounds {
+fn Trend.tighten(self, point: Bounds, change: Int, known: Bounds) -> Bounds {
   claim every before: Int {
     every after: Int {
       if known.hold(before) and point.hold(after) and @allows(change, before, after) {
@@ -112,7 +112,7 @@ fn Curve.learn_at(edit self, distance: Int, known: Bounds) {
   }
 
   for percent, edit point in @points {
-    point = @trend.narrow(point, @scale.distance(percent) - distance, known)
+    point = @trend.tighten(point, @scale.distance(percent) - distance, known)
     if point.low > point.high { panic("bounds on the same lead never contradict each other") }
   }
 }

@@ -3,7 +3,7 @@
 // Moving a chance gives some futures the other answer, and leaves the rest alone. So each stage is
 // replayed once with every answer flipped, which serves all of its chances and all of their
 // percents.
-import ./balance { Agreement, Baseline, Totals }
+import ./balance { Agreement, Baseline, RoughOutcome }
 import ./dice
 import ./lawsuit { Case }
 import ./probes { add_lanes, tiles_per_sum }
@@ -45,14 +45,14 @@ pub fn Flip.new(case: Case, sketch: Sketch, edit wiring: Wiring, stage: Size) ->
 }
 
 // Moving one of a stage's chances one way from `start`, which is Scale.up_from or down_from.
-pub data Side { stage: Size, odds: Size, goes_up: Bool, start: Int }
+pub data Sweep { stage: Size, odds: Size, goes_up: Bool, start: Int }
 
-pub fn Side.end(self) -> Int {
+pub fn Sweep.end(self) -> Int {
   if @goes_up { 100 } else { 0 }
 }
 
 // The percent that's this many from the start.
-pub fn Side.percent(self, distance: Int) -> Int {
+pub fn Sweep.percent(self, distance: Int) -> Int {
   @start + (if @goes_up { distance } else { -distance })
 }
 
@@ -63,34 +63,34 @@ pub fn Notch.add(edit self, other: Notch) {
   (@moved, @doubt) = (@moved + other.moved, @doubt + other.doubt)
 }
 
-// A Side, with the lanes that flip by its end, those that do within its first `skipped` percents,
+// A Sweep, with the lanes that flip by its end, those that do within its first `skipped` percents,
 // and those that do in the few after that, which each have a notch.
-pub type Watch { side: Side, skipped: Size, by_end: SetId, early: SetId, notched: SetId }
+pub type Watch { sweep: Sweep, skipped: Size, by_end: SetId, early: SetId, notched: SetId }
 
 // A watch's sums: the moves of `by_end` and their doubts, and then those of `early`.
 pub const watch_sums = 4
 
-// Those of `lanes` that have flipped by this many percents from the side's start.
-fn Flip.flipped_by(self, edit wiring: Wiring, lanes: SetId, side: Side, distance: Size) -> SetId {
+// Those of `lanes` that have flipped by this many percents from the sweep's start.
+fn Flip.flipped_by(self, edit wiring: Wiring, lanes: SetId, sweep: Sweep, distance: Size) -> SetId {
   if distance == 0 { return nobody }
-  yes = wiring.says_yes(@die, side.percent(distance) * one_percent)
-  if side.goes_up { wiring.both(lanes, yes) } else { wiring.without(lanes, yes) }
+  yes = wiring.says_yes(@die, sweep.percent(distance) * one_percent)
+  if sweep.goes_up { wiring.both(lanes, yes) } else { wiring.without(lanes, yes) }
 }
 
 pub fn Flip.watch(
   self,
   sketch: Sketch,
   edit wiring: Wiring,
-  side: Side,
+  sweep: Sweep,
   skipped: Size,
   notches: Size,
 ) -> Watch {
-  asked = wiring.both(sketch.route.asked[side.stage][side.odds], @changed)
-  yes = sketch.route.answered_yes[side.stage]
-  by_end = if side.goes_up { wiring.without(asked, yes) } else { wiring.both(asked, yes) }
-  early = @flipped_by(edit wiring, by_end, side, skipped)
-  through_notches = @flipped_by(edit wiring, by_end, side, skipped + notches)
-  Watch { side, skipped, by_end, early, notched: wiring.without(through_notches, early) }
+  asked = wiring.both(sketch.route.asked[sweep.stage][sweep.odds], @changed)
+  yes = sketch.route.answered_yes[sweep.stage]
+  by_end = if sweep.goes_up { wiring.without(asked, yes) } else { wiring.both(asked, yes) }
+  early = @flipped_by(edit wiring, by_end, sweep, skipped)
+  through_notches = @flipped_by(edit wiring, by_end, sweep, skipped + notches)
+  Watch { sweep, skipped, by_end, early, notched: wiring.without(through_notches, early) }
 }
 
 inline fn Flip.total(self, drawing: Drawing, total: Total) -> Tile {
@@ -117,7 +117,7 @@ pub type Flipped { moves: Tile = sketch.zeros, doubts: Tile = sketch.zeros }
 pub fn Flipped.new() -> Flipped { Flipped {} }
 
 // Each of the two balances is rounded by less than this when the books are closed.
-const closing_cents = 2.0
+const balance_rounding_cents = 2.0
 
 pub inline fn Flipped.set(
   edit self,
@@ -135,10 +135,10 @@ pub inline fn Flipped.set(
   // Adding up the moves slips too, by a part of both futures' totals.
   stretch = 1.0 + F64(tile_rows + tiles_per_sum + 2) * slip / sketch.blur_part
   blur_part = F32(sketch.blur_part * stretch)
-  least_blur = F32(sketch.blur_cents + 2.0 * closing_cents) + blur_part * sketch.advanced
+  least_blur = F32(sketch.blur_cents + 2.0 * balance_rounding_cents) + blur_part * sketch.advanced
   for row in 0..tile_rows {
     for k in 0..routes.width {
-      future = Totals {
+      future = RoughOutcome {
         recovery: recovery[row][k],
         costs: costs[row][k],
         charges: charges[row][k],
@@ -172,8 +172,8 @@ pub inline fn Flipped.add_to(
   if watch.notched == nobody { return }
 
   // A roll is a yes at every whole percent above its own.
-  start = watch.side.percent(watch.skipped)
-  (direction, origin) = if watch.side.goes_up { (1, -start) } else { (-1, start - 1) }
+  start = watch.sweep.percent(watch.skipped)
+  (direction, origin) = if watch.sweep.goes_up { (1, -start) } else { (-1, start - 1) }
   drawing.each_lane(watch.notched, (row, k) => {
     rolled = dice.roll(flip.die, drawing.router.luck[drawing.first_row + row][k])
     edit notch = notches[origin + direction * ((Int(rolled) * 100) >> 32)]

@@ -19,7 +19,7 @@ pub data Hardship { affordable: Amount = 0, count: Count = lowest_count }
 pub fn Hardship.is_possible(self) -> Bool { @count > lowest_count }
 
 // Each cent of a bill, with its hardship, takes no more than this many cents off a worth.
-pub fn Hardship.most_per_cent(self) -> Int { @count.ceil_div(100) }
+pub fn Hardship.bill_weight(self) -> Int { @count.ceil_div(100) }
 
 // The part of the bill above what's affordable, times the count less one, rounded down to a cent.
 pub inline fn Hardship.of(self, bill: Bill) -> Int {
@@ -37,7 +37,7 @@ pub inline fn Hardship.of(self, bill: Bill) -> Int {
 pub proof fn hardship_follows_the_bill(hardship: Hardship, lower: Bill, higher: Bill, most: Int) {
   require 0 <= higher - lower <= most
 
-  claim 0 <= hardship.of(higher) - hardship.of(lower) <= most * hardship.most_per_cent() - most
+  claim 0 <= hardship.of(higher) - hardship.of(lower) <= most * hardship.bill_weight() - most
 }
 
 expect Hardship { affordable: 15_000_00, count: 3_00 }.of(20_000_00) == 10_000_00

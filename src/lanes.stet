@@ -2,7 +2,7 @@
 part moves
 
 import masks
-import ./closing { Closing, Prices }
+import ./closing { Closing, LaneOutcome, Prices }
 import ./exact { small_to_float, to_float }
 import ./dice { Range, fraction_bits }
 import ./hardship { Hardship }
@@ -17,7 +17,7 @@ import ./waiting { Discounts }
 // A whole number for each lane.
 pub type Column = [[F64; width]; max_rows]
 
-type Totals = [[Int; width]; max_rows]
+type LargeNumbers = [[Int; width]; max_rows]
 pub type SmallNumbers = [[i32; width]; max_rows]
 
 data Move { action: Action, die: u32, set: SetId }
@@ -127,7 +127,7 @@ pub fn Script.new(case: Case, seed: u32, discounts: Discounts) -> Script {
 
 // The futures that one core is playing. A lane that holds no future has nothing in its totals.
 pub type Block {
-  totals: [Totals; 5],  // by Account
+  totals: [LargeNumbers; 5],  // by Account
   fee_rate: SmallNumbers,
   discount: SmallNumbers,
   pub readonly delay: SmallNumbers,
@@ -245,13 +245,13 @@ proof fn sums_are_in_range(script: Script, router: Router, row: Int, k: Int, cou
   )
 }
 
-inline fn narrow(edit delay: SmallNumbers, totals: Totals, rows: RowCount) {
+inline fn copy_as_small(edit small: SmallNumbers, totals: LargeNumbers, rows: RowCount) {
   claim every row in 0..rows {
-    every k in 0..width { delay[row][k] == i32.wrap(totals[row][k]) }
+    every k in 0..width { small[row][k] == i32.wrap(totals[row][k]) }
   }
 
   for row in 0..rows {
-    for k in 0..width { delay[row][k] = i32.wrap(totals[row][k]) }
+    for k in 0..width { small[row][k] = i32.wrap(totals[row][k]) }
   }
 }
 
@@ -315,7 +315,7 @@ pub simd fn Block.play(edit self, script: Script, first: Size, count: Size) {
   (@first, @count) = (proof_only(first), proof_only(count))
   @router.run(script.wiring, first, count)
   @make_moves(script)
-  narrow(edit @delay, @totals[Int(Account.delay)], @router.rows)
+  copy_as_small(edit @delay, @totals[Int(Account.delay)], @router.rows)
   script.look_up(edit @discount, @delay, @router.rows)
 
   prove every row in 0..@router.rows {
@@ -344,8 +344,8 @@ inline fn Block.total(self, account: Account, row: Int, lane: Int) -> F64 {
   to_float(@totals[Int(account)][row][lane])
 }
 
-inline fn Block.outcome(self, row: Int, k: Int) -> closing.Totals {
-  closing.Totals {
+inline fn Block.outcome(self, row: Int, k: Int) -> LaneOutcome {
+  LaneOutcome {
     recovery: @total(:recovery, row, k),
     fee_rate: small_to_float(@fee_rate[row][k]),
     hourly_fees: @total(:hourly_fees, row, k),

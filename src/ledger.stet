@@ -25,7 +25,7 @@ pub inline fn Terms.owes_lien(self) -> Bool { @lien_owed() > 0 }
 
 // Each cent of costs takes no more than this many cents from the client. It can be more than one
 // where the costs use up what an advance saved on the fee, and the lien gets that.
-pub fn Terms.most_per_cent(self) -> Int {
+pub fn Terms.cost_weight(self) -> Int {
   if @owes_lien() and @fee_base == :after_costs { 2 } else { 1 }
 }
 
@@ -376,7 +376,7 @@ pub proof fn higher_costs_never_leave_more(terms: Terms, future: Outcome, higher
 
   claim -1
     <= close(terms, future).keeps - close(terms, worse).keeps
-    <= (higher - future.costs) * terms.most_per_cent()
+    <= (higher - future.costs) * terms.cost_weight()
 
   spec unadvanced = Terms { ..terms, already_advanced: 0 }
   spec low = close(unadvanced, future)
@@ -447,5 +447,5 @@ pub proof fn higher_costs_never_lower_the_bill(terms: Terms, future: Outcome, hi
 
   claim 0
     <= close(terms, worse).bill - close(terms, future).bill
-    <= (higher - future.costs) * terms.most_per_cent()
+    <= (higher - future.costs) * terms.cost_weight()
 }

@@ -4,8 +4,8 @@ part of lanes
 // Whether the lanes of the move's set have had their picks from the range added, and the others
 // have been left alone.
 spec fn has_picks(
-  totals: Totals,
-  before: Totals,
+  totals: LargeNumbers,
+  before: LargeNumbers,
   router: Router,
   move: Move,
   range: Range,
@@ -25,7 +25,7 @@ spec fn has_picks(
 // Adds to the move's lanes what `pick` makes of a roll's first fraction, or of the larger and the
 // smaller of its two.
 inline fn add_picks(
-  edit totals: Totals,
+  edit totals: LargeNumbers,
   router: Router,
   move: Move,
   pick: fn(u32, u32, u32) -> Int,
@@ -71,7 +71,7 @@ inline fn add_to_row(
 }
 
 // Each range is added in the cheapest way that gives its exact picks.
-inline fn add_range(edit totals: Totals, router: Router, move: Move, range: Range) {
+inline fn add_range(edit totals: LargeNumbers, router: Router, move: Move, range: Range) {
   claim has_picks(totals, old totals, router, move, range)
 
   (low, (span, rise, fall)) = (range.low, range.weights())
@@ -82,8 +82,13 @@ inline fn add_range(edit totals: Totals, router: Router, move: Move, range: Rang
       rounded(low, u64(span) *% u64(first) +% u64(rise) *% u64(larger) +% u64(fall) *% u64(smaller))
     })
   } else if range.likely is none {
-    narrow = u32(span)
-    add_picks(edit totals, router, move, (first, _, _) => rounded(low, u64(narrow) *% u64(first)))
+    small_span = u32(span)
+    add_picks(
+      edit totals,
+      router,
+      move,
+      (first, _, _) => rounded(low, u64(small_span) *% u64(first)),
+    )
   } else {
     (up, down) = (u32(rise), u32(fall))
     add_picks(edit totals, router, move, (_, larger, smaller) => {
@@ -102,7 +107,7 @@ inline fn rounded(low: Int, scaled: u64) -> Int {
   Int((scaled +% start) >> fraction_bits)
 }
 
-inline fn update(edit totals: Totals, router: Router, move: Move, change: fn(Int) -> Int) {
+inline fn update(edit totals: LargeNumbers, router: Router, move: Move, change: fn(Int) -> Int) {
   claim move.set < router.sets.size
   claim every row in 0..router.rows {
     every k in 0..width {

@@ -17,10 +17,11 @@ pub const tiles_per_sum = 16
 // size.
 const move_slips = F64(3 * (3 * tile_rows + tiles_per_sum) + 16) * slip
 
-// A stretched pick and the written one are rounded by two cents between them, and the closing by
-// three.
+// A stretched pick and the written one are rounded by two cents between them.
 const pick_cents: F32 = 2.0
-const closing_cents: F32 = 3.0
+
+// Closing the books rounds a move by no more than this.
+const move_rounding_cents: F32 = 3.0
 
 // Each list has an item for each percent. A factor is the part of the step's pick that's saved.
 type Tries =
@@ -106,7 +107,7 @@ inline fn bend_doubt(base: Baseline, row: Int, k: Int, reach: F32, doubt: F32) -
 }
 
 inline fn Probe.add_expense_doubt(self, drawing: Drawing, base: Baseline, edit doubts: Row) {
-  doubt = pick_cents + closing_cents + (F32(move_slips) + @wobble) * @reach
+  doubt = pick_cents + move_rounding_cents + (F32(move_slips) + @wobble) * @reach
   add_lanes(edit doubts, drawing, @set, (row, k) => bend_doubt(base, row, k, @reach, doubt))
 }
 
@@ -120,7 +121,7 @@ inline fn Probe.add_wait_doubt(
   (per_gain, per_blur) = (@wobble + F32(move_slips) * @reach, @reach + @wobble)
   add_lanes(edit doubts, drawing, @set, (row, k) => {
     (gain, blur) = (-base.gain.has[row][k], base.blur[row][k])
-    doubt = gain.mul_add(per_gain, blur.mul_add(per_blur, closing_cents))
+    doubt = gain.mul_add(per_gain, blur.mul_add(per_blur, move_rounding_cents))
     if not agreement.lawyer_bears { return doubt }
     from_bend = -(base.bend.lacks[row][k] + base.bend.has[row][k])
     if from_bend <= gain.mul_add(@reach, blur + blur) { doubt + blur } else { doubt }
@@ -211,7 +212,7 @@ pub inline fn Probe.run(
       (slips, cents) = (F32(F64(6 + 2 * chain.size) * slip), pick_cents * F32(chain.size + 1))
       add_lanes(edit doubts, drawing, @set, (row, k) => {
         off = (written[row][k].mul_add(2.0, reach[row][k])).mul_add(slips, cents)
-        doubt = reach[row][k].mul_add(F32(move_slips) + @wobble, off + closing_cents)
+        doubt = reach[row][k].mul_add(F32(move_slips) + @wobble, off + move_rounding_cents)
         bend_doubt(base, row, k, reach[row][k] + off, doubt)
       })
     }

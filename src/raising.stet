@@ -151,7 +151,7 @@ proof fn one_total_rises(
 
 // The most that so many cents can move a worth by.
 pub spec fn weighed(most: Int?, terms: Terms, hardship: Hardship) -> Int? {
-  if most is some(cents) { cents * terms.most_per_cent() * hardship.most_per_cent() } else { none }
+  if most is some(cents) { cents * terms.cost_weight() * hardship.bill_weight() } else { none }
 }
 
 // What raising an account may do to a worth, if that can't move by more than `most`.
@@ -203,7 +203,7 @@ proof fn a_future_follows(
       hardship,
       low_bill,
       high_bill,
-      (most else gap) * lower.terms.most_per_cent(),
+      (most else gap) * lower.terms.cost_weight(),
     )
   } else if account == :delay {
     waiting.a_longer_wait_never_costs_less(lower.yearly_discount, low.delay, high.delay)

@@ -1,11 +1,11 @@
 // Finds the tipping points of all of a case's estimates, with as little playing as it can.
 import ./curve { Bounds, Curve, rounding }
 import ./exact
-import ./flips { Notch, Side }
+import ./flips { Notch, Sweep }
 import ./lawsuit { Case }
 import ./shortlist { Progress }
 import ./sketch { Decay, Sketch }
-import ./survey { Findings, Readings, SideReadings, Survey }
+import ./survey { Findings, Readings, SweepReadings, Survey }
 import ./tipping { Estimate, lead_at, tipping_point, true_lead, true_leads }
 import ./trends { first_curve, is_fair_start, is_true }
 import ./trials { Sampling, round_end }
@@ -65,7 +65,7 @@ fn hinted_curve(
 const usual_first_look = 2048
 
 // The estimate that each of the Findings is about.
-type Owners { amounts: List<Size> = [], sides: List<Size> = [] }
+type Owners { amounts: List<Size> = [], sweeps: List<Size> = [] }
 
 fn first_findings(estimates: [Estimate], curves: [Curve]) -> (Findings, Owners) {
   var findings = Findings {}, owners = Owners {}
@@ -75,10 +75,10 @@ fn first_findings(estimates: [Estimate], curves: [Curve]) -> (Findings, Owners) 
         (false, estimate.scale.down_from()),
         (true, estimate.scale.up_from()),
       ] {
-        side = Side { stage, odds, goes_up, start }
-        if start == side.end() { continue }
-        findings.sides.push(SideReadings { side })
-        owners.sides.push(at)
+        sweep = Sweep { stage, odds, goes_up, start }
+        if start == sweep.end() { continue }
+        findings.sweeps.push(SweepReadings { sweep })
+        owners.sweeps.push(at)
       }
     } else {
       percents = shortlist.first_percents(curves[at])
@@ -104,20 +104,20 @@ fn add_survey_hints(
 ) {
   var (findings, owners) = first_findings(estimates, curves)
   if owners == Owners {} { return }
-  (survey, lead) = (Survey(case, sketch, findings.sides), curves[0].lead)
+  (survey, lead) = (Survey(case, sketch, findings.sweeps), curves[0].lead)
 
   // The first look only chooses the percents, so its futures are played again.
   var progress = Progress { lead, played: min(first_look, futures), futures }
   survey.run(0, progress.played, edit findings)
   for at, edit readings in findings.amounts {
-    shortlist.narrow(edit readings, case, curves[owners.amounts[at]], progress)
+    shortlist.keep_percents_near_turn(edit readings, case, curves[owners.amounts[at]], progress)
     readings = shortlist.filled_in(readings)
   }
 
-  for edit readings in findings.sides {
+  for edit readings in findings.sweeps {
     (skipped, last) = shortlist.notches_needed(readings, case, progress)
     notches = List.filled(last - skipped, Notch {})
-    readings = SideReadings { side: readings.side, skipped, notches }
+    readings = SweepReadings { sweep: readings.sweep, skipped, notches }
   }
 
   progress.played = 0
@@ -127,12 +127,12 @@ fn add_survey_hints(
     progress.played = end
     if end == futures { break }
     for at, edit readings in findings.amounts {
-      shortlist.narrow(edit readings, case, curves[owners.amounts[at]], progress)
+      shortlist.keep_percents_near_turn(edit readings, case, curves[owners.amounts[at]], progress)
     }
 
-    for edit readings in findings.sides {
+    for edit readings in findings.sweeps {
       (skipped, last) = shortlist.notches_needed(readings, case, progress)
-      readings.narrow(skipped, last)
+      readings.keep_notches(skipped, last)
     }
   }
 
@@ -142,9 +142,9 @@ fn add_survey_hints(
     }
   }
 
-  for at, readings in findings.sides {
+  for at, readings in findings.sweeps {
     for (percent, known) in readings.leads(lead, futures) {
-      hints[owners.sides[at]].push(Hint { percent, lead: known })
+      hints[owners.sweeps[at]].push(Hint { percent, lead: known })
     }
   }
 }

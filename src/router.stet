@@ -26,7 +26,7 @@ pub fn Router.new(wiring: Wiring) -> Router {
 }
 
 // Gives each lane its luck, and returns those that hold a future.
-inline fn deal(edit luck: Luck, first: Size, count: Size) -> Lanes {
+inline fn seat_futures(edit luck: Luck, first: Size, count: Size) -> Lanes {
   require count <= block_size
   claim every row in 0..max_rows {
     every k in 0..width { has_lane(result[row], k) == (row * width + k < count) }
@@ -141,11 +141,11 @@ pub simd fn Router.run(edit self, wiring: Wiring, first: Size, count: Size) {
   claim @has_run(wiring, first, count)
 
   @rows = count.ceil_div(width)
-  @sets[playing] = deal(edit @luck, first, count)
+  @sets[playing] = seat_futures(edit @luck, first, count)
   wiring.roll(edit @sets, @luck, @rows)
   wiring.run_gates(edit @sets)
 
-  // No gate writes over a set that was dealt or rolled.
+  // No gate writes over a set that was seated or rolled.
   prove every threshold in wiring.thresholds {
     threshold.set < @sets.size and threshold.is_made(@sets[threshold.set], @luck, @rows)
   }

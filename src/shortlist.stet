@@ -5,7 +5,7 @@
 import ./curve { Curve }
 import ./lawsuit { Account, Case }
 import ./routes { width }
-import ./survey { Readings, SideReadings, Sum }
+import ./survey { Readings, SweepReadings, Sum }
 import ./tipping { Place }
 import ./units
 
@@ -76,7 +76,12 @@ pub fn first_percents(curve: Curve) -> List<Int> {
 
 // Keeps the percents from the last that won't reverse the comparison to the first that will. The
 // trend speaks for the rest.
-pub fn narrow(edit readings: Readings, case: Case, curve: Curve, progress: Progress) {
+pub fn keep_percents_near_turn(
+  edit readings: Readings,
+  case: Case,
+  curve: Curve,
+  progress: Progress,
+) {
   stake = stake_per_percent(case, readings.place)
   answers = List.filled_by(readings.percents.size, at => {
     percents = F64(curve.scale.distance(readings.percents[at]).abs()) / F64(units.one_percent)
@@ -101,13 +106,13 @@ const steady = 0.4
 // The search tries a few percents on each side of the turn.
 const spare_percents = 3.0
 
-// The percents that the search may try on a side of a chance are more than the first of these from
+// The percents that the search may try on a sweep of a chance are more than the first of these from
 // its start, and no more than the second. Its lead isn't known to have a trend, but is close to a
 // straight line.
-pub fn notches_needed(readings: SideReadings, case: Case, progress: Progress) -> (Size, Size) {
+pub fn notches_needed(readings: SweepReadings, case: Case, progress: Progress) -> (Size, Size) {
   stake = F64(Account.all.sum(account => case.highest_total(account)))
   at_end = progress.forecast(readings.moves, readings.doubt, stake)
-  length = (readings.side.end() - readings.side.start).abs()
+  length = (readings.sweep.end() - readings.sweep.start).abs()
   will_reverse = progress.will_reverse(at_end) else return (0, length)
   if not will_reverse { return (0, 0) }
 

@@ -1,8 +1,8 @@
 // Tries many moves of many estimates in one rough pass over the futures.
-import ./balance { Agreement, Baseline, Totals }
+import ./balance { Agreement, Baseline, RoughOutcome }
 import ./curve { Bounds }
 import ./exact
-import ./flips { Flip, Flipped, Notch, Side, Watch, watch_sums }
+import ./flips { Flip, Flipped, Notch, Sweep, Watch, watch_sums }
 import ./lawsuit { Case }
 import ./probes { Probe, tiles_per_sum }
 import ./routes { Wiring, block_size, width }
@@ -26,9 +26,9 @@ pub fn Readings.new(place: Place, take percents: List<Int>) -> Readings {
 }
 
 // What some futures have shown about moving a chance one way.
-pub data SideReadings {
-  side: Side,
-  moves: Sum = [0.0; width],  // at the side's end
+pub data SweepReadings {
+  sweep: Sweep,
+  moves: Sum = [0.0; width],  // at the sweep's end
   doubt: F64 = 0.0,
   skipped: Size = 0,
   early: Notch = Notch {},    // for the nearest `skipped` percents together
@@ -37,7 +37,7 @@ pub data SideReadings {
 
 // Keeps just the notches for the percents that are more than `skipped` from the start, up to
 // `last`.
-pub fn SideReadings.narrow(edit self, skipped: Size, last: Size) {
+pub fn SweepReadings.keep_notches(edit self, skipped: Size, last: Size) {
   @notches.truncate(max(last - @skipped, 0))
   dropped = (skipped - @skipped).clamp(0, @notches.size)
   for notch in @notches[..dropped] { @early.add(notch) }
@@ -46,19 +46,19 @@ pub fn SideReadings.narrow(edit self, skipped: Size, last: Size) {
   if last == 0 { (@skipped, @early) = (0, Notch {}) }
 }
 
-pub data Findings { amounts: List<Readings> = [], sides: List<SideReadings> = [] }
+pub data Findings { amounts: List<Readings> = [], sweeps: List<SweepReadings> = [] }
 
 // A case and the flips of some of its stages, laid out for any number of rounds.
 pub type Survey { case: read Case, sketch: read Sketch, wiring: Wiring, flips: List<Flip> }
 
-// A stage's sides have to be next to each other.
-pub fn Survey.new(case: Case, sketch: Sketch, sides: [SideReadings]) -> Survey {
+// A stage's sweeps have to be next to each other.
+pub fn Survey.new(case: Case, sketch: Sketch, sweeps: [SweepReadings]) -> Survey {
   from case, sketch
 
   var wiring = copy sketch.wiring, flips = List<Flip>()
-  for readings in sides {
-    if flips.last()?.stage != readings.side.stage {
-      flips.push(Flip(case, sketch, edit wiring, readings.side.stage))
+  for readings in sweeps {
+    if flips.last()?.stage != readings.sweep.stage {
+      flips.push(Flip(case, sketch, edit wiring, readings.sweep.stage))
     }
   }
 
@@ -82,16 +82,16 @@ pub fn Readings.leads(self, lead: Int, futures: Int) -> List<(Int, Bounds)> {
   )
 }
 
-pub fn SideReadings.leads(self, lead: Int, futures: Int) -> List<(Int, Bounds)> {
+pub fn SweepReadings.leads(self, lead: Int, futures: Int) -> List<(Int, Bounds)> {
   var leads = List<(Int, Bounds)>(), so_far = @early
   for at, notch in @notches {
     so_far.add(notch)
     leads.push(
-      (@side.percent(@skipped + at + 1), bounds(lead, futures, so_far.moved, so_far.doubt))
+      (@sweep.percent(@skipped + at + 1), bounds(lead, futures, so_far.moved, so_far.doubt))
     )
   }
 
-  leads.push((@side.end(), bounds(lead, futures, @moves.sum(), @doubt)))
+  leads.push((@sweep.end(), bounds(lead, futures, @moves.sum(), @doubt)))
   leads
 }
 
@@ -123,10 +123,10 @@ fn Survey.plan(self, wanted: Findings) -> Plan {
     plan.sum_count += readings.percents.size + 1
   }
 
-  for readings in wanted.sides {
-    (side, notch_count) = (readings.side, readings.notches.size)
-    flip = @flips.find_where(flip => flip.stage == side.stage) else panic("each side has a flip")
-    watch = @flips[flip].watch(@sketch, edit plan.wiring, side, readings.skipped, notch_count)
+  for readings in wanted.sweeps {
+    (sweep, notch_count) = (readings.sweep, readings.notches.size)
+    flip = @flips.find_where(flip => flip.stage == sweep.stage) else panic("each sweep has a flip")
+    watch = @flips[flip].watch(@sketch, edit plan.wiring, sweep, readings.skipped, notch_count)
     plan.watches.push(WatchJob {
       flip,
       watch,
@@ -157,7 +157,7 @@ inline fn Desk.survey_tile(edit self, agreement: Agreement, survey: Survey, plan
     (drawing.total(:recovery), drawing.total(:costs), drawing.total(:charges))
   (delay, share) = (drawing.total(:delay), drawing.total(:share))
   discount = sketch.decay.discounts((row, k) => delay[row][k])
-  @base.set(agreement, sketch, (row, k) => Totals {
+  @base.set(agreement, sketch, (row, k) => RoughOutcome {
     recovery: recovery[row][k],
     costs: costs[row][k],
     charges: charges[row][k],
@@ -262,7 +262,7 @@ pub fn Survey.run(self, first: Size, end: Size, edit findings: Findings) {
     }
 
     for at, job in plan.watches {
-      edit readings = findings.sides[at]
+      edit readings = findings.sweeps[at]
       own = sums[job.first_sum..]
       add_sum(edit readings.moves, own[0])
       readings.doubt += own[1].sum()

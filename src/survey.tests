@@ -17,12 +17,12 @@ fn expect_bounds_hold(case: Case, sampling: Sampling, choose: fn(Int) -> List<In
         (false, estimate.scale.down_from()),
         (true, estimate.scale.up_from()),
       ] {
-        side = Side { stage, odds, goes_up, start }
-        length = (side.end() - start).abs()
+        sweep = Sweep { stage, odds, goes_up, start }
+        length = (sweep.end() - start).abs()
         last = min(choose(100)[0], length)
         skipped = if goes_up { last / 2 } else { last / 40 }
-        findings.sides.push(SideReadings {
-          side,
+        findings.sweeps.push(SweepReadings {
+          sweep,
           skipped,
           notches: List.filled(last - skipped, Notch {}),
         })
@@ -32,17 +32,20 @@ fn expect_bounds_hold(case: Case, sampling: Sampling, choose: fn(Int) -> List<In
     }
   }
 
-  // Between its two rounds, each side gives up its first notch.
-  survey = Survey(case, sketch, findings.sides)
+  // Between its two rounds, each sweep gives up its first notch.
+  survey = Survey(case, sketch, findings.sweeps)
   survey.run(0, sampling.futures / 2, edit findings)
-  for edit readings in findings.sides { readings.narrow(readings.skipped + 1, 100) }
+  for edit readings in findings.sweeps { readings.keep_notches(readings.skipped + 1, 100) }
   survey.run(sampling.futures / 2, sampling.futures, edit findings)
 
   checks = findings.amounts.map(
     readings => (readings.place, readings.leads(lead, sampling.futures))
   )
-    + findings.sides.map(readings => {
-      (Place.odds(readings.side.stage, readings.side.odds), readings.leads(lead, sampling.futures))
+    + findings.sweeps.map(readings => {
+      (
+        Place.odds(readings.sweep.stage, readings.sweep.odds),
+        readings.leads(lead, sampling.futures),
+      )
     })
 
   for (place, leads) in checks {
@@ -86,7 +89,7 @@ fn expect_each_future_within_its_doubt(case: Case, seed: u32, choose: fn(Int) ->
     if estimate.place is :odds(stage, odds) {
       for goes_up in [false, true] {
         start = if goes_up { estimate.scale.up_from() } else { estimate.scale.down_from() }
-        findings.sides.push(SideReadings { side: Side { stage, odds, goes_up, start } })
+        findings.sweeps.push(SweepReadings { sweep: Sweep { stage, odds, goes_up, start } })
       }
     } else if trends.trend(case, estimate.place) != :stays {
       findings.amounts.push(Readings(estimate.place, [choose(estimate.scale.top())]))
@@ -94,7 +97,7 @@ fn expect_each_future_within_its_doubt(case: Case, seed: u32, choose: fn(Int) ->
   }
 
   sketch = Sketch.of(case, seed) else panic("its delays are short")
-  survey = Survey(case, sketch, findings.sides)
+  survey = Survey(case, sketch, findings.sweeps)
   plan = survey.plan(findings)
   (sums, written) = (survey.run_part(plan, 0, width).0, row_keeps(case, seed))
 
@@ -104,8 +107,8 @@ fn expect_each_future_within_its_doubt(case: Case, seed: u32, choose: fn(Int) ->
     checks.push((readings.place, readings.percents[0], plan.probes[at].first))
   }
 
-  for at, SideReadings { side, .. } in findings.sides {
-    checks.push((:odds(side.stage, side.odds), side.end(), plan.watches[at].first_sum))
+  for at, SweepReadings { sweep, .. } in findings.sweeps {
+    checks.push((:odds(sweep.stage, sweep.odds), sweep.end(), plan.watches[at].first_sum))
   }
 
   for (place, percent, row) in checks {

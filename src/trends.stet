@@ -245,7 +245,7 @@ proof fn money_moves_the_lead_no_further(
   require case.stages[index].steps[at].action == :add(account, range), account != :delay
 
   spec lead = true_lead(case, sampling)
-  spec most = range.high * case.terms.most_per_cent() * case.hardship().most_per_cent()
+  spec most = range.high * case.terms.cost_weight() * case.hardship().bill_weight()
 
   claim -most - rounding
     <= true_lead_at(case, sampling, :step(index, at), 0) - lead
@@ -327,7 +327,7 @@ pub fn first_curve(case: Case, sampling: Sampling, estimate: Estimate, lead: Int
   if account == :delay { return curve }
 
   proof money_moves_the_lead_no_further(case, sampling, stage, at, account, range)
-  most = range.high * case.terms.most_per_cent() * case.hardship().most_per_cent()
+  most = range.high * case.terms.cost_weight() * case.hardship().bill_weight()
   curve.learn(0, Bounds.around(lead, most + rounding))
   curve.learn(estimate.scale.top(), Bounds.around(lead, (units.max_stretch - 1) * most + rounding))
   curve
