@@ -67,8 +67,10 @@ pub fn Notch.add(edit self, other: Notch) {
 // and those that do in the few after that, which each have a notch.
 pub type Watch { sweep: Sweep, skipped: Size, by_end: SetId, early: SetId, notched: SetId }
 
-// A watch's sums: the moves of `by_end` and their doubts, and then those of `early`.
-pub const watch_sums = 4
+// A watch has a sum of each of these, for its `by_end` lanes and for its `early` ones.
+pub type WatchSum = end_moves | end_doubts | early_moves | early_doubts
+
+pub const watch_sums = WatchSum.all.size
 
 // Those of `lanes` that have flipped by this many percents from the sweep's start.
 fn Flip.flipped_by(self, edit wiring: Wiring, lanes: SetId, sweep: Sweep, distance: Size) -> SetId {
@@ -153,7 +155,7 @@ pub inline fn Flipped.set(
   }
 }
 
-// Adds the moves to the watch's sums and notches.
+// Adds the moves to the watch's sums, which are by WatchSum, and to its notches.
 pub inline fn Flipped.add_to(
   self,
   flip: Flip,
@@ -162,11 +164,21 @@ pub inline fn Flipped.add_to(
   edit sums: [Row],
   edit notches: [Notch],
 ) {
-  add_lanes(edit sums[0], drawing, watch.by_end, (row, k) => @moves[row][k])
-  add_lanes(edit sums[1], drawing, watch.by_end, (row, k) => @doubts[row][k])
+  add_lanes(edit sums[Int(WatchSum.end_moves)], drawing, watch.by_end, (row, k) => @moves[row][k])
+  add_lanes(edit sums[Int(WatchSum.end_doubts)], drawing, watch.by_end, (row, k) => @doubts[row][k])
   if watch.early != nobody {
-    add_lanes(edit sums[2], drawing, watch.early, (row, k) => @moves[row][k])
-    add_lanes(edit sums[3], drawing, watch.early, (row, k) => @doubts[row][k])
+    add_lanes(
+      edit sums[Int(WatchSum.early_moves)],
+      drawing,
+      watch.early,
+      (row, k) => @moves[row][k],
+    )
+    add_lanes(
+      edit sums[Int(WatchSum.early_doubts)],
+      drawing,
+      watch.early,
+      (row, k) => @doubts[row][k],
+    )
   }
 
   if watch.notched == nobody { return }

@@ -2,7 +2,7 @@
 import ./balance { Agreement, Baseline, RoughOutcome }
 import ./curve { Bounds }
 import ./exact
-import ./flips { Flip, Flipped, Notch, Sweep, Watch, watch_sums }
+import ./flips { Flip, Flipped, Notch, Sweep, Watch, WatchSum, watch_sums }
 import ./lawsuit { Case }
 import ./probes { Probe, tiles_per_sum }
 import ./routes { Wiring, block_size, width }
@@ -264,9 +264,13 @@ pub fn Survey.run(self, first: Size, end: Size, edit findings: Findings) {
     for at, job in plan.watches {
       edit readings = findings.sweeps[at]
       own = sums[job.first_sum..]
-      add_sum(edit readings.moves, own[0])
-      readings.doubt += own[1].sum()
-      readings.early.add(Notch { moved: own[2].sum(), doubt: own[3].sum() })
+      add_sum(edit readings.moves, own[Int(WatchSum.end_moves)])
+      readings.doubt += own[Int(WatchSum.end_doubts)].sum()
+      readings.early.add(Notch {
+        moved: own[Int(WatchSum.early_moves)].sum(),
+        doubt: own[Int(WatchSum.early_doubts)].sum(),
+      })
+
       for distance, edit notch in readings.notches {
         notch.add(notches[job.first_notch + distance])
       }

@@ -101,19 +101,22 @@ fn expect_each_future_within_its_doubt(case: Case, seed: u32, choose: fn(Int) ->
   plan = survey.plan(findings)
   (sums, written) = (survey.run_part(plan, 0, width).0, row_keeps(case, seed))
 
-  // Each has the row of its moves, which comes just before that of their doubts.
-  var checks = List<(Place, Int, Size)>()
+  // Each has the row of its moves, and that of their doubts.
+  var checks = List<(Place, Int, Size, Size)>()
   for at, readings in findings.amounts {
-    checks.push((readings.place, readings.percents[0], plan.probes[at].first))
+    job = plan.probes[at]
+    checks.push((readings.place, readings.percents[0], job.first, job.first + job.count))
   }
 
   for at, SweepReadings { sweep, .. } in findings.sweeps {
-    checks.push((:odds(sweep.stage, sweep.odds), sweep.end(), plan.watches[at].first_sum))
+    first = plan.watches[at].first_sum
+    (moves, doubts) = (first + Int(WatchSum.end_moves), first + Int(WatchSum.end_doubts))
+    checks.push((:odds(sweep.stage, sweep.odds), sweep.end(), moves, doubts))
   }
 
-  for (place, percent, row) in checks {
+  for (place, percent, moves, doubts) in checks {
     for k, kept in row_keeps(moved(case, place, percent), seed) {
-      expect (F64(kept - written[k]) - sums[row][k]).abs() <= sums[row + 1][k]
+      expect (F64(kept - written[k]) - sums[moves][k]).abs() <= sums[doubts][k]
     }
   }
 }
