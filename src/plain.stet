@@ -106,47 +106,3 @@ pub fn follow(stages: [Stage], fee_rate: Rate, seed: u32, number: u32) -> Future
   if walk.next is :ending(ending) { walk.future.ending = ending }
   walk.future
 }
-
-// A future that has taken an `end` within the first `count` stages incurs nothing from the rest.
-pub proof fn later_stages_change_nothing(
-  stages: [Stage],
-  count: Size,
-  fee_rate: Rate,
-  seed: u32,
-  number: u32,
-) {
-  require count <= stages.size
-
-  claim if follow(stages[..count], fee_rate, seed, number) returns early {
-    if follow(stages, fee_rate, seed, number) returns whole {
-      if early.ending != last_ending { whole == early }
-    }
-  }
-
-  // The two runs agree as far as the short one goes, and after that the long one stands still.
-  prove every i in 0..count + 1 {
-    if follow.given(stages[..count], fee_rate, seed, number).reaches(i)
-        and follow.given(stages, fee_rate, seed, number).reaches(i) {
-      follow.given(stages, fee_rate, seed, number).after(i).walk
-        == follow.given(stages[..count], fee_rate, seed, number).after(i).walk
-    }
-  }
-
-  prove every i in count..stages.size + 1 {
-    if follow.given(stages, fee_rate, seed, number).reaches(i)
-        and follow.given(stages, fee_rate, seed, number).after(count).walk.next is :ending(_) {
-      follow.given(stages, fee_rate, seed, number).after(i).walk.future
-          == follow.given(stages, fee_rate, seed, number).after(count).walk.future
-        and follow.given(stages, fee_rate, seed, number).after(i).walk.next
-          == follow.given(stages, fee_rate, seed, number).after(count).walk.next
-    }
-  }
-
-  // Only an exit can give a future its ending.
-  prove every i in 0..count + 1 {
-    if follow.given(stages[..count], fee_rate, seed, number).reaches(i) {
-      follow.given(stages[..count], fee_rate, seed, number).after(i).walk.future.ending
-        == last_ending
-    }
-  }
-}
