@@ -10,7 +10,7 @@ import ./lawsuit { Account, Action, Case, Future, Stage }
 import ./model { Figure, Futures, Line, Sums, highest, lines }
 import ./portion { Portion }
 import ./routes { Lane, Route, Router, RowCount, SetId, Wiring, has_lane, max_rows, playing, width }
-import ./rowsum { RowSum, max_figure }
+import ./rowsum { RowSum }
 import ./units { Amount, Rate, certain, max_amount }
 import ./waiting { Discounts }
 

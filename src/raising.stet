@@ -1,14 +1,12 @@
 // What raising one line of a case does to what going on is worth, for proofs alone. With no
 // hardship, that's what the client keeps.
-import ./curve { Trend, rounding }
-import ./dice { Range }
+import ./dice
 import ./hardship { Hardship, hardship_follows_the_bill }
-import ./lawsuit { Account, Action, Case, Stage }
-import ./ledger { Outcome, Terms }
+import ./lawsuit { Account, Action, Stage }
+import ./ledger { Terms }
 import ./model { Futures, Line, Sums, lines, max_worth, path }
-import ./tipping { Estimate, Place, moved_action, true_lead, true_leads, with_action }
-import ./trials { Sampling }
-import ./units { Amount }
+import ./tipping { with_action }
+import ./units
 import ./waiting
 
 // Whether one action leaves at least as much in the account as another, and no more than `most`

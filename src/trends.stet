@@ -8,12 +8,11 @@ import ./ledger
 import ./model { Futures, futures_of }
 import ./raising { raises, raising_a_line, the_average_follows }
 import ./tipping {
-  Estimate, Place, amount_at, moved_action, moved_futures, rate_at, true_lead, true_lead_at,
-  true_leads, with_action,
+  Estimate, Place, moved_action, moved_futures, true_lead, true_lead_at, true_leads, with_action,
 }
 import ./trials { Sampling }
 import ./turns { is_reversed, nearest_turn, size_of }
-import ./units { Rate, max_amount, max_written }
+import ./units { Rate, max_amount }
 import ./waiting
 
 // More of a recovery never hurts the client, and more of an expense or a wait never helps.
