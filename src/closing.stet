@@ -92,7 +92,7 @@ inline fn Prices.fee_base(self, recovery: F64, costs: F64) -> F64 {
   greater(minus(recovery, lesser(costs, @deductible)), to_float(0))
 }
 
-// Whether it's the ledger's statement for this outcome. All that's proved of those is then true of
+// Whether it's the ledger's statement for the lane, so that all that's proved of that is true of
 // it.
 spec fn Closing.is_for(self, terms: Terms, lane: LaneOutcome) -> Bool {
   every outcome: Outcome {

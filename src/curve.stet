@@ -245,7 +245,7 @@ fn Curve.only_turn(self, bracket: Bracket) -> Int? {
   point
 }
 
-// It may be at either end.
+// `middle` may be at either end.
 spec fn is_between(one: Int, middle: Int, other: Int) -> Bool {
   one <= middle <= other or other <= middle <= one
 }

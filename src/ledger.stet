@@ -221,7 +221,8 @@ pub fn break_even_offer(
   high
 }
 
-// This is why no offer below the break-even one is enough, and every offer above it is.
+// The break-even search relies on this: no offer below the one that it finds is enough, and every
+// offer above it is.
 pub proof fn a_higher_offer_never_leaves_less(
   terms: Terms,
   fee_rate: Rate,
@@ -250,7 +251,8 @@ pub proof fn paid_money_counts_the_same_on_both_sides(
     == close(Terms { ..terms, already_paid: 0 }, future).keeps - terms.already_paid
 }
 
-// So does what the lawyer has advanced, unless the agreement ties it to the recovery.
+// What the lawyer has advanced comes off the offer and off any future in full, unless the agreement
+// ties it to the recovery.
 pub proof fn advanced_money_counts_the_same_on_both_sides(
   terms: Terms,
   offer: Amount,
@@ -331,7 +333,7 @@ pub proof fn an_advance_leaves_the_lien_alone(terms: Terms, future: Outcome) {
   claim 0 <= close(terms, future).lien - unadvanced.lien <= 1
 }
 
-// The cent is the rounding of the fee.
+// A higher recovery never leaves the client less, but for a cent from the rounding of the fee.
 pub proof fn a_higher_recovery_never_leaves_less(terms: Terms, future: Outcome, higher: Amount) {
   require future.recovery <= higher
 
@@ -367,8 +369,8 @@ pub proof fn a_higher_recovery_adds_no_more_than_itself(
   prove high.cost_of_waiting >= low.cost_of_waiting
 }
 
-// Nor do they cost the client more than themselves, except through a lien. The cent is the rounding
-// of the fee.
+// Higher costs never leave the client more, but for a cent from the rounding of the fee. They never
+// cost her more than themselves, except through a lien.
 pub proof fn higher_costs_never_leave_more(terms: Terms, future: Outcome, higher: Amount) {
   require future.costs <= higher
 
@@ -421,7 +423,7 @@ pub proof fn a_higher_count_never_raises_worth(
   claim statement.worth(Hardship { ..hardship, count: higher }) <= statement.worth(hardship)
 }
 
-// So neither of them changes a hardship.
+// Waiting and what's already paid change no bill, and so no hardship.
 pub proof fn waiting_and_paid_money_leave_the_bill_alone(terms: Terms, future: Outcome) {
   claim close(terms, future).bill
     == close(Terms { ..terms, already_paid: 0 }, Outcome { ..future, discount: 0 }).bill

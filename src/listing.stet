@@ -139,7 +139,7 @@ inline fn Cells.put(self, lane: Lane16, edit line: [u8], end: Int) -> Int {
   end - Int(@size[lane] & 31)
 }
 
-// The same, with a joint in place of the comma.
+// Does what `put` does, with a joint in place of the comma.
 inline fn Cells.put_joined(self, lane: Lane16, after: Joint, edit line: [u8], end: Int) -> Int {
   cell_end = end - after.size + 1
   line.store_le32(end - 4, after.text)

@@ -73,7 +73,7 @@ pub spec fn lines_of(stage: Stage, index: Size, seed: u32) -> [Line] {
   })
 }
 
-// Those of the first `count` stages.
+// The lines of the first `count` stages.
 pub spec fn lines(stages: [Stage], count: Size, seed: u32) -> [Line] {
   require count <= stages.size
 
@@ -263,7 +263,7 @@ pub spec fn Futures.total(self, figure: Figure, end: Int) -> Int {
   }
 }
 
-// Over those from `first` up to `end`.
+// Over the futures from `first` up to `end`.
 pub spec fn Futures.total_from(self, figure: Figure, first: Int, end: Int) -> Int {
   @total(figure, end) - @total(figure, first)
 }

@@ -80,8 +80,8 @@ pub proof fn paid_money_leaves_the_lead_alone(case: Case, sampling: Sampling) {
   the_average_follows(futures, unpaid_futures, case.hardship(), sampling.futures, paid, paid)
 }
 
-// Nor does an advance move the one in money, beyond a cent, if the offer and every future leave the
-// client something at the same fee rate.
+// An advance moves the comparison in money by a cent at most, if the offer and every future leave
+// the client something at the same fee rate.
 pub proof fn a_repaid_advance_leaves_the_lead_alone(case: Case, sampling: Sampling) {
   spec futures = futures_of(case, sampling.seed)
   spec unadvanced = Case { ..case, terms: Terms { ..case.terms, already_advanced: 0 } }

@@ -83,7 +83,7 @@ pub fn estimates(case: Case) -> List<Estimate> {
 fn stretched_amount(account: Account, written: Amount, percent: Int) -> Amount {
   require percent >= 0
 
-  // So a delay is never moved by more than the report says.
+  // A delay is never moved by more than the report says.
   claim if account == :delay {
     100 * (result - written).abs() <= written * (percent - 100).abs()
   }
@@ -152,7 +152,7 @@ pub spec fn true_lead(case: Case, sampling: Sampling) -> Int {
     - offer_worth(case)
 }
 
-// The same, at each whole percent of an estimate's scale.
+// How far going on comes out ahead at each whole percent of an estimate's scale.
 pub spec fn true_leads(case: Case, sampling: Sampling, estimate: Estimate) -> [Int] {
   opaque
 

@@ -206,7 +206,7 @@ pub proof fn the_lead_keeps_the_trend(case: Case, sampling: Sampling, estimate: 
   }
 }
 
-// So except for a chance, a change that's smaller than the tipping point, or any change if there is
+// Except for a chance, a change that's smaller than the tipping point, or any change if there is
 // none, can only reverse the comparison by a rounding.
 pub proof fn no_smaller_change_reverses_it(case: Case, sampling: Sampling, estimate: Estimate) {
   require estimate.is_of(case), estimate.place is not :odds(_, _)
