@@ -80,6 +80,7 @@ fn Reader.cut(self, action: Action) -> Action {
     fail Mistake {
       message: "this has no award above it, so it does nothing: move it below the award that it "
         + "cuts",
+      idle: :nothing_to_cut,
     }
   }
 
@@ -121,6 +122,7 @@ fn hidden_by(kind: Str, above: Source) -> Mistake {
   Mistake {
     message: "this is never used, since the {kind} on line {above.line} applies whenever it does: "
       + "move it above that line, or remove one of them",
+    idle: :never_used,
   }
 }
 
@@ -254,7 +256,7 @@ fn Reader.check_stage(edit self, stage: Stage, is_issue: Bool) {
   }
 
   if not is_reached {
-    fail Mistake { message: "the case never reaches this stage" }
+    fail Mistake { message: "the case never reaches this stage", idle: :unreached_stage }
   }
 }
 
@@ -281,6 +283,7 @@ fn check_chances_are_used(sections: [Section], stages: [Stage]) {
       line: section.opening.line,
       message: "nothing uses this chance: put \"if {answer}:\" on the lines that depend on it, or "
         + "remove it",
+      idle: :unused_chance,
     }
   }
 }

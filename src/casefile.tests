@@ -426,6 +426,7 @@ test "two lines are never read as one, whatever break is between them" {
   expect read("{rows[..at].join("\n")}{odd}{rows[at..].join("\n")}") fails Problem {
     line: some(at),
     message: "this has an unusual line break in it: type an ordinary one there",
+    idle: none,
   }
 
   // One with nothing after it, or nothing before it, hides nothing.

@@ -86,6 +86,7 @@ pub fn Names.read_condition(self, text: Str, here: Size) -> Condition {
     fail Mistake {
       message: "this is never used, since it asks for both a yes and a no of the same issue or "
         + "stage: drop one of them",
+      idle: :never_used,
     }
   }
 

@@ -29,6 +29,7 @@ test "a name that's still to come gives a second reading too" {
   later.add("not pain")
   expect later.read_condition("Not Pain", 2) fails Mistake {
     message: "this could mean \"not pain\", or else not \"pain\": change one of those names",
+    idle: none,
   }
 }
 

@@ -2,7 +2,11 @@
 import ./dice { Range }
 import ./units { Amount, Rate, max_written, one_percent }
 
-pub data Mistake { message: Text }
+// The ways in which a well-formed line or stage can turn out to do nothing.
+pub type Idle = never_used | nothing_to_cut | unused_chance | unreached_stage
+
+// `idle` is none for any other kind of mistake.
+pub data Mistake { message: Text, idle: Idle? = none }
 
 // Reads "1,250.5" as a count of units of the last of `places` decimal places. It's none for a
 // comma that's out of place, since "1,25" may well have meant 1.25.

@@ -91,15 +91,11 @@ fn mended(draft: Str) -> Text? {
   loop {
     text = lines.join("\n") + "\n"
     _ = casefile.read(text) catch problem {
-      if problem.message == "the case never reaches this stage" { return none }
-      line = problem.line else panic("{problem} in:\n{text}")
-      if problem.message.starts_with("this is never used")
-          or problem.message.starts_with("this has no award above it") {
-        lines.remove(line - 1)
-      } else if problem.message.starts_with("nothing uses this chance") {
-        lines.remove(line)  // A stage's chances are right below its name.
-      } else {
-        panic("{problem} in:\n{text}")
+      (some(line), some(idle)) = (problem.line, problem.idle) else panic("{problem} in:\n{text}")
+      match idle {
+        :never_used | :nothing_to_cut => lines.remove(line - 1)
+        :unused_chance => lines.remove(line)  // A stage's chances are right below its name.
+        :unreached_stage => return none
       }
 
       continue

@@ -1,11 +1,11 @@
 // Splits a case file into its lines, and a line into its keyword and the rest.
 import printf
 import unicode
-import ./figures { Mistake }
+import ./figures { Idle, Mistake }
 import ./lawsuit { Source }
 
 // What's wrong with a case file. `line` is none if something is missing from the whole file.
-pub data Problem { line: Int?, message: Text }
+pub data Problem { line: Int?, message: Text, idle: Idle? = none }
 
 // Some editors show these as the end of a line and others don't, so neither reading is safe.
 fn is_odd_break(char: Char) -> Bool {
@@ -50,7 +50,9 @@ pub fn after(text: Str, keyword: Str) -> Str? {
 
 // Runs `read`, and blames its mistake on the line.
 pub fn at_line(source: Source, read: fn() fails Mistake) {
-  read() catch mistake { fail Problem { line: source.line, message: mistake.message } }
+  read() catch mistake {
+    fail Problem { line: source.line, message: mistake.message, idle: mistake.idle }
+  }
 }
 
 test "comments, blank lines and extra spaces are dropped" {

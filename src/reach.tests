@@ -54,6 +54,7 @@ test "60 defenses are read at once, in any shape and wording" (is_cut_off: Bool)
     expect read_stages(text) fails Problem {
       line: some(2 + text.lines().size),
       message: "the case never reaches this stage",
+      idle: some(:unreached_stage),
     }
   } else {
     expect read_stages(text).stages.size == 126
