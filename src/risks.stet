@@ -19,7 +19,7 @@ pub inline fn Risk.applies(self, case: Case, statement: Statement) -> Bool {
   }
 }
 
-// The fast version of `applies`.
+// The fast version of `applies`. If the case has no limit, `affordable` is above any bill.
 pub inline fn Risk.applies_in_lane(self, affordable: F64, closed: Closing) -> Bool {
   match self {
     :bill => is_above(closed.bill, to_float(0))

@@ -150,6 +150,8 @@ pub simd fn Tally.add_block(edit self, script: Script, block: Block, edit keeps:
   }
 
   (rows, lanes) = (block.router.rows, block.router.sets[playing])
+
+  // This is unwrapped out here, since a loop that did so wouldn't be vectorized.
   affordable = to_float(script.affordable_loss else max_figure)
   var sums = BlockSums {}, largest_bills = [0.0; width]
   for row in 0..rows {
