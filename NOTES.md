@@ -23,14 +23,15 @@ None.
    counts hardship. So does the turning point. A delay is never moved by more than what's reported.
 8. A higher recovery never leaves the client with less, beyond a cent of rounding, all else equal.
 9. Each share in the spread is true of the futures played, with or without `--plain`.
-10. Hardship isn't money. It changes no fee, cost, bill or cost of waiting, and waiting never shrinks
-    it. Only its own section, the reversals and its two columns of the CSV depend on it. Worth is
-    never more than what the client keeps, and equals it whenever the bill is affordable or an
-    unaffordable dollar counts as $1. A higher count never raises worth.
+10. Hardship isn't money. It changes no fee, cost, bill or cost of waiting, and waiting never
+    shrinks it. Only its own section, the reversals and its two columns of the CSV depend on it.
+    Worth is never more than what the client keeps, and equals it whenever the bill is affordable or
+    an unaffordable dollar counts as $1. A higher count never raises worth.
 11. A lien is only repaid out of a recovery. It comes ahead of the costs, so it can leave them
     uncovered, and is repaid in full before the client gains anything. It takes at most what the
     percentage fee leaves, apart from what an advance saves on that fee. It never changes that fee,
-    or grows with time. What a recovery leaves unpaid is reported, but is in no bill or other figure.
+    or grows with time. What a recovery leaves unpaid is reported, but is in no bill or other
+    figure.
 12. A seed only changes the luck. No seed makes two independent lines move together.
 
 ## Other rules
@@ -49,19 +50,17 @@ None.
 - The spread's rows are percentiles. A row says "1 in 10" or "1 in 4" only if the futures at or
   beyond its amount, to the cent, come to 10.0% or 25.0%. Otherwise it gives their share, as in
   "80.0% are at or below".
-- Waiting compounds yearly, and its cost is rounded down to a cent. A loss counts in full, and so
-  does spent money.
+- Waiting compounds yearly, and its cost is rounded down to a cent.
 - The CSV has its `lien` column whenever the case has the line, even one that says $0.
-- A bill is what the client is short when the case ends. It leaves out what's already paid, and
-  doesn't say whether the client could carry the fees and costs until then.
 - A fee that's taken after costs deducts advanced and future costs, and not `already paid`. To have
-  it deduct costs that the client paid, enter them as advanced, though they then count toward a bill.
+  it deduct costs that the client paid, enter them as advanced, though they then count toward a
+  bill.
 - Hourly fees and what's owed to the other side always fall on the client.
 - Lines are drawn independently, unless they name the same issue or stage. If a seed would link two
   lines that one future could take, the later one gets other luck, and all other lines keep theirs.
   A chance of 0% or 100% counts as last. A link is a correlation of 0.005 or more, as src/links.stet
   measures it, and weaker ones are allowed.
-- A stage that wasn't reached counts as a no, and one that was reached and has no chance as a yes.
+- A stage that was reached and has no chance counts as a yes.
 - The offer, fees, caps, spent money, the affordable amount and the count are facts, and the search
   for reversals never moves them. A move does change the bills and their hardship. The cost of
   waiting is an estimate if the case has a line for it, even one that says 0%.

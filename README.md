@@ -1,8 +1,15 @@
 # Settle or Keep Going
 
-A command that plays out a civil case a million times, and shows a client how an offer compares
-with going on. The report has the break-even offer, the risk of a bill that the client can't afford,
-the spread of what the client keeps, and the estimates that could reverse the comparison.
+This command helps a lawyer explain a settlement offer to a client who can't afford a large loss.
+The lawyer writes the case in a short text file, with its stages, her odds, the possible awards and
+the fee agreement. The program plays the case out a million times, and calls each of those a
+*future*. Its report compares the offer with going on. It gives the break-even offer, the risk of a
+bill that the client can't afford, the spread of what the client keeps, and the estimates that could
+reverse the comparison.
+
+## Running it
+
+From this folder, build the program and run it on an example:
 
     stet build -o tmp/settle
     tmp/settle examples/rivera.case
@@ -24,7 +31,9 @@ The report begins:
       Going on leaves the client with a bill to pay in 49.4% of futures.
       In 35.9% of futures, it's above the $15,000 that the client can afford.
 
-| Option | |
+To report on a case of your own, copy the example and [edit it](#writing-a-case).
+
+| Option | What it does |
 |-|-|
 | `-n N` | Play N futures, from 2 to 100,000,000. |
 | `--seed N` | Play other futures. The same file, seed and N always give the same report. |
@@ -42,11 +51,40 @@ alike. The program looks for that before it plays, and gives one of them other l
 A case named `-` is read from standard input. The exit code is 1 for a mistake in the case, 2 for a
 wrong option or a file that can't be read, and 3 if output was lost.
 
+## What's proved, and what's tested
+
+A proof covers every case that the program accepts, and a test covers only the cases that it tries.
+Neither can show that the lawyer's estimates are right.
+
+**These things are proved:**
+- For the offer and in every future, the client's share, the fees, the costs and the other payments
+  add up to the recovery, to the cent.
+- A future that has ended incurs nothing from later stages.
+- What the client has already paid never moves the comparison. Costs that the lawyer has advanced
+  come off both sides alike if the client owes them regardless and the fee is taken before costs.
+- The fast version gives each future the same closing statement as `--plain` does.
+- The average that the client keeps is that of the futures played, to the nearest cent, and the
+  counts of futures with a bill are exact.
+- The break-even search finds the least offer that leaves the client with a given amount.
+- With `--plain`, each change that's listed as reversing the comparison does reverse it, on the
+  futures played.
+
+**These things are only tested:**
+- Reading the case file, passing the right figures to the proved parts, and printing the report and
+  the CSV are only tested.
+- The spread, the sampling error, the largest bill, the table of endings, the compounding of the
+  cost of waiting and the quality of the random numbers are only tested.
+- That the fast version lists the same reversals as `--plain` is partly proved and partly tested.
+  Use `--plain` to confirm a reversal that a decision rests on.
+
+The proofs don't rule out a crash or a slow run. [The last section](#the-proofs-in-detail) gives the
+rest of what's proved, and the limits of each proof.
+
 ## Writing a case
 
 Start from [rivera.case](examples/rivera.case), on a contingency fee, or
 [harbor.case](examples/harbor.case), on an hourly one. A case is plain text, with one fact on each
-line. Indenting is optional, and `# ` starts a comment.
+line. Indenting is optional, and `# ` starts a comment. This is a whole case:
 
     offer $40,000
     fee 33 1/3%
@@ -59,6 +97,8 @@ line. Indenting is optional, and `# ` starts a comment.
       otherwise: chance 30%
       costs $10,000 to $20,000
       if yes: award $60,000 to $250,000, likely $100,000
+
+Save it as small.case, and run `tmp/settle small.case`.
 
 **The terms come first.** A case needs an offer, and a fee, an hourly rate or both.
 
@@ -96,6 +136,7 @@ the lines that name it move together.
 
 - Every amount line that applies is used, in order. Then the case leaves by the first `end` or
   `go to` that applies, or else goes on to the next stage.
+- Of several `fee` lines that apply, the last wins. For chances and ways out, it's the first.
 - An amount line (`costs`, `hours`, `months`, `fee`, `award`, `keep`, `cap` or `owe`) may stand
   below an `end` or a `go to` of its stage only if their conditions contradict each other: one asks
   for a yes and the other for a no of the same issue or stage. So `if yes: award $9,000` may follow
@@ -107,6 +148,8 @@ the lines that name it move together.
   `$5,000 to $9,000, likely $6,000` with a triangular distribution.
 - Any of these lines can start with a condition, such as `if yes and not shared fault:`. `yes` and
   `no` are this stage's answer, and a name is that of an issue or an earlier stage.
+- **A stage that was skipped counts as a no.** So write `if appealed and not upheld`, and not just
+  `if not upheld`, which also applies to every future in which there was no appeal.
 - Delays are in tenths of a month. When the report moves a `months` line to see what would reverse
   the comparison, each of its numbers is rounded to a tenth, toward what was written. So `months 1`
   doesn't change until it's 10% lower or higher. Money that's moved is rounded down to a cent.
@@ -143,6 +186,20 @@ and the checks for one file may take a billion steps in all, which is up to abou
 contrived file, such as one with hundreds of ways out that all ask about the same few dozen issues.
 Separate defenses are no trouble: even 3,000 are read in under a second.
 
+## Bills and the cost of waiting
+
+**A bill is what the client is short when the case ends.** It leaves out what she must carry until
+then. If she has to pay $60,000 of hourly fees over two years and then wins $100,000, the report
+shows no bill.
+
+**Waiting shrinks a gain but never a loss.** A loss in four years counts as much as one today.
+
+**The cost of waiting is worked out as if nothing were advanced,** so that spent money counts the
+same on both sides. With a large advance it can therefore take all that the client gets, or more if
+she bears the costs. Suppose that there's no fee, $50,000 was advanced, and $70,000 is awarded after
+four years, at 10% a year. She gets $20,000, but the wait is priced on $70,000, and comes to
+$22,189. So the report says that she keeps -$2,189, or $0 if uncovered costs fall on the lawyer.
+
 ## Repaying a lien
 
 If a health insurer or a hospital has to be repaid when the client recovers, add this term, with one
@@ -150,7 +207,7 @@ amount:
 
     lien $30,000
 
-It's repaid out of the offer, and out of whatever a future ends with, so settling the case above
+It's repaid out of the offer, and out of whatever a future ends with, so settling rivera.case
 then leaves $20,967. It doesn't change the percentage fee or grow with time, and the cost of waiting
 is worked out on what the client gains after it. It's a fact, so it isn't among the estimates.
 
@@ -199,7 +256,7 @@ Hardship isn't money. It changes no fee, cost, bill or cost of waiting, and wait
 it. Advanced costs are part of a bill, so they may move the comparison by worth. What's already paid
 never does.
 
-The report gains a section. [rivera-hardship.case](examples/rivera-hardship.case) is the case above
+The report gains a section. [rivera-hardship.case](examples/rivera-hardship.case) is rivera.case
 at $3, where going on is still $5,308 ahead in money:
 
     Counting the hardship of an unaffordable bill
@@ -218,7 +275,44 @@ settling does at $1.81 and up. The estimates that could reverse the comparison t
 and every other section stays in money. With `--csv`, each row gains `hardship` and `worth`, which
 come last but for any `lien`.
 
-## What's proved, and what's tested
+## Speed
+
+512 futures go through the case side by side, on each core. A report usually plays them twice:
+
+1. **Exactly,** for its figures. It holds on to just the futures near each percentile.
+2. **Roughly,** with every estimate moved at once, and with a bound on the error. That nearly always
+   shows at which percent each one reverses the comparison. Where it doesn't, the case is played
+   exactly with that one move.
+
+These are seconds of CPU with AVX-512, shared among the cores, on a busy machine. With AVX2 they're
+up to twice that. The ten-stage case is [okafor.case](test/okafor.case), with an offer of $119,629,
+which 42 of its 46 estimates reverse.
+
+| | Futures | CPU | Memory |
+|-|-|-|-|
+| The report on rivera.case | 1 million | 0.05 s | 7 MB |
+| | 100 million | 4 s | 15 MB |
+| The report on ten stages | 1 million | 0.11 s | 9 MB |
+| | 30 million | 2.5 s | 11 MB |
+| `--csv` on ten stages, to /dev/null | 10 million | 0.6 s | 12 MB |
+| The report on ten stages, counting hardship, in a close call | 1 million | 1.9 s | 6 MB |
+| `--csv` on that, to /dev/null | 10 million | 4.6 s | 13 MB |
+| The report on ten stages, with a lien, in a close call | 1 million | 2.6 s | 13 MB |
+
+The rough pass knows nothing of hardship or liens, so with a count above $1 or a lien above $0,
+every move is played exactly. On four cores, the usual report on ten stages then takes from a third
+of a second to about a second, and one on 100 million futures takes 40 to 90 s. With either line,
+`--csv` writes its rows the plain way.
+
+Some unusual cases lose a shortcut, but not an answer:
+- If the case has `waiting costs` and one line's months reach 91 years, every move is played
+  exactly.
+- If the first few thousand futures mislead it about the spread, or the amounts are so large that
+  the sampling error's last cent is in doubt, the report sorts all of the futures, at 8 bytes each.
+- If an ending's name is over 60 bytes or so, or starts with a symbol, `--csv` writes its rows the
+  plain way.
+
+## The proofs in detail
 
 The proofs start from a case that has been read, and end at the figures that are handed over to be
 printed. Except where it says otherwise, they cover both the usual, fast version and `--plain`. They
@@ -302,62 +396,28 @@ reverses the comparison at 0.13% is given as "up to 1%".
   yearly rate never gives a smaller discount, which is only tested.
 
 **Only tested**
-- The rough pass's bounds and the limit on a delay's cost. They're tested on generated cases and on
-  ones that are hard for them, and by comparing the built program's two versions on close calls.
-- That a discount is the compounded one to the nearest millionth. The proofs can't see inside `pow`.
-- The spread, how often going on leaves less or more than settling, the sampling error, the largest
-  bill, the table of endings and the average delay. The fast version's are compared with the plain
-  version's, and the shares in the spread with a count of the futures.
-- The sampling error by worth, which is compared with one worked out from the CSV, and that the line
-  on hardship leaves the report's other sections as they were.
-- Reading a case, and refusing its slips or a stage that can't be reached. The search for such a
-  stage is compared with trying every future, and timed on long and on tangled cases.
-- That the proved parts are given the right figures: the case's count and affordable amount for a
-  hardship, the right average or row of the spread for a break-even search, and all of the case's
-  estimates for the reversals.
-- All that's printed, including the verdict, "too close to call" and the CSV rows.
-- The quality of the random numbers, and the shape of a range's distribution. Both versions and the
-  proofs share the same dice. One linked case is compared with its decision tree, worked by hand.
-- That no seed makes two independent lines move together. The pairs of dice that do were found by a
-  search, which passed over correlations below 0.005. The tests play the worst seeds for one case.
+- The rough pass's bounds and the limit on a delay's cost are tested on generated cases and on ones
+  that are hard for them, and by comparing the built program's two versions on close calls.
+- Tests check that a discount is the compounded one to the nearest millionth. The proofs can't see
+  inside `pow`.
+- The fast version is compared with the plain one on the spread, how often going on leaves less or
+  more than settling, the sampling error, the largest bill, the table of endings and the average
+  delay. The shares in the spread are compared with a count of the futures.
+- The sampling error by worth is compared with one worked out from the CSV. Tests also check that
+  the line on hardship leaves the report's other sections as they were.
+- Tests cover reading a case, and refusing its slips or a stage that can't be reached. The search
+  for such a stage is compared with trying every future, and timed on long and on tangled cases.
+- Tests check that the proved parts are given the right figures: the case's count and affordable
+  amount for a hardship, the right average or row of the spread for a break-even search, and all of
+  the case's estimates for the reversals.
+- Tests cover all that's printed, including the verdict, "too close to call" and the CSV rows.
+- Tests check the quality of the random numbers, and the shape of a range's distribution. Both
+  versions and the proofs share the same dice. One linked case is compared with its decision tree,
+  worked by hand.
+- Tests check that no seed makes two independent lines move together, by playing the worst seeds for
+  one case. The pairs of dice that do were found by a search, which passed over correlations below
+  0.005.
 
 **Checked as the program runs,** which stops it if a check fails
 - No future's totals are too large to be exact, and every way out leads to a later stage or an end.
 - Whenever the fast version plays a change exactly, the result is inside the bounds that it had.
-
-## Speed
-
-512 futures go through the case side by side, on each core. A report usually plays them twice:
-
-1. **Exactly,** for its figures. It holds on to just the futures near each percentile.
-2. **Roughly,** with every estimate moved at once, and with a bound on the error. That nearly always
-   shows at which percent each one reverses the comparison. Where it doesn't, the case is played
-   exactly with that one move.
-
-These are seconds of CPU with AVX-512, shared among the cores, on a busy machine. With AVX2 they're
-up to twice that. The ten-stage case is [okafor.case](test/okafor.case), with an offer of $119,629,
-which 42 of its 46 estimates reverse.
-
-| | Futures | CPU | Memory |
-|-|-|-|-|
-| The report on rivera.case | 1 million | 0.05 s | 7 MB |
-| | 100 million | 4 s | 15 MB |
-| The report on ten stages | 1 million | 0.11 s | 9 MB |
-| | 30 million | 2.5 s | 11 MB |
-| `--csv` on ten stages, to /dev/null | 10 million | 0.6 s | 12 MB |
-| The report on ten stages, counting hardship, in a close call | 1 million | 1.9 s | 6 MB |
-| `--csv` on that, to /dev/null | 10 million | 4.6 s | 13 MB |
-| The report on ten stages, with a lien, in a close call | 1 million | 2.6 s | 13 MB |
-
-The rough pass knows nothing of hardship or liens, so with a count above $1 or a lien above $0,
-every move is played exactly. On four cores, the usual report on ten stages then takes from a third
-of a second to about a second, and one on 100 million futures takes 40 to 90 s. With either line,
-`--csv` writes its rows the plain way.
-
-Some unusual cases lose a shortcut, but not an answer:
-- If the case has `waiting costs` and one line's months reach 91 years, every move is played
-  exactly.
-- If the first few thousand futures mislead it about the spread, or the amounts are so large that
-  the sampling error's last cent is in doubt, the report sorts all of the futures, at 8 bytes each.
-- If an ending's name is over 60 bytes or so, or starts with a symbol, `--csv` writes its rows the
-  plain way.
