@@ -77,14 +77,10 @@ fn moves_of(stages: [Stage], seed: u32, sets: [SetId]) -> List<Move> {
 
   var moves = List<Move>()
   for index, stage in stages {
+    // The moves so far are the lines of the stages above.
     invariant are_lines(moves, lines(stages, index, seed))
 
     for at, step in stage.steps {
-      invariant are_lines(
-        moves,
-        lines(stages, index, seed) + model.lines_of(stage, index, seed)[..at],
-      )
-
       die = step.die(seed, index, at)
       moves.push(Move { action: step.action, die, set: sets[moves.size] })
     }

@@ -47,6 +47,7 @@ fn Walk.visit(edit self, stage: Stage, index: Size, seed: u32, luck: u32) {
   claim sums_in(@future) == sums_in(old @future).after_all(lines, way.taken, lines.size, luck)
 
   if @next != :stage(index) {
+    // A future that isn't at this stage takes none of its lines.
     prove every count in 0..lines.size + 1 {
       sums_in(@future).after_all(lines, way.taken, count, luck) == sums_in(@future)
     }

@@ -156,6 +156,8 @@ pub simd fn Router.run(edit self, wiring: Wiring, first: Size, count: Size) {
   } by {
     spec lane = @lane(row, k)
     prove every gate, set in wiring.gates { lane.has(set) == lane.passes_gate(gate) }
+
+    // The lane's bit in each threshold's set is its own roll's answer.
     prove every threshold in wiring.thresholds {
       lane.has(threshold.set) == (lane.roll(threshold.die) <= threshold.highest_yes)
     }

@@ -88,6 +88,7 @@ fn sift_part(run: Trials, sieve: Sieve, first: Size, end: Size) -> (Tally, Sieve
   var tally = Tally(run.case), sifted = sieve.emptied(), keeps = [[0.0; width]; max_rows]
   var block = Block(run.script), start = first
   while start < end {
+    // Every block before this one has been counted.
     invariant start <= end and tally.covers(run.script.futures(), first, start)
     decreases end - start
 

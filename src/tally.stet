@@ -159,9 +159,9 @@ pub simd fn Tally.add_block(edit self, script: Script, block: Block, edit keeps:
 
     mask = lanes[row]
     block.close_row(script, row, (k, closed) => {
+      // Every lane before this one has been added.
       invariant sums.covers(block, script, row * width + k)
 
-      prove block.has_played_lane(script, row, k)
       sums.add(block, script, row, k, has_lane(mask, k), affordable, closed)
       keeps[row][k] = closed.keeps
       largest_bills[k] =
