@@ -1,5 +1,4 @@
 // The lines of a closing statement that lead from the recovery to what the client keeps.
-import arrays
 import ./closing { Closing }
 import ./ledger { Statement }
 
@@ -45,5 +44,7 @@ pub inline fn Deduction.amount_in_lane(self, closed: Closing) -> F64 {
 pub inline fn deductions(statement: Statement) -> [Int; deduction_count] {
   claim statement.recovery - result.sum() == statement.keeps
 
-  arrays.map(Deduction.all, deduction => deduction.amount(statement))
+  var amounts = [0; deduction_count]
+  for at, deduction in Deduction.all { amounts[at] = deduction.amount(statement) }
+  amounts
 }
