@@ -32,7 +32,7 @@ fn header(extras: [Extra]) -> Text {
     + extras.map(extra => ",{extra.name}").join("")
 }
 
-fn write_row(
+inline fn write_row(
   edit out: csv.Writer,
   case: Case,
   extras: [Extra],
